@@ -1,0 +1,119 @@
+// A stall is one seller's trade in one product, with all that the collector has written about it.
+import ./units { Grams, Measure, Name, Price, Week }
+
+pub data Sale { price: Price, measure: Measure }
+
+// Only a sale has a price, so there's no way to write one down for something that's unavailable.
+pub type Entry = sold(Sale) | away | none_for_sale
+
+pub data Weighing { week: Week, grams: Grams }
+
+pub data Stall {
+  key id: Int,
+  seller: Name,
+  first_measure: Measure,
+  joined: Week,
+  // The first week in which she's no longer visited.
+  left: Int? = none,
+  entries: Map<Week, Entry> = Map(),
+  weights: Map<Measure, Map<Week, Grams>> = Map(),
+}
+
+pub fn Stall.is_on_round(self, week: Week) -> Bool {
+  @joined <= week and (if @left is some(left) { week < left } else { true })
+}
+
+pub fn Stall.sale_in(self, week: Week) -> Sale? {
+  :sold(sale) = try @entries.get(week) else return none
+  sale
+}
+
+// Returns her latest sale before this week, and the week that it was in.
+pub fn Stall.sale_before(self, week: Week) -> (Week, Sale)? {
+  claim match result {
+    some((since, sale)) => since < week and @sale_in(since) == sale
+    none => every earlier in 0..week { @sale_in(earlier) is none }
+  }
+
+  claim if result is some((since, _)) {
+    every between in since + 1..week { @sale_in(between) is none }
+  }
+
+  for since in reverse 0..week {
+    if @sale_in(since) is some(sale) { return (since, sale) }
+  }
+
+  none
+}
+
+// Returns the measure that she sold by in this week, or else the one that she last used.
+pub fn Stall.measure_in(self, week: Week) -> Measure {
+  if @sale_in(week) is some(sale) { return sale.measure }
+  (_, last) = @sale_before(week) else return @first_measure
+  last.measure
+}
+
+// Writes this week's entry, or rubs it out.
+pub fn Stall.log(edit self, week: Week, entry: Entry?) {
+  claim @entries.get(week) == entry
+  claim every other: Week {
+    other == week or @entries.get(other) == (old @entries).get(other)
+  }
+
+  // So correcting an entry from a heap to a bowl can't hand the heap's weight to the bowl.
+  claim identical(@weights, old @weights)
+
+  if entry is some(written) { @entries[week] = written } else { _ = @entries.swap_remove(week) }
+}
+
+// Returns what the scale said about this measure in exactly this week.
+pub fn Stall.weighed_in(self, measure: Measure, week: Week) -> Grams? {
+  (try @weights.get(measure)).get(week)
+}
+
+// Returns the latest weighing of this measure at this stall, up to and including this week.
+pub fn Stall.weighing(self, measure: Measure, week: Week) -> Weighing? {
+  claim if result is some(found) {
+    found.week <= week and @weighed_in(measure, found.week) == found.grams
+  }
+
+  claim every other: Week {
+    if other <= week and @weighed_in(measure, other) is not none {
+      result is some(found) and other <= found.week
+    }
+  }
+
+  history = try @weights.get(measure)
+  var latest: Weighing? = none
+  for weighed, grams in history {
+    if weighed <= week and weighed > (latest?.week else -1) {
+      latest = Weighing { week: weighed, grams }
+    }
+  }
+
+  latest
+}
+
+// Writes this week's weighing of a measure, or rubs it out.
+pub fn Stall.weigh(edit self, measure: Measure, week: Week, grams: Grams?) {
+  claim @weighed_in(measure, week) == grams
+  claim every other: Measure {
+    every when: Week {
+      (other == measure and when == week)
+        or @weighed_in(other, when) == (old self).weighed_in(other, when)
+    }
+  }
+
+  edit history = @weights.get_or_insert(measure, Map())
+  if grams is some(weight) { history[week] = weight } else { _ = history.swap_remove(week) }
+}
+
+// Stops the visits from this week on, or from the next if this week's notes have been begun.
+pub fn Stall.leave(edit self, week: Week) {
+  claim identical(self, Stall { ..old self, left: @left })
+  claim @left is some(left) and week <= left <= week + 1
+  claim if @entries.has(week) { @left == week + 1 }
+
+  has_notes = @entries.has(week) or @weights.any((_, history) => history.has(week))
+  @left = if has_notes { week + 1 } else { week }
+}
