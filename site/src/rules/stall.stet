@@ -94,6 +94,10 @@ pub fn Stall.weighing(self, measure: Measure, week: Week) -> Weighing? {
   latest
 }
 
+pub fn Stall.has_weighed(self, measure: Measure, week: Week) -> Bool {
+  @weighing(measure, week) is not none
+}
+
 // Writes this week's weighing of a measure, or rubs it out.
 pub fn Stall.weigh(edit self, measure: Measure, week: Week, grams: Grams?) {
   claim @weighed_in(measure, week) == grams

@@ -1,0 +1,115 @@
+// A book is one market's round: its products, their stalls, and the weeks that have been opened.
+import json { Json }
+import time
+import unicode
+import ./product { Picture, Product, Spending }
+import ./stall { Stall }
+import ./units { Measure, Name, Week }
+
+pub type FirstDay = time.Date where 1957 <= it.year <= 2999, "Choose a day from 1957 to 2999."
+
+pub data Book {
+  market: Name,
+  first_day: FirstDay,
+  last_week: Week = 0,
+  products: List<Product> = [],
+  is_sample: Bool = false,
+}
+
+pub Book is Json
+
+// Names a stall by its product's id and its own.
+pub data Place { product: Int, stall: Int }
+
+pub table Refusal | message: Str {
+  gone            | "That's no longer on the round. It may have been changed in another tab."
+  product_exists  | "The basket already has a product with that name."
+  seller_exists   | "A seller with that name is already listed. Add an initial to tell them apart."
+  book_is_full    | "This book is full. Download a backup, and start a new one."
+}
+
+// Reads a saved book. The page finds things by their ids, so it refuses one in which two share one.
+pub fn read(text: Str) -> Book? {
+  book = try json.try_decode<Book>(text)
+  is_sound = are_distinct(book.products.map(product => product.id))
+    and book.products.all(product => are_distinct(product.stalls.map(stall => stall.id)))
+  if is_sound { book } else { none }
+}
+
+fn are_distinct(ids: [Int]) -> Bool { Set.of(ids).size == ids.size }
+
+fn next_id(ids: [Int]) -> Int { (ids.max() else 0) + 1 }
+
+fn is_same_name(a: Str, b: Str) -> Bool { unicode.name_key(a) == unicode.name_key(b) }
+
+pub fn Book.day_of(self, week: Week) -> time.Date {
+  @first_day.plus_days(week * 7) else panic("a book starts long before the calendar ends")
+}
+
+pub fn Book.open_next_week(edit self) {
+  @last_week = Week.of(@last_week + 1) else fail Refusal.book_is_full
+}
+
+pub fn Book.product_position(self, id: Int) -> Size {
+  @products.find_where(product => product.id == id) else fail Refusal.gone
+}
+
+// Returns the positions of a stall's product in the book, and of the stall in that product.
+pub fn Book.position(self, place: Place) -> (Size, Size) {
+  at = @product_position(place.product)
+  (at, @products[at].stalls.find_where(stall => stall.id == place.stall) else fail Refusal.gone)
+}
+
+pub fn Book.stall(self, place: Place) -> edit Stall fails Refusal {
+  (product, stall) = @position(place)
+  @products[product].stalls[stall]
+}
+
+// Returns the new product's id.
+pub fn Book.add_product(edit self, name: Name, picture: Picture, spending: Spending) -> Int {
+  if @products.any(other => is_same_name(other.name, name)) { fail Refusal.product_exists }
+  id = next_id(@products.map(product => product.id))
+  @products.push(Product { id, name, picture, spending })
+  id
+}
+
+pub fn Book.edit_product(edit self, id: Int, name: Name, picture: Picture, spending: Spending) {
+  is_taken = @products.any(other => other.id != id and is_same_name(other.name, name))
+  if is_taken { fail Refusal.product_exists }
+  edit product = @products[@product_position(id)]
+  (product.name, product.picture, product.spending) = (name, picture, spending)
+}
+
+pub fn Book.delete_product(edit self, id: Int) { @products.retain(product => product.id != id) }
+
+// Makes an empty stall for a seller who is new to this product.
+pub fn new_stall(product: Product, seller: Name, measure: Measure, week: Week) -> Stall {
+  if product.stalls.any(other => is_same_name(other.seller, seller)) { fail Refusal.seller_exists }
+  id = next_id(product.stalls.map(stall => stall.id))
+  Stall { id, seller, first_measure: measure, joined: week }
+}
+
+pub fn Book.add_seller(
+  edit self,
+  product_id: Int,
+  seller: Name,
+  measure: Measure,
+  week: Week,
+) -> Place {
+  edit product = @products[@product_position(product_id)]
+  stall = new_stall(product, seller, measure, week)
+  place = Place { product: product_id, stall: stall.id }
+  product.stalls.push(stall)
+  place
+}
+
+pub fn Book.rename_seller(edit self, place: Place, seller: Name) {
+  stalls = @products[@product_position(place.product)].stalls
+  is_taken = stalls.any(other => other.id != place.stall and is_same_name(other.seller, seller))
+  if is_taken { fail Refusal.seller_exists }
+  @stall(place).seller = seller
+}
+
+pub fn Book.delete_seller(edit self, place: Place) {
+  @products[@product_position(place.product)].stalls.retain(stall => stall.id != place.stall)
+}

@@ -1,0 +1,82 @@
+// A product is one food in the basket, with the stalls that are visited for it. Weighings are kept
+// in those stalls, so nothing here can see another product's.
+import ./stall { Stall }
+import ./units { Grams, Measure, Name, Week }
+
+// What a household spends on a product in a week, in whole cedis. Only the proportions matter.
+pub type Spending = Int where 1 <= it <= 10_000
+
+pub table Picture | label: Str   | emoji: Str | color: Literal {
+  basket          | "Basket"     | "🧺"       | "#b98a45"
+  tomato          | "Tomato"     | "🍅"       | "#dc3b26"
+  onion           | "Onion"      | "🧅"       | "#b0587c"
+  pepper          | "Pepper"     | "🌶️"       | "#c9302a"
+  garden_egg      | "Garden egg" | "🍆"       | "#8a5cad"
+  leaves          | "Leaves"     | "🥬"       | "#4f9a3d"
+  yam             | "Yam"        | "🍠"       | "#9a6238"
+  plantain        | "Plantain"   | "🍌"       | "#d4ac1f"
+  maize           | "Maize"      | "🌽"       | "#e3b324"
+  rice            | "Rice"       | "🍚"       | "#d2c39c"
+  gari            | "Gari"       | "🥣"       | "#dfc377"
+  beans           | "Beans"      | "🫘"       | "#8f3f30"
+  groundnuts      | "Groundnuts" | "🥜"       | "#c48c52"
+  fish            | "Fish"       | "🐟"       | "#6a8ba3"
+  meat            | "Meat"       | "🍖"       | "#b04a3f"
+  eggs            | "Eggs"       | "🥚"       | "#d9b48c"
+  oil             | "Oil"        | "🫙"       | "#d9611c"
+  mango           | "Mango"      | "🥭"       | "#ee9322"
+  avocado         | "Avocado"    | "🥑"       | "#6b8f2d"
+  orange          | "Orange"     | "🍊"       | "#f08a1c"
+}
+
+pub data Product {
+  key id: Int,
+  name: Name,
+  picture: Picture = :basket,
+  spending: Spending,
+  stalls: List<Stall> = [],
+}
+
+// The weight that turns a price into a price by the kilogram. `weighed_at` is the position of the
+// stall whose measure was put on the scale.
+pub data Weight { grams: Grams, week: Week, weighed_at: Size, is_borrowed: Bool }
+
+pub fn Product.stalls_on_round(self, week: Week) -> List<Stall> {
+  @stalls.filter(stall => stall.is_on_round(week))
+}
+
+// Returns the position of the stall whose weight stands in for sellers who haven't had this measure
+// weighed. It's the longest-serving one that has, so that the lender seldom changes.
+pub fn Product.lender(self, measure: Measure, week: Week) -> Size? {
+  claim match result {
+    some(at) => at < @stalls.size and @stalls[at].has_weighed(measure, week)
+    none => every stall in @stalls { not stall.has_weighed(measure, week) }
+  }
+
+  serving = @stalls.find_where(it => it.is_on_round(week) and it.has_weighed(measure, week))
+  serving else try @stalls.find_last_where(it => it.has_weighed(measure, week))
+}
+
+// Returns the weight of a measure at the stall in this position: her own, or else a borrowed one.
+pub fn Product.weight(self, at: Size, measure: Measure, week: Week) -> Weight? {
+  require at < @stalls.size
+
+  // A weight is always a real weighing of this product in this measure, and never a later one.
+  claim if result is some(weight) {
+    weight.weighed_at < @stalls.size
+      and weight.week <= week
+      and @stalls[weight.weighed_at].weighed_in(measure, weight.week) == weight.grams
+  }
+
+  claim if result is some(weight) {
+    weight.is_borrowed == (weight.weighed_at != at)
+      and weight.is_borrowed == not @stalls[at].has_weighed(measure, week)
+  }
+
+  claim (result is none) == every stall in @stalls { not stall.has_weighed(measure, week) }
+
+  is_borrowed = not @stalls[at].has_weighed(measure, week)
+  weighed_at = if is_borrowed { try @lender(measure, week) } else { at }
+  found = try @stalls[weighed_at].weighing(measure, week)
+  Weight { grams: found.grams, week: found.week, weighed_at, is_borrowed }
+}
