@@ -1,0 +1,124 @@
+// Links each week to the one before it. A product moves by the average of its compared sellers, and
+// the basket by the average of its products, weighted by what a household spends on each.
+import ./book { Book }
+import ./matching { Comparison }
+import ./moves { Move, Way, goes, pulls }
+import ./product { Spending }
+import ./units { Week }
+
+// What was learned about one product in one week.
+pub data Evidence { spending: Spending, comparisons: List<Comparison> }
+
+// One product's week. `own` is none if no seller could be compared, and the product then follows
+// the basket. `contribution` is its part of the basket's move.
+pub data Strand { level: Int, own: Move?, contribution: Move }
+
+// One week of the index, with a strand for each product. A level is the change since week 0.
+pub data Link { level: Int, strands: List<Strand> }
+
+// Returns a link for each week of the book.
+pub fn of(book: Book) -> List<Link> { chain(evidence(book)) }
+
+// Returns the index as it would be if nothing had ever been put on the scale.
+pub fn without_weighing(take book: Book) -> List<Link> {
+  for edit product in book.products {
+    for edit stall in product.stalls { stall.weights = Map() }
+  }
+
+  of(book)
+}
+
+pub fn evidence(book: Book) -> List<List<Evidence>> {
+  List.filled_by(book.last_week + 1, week => evidence_in(book, week))
+}
+
+pub fn evidence_in(book: Book, week: Week) -> List<Evidence> {
+  book.products.map(product => Evidence {
+    spending: product.spending,
+    comparisons: matching.comparisons(product, week),
+  })
+}
+
+// Whether she's back after a gap, or has a price tag or a measure that has moved her price this
+// way.
+spec fn may_push(way: Way, found: Comparison, week: Int) -> Bool {
+  found.since != week - 1
+    or goes(way, found.now.price.units - found.before.price.units)
+    or (found.weights is some(weights) and goes(way, weights.before - weights.now))
+}
+
+spec fn nobody_pushes(way: Way, products: [Evidence], week: Int) -> Bool {
+  every product in products {
+    every found in product.comparisons { not may_push(way, found, week) }
+  }
+}
+
+fn chain(weeks: [List<Evidence>]) -> List<Link> {
+  claim result.size == weeks.size
+
+  // The index can't rise unless some seller is dearer than she herself was, and can't fall unless
+  // one is cheaper. So nobody moves it by joining, by leaving or by having nothing to sell.
+  claim every week in 1..weeks.size {
+    step = result[week].level - result[week - 1].level
+    (if nobody_pushes(:up, weeks[week], week) { step <= 0 })
+      and (if nobody_pushes(:down, weeks[week], week) { step >= 0 })
+  }
+
+  var links = List<Link>()
+  for products in weeks { links.push(next_link(products, links)) }
+
+  links
+}
+
+fn next_link(products: [Evidence], past: [Link]) -> Link {
+  claim if past.last() is some(last) {
+    (if nobody_pushes(:up, products, past.size) { result.level <= last.level })
+      and (if nobody_pushes(:down, products, past.size) { result.level >= last.level })
+  }
+
+  // The products' contributions account for the whole move.
+  claim if past.last() is some(last) {
+    result.level == last.level + result.strands.sum(strand => strand.contribution.total())
+  }
+
+  last = past.last() else return first_link(products.size)
+  compared = products.sum(it => if it.comparisons.is_empty() { 0 } else { it.spending })
+  var strands = List.filled_by(products.size, at => next_strand(products[at], at, past, compared))
+  basket_move = strands.sum(strand => strand.contribution.total())
+  for edit strand in strands {
+    if strand.own is none { strand.level += basket_move }
+  }
+
+  Link { level: last.level + basket_move, strands }
+}
+
+fn first_link(product_count: Size) -> Link {
+  strand = Strand { level: 0, own: none, contribution: Move {} }
+  Link { level: 0, strands: List.filled(product_count, strand) }
+}
+
+// `compared` is the spending on all the products that have a seller to compare.
+fn next_strand(product: Evidence, at: Size, past: [Link], compared: Int) -> Strand {
+  claim every way: Way {
+    if product.comparisons.all(found => not may_push(way, found, past.size)) {
+      not pulls(way, result.contribution)
+    }
+  }
+
+  level = past[past.size - 1].strands[at].level
+  if product.comparisons.is_empty() { return Strand { level, own: none, contribution: Move {} } }
+
+  // A missing seller's price is carried along with her product, so that's what was filled in.
+  sellers = product.comparisons.map(
+    found => moves.of_seller(found, level - past[found.since].strands[at].level)
+  )
+  own = moves.sum(sellers).scaled(1, sellers.size)
+  Strand { level: level + own.total(), own, contribution: own.scaled(product.spending, compared) }
+}
+
+pub type Points = Decimal(2)
+
+// Returns a level as it's published, with week 0 at 100.
+pub fn points(level: Int) -> Points {
+  Points.units((moves.factor(level) * 10_000.0).round().to_int_clamped(0, 1_000_000_000_000_000))
+}

@@ -1,0 +1,76 @@
+// Price changes are kept as logarithms, in whole billionths. They then add up exactly, a rise and
+// the fall that undoes it cancel, and their average is the geometric mean that statisticians use.
+import ./matching { Comparison }
+
+const billion = 1e9
+
+// A change in the price by weight, split by its cause. `corrections` takes back what was filled in
+// for a seller while she was missing, once her real price is known.
+pub data Move { tags: Int = 0, measures: Int = 0, corrections: Int = 0 }
+
+pub fn Move.total(self) -> Int { @tags + @measures + @corrections }
+
+pub type Way = up | down
+
+pub spec fn goes(way: Way, change: Int) -> Bool {
+  if way is :up { change > 0 } else { change < 0 }
+}
+
+// Whether any part of a move goes this way.
+pub spec fn pulls(way: Way, move: Move) -> Bool {
+  goes(way, move.tags) or goes(way, move.measures) or goes(way, move.corrections)
+}
+
+pub fn Move.scaled(self, part: Int, whole: Int) -> Move {
+  require 0 <= part and 0 < whole
+  claim every way: Way { pulls(way, self) or not pulls(way, result) }
+
+  Move {
+    tags: @tags * part / whole,
+    measures: @measures * part / whole,
+    corrections: @corrections * part / whole,
+  }
+}
+
+pub fn sum(moves: [Move]) -> Move {
+  claim if moves.all(move => not pulls(:up, move)) { not pulls(:up, result) }
+  claim if moves.all(move => not pulls(:down, move)) { not pulls(:down, result) }
+
+  Move {
+    tags: moves.sum(move => move.tags),
+    measures: moves.sum(move => move.measures),
+    corrections: moves.sum(move => move.corrections),
+  }
+}
+
+// Returns the change from one positive amount to another.
+pub fn change(from: Int, to: Int) -> Int {
+  claim if to <= from { result <= 0 }
+  claim if to >= from { result >= 0 }
+
+  if from == to { return 0 }
+  ratio = F64(max(from, to)) / F64(min(from, to))
+  size = (ratio.ln() * billion).round().to_int_clamped(low: 0)
+  if to > from { size } else { -size }
+}
+
+// Returns what a change multiplies a price by.
+pub fn factor(change: Int) -> F64 { (F64(change) / billion).exp() }
+
+// Returns one seller's move. `filled_in` is how far her price was carried since her last sale.
+pub fn of_seller(found: Comparison, filled_in: Int) -> Move {
+  tag = change(found.before.price.units, found.now.price.units)
+
+  // Half the weight is twice the price, so the weights go the other way round.
+  size = if found.weights is some(weights) { change(weights.now, weights.before) } else { 0 }
+
+  // A bowl's price tag says nothing about a heap's, so a switch is all put down to the measure.
+  if found.before.measure == found.now.measure {
+    Move { tags: tag, measures: size, corrections: -filled_in }
+  } else {
+    Move { measures: tag + size, corrections: -filled_in }
+  }
+}
+
+expect change(100, 200) == 693_147_181 and change(200, 100) == -693_147_181
+expect factor(change(80, 100)).is_near(1.25, 1e-9)
