@@ -1,0 +1,106 @@
+// Replaces one seller with another, and proves that the index takes no notice.
+import ./book { Book, Place, Refusal, new_stall }
+import ./index
+import ./matching { compare, comparisons }
+import ./product { Product }
+import ./stall { Sale, Stall }
+import ./units { Grams, Measure, Name, Week }
+
+pub data Newcomer { seller: Name, sale: Sale, grams: Grams? }
+
+// Puts a newcomer in a seller's place, in the book's latest week.
+pub fn replace_seller(edit book: Book, place: Place, newcomer: Newcomer) {
+  // Every week's index stays just as it was, whatever she charges and whatever her measure weighs.
+  claim index.of(book) == index.of(old book)
+  claim if fails { identical(book, old book) }
+
+  (product_at, stall_at) = book.position(place)
+  spec before = book
+  hand_over(edit book.products[product_at], stall_at, newcomer, book.last_week)
+  prove every week in 0..=book.last_week {
+    index.evidence_in(book, week) == index.evidence_in(before, week)
+  }
+
+  prove index.evidence(book) == index.evidence(before)
+}
+
+fn hand_over(edit product: Product, at: Size, newcomer: Newcomer, week: Week) {
+  require at < product.stalls.size
+  claim if fails { identical(product, old product) }
+  claim product.spending == old product.spending
+  claim every when in 0..=week { comparisons(product, when) == comparisons(old product, when) }
+
+  // The handover does happen: she joins with her price, and the old seller is gone by next week.
+  claim if succeeds {
+    product.stalls.last() is some(new)
+      and new.seller == newcomer.seller
+      and new.is_on_round(week)
+      and new.sale_in(week) == newcomer.sale
+      and product.stalls[at].left is some(left)
+      and left <= week + 1
+  }
+
+  if not product.stalls[at].is_on_round(week) { fail Refusal.gone }
+  var stall = new_stall(product, newcomer.seller, newcomer.sale.measure, week)
+  stall.log(week, :sold(newcomer.sale))
+  stall.weigh(newcomer.sale.measure, week, newcomer.grams)
+  spec before = product
+  product.stalls[at].leave(week)
+  product.stalls.push(stall)
+  prove every when in 0..=week { comparisons(product, when) == comparisons(before, when) } by {
+    same_comparisons(before, product, when)
+  }
+}
+
+// The same stall as far as this week's comparison can tell.
+spec fn looks_the_same(a: Stall, b: Stall, week: Week) -> Bool {
+  identical(b, Stall { ..a, left: b.left })
+    and (every earlier in 0..week { a.is_on_round(earlier) == b.is_on_round(earlier) })
+    and (a.is_on_round(week) == b.is_on_round(week) or a.sale_in(week) is none)
+}
+
+spec fn has_no_past(stall: Stall, week: Week) -> Bool {
+  every earlier in 0..week {
+    stall.sale_in(earlier) is none
+      and every measure: Measure { not stall.has_weighed(measure, earlier) }
+  }
+}
+
+spec fn has_gained_a_newcomer(before: Product, after: Product, week: Week) -> Bool {
+  after.stalls.size == before.stalls.size + 1
+    and has_no_past(after.stalls[before.stalls.size], week)
+    and every at in 0..before.stalls.size {
+      looks_the_same(before.stalls[at], after.stalls[at], week)
+    }
+}
+
+proof fn same_lender(before: Product, after: Product, measure: Measure, since: Week, week: Week) {
+  require has_gained_a_newcomer(before, after, week) and since < week
+  claim after.lender(measure, since) == before.lender(measure, since)
+}
+
+proof fn same_comparison(before: Product, after: Product, at: Size, week: Week) {
+  require has_gained_a_newcomer(before, after, week) and at < before.stalls.size
+  claim compare(after, after.stalls[at], week) == compare(before, before.stalls[at], week)
+
+  if before.stalls[at].sale_before(week) is some((since, sale)) {
+    same_lender(before, after, sale.measure, since, week)
+  }
+}
+
+proof fn same_comparisons(before: Product, after: Product, week: Week) {
+  require has_gained_a_newcomer(before, after, week)
+  claim comparisons(after, week) == comparisons(before, week)
+
+  prove every at in 0..before.stalls.size {
+    compare(after, after.stalls[at], week) == compare(before, before.stalls[at], week)
+  } by {
+    same_comparison(before, after, at, week)
+  }
+
+  prove compare(after, after.stalls[before.stalls.size], week) is none
+  prove every count in 0..=before.stalls.size {
+    after.stalls[..count].filter_map(stall => compare(after, stall, week))
+      == before.stalls[..count].filter_map(stall => compare(before, stall, week))
+  }
+}
