@@ -53,8 +53,17 @@ spec fn nobody_pushes(way: Way, products: [Evidence], week: Int) -> Bool {
   }
 }
 
+pub spec fn contributed(strands: [Strand]) -> Int {
+  strands.map(strand => strand.contribution).sum(it => it.tags + it.measures + it.corrections)
+}
+
 fn chain(weeks: [List<Evidence>]) -> List<Link> {
   claim result.size == weeks.size
+
+  // The products' contributions account for the whole of each move.
+  claim every week in 1..weeks.size {
+    result[week].level == result[week - 1].level + contributed(result[week].strands)
+  }
 
   // The index can't rise unless some seller is dearer than she herself was, and can't fall unless
   // one is cheaper. So nobody moves it by joining, by leaving or by having nothing to sell.
@@ -76,10 +85,7 @@ fn next_link(products: [Evidence], past: [Link]) -> Link {
       and (if nobody_pushes(:down, products, past.size) { result.level >= last.level })
   }
 
-  // The products' contributions account for the whole move.
-  claim if past.last() is some(last) {
-    result.level == last.level + result.strands.sum(strand => strand.contribution.total())
-  }
+  claim if past.last() is some(last) { result.level == last.level + contributed(result.strands) }
 
   last = past.last() else return first_link(products.size)
   compared = products.sum(it => if it.comparisons.is_empty() { 0 } else { it.spending })

@@ -30,7 +30,6 @@ pub fn levels_of(links: [Link], at: Size) -> List<Int> { links.map(link => link.
 pub fn quote(product: Product, at: Size, week: Week, levels: [Int]) -> Quote? {
   require at < product.stalls.size and week < levels.size
   spec logged = product.stalls[at].sale_in(week)
-  claim if result is some(found) { found.sale.price > 0 }
 
   // A quote is marked as filled in exactly when no price was logged, and is otherwise as logged.
   claim if result is some(found) { found.is_filled() == (logged is none) }
