@@ -1,0 +1,32 @@
+// A book small enough to work out by hand, for the page tests.
+import json
+import test_tabs { BrowserTab, open_tab }
+import ./rules/book { Book }
+import ./rules/fixtures { add_stall, empty_book }
+
+// In week 2, tomatoes are 25% dearer because Ama's heap shrinks, and onions are 20% dearer. In week
+// 3 Ama asks 10% more, and Esi is away. So the index is 100, then 100 × 1.25^0.6 × 1.2^0.4 =
+// 122.98, and then 1.1^0.6 times that, which is 130.21.
+pub fn small_book() -> Book {
+  var book = empty_book(2)
+  tomatoes = book.add_product("Tomatoes", :tomato, 60)
+  ama = add_stall(edit book, tomatoes, "Ama", [20, 20, 22])
+  _ = add_stall(edit book, tomatoes, "Esi", [30, 30, 0])
+  _ = add_stall(
+    edit book,
+    book.add_product("Onions", :onion, 40),
+    "Abu",
+    [10, 12, 12],
+    measure: :bowl,
+  )
+  book.stall(ama).weigh(:heap, 0, 1000)
+  book.stall(ama).weigh(:heap, 1, 800)
+  book
+}
+
+pub fn open_book(book: Book) -> BrowserTab {
+  tab = open_tab("/")
+  tab.store(:local, "round-book", json.encode(book))
+  tab.reload()
+  tab
+}
