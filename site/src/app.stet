@@ -2,6 +2,7 @@
 // page in views/.
 import ./notebook
 import ./views/headline { Headline }
+import ./views/index_chart { IndexChart }
 import ./views/week_picker { WeekPicker }
 
 view Page() {
@@ -15,6 +16,6 @@ view Page() {
       </hgroup>
     </header>
     <div class="bar"><WeekPicker/></div>
-    <main><section class="sheet"><Headline/></section></main>
+    <main><section class="sheet"><Headline/><IndexChart/></section></main>
   </div>
 }
