@@ -17,7 +17,7 @@
   --corrections: light-dark(#c58a00, #e9b93d);
 }
 
-body { background: var(--paper) }
+html, body { background: var(--paper) }
 
 h1, h2, h3 { font-family: var(--font-heading); letter-spacing: 0 }
 

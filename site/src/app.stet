@@ -1,6 +1,7 @@
 // The page's frame. The rules are in rules/, the saved book in notebook.stet, and the parts of the
 // page in views/.
 import ./notebook
+import ./views/explanation { Explanation }
 import ./views/headline { Headline }
 import ./views/index_chart { IndexChart }
 import ./views/week_picker { WeekPicker }
@@ -16,6 +17,6 @@ view Page() {
       </hgroup>
     </header>
     <div class="bar"><WeekPicker/></div>
-    <main><section class="sheet"><Headline/><IndexChart/></section></main>
+    <main><section class="sheet"><Headline/><IndexChart/></section><Explanation/></main>
   </div>
 }

@@ -1,0 +1,75 @@
+// Says in plain sentences what happened at a product's stalls in one week.
+import ../rules/matching { Comparison, Weights, compare }
+import ../rules/product { Product }
+import ../rules/stall { Stall }
+import ../rules/units { Week, per_kilo }
+import ./wording { cedis, grams }
+
+pub fn of(product: Product, week: Week) -> List<Text> {
+  product.stalls.flat_map(stall => of_stall(product, stall, week))
+}
+
+fn of_stall(product: Product, stall: Stall, week: Week) -> List<Text> {
+  if stall.left == week and stall.joined < week { return ["{stall.seller} has left the round."] }
+  if not stall.is_on_round(week) { return [] }
+  if compare(product, stall, week) is some(found) { return changes(stall, found, week) }
+  [why_not_compared(stall, week)]
+}
+
+fn why_not_compared(stall: Stall, week: Week) -> Text {
+  last = stall.sale_before(week)
+  if stall.sale_in(week) is some(sale) {
+    (_, before) =
+      last else return "{stall.seller}'s first price is a starting point, and moves nothing."
+    return "{stall.seller} changed from the {before.measure.label} to the {sale.measure.label}. They can't be compared without a weighing of each."
+  }
+
+  missing = match stall.entries.get(week) {
+    some(:away) => "was away"
+    some(_) => "had none for sale"
+    none => "wasn't visited"
+  }
+
+  outcome = if last is none { "and has no price yet" } else { "so the price is filled in" }
+  "{stall.seller} {missing}, {outcome}."
+}
+
+fn changes(stall: Stall, found: Comparison, week: Week) -> List<Text> {
+  var sentences = List<Text>()
+  if found.since < week - 1 {
+    sentences.push("{stall.seller} is back, and a real price takes over from the filled-in one.")
+  }
+
+  if found.before.measure != found.now.measure and found.weights is some(weights) {
+    return sentences + [switch(stall.seller, found, weights)]
+  }
+
+  hers = "{stall.seller}'s {found.now.measure.label}"
+  if found.now.price != found.before.price {
+    sentences.push("{hers} went from {cedis(found.before.price)} to {cedis(found.now.price)}.")
+  }
+
+  if found.weights is some(weights) {
+    if weights.now != weights.before { sentences.push(resizing(hers, found, weights)) }
+  } else if stall.has_weighed(found.now.measure, week) {
+    sentences.push("{hers} had its first weighing, which is a starting point.")
+  }
+
+  sentences
+}
+
+fn switch(seller: Str, found: Comparison, weights: Weights) -> Text {
+  before = cedis(per_kilo(found.before.price, weights.before))
+  now = cedis(per_kilo(found.now.price, weights.now))
+  "{seller} changed from the {found.before.measure.label} at {before} a kilo to the {found.now.measure.label} at {now}."
+}
+
+fn resizing(hers: Str, found: Comparison, weights: Weights) -> Text {
+  has_shrunk = weights.now < weights.before
+  if weights.is_borrowed {
+    return "{hers} is unweighed, and is taken to have {if has_shrunk { "shrunk" } else { "grown" }} as its neighbour's did."
+  }
+
+  at_price = if found.now.price == found.before.price { ", at the same price" } else { "" }
+  "{hers} {if has_shrunk { "shrank" } else { "grew" }} from {grams(weights.before)} to {grams(weights.now)}{at_price}."
+}

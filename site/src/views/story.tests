@@ -1,0 +1,40 @@
+import ../rules/fixtures { add_stall, empty_book, sell }
+
+test "every way of missing a comparison has its own sentence" {
+  var book = empty_book(1)
+  id = book.add_product("Tomatoes", :tomato, 50)
+  _ = add_stall(edit book, id, "Ama", [20, 0])
+  _ = add_stall(edit book, id, "Esi", [20])
+  book.stall(add_stall(edit book, id, "Yaa", [0])).log(1, :none_for_sale)
+  _ = add_stall(edit book, id, "Afi", [0, 20])
+  book.stall(add_stall(edit book, id, "Abu", [20])).leave(1)
+  sell(edit book, add_stall(edit book, id, "Kofi", [20]), 1, 50, measure: :bowl)
+  expect of(book.products[0], 1) == [
+    "Ama was away, so the price is filled in.",
+    "Esi wasn't visited, so the price is filled in.",
+    "Yaa had none for sale, and has no price yet.",
+    "Afi's first price is a starting point, and moves nothing.",
+    "Abu has left the round.",
+    "Kofi changed from the heap to the bowl. They can't be compared without a weighing of each.",
+  ]
+}
+
+test "so does a return, a first weighing, a bigger heap and a switch of measure" {
+  var book = empty_book(2)
+  id = book.add_product("Tomatoes", :tomato, 50)
+  book.stall(add_stall(edit book, id, "Ama", [20, 0, 20])).weigh(:heap, 2, 900)
+  esi = add_stall(edit book, id, "Esi", [20, 20, 21])
+  book.stall(esi).weigh(:heap, 0, 900)
+  book.stall(esi).weigh(:heap, 2, 1000)
+  kofi = add_stall(edit book, id, "Kofi", [20, 20])
+  sell(edit book, kofi, 2, 50, measure: :bowl)
+  book.stall(kofi).weigh(:heap, 0, 1000)
+  book.stall(kofi).weigh(:bowl, 2, 2000)
+  expect of(book.products[0], 2) == [
+    "Ama is back, and a real price takes over from the filled-in one.",
+    "Ama's heap had its first weighing, which is a starting point.",
+    "Esi's heap went from GH₵20.00 to GH₵21.00.",
+    "Esi's heap grew from 900 g to 1,000 g.",
+    "Kofi changed from the heap at GH₵20.00 a kilo to the bowl at GH₵25.00.",
+  ]
+}
