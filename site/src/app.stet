@@ -1,9 +1,7 @@
 // The page's frame. The rules are in rules/, the saved book in notebook.stet, and the parts of the
 // page in views/.
 import ./notebook
-import ./views/explanation { Explanation }
-import ./views/headline { Headline }
-import ./views/index_chart { IndexChart }
+import ./views/index_screen { IndexScreen }
 import ./views/week_picker { WeekPicker }
 
 view Page() {
@@ -17,6 +15,6 @@ view Page() {
       </hgroup>
     </header>
     <div class="bar"><WeekPicker/></div>
-    <main><section class="sheet"><Headline/><IndexChart/></section><Explanation/></main>
+    <main><IndexScreen/></main>
   </div>
 }

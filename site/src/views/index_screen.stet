@@ -1,0 +1,12 @@
+import ./explanation { Explanation }
+import ./headline { Headline }
+import ./heap { ShrinkingHeap }
+import ./index_chart { IndexChart }
+
+pub view IndexScreen() {
+  <div class="overview">
+    <section class="sheet" aria-label="The index"><Headline/><IndexChart/></section>
+    <ShrinkingHeap/>
+    <Explanation/>
+  </div>
+}
