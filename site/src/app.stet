@@ -1,5 +1,6 @@
 // The page's frame. The rules are in rules/, the saved book in notebook.stet, and the parts of the
 // page in views/.
+import widgets/toasts
 import ./notebook
 import ./views/index_screen { IndexScreen }
 import ./views/week_picker { WeekPicker }
@@ -16,5 +17,6 @@ view Page() {
     </header>
     <div class="bar"><WeekPicker/></div>
     <main><IndexScreen/></main>
+    <toasts.ToastList/>
   </div>
 }

@@ -1,0 +1,79 @@
+// The measures that most need the scale, each with a field for what it weighed.
+import icons { Icon }
+import unicode
+import widgets/toasts
+import ../notebook
+import ../rules/reweighing { Need }
+import ../rules/typed
+import ./wording { grams }
+
+const shown_at_first = 5
+
+pub view WeighNext() {
+  var shows_all = false
+  live needs = notebook.needs
+  live shown = if @shows_all { @needs } else { @needs.first_items(shown_at_first).list() }
+
+  <section class="sheet" aria-label="Weigh next" tabindex="-1">
+    <header><h2>"Weigh next"</h2><Icon class="muted" name={icons.scale}/></header>
+    if @needs.is_empty() {
+      <p class="muted">"Nothing needs the scale this week."</p>
+    }
+    <ol key={notebook.week}>
+      for need in @shown { <NeedRow need={need}/> }
+    </ol>
+    if @needs.size > shown_at_first {
+      <button class="ghost" on.click={@shows_all = not @shows_all}>
+        if @shows_all { "Show fewer" } else { "Show all {@needs.size}" }
+      </button>
+    }
+  </section>
+}
+
+view NeedRow(need: Need) {
+  var text = ""
+  var problem: Text? = none
+  live title = "{need.seller}'s {need.measure.label} of {unicode.lower(need.product)}"
+
+  fn save() {
+    weight = typed.grams(@text) catch mistake {
+      @problem = mistake.message
+      return
+    }
+
+    message = "Saved {grams(weight)} for {@title}."
+    notebook.weigh(need.place, need.measure, weight)
+    toasts.show(message, kind: :success)
+  }
+
+  <li>
+    <h3>{@title}</h3>
+    <p class="reason" class.urgent={need.reason is :no_weight | :neighbour_changed(_, _, _)}>
+      {why(need)}
+    </p>
+    <form on.submit={save()}>
+      <span class="input">
+        <input
+          inputmode="decimal"
+          aria-label="Weight of {@title}"
+          placeholder="Weight"
+          value={edit @text}
+        />
+        <span>"g"</span>
+      </span>
+      <button aria-label="Save the weight of {@title}">"Save"</button>
+    </form>
+    if @problem is some(message) { <p class="problem" role="alert">{message}</p> }
+  </li>
+}
+
+pub fn why(need: Need) -> Text {
+  match need.reason {
+    :no_weight => "Never weighed, so there's no price by weight."
+    :neighbour_changed(seller, before, now) => {
+      "{seller}'s has gone from {grams(before)} to {grams(now)} since this one was weighed."
+    }
+    :only_borrowed => "Never weighed here. It borrows another stall's weight."
+    :stale => "Last weighed {need.weeks} weeks ago."
+  }
+}
