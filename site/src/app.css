@@ -24,3 +24,9 @@
 }
 
 main { display: grid; grid-template-columns: minmax(0, 1fr); gap: 1rem; padding: 0.5rem var(--edge) 4rem }
+.weeks { display: flex; gap: 0.6rem }
+
+@media (width < 44rem) {
+  .bar > :global(*), .weeks > :global(:first-child) { flex: 1 1 100%; min-width: 0 }
+  .bar :global([role=tab]) { flex: 1; justify-content: center }
+}

@@ -1,9 +1,22 @@
 // The page's frame. The rules are in rules/, the saved book in notebook.stet, and the parts of the
 // page in views/.
+import icons { Icon }
+import widgets/dialog
+import widgets/tabs
 import widgets/toasts
 import ./notebook
+import ./rules/quotes
+import ./views/wording
 import ./views/index_screen { IndexScreen }
+import ./views/round_screen { RoundScreen }
 import ./views/week_picker { WeekPicker }
+
+table Screen | label: Str {
+  index      | "Index"
+  round      | "Round"
+}
+
+var screen = Screen.index
 
 view Page() {
   <div class="page">
@@ -15,8 +28,47 @@ view Page() {
         <p>{notebook.current.market}</p>
       </hgroup>
     </header>
-    <div class="bar"><WeekPicker/></div>
-    <main><IndexScreen/></main>
+    <div class="bar">
+      <tabs.Tabs
+        id="screens"
+        aria-label="Screens"
+        items={Screen.all}
+        selected={@screen}
+        on.select={@screen = value}
+      >
+        view label(choice) { {choice.label} }
+      </tabs.Tabs>
+      <div class="weeks">
+        <WeekPicker/>
+        <button class="primary" on.click={start_next_week()}>
+          <Icon name={icons.plus}/>"New week"
+        </button>
+      </div>
+    </div>
+    <main>
+      <tabs.Panel id="screens">
+        match @screen {
+          :index => <IndexScreen/>
+          :round => <RoundScreen/>
+        }
+      </tabs.Panel>
+    </main>
+    <dialog.ConfirmDialog/>
     <toasts.ToastList/>
   </div>
+}
+
+// It asks before passing over an empty week, which also catches a double click.
+action start_next_week() {
+  skip if running
+
+  latest = notebook.current.last_week
+  if quotes.coverage(notebook.current.products, latest).visited == 0 {
+    question = "Nothing is logged for {wording.week(latest)}. Skip it?"
+    detail = "Its prices will be filled in, and you can still go back and log them."
+    if not await dialog.confirm(question, detail: detail, accept: "Skip the week") { return }
+  }
+
+  notebook.open_next_week() catch refusal { return toasts.show(refusal.message, kind: :error) }
+  @screen = :round
 }

@@ -30,3 +30,8 @@ pub fn open_book(book: Book) -> BrowserTab {
   tab.reload()
   tab
 }
+
+pub fn enter(tab: BrowserTab, field: Str, text: Str) {
+  tab.type(field, text)
+  tab.press("enter")
+}

@@ -5,6 +5,7 @@ import ./rules/index
 import ./rules/quotes
 import ./rules/reweighing
 import ./rules/sample
+import ./rules/stall { Entry }
 import ./rules/units { Grams, Measure, Week }
 
 live saved = storage.slot("round-book", sample.market(), from_text: book.read)
@@ -32,4 +33,24 @@ fn change<R: Owned>(make_change: pure fn(edit Book) -> R fails Refusal) -> R fai
 pub fn weigh(place: Place, measure: Measure, grams: Grams?) {
   when = @week
   change(it => it.stall(place).weigh(measure, when, grams))
+}
+
+pub fn log(place: Place, entry: Entry?) {
+  when = @week
+  change(it => it.stall(place).log(when, entry))
+}
+
+// Marks each of a product's stalls that has no entry yet as having none for sale.
+pub fn log_out_of_season(product_id: Int) {
+  when = @week
+  change(it => {
+    for edit stall in it.products[it.product_position(product_id)].stalls {
+      if stall.is_on_round(when) and not stall.entries.has(when) { stall.log(when, :none_for_sale) }
+    }
+  })
+}
+
+pub fn open_next_week() {
+  change(it => it.open_next_week())
+  @earlier_week = none
 }

@@ -1,0 +1,68 @@
+// The week's round: every stall to be visited, grouped by product.
+import ../notebook
+import ../rules/index
+import ../rules/product { Product }
+import ../rules/quotes
+import ./headline { WeeklyChange }
+import ./stall_row { StallRow }
+import ./wording
+
+pub view RoundScreen() {
+  <div class="round">
+    <Progress/>
+    for at, product in notebook.current.products {
+      <ProductSheet product={product} at={at}/>
+    }
+  </div>
+}
+
+view Progress() {
+  counts = notebook.coverage
+
+  <div class="progress">
+    <label>
+      <span class="visited">"{counts.visited} of {counts.stalls.with_noun("stall")} visited"</span>
+      <progress max={max(counts.stalls, 1)} value={counts.visited}></progress>
+    </label>
+    <p>
+      if counts.visited < counts.stalls { "Index so far " } else { "Index " }
+      <b class="figure index">"{index.points(notebook.links[notebook.week].level)}"</b>
+      " "
+      <WeeklyChange/>
+    </p>
+  </div>
+}
+
+view ProductSheet(product: Product, at: Size) {
+  live levels = quotes.levels_of(notebook.links, at)
+  live stalls = product.stalls_on_round(notebook.week)
+
+  <section class="sheet" aria-label={product.name}>
+    <header>
+      <h2><span aria-hidden="true">"{product.picture.emoji} "</span>{product.name}</h2>
+      <div class="row">
+        if @stalls.any(stall => not stall.entries.has(notebook.week)) {
+          <button
+            class="ghost small"
+            aria-label="Out of season: {product.name}"
+            on.click={notebook.log_out_of_season(product.id)}
+          >
+            "Out of season"
+          </button>
+        }
+      </div>
+    </header>
+    if @stalls.is_empty() {
+      <p class="muted">"Nobody is visited for this in {wording.week(notebook.week)}."</p>
+    }
+    <ul key={notebook.week}>
+      for position, stall in product.stalls if stall.is_on_round(notebook.week) {
+        <StallRow
+          product={product}
+          stall={stall}
+          quote={quotes.quote(product, position, notebook.week, @levels)}
+        />
+      }
+    </ul>
+  </section>
+}

@@ -1,0 +1,109 @@
+import test_tabs { BrowserTab, css }
+import ../helpers { enter, open_book, small_book }
+
+with test_tabs
+
+fn open_round() -> BrowserTab {
+  tab = open_book(small_book())
+  tab.click("Round")
+  tab
+}
+
+test "each stall shows its price by weight, and where the weight came from" {
+  tab = open_round()
+  expect tab.texts(css(".kilo"))
+    == ["GH₵27.50 a kilo +10.0%", "GH₵41.25 a kilo filled in", "GH₵12.00 per bowl"]
+  expect tab.texts(css(".basis"))
+    == ["800 g, weighed in week 2", "Carried on from week 2", "Not weighed yet"]
+  tab.click("Earlier week")
+  expect tab.texts(css(".kilo"))
+    == ["GH₵25.00 a kilo +25.0%", "GH₵37.50 a kilo +25.0%", "GH₵12.00 per bowl +20.0%"]
+  expect tab.texts(css(".basis"))[..2] == ["800 g, weighed this week", "800 g, borrowed from Ama"]
+  expect tab.value("Price of Ama's tomatoes") == "20.00"
+    and tab.value("Weight of Ama's tomatoes") == "800"
+}
+
+test "a new week is filled in until it's logged, and is kept" {
+  tab = open_book(small_book())
+  tab.click("New week")
+  expect tab.is_visible("0 of 3 stalls visited") and tab.count(css(".filled-mark")) == 3
+  expect tab.texts(css(".index")) == ["130.21"]
+  tab.click("Same as last time: Ama's tomatoes")
+  enter(tab, "Price of Esi's tomatoes", "33")
+  expect tab.is_focused("Price of Abu's onions")
+  tab.click("Index")
+  expect tab.is_visible("Provisional: 1 stall not visited")
+  tab.click("Round")
+  enter(tab, "Price of Abu's onions", "10")
+  expect tab.is_visible("3 of 3 stalls visited") and tab.count(css(".filled-mark")) == 0
+
+  // Esi's price is just what was filled in, and onions are back where they began: 100 × 1.375^0.6.
+  tab.reload()
+  expect tab.texts(css(".index")) == ["121.05"]
+}
+
+test "a price of zero is refused, and the one before it stays" {
+  tab = open_round()
+  enter(tab, "Price of Ama's tomatoes", "0")
+  expect tab.has_text(css(".problem"), "“0” wasn't saved. Nothing is priced at zero.")
+  expect tab.value("Price of Ama's tomatoes") == "22.00" and tab.texts(css(".index")) == ["130.21"]
+  enter(tab, "Price of Ama's tomatoes", "")
+  expect tab.count(css(".problem")) == 0 and tab.is_visible("2 of 3 stalls visited")
+}
+
+test "what's out of season is filled in and marked, and the index holds" {
+  tab = open_book(small_book())
+  tab.click("New week")
+  tab.click("Same as last time: Ama's tomatoes")
+  tab.click("Out of season: Onions")
+  expect tab.texts(css(".kilo"))[2] == "GH₵12.00 per bowl filled in"
+  expect tab.texts(css(".index")) == ["130.21"]
+  tab.click("Out of season: Tomatoes")
+  expect tab.value("Price of Ama's tomatoes") == "22.00" and tab.is_visible("3 of 3 stalls visited")
+  tab.click("None for sale: Abu's onions")
+  expect tab.is_visible("2 of 3 stalls visited")
+}
+
+test "a weighing stays with its measure when the measure is changed" {
+  tab = open_round()
+  enter(tab, "Weight of Ama's tomatoes", "500")
+  expect tab.texts(css(".kilo"))[0] == "GH₵44.00 a kilo +76.0%"
+  expect tab.has_text(css(".caution"), "big change")
+  expect tab.texts(css(".kilo"))[2].starts_with("GH₵12.00 per bowl")
+  tab.type("Measure of Ama's tomatoes", "bowl")
+  expect tab.texts(css(".kilo"))[0] == "GH₵22.00 per bowl"
+    and tab.value("Weight of Ama's tomatoes") == ""
+  expect tab.has_text(css(".caution"), "500 g was for the heap")
+  tab.click("Rub it out")
+  tab.type("Measure of Ama's tomatoes", "heap")
+  expect tab.texts(css(".kilo"))[0] == "GH₵27.50 a kilo +10.0%"
+}
+
+test "a measure can be chosen before its price, and isn't carried to another week" {
+  tab = open_round()
+  tab.type("Measure of Esi's tomatoes", "basket")
+  enter(tab, "Price of Esi's tomatoes", "90")
+  expect tab.texts(css(".kilo"))[1] == "GH₵90.00 per basket"
+  tab.click("Earlier week")
+  expect tab.value("Measure of Esi's tomatoes") == "heap"
+}
+
+test "a price that's typed and left goes into the week that it was typed in" {
+  tab = open_round()
+  tab.type("Price of Abu's onions", "15")
+  tab.click("Earlier week")
+  expect tab.value("Price of Abu's onions") == "12.00"
+  tab.click("Later week")
+  expect tab.value("Price of Abu's onions") == "15.00"
+}
+
+test "an empty week isn't passed over without asking" {
+  tab = open_round()
+  tab.click("New week")
+  tab.click("New week")
+  tab.click("Cancel")
+  expect tab.value("Week") == "3"
+  tab.click("New week")
+  tab.click("Skip the week")
+  expect tab.value("Week") == "4"
+}

@@ -1,0 +1,43 @@
+.stall {
+  display: grid;
+  grid-template:
+    "seller price measure weight shortcuts result menu" minmax(2.6rem, auto)
+    ". remarks remarks remarks remarks remarks remarks" auto
+    / minmax(6rem, 1fr) 9.5rem 10.5rem 8rem auto 15rem 2.3rem;
+  align-items: center;
+  column-gap: 0.6rem;
+  margin: 0;
+  padding: 0.45rem 0;
+  border-top: 1px solid var(--rule);
+}
+
+h3 { display: flex; grid-area: seller; align-items: center; gap: 0.5rem; font: 600 1rem var(--font-sans); overflow-wrap: anywhere }
+
+/* The ring fills once the stall has been visited. */
+h3::before { content: ""; flex: none; width: 0.7rem; height: 0.7rem; border: 2px solid var(--input); border-radius: 50% }
+.visited h3::before { border-color: var(--cheaper); background: var(--cheaper) }
+
+.price { grid-area: price }
+.measure { grid-area: measure; width: 100%; min-width: 0 }
+.weight { grid-area: weight }
+.shortcuts { grid-area: shortcuts; justify-self: start }
+.result { grid-area: result; min-width: 0; padding-left: 0.4rem }
+.remarks { grid-area: remarks }
+.input { min-width: 0 }
+input { scroll-margin-block: 6rem; font-variant-numeric: tabular-nums }
+
+@media (width < 68rem) {
+  .stall {
+    grid-template:
+      "seller result result menu" minmax(2.6rem, auto)
+      "price price measure measure"
+      "weight weight shortcuts shortcuts"
+      "remarks remarks remarks remarks"
+      / minmax(0, 1fr) 1.5rem minmax(0, 1.2fr) 2.3rem;
+    gap: 0.4rem 0.5rem;
+  }
+
+  .result { padding: 0; text-align: end }
+  .shortcuts { justify-self: stretch }
+  .shortcuts button { flex: 1; padding-inline: 0.3rem }
+}

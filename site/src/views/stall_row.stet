@@ -1,0 +1,139 @@
+// One stall's line in the round, where its price, measure and weight are written.
+import unicode
+import ../notebook
+import ../rules/book { Place }
+import ../rules/product { Product }
+import ../rules/quotes { Quote }
+import ../rules/stall { Entry, Sale, Stall }
+import ../rules/typed
+import ../rules/units { Measure }
+import ./stall_price { Cautions, KiloPrice }
+
+pub view StallRow(product: Product, stall: Stall, quote: Quote?) {
+  // A measure that's chosen before its price has nowhere to be saved yet.
+  var chosen: Measure? = none
+  var problem: Text? = none
+
+  live place = Place { product: product.id, stall: stall.id }
+  live who = "{stall.seller}'s {unicode.lower(product.name)}"
+  live entry = stall.entries.get(notebook.week)
+  live sale = stall.sale_in(notebook.week)
+  live last_sale = stall.sale_before(notebook.week).map(it => it.1)
+  live measure = @sale?.measure else @chosen else stall.measure_in(notebook.week)
+
+  fn log(written: Entry?) {
+    @problem = none
+    notebook.log(@place, written)
+  }
+
+  fn enter_price(text: Str) {
+    @chosen = @measure
+    if text.is_blank() {
+      return log(if @sale is none { @entry } else { none })
+    }
+
+    price = typed.price(text) catch mistake { return refuse(text, mistake) }
+    log(:sold(Sale { price, measure: @measure }))
+  }
+
+  fn choose(picked: Measure) {
+    @chosen = picked
+    if @sale is some(sold) { log(:sold(Sale { ..sold, measure: picked })) }
+  }
+
+  fn enter_weight(text: Str) {
+    @problem = none
+    if text.is_blank() { return notebook.weigh(@place, @measure, none) }
+    notebook.weigh(@place, @measure, typed.grams(text) catch mistake {
+      return refuse(text, mistake)
+    })
+  }
+
+  fn refuse(text: Str, mistake: typed.Mistake) {
+    @problem = "“{text.trim()}” wasn't saved. {mistake.message}"
+  }
+
+  <li class="stall" class.visited={@entry is not none}>
+    <h3>{stall.seller}</h3>
+    <span class="input price">
+      <span>"GH₵"</span>
+      <input
+        id={price_id(@place)}
+        inputmode="decimal"
+        enterkeyhint="next"
+        aria-label="Price of {@who}"
+        placeholder={if @last_sale is some(last) { "was {last.price}" } else { "Price" }}
+        value={@sale.map(it => "{it.price}") else ""}
+        on.change={enter_price(value)}
+        on.keydown.enter={focus_price_after(@place)}
+      />
+    </span>
+    <select
+      class="measure"
+      aria-label="Measure of {@who}"
+      value={@measure}
+      on.change={choose(value)}
+    >
+      for option in Measure.all { <option value={option.name}>"per {option.label}"</option> }
+    </select>
+    <span class="input weight">
+      <input
+        key={@measure}
+        inputmode="decimal"
+        aria-label="Weight of {@who}"
+        placeholder="If weighed"
+        value={stall.weighed_in(@measure, notebook.week).map(it => "{it}") else ""}
+        on.change={enter_weight(value)}
+      />
+      <span>"g"</span>
+    </span>
+    <Shortcuts who={@who} entry={@entry} last_sale={@last_sale} on.log={log(value)}/>
+    <div class="result"><KiloPrice product={product} stall={stall} quote={quote}/></div>
+    <div class="remarks">
+      if @problem is some(message) { <p class="problem" role="alert">{message}</p> }
+      <Cautions product={product} stall={stall} measure={@measure}/>
+    </div>
+  </li>
+}
+
+// Most weeks, a stall takes one press. Pressing Away or None again rubs it out.
+view Shortcuts(who: Str, entry: Entry?, last_sale: Sale?, on.log: Entry?) {
+  <div class="segmented shortcuts" role="group" aria-label="Quick entry for {who}">
+    <button
+      aria-label="Same as last time: {who}"
+      aria-pressed={last_sale is some(last) and entry == Entry.sold(last)}
+      disabled={last_sale is none}
+      on.click={if last_sale is some(last) { on.log(:sold(last)) }}
+    >
+      "Same"
+    </button>
+    <button
+      aria-label="Away: {who}"
+      aria-pressed={entry == Entry.away}
+      on.click={on.log(toggled(entry, :away))}
+    >
+      "Away"
+    </button>
+    <button
+      aria-label="None for sale: {who}"
+      aria-pressed={entry == Entry.none_for_sale}
+      on.click={on.log(toggled(entry, :none_for_sale))}
+    >
+      "None"
+    </button>
+  </div>
+}
+
+fn toggled(entry: Entry?, pressed: Entry) -> Entry? {
+  if entry == pressed { none } else { pressed }
+}
+
+fn price_id(place: Place) -> HtmlName { "price-{place.product}-{place.stall}" }
+
+fn focus_price_after(place: Place) {
+  places = notebook.current.products.flat_map(
+    product => product.stalls_on_round(notebook.week)
+      .map(stall => Place { product: product.id, stall: stall.id })
+  )
+  if places.get((places.find(place) else return) + 1) is some(next) { Window.focus(price_id(next)) }
+}
