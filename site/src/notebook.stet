@@ -2,11 +2,12 @@
 import storage
 import ./rules/book { Book, Place, Refusal }
 import ./rules/index
+import ./rules/product { Picture, Spending }
 import ./rules/quotes
 import ./rules/reweighing
 import ./rules/sample
 import ./rules/stall { Entry }
-import ./rules/units { Grams, Measure, Week }
+import ./rules/units { Grams, Measure, Name, Week }
 
 live saved = storage.slot("round-book", sample.market(), from_text: book.read)
 
@@ -54,3 +55,13 @@ pub fn open_next_week() {
   change(it => it.open_next_week())
   @earlier_week = none
 }
+
+pub fn add_product(name: Name, picture: Picture, spending: Spending) {
+  _ = change(it => it.add_product(name, picture, spending))
+}
+
+pub fn edit_product(id: Int, name: Name, picture: Picture, spending: Spending) {
+  change(it => it.edit_product(id, name, picture, spending))
+}
+
+pub fn delete_product(id: Int) { change(it => it.delete_product(id)) }

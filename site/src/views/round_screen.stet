@@ -4,6 +4,7 @@ import ../rules/index
 import ../rules/product { Product }
 import ../rules/quotes
 import ./headline { WeeklyChange }
+import ./product_form { AddProductButton, EditProductButton }
 import ./stall_row { StallRow }
 import ./wording
 
@@ -13,6 +14,7 @@ pub view RoundScreen() {
     for at, product in notebook.current.products {
       <ProductSheet product={product} at={at}/>
     }
+    <div><AddProductButton/></div>
   </div>
 }
 
@@ -50,6 +52,7 @@ view ProductSheet(product: Product, at: Size) {
             "Out of season"
           </button>
         }
+        <EditProductButton product={product}/>
       </div>
     </header>
     if @stalls.is_empty() {

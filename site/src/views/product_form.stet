@@ -1,0 +1,111 @@
+// Adding a product to the basket, changing one, and deleting one.
+import icons { Icon }
+import widgets/dialog
+import ../notebook
+import ../rules/product { Picture, Product, Spending }
+import ./form { FormDialog, name_from }
+
+pub view AddProductButton() {
+  var is_open = false
+
+  <button on.click={@is_open = true}><Icon name={icons.plus}/>"Add a product"</button>
+  if @is_open {
+    <ProductForm key="new" product={none} on.close={@is_open = false}/>
+  }
+}
+
+pub view EditProductButton(product: Product) {
+  var is_open = false
+
+  <button class="ghost icon small" aria-label="Edit {product.name}" on.click={@is_open = true}>
+    <Icon name={icons.pencil}/>
+  </button>
+  if @is_open {
+    <ProductForm key={product.id} product={product} on.close={@is_open = false}/>
+  }
+}
+
+view ProductForm(product: Product?, on.close) {
+  var name: Text = product?.name else ""
+  var spending = product.map(it => "{it.spending}") else ""
+  var picture = product?.picture else Picture.basket
+  var problem: Text? = none
+
+  fn refuse(message: Str) { @problem = message }
+
+  fn save() {
+    valid_name = name_from(@name) else return refuse("Give the product a name.")
+    amount = Spending.of(@spending.trim().to_int() else 0)
+      else return refuse("Write the spending in whole cedis, from 1 to 10000.")
+    _ = {
+      if product is some(existing) {
+        notebook.edit_product(existing.id, valid_name, @picture, amount)
+      } else {
+        notebook.add_product(valid_name, @picture, amount)
+      }
+    } catch refusal {
+      return refuse(refusal.message)
+    }
+
+    on.close()
+  }
+
+  <FormDialog
+    title={if product is none { "Add a product" } else { "Edit the product" }}
+    accept="Save product"
+    problem={@problem}
+    on.accept={save()}
+    on.close={on.close()}
+  >
+    <label>
+      "Name" <input autofocus maxlength="40" placeholder="Tomatoes" value={edit @name}/>
+    </label>
+    <label>
+      "A household's weekly spending, in cedis"
+      <input
+        inputmode="numeric"
+        placeholder="50"
+        aria-describedby="spending-hint"
+        value={edit @spending}
+      />
+      <small id="spending-hint" aria-hidden="true">
+        "This sets its share of the basket, for past weeks too. A rough figure will do."
+      </small>
+    </label>
+    <fieldset class="pictures">
+      <legend>"Picture"</legend>
+      for choice in Picture.all {
+        <button
+          type="button"
+          class="ghost"
+          aria-label={choice.label}
+          aria-pressed={choice == @picture}
+          on.click={@picture = choice}
+        >
+          {choice.emoji}
+        </button>
+      }
+    </fieldset>
+    if product is some(existing) {
+      <p>
+        <button type="button" class="link danger" on.click={delete(existing.id, existing.name)}>
+          "Delete this product"
+        </button>
+      </p>
+    }
+  </FormDialog>
+}
+
+action delete(id: Int, name: Text) {
+  skip if running
+
+  detail = "All its prices and weighings go too, and past weeks of the index are worked out again without them."
+  if await dialog.confirm(
+    "Delete {name}?",
+    detail: detail,
+    accept: "Delete",
+    is_destructive: true,
+  ) {
+    notebook.delete_product(id)
+  }
+}
