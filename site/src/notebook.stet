@@ -4,6 +4,7 @@ import ./rules/book { Book, Place, Refusal }
 import ./rules/index
 import ./rules/product { Picture, Spending }
 import ./rules/quotes
+import ./rules/replacement { Newcomer }
 import ./rules/reweighing
 import ./rules/sample
 import ./rules/stall { Entry }
@@ -65,3 +66,25 @@ pub fn edit_product(id: Int, name: Name, picture: Picture, spending: Spending) {
 }
 
 pub fn delete_product(id: Int) { change(it => it.delete_product(id)) }
+
+pub fn add_seller(product_id: Int, seller: Name, measure: Measure) {
+  when = @week
+  _ = change(it => it.add_seller(product_id, seller, measure, when))
+}
+
+pub fn replace_seller(place: Place, newcomer: Newcomer) {
+  change(it => replacement.replace_seller(edit it, place, newcomer))
+}
+
+pub fn rename_seller(place: Place, seller: Name) { change(it => it.rename_seller(place, seller)) }
+
+pub fn stop_visiting(place: Place) {
+  change(it => {
+    latest = it.last_week
+    it.stall(place).leave(latest)
+  })
+}
+
+pub fn resume_visiting(place: Place) { change(it => it.stall(place).left = none) }
+
+pub fn delete_seller(place: Place) { change(it => it.delete_seller(place)) }

@@ -5,6 +5,7 @@ import ../rules/product { Product }
 import ../rules/quotes
 import ./headline { WeeklyChange }
 import ./product_form { AddProductButton, EditProductButton }
+import ./seller_forms { AddSellerButton }
 import ./stall_row { StallRow }
 import ./wording
 
@@ -52,6 +53,7 @@ view ProductSheet(product: Product, at: Size) {
             "Out of season"
           </button>
         }
+        <AddSellerButton product={product}/>
         <EditProductButton product={product}/>
       </div>
     </header>

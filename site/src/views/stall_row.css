@@ -22,6 +22,7 @@ h3::before { content: ""; flex: none; width: 0.7rem; height: 0.7rem; border: 2px
 .weight { grid-area: weight }
 .shortcuts { grid-area: shortcuts; justify-self: start }
 .result { grid-area: result; min-width: 0; padding-left: 0.4rem }
+.more { grid-area: menu }
 .remarks { grid-area: remarks }
 .input { min-width: 0 }
 input { scroll-margin-block: 6rem; font-variant-numeric: tabular-nums }

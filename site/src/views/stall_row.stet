@@ -7,6 +7,7 @@ import ../rules/quotes { Quote }
 import ../rules/stall { Entry, Sale, Stall }
 import ../rules/typed
 import ../rules/units { Measure }
+import ./seller_menu { SellerMenu }
 import ./stall_price { Cautions, KiloPrice }
 
 pub view StallRow(product: Product, stall: Stall, quote: Quote?) {
@@ -54,7 +55,10 @@ pub view StallRow(product: Product, stall: Stall, quote: Quote?) {
   }
 
   <li class="stall" class.visited={@entry is not none}>
-    <h3>{stall.seller}</h3>
+    <h3>
+      {stall.seller}
+      if stall.left == notebook.week + 1 { <span class="badge">"leaving"</span> }
+    </h3>
     <span class="input price">
       <span>"GH₵"</span>
       <input
@@ -89,6 +93,7 @@ pub view StallRow(product: Product, stall: Stall, quote: Quote?) {
     </span>
     <Shortcuts who={@who} entry={@entry} last_sale={@last_sale} on.log={log(value)}/>
     <div class="result"><KiloPrice product={product} stall={stall} quote={quote}/></div>
+    <div class="more"><SellerMenu product={product} stall={stall}/></div>
     <div class="remarks">
       if @problem is some(message) { <p class="problem" role="alert">{message}</p> }
       <Cautions product={product} stall={stall} measure={@measure}/>

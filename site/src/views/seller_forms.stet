@@ -1,0 +1,142 @@
+// The forms for adding a seller, replacing one, and correcting a name.
+import icons { Icon }
+import widgets/toasts
+import ../notebook
+import ../rules/book { Place }
+import ../rules/index
+import ../rules/product { Product }
+import ../rules/replacement { Newcomer }
+import ../rules/stall { Sale }
+import ../rules/typed
+import ../rules/units { Measure }
+import ./form { FormDialog, name_from }
+import ./wording
+
+const no_name = "Give the seller a name."
+
+pub view AddSellerButton(product: Product) {
+  var is_open = false
+
+  <button
+    class="ghost small"
+    aria-label="Add a seller of {product.name}"
+    on.click={@is_open = true}
+  >
+    <Icon name={icons.plus}/>"Seller"
+  </button>
+  if @is_open {
+    <AddForm key={product.id} product={product} on.close={@is_open = false}/>
+  }
+}
+
+view AddForm(product: Product, on.close) {
+  var name = ""
+  var measure = product.stalls.last()?.first_measure else Measure.heap
+  var problem: Text? = none
+
+  fn refuse(message: Str) { @problem = message }
+
+  fn save() {
+    seller = name_from(@name) else return refuse(no_name)
+    notebook.add_seller(product.id, seller, @measure) catch refusal {
+      return refuse(refusal.message)
+    }
+
+    on.close()
+  }
+
+  <FormDialog
+    title="Add a seller of {product.name}"
+    accept="Add seller"
+    problem={@problem}
+    on.accept={save()}
+    on.close={on.close()}
+  >
+    <p class="muted">
+      "They join the round in {wording.week(notebook.week)}, and count in the index from their second price."
+    </p>
+    <NameField name={edit @name}/>
+    <MeasureField measure={edit @measure}/>
+  </FormDialog>
+}
+
+pub view ReplaceForm(place: Place, seller: Str, usual: Measure, on.close) {
+  var name = ""
+  var measure = usual
+  var price = ""
+  var weight = ""
+  var problem: Text? = none
+
+  fn refuse(message: Str) { @problem = message }
+
+  fn save() {
+    new_seller = name_from(@name) else return refuse(no_name)
+    newcomer = (Newcomer {
+      seller: new_seller,
+      sale: Sale { price: typed.price(@price), measure: @measure },
+      grams: if @weight.is_blank() { none } else { typed.grams(@weight) },
+    }) catch mistake {
+      return refuse(mistake.message)
+    }
+
+    notebook.replace_seller(place, newcomer) catch refusal { return refuse(refusal.message) }
+    figure = index.points(notebook.links[notebook.week].level)
+    toasts.show("{newcomer.seller} replaces {seller}. The index stays at {figure}.", kind: :success)
+    on.close()
+  }
+
+  <FormDialog
+    title="Replace {seller}"
+    accept="Replace seller"
+    problem={@problem}
+    on.accept={save()}
+    on.close={on.close()}
+  >
+    <p class="muted">
+      "The new seller's first price is only a starting point. However dear it is, the index won't move, and {seller}'s past prices stay in the book."
+    </p>
+    <NameField name={edit @name}/>
+    <MeasureField measure={edit @measure}/>
+    <label>"Price this week, in cedis" <input inputmode="decimal" value={edit @price}/></label>
+    <label>"Weight in grams, if weighed" <input inputmode="decimal" value={edit @weight}/></label>
+  </FormDialog>
+}
+
+pub view RenameForm(place: Place, seller: Str, on.close) {
+  var name: Text = seller
+  var problem: Text? = none
+
+  fn refuse(message: Str) { @problem = message }
+
+  fn save() {
+    corrected = name_from(@name) else return refuse(no_name)
+    notebook.rename_seller(place, corrected) catch refusal { return refuse(refusal.message) }
+    on.close()
+  }
+
+  <FormDialog
+    title="Correct the name"
+    accept="Save name"
+    problem={@problem}
+    on.accept={save()}
+    on.close={on.close()}
+  >
+    <p class="muted">
+      "If it's a different person, use Replace instead, or their prices will be compared with {seller}'s."
+    </p>
+    <NameField name={edit @name}/>
+  </FormDialog>
+}
+
+view NameField(edit name: Text) {
+  <label>"Seller's name" <input autofocus maxlength="40" value={edit @name}/></label>
+}
+
+view MeasureField(edit measure: Measure) {
+  <label>
+    "Sells by the"
+    <select value={edit @measure}>
+      for option in Measure.all { <option value={option.name}>{option.label}</option> }
+    </select>
+  </label>
+}

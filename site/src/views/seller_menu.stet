@@ -1,0 +1,68 @@
+// All that can be done about a seller, apart from logging her prices.
+import icons { Icon }
+import unicode
+import widgets/dialog
+import widgets/menus { Menu, MenuItem }
+import ../notebook
+import ../rules/book { Place }
+import ../rules/product { Product }
+import ../rules/stall { Stall }
+import ./seller_forms { RenameForm, ReplaceForm }
+
+type Form = replace | rename
+
+pub view SellerMenu(product: Product, stall: Stall) {
+  var form: Form? = none
+  live place = Place { product: product.id, stall: stall.id }
+
+  // Sellers leave in the latest week, so that the prices already logged for them all stay in use.
+  live aside = if notebook.is_latest_week { "" } else { " (in the latest week)" }
+
+  <Menu class="ghost icon" aria-label="More for {stall.seller}'s {unicode.lower(product.name)}">
+    view label() { <Icon name={icons.ellipsis}/> }
+    if stall.left is none {
+      <MenuItem disabled={not notebook.is_latest_week} on.click={@form = :replace}>
+        "Replace{@aside}"
+      </MenuItem>
+      <MenuItem disabled={not notebook.is_latest_week} on.click={notebook.stop_visiting(@place)}>
+        "Stop visiting{@aside}"
+      </MenuItem>
+    } else {
+      <MenuItem on.click={notebook.resume_visiting(@place)}>"Put back on the round"</MenuItem>
+    }
+    <MenuItem on.click={@form = :rename}>"Correct the name"</MenuItem>
+    <MenuItem class="danger" on.click={delete(@place, stall.seller)}>
+      "Delete from the book"
+    </MenuItem>
+  </Menu>
+  match @form {
+    some(:replace) => <ReplaceForm
+      key={stall.id}
+      place={@place}
+      seller={stall.seller}
+      usual={stall.measure_in(notebook.week)}
+      on.close={@form = none}
+    />
+    some(:rename) => <RenameForm
+      key={stall.id}
+      place={@place}
+      seller={stall.seller}
+      on.close={@form = none}
+    />
+    none => {}
+  }
+}
+
+action delete(place: Place, seller: Text) {
+  skip if running
+
+  detail = "Their prices and weighings go too, which can change past weeks of the index. To keep those, stop visiting instead."
+  if await dialog.confirm(
+    "Delete {seller}?",
+    detail: detail,
+    accept: "Delete",
+    is_destructive: true,
+  ) {
+    notebook.delete_seller(place)
+  }
+}

@@ -1,0 +1,80 @@
+import test_tabs { BrowserTab, css }
+import ../helpers { enter, open_book, small_book }
+
+with test_tabs
+
+fn choose(tab: BrowserTab, stall: Str, item: Str) {
+  tab.click("More for {stall}")
+  tab.click(item)
+}
+
+test "a dearer replacement with a smaller heap leaves the index where it was, that week and the next" {
+  tab = open_book(small_book())
+  tab.click("New week")
+  choose(tab, "Ama's tomatoes", "Replace")
+  tab.type("Seller's name", "Efua")
+  tab.type("Price this week, in cedis", "60")
+  tab.type("Weight in grams, if weighed", "400")
+  tab.click("Replace seller")
+  expect tab.is_visible("Efua replaces Ama. The index stays at 130.21.")
+  expect tab.texts(css(".stall h3")) == ["Esi", "Efua", "Abu"]
+  expect tab.texts(css(".kilo"))[1] == "GH₵150.00 a kilo" and tab.texts(css(".index")) == ["130.21"]
+  tab.click("New week")
+  tab.click("Same as last time: Efua's tomatoes")
+  expect tab.texts(css(".index")) == ["130.21"]
+  tab.type("Week", "2")
+  expect tab.texts(css(".stall h3")) == ["Ama leaving", "Esi", "Abu"]
+}
+
+test "a replacement that's refused changes nothing" {
+  tab = open_book(small_book())
+  tab.click("Round")
+  choose(tab, "Ama's tomatoes", "Replace")
+  tab.type("Seller's name", "esi")
+  tab.type("Price this week, in cedis", "0")
+  tab.click("Replace seller")
+  expect tab.has_text(css(".problem"), "Nothing is priced at zero.")
+  tab.type("Price this week, in cedis", "25")
+  tab.click("Replace seller")
+  expect tab.has_text(css(".problem"), "already listed")
+  tab.click("Cancel")
+  expect tab.texts(css(".stall h3")) == ["Ama", "Esi", "Abu"]
+}
+
+test "an added seller counts from her second price" {
+  tab = open_book(small_book())
+  tab.click("Round")
+  tab.click("Add a seller of Onions")
+  tab.type("Seller's name", "Yaa")
+  expect tab.value("Sells by the") == "bowl"
+  tab.click("Add seller")
+  enter(tab, "Price of Yaa's onions", "100")
+  expect tab.texts(css(".index")) == ["130.21"]
+  tab.click("New week")
+  enter(tab, "Price of Yaa's onions", "110")
+  expect tab.texts(css(".index")) == ["143.23"]
+}
+
+test "a seller can be stood down, put back, renamed and deleted" {
+  tab = open_book(small_book())
+  tab.click("Round")
+  choose(tab, "Abu's onions", "Stop visiting")
+  expect tab.texts(css(".stall h3"))[2] == "Abu leaving" and tab.texts(css(".index")) == ["130.21"]
+  choose(tab, "Abu's onions", "Put back on the round")
+  choose(tab, "Abu's onions", "Correct the name")
+  tab.type("Seller's name", "Abubakar")
+  tab.click("Save name")
+  expect tab.texts(css(".stall h3")) == ["Ama", "Esi", "Abubakar"]
+  choose(tab, "Abubakar's onions", "Delete from the book")
+  tab.click("Delete")
+  expect tab.is_visible("Nobody is visited for this in week 3.")
+    and tab.texts(css(".index")) == ["137.50"]
+}
+
+test "nobody can be replaced in a past week" {
+  tab = open_book(small_book())
+  tab.click("Round")
+  tab.click("Earlier week")
+  tab.click("More for Ama's tomatoes")
+  expect tab.is_disabled("Replace (in the latest week)")
+}
