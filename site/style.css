@@ -32,11 +32,12 @@ h1, h2, h3 { font-family: var(--font-heading); letter-spacing: 0 }
   background: var(--sheet);
 }
 
-.sheet :where(h2, h3) { margin: 0 }
+.sheet :where(h2, h3, p) { margin: 0 }
 .sheet h2 { font-size: 1.3rem }
 .sheet > header { display: flex; flex-wrap: wrap; align-items: center; justify-content: space-between; gap: 0.5rem 1rem }
 
 .figure { font-variant-numeric: tabular-nums; white-space: nowrap }
 .dearer { color: var(--dearer) }
 .cheaper { color: var(--cheaper) }
+.link.danger { color: var(--destructive) }
 .problem { color: var(--destructive); font-size: 0.88rem; overflow-wrap: anywhere }

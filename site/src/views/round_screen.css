@@ -15,6 +15,7 @@
 
 .progress label { display: flex; flex: 0 1 24rem; align-items: center; gap: 0.8rem; white-space: nowrap }
 progress { flex: 1; min-width: 3rem }
+.progress p { margin: 0 }
 .index { font: 700 1.4rem var(--font-heading) }
 
 .sheet { gap: 0.5rem; padding-block: 0.8rem 0.3rem }

@@ -47,10 +47,10 @@ view ProductSheet(product: Product, at: Size) {
         if @stalls.any(stall => not stall.entries.has(notebook.week)) {
           <button
             class="ghost small"
-            aria-label="Out of season: {product.name}"
+            aria-label="Mark out of season: {product.name}"
             on.click={notebook.log_out_of_season(product.id)}
           >
-            "Out of season"
+            "Mark out of season"
           </button>
         }
         <AddSellerButton product={product}/>

@@ -23,6 +23,12 @@ test "each stall shows its price by weight, and where the weight came from" {
     and tab.value("Weight of Ama's tomatoes") == "800"
 }
 
+test "the stalls that need the scale say so" {
+  tab = open_round()
+  expect tab.attribute("Weight of Ama's tomatoes", "placeholder") == "If weighed"
+  expect tab.attribute("Weight of Abu's onions", "placeholder") == "Weigh this"
+}
+
 test "a new week is filled in until it's logged, and is kept" {
   tab = open_book(small_book())
   tab.click("New week")
@@ -55,10 +61,10 @@ test "what's out of season is filled in and marked, and the index holds" {
   tab = open_book(small_book())
   tab.click("New week")
   tab.click("Same as last time: Ama's tomatoes")
-  tab.click("Out of season: Onions")
+  tab.click("Mark out of season: Onions")
   expect tab.texts(css(".kilo"))[2] == "GH₵12.00 per bowl filled in"
   expect tab.texts(css(".index")) == ["130.21"]
-  tab.click("Out of season: Tomatoes")
+  tab.click("Mark out of season: Tomatoes")
   expect tab.value("Price of Ama's tomatoes") == "22.00" and tab.is_visible("3 of 3 stalls visited")
   tab.click("None for sale: Abu's onions")
   expect tab.is_visible("2 of 3 stalls visited")

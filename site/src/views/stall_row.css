@@ -14,7 +14,7 @@
 h3 { display: flex; grid-area: seller; align-items: center; gap: 0.5rem; font: 600 1rem var(--font-sans); overflow-wrap: anywhere }
 
 /* The ring fills once the stall has been visited. */
-h3::before { content: ""; flex: none; width: 0.7rem; height: 0.7rem; border: 2px solid var(--input); border-radius: 50% }
+h3::before { content: ""; flex: none; box-sizing: border-box; width: 12px; height: 12px; border: 2px solid var(--input); border-radius: 50% }
 .visited h3::before { border-color: var(--cheaper); background: var(--cheaper) }
 
 .price { grid-area: price }
@@ -25,6 +25,7 @@ h3::before { content: ""; flex: none; width: 0.7rem; height: 0.7rem; border: 2px
 .more { grid-area: menu }
 .remarks { grid-area: remarks }
 .input { min-width: 0 }
+.weight.due { background: var(--warning-soft) }
 input { scroll-margin-block: 6rem; font-variant-numeric: tabular-nums }
 
 @media (width < 68rem) {
@@ -34,7 +35,7 @@ input { scroll-margin-block: 6rem; font-variant-numeric: tabular-nums }
       "price price measure measure"
       "weight weight shortcuts shortcuts"
       "remarks remarks remarks remarks"
-      / minmax(0, 1fr) 1.5rem minmax(0, 1.2fr) 2.3rem;
+      / minmax(0, 1fr) 3rem minmax(0, 1.5fr) 2.3rem;
     gap: 0.4rem 0.5rem;
   }
 

@@ -21,6 +21,7 @@ pub view StallRow(product: Product, stall: Stall, quote: Quote?) {
   live sale = stall.sale_in(notebook.week)
   live last_sale = stall.sale_before(notebook.week).map(it => it.1)
   live measure = @sale?.measure else @chosen else stall.measure_in(notebook.week)
+  live is_due = notebook.needs.any(need => need.place == @place)
 
   fn log(written: Entry?) {
     @problem = none
@@ -80,12 +81,12 @@ pub view StallRow(product: Product, stall: Stall, quote: Quote?) {
     >
       for option in Measure.all { <option value={option.name}>"per {option.label}"</option> }
     </select>
-    <span class="input weight">
+    <span class="input weight" class.due={@is_due}>
       <input
         key={@measure}
         inputmode="decimal"
         aria-label="Weight of {@who}"
-        placeholder="If weighed"
+        placeholder={if @is_due { "Weigh this" } else { "If weighed" }}
         value={stall.weighed_in(@measure, notebook.week).map(it => "{it}") else ""}
         on.change={enter_weight(value)}
       />

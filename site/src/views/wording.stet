@@ -34,7 +34,7 @@ pub fn tone(change: Int) -> Literal {
 pub fn week(number: Int) -> Text { "week {number + 1}" }
 
 pub fn dated_week(book: Book, number: Week) -> Text {
-  "Week {number + 1} · {locale.date(book.day_of(number))}"
+  "Week {number + 1} · {locale.date(book.day_of(number), :month_and_day)}"
 }
 
 expect cedis(1234.05) == "GH₵1,234.05"
