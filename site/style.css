@@ -41,3 +41,11 @@ h1, h2, h3 { font-family: var(--font-heading); letter-spacing: 0 }
 .cheaper { color: var(--cheaper) }
 .link.danger { color: var(--destructive) }
 .problem { color: var(--destructive); font-size: 0.88rem; overflow-wrap: anywhere }
+
+/* A seller has the same color in her product's chart and in the list below it. */
+.seller-0 { --seller: var(--measures) }
+.seller-1 { --seller: var(--tags) }
+.seller-2 { --seller: var(--cheaper) }
+.seller-3 { --seller: var(--corrections) }
+.seller-4 { --seller: light-dark(#8a4fb0, #c79af0) }
+.seller-5 { --seller: light-dark(#6b6257, #b9afa0) }

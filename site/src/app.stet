@@ -7,6 +7,7 @@ import widgets/toasts
 import ./notebook
 import ./rules/quotes
 import ./views/wording
+import ./views/basket_screen { BasketScreen }
 import ./views/index_screen { IndexScreen }
 import ./views/round_screen { RoundScreen }
 import ./views/week_picker { WeekPicker }
@@ -14,6 +15,7 @@ import ./views/week_picker { WeekPicker }
 table Screen | label: Str {
   index      | "Index"
   round      | "Round"
+  basket     | "Basket"
 }
 
 var screen = Screen.index
@@ -50,6 +52,7 @@ view Page() {
         match @screen {
           :index => <IndexScreen/>
           :round => <RoundScreen/>
+          :basket => <BasketScreen/>
         }
       </tabs.Panel>
     </main>

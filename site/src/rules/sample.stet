@@ -52,7 +52,7 @@ pub fn market() -> Book {
 
   add(edit book, "Gari", :gari, 30, [
     ("Dede", :olonka, "28@2100 28 28 28 28 28@2050 28 28 28 28 28@1980 28 28 28 28 28 28@1900 28"),
-    ("Afi", :olonka, "27 27 27 27 27 27 27 27 28 28 28 28 28 28 28 28 28 28"),
+    ("Afi", :olonka, "26 26 26 26 26 26 26 26 27 27 27 27 27 27 27 27 27 27"),
   ])
 
   add(edit book, "Avocado pears", :avocado, 15, [

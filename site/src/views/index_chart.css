@@ -1,4 +1,5 @@
 figure { --chart-height: clamp(13rem, 30vw, 17rem); display: flex; flex: 1; flex-direction: column; gap: 0.4rem; margin: 0 }
+polyline { fill: none }
 .by-weight { color: var(--measures); stroke: currentColor; stroke-width: 3 }
 .by-tags { color: var(--tags); stroke: currentColor; stroke-width: 2 }
 .gap { color: color-mix(in srgb, var(--measures) 15%, transparent); fill: currentColor }
