@@ -12,6 +12,7 @@
 .masthead { display: flex; align-items: center; gap: 0.8rem; padding: 1.1rem var(--edge) 0.5rem }
 .masthead hgroup { flex: 1; min-width: 0; overflow-wrap: anywhere }
 .masthead h1 { font-size: clamp(1.1rem, 4vw, 1.6rem); line-height: 1.15 }
+.tools { display: flex; gap: 0.1rem }
 .masthead p { margin: 0 }
 
 .bar {

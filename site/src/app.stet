@@ -4,11 +4,13 @@ import icons { Icon }
 import widgets/dialog
 import widgets/tabs
 import widgets/toasts
+import widgets/tooltips
 import ./notebook
 import ./rules/quotes
 import ./views/wording
 import ./views/basket_screen { BasketScreen }
 import ./views/index_screen { IndexScreen }
+import ./views/ledger_screen { LedgerScreen }
 import ./views/round_screen { RoundScreen }
 import ./views/week_picker { WeekPicker }
 
@@ -16,6 +18,7 @@ table Screen | label: Str {
   index      | "Index"
   round      | "Round"
   basket     | "Basket"
+  ledger     | "Ledger"
 }
 
 var screen = Screen.index
@@ -29,6 +32,26 @@ view Page() {
         <h1>"Market Price Round Book"</h1>
         <p>{notebook.current.market}</p>
       </hgroup>
+      <div class="tools">
+        <button
+          class="ghost icon"
+          aria-label="Undo"
+          data-tip="Undo"
+          disabled={not notebook.can_undo}
+          on.click={notebook.undo()}
+        >
+          <Icon name={icons.undo_2}/>
+        </button>
+        <button
+          class="ghost icon"
+          aria-label="Redo"
+          data-tip="Redo"
+          disabled={not notebook.can_redo}
+          on.click={notebook.redo()}
+        >
+          <Icon name={icons.redo_2}/>
+        </button>
+      </div>
     </header>
     <div class="bar">
       <tabs.Tabs
@@ -53,11 +76,13 @@ view Page() {
           :index => <IndexScreen/>
           :round => <RoundScreen/>
           :basket => <BasketScreen/>
+          :ledger => <LedgerScreen/>
         }
       </tabs.Panel>
     </main>
     <dialog.ConfirmDialog/>
     <toasts.ToastList/>
+    <tooltips.Tooltips/>
   </div>
 }
 

@@ -26,7 +26,7 @@ pub fn small_book() -> Book {
 
 pub fn open_book(book: Book) -> BrowserTab {
   tab = open_tab("/")
-  tab.store(:local, "round-book", json.encode(book))
+  tab.store(:unsent, "round-book", json.encode(book))
   tab.reload()
   tab
 }

@@ -1,5 +1,6 @@
 // The open book, which is saved in the browser, and the week that's being looked at.
 import storage
+import extra/undo { History }
 import ./rules/book { Book, Place, Refusal }
 import ./rules/index
 import ./rules/product { Picture, Spending }
@@ -10,7 +11,19 @@ import ./rules/sample
 import ./rules/stall { Entry }
 import ./rules/units { Grams, Measure, Name, Week }
 
-live saved = storage.slot("round-book", sample.market(), from_text: book.read)
+// A step of Undo has its week too, so that the person sees what's been taken back.
+data Step { book: Book, week: Week }
+
+var history = History<Step>.new(max_steps: 50)
+
+// Undoing past another tab's change would erase it.
+live saved = storage.slot(
+  "round-book",
+  sample.market(),
+  from_text: book.read,
+  area: :unsent,
+  on.outside_change: @history.clear(),
+)
 
 // This is none for the latest week, whichever that is.
 var earlier_week: Week? = none
@@ -22,6 +35,8 @@ pub live links = index.of(@current)
 pub live unweighed_links = index.without_weighing(@current)
 pub live coverage = quotes.coverage(@current.products, @week)
 pub live needs = reweighing.needs(@current, @week)
+pub live can_undo = @history.can_undo()
+pub live can_redo = @history.can_redo()
 
 pub fn turn_to(number: Int) {
   @earlier_week = if number >= @current.last_week { none } else { Week(max(number, 0)) }
@@ -29,7 +44,22 @@ pub fn turn_to(number: Int) {
 
 // Every change to the book goes through here.
 fn change<R: Owned>(make_change: pure fn(edit Book) -> R fails Refusal) -> R fails Refusal {
-  @saved.change(make_change)
+  before = Step { book: @current, week: @week }
+  answer = @saved.change(make_change)
+  if @current != before.book { @history.record(before) }
+  answer
+}
+
+pub fn undo() { retrace(is_forward: false) }
+
+pub fn redo() { retrace(is_forward: true) }
+
+fn retrace(is_forward: Bool = false) {
+  var step = Step { book: @current, week: @week }
+  has_moved = if is_forward { @history.redo(edit step) } else { @history.undo(edit step) }
+  if not has_moved { return }
+  @saved.set(step.book)
+  turn_to(step.week)
 }
 
 pub fn weigh(place: Place, measure: Measure, grams: Grams?) {

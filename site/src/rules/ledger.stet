@@ -1,0 +1,110 @@
+// The whole book as rows, for the ledger and for a spreadsheet.
+import csv
+import fields
+import time
+import ./book { Book }
+import ./index { Link, Points, points }
+import ./movement
+import ./product { Product }
+import ./quotes { Quote }
+import ./units { Cedis, Week }
+
+pub type Source = logged | filled_in
+
+// `week` counts from 1 here, as people do.
+pub data Line {
+  week: Int,
+  date: time.Date,
+  product: Text,
+  seller: Text,
+  measure: Text,
+  price: Cedis,
+  source: Source,
+  grams: Int?,
+  weighed_at: Text?,
+  per_kilo: Cedis?,
+}
+
+pub Line is fields.Fields
+pub Line is csv.Csv
+
+// Returns a line for every price, whether logged or filled in.
+pub fn lines(book: Book, links: [Link]) -> List<Line> {
+  var found = List<Line>()
+  for at, product in book.products {
+    levels = quotes.levels_of(links, at)
+    for position in 0..product.stalls.size {
+      for week in 0..=book.last_week {
+        quote = quotes.quote(product, position, week, levels) else continue
+        found.push(line(book, product, position, week, quote))
+      }
+    }
+  }
+
+  found.sorted_by(it => it.week)
+}
+
+fn line(book: Book, product: Product, position: Size, week: Week, quote: Quote) -> Line {
+  // The mark goes wherever the price goes.
+  claim (result.source is :filled_in) == quote.is_filled() and result.price == quote.sale.price
+
+  Line {
+    week: week + 1,
+    date: book.day_of(week),
+    product: product.name,
+    seller: product.stalls[position].seller,
+    measure: quote.sale.measure.label,
+    price: quote.sale.price,
+    source: if quote.is_filled() { :filled_in } else { :logged },
+    grams: quote.weight.map(weight => Int(weight.grams)),
+    weighed_at: quote.weight.map(weight => "{product.stalls[weight.weighed_at].seller}"),
+    per_kilo: quote.per_kilo(),
+  }
+}
+
+data IndexLine {
+  week: Int,
+  date: time.Date,
+  index: Points,
+  from_price_tags: Points,
+  from_measures: Points,
+  from_fill_ins: Points,
+  prices_logged: Int,
+  prices_filled_in: Int,
+}
+
+IndexLine is csv.Csv
+
+pub fn prices_csv(book: Book) -> Text { as_csv(lines(book, index.of(book))) }
+
+pub fn index_csv(book: Book) -> Text {
+  links = index.of(book)
+  as_csv(List.filled_by(links.size, week => index_line(book, links, week)))
+}
+
+fn index_line(book: Book, links: [Link], week: Week) -> IndexLine {
+  split = movement.sum(movement.between(links, max(week - 1, 0), week))
+  counts = quotes.coverage(book.products, week)
+  IndexLine {
+    week: week + 1,
+    date: book.day_of(week),
+    index: points(links[week].level),
+    from_price_tags: split.tags,
+    from_measures: split.measures,
+    from_fill_ins: split.corrections,
+    prices_logged: counts.priced,
+    prices_filled_in: counts.filled,
+  }
+}
+
+fn as_csv<T: csv.Csv>(rows: [T]) -> Text {
+  var out = csv.Writer.for_people(',')
+  _ = {
+    out.write_header<T>()
+    for row in rows { out.write_record(row) }
+  } catch _ {
+    panic("every field fits in a cell")
+  }
+
+  out.take_text()
+}
