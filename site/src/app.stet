@@ -7,21 +7,14 @@ import widgets/toasts
 import widgets/tooltips
 import ./notebook
 import ./rules/quotes
+import ./screens { Screen }
+import ./views/book_menu { BookMenu, Notices }
 import ./views/wording
 import ./views/basket_screen { BasketScreen }
 import ./views/index_screen { IndexScreen }
 import ./views/ledger_screen { LedgerScreen }
 import ./views/round_screen { RoundScreen }
 import ./views/week_picker { WeekPicker }
-
-table Screen | label: Str {
-  index      | "Index"
-  round      | "Round"
-  basket     | "Basket"
-  ledger     | "Ledger"
-}
-
-var screen = Screen.index
 
 view Page() {
   <div class="page">
@@ -51,6 +44,7 @@ view Page() {
         >
           <Icon name={icons.redo_2}/>
         </button>
+        <BookMenu/>
       </div>
     </header>
     <div class="bar">
@@ -58,8 +52,8 @@ view Page() {
         id="screens"
         aria-label="Screens"
         items={Screen.all}
-        selected={@screen}
-        on.select={@screen = value}
+        selected={screens.shown}
+        on.select={screens.show(value)}
       >
         view label(choice) { {choice.label} }
       </tabs.Tabs>
@@ -71,8 +65,9 @@ view Page() {
       </div>
     </div>
     <main>
+      <Notices/>
       <tabs.Panel id="screens">
-        match @screen {
+        match screens.shown {
           :index => <IndexScreen/>
           :round => <RoundScreen/>
           :basket => <BasketScreen/>
@@ -98,5 +93,5 @@ action start_next_week() {
   }
 
   notebook.open_next_week() catch refusal { return toasts.show(refusal.message, kind: :error) }
-  @screen = :round
+  screens.show(:round)
 }

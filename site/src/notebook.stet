@@ -1,7 +1,7 @@
 // The open book, which is saved in the browser, and the week that's being looked at.
 import storage
 import extra/undo { History }
-import ./rules/book { Book, Place, Refusal }
+import ./rules/book { Book, FirstDay, Place, Refusal }
 import ./rules/index
 import ./rules/product { Picture, Spending }
 import ./rules/quotes
@@ -22,6 +22,7 @@ live saved = storage.slot(
   sample.market(),
   from_text: book.read,
   area: :unsent,
+  shows_notice: false,
   on.outside_change: @history.clear(),
 )
 
@@ -35,6 +36,8 @@ pub live links = index.of(@current)
 pub live unweighed_links = index.without_weighing(@current)
 pub live coverage = quotes.coverage(@current.products, @week)
 pub live needs = reweighing.needs(@current, @week)
+pub live is_unreadable = @saved.is_unreadable
+pub live has_failed_to_save = @saved.has_failed
 pub live can_undo = @history.can_undo()
 pub live can_redo = @history.can_redo()
 
@@ -118,3 +121,13 @@ pub fn stop_visiting(place: Place) {
 pub fn resume_visiting(place: Place) { change(it => it.stall(place).left = none) }
 
 pub fn delete_seller(place: Place) { change(it => it.delete_seller(place)) }
+
+pub fn describe(market: Name, first_day: FirstDay) {
+  change(it => (it.market, it.first_day) = (market, first_day))
+}
+
+// Puts another book in this one's place.
+pub fn open(other: Book) {
+  change(it => it = other)
+  @earlier_week = none
+}

@@ -1,0 +1,135 @@
+// The forms for starting a book, renaming it, and opening a backup.
+import locale
+import time
+import uploads
+import widgets/dialog
+import widgets/toasts
+import ../notebook
+import ../rules/book { Book, FirstDay }
+import ../rules/product { Product }
+import ../rules/sample
+import ../rules/units { Name }
+import ../screens
+import ./form { FormDialog, name_from }
+
+pub fn replacing_warning() -> Text {
+  if notebook.current.is_sample {
+    return "It takes the place of the sample, and of any changes to that."
+  }
+
+  "It takes the place of your book for {notebook.current.market}. Undo works only until this page is closed or reloaded, so download a backup first."
+}
+
+data Details { market: Text, first_day: time.Date? }
+
+table Gap   | message: Str {
+  market    | "Give the market a name."
+  first_day | "Choose a first day from 1957 to 2999."
+}
+
+fn Details.checked(self) -> (Name, FirstDay) {
+  market = name_from(@market) else fail Gap.market
+  (market, FirstDay.of(@first_day else fail Gap.first_day) else fail Gap.first_day)
+}
+
+view DetailFields(edit details: Details) {
+  <label>"Market" <input autofocus maxlength="60" value={edit @details.market}/></label>
+  <label>"Day of the first round" <input type="date" value={edit @details.first_day}/></label>
+}
+
+pub view NewBookForm(on.close) {
+  var details = Details { market: "", first_day: locale.local_date(Clock.now()) }
+  var has_usual_basket = true
+  var problem: Text? = none
+
+  fn save() {
+    (market, first_day) = @details.checked() catch gap {
+      @problem = gap.message
+      return
+    }
+
+    usual = sample.market().products.map(product => Product { ..product, stalls: [] })
+    notebook.open(Book { market, first_day, products: if @has_usual_basket { usual } else { [] } })
+    screens.show(:round)
+    on.close()
+  }
+
+  <FormDialog
+    title="Start a new book"
+    accept="Start the book"
+    problem={@problem}
+    on.accept={save()}
+    on.close={on.close()}
+  >
+    <p class="muted">{replacing_warning()}</p>
+    <DetailFields details={edit @details}/>
+    <label>
+      <input type="checkbox" checked={edit @has_usual_basket}/>"Begin with the sample's products"
+    </label>
+  </FormDialog>
+}
+
+pub view DetailsForm(on.close) {
+  var details = Details { market: notebook.current.market, first_day: notebook.current.first_day }
+  var problem: Text? = none
+
+  fn save() {
+    (market, first_day) = @details.checked() catch gap {
+      @problem = gap.message
+      return
+    }
+
+    notebook.describe(market, first_day)
+    on.close()
+  }
+
+  <FormDialog
+    title="This book"
+    accept="Save"
+    problem={@problem}
+    on.accept={save()}
+    on.close={on.close()}
+  >
+    <DetailFields details={edit @details}/>
+  </FormDialog>
+}
+
+pub view OpenBackupDialog(on.close) {
+  var is_refused = false
+
+  action open(file: File) {
+    restart if running
+
+    opened = book.read(await Files.read_text(file) else "") else {
+      @is_refused = true
+      return
+    }
+
+    notebook.open(opened)
+    toasts.show("Opened the book for {opened.market}.", kind: :success)
+    await on.close()
+  }
+
+  <dialog.Dialog aria-label="Open a backup" on.close={on.close()}>
+    <form>
+      <h2>"Open a backup"</h2>
+      <p class="muted">{replacing_warning()}</p>
+      if @is_refused {
+        <p class="problem" role="alert">
+          "That isn't a round book's backup, or it's damaged. Nothing was changed."
+        </p>
+      }
+      <footer>
+        <button type="button" on.click={on.close()}>"Cancel"</button>
+        <uploads.FileButton
+          class="primary"
+          accept=".json"
+          multiple={false}
+          on.files={for file in value { open(file) }}
+        >
+          "Choose a file"
+        </uploads.FileButton>
+      </footer>
+    </form>
+  </dialog.Dialog>
+}

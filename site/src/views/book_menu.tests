@@ -1,0 +1,81 @@
+import test_tabs { BrowserTab, css, open_tab }
+import ../helpers { enter, open_book, small_book }
+
+with test_tabs
+
+fn choose(tab: BrowserTab, item: Str) {
+  tab.click("Book")
+  tab.click(item)
+}
+
+test "a collector starts her own book, and catches a shrinking heap in its second week" {
+  tab = open_tab("/")
+  tab.click("Start your own book")
+  tab.click("Start the book")
+  expect tab.is_visible("Give the market a name.")
+  tab.type("Market", "Kejetia")
+  tab.type("Day of the first round", "2027-02-06")
+  tab.click("Start the book")
+  expect tab.is_visible("Kejetia") and not tab.is_visible("Start your own book")
+  expect tab.count(css(".sheet")) == 8 and tab.count(css(".stall")) == 0
+
+  tab.click("Add a seller of Tomatoes")
+  enter(tab, "Seller's name", "Ama")
+  enter(tab, "Price of Ama's tomatoes", "20")
+  enter(tab, "Weight of Ama's tomatoes", "1000")
+  tab.click("New week")
+  tab.click("Same as last time: Ama's tomatoes")
+  enter(tab, "Weight of Ama's tomatoes", "800")
+  tab.reload()
+  expect tab.texts(css(".index")) == ["125.00"] and tab.texts(css(".since b")) == ["+25.0%", "0.0%"]
+  expect tab.has_text("Week", "Week 2 · 13 Feb")
+}
+
+test "a backup opens in another browser, and a damaged one changes nothing" {
+  tab = open_book(small_book())
+  choose(tab, "Download a backup")
+  backup = tab.downloads()[0].text()
+
+  phone = open_tab("/", browser: "phone")
+  phone.add_file("cut.json", "application/json", backup[..backup.size - 9].bytes)
+  phone.add_file("whole.json", "application/json", backup.bytes)
+  choose(phone, "Open a backup")
+  phone.type(css("input[type=file]"), "cut.json")
+  expect phone.has_text(css(".problem"), "damaged") and phone.is_visible("Odum Junction Market")
+  phone.type(css("input[type=file]"), "whole.json")
+  expect phone.texts(css(".index")) == ["130.21"] and phone.count(css("dialog")) == 0
+}
+
+test "a book that's replaced by mistake comes back with Undo" {
+  tab = open_book(small_book())
+  choose(tab, "Open the sample")
+  expect tab.has_text(css("dialog"), "your book for Test Market")
+  tab.click("Open it")
+  expect tab.is_visible("Food index, week 18")
+  tab.click("Undo")
+  expect tab.texts(css(".index")) == ["130.21"]
+}
+
+test "the market can be renamed, and its weeks moved" {
+  tab = open_book(small_book())
+  choose(tab, "Change the name or first day")
+  tab.type("Market", "Makola")
+  tab.type("Day of the first round", "1926-03-04")
+  tab.click("Save")
+  expect tab.is_visible("Choose a first day from 1957 to 2999.")
+  tab.type("Day of the first round", "2026-03-04")
+  tab.click("Save")
+  expect tab.is_visible("Makola") and tab.has_text("Week", "Week 3 · 18 Mar")
+}
+
+test "the page says so when the saved book can't be read, or a change can't be saved" {
+  tab = open_tab("/")
+  tab.store(:unsent, "round-book", "not a book")
+  tab.reload()
+  expect tab.has_text(css(".trouble"), "can't be read")
+
+  other = open_book(small_book())
+  other.set_storage_full(true)
+  other.click("New week")
+  expect other.has_text(css(".trouble"), "couldn't save")
+}
