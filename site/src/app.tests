@@ -1,4 +1,5 @@
 import test_tabs { css, open_tab }
+import ./rules/fixtures { empty_book }
 import ./helpers { enter, open_book, small_book }
 
 with test_tabs
@@ -55,4 +56,30 @@ test "two tabs write in one book, and neither can undo the other's work" {
   first.click("Undo")
   expect second.value("Price of Abu's onions") == "12.00"
   expect second.value("Price of Esi's tomatoes") == "33.00" and first.is_disabled("Undo")
+}
+
+test "an empty book says how to begin, on every screen" {
+  tab = open_book(empty_book(0))
+  tab.click("Go to the round")
+  expect tab.is_visible("Add a product")
+  tab.click("Basket")
+  expect tab.is_visible("Add a product")
+  tab.click("Ledger")
+  expect tab.is_visible("No prices have been logged yet.")
+}
+
+test "every screen fits a small phone" {
+  tab = open_tab("/")
+  tab.resize(340, 700)
+  for screen in Screen.all {
+    tab.click(screen.label)
+    expect not tab.overflows_horizontally(css("html"))
+  }
+}
+
+test "random use breaks nothing" {
+  set_time_limit(120s)
+  tab = open_book(small_book())
+  tab.click(each("Index", "Round", "Basket"))
+  tab.run_random_steps(120)
 }
