@@ -30,6 +30,7 @@ h1, h2, h3 { font-family: var(--font-heading); letter-spacing: 0 }
   border: 1px solid var(--rule);
   border-radius: 14px;
   background: var(--sheet);
+  --background: var(--sheet);
 }
 
 .sheet :where(h2, h3, p) { margin: 0 }

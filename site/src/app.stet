@@ -1,6 +1,7 @@
 // The page's frame. The rules are in rules/, the saved book in notebook.stet, and the parts of the
 // page in views/.
 import icons { Icon }
+import locale
 import widgets/dialog
 import widgets/tabs
 import widgets/toasts
@@ -23,7 +24,12 @@ view Page() {
       <img src="/heap.svg" alt="" width="46" height="46"/>
       <hgroup>
         <h1>"Market Price Round Book"</h1>
-        <p>{notebook.current.market}</p>
+        <p>
+          <span>{notebook.current.market}</span>
+          <span class="wide-only">
+            " · {locale.date(notebook.current.day_of(notebook.week), :full)}"
+          </span>
+        </p>
       </hgroup>
       <div class="tools">
         <button

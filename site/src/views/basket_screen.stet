@@ -17,12 +17,13 @@ pub view BasketScreen() {
     <AddProductButton/>
   </div>
   <div class="products">
-    for at, product in notebook.current.products { <ProductCard product={product} at={at}/> }
+    for at, product in notebook.current.products {
+      <ProductCard product={product} levels={quotes.levels_of(notebook.links, at)}/>
+    }
   </div>
 }
 
-view ProductCard(product: Product, at: Size) {
-  live levels = quotes.levels_of(notebook.links, at)
+view ProductCard(product: Product, levels: List<Int>) {
   live share =
     100.0 * F64(product.spending) / F64(notebook.current.products.sum(it => Int(it.spending)))
 
@@ -34,10 +35,10 @@ view ProductCard(product: Product, at: Size) {
         <EditProductButton product={product}/>
       </div>
     </header>
-    <ProductChart product={product} levels={@levels}/>
+    <ProductChart product={product} levels={levels}/>
     <ul>
       for position, stall in product.stalls {
-        quote = quotes.quote(product, position, notebook.week, @levels)
+        quote = quotes.quote(product, position, notebook.week, levels)
         <li class="seller seller-{position % 6}">
           <p class="who"><b>{stall.seller}</b> " " <span class="muted">{tenure(stall)}</span></p>
           <p class="figure now">

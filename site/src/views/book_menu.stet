@@ -45,7 +45,7 @@ pub view Notices() {
     </p>
   } else if notebook.current.is_sample {
     <p class="notice">
-      "This is a sample with made-up prices, so try anything you like."
+      "This is a sample, with made-up prices to play with."
       <button class="link" on.click={@form = :new_book}>"Start your own book"</button>
     </p>
   }

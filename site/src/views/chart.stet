@@ -1,14 +1,23 @@
-// The frame of a chart of weeks. Clicking it, or dragging across it, turns the book to that week.
+// The frame of a chart of weeks. A click, a drag or an arrow key turns the book to another week.
 import locale
 import ../notebook
+import ../rules/units { Week }
 import ./plot { Axes, Point }
+import ./wording
 
 // `lines` is drawn in a box of 100 by 100 that stretches to fit. `marks` is for what mustn't
 // stretch.
 pub view Chart(axes: Axes, label: Str, lines: view(), marks: view()) {
   <div class="chart">
     <svg
-      role="img"
+      role="slider"
+      tabindex="0"
+      aria-valuemin="1"
+      aria-valuemax={axes.last_week + 1}
+      aria-valuenow={notebook.week + 1}
+      aria-valuetext={wording.dated_week(notebook.current, notebook.week)}
+      on.keydown.left.prevent={notebook.turn_to(notebook.week - 1)}
+      on.keydown.right.prevent={notebook.turn_to(notebook.week + 1)}
       aria-label={label}
       on.click={notebook.turn_to(axes.week_at(event.x / event.width))}
       on.pointerdown={}
@@ -22,9 +31,7 @@ pub view Chart(axes: Axes, label: Str, lines: view(), marks: view()) {
         <text class="value" x="-8" y="{axes.y(value)}%">{axes.label(value)}</text>
       }
       for week in axes.named_weeks() {
-        <text class="day" x="{axes.x(week)}%" y="100%" dy="20">
-          {locale.date(notebook.current.day_of(week), :month_and_day)}
-        </text>
+        <text class="day" x="{axes.x(week)}%" y="100%" dy="20">{day_label(week)}</text>
       }
       <line
         class="cursor"
@@ -37,6 +44,13 @@ pub view Chart(axes: Axes, label: Str, lines: view(), marks: view()) {
       marks()
     </svg>
   </div>
+}
+
+// Once a book is over a year long, the year says more than the day does.
+fn day_label(week: Week) -> Text {
+  day = notebook.current.day_of(week)
+  if notebook.current.last_week < 52 { return locale.date(day, :month_and_day) }
+  "{locale.date(day, :short_month)} {day.year}"
 }
 
 pub view Dot(axes: Axes, point: Point, radius: F64, ...circle) {

@@ -89,7 +89,7 @@ fn so_far(at: Size) -> Text {
       notebook.links[notebook.week].strands[at].level - notebook.links[first].strands[at].level
     is_filled = stalls.all(stall => stall.sale_in(notebook.week) is none)
     mark = if is_filled { ", going by filled-in prices" } else { "" }
-    return "{wording.percent(1.0, factor(change))} by weight since {wording.week(first)}{mark}."
+    return "{wording.percent(1.0, factor(change))} since {wording.week(first)}{mark}."
   }
 
   "It has no price yet."

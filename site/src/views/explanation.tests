@@ -25,8 +25,7 @@ test "the movement since week 1 is the sum of the weeks" {
   tab.click("Since week 1")
   expect tab.texts(css(".causes dd")) == ["+15.88", "+14.33", "0.00", "+30.21"]
   expect tab.texts(css(".movers .points")) == ["+21.56", "+8.65"]
-  expect tab.texts(css(".story"))
-    == ["+37.5% by weight since week 1.", "+20.0% by weight since week 1."]
+  expect tab.texts(css(".story")) == ["+37.5% since week 1.", "+20.0% since week 1."]
   expect tab.attribute(css("rect.cause-measures"), "x") == "33.5%"
 }
 

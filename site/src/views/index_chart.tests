@@ -25,4 +25,6 @@ test "dragging across the chart turns the weeks, and only while the button is do
   tab.pointer_up()
   tab.point_at(chart, width * 0.95, 40.0)
   expect tab.is_visible("Food index, week 2")
+  tab.press_in(chart, "right")
+  expect tab.is_visible("Food index, week 3")
 }

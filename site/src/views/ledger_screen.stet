@@ -12,9 +12,9 @@ import ./wording { cedis }
 pub view LedgerScreen() {
   live columns = [
     column("seller", "Seller"),
-    column("product", "Product", filter: true),
+    column("product", "Product", filter: true, cell_class: "card-top"),
     column("week", "Week"),
-    column("date", "Date"),
+    column("date", "Date", cell_class: "wide-only"),
     column("measure", "Measure", filter: true),
     column("price", "Price"),
     column("grams", "Weight"),

@@ -25,7 +25,7 @@ pub view EditProductButton(product: Product) {
   }
 }
 
-view ProductForm(product: Product?, on.close) {
+view ProductForm(product: read Product?, on.close) {
   var name: Text = product?.name else ""
   var spending = product.map(it => "{it.spending}") else ""
   var picture = product?.picture else Picture.basket

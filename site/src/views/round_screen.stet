@@ -13,7 +13,7 @@ pub view RoundScreen() {
   <div class="round">
     <Progress/>
     for at, product in notebook.current.products {
-      <ProductSheet product={product} at={at}/>
+      <ProductSheet product={product} levels={quotes.levels_of(notebook.links, at)}/>
     }
     <div><AddProductButton/></div>
   </div>
@@ -36,8 +36,7 @@ view Progress() {
   </div>
 }
 
-view ProductSheet(product: Product, at: Size) {
-  live levels = quotes.levels_of(notebook.links, at)
+view ProductSheet(product: Product, levels: List<Int>) {
   live stalls = product.stalls_on_round(notebook.week)
 
   <section class="sheet" aria-label={product.name}>
@@ -65,7 +64,7 @@ view ProductSheet(product: Product, at: Size) {
         <StallRow
           product={product}
           stall={stall}
-          quote={quotes.quote(product, position, notebook.week, @levels)}
+          quote={quotes.quote(product, position, notebook.week, levels)}
         />
       }
     </ul>

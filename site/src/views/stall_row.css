@@ -35,7 +35,7 @@ input { scroll-margin-block: 6rem; font-variant-numeric: tabular-nums }
       "price price measure measure"
       "weight weight shortcuts shortcuts"
       "remarks remarks remarks remarks"
-      / minmax(0, 1fr) 3rem minmax(0, 1.5fr) 2.3rem;
+      / minmax(6.4rem, 1fr) 1.4rem minmax(0, 1.5fr) 2.3rem;
     gap: 0.4rem 0.5rem;
   }
 
