@@ -14,6 +14,11 @@ pub fn comparisons(product: Product, week: Week) -> List<Comparison> {
   product.stalls.filter_map(stall => compare(product, stall, week))
 }
 
+spec fn was_weighed_so(stall: Stall, found: Comparison, weights: Weights, week: Week) -> Bool {
+  stall.weighing(found.before.measure, found.since)?.grams == weights.before
+    and stall.weighing(found.now.measure, week)?.grams == weights.now
+}
+
 // Returns none if she has no price this week, had none before, or has changed to a measure whose
 // weight can't be set against the old one's.
 pub fn compare(product: Product, stall: Stall, week: Week) -> Comparison? {
@@ -27,9 +32,15 @@ pub fn compare(product: Product, stall: Stall, week: Week) -> Comparison? {
 
   // A heap's price is never set against a bowl's unless she has had both weighed.
   claim if result is some(found) and found.before.measure != found.now.measure {
-    found.weights is some(weights)
-      and stall.weighing(found.before.measure, found.since)?.grams == weights.before
-      and stall.weighing(found.now.measure, week)?.grams == weights.now
+    found.weights is some(weights) and was_weighed_so(stall, found, weights, week)
+  }
+
+  // A change of size is two weighings of the very measure that she sold by, at one stall.
+  claim if result is some(found) and found.before.measure == found.now.measure {
+    if found.weights is some(weights) {
+      was_weighed_so(stall, found, weights, week)
+        or any other in product.stalls { was_weighed_so(other, found, weights, week) }
+    }
   }
 
   // Nobody who can be compared is left out.

@@ -12,7 +12,10 @@ pub fn of(product: Product, week: Week) -> List<Text> {
 fn of_stall(product: Product, stall: Stall, week: Week) -> List<Text> {
   if stall.left == week and stall.joined < week { return ["{stall.seller} has left the round."] }
   if not stall.is_on_round(week) { return [] }
-  if compare(product, stall, week) is some(found) { return changes(stall, found, week) }
+  if compare(product, stall, week) is some(found) {
+    return changes(stall, found, week) + change_of_lender(product, stall, found, week)
+  }
+
   [why_not_compared(stall, week)]
 }
 
@@ -56,6 +59,18 @@ fn changes(stall: Stall, found: Comparison, week: Week) -> List<Text> {
   }
 
   sentences
+}
+
+// This makes her price for a kilo jump while the index stays put, so it needs a word.
+fn change_of_lender(product: Product, stall: Stall, found: Comparison, week: Week) -> List<Text> {
+  measure = found.now.measure
+  before = product.lender(measure, found.since) else return []
+  now = product.lender(measure, week) else return []
+  if before == now or stall.has_weighed(measure, week) { return [] }
+  lender = product.stalls[now].seller
+  [
+    "{stall.seller}'s {measure.label} now borrows {lender}'s weight, which doesn't count as a change.",
+  ]
 }
 
 fn switch(seller: Str, found: Comparison, weights: Weights) -> Text {

@@ -38,3 +38,15 @@ test "so does a return, a first weighing, a bigger heap and a switch of measure"
     "Kofi changed from the heap at GH₵20.00 a kilo to the bowl at GH₵25.00.",
   ]
 }
+
+test "a change of lender is pointed out" {
+  var book = empty_book(1)
+  id = book.add_product("Tomatoes", :tomato, 50)
+  _ = add_stall(edit book, id, "Esi", [20, 20])
+  ama = add_stall(edit book, id, "Ama", [20])
+  book.stall(ama).weigh(:heap, 0, 900)
+  book.stall(ama).leave(1)
+  book.stall(add_stall(edit book, id, "Efua", [0, 30])).weigh(:heap, 1, 500)
+  expect of(book.products[0], 1)[0]
+    == "Esi's heap now borrows Efua's weight, which doesn't count as a change."
+}
