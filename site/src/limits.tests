@@ -1,0 +1,57 @@
+// The longest book, and the wildest figures, that the page accepts.
+import test_tabs { css }
+import ./helpers { open_book }
+import ./rules/book { Book }
+import ./rules/fixtures { add_stall, empty_book, sell }
+import ./rules/index
+import ./rules/ledger
+import ./rules/reweighing
+import ./rules/shrinkage
+import ./rules/units { Cedis }
+import ./views/story
+
+test "ten years of gaps and swings leave no drift once every price is back where it began"
+    with test_tabs {
+  set_time_limit(120s)
+  var book = empty_book(519)
+  for product in 0..4 {
+    id = book.add_product("Product {product}", :tomato, 10 + product * 7)
+    for seller in 0..3 {
+      place = add_stall(edit book, id, "Seller {seller}", [20])
+      sell(edit book, place, 519, 20)
+      for week in 1..519 {
+        is_missing = (week + product + seller) % 9 == 0 or (product == 0 and week % 52 > 26)
+        price = Cedis.units(1000 + (week * 379 + seller * 911 + product * 53) % 3000)
+        if not is_missing { sell(edit book, place, week, price) }
+      }
+    }
+  }
+
+  tab = open_book(book)
+  expect tab.texts(css(".index")) == ["100.00"]
+  tab.click("New week")
+  expect tab.is_visible("This book is full. Download a backup, and start a new one.")
+}
+
+test "the dearest and the cheapest kilo can follow each other" with test_tabs {
+  var book = empty_book(3)
+  ama = add_stall(edit book, book.add_product("Saffron", :basket, 10_000), "Ama", [])
+  for week in 0..4 {
+    sell(edit book, ama, week, if week % 2 == 0 { 0.01 } else { 100_000 })
+    book.stall(ama).weigh(:heap, week, if week % 2 == 0 { 200_000 } else { 1 })
+  }
+
+  tab = open_book(book)
+  tab.click(each("Index", "Round", "Basket", "Ledger"))
+  expect tab.count(css(".sheet")) > 0
+  tab.click("Index")
+  tab.click("Earlier week")
+  expect tab.texts(css(".index")) == ["100.00"]
+}
+
+test "any book that a backup could hold can be worked out" (book: Book) {
+  expect ledger.lines(book, index.of(book)).all(line => line.price > 0)
+  expect ledger.index_csv(book).lines().size == book.last_week + 2
+  _ = (reweighing.needs(book, book.last_week), shrinkage.greatest(book, book.last_week))
+  for product in book.products { _ = story.of(product, book.last_week) }
+}
