@@ -1,5 +1,6 @@
 import test_tabs { css }
 import ../helpers { open_book, small_book }
+import ../rules/fixtures { add_stall, empty_book }
 
 with test_tabs
 
@@ -33,4 +34,19 @@ test "falls are stacked to the left of zero, and rises to the right" {
   split = Split { tags: -1, measures: 3, corrections: -0.5 }
   expect Cause.all.map(cause => left_end(split, cause)) == [-100, 0, -150]
   expect reach_of([split, Split { tags: 2, measures: 2 }]) == Reach { down: 150, up: 400 }
+}
+
+test "the biggest mover comes first even if it fell, and a filled-in product says so" {
+  var book = empty_book(2)
+  _ = add_stall(edit book, book.add_product("Onions", :onion, 10), "Abu", [10, 10, 11])
+  _ = add_stall(edit book, book.add_product("Tomatoes", :tomato, 10), "Ama", [10, 40, 20])
+  _ = add_stall(edit book, book.add_product("Mangoes", :mango, 10), "Esi", [0, 10, 0])
+  tab = open_book(book)
+
+  // From 200, onions take the index to 200 × √1.1 = 209.76, and tomatoes to 200 × √0.55 = 148.32.
+  expect tab.texts(css(".movers .points")) == ["−61.44", "+9.76", "0.00"]
+  expect tab.texts(css(".story"))[2]
+    == "Esi was away, so the price is filled in. With no seller to compare, it follows the rest of the basket."
+  tab.click("Since week 1")
+  expect tab.texts(css(".story"))[2] == "−25.8% since week 2, going by filled-in prices."
 }

@@ -21,3 +21,10 @@ test "the measure shown is the one that lost the greatest part, and not the most
   tab = open_book(book)
   expect tab.is_visible("The shrinking bowl") and tab.is_visible("Abu's onions")
 }
+
+test "a seller who has left takes her heap with her" {
+  var book = small_book()
+  book.stall(Place { product: 1, stall: 1 }).leave(2)
+  book.open_next_week()
+  expect open_book(book).is_visible("Nothing has shrunk")
+}

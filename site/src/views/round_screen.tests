@@ -113,3 +113,15 @@ test "an empty week isn't passed over without asking" {
   tab.click("Skip the week")
   expect tab.value("Week") == "4"
 }
+
+test "a price that may have lost a digit is queried" {
+  tab = open_round()
+  enter(tab, "Price of Ama's tomatoes", "2")
+  expect tab.has_text(css(".caution"), "big change")
+}
+
+test "a stray space in the price doesn't rub out Away" {
+  tab = open_round()
+  enter(tab, "Price of Esi's tomatoes", " ")
+  expect tab.attribute("Away: Esi's tomatoes", "aria-pressed") == "true"
+}

@@ -53,6 +53,8 @@ test "an added seller counts from her second price" {
   tab.click("New week")
   enter(tab, "Price of Yaa's onions", "110")
   expect tab.texts(css(".index")) == ["143.23"]
+  tab.type("Week", "1")
+  expect tab.texts(css(".stall h3")) == ["Ama", "Esi", "Abu"]
 }
 
 test "a seller can be stood down, put back, renamed and deleted" {

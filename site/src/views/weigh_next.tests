@@ -1,5 +1,6 @@
 import test_tabs { css, role }
 import ../helpers { open_book, small_book }
+import ../rules/fixtures { add_stall, empty_book }
 
 with test_tabs
 
@@ -28,4 +29,24 @@ test "a weight that can't be right is refused, and one that's half typed stays i
   expect tab.is_visible("A weight has to be from 1 g to 200 kg.") and tab.count(css(".reason")) == 2
   tab.click("Earlier week")
   expect tab.value("Weight of Abu's bowl of onions") == ""
+}
+
+test "a long list opens out, and says why each measure is on it" {
+  var book = empty_book(5)
+  tomatoes = book.add_product("Tomatoes", :tomato, 50)
+  ama = add_stall(edit book, tomatoes, "Ama", [20])
+  book.stall(ama).weigh(:heap, 0, 1000)
+  book.stall(ama).weigh(:heap, 5, 800)
+  book.stall(add_stall(edit book, tomatoes, "Esi", [20])).weigh(:heap, 3, 900)
+  for seller in 0..5 {
+    book.stall(add_stall(edit book, tomatoes, "Seller {seller}", [50], measure: :bowl))
+      .weigh(:bowl, 1, 2000)
+  }
+
+  tab = open_book(book)
+  expect tab.count(css(".reason")) == 5
+  tab.click("Show all 6")
+  expect tab.texts(css(".reason"))
+    == ["Ama's has gone from 1,000 g to 800 g since this one was weighed."]
+      + List<Text>.filled(5, "Last weighed 4 weeks ago.")
 }
