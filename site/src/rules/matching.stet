@@ -8,7 +8,7 @@ import ./units { Grams, Measure, Week }
 pub data Weights { before: Grams, now: Grams, is_borrowed: Bool = false }
 
 // `weights` is none if the measure is the same, and nothing says whether its size has changed.
-pub data Comparison { stall: Int, since: Week, before: Sale, now: Sale, weights: Weights? }
+pub data Comparison { since: Week, before: Sale, now: Sale, weights: Weights? }
 
 pub fn comparisons(product: Product, week: Week) -> List<Comparison> {
   product.stalls.filter_map(stall => compare(product, stall, week))
@@ -24,8 +24,7 @@ spec fn was_weighed_so(stall: Stall, found: Comparison, weights: Weights, week: 
 pub fn compare(product: Product, stall: Stall, week: Week) -> Comparison? {
   // Both prices are this seller's own, and were really logged.
   claim if result is some(found) {
-    found.stall == stall.id
-      and found.since < week
+    found.since < week
       and stall.sale_in(week) == found.now
       and stall.sale_before(week) == (found.since, found.before)
   }
@@ -60,7 +59,7 @@ pub fn compare(product: Product, stall: Stall, week: Week) -> Comparison? {
     some(try weights_at(stall, before.measure, since, now.measure, week))
   }
 
-  Comparison { stall: stall.id, since, before, now, weights }
+  Comparison { since, before, now, weights }
 }
 
 // A change of size is always measured at a single stall, since two sellers' heaps may simply be

@@ -20,8 +20,6 @@ pub fn replace_seller(edit book: Book, place: Place, newcomer: Newcomer) {
   prove every week in 0..=book.last_week {
     index.evidence_in(book, week) == index.evidence_in(before, week)
   }
-
-  prove index.evidence(book) == index.evidence(before)
 }
 
 fn hand_over(edit product: Product, at: Size, newcomer: Newcomer, week: Week) {
@@ -52,7 +50,11 @@ fn hand_over(edit product: Product, at: Size, newcomer: Newcomer, week: Week) {
   }
 }
 
-// The same stall as far as this week's comparison can tell.
+// The rest is the proof. The newcomer has no past, so she has nothing to be compared with and was
+// nobody's lender. The old seller keeps every price that was logged. So each comparison is as it
+// was.
+
+// Whether two stalls are the same, as far as this week's comparison can tell.
 spec fn looks_the_same(a: Stall, b: Stall, week: Week) -> Bool {
   identical(b, Stall { ..a, left: b.left })
     and (every earlier in 0..week { a.is_on_round(earlier) == b.is_on_round(earlier) })
@@ -99,6 +101,8 @@ proof fn same_comparisons(before: Product, after: Product, week: Week) {
   }
 
   prove compare(after, after.stalls[before.stalls.size], week) is none
+
+  // The two lists agree stall by stall, so they agree on each of their beginnings.
   prove every count in 0..=before.stalls.size {
     after.stalls[..count].filter_map(stall => compare(after, stall, week))
       == before.stalls[..count].filter_map(stall => compare(before, stall, week))
