@@ -107,4 +107,8 @@ proof fn same_comparisons(before: Product, after: Product, week: Week) {
     after.stalls[..count].filter_map(stall => compare(after, stall, week))
       == before.stalls[..count].filter_map(stall => compare(before, stall, week))
   }
+
+  // The newcomer, at the end, adds nothing.
+  spec old_hands = after.stalls[..before.stalls.size]
+  prove comparisons(after, week) == old_hands.filter_map(stall => compare(after, stall, week))
 }

@@ -31,7 +31,7 @@ pub view ShrinkingHeap() {
     if @worst is some(found) {
       <Findings found={found}/>
     } else {
-      <h2>"Nothing has shrunk"</h2>
+      <h2>"No shrinking found"</h2>
       <Pile picture={notebook.current.products.first()?.picture else :tomato} fraction={1.0}/>
       <p class="muted">
         "No measure on the round weighs less than it first did. It takes two weighings at the same stall to catch one."

@@ -11,7 +11,7 @@ test "the pile loses as much as the scale says that the heap did" {
     == ["1,000 g", "for GH₵20.00", "−20.0%", "800 g", "for GH₵20.00"]
   expect tab.count(css(".piece")) == 21 and tab.count(css(".piece.gone")) == 4
   tab.type("Week", "0")
-  expect tab.is_visible("Nothing has shrunk") and tab.count(css(".piece.gone")) == 0
+  expect tab.is_visible("No shrinking found") and tab.count(css(".piece.gone")) == 0
 }
 
 test "the measure shown is the one that lost the greatest part, and not the most grams" {
@@ -26,5 +26,5 @@ test "a seller who has left takes her heap with her" {
   var book = small_book()
   book.stall(Place { product: 1, stall: 1 }).leave(2)
   book.open_next_week()
-  expect open_book(book).is_visible("Nothing has shrunk")
+  expect open_book(book).is_visible("No shrinking found")
 }

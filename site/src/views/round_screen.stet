@@ -11,7 +11,13 @@ import ./wording
 
 pub view RoundScreen() {
   <div class="round">
-    <Progress/>
+    if notebook.coverage.stalls > 0 {
+      <Progress/>
+    } else {
+      <p class="muted">
+        "Set up your round: the products in the basket, and the sellers that you'll visit for each."
+      </p>
+    }
     for at, product in notebook.current.products {
       <ProductSheet product={product} levels={quotes.levels_of(notebook.links, at)}/>
     }
@@ -57,7 +63,7 @@ view ProductSheet(product: Product, levels: List<Int>) {
       </div>
     </header>
     if @stalls.is_empty() {
-      <p class="muted">"Nobody is visited for this in {wording.week(notebook.week)}."</p>
+      <p class="muted">"No sellers in {wording.week(notebook.week)}. Add one to log a price."</p>
     }
     <ul key={notebook.week}>
       for position, stall in product.stalls if stall.is_on_round(notebook.week) {

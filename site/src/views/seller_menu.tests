@@ -69,7 +69,7 @@ test "a seller can be stood down, put back, renamed and deleted" {
   expect tab.texts(css(".stall h3")) == ["Ama", "Esi", "Abubakar"]
   choose(tab, "Abubakar's onions", "Delete from the book")
   tab.click("Delete")
-  expect tab.is_visible("Nobody is visited for this in week 3.")
+  expect tab.is_visible("No sellers in week 3. Add one to log a price.")
     and tab.texts(css(".index")) == ["137.50"]
 }
 

@@ -43,3 +43,13 @@ input { scroll-margin-block: 6rem; font-variant-numeric: tabular-nums }
   .shortcuts { justify-self: stretch }
   .shortcuts button { flex: 1; padding-inline: 0.3rem }
 }
+
+@media (42rem <= width < 68rem) {
+  .stall {
+    grid-template:
+      "seller seller result result menu" minmax(2.6rem, auto)
+      "price measure weight shortcuts shortcuts"
+      "remarks remarks remarks remarks remarks"
+      / repeat(4, minmax(0, 1fr)) 2.3rem;
+  }
+}
