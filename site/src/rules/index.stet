@@ -29,6 +29,14 @@ pub fn without_weighing(take book: Book) -> List<Link> {
 }
 
 pub fn evidence(book: Book) -> List<List<Evidence>> {
+  // The index is fed each product's own comparisons, in their own week.
+  claim result.size == book.last_week + 1
+  claim every week in 0..=book.last_week {
+    result[week].size == book.products.size and every at, product in book.products {
+      result[week][at].comparisons == matching.comparisons(product, week)
+    }
+  }
+
   List.filled_by(book.last_week + 1, week => evidence_in(book, week))
 }
 
