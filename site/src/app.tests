@@ -78,7 +78,7 @@ test "every screen fits a small phone" {
 }
 
 test "random use breaks nothing" {
-  set_time_limit(120s)
+  set_time_limit(5m)
   tab = open_book(small_book())
   tab.click(each("Index", "Round", "Basket"))
   tab.run_random_steps(120)

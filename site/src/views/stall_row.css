@@ -50,6 +50,6 @@ input { scroll-margin-block: 6rem; font-variant-numeric: tabular-nums }
       "seller seller result result menu" minmax(2.6rem, auto)
       "price measure weight shortcuts shortcuts"
       "remarks remarks remarks remarks remarks"
-      / repeat(4, minmax(0, 1fr)) 2.3rem;
+      / minmax(0, 1fr) minmax(0, 1.1fr) minmax(0, 0.9fr) minmax(0, 1fr) 2.3rem;
   }
 }
