@@ -1,8 +1,10 @@
 // Short ways to write a book in a test.
 import time
 import ./book { Book, Place }
+import ./index { Points }
+import ./replacement { Newcomer, replace_seller }
 import ./stall { Sale }
-import ./units { Cedis, Measure, Price, Week }
+import ./units { Cedis, Grams, Measure, Price, Week }
 
 pub fn empty_book(last_week: Week) -> Book {
   first_day = time.Date.of(2026, 3, 2) else panic("that's a date")
@@ -31,4 +33,46 @@ pub fn add_stall(
 
 pub fn sell(edit book: Book, place: Place, week: Week, price: Price, measure: Measure = :heap) {
   book.stall(place).log(week, :sold(Sale { price, measure }))
+}
+
+pub fn figures(book: Book) -> List<Points> { index.of(book).map(link => index.points(link.level)) }
+
+// The sellers in `tomato_book`, in the order that they join.
+pub const ama = Place { product: 1, stall: 1 }
+pub const esi = Place { product: 1, stall: 2 }
+
+// Returns week 0 of a book in which each seller asks GH₵20 for a heap of tomatoes.
+pub fn tomato_book(sellers: [Str]) -> Book {
+  var book = empty_book(0)
+  tomatoes = book.add_product("Tomatoes", :tomato, 50)
+  for seller in sellers { _ = add_stall(edit book, tomatoes, seller, [20]) }
+  book
+}
+
+// Opens the weeks up to this one. Everyone on the round with nothing logged repeats her last sale.
+pub fn carry_on(edit book: Book, last_week: Week) {
+  for week in book.last_week..=last_week {
+    for edit stall in book.products[0].stalls {
+      (_, sale) = stall.sale_before(week) else continue
+      if stall.is_on_round(week) and not stall.entries.has(week) { stall.log(week, :sold(sale)) }
+    }
+  }
+
+  book.last_week = last_week
+}
+
+// Ama's and Esi's heaps weigh 1,000 g in week 0, and Ama's is 800 g in week 1. Efua replaces her in
+// week 2, at GH₵30. Esi's heap is 800 g in week 4.
+pub fn replaced_book(sellers: [Str] = ["Ama", "Esi"], efuas_grams: Grams? = none) -> Book {
+  var book = tomato_book(sellers)
+  book.stall(ama).weigh(:heap, 0, 1000)
+  book.stall(esi).weigh(:heap, 0, 1000)
+  carry_on(edit book, 1)
+  book.stall(ama).weigh(:heap, 1, 800)
+  book.open_next_week()
+  sale = Sale { price: 30, measure: :heap }
+  replace_seller(edit book, ama, Newcomer { seller: "Efua", sale, grams: efuas_grams })
+  carry_on(edit book, 4)
+  book.stall(esi).weigh(:heap, 4, 800)
+  book
 }
