@@ -1,5 +1,13 @@
+import random
 import ./book { Place }
-import ./fixtures { ama, carry_on, esi, figures, replaced_book, sell, tomato_book }
+import ./fixtures {
+  ama, carry_on, drawn_book, drawn_weeks, esi, figures, replaced_book, sell, tomato_book,
+}
+import ./matching { compare }
+import ./moves
+import ./product { Product }
+import ./stall { Stall }
+import ./units { Grams }
 
 const efua = Place { product: 1, stall: 3 }
 
@@ -39,4 +47,44 @@ test "a change at another stall, which she didn't follow, doesn't stop her follo
   book.stall(esi).weigh(:heap, 1, 800)
   book.stall(ama).weigh(:heap, 4, 800)
   expect figures(book) == [100, 107.72, 107.72, 107.72, 125]
+}
+
+// Every heap in this market is the same size, and they all halve together in some weeks. So the
+// truth is known, and a stretch of weeks that's counted twice shows as a halving too many.
+test "no heap is taken to have shrunk more than it really did" (seed: u32) {
+  var rng = random.new(seed)
+  for _ in 0..20 {
+    var halvings: List<Int> = [0]
+    for week in 1..drawn_weeks { halvings.push(halvings[week - 1] + rng.below(2)) }
+    sizes: List<List<Grams>> = halvings.map(count => [Grams(1024 >> count)])
+    product = drawn_book(edit rng, sizes).products[0]
+    for stall in product.stalls {
+      var counted = 0
+      for week in 0..drawn_weeks {
+        found = compare(product, stall, week) else continue
+        counted += halvings_in(moves.of_seller(found, 0).measures)
+        expect counted <= halvings[week] - halvings[known_by(product, stall)]
+      }
+    }
+  }
+}
+
+fn halvings_in(change: Int) -> Int {
+  (F64(change) / F64(moves.change(1, 2))).round().to_int_clamped(low: 0)
+}
+
+// Returns the last week in which any heap was seen to be smaller, by the time of her first price or
+// weighing. Shrinking up to then was old news when she began.
+fn known_by(product: Product, stall: Stall) -> Int {
+  var known = 0
+  for week in 0..drawn_weeks {
+    for other in product.stalls {
+      grams = other.weighed_in(:heap, week) else continue
+      if grams < (other.weighing(:heap, max(week - 1, 0))?.grams else 0) { known = week }
+    }
+
+    if stall.sale_in(week) is not none or stall.has_weighed(:heap, week) { break }
+  }
+
+  known
 }

@@ -1,4 +1,5 @@
 // Short ways to write a book in a test.
+import random { Rng }
 import time
 import ./book { Book, Place }
 import ./index { Points }
@@ -74,5 +75,31 @@ pub fn replaced_book(sellers: [Str] = ["Ama", "Esi"], efuas_grams: Grams? = none
   replace_seller(edit book, ama, Newcomer { seller: "Efua", sale, grams: efuas_grams })
   carry_on(edit book, 4)
   book.stall(esi).weigh(:heap, 4, 800)
+  book
+}
+
+pub const drawn_weeks = 10
+
+// Draws a book of tomatoes whose sellers come, go, miss weeks and are weighed seldom or never. Each
+// weighing is one of that week's `sizes`. Lenders change in most of these books.
+pub fn drawn_book(edit rng: Rng, sizes: [List<Grams>], measures: [Measure] = [:heap]) -> Book {
+  var book = empty_book(drawn_weeks - 1)
+  tomatoes = book.add_product("Tomatoes", :tomato, 50)
+  for seller in 0..6 {
+    joined = if seller < 3 { 0 } else { rng.below(6) }
+    left = joined + 2 + rng.below(drawn_weeks)
+    diligence = [0.0, 0.15, 0.5][rng.below(3)]
+    place = book.add_seller(tomatoes, "Seller {seller}", :heap, joined)
+    for week in joined..min(left, drawn_weeks) {
+      measure = measures[rng.below(measures.size)]
+      if rng.chance(0.8) { sell(edit book, place, week, Cedis.units(100 * rng.between(18, 22)), measure) }
+      if rng.chance(if week == joined { diligence * 2.0 } else { diligence }) {
+        book.stall(place).weigh(measure, week, rng.choice(sizes[week]))
+      }
+    }
+
+    if left < drawn_weeks { book.stall(place).leave(left) }
+  }
+
   book
 }
