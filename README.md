@@ -71,6 +71,14 @@ figures, lists and charts against answers worked out by hand.
   who has one, and follow its changes. A seller's own first weighing is only a starting point, since
   her heap may always have been smaller. With no weight at all, her price still counts, as if her
   measure hadn't changed.
+- **A borrower doesn't follow a change that she may already have had.** A change of size is *found*
+  in the week of a weighing that differs from that stall's previous one. It's *already in* an
+  unweighed seller's measure if she followed it, or if it was found at any stall, for that product
+  and measure, in or before the week of her first price in it. She doesn't follow her lender from one
+  weighing to a later one if a change that's already in her measure was found in a later week than
+  the first of the two. Her measure then counts as unchanged, and "Why it moved" says so. Her price
+  tag still counts, and her price for a kilo still uses her lender's latest weight. After missed
+  weeks, the two weighings are those in force at her last price and at this one.
 - **A change of measure** counts only if the seller has had both weighed.
 - **Sellers leave** in the latest week, or after it if it has notes on them.
 - **Weigh next** lists measures with no weight, then those whose neighbour's has changed by 5% or

@@ -92,7 +92,10 @@ pub fn drawn_book(edit rng: Rng, sizes: [List<Grams>], measures: [Measure] = [:h
     place = book.add_seller(tomatoes, "Seller {seller}", :heap, joined)
     for week in joined..min(left, drawn_weeks) {
       measure = measures[rng.below(measures.size)]
-      if rng.chance(0.8) { sell(edit book, place, week, Cedis.units(100 * rng.between(18, 22)), measure) }
+      if rng.chance(0.8) {
+        sell(edit book, place, week, Cedis.units(100 * rng.between(18, 22)), measure)
+      }
+
       if rng.chance(if week == joined { diligence * 2.0 } else { diligence }) {
         book.stall(place).weigh(measure, week, rng.choice(sizes[week]))
       }

@@ -53,6 +53,7 @@ spec fn may_push(way: Way, found: Comparison, week: Int) -> Bool {
   found.since != week - 1
     or goes(way, found.now.price.units - found.before.price.units)
     or (found.weights is some(weights) and goes(way, weights.before - weights.now))
+    or (found.followed() is some(weights) and goes(way, weights.before - weights.now))
 }
 
 spec fn nobody_pushes(way: Way, products: [Evidence], week: Int) -> Bool {

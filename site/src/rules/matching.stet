@@ -1,14 +1,22 @@
 // Matches each seller's price with her own last one. These comparisons are all that the index ever
 // sees of the stalls, so the gap between one seller's price and another's can't get into it.
+import ./borrowing { Loan }
 import ./product { Product }
 import ./stall { Sale, Stall }
 import ./units { Grams, Measure, Week }
 
 // What her measure weighed at the earlier sale, and at this one.
-pub data Weights { before: Grams, now: Grams, is_borrowed: Bool = false }
+pub data Weights { before: Grams, now: Grams }
 
-// `weights` is none if the measure is the same, and nothing says whether its size has changed.
-pub data Comparison { since: Week, before: Sale, now: Sale, weights: Weights? }
+// `weights` are from her own stall, and `loan` is from her lender's. They're never mixed, since two
+// sellers' heaps may simply be different. With neither, her measure counts as unchanged.
+pub data Comparison { since: Week, before: Sale, now: Sale, weights: Weights?, loan: Loan? = none }
+
+// Returns her lender's two weights, if she followed them.
+pub fn Comparison.followed(self) -> Weights? {
+  Loan { change, is_followed: true } = try @loan else return none
+  Weights { before: change.before.grams, now: change.now.grams }
+}
 
 pub fn comparisons(product: Product, week: Week) -> List<Comparison> {
   product.stalls.filter_map(stall => compare(product, stall, week))
@@ -31,15 +39,17 @@ pub fn compare(product: Product, stall: Stall, week: Week) -> Comparison? {
 
   // A heap's price is never set against a bowl's unless she has had both weighed.
   claim if result is some(found) and found.before.measure != found.now.measure {
-    found.weights is some(weights) and was_weighed_so(stall, found, weights, week)
+    found.weights is some(weights)
+      and was_weighed_so(stall, found, weights, week)
+      and found.loan is none
   }
 
   // A change of size is two weighings of the very measure that she sold by, at one stall.
   claim if result is some(found) and found.before.measure == found.now.measure {
-    if found.weights is some(weights) {
-      was_weighed_so(stall, found, weights, week)
-        or any other in product.stalls { was_weighed_so(other, found, weights, week) }
-    }
+    (if found.weights is some(weights) { was_weighed_so(stall, found, weights, week) })
+      and (if found.followed() is some(weights) {
+        any other in product.stalls { was_weighed_so(other, found, weights, week) }
+      })
   }
 
   // Nobody who can be compared is left out.
@@ -53,21 +63,14 @@ pub fn compare(product: Product, stall: Stall, week: Week) -> Comparison? {
   if not stall.is_on_round(week) { return none }
   now = try stall.sale_in(week)
   (since, before) = try stall.sale_before(week)
-  weights = if before.measure == now.measure {
-    resizing(product, stall, now.measure, since, week)
-  } else {
-    some(try weights_at(stall, before.measure, since, now.measure, week))
+  weights = weights_at(stall, before.measure, since, now.measure, week)
+  if before.measure != now.measure {
+    return Comparison { since, before, now, weights: try weights }
   }
 
-  Comparison { since, before, now, weights }
-}
-
-// A change of size is always measured at a single stall, since two sellers' heaps may simply be
-// different. So a seller's first weighing shows no change, and until then she follows her lender.
-fn resizing(product: Product, stall: Stall, measure: Measure, since: Week, week: Week) -> Weights? {
-  if stall.has_weighed(measure, week) { return weights_at(stall, measure, since, measure, week) }
-  lender = product.stalls[try product.lender(measure, since)]
-  Weights { ..try weights_at(lender, measure, since, measure, week), is_borrowed: true }
+  if stall.has_weighed(now.measure, week) { return Comparison { since, before, now, weights } }
+  loan = borrowing.loan(product, stall, now.measure, since, week)
+  Comparison { since, before, now, weights: none, loan }
 }
 
 fn weights_at(stall: Stall, earlier: Measure, since: Week, later: Measure, week: Week) -> Weights? {

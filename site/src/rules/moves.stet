@@ -1,6 +1,6 @@
 // Price changes are kept as logarithms, in whole billionths. They then add up exactly, a rise and
 // the fall that undoes it cancel, and their average is the geometric mean that statisticians use.
-import ./matching { Comparison }
+import ./matching { Comparison, Weights }
 
 const billion = 1e9
 
@@ -60,9 +60,7 @@ pub fn factor(change: Int) -> F64 { (F64(change) / billion).exp() }
 // Returns one seller's move. `filled_in` is how far her price was carried since her last sale.
 pub fn of_seller(found: Comparison, filled_in: Int) -> Move {
   tag = change(found.before.price.units, found.now.price.units)
-
-  // Half the weight is twice the price, so the weights go the other way round.
-  size = if found.weights is some(weights) { change(weights.now, weights.before) } else { 0 }
+  size = of_size(found.weights) + of_size(found.followed())
 
   // A bowl's price tag says nothing about a heap's, so a switch is all put down to the measure.
   if found.before.measure == found.now.measure {
@@ -70,6 +68,11 @@ pub fn of_seller(found: Comparison, filled_in: Int) -> Move {
   } else {
     Move { measures: tag + size, corrections: -filled_in }
   }
+}
+
+// Half the weight is twice the price, so the weights go the other way round.
+fn of_size(weights: Weights?) -> Int {
+  if weights is some(known) { change(known.now, known.before) } else { 0 }
 }
 
 expect change(100, 200) == 693_147_181 and change(200, 100) == -693_147_181

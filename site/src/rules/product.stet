@@ -45,6 +45,10 @@ pub fn Product.stalls_on_round(self, week: Week) -> List<Stall> {
   @stalls.filter(stall => stall.is_on_round(week))
 }
 
+pub fn Product.found_change(self, measure: Measure, week: Week) -> Bool {
+  @stalls.any(stall => stall.found_change(measure, week))
+}
+
 // Returns the position of the stall whose weight stands in for sellers who haven't had this measure
 // weighed. It's the longest-serving one that has, so that the lender seldom changes.
 pub fn Product.lender(self, measure: Measure, week: Week) -> Size? {

@@ -46,6 +46,10 @@ pub fn Stall.sale_before(self, week: Week) -> (Week, Sale)? {
   none
 }
 
+pub fn Stall.has_sold_before(self, measure: Measure, week: Week) -> Bool {
+  @entries.any((when, entry) => when < week and entry is :sold(sale) and sale.measure == measure)
+}
+
 // Returns the measure that she sold by in this week, or else the one that she last used.
 pub fn Stall.measure_in(self, week: Week) -> Measure {
   if @sale_in(week) is some(sale) { return sale.measure }
@@ -96,6 +100,24 @@ pub fn Stall.weighing(self, measure: Measure, week: Week) -> Weighing? {
 
 pub fn Stall.has_weighed(self, measure: Measure, week: Week) -> Bool {
   @weighing(measure, week) is not none
+}
+
+// A change of size is found in the week of a weighing that differs from the stall's previous one.
+pub fn Stall.found_change(self, measure: Measure, week: Week) -> Bool {
+  grams = @weighed_in(measure, week) else return false
+  week > 0 and @weighing(measure, week - 1) is some(previous) and previous.grams != grams
+}
+
+// Returns the last week after `since`, up to and including `until`, in which a change was found.
+pub fn Stall.last_change(self, measure: Measure, since: Week, until: Week) -> Week? {
+  claim if result is some(found) { since < found <= until and @found_change(measure, found) }
+  claim every later in (result else since) + 1..=until { not @found_change(measure, later) }
+
+  for week in reverse since + 1..=until {
+    if @found_change(measure, week) { return week }
+  }
+
+  none
 }
 
 // Writes this week's weighing of a measure, or rubs it out.

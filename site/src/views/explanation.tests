@@ -1,6 +1,6 @@
 import test_tabs { css }
 import ../helpers { open_book, small_book }
-import ../rules/fixtures { add_stall, empty_book }
+import ../rules/fixtures { add_stall, empty_book, replaced_book }
 
 with test_tabs
 
@@ -49,4 +49,15 @@ test "the biggest mover comes first even if it fell, and a filled-in product say
     == "Esi was away, so the price is filled in. With no seller to compare, it follows the rest of the basket."
   tab.click("Since week 1")
   expect tab.texts(css(".story"))[2] == "−25.8% since week 2, going by filled-in prices."
+}
+
+test "a lender's change that isn't followed is pointed out, and her weight is still borrowed" {
+  tab = open_book(replaced_book())
+  expect tab.texts(css(".index")) == ["125.00"]
+  expect tab.texts(css(".story")) == [
+    "Esi's heap shrank from 1,000 g to 800 g, at the same price. Esi's change isn't counted for Efua's heap, which may already include it.",
+  ]
+  tab.click("Round")
+  expect tab.texts(css(".kilo")) == ["GH₵25.00 a kilo +25.0%", "GH₵37.50 a kilo"]
+  expect tab.texts(css(".basis"))[1] == "800 g, borrowed from Esi"
 }

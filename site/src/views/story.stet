@@ -1,4 +1,5 @@
 // Says in plain sentences what happened at a product's stalls in one week.
+import ../rules/borrowing { Loan }
 import ../rules/matching { Comparison, Weights, compare }
 import ../rules/product { Product }
 import ../rules/stall { Stall }
@@ -13,7 +14,7 @@ fn of_stall(product: Product, stall: Stall, week: Week) -> List<Text> {
   if stall.left == week and stall.joined < week { return ["{stall.seller} has left the round."] }
   if not stall.is_on_round(week) { return [] }
   if compare(product, stall, week) is some(found) {
-    return changes(stall, found, week) + change_of_lender(product, stall, found, week)
+    return changes(product, stall, found, week) + change_of_lender(product, stall, found, week)
   }
 
   [why_not_compared(stall, week)]
@@ -37,7 +38,7 @@ fn why_not_compared(stall: Stall, week: Week) -> Text {
   "{stall.seller} {missing}, {outcome}."
 }
 
-fn changes(stall: Stall, found: Comparison, week: Week) -> List<Text> {
+fn changes(product: Product, stall: Stall, found: Comparison, week: Week) -> List<Text> {
   var sentences = List<Text>()
   if found.since < week - 1 {
     sentences.push("{stall.seller} is back, and a real price takes over from the filled-in one.")
@@ -56,6 +57,10 @@ fn changes(stall: Stall, found: Comparison, week: Week) -> List<Text> {
     if weights.now != weights.before { sentences.push(resizing(hers, found, weights)) }
   } else if stall.has_weighed(found.now.measure, week) {
     sentences.push("{hers} had its first weighing, which is a starting point.")
+  }
+
+  if found.loan is some(loan) and loan.change.now.grams != loan.change.before.grams {
+    sentences.push(lenders_resizing(product, hers, loan))
   }
 
   sentences
@@ -81,10 +86,16 @@ fn switch(seller: Str, found: Comparison, weights: Weights) -> Text {
 
 fn resizing(hers: Str, found: Comparison, weights: Weights) -> Text {
   has_shrunk = weights.now < weights.before
-  if weights.is_borrowed {
-    return "{hers} is unweighed, and is taken to have {if has_shrunk { "shrunk" } else { "grown" }} as its neighbour's did."
-  }
-
   at_price = if found.now.price == found.before.price { ", at the same price" } else { "" }
   "{hers} {if has_shrunk { "shrank" } else { "grew" }} from {grams(weights.before)} to {grams(weights.now)}{at_price}."
+}
+
+fn lenders_resizing(product: Product, hers: Str, loan: Loan) -> Text {
+  if not loan.is_followed {
+    lender = product.stalls[loan.change.lender].seller
+    return "{lender}'s change isn't counted for {hers}, which may already include it."
+  }
+
+  way = if loan.change.now.grams < loan.change.before.grams { "shrunk" } else { "grown" }
+  "{hers} is unweighed, and is taken to have {way} as its neighbour's did."
 }

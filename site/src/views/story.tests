@@ -1,4 +1,4 @@
-import ../rules/fixtures { add_stall, empty_book, sell }
+import ../rules/fixtures { add_stall, empty_book, replaced_book, sell }
 
 test "every way of missing a comparison has its own sentence" {
   var book = empty_book(1)
@@ -49,4 +49,10 @@ test "a change of lender is pointed out" {
   book.stall(add_stall(edit book, id, "Efua", [0, 30])).weigh(:heap, 1, 500)
   expect of(book.products[0], 1)[0]
     == "Esi's heap now borrows Efua's weight, which doesn't count as a change."
+}
+
+test "a lender's weighing that finds no change needs no word" {
+  var book = replaced_book()
+  book.stall(fixtures.esi).weigh(:heap, 4, 1000)
+  expect of(book.products[0], 4).is_empty()
 }

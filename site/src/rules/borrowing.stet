@@ -1,0 +1,82 @@
+// Decides whether an unweighed seller follows a change of size at her lender's stall. Nobody knows
+// when between two weighings a measure changed, so she passes over a change that she may have had.
+import ./product { Product }
+import ./stall { Stall, Weighing }
+import ./units { Measure, Week }
+
+// Two weighings at the stall in position `lender`. `found` is the week of the last change of size
+// from the one to the other.
+pub data Change { lender: Size, before: Weighing, now: Weighing, found: Week }
+
+pub data Loan { change: Change, is_followed: Bool }
+
+// Returns the change, if any, that was found at her lender's stall after her sale in week `since`.
+pub fn loan(product: Product, stall: Stall, measure: Measure, since: Week, until: Week) -> Loan? {
+  claim result?.change == lenders_change(product, measure, since, until)
+  claim if result is some(found) {
+    found.is_followed == (already_in(product, stall, measure, since) <= found.change.before.week)
+  }
+
+  change = try lenders_change(product, measure, since, until)
+  start = change.before.week
+  Loan { change, is_followed: already_in_after(product, stall, measure, since, start) == start }
+}
+
+pub fn lenders_change(product: Product, measure: Measure, since: Week, until: Week) -> Change? {
+  claim if result is some(change) { change.before.week <= since < change.found <= until }
+
+  lender = try product.lender(measure, since)
+  stall = product.stalls[lender]
+  found = try stall.last_change(measure, since, until)
+  Change {
+    lender,
+    before: try stall.weighing(measure, since),
+    now: try stall.weighing(measure, until),
+    found,
+  }
+}
+
+// Returns the change that she could follow in this week, if she's compared in this measure then.
+fn offered(product: Product, stall: Stall, measure: Measure, week: Week) -> Change? {
+  if not stall.is_on_round(week) or stall.sale_in(week)?.measure != measure { return none }
+  (since, before) = try stall.sale_before(week)
+  if before.measure == measure { lenders_change(product, measure, since, week) } else { none }
+}
+
+// The latest week of finding, among the changes that are in her unweighed measure by this week.
+// Those are all that were found up to her first price, and then the ones that she followed. It's 0
+// if there are none, since no change can be found in week 0.
+pub spec fn already_in(product: Product, stall: Stall, measure: Measure, week: Week) -> Int {
+  claim 0 <= result <= week
+
+  if week == 0 { return 0 }
+  earlier = already_in(product, stall, measure, week - 1)
+  if not stall.has_sold_before(measure, week) {
+    return if product.found_change(measure, week) { week } else { earlier }
+  }
+
+  change = offered(product, stall, measure, week) else return earlier
+  if earlier <= change.before.week { change.found } else { earlier }
+}
+
+// Works out `already_in`, but looks no further back than it must to tell if that's after `start`.
+// Going through all of her past for every week would be slow in a long book.
+fn already_in_after(
+  product: Product,
+  stall: Stall,
+  measure: Measure,
+  week: Week,
+  start: Week,
+) -> Week {
+  claim result == max(start, already_in(product, stall, measure, week))
+
+  if week <= start { return start }
+  if not stall.has_sold_before(measure, week) {
+    if product.found_change(measure, week) { return week }
+  } else if offered(product, stall, measure, week) is some(change) and change.found > start {
+    earlier = already_in_after(product, stall, measure, week - 1, min(start, change.before.week))
+    return if earlier <= change.before.week { change.found } else { max(start, earlier) }
+  }
+
+  already_in_after(product, stall, measure, week - 1, start)
+}
