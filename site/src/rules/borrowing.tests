@@ -1,5 +1,5 @@
 import random
-import ./book { Place }
+import ./book { Book, Place }
 import ./fixtures {
   ama, carry_on, drawn_book, drawn_weeks, esi, figures, replaced_book, sell, tomato_book,
 }
@@ -47,6 +47,48 @@ test "a change at another stall, which she didn't follow, doesn't stop her follo
   book.stall(esi).weigh(:heap, 1, 800)
   book.stall(ama).weigh(:heap, 4, 800)
   expect figures(book) == [100, 107.72, 107.72, 107.72, 125]
+}
+
+// Only Ama's heap has been weighed, at 1,000 g in week 0 and 800 g in week 1.
+fn shrunk_book(last_week: Week) -> Book {
+  var book = tomato_book(["Ama", "Esi"])
+  carry_on(edit book, last_week)
+  book.stall(ama).weigh(:heap, 0, 1000)
+  book.stall(ama).weigh(:heap, 1, 800)
+  book
+}
+
+test "a first weighing that confirms a shrink leaves the index where it was" {
+  var book = shrunk_book(1)
+  expect figures(book) == [100, 125]
+  book.stall(esi).weigh(:heap, 1, 800)
+  expect figures(book) == [100, 125]
+}
+
+test "her own weighings count from the week after the first" {
+  var book = shrunk_book(2)
+  book.stall(esi).weigh(:heap, 1, 500)
+  book.stall(esi).weigh(:heap, 2, 400)
+  expect figures(book) == [100, 125, 139.75]
+}
+
+test "a first weighing in a week with no price counts just the same once she has one" {
+  var book = shrunk_book(2)
+  book.stall(esi).log(1, none)
+  book.stall(esi).weigh(:heap, 1, 500)
+  expect figures(book) == [100, 125, 125]
+  book.stall(esi).weigh(:heap, 2, 400)
+  expect figures(book) == [100, 125, 139.75]
+
+  // Esi has her own weight by now, so this is Ama's change alone.
+  book.stall(ama).weigh(:heap, 2, 640)
+  expect figures(book) == [100, 125, 156.25]
+}
+
+test "in the week of her first weighing, she still passes over a change that she may have had" {
+  var book = replaced_book()
+  book.stall(efua).weigh(:heap, 4, 700)
+  expect figures(book) == [100, 111.80, 111.80, 111.80, 125]
 }
 
 // Every heap in this market is the same size, and they all halve together in some weeks. So the
