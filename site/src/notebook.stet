@@ -10,6 +10,7 @@ import ./rules/reweighing
 import ./rules/sample
 import ./rules/stall { Entry }
 import ./rules/units { Grams, Measure, Name, Week }
+import ./rules/weighing
 
 // A step of Undo has its week too, so that the person sees what's been taken back.
 data Step { book: Book, week: Week }
@@ -67,7 +68,7 @@ fn retrace(is_forward: Bool = false) {
 
 pub fn weigh(place: Place, measure: Measure, grams: Grams?) {
   when = @week
-  change(it => it.stall(place).weigh(measure, when, grams))
+  change(it => weighing.enter(edit it, place, measure, when, grams))
 }
 
 pub fn log(place: Place, entry: Entry?) {
