@@ -68,9 +68,12 @@ figures, lists and charts against answers worked out by hand.
   A seller with no price yet has none filled in.
 - **A weighing** belongs to the stall where it was made, and holds from its week until the next one.
   Unweighed sellers of the same product and measure borrow the weight of the longest-serving seller
-  who has one, and follow its changes. A seller's own first weighing is only a starting point, since
-  her heap may always have been smaller. With no weight at all, her price still counts, as if her
+  who has one, and follow its changes. With no weight at all, her price still counts, as if her
   measure hadn't changed.
+- **A first weighing** is only a starting point, since her heap may always have been smaller. In that
+  week she's still compared as if she were unweighed. Her price for a kilo uses her own weight at
+  once, and her own weighings count in the index from the next week on. If she has no price that
+  week, her next one counts her lender's change up to that week, and her own after it.
 - **A borrower doesn't follow a change that she may already have had.** A change of size is *found*
   in the week of a weighing that differs from that stall's previous one. It's *already in* an
   unweighed seller's measure if she followed it, or if it was found at any stall, for that product
@@ -79,6 +82,9 @@ figures, lists and charts against answers worked out by hand.
   the first of the two. Her measure then counts as unchanged, and "Why it moved" says so. Her price
   tag still counts, and her price for a kilo still uses her lender's latest weight. After missed
   weeks, the two weighings are those in force at her last price and at this one.
+- **These two rules have a limit.** A change of size counts in the week that it's found, among the
+  sellers who are on the round then. So late weighings can still leave the index too high or too low
+  when sellers come and go.
 - **A change of measure** counts only if the seller has had both weighed.
 - **Sellers leave** in the latest week, or after it if it has notes on them.
 - **Weigh next** lists measures with no weight, then those whose neighbour's has changed by 5% or

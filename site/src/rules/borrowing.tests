@@ -1,7 +1,8 @@
 import random
-import ./book { Book, Place }
+import ./book { Place }
 import ./fixtures {
-  ama, carry_on, drawn_book, drawn_weeks, esi, figures, replaced_book, sell, tomato_book,
+  ama, carry_on, drawn_book, drawn_weeks, esi, figures, replaced_book, sell, shrunk_book,
+  tomato_book,
 }
 import ./matching { compare }
 import ./moves
@@ -47,15 +48,6 @@ test "a change at another stall, which she didn't follow, doesn't stop her follo
   book.stall(esi).weigh(:heap, 1, 800)
   book.stall(ama).weigh(:heap, 4, 800)
   expect figures(book) == [100, 107.72, 107.72, 107.72, 125]
-}
-
-// Only Ama's heap has been weighed, at 1,000 g in week 0 and 800 g in week 1.
-fn shrunk_book(last_week: Week) -> Book {
-  var book = tomato_book(["Ama", "Esi"])
-  carry_on(edit book, last_week)
-  book.stall(ama).weigh(:heap, 0, 1000)
-  book.stall(ama).weigh(:heap, 1, 800)
-  book
 }
 
 test "a first weighing that confirms a shrink leaves the index where it was" {

@@ -78,6 +78,15 @@ pub fn replaced_book(sellers: [Str] = ["Ama", "Esi"], efuas_grams: Grams? = none
   book
 }
 
+// Only Ama's heap has been weighed, at 1,000 g in week 0 and 800 g in week 1.
+pub fn shrunk_book(last_week: Week) -> Book {
+  var book = tomato_book(["Ama", "Esi"])
+  carry_on(edit book, last_week)
+  book.stall(ama).weigh(:heap, 0, 1000)
+  book.stall(ama).weigh(:heap, 1, 800)
+  book
+}
+
 pub const drawn_weeks = 10
 
 // Draws a book of tomatoes whose sellers come, go, miss weeks and are weighed seldom or never. Each

@@ -22,9 +22,15 @@ pub fn comparisons(product: Product, week: Week) -> List<Comparison> {
   product.stalls.filter_map(stall => compare(product, stall, week))
 }
 
-spec fn was_weighed_so(stall: Stall, found: Comparison, weights: Weights, week: Week) -> Bool {
-  stall.weighing(found.before.measure, found.since)?.grams == weights.before
-    and stall.weighing(found.now.measure, week)?.grams == weights.now
+spec fn was_weighed_so(
+  stall: Stall,
+  found: Comparison,
+  weights: Weights,
+  from: Week,
+  to: Week,
+) -> Bool {
+  stall.weighing(found.before.measure, from)?.grams == weights.before
+    and stall.weighing(found.now.measure, to)?.grams == weights.now
 }
 
 // Returns none if she has no price this week, had none before, or has changed to a measure whose
@@ -40,15 +46,17 @@ pub fn compare(product: Product, stall: Stall, week: Week) -> Comparison? {
   // A heap's price is never set against a bowl's unless she has had both weighed.
   claim if result is some(found) and found.before.measure != found.now.measure {
     found.weights is some(weights)
-      and was_weighed_so(stall, found, weights, week)
+      and was_weighed_so(stall, found, weights, found.since, week)
       and found.loan is none
   }
 
-  // A change of size is two weighings of the very measure that she sold by, at one stall.
+  // A change of size is two weighings of the very measure that she sold by, at one stall. Her own
+  // takes over in the week where her lender's ends.
   claim if result is some(found) and found.before.measure == found.now.measure {
-    (if found.weights is some(weights) { was_weighed_so(stall, found, weights, week) })
+    until = borrows_until(stall, found.now.measure, found.since, week)
+    (if found.weights is some(weights) { was_weighed_so(stall, found, weights, until, week) })
       and (if found.followed() is some(weights) {
-        any other in product.stalls { was_weighed_so(other, found, weights, week) }
+        any other in product.stalls { was_weighed_so(other, found, weights, found.since, until) }
       })
   }
 
@@ -63,14 +71,35 @@ pub fn compare(product: Product, stall: Stall, week: Week) -> Comparison? {
   if not stall.is_on_round(week) { return none }
   now = try stall.sale_in(week)
   (since, before) = try stall.sale_before(week)
-  weights = weights_at(stall, before.measure, since, now.measure, week)
   if before.measure != now.measure {
-    return Comparison { since, before, now, weights: try weights }
+    weights = try weights_at(stall, before.measure, since, now.measure, week)
+    return Comparison { since, before, now, weights }
   }
 
-  if stall.has_weighed(now.measure, week) { return Comparison { since, before, now, weights } }
-  loan = borrowing.loan(product, stall, now.measure, since, week)
-  Comparison { since, before, now, weights: none, loan }
+  // She follows her lender up to her first weighing, and her own weighings count from there.
+  measure = now.measure
+  own_from = borrows_until(stall, measure, since, week)
+  weights = if own_from < week { weights_at(stall, measure, own_from, measure, week) } else { none }
+  loan = if since < own_from {
+    borrowing.loan(product, stall, measure, since, own_from)
+  } else {
+    none
+  }
+
+  Comparison { since, before, now, weights, loan }
+}
+
+// Returns the first of these weeks in which she has a weight of her own, or else the last of them.
+fn borrows_until(stall: Stall, measure: Measure, since: Week, week: Week) -> Week {
+  require since <= week
+  claim since <= result <= week and (result == week or stall.has_weighed(measure, result))
+  claim every earlier in since..result { not stall.has_weighed(measure, earlier) }
+
+  for when in since..week {
+    if stall.has_weighed(measure, when) { return when }
+  }
+
+  week
 }
 
 fn weights_at(stall: Stall, earlier: Measure, since: Week, later: Measure, week: Week) -> Weights? {

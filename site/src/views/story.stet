@@ -53,14 +53,19 @@ fn changes(product: Product, stall: Stall, found: Comparison, week: Week) -> Lis
     sentences.push("{hers} went from {cedis(found.before.price)} to {cedis(found.now.price)}.")
   }
 
-  if found.weights is some(weights) {
-    if weights.now != weights.before { sentences.push(resizing(hers, found, weights)) }
-  } else if stall.has_weighed(found.now.measure, week) {
+  measure = found.now.measure
+  is_newly_weighed =
+    stall.has_weighed(measure, week) and not stall.has_weighed(measure, found.since)
+  if is_newly_weighed {
     sentences.push("{hers} had its first weighing, which is a starting point.")
   }
 
   if found.loan is some(loan) and loan.change.now.grams != loan.change.before.grams {
-    sentences.push(lenders_resizing(product, hers, loan))
+    sentences.push(lenders_resizing(product, hers, loan, is_newly_weighed))
+  }
+
+  if found.weights is some(weights) and weights.now != weights.before {
+    sentences.push(resizing(hers, found, weights))
   }
 
   sentences
@@ -90,12 +95,13 @@ fn resizing(hers: Str, found: Comparison, weights: Weights) -> Text {
   "{hers} {if has_shrunk { "shrank" } else { "grew" }} from {grams(weights.before)} to {grams(weights.now)}{at_price}."
 }
 
-fn lenders_resizing(product: Product, hers: Str, loan: Loan) -> Text {
+fn lenders_resizing(product: Product, hers: Str, loan: Loan, is_newly_weighed: Bool) -> Text {
   if not loan.is_followed {
     lender = product.stalls[loan.change.lender].seller
     return "{lender}'s change isn't counted for {hers}, which may already include it."
   }
 
   way = if loan.change.now.grams < loan.change.before.grams { "shrunk" } else { "grown" }
-  "{hers} is unweighed, and is taken to have {way} as its neighbour's did."
+  opening = if is_newly_weighed { "Until then, it" } else { "{hers} is unweighed, and" }
+  "{opening} is taken to have {way} as its neighbour's did."
 }

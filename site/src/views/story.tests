@@ -1,4 +1,4 @@
-import ../rules/fixtures { add_stall, empty_book, replaced_book, sell }
+import ../rules/fixtures { add_stall, empty_book, replaced_book, sell, shrunk_book }
 
 test "every way of missing a comparison has its own sentence" {
   var book = empty_book(1)
@@ -33,6 +33,7 @@ test "so does a return, a first weighing, a bigger heap and a switch of measure"
   expect of(book.products[0], 2) == [
     "Ama is back, and a real price takes over from the filled-in one.",
     "Ama's heap had its first weighing, which is a starting point.",
+    "Until then, it is taken to have grown as its neighbour's did.",
     "Esi's heap went from GH₵20.00 to GH₵21.00.",
     "Esi's heap grew from 900 g to 1,000 g.",
     "Kofi changed from the heap at GH₵20.00 a kilo to the bowl at GH₵25.00.",
@@ -55,4 +56,26 @@ test "a lender's weighing that finds no change needs no word" {
   var book = replaced_book()
   book.stall(fixtures.esi).weigh(:heap, 4, 1000)
   expect of(book.products[0], 4).is_empty()
+}
+
+test "a first weighing is told beside a change that she didn't follow" {
+  var book = replaced_book()
+  book.products[0].stalls[2].weigh(:heap, 4, 700)
+  expect of(book.products[0], 4)[1..] == [
+    "Efua's heap had its first weighing, which is a starting point.",
+    "Esi's change isn't counted for Efua's heap, which may already include it.",
+  ]
+}
+
+test "after a week with no price, her lender's change and then her own are both told" {
+  var book = shrunk_book(2)
+  book.stall(fixtures.esi).log(1, none)
+  book.stall(fixtures.esi).weigh(:heap, 1, 500)
+  book.stall(fixtures.esi).weigh(:heap, 2, 550)
+  expect of(book.products[0], 2) == [
+    "Esi is back, and a real price takes over from the filled-in one.",
+    "Esi's heap had its first weighing, which is a starting point.",
+    "Until then, it is taken to have shrunk as its neighbour's did.",
+    "Esi's heap grew from 500 g to 550 g, at the same price.",
+  ]
 }

@@ -1,6 +1,6 @@
 import test_tabs { css, role }
 import ../helpers { open_book, small_book }
-import ../rules/fixtures { add_stall, empty_book }
+import ../rules/fixtures { add_stall, empty_book, shrunk_book }
 
 with test_tabs
 
@@ -49,4 +49,17 @@ test "a long list opens out, and says why each measure is on it" {
   expect tab.texts(css(".reason"))
     == ["Ama's has gone from 1,000 g to 800 g since this one was weighed."]
       + List<Text>.filled(5, "Last weighed 4 weeks ago.")
+}
+
+test "a first weighing sets her price for a kilo at once, and leaves the week's index alone" {
+  tab = open_book(shrunk_book(1))
+  expect tab.texts(css(".index")) == ["125.00"]
+  tab.type("Weight of Esi's heap of tomatoes", "500")
+  tab.press("enter")
+  expect tab.texts(css(".index")) == ["125.00"]
+  expect tab.texts(css(".story")) == [
+    "Ama's heap shrank from 1,000 g to 800 g, at the same price. Esi's heap had its first weighing, which is a starting point. Until then, it is taken to have shrunk as its neighbour's did.",
+  ]
+  tab.click("Round")
+  expect tab.texts(css(".kilo b")) == ["GH₵25.00 a kilo", "GH₵40.00 a kilo"]
 }
