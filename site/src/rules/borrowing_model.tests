@@ -1,0 +1,114 @@
+// Checks one product's index against a plain model of who follows which change of size. The model
+// lists every change that's in a seller's measure, and reads only what was written in the book.
+import random
+import ./fixtures { drawn_book, drawn_weeks }
+import ./index
+import ./moves
+import ./stall { Stall }
+import ./units { Measure }
+
+data Reading { week: Int, grams: F64 }
+
+fn readings(stall: Stall, measure: Measure, until: Int) -> List<Reading> {
+  var found = List<Reading>()
+  for week in 0..=until {
+    if stall.weighed_in(measure, week) is some(grams) {
+      found.push(Reading { week, grams: F64(grams) })
+    }
+  }
+
+  found
+}
+
+fn weeks_of_changes(stall: Stall, measure: Measure, until: Int) -> List<Int> {
+  all = readings(stall, measure, until)
+  var weeks = List<Int>()
+  for at in 1..all.size {
+    if all[at].grams != all[at - 1].grams { weeks.push(all[at].week) }
+  }
+
+  weeks
+}
+
+// Returns what her lender's weighings multiply her price by, and notes the changes that she
+// follows.
+fn follow(
+  stalls: [Stall],
+  measure: Measure,
+  since: Int,
+  until: Int,
+  edit already_in: List<Int>,
+) -> F64 {
+  weighed = stalls.filter(stall => not readings(stall, measure, since).is_empty())
+  lender =
+    weighed.first_where(stall => stall.is_on_round(since)) else weighed.last() else return 1.0
+  first = readings(lender, measure, since).last() else panic("a lender has been weighed")
+  second = readings(lender, measure, until).last() else first
+  if already_in.any(found => found > first.week) { return 1.0 }
+  already_in.extend(weeks_of_changes(lender, measure, until).filter(found => found > first.week))
+  first.grams / second.grams
+}
+
+// For each week in which she's compared, returns the week of her last price and her change since.
+fn ratios(stalls: [Stall], stall: Stall) -> Map<Int, (Int, F64)> {
+  var found = Map<Int, (Int, F64)>(), already_in = Map<Measure, List<Int>>()
+  for week in 0..drawn_weeks {
+    now = stall.sale_in(week) else continue
+    measure = now.measure
+    if not already_in.has(measure) {
+      already_in[measure] = stalls.flat_map(other => weeks_of_changes(other, measure, week))
+    }
+
+    (since, before) = stall.sale_before(week) else continue
+    earlier = readings(stall, before.measure, since).last()
+    own = readings(stall, measure, week)
+    var ratio = F64(now.price.units) / F64(before.price.units)
+    if earlier is some(weighed) {
+      ratio *= weighed.grams / (own.last() else continue).grams
+    } else if before.measure == measure {
+      ratio *= follow(
+        stalls,
+        measure,
+        since,
+        own.first()?.week else week,
+        edit already_in.get_or_insert(measure, []),
+      )
+      if not own.is_empty() { ratio *= own[0].grams / own[own.size - 1].grams }
+    } else {
+      continue
+    }
+
+    found[week] = (since, ratio)
+  }
+
+  found
+}
+
+fn model(stalls: [Stall]) -> List<F64> {
+  sellers = stalls.map(stall => ratios(stalls, stall))
+  var series: List<F64> = [1.0]
+  for week in 1..drawn_weeks {
+    var product = 1.0, count = 0
+    for seller in sellers {
+      (since, ratio) = seller.get(week) else continue
+      product *= ratio * series[since] / series[week - 1]
+      count += 1
+    }
+
+    series.push(series[week - 1] * product.pow(1.0 / F64(max(count, 1))))
+  }
+
+  series
+}
+
+test "the index agrees with the plain model of borrowing" (seed: u32) {
+  var rng = random.new(seed)
+  for round in 0..20 {
+    measures: List<Measure> = if round % 2 == 0 { [:heap] } else { [:heap, :heap, :heap, :bowl] }
+    book = drawn_book(edit rng, List.filled(drawn_weeks, [1000, 800, 640]), measures: measures)
+    expected = model(book.products[0].stalls)
+    for week, link in index.of(book) {
+      expect (moves.factor(link.level) / expected[week]).is_near(1.0, 1e-6)
+    }
+  }
+}
