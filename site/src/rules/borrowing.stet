@@ -1,5 +1,6 @@
 // Decides whether an unweighed seller follows a change of size at her lender's stall. Nobody knows
 // when between two weighings a measure changed, so she passes over a change that she may have had.
+import ./matching
 import ./product { Product }
 import ./stall { Stall, Weighing }
 import ./units { Measure, Week }
@@ -79,4 +80,59 @@ fn already_in_after(
   }
 
   already_in_after(product, stall, measure, week - 1, start)
+}
+
+// No seller's measure is taken to have changed twice for the same stretch of weeks: a change that
+// she follows begins no earlier than the last one that she followed was found.
+pub proof fn never_twice(product: Product, stall: Stall, week: Week, later_week: Week) {
+  require week < later_week
+  claim if matching.compare(product, stall, week) is some(first)
+      and first.loan is some(one)
+      and one.is_followed
+      and matching.compare(product, stall, later_week) is some(second)
+      and second.now.measure == first.now.measure {
+    (if second.loan is some(next) and next.is_followed {
+      one.change.found <= next.change.before.week
+    })
+  }
+
+  if matching.compare(product, stall, week) is some(first)
+      and first.loan is some(one)
+      and one.is_followed
+      and matching.compare(product, stall, later_week) is some(second)
+      and second.now.measure == first.now.measure
+      and second.loan is some(next) {
+    measure = first.now.measure
+    prove week <= second.since
+    prove not stall.has_weighed(measure, second.since)
+    prove matching.borrows_until(stall, measure, first.since, week) == week
+    prove stall.has_sold_before(measure, week)
+    prove offered(product, stall, measure, week) == one.change
+    stays_in(product, stall, measure, first.since, week - 1)
+    same_while_away(product, stall, measure, first.since, week - 1)
+    prove already_in(product, stall, measure, week) == one.change.found
+    stays_in(product, stall, measure, week, second.since)
+  }
+}
+
+// Nothing gets into her measure between one of her prices and the next.
+proof fn same_while_away(
+  product: Product,
+  stall: Stall,
+  measure: Measure,
+  since: Week,
+  week: Week,
+) {
+  require stall.sale_in(since)?.measure == measure and since <= week
+  require every between in since + 1..=week { stall.sale_in(between) is none }
+  claim already_in(product, stall, measure, week) == already_in(product, stall, measure, since)
+
+  if since < week { same_while_away(product, stall, measure, since, week - 1) }
+}
+
+proof fn stays_in(product: Product, stall: Stall, measure: Measure, week: Week, later_week: Week) {
+  require week <= later_week
+  claim already_in(product, stall, measure, week) <= already_in(product, stall, measure, later_week)
+
+  if week < later_week { stays_in(product, stall, measure, week, later_week - 1) }
 }

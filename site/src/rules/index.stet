@@ -66,8 +66,14 @@ pub spec fn contributed(strands: [Strand]) -> Int {
   strands.map(strand => strand.contribution).sum(it => it.tags + it.measures + it.corrections)
 }
 
+spec fn are_linked(weeks: [List<Evidence>], links: [Link]) -> Bool {
+  links.size == weeks.size
+    and every week in 0..weeks.size { links[week] == next_link(weeks[week], links[..week]) }
+}
+
 fn chain(weeks: [List<Evidence>]) -> List<Link> {
   claim result.size == weeks.size
+  claim are_linked(weeks, result)
 
   // The products' contributions account for the whole of each move.
   claim every week in 1..weeks.size {
@@ -86,6 +92,35 @@ fn chain(weeks: [List<Evidence>]) -> List<Link> {
   for products in weeks { links.push(next_link(products, links)) }
 
   links
+}
+
+// A week's index hangs on nothing that was learned after it.
+pub proof fn ignores_later_weeks(a: Book, b: Book, week: Week) {
+  require week <= a.last_week and week <= b.last_week
+  require every when in 0..=week { evidence_in(a, when) == evidence_in(b, when) }
+  claim if of(a) returns one {
+    if of(b) returns other { one[week] == other[week] }
+  }
+
+  if of(a) returns one {
+    if of(b) returns other {
+      same_beginning(evidence(a), evidence(b), one, other, week + 1)
+    }
+  }
+}
+
+proof fn same_beginning(
+  a: [List<Evidence>],
+  b: [List<Evidence>],
+  one: [Link],
+  other: [Link],
+  count: Size,
+) {
+  require are_linked(a, one) and are_linked(b, other)
+  require count <= a.size and count <= b.size and every week in 0..count { a[week] == b[week] }
+  claim one[..count] == other[..count]
+
+  if count > 0 { same_beginning(a, b, one, other, count - 1) }
 }
 
 fn next_link(products: [Evidence], past: [Link]) -> Link {

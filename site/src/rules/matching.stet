@@ -60,6 +60,11 @@ pub fn compare(product: Product, stall: Stall, week: Week) -> Comparison? {
       })
   }
 
+  // A lender's change never reaches into the weeks that her own weighings speak for.
+  claim if result is some(found) and found.loan is some(loan) {
+    not stall.has_weighed(found.now.measure, loan.change.found - 1)
+  }
+
   // Nobody who can be compared is left out.
   claim if stall.is_on_round(week)
       and stall.sale_in(week) is some(now)
@@ -90,7 +95,7 @@ pub fn compare(product: Product, stall: Stall, week: Week) -> Comparison? {
 }
 
 // Returns the first of these weeks in which she has a weight of her own, or else the last of them.
-fn borrows_until(stall: Stall, measure: Measure, since: Week, week: Week) -> Week {
+pub fn borrows_until(stall: Stall, measure: Measure, since: Week, week: Week) -> Week {
   require since <= week
   claim since <= result <= week and (result == week or stall.has_weighed(measure, result))
   claim every earlier in since..result { not stall.has_weighed(measure, earlier) }

@@ -3,6 +3,7 @@ import ./book { Book, Place, Refusal, new_stall }
 import ./index
 import ./matching { compare, comparisons }
 import ./product { Product }
+import ./same_past { has_no_past, keeps_the_past, same_loan }
 import ./stall { Sale, Stall }
 import ./units { Grams, Measure, Name, Week }
 
@@ -61,13 +62,6 @@ spec fn looks_the_same(a: Stall, b: Stall, week: Week) -> Bool {
     and (a.is_on_round(week) == b.is_on_round(week) or a.sale_in(week) is none)
 }
 
-spec fn has_no_past(stall: Stall, week: Week) -> Bool {
-  every earlier in 0..week {
-    stall.sale_in(earlier) is none
-      and every measure: Measure { not stall.has_weighed(measure, earlier) }
-  }
-}
-
 spec fn has_gained_a_newcomer(before: Product, after: Product, week: Week) -> Bool {
   after.stalls.size == before.stalls.size + 1
     and has_no_past(after.stalls[before.stalls.size], week)
@@ -76,17 +70,18 @@ spec fn has_gained_a_newcomer(before: Product, after: Product, week: Week) -> Bo
     }
 }
 
-proof fn same_lender(before: Product, after: Product, measure: Measure, since: Week, week: Week) {
-  require has_gained_a_newcomer(before, after, week) and since < week
-  claim after.lender(measure, since) == before.lender(measure, since)
-}
-
 proof fn same_comparison(before: Product, after: Product, at: Size, week: Week) {
   require has_gained_a_newcomer(before, after, week) and at < before.stalls.size
   claim compare(after, after.stalls[at], week) == compare(before, before.stalls[at], week)
 
+  prove keeps_the_past(before, after, week)
+
   if before.stalls[at].sale_before(week) is some((since, sale)) {
-    same_lender(before, after, sale.measure, since, week)
+    until = matching.borrows_until(before.stalls[at], sale.measure, since, week)
+    prove until == matching.borrows_until(after.stalls[at], sale.measure, since, week)
+    if since < until {
+      same_loan(before, after, at, sale.measure, since, until, week)
+    }
   }
 }
 

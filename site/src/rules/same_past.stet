@@ -1,0 +1,116 @@
+// Proves that a week's loans hang only on the weeks before it, and on lenders' weighings in it. The
+// proofs about Replace and about a first weighing both rest on this.
+import ./borrowing { already_in, lenders_change, loan }
+import ./product { Product }
+import ./stall { Stall }
+import ./units { Measure, Week }
+
+// Whether two stalls agree before this week, and on any reweighing in it.
+pub spec fn has_same_past(a: Stall, b: Stall, week: Week) -> Bool {
+  identical(a.entries, b.entries)
+    and (every earlier in 0..week { a.is_on_round(earlier) == b.is_on_round(earlier) })
+    and every measure: Measure {
+      (every earlier in 0..week { a.weighing(measure, earlier) == b.weighing(measure, earlier) })
+        and if week > 0 and a.has_weighed(measure, week - 1) {
+          a.weighing(measure, week) == b.weighing(measure, week)
+        }
+    }
+}
+
+pub spec fn has_no_past(stall: Stall, week: Week) -> Bool {
+  every earlier in 0..week {
+    stall.sale_in(earlier) is none
+      and every measure: Measure { not stall.has_weighed(measure, earlier) }
+  }
+}
+
+// Whether each stall kept its past, and any new one has none.
+pub spec fn keeps_the_past(before: Product, after: Product, week: Week) -> Bool {
+  before.stalls.size <= after.stalls.size
+    and (every at in 0..before.stalls.size {
+      has_same_past(before.stalls[at], after.stalls[at], week)
+    })
+    and every at in before.stalls.size..after.stalls.size { has_no_past(after.stalls[at], week) }
+}
+
+pub proof fn same_loan(
+  before: Product,
+  after: Product,
+  at: Size,
+  measure: Measure,
+  since: Week,
+  until: Week,
+  week: Week,
+) {
+  require keeps_the_past(before, after, week) and at < before.stalls.size and since < until <= week
+  claim loan(after, after.stalls[at], measure, since, until)
+    == loan(before, before.stalls[at], measure, since, until)
+
+  same_lenders_change(before, after, measure, since, until, week)
+  same_already_in(before, after, at, measure, since, week)
+}
+
+proof fn same_lender(before: Product, after: Product, measure: Measure, since: Week, week: Week) {
+  require keeps_the_past(before, after, week) and since < week
+  claim after.lender(measure, since) == before.lender(measure, since)
+}
+
+proof fn same_finding(a: Stall, b: Stall, measure: Measure, when: Week, week: Week) {
+  require has_same_past(a, b, week) and when <= week
+  claim a.found_change(measure, when) == b.found_change(measure, when)
+}
+
+proof fn same_lenders_change(
+  before: Product,
+  after: Product,
+  measure: Measure,
+  since: Week,
+  until: Week,
+  week: Week,
+) {
+  require keeps_the_past(before, after, week) and since < until <= week
+  claim lenders_change(after, measure, since, until)
+    == lenders_change(before, measure, since, until)
+
+  same_lender(before, after, measure, since, week)
+  if before.lender(measure, since) is some(at) {
+    (a, b) = (before.stalls[at], after.stalls[at])
+    prove every when in 0..=week {
+      a.found_change(measure, when) == b.found_change(measure, when)
+    } by {
+      same_finding(a, b, measure, when, week)
+    }
+
+    prove a.last_change(measure, since, until) == b.last_change(measure, since, until)
+    prove a.weighing(measure, until) == b.weighing(measure, until)
+  }
+}
+
+proof fn same_already_in(
+  before: Product,
+  after: Product,
+  at: Size,
+  measure: Measure,
+  when: Week,
+  week: Week,
+) {
+  require keeps_the_past(before, after, week) and at < before.stalls.size and when < week
+  claim already_in(after, after.stalls[at], measure, when)
+    == already_in(before, before.stalls[at], measure, when)
+
+  if when > 0 {
+    same_already_in(before, after, at, measure, when - 1, week)
+    prove every other in 0..before.stalls.size {
+      before.stalls[other].found_change(measure, when)
+        == after.stalls[other].found_change(measure, when)
+    } by {
+      same_finding(before.stalls[other], after.stalls[other], measure, when, week)
+    }
+
+    prove before.found_change(measure, when) == after.found_change(measure, when)
+    prove before.stalls[at].sale_before(when) == after.stalls[at].sale_before(when)
+    if before.stalls[at].sale_before(when) is some((since, _)) {
+      same_lenders_change(before, after, measure, since, when, week)
+    }
+  }
+}
