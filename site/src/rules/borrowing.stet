@@ -103,12 +103,9 @@ pub proof fn never_twice(product: Product, stall: Stall, week: Week, later_week:
       and second.now.measure == first.now.measure
       and second.loan is some(next) {
     measure = first.now.measure
-    prove week <= second.since
     prove not stall.has_weighed(measure, second.since)
-    prove matching.borrows_until(stall, measure, first.since, week) == week
-    prove stall.has_sold_before(measure, week)
-    prove offered(product, stall, measure, week) == one.change
-    stays_in(product, stall, measure, first.since, week - 1)
+
+    // The first change goes into her measure, and is still there when the next one is offered.
     same_while_away(product, stall, measure, first.since, week - 1)
     prove already_in(product, stall, measure, week) == one.change.found
     stays_in(product, stall, measure, week, second.since)

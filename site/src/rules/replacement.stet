@@ -18,6 +18,8 @@ pub fn replace_seller(edit book: Book, place: Place, newcomer: Newcomer) {
   (product_at, stall_at) = book.position(place)
   spec before = book
   hand_over(edit book.products[product_at], stall_at, newcomer, book.last_week)
+
+  // The index sees nothing of the book but this.
   prove every week in 0..=book.last_week {
     index.evidence_in(book, week) == index.evidence_in(before, week)
   }
@@ -74,11 +76,11 @@ proof fn same_comparison(before: Product, after: Product, at: Size, week: Week) 
   require has_gained_a_newcomer(before, after, week) and at < before.stalls.size
   claim compare(after, after.stalls[at], week) == compare(before, before.stalls[at], week)
 
+  // What she has followed hangs only on the past, which a handover leaves alone.
   prove keeps_the_past(before, after, week)
 
   if before.stalls[at].sale_before(week) is some((since, sale)) {
     until = matching.borrows_until(before.stalls[at], sale.measure, since, week)
-    prove until == matching.borrows_until(after.stalls[at], sale.measure, since, week)
     if since < until {
       same_loan(before, after, at, sale.measure, since, until, week)
     }

@@ -80,9 +80,6 @@ proof fn same_lenders_change(
     } by {
       same_finding(a, b, measure, when, week)
     }
-
-    prove a.last_change(measure, since, until) == b.last_change(measure, since, until)
-    prove a.weighing(measure, until) == b.weighing(measure, until)
   }
 }
 
@@ -108,7 +105,6 @@ proof fn same_already_in(
     }
 
     prove before.found_change(measure, when) == after.found_change(measure, when)
-    prove before.stalls[at].sale_before(when) == after.stalls[at].sale_before(when)
     if before.stalls[at].sale_before(when) is some((since, _)) {
       same_lenders_change(before, after, measure, since, when, week)
     }

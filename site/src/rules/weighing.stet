@@ -28,10 +28,6 @@ pub fn enter(edit book: Book, place: Place, measure: Measure, week: Week, grams:
   prove if week <= book.last_week and is_starting_point(stall, measure, week) {
     has_same_link(book, before, week)
   } by {
-    prove every when in 0..=week {
-      index.evidence_in(book, when) == index.evidence_in(before, when)
-    }
-
     index.ignores_later_weeks(book, before, week)
   }
 }
@@ -49,7 +45,6 @@ fn weigh(edit product: Product, at: Size, measure: Measure, week: Week, grams: G
   prove if is_starting_point(before.stalls[at], measure, week) {
     every when in 0..=week { comparisons(product, when) == comparisons(before, when) }
   } by {
-    prove is_weighed_first(before, product, at, measure, week)
     prove every when in 0..=week { comparisons(product, when) == comparisons(before, when) } by {
       same_comparisons(before, product, at, measure, week, when)
     }
@@ -104,19 +99,6 @@ spec fn is_weighed_first(
     }
 }
 
-proof fn same_weighings(
-  before: Product,
-  after: Product,
-  at: Size,
-  measure: Measure,
-  week: Week,
-  other: Measure,
-  when: Week,
-) {
-  require is_weighed_first(before, after, at, measure, week) and (when < week or other != measure)
-  claim after.stalls[at].weighing(other, when) == before.stalls[at].weighing(other, when)
-}
-
 proof fn same_comparison(
   before: Product,
   after: Product,
@@ -136,10 +118,6 @@ proof fn same_comparison(
       if earlier < week or other != measure {
         after.stalls[at].weighing(other, earlier) == before.stalls[at].weighing(other, earlier)
       }
-    }
-  } by {
-    if earlier < week or other != measure {
-      same_weighings(before, after, at, measure, week, other, earlier)
     }
   }
 
