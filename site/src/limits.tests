@@ -2,7 +2,7 @@
 import test_tabs { css }
 import ./helpers { open_book }
 import ./rules/book { Book }
-import ./rules/fixtures { add_stall, empty_book, sell }
+import ./rules/fixtures { add_stall, carry_on, empty_book, sell, tomato_book }
 import ./rules/index
 import ./rules/ledger
 import ./rules/reweighing
@@ -31,6 +31,22 @@ test "ten years of gaps and swings leave no drift once every price is back where
   expect tab.texts(css(".index")) == ["100.00"]
   tab.click("New week")
   expect tab.is_visible("This book is full. Download a backup, and start a new one.")
+}
+
+test "a shrink that was followed ten years ago isn't followed again" with test_tabs {
+  set_time_limit(120s)
+  var book = tomato_book(["Ama", "Esi", "Yaa"])
+  book.stall(fixtures.ama).weigh(:heap, 0, 1000)
+  book.stall(fixtures.esi).weigh(:heap, 0, 1000)
+  book.stall(fixtures.ama).weigh(:heap, 1, 800)
+  book.stall(fixtures.ama).leave(2)
+  carry_on(edit book, 519)
+  book.stall(fixtures.esi).weigh(:heap, 519, 800)
+
+  // Two of three sellers' heaps shrink, and then one of two: 100 × 1.25^(2/3 + 1/2).
+  tab = open_book(book)
+  expect tab.texts(css(".index")) == ["129.74"]
+  expect tab.has_text(css(".story"), "Esi's change isn't counted for Yaa's heap")
 }
 
 test "the dearest and the cheapest kilo can follow each other" with test_tabs {

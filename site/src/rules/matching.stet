@@ -5,12 +5,12 @@ import ./product { Product }
 import ./stall { Sale, Stall }
 import ./units { Grams, Measure, Week }
 
-// What her measure weighed at the earlier sale, and at this one.
+// What a measure weighed at one stall, before and after.
 pub data Weights { before: Grams, now: Grams }
 
 // `weights` are from her own stall, and `loan` is from her lender's. They're never mixed, since two
 // sellers' heaps may simply be different. With neither, her measure counts as unchanged.
-pub data Comparison { since: Week, before: Sale, now: Sale, weights: Weights?, loan: Loan? = none }
+pub data Comparison { since: Week, before: Sale, now: Sale, weights: Weights?, loan: Loan? }
 
 // Returns her lender's two weights, if she followed them.
 pub fn Comparison.followed(self) -> Weights? {
@@ -78,7 +78,7 @@ pub fn compare(product: Product, stall: Stall, week: Week) -> Comparison? {
   (since, before) = try stall.sale_before(week)
   if before.measure != now.measure {
     weights = try weights_at(stall, before.measure, since, now.measure, week)
-    return Comparison { since, before, now, weights }
+    return Comparison { since, before, now, weights, loan: none }
   }
 
   // She follows her lender up to her first weighing, and her own weighings count from there.
