@@ -53,9 +53,21 @@ The proofs are about calls that return, and none covers what a view draws.
   weighing changes no other, and changing an entry's measure takes no weighing with it.
 - Only tested: that the page's fields write to the right stall, measure and week.
 
+**No seller's measure is taken to have changed twice for the same stretch of weeks.**
+- Proved: when she follows two changes in one measure, the second starts from a weighing that's no
+  earlier than the week in which the first was found. She follows none that's found after her own
+  first weighing.
+- Only tested: which weighings count as finding a change, that she follows every change that the
+  rules below allow, that a newcomer passes over just the right ones, and what "Why it moved" says.
+
+**Entering a seller's first weighing never changes that week's index,** unless it lets her change of
+measure be compared.
+- Proved, for the function through which the page enters a weight at a stall. A newcomer's weight,
+  which goes in with Replace, is covered above.
+
 Also proved: each week's explanation adds up to the change in the index, to the hundredth. How that's
 divided among products and causes is only tested, and so are the order of "Weigh next" and the size
-of the index, which is compared with a plain model on generated books. Page tests read back the
+of the index, which is compared with plain models on generated books. Page tests read back the
 figures, lists and charts against answers worked out by hand.
 
 ## What the brief left open
