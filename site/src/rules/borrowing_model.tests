@@ -40,8 +40,8 @@ fn follow(
   edit already_in: List<Int>,
 ) -> F64 {
   weighed = stalls.filter(stall => not readings(stall, measure, since).is_empty())
-  lender =
-    weighed.first_where(stall => stall.is_on_round(since)) else weighed.last() else return 1.0
+  serving = weighed.filter(stall => stall.is_on_round(since)).sorted_by(stall => stall.joined)
+  lender = serving.first() else weighed.last() else return 1.0
   first = readings(lender, measure, since).last() else panic("a lender has been weighed")
   second = readings(lender, measure, until).last() else first
   if already_in.any(found => found > first.week) { return 1.0 }

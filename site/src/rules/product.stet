@@ -57,7 +57,28 @@ pub fn Product.lender(self, measure: Measure, week: Week) -> Size? {
     none => every stall in @stalls { not stall.has_weighed(measure, week) }
   }
 
-  serving = @stalls.find_where(it => it.is_on_round(week) and it.has_weighed(measure, week))
+  // No weighed seller on the round joined before the lender, or in the same week and was added
+  // first.
+  claim if result is some(at) {
+    every other_at, other in @stalls {
+      if other.is_on_round(week) and other.has_weighed(measure, week) {
+        @stalls[at].is_on_round(week) and (@stalls[at].joined, at) <= (other.joined, other_at)
+      }
+    }
+  }
+
+  // If they've all left, it's the last of them to have been added.
+  claim if result is some(at) and not @stalls[at].is_on_round(week) {
+    every later in at + 1..@stalls.size { not @stalls[later].has_weighed(measure, week) }
+  }
+
+  // A seller can be added to a past week, so the stalls aren't always in order of joining.
+  var serving: Size? = none
+  for at, stall in @stalls {
+    if serving is some(senior) and @stalls[senior].joined <= stall.joined { continue }
+    if stall.is_on_round(week) and stall.has_weighed(measure, week) { serving = at }
+  }
+
   serving else try @stalls.find_last_where(it => it.has_weighed(measure, week))
 }
 
@@ -75,6 +96,17 @@ pub fn Product.weight(self, at: Size, measure: Measure, week: Week) -> Weight? {
   claim if result is some(weight) {
     weight.is_borrowed == (weight.weighed_at != at)
       and weight.is_borrowed == not @stalls[at].has_weighed(measure, week)
+  }
+
+  // It's never out of date, and is borrowed only from the lender.
+  claim if result is some(weight) {
+    every later in weight.week + 1..=week {
+      @stalls[weight.weighed_at].weighed_in(measure, later) is none
+    }
+  }
+
+  claim if result is some(weight) and weight.is_borrowed {
+    @lender(measure, week) == weight.weighed_at
   }
 
   claim (result is none) == every stall in @stalls { not stall.has_weighed(measure, week) }

@@ -8,6 +8,7 @@ import ./units { Measure, Week }
 // Whether two stalls agree before this week, and on any reweighing in it.
 pub spec fn has_same_past(a: Stall, b: Stall, week: Week) -> Bool {
   identical(a.entries, b.entries)
+    and a.joined == b.joined
     and (every earlier in 0..week { a.is_on_round(earlier) == b.is_on_round(earlier) })
     and every measure: Measure {
       (every earlier in 0..week { a.weighing(measure, earlier) == b.weighing(measure, earlier) })
