@@ -26,6 +26,19 @@ pub fn loan(product: Product, stall: Stall, measure: Measure, since: Week, until
 pub fn lenders_change(product: Product, measure: Measure, since: Week, until: Week) -> Change? {
   claim if result is some(change) { change.before.week <= since < change.found <= until }
 
+  // It's the change at the stall that was lending at her last price, between the weighings in force
+  // then and now. None that was found there is missed.
+  claim match product.lender(measure, since) {
+    some(at) => match result {
+      some(change) => change.lender == at
+        and product.stalls[at].weighing(measure, since) == change.before
+        and product.stalls[at].weighing(measure, until) == change.now
+        and product.stalls[at].last_change(measure, since, until) == change.found
+      none => every week in since + 1..=until { not product.stalls[at].found_change(measure, week) }
+    }
+    none => result is none
+  }
+
   lender = try product.lender(measure, since)
   stall = product.stalls[lender]
   found = try stall.last_change(measure, since, until)

@@ -19,6 +19,12 @@ pub fn Comparison.followed(self) -> Weights? {
 }
 
 pub fn comparisons(product: Product, week: Week) -> List<Comparison> {
+  // Each of the product's sellers who can be compared counts, and counts once.
+  claim result.size == product.stalls.count(stall => compare(product, stall, week) is not none)
+  claim every stall in product.stalls {
+    if compare(product, stall, week) is some(found) { result.has(found) }
+  }
+
   product.stalls.filter_map(stall => compare(product, stall, week))
 }
 
@@ -65,13 +71,22 @@ pub fn compare(product: Product, stall: Stall, week: Week) -> Comparison? {
     not stall.has_weighed(found.now.measure, loan.change.found - 1)
   }
 
-  // Nobody who can be compared is left out.
-  claim if stall.is_on_round(week)
-      and stall.sale_in(week) is some(now)
-      and stall.sale_before(week) is some((_, before))
-      and before.measure == now.measure {
-    result is not none
+  // No weighing is passed over. Her own count from the week after the first, and until then she's
+  // offered her lender's change.
+  claim if result is some(found) and found.before.measure == found.now.measure {
+    measure = found.now.measure
+    until = borrows_until(stall, measure, found.since, week)
+    (found.weights is not none) == stall.has_weighed(measure, week - 1)
+      and found.loan == borrowing.loan(product, stall, measure, found.since, until)
   }
+
+  // Nobody who can be compared is left out, and nobody else gets in.
+  claim (result is not none)
+    == (stall.is_on_round(week)
+      and stall.sale_in(week) is some(now)
+      and stall.sale_before(week) is some((since, before))
+      and (before.measure == now.measure
+        or (stall.has_weighed(before.measure, since) and stall.has_weighed(now.measure, week))))
 
   if not stall.is_on_round(week) { return none }
   now = try stall.sale_in(week)

@@ -47,6 +47,12 @@ pub fn Stall.sale_before(self, week: Week) -> (Week, Sale)? {
 }
 
 pub fn Stall.has_sold_before(self, measure: Measure, week: Week) -> Bool {
+  claim result == any earlier in 0..week { @sale_in(earlier)?.measure == measure }
+
+  prove every when, entry in @entries {
+    if entry is :sold(sale) { @sale_in(when) == sale }
+  }
+
   @entries.any((when, entry) => when < week and entry is :sold(sale) and sale.measure == measure)
 }
 
@@ -104,6 +110,13 @@ pub fn Stall.has_weighed(self, measure: Measure, week: Week) -> Bool {
 
 // A change of size is found in the week of a weighing that differs from the stall's previous one.
 pub fn Stall.found_change(self, measure: Measure, week: Week) -> Bool {
+  claim result
+    == (@weighed_in(measure, week) is some(now) and any earlier in 0..week {
+      @weighed_in(measure, earlier) is some(before)
+        and before != now
+        and every between in earlier + 1..week { @weighed_in(measure, between) is none }
+    })
+
   grams = @weighed_in(measure, week) else return false
   week > 0 and @weighing(measure, week - 1) is some(previous) and previous.grams != grams
 }
