@@ -1,8 +1,9 @@
 // Links each week to the one before it. A product moves by the average of its compared sellers, and
 // the basket by the average of its products, weighted by what a household spends on each.
 import ./book { Book }
+import ./linking { filled_in, has_a_cause, may_push }
 import ./matching { Comparison }
-import ./moves { Move, Way, goes, pulls }
+import ./moves { Move, Way, pulls }
 import ./product { Spending }
 import ./units { Week }
 
@@ -17,7 +18,16 @@ pub data Strand { level: Int, own: Move?, contribution: Move }
 pub data Link { level: Int, strands: List<Strand> }
 
 // Returns a link for each week of the book.
-pub fn of(book: Book) -> List<Link> { chain(evidence(book)) }
+pub fn of(book: Book) -> List<Link> {
+  claim result.size == book.last_week + 1
+  claim every link in result { link.strands.size == book.products.size }
+  claim result[0].level == 0 and every strand in result[0].strands { strand.level == 0 }
+  claim every week in 1..=book.last_week {
+    has_a_cause(evidence_in(book, week), result[..week], result[week])
+  }
+
+  chain(evidence(book))
+}
 
 // Returns the index as it would be if nothing had ever been put on the scale.
 pub fn without_weighing(take book: Book) -> List<Link> {
@@ -29,11 +39,12 @@ pub fn without_weighing(take book: Book) -> List<Link> {
 }
 
 pub fn evidence(book: Book) -> List<List<Evidence>> {
-  // The index is fed each product's own comparisons, in their own week.
+  // The index is fed each product's own spending and comparisons, in their own week.
   claim result.size == book.last_week + 1
   claim every week in 0..=book.last_week {
     result[week].size == book.products.size and every at, product in book.products {
-      result[week][at].comparisons == matching.comparisons(product, week)
+      result[week][at].spending == product.spending
+        and result[week][at].comparisons == matching.comparisons(product, week)
     }
   }
 
@@ -45,21 +56,6 @@ pub fn evidence_in(book: Book, week: Week) -> List<Evidence> {
     spending: product.spending,
     comparisons: matching.comparisons(product, week),
   })
-}
-
-// Whether she's back after a gap, or has a price tag or a measure that has moved her price this
-// way.
-spec fn may_push(way: Way, found: Comparison, week: Int) -> Bool {
-  found.since != week - 1
-    or goes(way, found.now.price.units - found.before.price.units)
-    or (found.weights is some(weights) and goes(way, weights.before - weights.now))
-    or (found.followed() is some(weights) and goes(way, weights.before - weights.now))
-}
-
-spec fn nobody_pushes(way: Way, products: [Evidence], week: Int) -> Bool {
-  every product in products {
-    every found in product.comparisons { not may_push(way, found, week) }
-  }
 }
 
 pub spec fn contributed(strands: [Strand]) -> Int {
@@ -80,13 +76,7 @@ fn chain(weeks: [List<Evidence>]) -> List<Link> {
     result[week].level == result[week - 1].level + contributed(result[week].strands)
   }
 
-  // The index can't rise unless some seller is dearer than she herself was, and can't fall unless
-  // one is cheaper. So nobody moves it by joining, by leaving or by having nothing to sell.
-  claim every week in 1..weeks.size {
-    step = result[week].level - result[week - 1].level
-    (if nobody_pushes(:up, weeks[week], week) { step <= 0 })
-      and (if nobody_pushes(:down, weeks[week], week) { step >= 0 })
-  }
+  claim every week in 1..weeks.size { has_a_cause(weeks[week], result[..week], result[week]) }
 
   var links = List<Link>()
   for products in weeks { links.push(next_link(products, links)) }
@@ -124,11 +114,8 @@ proof fn same_beginning(
 }
 
 fn next_link(products: [Evidence], past: [Link]) -> Link {
-  claim if past.last() is some(last) {
-    (if nobody_pushes(:up, products, past.size) { result.level <= last.level })
-      and (if nobody_pushes(:down, products, past.size) { result.level >= last.level })
-  }
-
+  claim result.strands.size == products.size
+  claim if past.size > 0 { has_a_cause(products, past, result) }
   claim if past.last() is some(last) { result.level == last.level + contributed(result.strands) }
 
   last = past.last() else return first_link(products.size)
@@ -150,7 +137,7 @@ fn first_link(product_count: Size) -> Link {
 // `compared` is the spending on all the products that have a seller to compare.
 fn next_strand(product: Evidence, at: Size, past: [Link], compared: Int) -> Strand {
   claim every way: Way {
-    if product.comparisons.all(found => not may_push(way, found, past.size)) {
+    if product.comparisons.all(found => not may_push(way, found, filled_in(found, at, past))) {
       not pulls(way, result.contribution)
     }
   }
