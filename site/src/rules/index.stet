@@ -1,7 +1,7 @@
 // Links each week to the one before it. A product moves by the average of its compared sellers, and
 // the basket by the average of its products, weighted by what a household spends on each.
 import ./book { Book }
-import ./linking { filled_in, has_a_cause, may_push }
+import ./linking { filled_in, follows_sellers, has_a_cause, has_right_size, may_push }
 import ./matching { Comparison }
 import ./moves { Move, Way, pulls }
 import ./product { Spending }
@@ -24,6 +24,10 @@ pub fn of(book: Book) -> List<Link> {
   claim result[0].level == 0 and every strand in result[0].strands { strand.level == 0 }
   claim every week in 1..=book.last_week {
     has_a_cause(evidence_in(book, week), result[..week], result[week])
+  }
+
+  claim every week in 1..=book.last_week {
+    has_right_size(evidence_in(book, week), result[..week], result[week])
   }
 
   chain(evidence(book))
@@ -77,6 +81,7 @@ fn chain(weeks: [List<Evidence>]) -> List<Link> {
   }
 
   claim every week in 1..weeks.size { has_a_cause(weeks[week], result[..week], result[week]) }
+  claim every week in 1..weeks.size { has_right_size(weeks[week], result[..week], result[week]) }
 
   var links = List<Link>()
   for products in weeks { links.push(next_link(products, links)) }
@@ -116,6 +121,7 @@ proof fn same_beginning(
 fn next_link(products: [Evidence], past: [Link]) -> Link {
   claim result.strands.size == products.size
   claim if past.size > 0 { has_a_cause(products, past, result) }
+  claim if past.size > 0 { has_right_size(products, past, result) }
   claim if past.last() is some(last) { result.level == last.level + contributed(result.strands) }
 
   last = past.last() else return first_link(products.size)
@@ -141,6 +147,8 @@ fn next_strand(product: Evidence, at: Size, past: [Link], compared: Int) -> Stra
       not pulls(way, result.contribution)
     }
   }
+
+  claim product.comparisons.is_empty() or follows_sellers(product, at, past, compared, result)
 
   level = past[past.size - 1].strands[at].level
   if product.comparisons.is_empty() { return Strand { level, own: none, contribution: Move {} } }

@@ -1,5 +1,6 @@
 // Price changes are kept as logarithms, in whole billionths. They then add up exactly, a rise and
 // the fall that undoes it cancel, and their average is the geometric mean that statisticians use.
+import ./linking { is_quotient, own_change }
 import ./matching { Comparison, Weights }
 
 const billion = 1e9
@@ -9,6 +10,9 @@ const billion = 1e9
 pub data Move { tags: Int = 0, measures: Int = 0, corrections: Int = 0 }
 
 pub fn Move.total(self) -> Int { @tags + @measures + @corrections }
+
+// The same as `total`, for claims, where it can't overflow.
+pub spec fn net(move: Move) -> Int { move.tags + move.measures + move.corrections }
 
 pub type Way = up | down
 
@@ -24,6 +28,7 @@ pub spec fn pulls(way: Way, move: Move) -> Bool {
 pub fn Move.scaled(self, part: Int, whole: Int) -> Move {
   require 0 <= part and 0 < whole
   claim every way: Way { pulls(way, self) or not pulls(way, result) }
+  claim is_quotient(net(result), net(self) * part, whole)
 
   Move {
     tags: @tags * part / whole,
@@ -35,6 +40,7 @@ pub fn Move.scaled(self, part: Int, whole: Int) -> Move {
 pub fn sum(moves: [Move]) -> Move {
   claim if moves.all(move => not pulls(:up, move)) { not pulls(:up, result) }
   claim if moves.all(move => not pulls(:down, move)) { not pulls(:down, result) }
+  claim net(result) == moves.sum(move => net(move))
 
   Move {
     tags: moves.sum(move => move.tags),
@@ -59,6 +65,8 @@ pub fn factor(change: Int) -> F64 { (F64(change) / billion).exp() }
 
 // Returns one seller's move. `filled_in` is how far her price was carried since her last sale.
 pub fn of_seller(found: Comparison, filled_in: Int) -> Move {
+  claim net(result) == own_change(found) - filled_in
+
   tag = change(found.before.price.units, found.now.price.units)
   size = of_size(found.weights) + of_size(found.followed())
 
