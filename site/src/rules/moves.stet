@@ -2,6 +2,7 @@
 // the fall that undoes it cancel, and their average is the geometric mean that statisticians use.
 import ./linking { is_quotient, own_change }
 import ./matching { Comparison, Weights }
+import ./ratios { Positive }
 
 const billion = 1e9
 
@@ -50,14 +51,25 @@ pub fn sum(moves: [Move]) -> Move {
 }
 
 // Returns the change from one positive amount to another.
-pub fn change(from: Int, to: Int) -> Int {
+pub fn change(from: Positive, to: Positive) -> Int {
   claim if to <= from { result <= 0 }
   claim if to >= from { result >= 0 }
 
   if from == to { return 0 }
-  ratio = F64(max(from, to)) / F64(min(from, to))
-  size = (ratio.ln() * billion).round().to_int_clamped(low: 0)
+  (top, bottom) = ratios.lowest_terms(max(from, to), min(from, to))
+  size = ((F64(top) / F64(bottom)).ln() * billion).round().to_int_clamped(low: 0)
   if to > from { size } else { -size }
+}
+
+// A change hangs on nothing but the ratio of its amounts, down to the last billionth.
+pub proof fn same_change(from: Positive, to: Positive, other_from: Positive, other_to: Positive) {
+  require from * other_to == to * other_from
+  claim change(from, to) == change(other_from, other_to)
+
+  prove (from < to) == (other_from < other_to) and (from == to) == (other_from == other_to)
+
+  ratios.same_terms(from, to, other_from, other_to)
+  ratios.same_terms(to, from, other_to, other_from)
 }
 
 // Returns what a change multiplies a price by.

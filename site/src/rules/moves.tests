@@ -8,6 +8,11 @@ test "a change turns the one amount into the other" (from: Amount, to: Amount) {
   expect (F64(from) * factor(change(from, to)) / F64(to)).is_near(1.0, 1e-9)
 }
 
+test "lowest terms make no difference to a change" (from: Amount, to: Amount) {
+  plain = ((F64(max(from, to)) / F64(min(from, to))).ln() * 1e9).round()
+  expect F64(change(from, to).abs()) == plain
+}
+
 test "even one pesewa on the dearest price is a change" {
   expect change(9_999_999, 10_000_000) == 100 and change(10_000_000, 9_999_999) == -100
 }
