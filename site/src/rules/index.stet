@@ -1,7 +1,10 @@
 // Links each week to the one before it. A product moves by the average of its compared sellers, and
 // the basket by the average of its products, weighted by what a household spends on each.
 import ./book { Book }
-import ./linking { filled_in, follows_sellers, has_a_cause, has_right_size, may_push }
+import ./linking {
+  filled_in, follows_sellers, has_a_cause, has_right_size, may_push, own_change, splits_by_cause,
+  tag_change,
+}
 import ./matching { Comparison }
 import ./moves { Move, Way, pulls }
 import ./product { Spending }
@@ -21,7 +24,10 @@ pub data Link { level: Int, strands: List<Strand> }
 pub fn of(book: Book) -> List<Link> {
   claim result.size == book.last_week + 1
   claim every link in result { link.strands.size == book.products.size }
-  claim result[0].level == 0 and every strand in result[0].strands { strand.level == 0 }
+  claim result[0].level == 0 and every strand in result[0].strands {
+    strand == Strand { level: 0, own: none, contribution: Move {} }
+  }
+
   claim every week in 1..=book.last_week {
     has_a_cause(evidence_in(book, week), result[..week], result[week])
   }
@@ -149,6 +155,7 @@ fn next_strand(product: Evidence, at: Size, past: [Link], compared: Int) -> Stra
   }
 
   claim product.comparisons.is_empty() or follows_sellers(product, at, past, compared, result)
+  claim product.comparisons.is_empty() or splits_by_cause(product, at, past, compared, result)
 
   level = past[past.size - 1].strands[at].level
   if product.comparisons.is_empty() { return Strand { level, own: none, contribution: Move {} } }
@@ -157,6 +164,11 @@ fn next_strand(product: Evidence, at: Size, past: [Link], compared: Int) -> Stra
   sellers = product.comparisons.map(
     found => moves.of_seller(found, level - past[found.since].strands[at].level)
   )
+  prove sellers.sum(move => move.tags) == product.comparisons.sum(found => tag_change(found))
+  prove sellers.sum(move => move.measures)
+    == product.comparisons.sum(found => own_change(found) - tag_change(found))
+  prove sellers.sum(move => move.corrections)
+    == product.comparisons.sum(found => -filled_in(found, at, past))
   own = moves.sum(sellers).scaled(1, sellers.size)
   Strand { level: level + own.total(), own, contribution: own.scaled(product.spending, compared) }
 }

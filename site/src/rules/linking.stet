@@ -50,6 +50,12 @@ pub spec fn own_change(found: Comparison) -> Int {
     - growth(found.followed())
 }
 
+// The part of that which is put down to her price tag. A change of measure has none.
+pub spec fn tag_change(found: Comparison) -> Int {
+  if found.before.measure != found.now.measure { return 0 }
+  moves.change(found.before.price.units, found.now.price.units)
+}
+
 spec fn growth(weights: Weights?) -> Int {
   if weights is some(known) { moves.change(known.before, known.now) } else { 0 }
 }
@@ -80,6 +86,27 @@ pub spec fn follows_sellers(
     and is_quotient(moves.net(strand.contribution), move * product.spending, spending)
 }
 
+// Each cause has the mean of its own part of the sellers' changes, rounded toward 0.
+pub spec fn splits_by_cause(
+  product: Evidence,
+  at: Int,
+  past: [Link],
+  spending: Int,
+  strand: Strand,
+) -> Bool {
+  sellers = product.comparisons
+  sellers.size > 0
+    and spending > 0
+    and strand.own is some(own)
+    and own.tags == sellers.sum(found => tag_change(found)) / sellers.size
+    and own.measures == sellers.sum(found => own_change(found) - tag_change(found)) / sellers.size
+    and own.corrections == sellers.sum(found => -filled_in(found, at, past)) / sellers.size
+    and strand.level == level_in(past, past.size - 1, at) + moves.net(own)
+    and strand.contribution.tags == own.tags * product.spending / spending
+    and strand.contribution.measures == own.measures * product.spending / spending
+    and strand.contribution.corrections == own.corrections * product.spending / spending
+}
+
 // With no seller to compare, it adds nothing, and moves as the basket does.
 spec fn follows_basket(at: Int, past: [Link], link: Link) -> Bool {
   require 0 <= at < link.strands.size and past.size > 0
@@ -99,6 +126,7 @@ pub spec fn has_right_size(products: [Evidence], past: [Link], link: Link) -> Bo
         follows_basket(at, past, link)
       } else {
         follows_sellers(product, at, past, compared_spending(products), link.strands[at])
+          and splits_by_cause(product, at, past, compared_spending(products), link.strands[at])
       }
     }
 }

@@ -1,6 +1,6 @@
 // Price changes are kept as logarithms, in whole billionths. They then add up exactly, a rise and
 // the fall that undoes it cancel, and their average is the geometric mean that statisticians use.
-import ./linking { is_quotient, own_change }
+import ./linking { is_quotient, own_change, tag_change }
 import ./matching { Comparison, Weights }
 import ./ratios { Positive }
 
@@ -78,6 +78,7 @@ pub fn factor(change: Int) -> F64 { (F64(change) / billion).exp() }
 // Returns one seller's move. `filled_in` is how far her price was carried since her last sale.
 pub fn of_seller(found: Comparison, filled_in: Int) -> Move {
   claim net(result) == own_change(found) - filled_in
+  claim result.tags == tag_change(found) and result.corrections == -filled_in
 
   tag = change(found.before.price.units, found.now.price.units)
   size = of_size(found.weights) + of_size(found.followed())
