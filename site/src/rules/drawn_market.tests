@@ -1,5 +1,5 @@
-// Draws a whole market, a week at a time, by the calls that the page makes. Sellers join, leave, are
-// replaced or put back, miss weeks and change measure, and products go out of season.
+// Draws a whole market, a week at a time, by the calls that the page makes. Sellers join, leave,
+// are replaced or put back, miss weeks and change measure, and products go out of season.
 import random { Rng }
 import ./book { Book, Place }
 import ./fixtures { empty_book }

@@ -18,12 +18,20 @@ pub fn Quote.is_filled(self) -> Bool { @filled_from is not none }
 
 pub fn Quote.per_kilo(self) -> Cedis? {
   claim if result is some(price) { price > 0 }
+  claim result == @weight.map(weight => units.per_kilo(@sale.price, weight.grams))
 
   units.per_kilo(@sale.price, (try @weight).grams)
 }
 
 // Returns the level of the product at this position, for each week.
-pub fn levels_of(links: [Link], at: Size) -> List<Int> { links.map(link => link.strands[at].level) }
+pub fn levels_of(links: [Link], at: Size) -> List<Int> {
+  claim result.size == links.size
+  claim every week, link in links {
+    at < link.strands.size and result[week] == link.strands[at].level
+  }
+
+  links.map(link => link.strands[at].level)
+}
 
 // Returns the quote of the stall at this position. A missing price is her last real one, moved as
 // her product has since. If she's never had one, there's no quote, and not a quote of zero.
@@ -43,6 +51,19 @@ pub fn quote(product: Product, at: Size, week: Week, levels: [Int]) -> Quote? {
     product.stalls[weight.weighed_at].weighed_in(found.sale.measure, weight.week) == weight.grams
   }
 
+  // A filled-in price is her last real one, in that measure, moved as her product has since.
+  claim if result is some(found) and logged is none {
+    product.stalls[at].sale_before(week) is some((since, last))
+      and found.filled_from == since
+      and found.sale.measure == last.measure
+      and is_carried(last.price, levels[week] - levels[since], found.sale.price)
+  }
+
+  // Its weight is the one that was in force at her last real price.
+  claim if result is some(found) {
+    found.weight == product.weight(at, found.sale.measure, found.filled_from else week)
+  }
+
   stall = product.stalls[at]
   if not stall.is_on_round(week) { return none }
   if stall.sale_in(week) is some(sale) {
@@ -58,7 +79,19 @@ pub fn quote(product: Product, at: Size, week: Week, levels: [Int]) -> Quote? {
   }
 }
 
+// Whether `filled` is the price moved by this change, to the nearest pesewa that a price can be.
+spec fn is_carried(price: Price, change: Int, filled: Price) -> Bool {
+  Int.min_value() <= change <= Int.max_value() and {
+    exact = F64(price.units) * moves.factor(change)
+    (if 1.0 <= exact <= 1e7 { (F64(filled.units) - exact).abs() <= 0.501 })
+      and (if exact.round() <= 1.0 { filled == 0.01 })
+      and (if exact.round() >= 1e7 { filled == 100_000 })
+  }
+}
+
 fn carried(price: Price, change: Int) -> Price {
+  claim is_carried(price, change, result)
+
   pesewas = (F64(price.units) * moves.factor(change)).round()
   Cedis.units(pesewas.to_int_clamped(1, 10_000_000))
 }
