@@ -44,3 +44,14 @@ test "what's out of season isn't listed until it's back" {
   book.stall(esi).log(2, none)
   expect [0, 1, 2, 3].map(week => needs(book, week).size) == [1, 0, 0, 1]
 }
+
+test "a neighbour casts doubt on her measure even if it was first weighed after hers" {
+  var book = empty_book(2)
+  tomatoes = book.add_product("Tomatoes", :tomato, 10)
+  book.stall(add_stall(edit book, tomatoes, "Esi", [20])).weigh(:heap, 0, 1000)
+  efua = book.add_seller(tomatoes, "Efua", :heap, 1)
+  book.stall(efua).weigh(:heap, 1, 700)
+  book.stall(efua).weigh(:heap, 2, 500)
+  expect listed(book, 1).is_empty()
+  expect listed(book, 2) == [("Esi", :neighbour_changed("Efua", 700, 500))]
+}

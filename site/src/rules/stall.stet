@@ -58,6 +58,12 @@ pub fn Stall.has_sold_before(self, measure: Measure, week: Week) -> Bool {
 
 // Returns the measure that she sold by in this week, or else the one that she last used.
 pub fn Stall.measure_in(self, week: Week) -> Measure {
+  claim every when in 0..=week {
+    if @sale_in(when) is some(sale) and every later in when + 1..=week { @sale_in(later) is none } {
+      result == sale.measure
+    }
+  }
+
   if @sale_in(week) is some(sale) { return sale.measure }
   (_, last) = @sale_before(week) else return @first_measure
   last.measure
@@ -102,6 +108,17 @@ pub fn Stall.weighing(self, measure: Measure, week: Week) -> Weighing? {
   }
 
   latest
+}
+
+pub fn Stall.first_weighing(self, measure: Measure) -> Weighing? {
+  claim if result is some(found) { @weighed_in(measure, found.week) == found.grams }
+  claim every other: Week {
+    if @weighed_in(measure, other) is not none { result is some(found) and found.week <= other }
+  }
+
+  history = try @weights.get(measure)
+  week = try history.keys().min()
+  Weighing { week, grams: try history.get(week) }
 }
 
 pub fn Stall.has_weighed(self, measure: Measure, week: Week) -> Bool {
