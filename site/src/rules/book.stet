@@ -40,7 +40,7 @@ fn are_distinct(ids: [Int]) -> Bool { Set.of(ids).size == ids.size }
 
 fn next_id(ids: [Int]) -> Int { (ids.max() else 0) + 1 }
 
-fn is_same_name(a: Str, b: Str) -> Bool { unicode.name_key(a) == unicode.name_key(b) }
+pub fn is_same_name(a: Str, b: Str) -> Bool { unicode.name_key(a) == unicode.name_key(b) }
 
 pub fn Book.day_of(self, week: Week) -> time.Date {
   @first_day.plus_days(week * 7) else panic("a book starts long before the calendar ends")
@@ -56,6 +56,17 @@ pub fn Book.product_position(self, id: Int) -> Size {
 
 // Returns the positions of a stall's product in the book, and of the stall in that product.
 pub fn Book.position(self, place: Place) -> (Size, Size) {
+  claim if succeeds {
+    result.0 < @products.size
+      and @products[result.0].id == place.product
+      and result.1 < @products[result.0].stalls.size
+      and @products[result.0].stalls[result.1].id == place.stall
+  }
+
+  claim fails
+    == not (@products.first_where(it => it.id == place.product) is some(product)
+      and product.stalls.any(stall => stall.id == place.stall))
+
   at = @product_position(place.product)
   (at, @products[at].stalls.find_where(stall => stall.id == place.stall) else fail Refusal.gone)
 }

@@ -169,6 +169,9 @@ pub fn Stall.leave(edit self, week: Week) {
   claim identical(self, Stall { ..old self, left: @left })
   claim @left is some(left) and week <= left <= week + 1
   claim if @entries.has(week) { @left == week + 1 }
+  claim every measure: Measure {
+    if @weighed_in(measure, week) is not none { @left == week + 1 }
+  }
 
   has_notes = @entries.has(week) or @weights.any((_, history) => history.has(week))
   @left = if has_notes { week + 1 } else { week }

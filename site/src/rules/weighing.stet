@@ -13,6 +13,18 @@ pub fn enter(edit book: Book, place: Place, measure: Measure, week: Week, grams:
     succeeds and book.products[product_at].stalls[stall_at].weighed_in(measure, week) == grams
   }
 
+  // It changes no other weighing, no price and no other product.
+  claim if fails { identical(book, old book) }
+  claim if (old book).position(place) returns (product_at, stall_at) {
+    book.products.size == (old book).products.size and every at, product in (old book).products {
+      if at == product_at {
+        keeps_all_else(product, book.products[at], stall_at, measure, week)
+      } else {
+        identical(book.products[at], product)
+      }
+    }
+  }
+
   // A first weighing leaves that week's index as it was, unless it's for a change of measure.
   claim if (old book).position(place) returns (product_at, stall_at) {
     stall = (old book).products[product_at].stalls[stall_at]
@@ -36,6 +48,7 @@ fn weigh(edit product: Product, at: Size, measure: Measure, week: Week, grams: G
   require at < product.stalls.size
   claim product.spending == old product.spending
   claim product.stalls[at].weighed_in(measure, week) == grams
+  claim keeps_all_else(old product, product, at, measure, week)
   claim if is_starting_point((old product).stalls[at], measure, week) {
     every when in 0..=week { comparisons(product, when) == comparisons(old product, when) }
   }
@@ -49,6 +62,31 @@ fn weigh(edit product: Product, at: Size, measure: Measure, week: Week, grams: G
       same_comparisons(before, product, at, measure, week, when)
     }
   }
+}
+
+// Whether all that differs is this one weighing, at the stall in this position.
+spec fn keeps_all_else(
+  before: Product,
+  after: Product,
+  at: Size,
+  measure: Measure,
+  week: Week,
+) -> Bool {
+  at < before.stalls.size
+    and after.stalls.size == before.stalls.size
+    and identical(after.stalls[at], Stall {
+      ..before.stalls[at],
+      weights: after.stalls[at].weights,
+    })
+    and (every other in 0..before.stalls.size {
+      other == at or identical(after.stalls[other], before.stalls[other])
+    })
+    and every other: Measure {
+      every when: Week {
+        (other == measure and when == week)
+          or after.stalls[at].weighed_in(other, when) == before.stalls[at].weighed_in(other, when)
+      }
+    }
 }
 
 spec fn has_same_link(a: Book, b: Book, week: Week) -> Bool {
@@ -81,22 +119,8 @@ spec fn is_weighed_first(
   measure: Measure,
   week: Week,
 ) -> Bool {
-  at < before.stalls.size
-    and after.stalls.size == before.stalls.size
+  keeps_all_else(before, after, at, measure, week)
     and is_starting_point(before.stalls[at], measure, week)
-    and identical(after.stalls[at], Stall {
-      ..before.stalls[at],
-      weights: after.stalls[at].weights,
-    })
-    and (every other in 0..before.stalls.size {
-      other == at or identical(after.stalls[other], before.stalls[other])
-    })
-    and every other: Measure {
-      every when: Week {
-        (other == measure and when == week)
-          or after.stalls[at].weighed_in(other, when) == before.stalls[at].weighed_in(other, when)
-      }
-    }
 }
 
 proof fn same_comparison(
@@ -155,4 +179,10 @@ proof fn same_comparisons(
     after.stalls[..count].filter_map(stall => compare(after, stall, when))
       == before.stalls[..count].filter_map(stall => compare(before, stall, when))
   }
+
+  // The longest of those beginnings is the whole list.
+  spec all = before.stalls.size
+  prove comparisons(after, when) == after.stalls[..all].filter_map(it => compare(after, it, when))
+  prove comparisons(before, when)
+    == before.stalls[..all].filter_map(it => compare(before, it, when))
 }
