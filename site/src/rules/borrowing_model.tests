@@ -7,9 +7,9 @@ import ./moves
 import ./stall { Stall }
 import ./units { Measure }
 
-data Reading { week: Int, grams: F64 }
+pub data Reading { week: Int, grams: F64 }
 
-fn readings(stall: Stall, measure: Measure, until: Int) -> List<Reading> {
+pub fn readings(stall: Stall, measure: Measure, until: Int) -> List<Reading> {
   var found = List<Reading>()
   for week in 0..=until {
     if stall.weighed_in(measure, week) is some(grams) {
@@ -30,6 +30,12 @@ fn weeks_of_changes(stall: Stall, measure: Measure, until: Int) -> List<Int> {
   weeks
 }
 
+pub fn lender_of(stalls: [Stall], measure: Measure, week: Int) -> Stall? {
+  weighed = stalls.filter(stall => not readings(stall, measure, week).is_empty())
+  serving = weighed.filter(stall => stall.is_on_round(week)).sorted_by(stall => stall.joined)
+  serving.first() else try weighed.last()
+}
+
 // Returns what her lender's weighings multiply her price by, and notes the changes that she
 // follows.
 fn follow(
@@ -39,9 +45,7 @@ fn follow(
   until: Int,
   edit already_in: List<Int>,
 ) -> F64 {
-  weighed = stalls.filter(stall => not readings(stall, measure, since).is_empty())
-  serving = weighed.filter(stall => stall.is_on_round(since)).sorted_by(stall => stall.joined)
-  lender = serving.first() else weighed.last() else return 1.0
+  lender = lender_of(stalls, measure, since) else return 1.0
   first = readings(lender, measure, since).last() else panic("a lender has been weighed")
   second = readings(lender, measure, until).last() else first
   if already_in.any(found => found > first.week) { return 1.0 }
@@ -50,9 +54,9 @@ fn follow(
 }
 
 // For each week in which she's compared, returns the week of her last price and her change since.
-fn ratios(stalls: [Stall], stall: Stall) -> Map<Int, (Int, F64)> {
+pub fn ratios(stalls: [Stall], stall: Stall, weeks: Int) -> Map<Int, (Int, F64)> {
   var found = Map<Int, (Int, F64)>(), already_in = Map<Measure, List<Int>>()
-  for week in 0..drawn_weeks {
+  for week in 0..weeks {
     now = stall.sale_in(week) else continue
     measure = now.measure
     if not already_in.has(measure) {
@@ -85,7 +89,7 @@ fn ratios(stalls: [Stall], stall: Stall) -> Map<Int, (Int, F64)> {
 }
 
 fn model(stalls: [Stall]) -> List<F64> {
-  sellers = stalls.map(stall => ratios(stalls, stall))
+  sellers = stalls.map(stall => ratios(stalls, stall, drawn_weeks))
   var series: List<F64> = [1.0]
   for week in 1..drawn_weeks {
     var product = 1.0, count = 0
