@@ -90,7 +90,12 @@ fn chain(weeks: [List<Evidence>]) -> List<Link> {
   claim every week in 1..weeks.size { has_right_size(weeks[week], result[..week], result[week]) }
 
   var links = List<Link>()
-  for products in weeks { links.push(next_link(products, links)) }
+  for week, products in weeks {
+    // Each link is made from the ones before it, which no later week changes.
+    invariant are_linked(weeks[..week], links)
+
+    links.push(next_link(products, links))
+  }
 
   links
 }
