@@ -116,7 +116,6 @@ pub proof fn never_twice(product: Product, stall: Stall, week: Week, later_week:
       and second.now.measure == first.now.measure
       and second.loan is some(next) {
     measure = first.now.measure
-    prove not stall.has_weighed(measure, second.since)
 
     // The first change goes into her measure, and is still there when the next one is offered.
     same_while_away(product, stall, measure, first.since, week - 1)

@@ -64,6 +64,7 @@ pub proof fn is_ignored(a: Book, b: Book, sellers: [List<Dearness>]) {
         }
       }
 
+      // Each week has the same past and the same changes, so it has the same link.
       prove every count in 1..=one.size { one[..count] == other[..count] } by {
         if count > 1 {
           week = count - 1
@@ -108,9 +109,6 @@ proof fn same_link(a: [Evidence], b: [Evidence], past: [Link], one: Link, other:
   } by {
     same_sums(a[at].comparisons, b[at].comparisons, at, past)
   }
-
-  prove one.level == other.level
-  prove every at in 0..a.size { one.strands[at] == other.strands[at] }
 }
 
 proof fn same_sums(a: [Comparison], b: [Comparison], at: Int, past: [Link]) {
@@ -156,14 +154,12 @@ proof fn same_comparison(a: Product, b: Product, sellers: [Dearness], at: Size, 
     measure = one.now.measure
     until = borrows_until(hers, measure, one.since, week)
     prove until == borrows_until(dearer, measure, one.since, week)
-    prove (one.weights is none) == (other.weights is none)
     if one.weights is some(own) and other.weights is some(scaled) {
       scale_cancels(sellers[at].weights, own.before, own.now, scaled.before, scaled.now)
     }
 
     same_lenders_change(a, b, sellers, measure, one.since, until)
     same_already_in(a, b, sellers, at, measure, one.since)
-    prove (one.followed() is none) == (other.followed() is none)
     if one.loan is some(lent) and other.loan is some(scaled) {
       (x, y) = (lent.change, scaled.change)
       scale_cancels(
@@ -186,8 +182,6 @@ proof fn scale_cancels(
 ) {
   require scales(scale, from, scaled_from) and scales(scale, to, scaled_to)
   claim moves.change(from, to) == moves.change(scaled_from, scaled_to)
-
-  prove from * scaled_to * scale.from == to * scaled_from * scale.from
 
   moves.same_change(from, to, scaled_from, scaled_to)
 }
@@ -212,13 +206,6 @@ proof fn same_finding(a: Stall, b: Stall, dearness: Dearness, measure: Measure, 
   claim a.found_change(measure, week) == b.found_change(measure, week)
 
   same_history(a, b, dearness)
-  if week > 0
-      and a.weighed_in(measure, week) is some(now)
-      and b.weighed_in(measure, week) is some(scaled_now)
-      and a.weighing(measure, week - 1) is some(before)
-      and b.weighing(measure, week - 1) is some(scaled) {
-    prove (now == before.grams) == (scaled_now == scaled.grams)
-  }
 }
 
 proof fn same_lender(a: Product, b: Product, sellers: [Dearness], measure: Measure, week: Week) {
@@ -229,8 +216,6 @@ proof fn same_lender(a: Product, b: Product, sellers: [Dearness], measure: Measu
     a.stalls[at].has_weighed(measure, week) == b.stalls[at].has_weighed(measure, week)
       and a.stalls[at].is_on_round(week) == b.stalls[at].is_on_round(week)
       and a.stalls[at].joined == b.stalls[at].joined
-  } by {
-    same_history(a.stalls[at], b.stalls[at], sellers[at])
   }
 }
 

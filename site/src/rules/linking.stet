@@ -159,6 +159,9 @@ pub proof fn never_exaggerates(book: Book, week: Week, low: Int, high: Int) {
   }
 }
 
+// The rest is the proof. A mean is within the limits of what it's a mean of, and that holds first
+// for a product's sellers and then for the products. It's multiplied out, to do without division.
+
 proof fn step_is_within(low: Int, high: Int, products: [Evidence], past: [Link], link: Link) {
   require low <= 0 <= high and are_within(low, high, products, past)
   require has_right_size(products, past, link)

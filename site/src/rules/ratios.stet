@@ -28,7 +28,6 @@ pub proof fn same_terms(a: Positive, b: Positive, c: Positive, d: Positive) {
 
   divisors_keep_ratio(a, b, c, d)
   same_quotient(a, divisor(a, b), c, divisor(c, d))
-  prove b * divisor(c, d) == d * divisor(a, b)
   same_quotient(b, divisor(a, b), d, divisor(c, d))
 }
 
@@ -38,7 +37,7 @@ proof fn divisors_keep_ratio(a: Positive, b: Int, c: Positive, d: Int) {
   claim a * divisor(c, d) == c * divisor(a, b)
 
   if b > 0 {
-    prove d > 0
+    // Equal ratios have the same whole part, so what's left of them is equal too.
     same_quotient(a, b, c, d)
     divisors_keep_ratio(b, a % b, d, c % d)
   }

@@ -132,6 +132,7 @@ proof fn same_comparisons(before: Product, after: Product, week: Week) {
     same_comparison(before, after, at, week)
   }
 
+  // The newcomer has no earlier price to be compared with.
   prove compare(after, after.stalls[before.stalls.size], week) is none
 
   // The two lists agree stall by stall, so they agree on each of their beginnings.

@@ -146,7 +146,6 @@ proof fn same_comparison(
   }
 
   prove has_same_past(before.stalls[at], after.stalls[at], when)
-  prove keeps_the_past(before, after, when)
   prove before.stalls[seller].sale_before(when) == after.stalls[seller].sale_before(when)
 
   if before.stalls[seller].sale_before(when) is some((since, sale)) {
@@ -183,6 +182,4 @@ proof fn same_comparisons(
   // The longest of those beginnings is the whole list.
   spec all = before.stalls.size
   prove comparisons(after, when) == after.stalls[..all].filter_map(it => compare(after, it, when))
-  prove comparisons(before, when)
-    == before.stalls[..all].filter_map(it => compare(before, it, when))
 }
