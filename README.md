@@ -31,44 +31,71 @@ site/src/views.
 
 ## The rules that it keeps
 
-The proofs are about calls that return, and none covers what a view draws.
+The proofs are about calls that return, and none covers what a view draws. They work in the index's
+logarithm, which is kept in whole billionths. Taking a logarithm, and turning one back into a
+published figure or a multiple of a price, are only tested.
 
 **Replacing a seller with a dearer one never by itself raises the index.**
 - Proved: Replace leaves the index of every week in the book exactly as it was, whatever the newcomer
-  charges and whatever her measure weighs. A seller's price is only ever compared with her own last
-  one. The index can't rise in a week unless a compared seller's price went up, her measure got
-  lighter, or she's back after a gap, and likewise it can't fall.
-- Only tested: that a proper replacement is accepted, and the last step, which turns the index's
-  logarithm into the figure that's shown.
+  charges and whatever her measure weighs. It's accepted whenever the old seller is on the round and
+  the name is free.
+- Proved for later weeks too: multiply all of a seller's prices by one number, and all her weights by
+  another, and every week's index is exactly the same. Her own changes do count, and so does when
+  she's weighed.
+- Proved: a seller's price is only ever compared with her own last one. The index can't rise in a
+  week unless a compared seller's price went up, her measure is taken to have got lighter, or she's
+  back after her price was filled in downward. Likewise it can't fall.
+- Only tested: which spellings count as the same name, and the form.
 
 **An unavailable item is never priced at zero, and every filled-in price is marked.**
 - A price's type has no zero, so none can be logged, filled in or read from a backup.
 - Proved: a price by the kilo is never zero either. A seller on the round who has had a price always
-  has one. It's marked as filled in exactly when none was logged, and a ledger row keeps that mark.
-- Only tested: the amount that's filled in, and that each screen and CSV shows the mark.
+  has one. It's marked as filled in exactly when none was logged. The ledger has a row for every
+  price and no other rows, and each has the logged price or else the mark.
+- Proved: a filled-in price is her last real one, in the same measure, moved by the product's levels
+  that it's given, to the nearest pesewa within the limits on a price.
+- Only tested: that the ledger and the screens give it the right product's levels, a row's measure
+  and weight, the counts of filled-in prices, and that each screen and CSV shows the mark.
 
 **A weighing applies only to the product and measure that were weighed.**
-- Proved: the weight behind each price is a real weighing of that product in that measure. So is each
-  weight that the index uses, and a change of size is always two weighings at one stall. Writing a
-  weighing changes no other, and changing an entry's measure takes no weighing with it.
+- Proved: the weight behind each price is a real weighing of that product in that measure. It's her
+  own latest one, or else the latest of the lender that the rule below chooses. The index uses only
+  the weighings in force at her two prices, or at her first weighing, and a change of size is always
+  two weighings at one stall.
+- Proved: writing a weighing changes no other weighing, no price and no other product. Changing an
+  entry's measure takes no weighing with it.
 - Only tested: that the page's fields write to the right stall, measure and week.
 
 **No seller's measure is taken to have changed twice for the same stretch of weeks.**
 - Proved: when she follows two changes in one measure, the second starts from a weighing that's no
   earlier than the week in which the first was found. She follows none that's found after her own
-  first weighing.
-- Only tested: which weighings count as finding a change, that she follows every change that the
-  rules below allow, that a newcomer passes over just the right ones, and what "Why it moved" says.
+  first weighing. Until then she follows each of her lender's changes, unless one that's already in
+  her measure rules it out. A weighing finds a change exactly when it differs from the one before.
+- Only tested: that the proof's account of what's "already in" a measure is the one below, and what
+  "Why it moved" says.
 
 **Entering a seller's first weighing never changes that week's index,** unless it lets her change of
 measure be compared.
 - Proved, for the function through which the page enters a weight at a stall. A newcomer's weight,
   which goes in with Replace, is covered above.
 
-Also proved: each week's explanation adds up to the change in the index, to the hundredth. How that's
-divided among products and causes is only tested, and so are the order of "Weigh next" and the size
-of the index, which is compared with plain models on generated books. Page tests read back the
-figures, lists and charts against answers worked out by hand.
+**The index moves as far as its sellers did, and says why.**
+- Proved, to a few billionths for each product: a product moves by the mean of its compared sellers'
+  changes, less what was filled in for each, and adds to the index by its share of the spending on
+  the products that were compared. One with no seller to compare moves as the basket does. So the
+  index never moves further than the seller who moved furthest.
+- Proved: price tags, sizes and fill-ins each get their own part of a product's move, and each week's
+  explanation adds up to the change in the index, to the hundredth.
+- Only tested: the points shown for each product and cause, the movement since week 1, the index from
+  price tags alone, and the measure that has shrunk most.
+
+**Weigh next** is proved to list just the stalls that the rule below names, each with its measure and
+the right kind of reason, in that rule's order. Which neighbour it names is only tested.
+
+The index, its explanation, the ledger and Weigh next are also compared with plain models on drawn
+markets. Those have several products and twelve weeks, in which sellers borrow, join, leave, miss
+weeks, change measure and are replaced. Page tests read back the figures, lists and charts against
+answers worked out by hand, and try the marks and the fields on drawn markets.
 
 ## What the brief left open
 
@@ -77,11 +104,14 @@ figures, lists and charts against answers worked out by hand.
   spending, or an old entry, works past weeks out again.
 - **A missing price** moves with the product's other sellers, or with the basket if there are none,
   and is put right when a real one comes. So a half-logged week can swing, and is called provisional.
-  A seller with no price yet has none filled in.
+  It keeps the weight of her last real price, since the product's move has any shrinking in it. A
+  seller with no price yet has none filled in.
 - **A weighing** belongs to the stall where it was made, and holds from its week until the next one.
   Unweighed sellers of the same product and measure borrow the weight of the longest-serving seller
-  who has one, and follow its changes. With no weight at all, her price still counts, as if her
-  measure hadn't changed.
+  on the round who has one, and follow its changes. That's the one who joined in the earliest week,
+  or among those, who was added first. If every weighed seller has left, the last of them to have
+  been added still lends, even if another was weighed more lately. With no weight at all, her price
+  still counts, as if her measure hadn't changed.
 - **A first weighing** is only a starting point, since her heap may always have been smaller. In that
   week she's still compared as if she were unweighed. Her price for a kilo uses her own weight at
   once, and her own weighings count in the index from the next week on. If she has no price that
@@ -100,8 +130,10 @@ figures, lists and charts against answers worked out by hand.
 - **A change of measure** counts only if the seller has had both weighed.
 - **Sellers leave** in the latest week, or after it if it has notes on them.
 - **Weigh next** lists measures with no weight, then those whose neighbour's has changed by 5% or
-  more, then borrowed ones, then those unweighed for four weeks. Within each, the longer the wait and
-  the bigger the share of spending, the sooner. What's out of season is left off.
+  more since their own weighing, then borrowed ones, then those unweighed for four weeks. A neighbour
+  who had no weight then is measured from her first. Within each, they go by the weeks waited, counting
+  this one, times the seller's share of spending. What's out of season is left off, and so is a
+  seller who's leaving.
 - **Limits:** 520 weeks to a book, prices up to GH₵100,000, weights up to 200 kg, and a fixed list of
   fifteen measures.
 
