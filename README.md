@@ -49,9 +49,9 @@ published figure or a multiple of a price, are only tested.
 
 **An unavailable item is never priced at zero, and every filled-in price is marked.**
 - A price's type has no zero, so none can be logged, filled in or read from a backup.
-- Proved: a price by the kilo is never zero either. A seller on the round who has had a price always
-  has one. It's marked as filled in exactly when none was logged. The ledger has a row for every
-  price and no other rows, and each has the logged price or else the mark.
+- Proved: a price by the kilo is right to the pesewa, and never less than one. A seller on the round
+  who has had a price always has one. It's marked as filled in exactly when none was logged. The
+  ledger has every price and makes none up, and each row has the logged price or else the mark.
 - Proved: a filled-in price is her last real one, in the same measure, moved by the product's levels
   that it's given, to the nearest pesewa within the limits on a price.
 - Only tested: that the ledger and the screens give it the right product's levels, a row's measure
@@ -130,10 +130,10 @@ answers worked out by hand, and try the marks and the fields on drawn markets.
 - **A change of measure** counts only if the seller has had both weighed.
 - **Sellers leave** in the latest week, or after it if it has notes on them.
 - **Weigh next** lists measures with no weight, then those whose neighbour's has changed by 5% or
-  more since their own weighing, then borrowed ones, then those unweighed for four weeks. A neighbour
-  who had no weight then is measured from her first. Within each, they go by the weeks waited, counting
-  this one, times the seller's share of spending. What's out of season is left off, and so is a
-  seller who's leaving.
+  more, then borrowed ones, then those unweighed for four weeks. A neighbour's change is counted
+  from the week of this measure's weighing, or from the neighbour's first if that came later. Within
+  each group, they go by the weeks waited, counting this one, times the seller's share of spending.
+  What's out of season is left off, and so is a seller who's leaving.
 - **Limits:** 520 weeks to a book, prices up to GH₵100,000, weights up to 200 kg, and a fixed list of
   fifteen measures.
 

@@ -35,7 +35,11 @@ pub table Measure | label: Str {
 // Returns the price of a kilogram, to the nearest pesewa but never less than one.
 pub fn per_kilo(price: Price, grams: Grams) -> Cedis {
   claim result > 0
-  claim result == 0.01 or (result.units * grams - price.units * 1000).abs() * 2 <= grams
+  claim if price.units * 1000 < grams {
+    result == 0.01
+  } else {
+    (result.units * grams - price.units * 1000).abs() * 2 <= grams
+  }
 
   Cedis.units(max(1, (price.units * 2000 + grams) / (2 * grams)))
 }
