@@ -1,5 +1,6 @@
 import test_tabs { BrowserTab, css }
 import ../helpers { enter, open_book, small_book }
+import ../rules/fixtures { ama, carry_on, esi, tomato_book }
 
 with test_tabs
 
@@ -79,4 +80,23 @@ test "nobody can be replaced in a past week" {
   tab.click("Earlier week")
   tab.click("More for Ama's tomatoes")
   expect tab.is_disabled("Replace (in the latest week)")
+}
+
+test "a seller who's put back is back from the latest week, and the weeks without her stay as they were" {
+  // Once Ama has gone, Yaa borrows Esi's weight, and follows her shrink in week 3.
+  var book = tomato_book(["Ama", "Esi", "Yaa"])
+  book.stall(ama).weigh(:heap, 0, 1000)
+  book.stall(esi).weigh(:heap, 0, 1000)
+  book.stall(ama).leave(1)
+  carry_on(edit book, 4)
+  book.stall(esi).weigh(:heap, 2, 800)
+  tab = open_book(book)
+  tab.click("Basket")
+  choose(tab, "Ama's tomatoes", "Put back on the round")
+  tab.click("Index")
+  expect tab.texts(css(".index")) == ["125.00"]
+  expect tab.is_visible("Provisional: 1 stall not visited")
+  tab.type("Week", "2")
+  expect tab.texts(css(".index")) == ["125.00"]
+  expect tab.texts(css(".coverage")) == ["2 prices logged, 0 filled in."]
 }
