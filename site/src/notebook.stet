@@ -7,6 +7,7 @@ import ./rules/product { Picture, Spending }
 import ./rules/quotes
 import ./rules/replacement { Newcomer }
 import ./rules/reweighing
+import ./rules/roster
 import ./rules/sample
 import ./rules/stall { Entry }
 import ./rules/units { Grams, Measure, Name, Week }
@@ -112,14 +113,9 @@ pub fn replace_seller(place: Place, newcomer: Newcomer) {
 
 pub fn rename_seller(place: Place, seller: Name) { change(it => it.rename_seller(place, seller)) }
 
-pub fn stop_visiting(place: Place) {
-  change(it => {
-    latest = it.last_week
-    it.stall(place).leave(latest)
-  })
-}
+pub fn stop_visiting(place: Place) { change(it => roster.stop_visiting(edit it, place)) }
 
-pub fn resume_visiting(place: Place) { change(it => it.stall(place).left = none) }
+pub fn put_back(place: Place) { change(it => roster.put_back(edit it, place)) }
 
 pub fn delete_seller(place: Place) { change(it => it.delete_seller(place)) }
 

@@ -4,6 +4,7 @@ import random { Rng }
 import ./book { Book, Place }
 import ./fixtures { empty_book }
 import ./replacement { Newcomer, replace_seller }
+import ./roster
 import ./stall { Sale }
 import ./units { Cedis, Grams, Measure, Week }
 import ./weighing
@@ -33,7 +34,7 @@ pub fn drawn_market(seed: u32, newcomers: Newcomers = Newcomers {}) -> Book {
       is_in_season = rng.chance(0.8)
       for stall in product.stalls {
         place = Place { product: product.id, stall: stall.id }
-        if stall.left is not none and rng.chance(0.03) { book.stall(place).left = none }
+        if stall.left is not none and rng.chance(0.03) { roster.put_back(edit book, place) }
         if not book.stall(place).is_on_round(week) { continue }
         if is_in_season {
           visit(edit rng, edit book, place, week, newcomers)
@@ -81,7 +82,7 @@ fn visit(edit rng: Rng, edit book: Book, place: Place, week: Week, newcomers: Ne
 fn maybe_part(edit rng: Rng, edit book: Book, place: Place, newcomers: Newcomers) {
   week = book.last_week
   if rng.chance(0.04) {
-    book.stall(place).leave(week)
+    roster.stop_visiting(edit book, place)
   } else if rng.chance(0.08) {
     newcomer = Newcomer {
       seller: "Newcomer {week} for {place.stall}",

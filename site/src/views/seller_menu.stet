@@ -28,7 +28,7 @@ pub view SellerMenu(product: Product, stall: Stall) {
         "Stop visiting{@aside}"
       </MenuItem>
     } else {
-      <MenuItem on.click={notebook.resume_visiting(@place)}>"Put back on the round"</MenuItem>
+      <MenuItem on.click={notebook.put_back(@place)}>"Put back on the round"</MenuItem>
     }
     <MenuItem on.click={@form = :rename}>"Correct the name"</MenuItem>
     <MenuItem class="danger" on.click={delete(@place, stall.seller)}>
