@@ -20,6 +20,16 @@ pub fn readings(stall: Stall, measure: Measure, until: Int) -> List<Reading> {
   found
 }
 
+pub fn is_visited(stall: Stall, week: Int) -> Bool {
+  for absence in stall.absences {
+    for missed in absence.left..absence.back {
+      if missed == week { return false }
+    }
+  }
+
+  stall.joined <= week < (stall.left else 999)
+}
+
 fn weeks_of_changes(stall: Stall, measure: Measure, until: Int) -> List<Int> {
   all = readings(stall, measure, until)
   var weeks = List<Int>()
@@ -32,7 +42,7 @@ fn weeks_of_changes(stall: Stall, measure: Measure, until: Int) -> List<Int> {
 
 pub fn lender_of(stalls: [Stall], measure: Measure, week: Int) -> Stall? {
   weighed = stalls.filter(stall => not readings(stall, measure, week).is_empty())
-  serving = weighed.filter(stall => stall.is_on_round(week)).sorted_by(stall => stall.joined)
+  serving = weighed.filter(stall => is_visited(stall, week)).sorted_by(stall => stall.joined)
   serving.first() else try weighed.last()
 }
 

@@ -27,7 +27,7 @@ spec fn scales(scale: Scale, a: Int?, b: Int?) -> Bool {
 // Whether two sellers come, go, sell and are weighed in the same weeks and measures, and one's
 // prices and weights are the other's at this scale.
 spec fn is_rescaled(a: Stall, b: Stall, dearness: Dearness) -> Bool {
-  a.joined == b.joined and a.left == b.left and every week: Week {
+  a.joined == b.joined and a.left == b.left and a.absences == b.absences and every week: Week {
     a.sale_in(week)?.measure == b.sale_in(week)?.measure
       and scales(dearness.prices, a.sale_in(week)?.price.units, b.sale_in(week)?.price.units)
       and every measure: Measure {

@@ -1,7 +1,7 @@
 // Checks a whole market against a plain model: several products, with borrowing, joiners and
 // leavers. The model carries each seller's real or filled-in price from week to week, in floats.
 import ./book { Book }
-import ./borrowing_model { lender_of, ratios, readings }
+import ./borrowing_model { is_visited, lender_of, ratios, readings }
 import ./drawn_market { drawn_market }
 import ./index
 import ./ledger
@@ -117,7 +117,7 @@ test "every real and filled-in price in the ledger agrees with the model" (seed:
     var logged = 0, filled = 0
     for at, product in book.products {
       for position, stall in product.stalls {
-        if week < stall.joined or week >= (stall.left else 999) { continue }
+        if not is_visited(stall, week) { continue }
         last = sheet.prices.get((at, position)) else continue
         line = lines.pop() else panic("a price has no line")
         measure = last.sale.measure
@@ -159,6 +159,10 @@ test "drawn markets have each hard case, while other products are being compared
       compared = book.products.map(product => matching.comparisons(product, week))
       if compared.count(sellers => not sellers.is_empty()) < 2 { continue }
       if compared.any(sellers => sellers.is_empty()) { seen.get_or_insert("no seller", 0) += 1 }
+      for stall in book.products.flat_map(product => product.stalls) {
+        if stall.absences.any(it => it.back == week) { seen.get_or_insert("put back", 0) += 1 }
+      }
+
       for found in compared.flatten() {
         if found.before.measure != found.now.measure { seen.get_or_insert("switch", 0) += 1 }
         loan = found.loan else continue
@@ -169,5 +173,5 @@ test "drawn markets have each hard case, while other products are being compared
     }
   }
 
-  expect seen.size == 6 and seen.all((_, count) => count >= 5)
+  expect seen.size == 7 and seen.all((_, count) => count >= 5)
 }

@@ -147,9 +147,9 @@ fn is_worth_a_visit(stall: Stall, week: Week) -> Bool {
       and every later in visit + 1..=week { not stall.entries.has(later) }
   }
 
-  claim result == (stall.is_on_round(week) and stall.left != week + 1 and not is_out_of_season)
+  claim result == (stall.is_on_round(week) and not stall.is_leaving(week) and not is_out_of_season)
 
-  if not stall.is_on_round(week) or stall.left == week + 1 { return false }
+  if not stall.is_on_round(week) or stall.is_leaving(week) { return false }
   for visit in reverse 0..=week {
     if stall.entries.get(visit) is some(entry) { return entry != :none_for_sale }
   }

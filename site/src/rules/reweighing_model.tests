@@ -1,6 +1,6 @@
 // Checks "Weigh next" against a plain model, which reads each stall's notes from the first week on.
 import ./book { Book, Place }
-import ./borrowing_model { readings }
+import ./borrowing_model { is_visited, readings }
 import ./drawn_market { drawn_market }
 import ./product { Product }
 import ./reweighing { Need, Reason, needs }
@@ -30,7 +30,7 @@ fn need_of(product: Product, stall: Stall, week: Int) -> Need? {
     if entry is :sold(sale) { measure = sale.measure }
   }
 
-  is_staying = stall.joined <= week and week + 1 < (stall.left else 999)
+  is_staying = is_visited(stall, week) and is_visited(stall, week + 1)
   if not is_staying or not is_in_season { return none }
   own = readings(stall, measure, week).last()
   reason: Reason = if own is some(last) {
@@ -42,7 +42,7 @@ fn need_of(product: Product, stall: Stall, week: Int) -> Need? {
     :only_borrowed
   }
 
-  sellers = product.stalls.count(other => other.joined <= week < (other.left else 999))
+  sellers = product.stalls.count(other => is_visited(other, week))
   Need {
     place: Place { product: product.id, stall: stall.id },
     product: product.name,

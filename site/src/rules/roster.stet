@@ -30,7 +30,8 @@ pub fn put_back(edit book: Book, place: Place) {
       }
   }
 
-  book.stall(place).left = none
+  week = book.last_week
+  book.stall(place).rejoin(week)
 }
 
 spec fn has_same_visits(a: Stall, b: Stall, week: Week) -> Bool {

@@ -8,6 +8,9 @@ pub type Entry = sold(Sale) | away | none_for_sale
 
 pub data Weighing { week: Week, grams: Grams }
 
+// She was off the round from week `left`, and was put back in week `back`.
+pub data Absence { left: Int, back: Week }
+
 pub data Stall {
   key id: Int,
   seller: Name,
@@ -15,12 +18,20 @@ pub data Stall {
   joined: Week,
   // The first week in which she's no longer visited.
   left: Int? = none,
+  absences: List<Absence> = [],
   entries: Map<Week, Entry> = Map(),
   weights: Map<Measure, Map<Week, Grams>> = Map(),
 }
 
 pub fn Stall.is_on_round(self, week: Week) -> Bool {
-  @joined <= week and (if @left is some(left) { week < left } else { true })
+  @joined <= week
+    and (if @left is some(left) { week < left } else { true })
+    and not @absences.any(absence => absence.left <= week < absence.back)
+}
+
+// Whether this is her last week on the round, for good or until she's put back.
+pub fn Stall.is_leaving(self, week: Week) -> Bool {
+  @is_on_round(week) and (@left == week + 1 or @absences.any(absence => absence.left == week + 1))
 }
 
 pub fn Stall.sale_in(self, week: Week) -> Sale? {
@@ -175,4 +186,17 @@ pub fn Stall.leave(edit self, week: Week) {
 
   has_notes = @entries.has(week) or @weights.any((_, history) => history.has(week))
   @left = if has_notes { week + 1 } else { week }
+}
+
+// Starts the visits again from this week. She stays off the round in the weeks that she missed.
+pub fn Stall.rejoin(edit self, week: Week) {
+  claim identical(self, Stall { ..old self, left: none, absences: @absences })
+  claim every earlier in 0..week { @is_on_round(earlier) == (old self).is_on_round(earlier) }
+  claim if (old self).is_on_round(week) { @is_on_round(week) }
+  claim if @joined <= week and every absence in old @absences { absence.back <= week } {
+    @is_on_round(week)
+  }
+
+  if @left is some(left) and left < week { @absences.push(Absence { left, back: week }) }
+  @left = none
 }

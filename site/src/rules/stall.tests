@@ -39,3 +39,16 @@ test "a seller who leaves stays for a week that has notes on her" {
   stall.leave(3)
   expect stall.is_on_round(3) and not stall.is_on_round(4)
 }
+
+test "a seller can leave and come back more than once" {
+  var stall = ama()
+  stall.leave(2)
+  stall.rejoin(4)
+  stall.leave(4)
+  stall.rejoin(6)
+  stall.leave(7)
+  stall.rejoin(7)
+  weeks: List<Week> = [0, 1, 2, 3, 4, 5, 6, 7]
+  expect weeks.filter(week => stall.is_on_round(week)) == [0, 1, 6, 7]
+  expect weeks.filter(week => stall.is_leaving(week)) == [1]
+}

@@ -57,7 +57,18 @@ view ProductCard(product: Product, levels: List<Int>) {
 }
 
 fn tenure(stall: Stall) -> Text {
-  left = stall.left else return "since {wording.week(stall.joined)}"
-  if left <= stall.joined { return "never visited" }
-  if left == stall.joined + 1 { "week {left} only" } else { "weeks {stall.joined + 1} to {left}" }
+  var spells = List<Text>(), from: Int = stall.joined
+  for absence in stall.absences {
+    if spell(from, absence.left) is some(text) { spells.push(text) }
+    from = absence.back
+  }
+
+  if spell(from, stall.left) is some(text) { spells.push(text) }
+  if spells.is_empty() { "never visited" } else { spells.join(", then ") }
+}
+
+fn spell(from: Int, until: Int?) -> Text? {
+  left = until else return "since {wording.week(from)}"
+  if left <= from { return none }
+  if left == from + 1 { "week {left} only" } else { "weeks {from + 1} to {left}" }
 }

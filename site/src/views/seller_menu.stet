@@ -15,7 +15,7 @@ pub view SellerMenu(product: Product, stall: Stall) {
   var form: Form? = none
   live place = Place { product: product.id, stall: stall.id }
 
-  // Sellers leave in the latest week, so that the prices already logged for them all stay in use.
+  // Sellers leave and come back in the latest week, so that the weeks before it stay as they were.
   live aside = if notebook.is_latest_week { "" } else { " (in the latest week)" }
 
   <Menu class="ghost icon" aria-label="More for {stall.seller}'s {unicode.lower(product.name)}">
@@ -28,7 +28,7 @@ pub view SellerMenu(product: Product, stall: Stall) {
         "Stop visiting{@aside}"
       </MenuItem>
     } else {
-      <MenuItem on.click={notebook.put_back(@place)}>"Put back on the round"</MenuItem>
+      <MenuItem on.click={notebook.put_back(@place)}>"Put back on the round{@aside}"</MenuItem>
     }
     <MenuItem on.click={@form = :rename}>"Correct the name"</MenuItem>
     <MenuItem class="danger" on.click={delete(@place, stall.seller)}>

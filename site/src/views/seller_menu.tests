@@ -1,6 +1,6 @@
 import test_tabs { BrowserTab, css }
 import ../helpers { enter, open_book, small_book }
-import ../rules/fixtures { ama, carry_on, esi, tomato_book }
+import ../rules/fixtures { ama, carry_on, esi, sell, tomato_book }
 
 with test_tabs
 
@@ -99,4 +99,27 @@ test "a seller who's put back is back from the latest week, and the weeks withou
   tab.type("Week", "2")
   expect tab.texts(css(".index")) == ["125.00"]
   expect tab.texts(css(".coverage")) == ["2 prices logged, 0 filled in."]
+}
+
+test "a seller who's put back is compared with her own last price" {
+  var book = tomato_book(["Ama", "Esi"])
+  book.stall(ama).leave(1)
+  sell(edit book, esi, 1, 25)
+  carry_on(edit book, 3)
+  tab = open_book(book)
+  tab.click("Basket")
+  choose(tab, "Ama's tomatoes", "Put back on the round")
+  expect tab.texts(css(".who"))[0] == "Ama week 1 only, then since week 4"
+  tab.click("Round")
+  enter(tab, "Price of Ama's tomatoes", "20")
+  tab.reload()
+
+  // One of the two sellers is 25% dearer than in week 1.
+  expect tab.texts(css(".index")) == ["111.80"]
+  expect tab.texts(css(".story")) == ["Ama is back on the round, and is compared with week 1."]
+  tab.type("Week", "1")
+  expect tab.has_text(css(".story"), "Ama has left the round.")
+  tab.type("Week", "0")
+  tab.click("Round")
+  expect tab.texts(css(".stall h3")) == ["Ama leaving", "Esi"]
 }

@@ -58,7 +58,7 @@ pub view StallRow(product: Product, stall: Stall, quote: Quote?) {
   <li class="stall" class.visited={@entry is not none}>
     <h3>
       {stall.seller}
-      if stall.left == notebook.week + 1 { <span class="badge">"leaving"</span> }
+      if stall.is_leaving(notebook.week) { <span class="badge">"leaving"</span> }
     </h3>
     <span class="input price">
       <span>"GH₵"</span>

@@ -11,7 +11,7 @@ pub fn of(product: Product, week: Week) -> List<Text> {
 }
 
 fn of_stall(product: Product, stall: Stall, week: Week) -> List<Text> {
-  if stall.left == week and stall.joined < week { return ["{stall.seller} has left the round."] }
+  if week > 0 and stall.is_leaving(week - 1) { return ["{stall.seller} has left the round."] }
   if not stall.is_on_round(week) { return [] }
   if compare(product, stall, week) is some(found) {
     return changes(product, stall, found, week) + change_of_lender(product, stall, found, week)
@@ -40,7 +40,11 @@ fn why_not_compared(stall: Stall, week: Week) -> Text {
 
 fn changes(product: Product, stall: Stall, found: Comparison, week: Week) -> List<Text> {
   var sentences = List<Text>()
-  if found.since < week - 1 {
+  if not stall.is_on_round(week - 1) {
+    sentences.push(
+      "{stall.seller} is back on the round, and is compared with {wording.week(found.since)}."
+    )
+  } else if found.since < week - 1 {
     sentences.push("{stall.seller} is back, and a real price takes over from the filled-in one.")
   }
 
