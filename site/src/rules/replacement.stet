@@ -3,7 +3,7 @@ import ./book { Book, Place, Refusal, is_same_name, new_stall }
 import ./index
 import ./matching { compare, comparisons }
 import ./product { Product }
-import ./same_past { has_no_past, keeps_the_past, same_loan }
+import ./same_past { has_no_past, keeps_the_past, looks_the_same, same_comparison }
 import ./stall { Sale, Stall }
 import ./units { Grams, Measure, Name, Week }
 
@@ -82,7 +82,9 @@ fn hand_over(edit product: Product, at: Size, newcomer: Newcomer, week: Week) {
   stall.weigh(newcomer.sale.measure, week, newcomer.grams)
   spec before = product
   product.stalls[at].leave(week)
+  prove looks_the_same(before.stalls[at], product.stalls[at], week)
   product.stalls.push(stall)
+  prove has_gained_a_newcomer(before, product, week)
   prove every when in 0..=week { comparisons(product, when) == comparisons(before, when) } by {
     same_comparisons(before, product, when)
   }
@@ -92,13 +94,6 @@ fn hand_over(edit product: Product, at: Size, newcomer: Newcomer, week: Week) {
 // nobody's lender. The old seller keeps every price that was logged. So each comparison is as it
 // was.
 
-// Whether two stalls are the same, as far as this week's comparison can tell.
-spec fn looks_the_same(a: Stall, b: Stall, week: Week) -> Bool {
-  identical(b, Stall { ..a, left: b.left })
-    and (every earlier in 0..week { a.is_on_round(earlier) == b.is_on_round(earlier) })
-    and (a.is_on_round(week) == b.is_on_round(week) or a.sale_in(week) is none)
-}
-
 spec fn has_gained_a_newcomer(before: Product, after: Product, week: Week) -> Bool {
   after.stalls.size == before.stalls.size + 1
     and has_no_past(after.stalls[before.stalls.size], week)
@@ -107,25 +102,12 @@ spec fn has_gained_a_newcomer(before: Product, after: Product, week: Week) -> Bo
     }
 }
 
-proof fn same_comparison(before: Product, after: Product, at: Size, week: Week) {
-  require has_gained_a_newcomer(before, after, week) and at < before.stalls.size
-  claim compare(after, after.stalls[at], week) == compare(before, before.stalls[at], week)
-
-  // What she has followed hangs only on the past, which a handover leaves alone.
-  prove keeps_the_past(before, after, week)
-
-  if before.stalls[at].sale_before(week) is some((since, sale)) {
-    until = matching.borrows_until(before.stalls[at], sale.measure, since, week)
-    if since < until {
-      same_loan(before, after, at, sale.measure, since, until, week)
-    }
-  }
-}
-
 proof fn same_comparisons(before: Product, after: Product, week: Week) {
   require has_gained_a_newcomer(before, after, week)
   claim comparisons(after, week) == comparisons(before, week)
 
+  // What a seller has followed hangs only on the past, which a handover leaves alone.
+  prove keeps_the_past(before, after, week)
   prove every at in 0..before.stalls.size {
     compare(after, after.stalls[at], week) == compare(before, before.stalls[at], week)
   } by {

@@ -1,6 +1,9 @@
 // Takes a seller off the round, or puts her back, without rewriting the weeks that have gone by.
 import ./book { Book, Place }
 import ./index
+import ./matching { compare, comparisons }
+import ./product { Product }
+import ./same_past { keeps_the_past, looks_the_same, same_comparison }
 import ./stall { Stall }
 import ./units { Week }
 
@@ -9,13 +12,22 @@ pub fn stop_visiting(edit book: Book, place: Place) {
   claim if (old book).position(place) returns (product_at, stall_at) {
     was = (old book).products[product_at].stalls[stall_at]
     now = book.products[product_at].stalls[stall_at]
-    if was.is_on_round(book.last_week) {
-      has_same_visits(was, now, book.last_week) and index.of(book) == index.of(old book)
-    }
+    now.left is some(left)
+      and left <= book.last_week + 1
+      and if was.is_on_round(book.last_week) {
+        has_same_visits(was, now, book.last_week) and index.of(book) == index.of(old book)
+      }
   }
 
+  (product_at, stall_at) = book.position(place)
+  spec before = book
   week = book.last_week
-  book.stall(place).leave(week)
+  book.products[product_at].stalls[stall_at].leave(week)
+  prove if before.products[product_at].stalls[stall_at].is_on_round(week) {
+    index.of(book) == index.of(before)
+  } by {
+    same_index(before, book)
+  }
 }
 
 // Puts a seller back on the round, from the book's latest week on.
@@ -24,16 +36,76 @@ pub fn put_back(edit book: Book, place: Place) {
   claim if (old book).position(place) returns (product_at, stall_at) {
     was = (old book).products[product_at].stalls[stall_at]
     now = book.products[product_at].stalls[stall_at]
-    has_same_visits(was, now, book.last_week)
+    now.left is none
+      and has_same_visits(was, now, book.last_week)
       and if was.is_on_round(book.last_week) or was.sale_in(book.last_week) is none {
         index.of(book) == index.of(old book)
       }
   }
 
+  (product_at, stall_at) = book.position(place)
+  spec before = book
   week = book.last_week
-  book.stall(place).rejoin(week)
+  book.products[product_at].stalls[stall_at].rejoin(week)
+  spec was = before.products[product_at].stalls[stall_at]
+  prove if was.is_on_round(week) or was.sale_in(week) is none {
+    index.of(book) == index.of(before)
+  } by {
+    same_index(before, book)
+  }
 }
 
 spec fn has_same_visits(a: Stall, b: Stall, week: Week) -> Bool {
   every earlier in 0..week { a.is_on_round(earlier) == b.is_on_round(earlier) }
+}
+
+// The rest is the proof. She keeps every price that was logged, and was a lender in the same weeks.
+// So each comparison is as it was.
+
+spec fn all_look_the_same(before: Product, after: Product, week: Week) -> Bool {
+  after.spending == before.spending
+    and after.stalls.size == before.stalls.size
+    and every at in 0..before.stalls.size {
+      looks_the_same(before.stalls[at], after.stalls[at], week)
+    }
+}
+
+proof fn same_index(before: Book, after: Book) {
+  require before.last_week == after.last_week and before.products.size == after.products.size
+  require every at in 0..before.products.size {
+    all_look_the_same(before.products[at], after.products[at], before.last_week)
+  }
+
+  claim index.of(after) == index.of(before)
+
+  prove every week in 0..=before.last_week {
+    index.evidence_in(after, week) == index.evidence_in(before, week)
+  } by {
+    prove every at in 0..before.products.size {
+      comparisons(after.products[at], week) == comparisons(before.products[at], week)
+    } by {
+      same_comparisons(before.products[at], after.products[at], week)
+    }
+  }
+}
+
+proof fn same_comparisons(before: Product, after: Product, week: Week) {
+  require all_look_the_same(before, after, week)
+  claim comparisons(after, week) == comparisons(before, week)
+
+  prove keeps_the_past(before, after, week)
+  prove every at in 0..before.stalls.size {
+    compare(after, after.stalls[at], week) == compare(before, before.stalls[at], week)
+  } by {
+    same_comparison(before, after, at, week)
+  }
+
+  prove every count in 0..=before.stalls.size {
+    after.stalls[..count].filter_map(stall => compare(after, stall, week))
+      == before.stalls[..count].filter_map(stall => compare(before, stall, week))
+  }
+
+  // The longest of those beginnings is the whole list.
+  spec all = before.stalls.size
+  prove comparisons(after, week) == after.stalls[..all].filter_map(it => compare(after, it, week))
 }

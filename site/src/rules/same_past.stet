@@ -1,6 +1,7 @@
 // Proves that a week's loans hang only on the weeks before it, and on lenders' weighings in it. The
-// proofs about Replace and about a first weighing both rest on this.
+// proofs about Replace, Stop visiting, Put back and a first weighing all rest on this.
 import ./borrowing { already_in, lenders_change, loan }
+import ./matching { borrows_until, compare }
 import ./product { Product }
 import ./stall { Stall }
 import ./units { Measure, Week }
@@ -32,6 +33,26 @@ pub spec fn keeps_the_past(before: Product, after: Product, week: Week) -> Bool 
       has_same_past(before.stalls[at], after.stalls[at], week)
     })
     and every at in before.stalls.size..after.stalls.size { has_no_past(after.stalls[at], week) }
+}
+
+// Whether two stalls are the same, as far as this week's comparison can tell.
+pub spec fn looks_the_same(a: Stall, b: Stall, week: Week) -> Bool {
+  identical(b, Stall { ..a, left: b.left, absences: b.absences })
+    and (every earlier in 0..week { a.is_on_round(earlier) == b.is_on_round(earlier) })
+    and (a.is_on_round(week) == b.is_on_round(week) or a.sale_in(week) is none)
+}
+
+pub proof fn same_comparison(before: Product, after: Product, at: Size, week: Week) {
+  require keeps_the_past(before, after, week) and at < before.stalls.size
+  require looks_the_same(before.stalls[at], after.stalls[at], week)
+  claim compare(after, after.stalls[at], week) == compare(before, before.stalls[at], week)
+
+  if before.stalls[at].sale_before(week) is some((since, sale)) {
+    until = borrows_until(before.stalls[at], sale.measure, since, week)
+    if since < until {
+      same_loan(before, after, at, sale.measure, since, until, week)
+    }
+  }
 }
 
 pub proof fn same_loan(
