@@ -79,3 +79,22 @@ test "the page says so when the saved book can't be read, or a change can't be s
   other.click("New week")
   expect other.has_text(css(".trouble"), "couldn't save")
 }
+
+test "a collector far down her round sees that a price wasn't saved" {
+  tab = open_tab("/")
+  tab.resize(390, 700)
+  tab.click("Round")
+  tab.set_storage_full(true)
+  enter(tab, "Price of Mansa's mangoes", "71")
+  expect tab.bounding_box(css(".trouble")).y >= 0.0
+}
+
+test "the browser asks before prices that weren't saved are left" {
+  tab = open_book(small_book())
+  tab.click("Round")
+  tab.set_storage_full(true)
+  enter(tab, "Price of Esi's tomatoes", "33")
+  tab.reload()
+  tab.click("Round")
+  expect tab.value("Price of Esi's tomatoes") == "33.00"
+}
