@@ -98,3 +98,31 @@ test "the browser asks before prices that weren't saved are left" {
   tab.click("Round")
   expect tab.value("Price of Esi's tomatoes") == "33.00"
 }
+
+test "on every screen that writes in the book, a failed save is in sight and guarded until one works" {
+  set_time_limit(120s)
+  tab = open_tab("/")
+  tab.resize(each(390, 1280), 600)
+  screen = each("Index", "Round", "Basket")
+  tab.click(screen)
+  tab.set_storage_full(true)
+  match screen {
+    "Index" => enter(tab, "Weight of Efua's heap of smoked herring", "300")
+    "Round" => tab.click("Away: Mansa's mangoes")
+    else => {
+      tab.click("More for Mansa's mangoes")
+      tab.click("Stop visiting")
+    }
+  }
+
+  notice = tab.bounding_box(css(".trouble"))
+  expect 0.0 <= notice.y <= 600.0 - notice.height
+  tab.reload()
+  expect tab.count(css(".trouble")) == 1
+
+  // A reload empties Undo, which shows that this one goes ahead.
+  tab.set_storage_full(false)
+  tab.click("New week")
+  tab.reload()
+  expect tab.count(css(".trouble")) == 0 and tab.is_disabled("Undo") and tab.value("Week") == "18"
+}
