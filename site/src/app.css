@@ -24,7 +24,7 @@
   padding: 0.5rem var(--edge);
 }
 
-main { display: grid; grid-template-columns: minmax(0, 1fr); gap: 1rem; padding: 0.5rem var(--edge) 4rem }
+main { display: flex; flex-direction: column; gap: 1rem; padding: 0.5rem var(--edge) 4rem }
 .bar :global([role=tab]) { padding-inline: 0.5rem; font: 600 1.1rem var(--font-heading) }
 .weeks { display: flex; gap: 0.6rem }
 

@@ -1,4 +1,5 @@
 // The open book, which is saved in the browser, and the week that's being looked at.
+import router
 import storage
 import extra/undo { History }
 import ./rules/book { Book, FirstDay, Place, Refusal }
@@ -42,6 +43,13 @@ pub live is_unreadable = @saved.is_unreadable
 pub live has_failed_to_save = @saved.has_failed
 pub live can_undo = @history.can_undo()
 pub live can_redo = @history.can_redo()
+
+// After a save fails, the changes since the last good one are only in this tab.
+task guard_unsaved_changes {
+  run while @has_failed_to_save
+
+  await router.ask_before_leaving("Your last changes couldn't be saved. Leave without them?")
+}
 
 pub fn turn_to(number: Int) {
   @earlier_week = if number >= @current.last_week { none } else { Week(max(number, 0)) }

@@ -95,11 +95,10 @@ test "the browser asks before prices that weren't saved are left" {
   tab.set_storage_full(true)
   enter(tab, "Price of Esi's tomatoes", "33")
   tab.reload()
-  tab.click("Round")
-  expect tab.value("Price of Esi's tomatoes") == "33.00"
+  expect tab.browser_messages() == ["Leave site?"]
 }
 
-test "on every screen that writes in the book, a failed save is in sight and guarded until one works" {
+test "on every screen that writes in the book, a failed save is in sight and guarded" {
   set_time_limit(120s)
   tab = open_tab("/")
   tab.resize(each(390, 1280), 600)
@@ -118,11 +117,17 @@ test "on every screen that writes in the book, a failed save is in sight and gua
   notice = tab.bounding_box(css(".trouble"))
   expect 0.0 <= notice.y <= 600.0 - notice.height
   tab.reload()
-  expect tab.count(css(".trouble")) == 1
+  expect tab.browser_messages() == ["Leave site?"]
+}
 
-  // A reload empties Undo, which shows that this one goes ahead.
+test "once a save works again, nothing is lost and nothing is asked" {
+  tab = open_book(small_book())
+  tab.click("Round")
+  tab.set_storage_full(true)
+  enter(tab, "Price of Esi's tomatoes", "33")
   tab.set_storage_full(false)
-  tab.click("New week")
+  enter(tab, "Price of Abu's onions", "15")
   tab.reload()
-  expect tab.count(css(".trouble")) == 0 and tab.is_disabled("Undo") and tab.value("Week") == "18"
+  tab.click("Round")
+  expect tab.browser_messages().is_empty() and tab.value("Price of Esi's tomatoes") == "33.00"
 }
