@@ -125,3 +125,11 @@ test "a stray space in the price doesn't rub out Away" {
   enter(tab, "Price of Esi's tomatoes", " ")
   expect tab.attribute("Away: Esi's tomatoes", "aria-pressed") == "true"
 }
+
+test "a price that's still in its field is kept through a reload" {
+  tab = open_round()
+  tab.type("Price of Esi's tomatoes", "33")
+  tab.reload()
+  tab.click("Round")
+  expect tab.value("Price of Esi's tomatoes") == "33.00"
+}
