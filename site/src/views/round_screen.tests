@@ -1,4 +1,4 @@
-import test_tabs { BrowserTab, css }
+import test_tabs { BrowserTab, css, open_tab }
 import ../helpers { enter, open_book, small_book }
 
 with test_tabs
@@ -132,4 +132,24 @@ test "a price that's still in its field is kept through a reload" {
   tab.reload()
   tab.click("Round")
   expect tab.value("Price of Esi's tomatoes") == "33.00"
+}
+
+test "however the page is left, each field of the round saves just what Enter would have" {
+  set_time_limit(120s)
+  field = each("Price of Ama's tomatoes", "Price of Esi's tomatoes", "Weight of Abu's onions")
+  text = each("33", "", "0")
+  model = open_round()
+  enter(model, field, text)
+  expected = model.stored(:unsent, "round-book")
+  model.close()
+
+  tab = open_round()
+  tab.type(field, text)
+  match each(0..3) {
+    0 => tab.reload()
+    1 => tab.close()
+    else => tab.hide()
+  }
+
+  expect open_tab("/").stored(:unsent, "round-book") == expected
 }
