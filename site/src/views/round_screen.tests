@@ -153,3 +153,14 @@ test "however the page is left, each field of the round saves just what Enter wo
 
   expect open_tab("/").stored(:unsent, "round-book") == expected
 }
+
+test "a price that was typed and then undone isn't entered again on leaving" {
+  tab = open_round()
+  tab.type("Price of Abu's onions", "15")
+  tab.hide()
+  tab.show()
+  tab.click("Undo")
+  tab.reload()
+  tab.click("Round")
+  expect tab.value("Price of Abu's onions") == "12.00"
+}

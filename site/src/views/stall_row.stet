@@ -62,14 +62,13 @@ pub view StallRow(product: Product, stall: Stall, quote: Quote?) {
     </h3>
     <span class="input price">
       <span>"GH₵"</span>
-      <input
+      <NumberField
         id={price_id(@place)}
-        inputmode="decimal"
         enterkeyhint="next"
         aria-label="Price of {@who}"
         placeholder={if @last_sale is some(last) { "was {last.price}" } else { "Price" }}
-        value={@sale.map(it => "{it.price}") else ""}
-        on.change={enter_price(value)}
+        saved={@sale.map(it => "{it.price}") else ""}
+        on.enter={enter_price(value)}
         on.keydown.enter={focus_price_after(@place)}
       />
     </span>
@@ -82,13 +81,12 @@ pub view StallRow(product: Product, stall: Stall, quote: Quote?) {
       for option in Measure.all { <option value={option.name}>"per {option.label}"</option> }
     </select>
     <span class="input weight" class.due={@is_due}>
-      <input
+      <NumberField
         key={@measure}
-        inputmode="decimal"
         aria-label="Weight of {@who}"
         placeholder={if @is_due { "Weigh this" } else { "If weighed" }}
-        value={stall.weighed_in(@measure, notebook.week).map(it => "{it}") else ""}
-        on.change={enter_weight(value)}
+        saved={stall.weighed_in(@measure, notebook.week).map(it => "{it}") else ""}
+        on.enter={enter_weight(value)}
       />
       <span>"g"</span>
     </span>
@@ -100,6 +98,28 @@ pub view StallRow(product: Product, stall: Stall, quote: Quote?) {
       <Cautions product={product} stall={stall} measure={@measure}/>
     </div>
   </li>
+}
+
+// The browser reports a change only when the focus leaves, which it doesn't if the page is
+// reloaded, closed or put away. What has been typed is entered then too.
+view NumberField(saved: Str, on.enter: Text, ...input) {
+  var typing: Text? = none
+
+  task enter_on_leaving {
+    run while @typing is not none
+
+    await Window.wait_for(["pagehide", "visibilitychange"])
+    if @typing.take() is some(text) { await on.enter(text) }
+  }
+
+  <input
+    inputmode="decimal"
+    value={@typing else saved}
+    on.input={@typing = value}
+    on.change={@typing = none; on.enter(value)}
+    on.blur={@typing = none}
+    ...
+  />
 }
 
 // Most weeks, a stall takes one press. Pressing Away or None again rubs it out.
