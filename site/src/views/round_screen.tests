@@ -164,3 +164,12 @@ test "a price that was typed and then undone isn't entered again on leaving" {
   tab.click("Round")
   expect tab.value("Price of Abu's onions") == "12.00"
 }
+
+test "a change of measure that's undone doesn't come back to take the next weighing" {
+  tab = open_round()
+  tab.type("Measure of Ama's tomatoes", "crate")
+  tab.click("Undo")
+  tab.click("Away: Ama's tomatoes")
+  enter(tab, "Weight of Ama's tomatoes", "700")
+  expect tab.value("Measure of Ama's tomatoes") == "heap"
+}
