@@ -1,5 +1,7 @@
 import test_tabs { BrowserTab, css, open_tab }
 import ../helpers { enter, open_book, small_book }
+import ../rules/book
+import ../rules/fixtures
 
 with test_tabs
 
@@ -172,4 +174,31 @@ test "a change of measure that's undone doesn't come back to take the next weigh
   tab.click("Away: Ama's tomatoes")
   enter(tab, "Weight of Ama's tomatoes", "700")
   expect tab.value("Measure of Ama's tomatoes") == "heap"
+}
+
+type Touch = price | blank | weight | measure | same | away | none_for_sale
+
+fn touch(tab: BrowserTab, kind: Touch) {
+  match kind {
+    :price => enter(tab, "Price of Ama's tomatoes", "31")
+    :blank => enter(tab, "Price of Ama's tomatoes", "")
+    :weight => enter(tab, "Weight of Ama's tomatoes", "700")
+    :measure => tab.type("Measure of Ama's tomatoes", "crate")
+    :same => tab.click("Same as last time: Ama's tomatoes")
+    :away => tab.click("Away: Ama's tomatoes")
+    :none_for_sale => tab.click("None for sale: Ama's tomatoes")
+  }
+}
+
+test "whatever is done in a row and undone leaves no trace in what's written next" {
+  set_time_limit(120s)
+  tab = open_round()
+  touch(tab, each(Touch.all))
+  tab.click("Undo")
+  for kind in [Touch.away, Touch.weight, Touch.price] { touch(tab, kind) }
+
+  var expected = small_book()
+  expected.stall(fixtures.ama).weigh(:heap, 2, 700)
+  fixtures.sell(edit expected, fixtures.ama, 2, 31)
+  expect book.read(tab.stored(:unsent, "round-book") else "") == expected
 }
