@@ -25,11 +25,13 @@ pub view StallRow(product: Product, stall: Stall, quote: Quote?) {
 
   fn log(written: Entry?) {
     @problem = none
+
+    // Rubbing out a price leaves its measure showing.
+    if written is not some(:sold(_)) { @chosen = @measure }
     notebook.log(@place, written)
   }
 
   fn enter_price(text: Str) {
-    @chosen = @measure
     if text.is_blank() {
       return log(if @sale is none { @entry } else { none })
     }
@@ -39,8 +41,7 @@ pub view StallRow(product: Product, stall: Stall, quote: Quote?) {
   }
 
   fn choose(picked: Measure) {
-    @chosen = picked
-    if @sale is some(sold) { log(:sold(Sale { ..sold, measure: picked })) }
+    if @sale is some(sold) { log(:sold(Sale { ..sold, measure: picked })) } else { @chosen = picked }
   }
 
   fn enter_weight(text: Str) {
