@@ -35,3 +35,12 @@ test "the downloads carry the same figures and the same marks" {
     "3,2026-03-16,130.21,7.23,0.00,0.00,2,1",
   ]
 }
+
+test "the downloads tell a spreadsheet how to read a name like Akɔsua" {
+  var book = small_book()
+  book.products[0].stalls[0].seller = "Akɔsua"
+  tab = open_book(book)
+  tab.click("Ledger")
+  tab.click(each("Prices as CSV", "Index as CSV"))
+  expect tab.downloads()[0].body.starts_with("\u{feff}week,")
+}
