@@ -145,5 +145,6 @@ fn as_csv<T: csv.Csv>(rows: [T]) -> Text {
     panic("every field fits in a cell")
   }
 
-  out.take_text()
+  // Without a byte-order mark, Excel garbles letters such as ɛ and ɔ.
+  "\u{feff}{out.take_text()}"
 }
