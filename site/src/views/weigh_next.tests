@@ -1,5 +1,5 @@
-import test_tabs { css, role }
-import ../helpers { open_book, small_book }
+import test_tabs { css, open_tab, role }
+import ../helpers { enter, open_book, small_book }
 import ../rules/fixtures { add_stall, empty_book, shrunk_book }
 
 with test_tabs
@@ -62,4 +62,32 @@ test "a first weighing sets her price for a kilo at once, and leaves the week's 
   ]
   tab.click("Round")
   expect tab.texts(css(".kilo b")) == ["GH₵25.00 a kilo", "GH₵40.00 a kilo"]
+}
+
+test "a weight that was typed for a bowl isn't offered for the crate that she turns out to sell by" {
+  tab = open_book(small_book())
+  tab.type("Weight of Abu's bowl of onions", "1500")
+  other = open_tab("/")
+  other.click("Round")
+  other.type("Measure of Abu's onions", "crate")
+  expect tab.value("Weight of Abu's crate of onions") == ""
+}
+
+test "a weight that's waiting to be saved is kept when saving another pushes its row out of sight" {
+  var book = empty_book(5)
+  tomatoes = book.add_product("Tomatoes", :tomato, 90)
+  for (seller, week) in [("Ama", 0), ("Esi", 4), ("Yaa", 4)] {
+    book.stall(add_stall(edit book, tomatoes, seller, [20])).weigh(:heap, week, 1000)
+  }
+
+  onions = book.add_product("Onions", :onion, 10)
+  for seller in ["Abu", "Afi", "Efua", "Kofi"] {
+    book.stall(add_stall(edit book, onions, seller, [10])).weigh(:heap, 0, 500)
+  }
+
+  tab = open_book(book)
+  tab.type("Weight of Kofi's heap of onions", "480")
+  enter(tab, "Weight of Ama's heap of tomatoes", "800")
+  tab.click("Show all 6")
+  expect tab.value("Weight of Kofi's heap of onions") == "480"
 }
