@@ -5,7 +5,7 @@ import unicode
 import ../helpers { enter, open_book }
 import ../rules/book { Book }
 import ../rules/drawn_market { drawn_market }
-import ../rules/reweighing
+import ../rules/reweighing { Need }
 import ../rules/stall { Entry, Sale, Stall }
 import ../rules/units { Week }
 
@@ -70,11 +70,33 @@ test "so does a weight that's typed into Weigh next" {
   var market = drawn_market(u32(week))
   need = reweighing.needs(market, week).first() else panic("every drawn market needs the scale")
   tab = open_at(market, week, "Index")
-  enter(
-    tab,
-    "Weight of {need.seller}'s {need.measure.label} of {unicode.lower(need.product)}",
-    "777",
-  )
+  enter(tab, field_of(need), "777")
   market.stall(need.place).weights.get_or_insert(need.measure, Map())[week] = 777
   expect saved_book(tab) == market
+}
+
+fn field_of(need: Need) -> Text {
+  "Weight of {need.seller}'s {need.measure.label} of {unicode.lower(need.product)}"
+}
+
+fn show_all(tab: BrowserTab) {
+  more = css("button", showing: "Show all")
+  if tab.count(more) > 0 { tab.click(more) }
+}
+
+test "an unsaved weight shows for its own stall, measure and week, wherever she goes meanwhile" {
+  set_time_limit(120s)
+  week: Week = each(3, 7, 11)
+  market = drawn_market(u32(week))
+  needs = reweighing.needs(market, week)
+  tab = open_at(market, week, "Index")
+  show_all(tab)
+  for at, need in needs { tab.type(field_of(need), "{700 + at}") }
+  tab.click("Earlier week")
+  expect reweighing.needs(market, week - 1).all(need => tab.value(field_of(need)) == "")
+  tab.click("Basket")
+  tab.click("Later week")
+  tab.click("Index")
+  show_all(tab)
+  for at, need in needs { expect tab.value(field_of(need)) == "{700 + at}" }
 }
