@@ -5,9 +5,14 @@ import widgets/toasts
 import ../notebook
 import ../rules/reweighing { Need }
 import ../rules/typed
+import ../rules/units { Week }
 import ./wording { grams }
 
 const shown_at_first = 5
+
+// What's typed and not yet saved goes by its week and its row's title. So it outlasts a row that
+// drops out of sight, and never passes to another seller, product or measure.
+var unsaved = Map<(Week, Text), Text>()
 
 pub view WeighNext() {
   var shows_all = false
@@ -31,9 +36,10 @@ pub view WeighNext() {
 }
 
 view NeedRow(need: Need) {
-  var text = ""
   var problem: Text? = none
   live title = "{need.seller}'s {need.measure.label} of {unicode.lower(need.product)}"
+  live slot = (notebook.week, @title)
+  live text = @unsaved.get(@slot) else ""
 
   fn save() {
     weight = typed.grams(@text) catch mistake {
@@ -42,7 +48,9 @@ view NeedRow(need: Need) {
     }
 
     message = "Saved {grams(weight)} for {@title}."
+    saved = @slot
     notebook.weigh(need.place, need.measure, weight)
+    _ = @unsaved.swap_remove(saved)
     toasts.show(message, kind: :success)
   }
 
@@ -57,7 +65,8 @@ view NeedRow(need: Need) {
           inputmode="decimal"
           aria-label="Weight of {@title}"
           placeholder="Weight"
-          value={edit @text}
+          value={@text}
+          on.input={@unsaved[@slot] = value}
         />
         <span>"g"</span>
       </span>

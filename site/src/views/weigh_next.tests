@@ -91,3 +91,10 @@ test "a weight that's waiting to be saved is kept when saving another pushes its
   tab.click("Show all 6")
   expect tab.value("Weight of Kofi's heap of onions") == "480"
 }
+
+test "a weight that was saved and undone isn't still waiting in its field" {
+  tab = open_book(small_book())
+  enter(tab, "Weight of Abu's bowl of onions", "1500")
+  tab.click("Undo")
+  expect tab.value("Weight of Abu's bowl of onions") == ""
+}

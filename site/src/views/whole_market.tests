@@ -93,6 +93,7 @@ test "an unsaved weight shows for its own stall, measure and week, wherever she 
   show_all(tab)
   for at, need in needs { tab.type(field_of(need), "{700 + at}") }
   tab.click("Earlier week")
+  show_all(tab)
   expect reweighing.needs(market, week - 1).all(need => tab.value(field_of(need)) == "")
   tab.click("Basket")
   tab.click("Later week")
