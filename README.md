@@ -7,17 +7,40 @@ by weight, and shows how much of a rise the price tags alone would have missed.
 It runs in the browser with no server, and keeps the book in that browser. It's written in Stet,
 whose pages are experimental, and has been tried only in Chromium.
 
+## Open questions for the owner
+
+Each is what the page does today. In the examples, everyone starts at GH₵20 for a heap of 1,000 g.
+
+1. **Should a leaver's filled-in price be taken back?** Ama has no price in the week that Esi asks
+   GH₵25, and is replaced. Esi then goes back to GH₵20, and the index stays at 111.80, where keeping
+   Ama gives 100.00. A cheaper newcomer does the same. Replace could ask for Ama's last price first.
+2. **Should a seller who goes back to a measure be compared with her last price in it?** Ama sells
+   by an unweighed bowl in the week that Esi's heap is found to be 800 g. She goes back to the heap,
+   which is later 800 g too. The index ends at 139.75, where 125.00 is right.
+3. **Should a late weighing count only for the share that its seller had before?** Ama's heap is
+   found to be 800 g and she leaves, and then Esi's is too. That also ends at 139.75.
+4. **Should a borrower follow her new lender in the week of a handover?** Ama lends to Yaa, and is
+   replaced in the week that Esi's heap is found to be 800 g. Yaa's kilo goes to GH₵25, but the index
+   never counts that, and stays at 111.80.
+5. **Once every weighed seller has left, should the freshest weighing lend?** Yaa borrows Ama's
+   800 g. When Ama is replaced, Yaa's kilo falls from GH₵25 to GH₵20, on the older 1,000 g of Esi,
+   who left before. The index doesn't move.
+6. **Should a saved book that can't be read be offered as a download?** The page says so and shows
+   the sample. The first change moves the text to the key "round-book.unread", which no screen shows.
+
 ## Using it
 
 It opens on a sample with made-up prices. **Start your own book** when you've seen enough.
 
 - **Round** is where you write. Log each seller's price and measure, and its weight if you weighed
-  it, or press Same, Away or None. A seller's menu has Replace. **New week** opens the next round.
+  it, or press Same, Away or None. A field is saved when you leave it, or leave the page. A seller's
+  menu has Replace. **New week** opens the next round.
 - **Index** has the figure, why it moved, the measure that has shrunk most, and what to weigh next.
-  Click or drag on a chart to turn to another week.
+  A weight that's typed there waits for Save. Click or drag on a chart to turn to another week.
 - **Basket** charts each seller's price for a kilo, and **Ledger** lists every price and gives CSVs.
 - **Book** downloads and opens backups. Undo goes back 50 changes, until the page is reloaded or
-  another tab changes the book.
+  another tab changes the book. If the browser can't save, a warning stays in sight, and it asks
+  before the page is left.
 
 ```sh
 stet run --watch                  # serves it at http://127.0.0.1:8080, with Node 22.15 or later
@@ -33,7 +56,8 @@ site/src/views.
 
 The proofs are about calls that return, and none covers what a view draws. They work in the index's
 logarithm, which is kept in whole billionths. Taking a logarithm, and turning one back into a
-published figure or a multiple of a price, are only tested.
+published figure or a multiple of a price, are only tested. So is reading a stall's dates to tell
+when she's on the round or leaving, which the claims take from the code.
 
 **Replacing a seller with a dearer one never by itself raises the index.**
 - Proved: Replace leaves the index of every week in the book exactly as it was, whatever the newcomer
@@ -47,6 +71,11 @@ published figure or a multiple of a price, are only tested.
   back after her price was filled in downward. Likewise it can't fall.
 - Only tested: which spellings count as the same name, and the form.
 
+**Stop visiting and Put back never rewrite the weeks that have gone by.**
+- Proved: she's on the round in just the same earlier weeks, and every week's index is exactly as it
+  was. That leaves out a backup that was edited to give a price to a seller who's off the round.
+- Only tested: that the earlier weeks of the ledger stay as they were.
+
 **An unavailable item is never priced at zero, and every filled-in price is marked.**
 - A price's type has no zero, so none can be logged, filled in or read from a backup.
 - Proved: a price by the kilo is right to the pesewa, and never less than one. A seller on the round
@@ -55,7 +84,8 @@ published figure or a multiple of a price, are only tested.
 - Proved: a filled-in price is her last real one, in the same measure, moved by the product's levels
   that it's given, to the nearest pesewa within the limits on a price.
 - Only tested: that the ledger and the screens give it the right product's levels, a row's measure
-  and weight, the counts of filled-in prices, and that each screen and CSV shows the mark.
+  and weight, that no row comes twice, the counts of filled-in prices, and that each screen and CSV
+  shows the mark.
 
 **A weighing applies only to the product and measure that were weighed.**
 - Proved: the weight behind each price is a real weighing of that product in that measure. It's her
@@ -84,18 +114,18 @@ measure be compared.
   changes, less what was filled in for each, and adds to the index by its share of the spending on
   the products that were compared. One with no seller to compare moves as the basket does. So the
   index never moves further than the seller who moved furthest.
-- Proved: price tags, sizes and fill-ins each get their own part of a product's move, and each week's
-  explanation adds up to the change in the index, to the hundredth.
-- Only tested: the points shown for each product and cause, the movement since week 1, the index from
-  price tags alone, and the measure that has shrunk most.
+- Proved: price tags, sizes and fill-ins each get their own part of a product's move, and the points
+  that are worked out for a week add up to the change in the index, to the hundredth.
+- Only tested: the points for each product and cause, gathering them for "Why it moved" and the CSV,
+  the index from price tags alone, and the measure that has shrunk most.
 
 **Weigh next** is proved to list just the stalls that the rule below names, each with its measure and
 the right kind of reason, in that rule's order. Which neighbour it names is only tested.
 
 The index, its explanation, the ledger and Weigh next are also compared with plain models on drawn
-markets. Those have several products and twelve weeks, in which sellers borrow, join, leave, miss
-weeks, change measure and are replaced. Page tests read back the figures, lists and charts against
-answers worked out by hand, and try the marks and the fields on drawn markets.
+markets. Those have several products and twelve weeks, in which sellers borrow, join, leave, come
+back, miss weeks, change measure and are replaced. Page tests read back the figures, lists and charts
+against answers worked out by hand, and try the marks and the fields on drawn markets.
 
 ## What the brief left open
 
@@ -103,9 +133,10 @@ answers worked out by hand, and try the marks and the fields on drawn markets.
   the basket by the geometric mean of its products, weighted by household spending. Changing the
   spending, or an old entry, works past weeks out again.
 - **A missing price** moves with the product's other sellers, or with the basket if there are none,
-  and is put right when a real one comes. So a half-logged week can swing, and is called provisional.
-  It keeps the weight of her last real price, since the product's move has any shrinking in it. A
-  seller with no price yet has none filled in.
+  and is put right when she's next compared. So a half-logged week can swing, and is called
+  provisional. It's never put right if she leaves for good, or is back with a measure that can't be
+  compared. It keeps the weight of her last real price, since the product's move has any shrinking in
+  it. A seller with no price yet has none filled in.
 - **A weighing** belongs to the stall where it was made, and holds from its week until the next one.
   Unweighed sellers of the same product and measure borrow the weight of the longest-serving seller
   on the round who has one, and follow its changes. That's the one who joined in the earliest week,
@@ -128,7 +159,9 @@ answers worked out by hand, and try the marks and the fields on drawn markets.
   sellers who are on the round then. So late weighings can still leave the index too high or too low
   when sellers come and go.
 - **A change of measure** counts only if the seller has had both weighed.
-- **Sellers leave** in the latest week, or after it if it has notes on them.
+- **Sellers leave** in the latest week, or after it if it has notes on them. One who's put back
+  returns in the latest week, and has no prices for the weeks between. She keeps her place among the
+  lenders, and her next price is compared with her own last one.
 - **Weigh next** lists measures with no weight, then those whose neighbour's has changed by 5% or
   more, then borrowed ones, then those unweighed for four weeks. A neighbour's change is counted
   from the week of this measure's weighing, or from the neighbour's first if that came later. Within
