@@ -93,7 +93,6 @@ proof fn same_comparisons(before: Product, after: Product, week: Week) {
   require all_look_the_same(before, after, week)
   claim comparisons(after, week) == comparisons(before, week)
 
-  prove keeps_the_past(before, after, week)
   prove every at in 0..before.stalls.size {
     compare(after, after.stalls[at], week) == compare(before, before.stalls[at], week)
   } by {
