@@ -41,7 +41,11 @@ pub view StallRow(product: Product, stall: Stall, quote: Quote?) {
   }
 
   fn choose(picked: Measure) {
-    if @sale is some(sold) { log(:sold(Sale { ..sold, measure: picked })) } else { @chosen = picked }
+    if @sale is some(sold) {
+      log(:sold(Sale { ..sold, measure: picked }))
+    } else {
+      @chosen = picked
+    }
   }
 
   fn enter_weight(text: Str) {
@@ -110,14 +114,18 @@ view NumberField(saved: Str, on.enter: Text, ...input) {
     run while @typing is not none
 
     await Window.wait_for(["pagehide", "visibilitychange"])
-    if @typing.take() is some(text) { await on.enter(text) }
+    if @typing is some(text) { await on.enter(text) }
+    @typing = none
   }
 
   <input
     inputmode="decimal"
     value={@typing else saved}
     on.input={@typing = value}
-    on.change={@typing = none; on.enter(value)}
+    on.change={
+      @typing = none
+      on.enter(value)
+    }
     on.blur={@typing = none}
     ...
   />
