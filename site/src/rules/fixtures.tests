@@ -87,6 +87,25 @@ pub fn shrunk_book(last_week: Week) -> Book {
   book
 }
 
+// Ama is the first seller, and makes these sales from week 1 on. Esi keeps to her GH₵20 heap.
+pub fn spell_book(amas_sales: [(Price, Measure)]) -> Book {
+  var book = tomato_book(["Ama", "Esi"])
+  carry_on(edit book, amas_sales.size)
+  for at, (price, measure) in amas_sales { sell(edit book, ama, at + 1, price, measure) }
+  book
+}
+
+// Both heaps weigh 1,000 g in week 0. In week 1 Ama sells by an unweighed bowl, and Esi's heap is
+// 800 g. Ama is back at the heap in week 2, and it's 800 g in week 3.
+pub fn glut_book() -> Book {
+  var book = spell_book([(40, :bowl), (20, :heap), (20, :heap)])
+  book.stall(ama).weigh(:heap, 0, 1000)
+  book.stall(esi).weigh(:heap, 0, 1000)
+  book.stall(esi).weigh(:heap, 1, 800)
+  book.stall(ama).weigh(:heap, 3, 800)
+  book
+}
+
 pub const drawn_weeks = 10
 
 // Draws a book of tomatoes whose sellers come, go, miss weeks and are weighed seldom or never. Each

@@ -1,6 +1,6 @@
 import test_tabs { css }
 import ../helpers { open_book, small_book }
-import ../rules/fixtures { add_stall, empty_book, replaced_book }
+import ../rules/fixtures { add_stall, empty_book, glut_book, replaced_book, spell_book }
 
 with test_tabs
 
@@ -60,4 +60,17 @@ test "a lender's change that isn't followed is pointed out, and her weight is st
   tab.click("Round")
   expect tab.texts(css(".kilo")) == ["GH₵25.00 a kilo +25.0%", "GH₵37.50 a kilo"]
   expect tab.texts(css(".basis"))[1] == "800 g, borrowed from Esi"
+}
+
+test "what had counted for a seller who goes back to a measure comes off under fill-ins" {
+  tab = open_book(spell_book([(20, :bowl), (30, :bowl), (20, :heap)]))
+  expect tab.texts(css(".index")) == ["100.00"]
+  expect tab.texts(css(".causes dd")) == ["0.00", "0.00", "−22.47", "−22.47"]
+}
+
+test "a seller who goes back to a measure is pointed out, with the week that she's compared with" {
+  tab = open_book(glut_book())
+  expect tab.texts(css(".index")) == ["125.00"]
+  tab.click("Earlier week")
+  expect tab.texts(css(".story")) == ["Ama has gone back to the heap, and is compared with week 1."]
 }
