@@ -1,7 +1,12 @@
 // A seller who goes back to a measure, after a spell in another.
-import ./book { Place }
-import ./fixtures { ama, carry_on, figures, glut_book, sell, spell_book, tomato_book }
+import random { Rng }
+import ./book { Book, Place }
+import ./fixtures {
+  add_stall, ama, carry_on, empty_book, figures, glut_book, sell, spell_book, tomato_book,
+}
 import ./index
+import ./moves
+import ./units { Cedis, Measure }
 
 test "a shrink that's found during her spell counts once, as it does if she was away" {
   var book = glut_book()
@@ -38,4 +43,55 @@ test "she can go back and forth, and the index from price tags alone does the sa
   book = spell_book([(30, :bowl), (25, :heap), (36, :bowl), (20, :heap)])
   expect figures(book) == [100, 100, 111.80, 109.54, 100]
   expect index.without_weighing(book).map(link => index.points(link.level)) == figures(book)
+}
+
+const measures: List<Measure> = [:heap, :heap, :bowl, :olonka]
+
+// Draws a book with no weighings, in which nobody comes or goes. Everyone asks GH₵20 a heap in the
+// first week and the last, and in between they miss weeks and sell by any measure at any price.
+fn wandering_book(edit rng: Rng) -> Book {
+  var book = empty_book(rng.between(2, 12))
+  for product in 0..rng.between(1, 3) {
+    id = book.add_product("Product {product}", :basket, rng.between(1, 90))
+    for seller in 0..rng.between(1, 4) {
+      place = add_stall(edit book, id, "Seller {seller}", [20])
+      sell(edit book, place, book.last_week, 20)
+      for week in 1..book.last_week {
+        price = Cedis.units(rng.between(500, 6000))
+        if rng.chance(0.8) { sell(edit book, place, week, price, measures[rng.below(4)]) }
+      }
+    }
+  }
+
+  book
+}
+
+test "with no weighings, the index is 100.00 when every seller is back where she began" (
+  seed: u32,
+) {
+  var rng = random.new(seed)
+  expect figures(wandering_book(edit rng)).last() == 100
+}
+
+test "once all are back, spells in unweighed measures leave the index as missed weeks would" (
+  seed: u32,
+) {
+  var rng = random.new(seed), book = wandering_book(edit rng)
+  for edit product in book.products {
+    for edit stall in product.stalls {
+      diligence = [0.0, 0.15, 0.5][rng.below(3)]
+      for week in 0..=book.last_week {
+        if rng.chance(diligence) { stall.weigh(:heap, week, rng.between(5, 8) * 100) }
+      }
+    }
+  }
+
+  with_spells = index.of(book)[book.last_week].level
+  for edit product in book.products {
+    for edit stall in product.stalls {
+      stall.entries.retain((_, entry) => entry is :sold(sale) and sale.measure == :heap)
+    }
+  }
+
+  expect moves.factor(with_spells - index.of(book)[book.last_week].level).is_near(1.0, 1e-6)
 }

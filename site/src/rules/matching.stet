@@ -80,6 +80,11 @@ pub fn compare(product: Product, stall: Stall, week: Week) -> Comparison? {
       and found.loan == borrowing.loan(product, stall, measure, found.since, until)
   }
 
+  // No spell in another measure cuts her off from her own past.
+  claim if stall.is_on_round(week) and stall.sale_in(week) is some(now) {
+    if stall.has_sold_before(now.measure, week) { result is not none }
+  }
+
   // Nobody who can be compared is left out, and nobody else gets in.
   claim (result is not none)
     == (stall.is_on_round(week)
