@@ -4,7 +4,7 @@ import random
 import ./fixtures { drawn_book, drawn_weeks }
 import ./index
 import ./moves
-import ./stall { Stall }
+import ./stall { Sale, Stall }
 import ./units { Measure }
 
 pub data Reading { week: Int, grams: F64 }
@@ -63,9 +63,27 @@ fn follow(
   first.grams / second.grams
 }
 
-// For each week in which she's compared, returns the week of her last price and her change since.
+// Returns the one of her earlier prices that a price in this measure is set against. `compared` has
+// the weeks in which she has been compared.
+fn earlier_price(
+  stall: Stall,
+  prices: [(Int, Sale)],
+  compared: [Int],
+  measure: Measure,
+  week: Int,
+) -> (Int, Sale)? {
+  (since, before) = try prices.last()
+  same = prices.find_last_where(((_, sale)) => sale.measure == measure) else return (since, before)
+  is_by_weight = not readings(stall, before.measure, since).is_empty()
+    and not readings(stall, measure, week).is_empty()
+  is_broken = prices[same + 1..].any(((when, _)) => not compared.has(when))
+  if not is_by_weight or is_broken { prices[same] } else { (since, before) }
+}
+
+// For each week in which she's compared, returns the week that it's with, and her change since.
 pub fn ratios(stalls: [Stall], stall: Stall, weeks: Int) -> Map<Int, (Int, F64)> {
   var found = Map<Int, (Int, F64)>(), already_in = Map<Measure, List<Int>>()
+  var prices = List<(Int, Sale)>()
   for week in 0..weeks {
     now = stall.sale_in(week) else continue
     measure = now.measure
@@ -73,7 +91,9 @@ pub fn ratios(stalls: [Stall], stall: Stall, weeks: Int) -> Map<Int, (Int, F64)>
       already_in[measure] = stalls.flat_map(other => weeks_of_changes(other, measure, week))
     }
 
-    (since, before) = stall.sale_before(week) else continue
+    choice = earlier_price(stall, prices, found.keys(), measure, week)
+    prices.push((week, now))
+    (since, before) = choice else continue
     earlier = readings(stall, before.measure, since).last()
     own = readings(stall, measure, week)
     var ratio = F64(now.price.units) / F64(before.price.units)
@@ -101,15 +121,22 @@ pub fn ratios(stalls: [Stall], stall: Stall, weeks: Int) -> Map<Int, (Int, F64)>
 fn model(stalls: [Stall]) -> List<F64> {
   sellers = stalls.map(stall => ratios(stalls, stall, drawn_weeks))
   var series: List<F64> = [1.0]
+
+  // For each seller and week, all that has counted for her so far.
+  var counted = List.filled(stalls.size, series)
   for week in 1..drawn_weeks {
-    var product = 1.0, count = 0
-    for seller in sellers {
+    var changes = Map<Int, F64>(), product = 1.0
+    for at, seller in sellers {
       (since, ratio) = seller.get(week) else continue
-      product *= ratio * series[since] / series[week - 1]
-      count += 1
+      changes[at] = ratio * counted[at][since] / counted[at][week - 1]
+      product *= changes[at]
     }
 
-    series.push(series[week - 1] * product.pow(1.0 / F64(max(count, 1))))
+    move = product.pow(1.0 / F64(max(changes.size, 1)))
+    series.push(series[week - 1] * move)
+    for at in 0..stalls.size {
+      counted[at].push(counted[at][week - 1] * (changes.get(at) else move))
+    }
   }
 
   series

@@ -22,17 +22,23 @@ fn model(book: Book) -> List<Sheet> {
   weeks = book.last_week + 1
   changes = book.products.map(it => it.stalls.map(stall => ratios(it.stalls, stall, weeks)))
   var prices = Map<(Int, Int), Carried>(), figure = 100.0, sheets = List<Sheet>()
+
+  // What has counted for each seller in each week: her own change, or else her product's.
+  var counted = Map<(Int, Int), List<F64>>()
   for week in 0..weeks {
     // For each product with a seller to compare, what each cause multiplies its price by.
     var moved = Map<Int, List<F64>>()
     for at, product in book.products {
       var causes: List<F64> = [1.0, 1.0, 1.0], count = 0
       for position, stall in product.stalls {
-        (_, ratio) = changes[at][position].get(week) else continue
-        (last, now) = (prices[(at, position)], stall.sale_in(week) else panic("she's compared"))
-        is_switch = now.measure != last.sale.measure
-        tag = if is_switch { 1.0 } else { F64(now.price.units) / F64(last.sale.price.units) }
-        causes = [causes[0] * tag, causes[1] * ratio / tag, causes[2] / last.factor]
+        (since, ratio) = changes[at][position].get(week) else continue
+        before = stall.sale_in(since) else panic("she's compared with a real price")
+        now = stall.sale_in(week) else panic("she's compared")
+        is_switch = now.measure != before.measure
+        tag = if is_switch { 1.0 } else { F64(now.price.units) / F64(before.price.units) }
+        taken_off = multiplied(counted[(at, position)][since + 1..])
+        counted[(at, position)].push(ratio / taken_off)
+        causes = [causes[0] * tag, causes[1] * ratio / tag, causes[2] / taken_off]
         count += 1
       }
 
@@ -47,11 +53,14 @@ fn model(book: Book) -> List<Sheet> {
 
     basket = multiplied(parts.flatten())
     for at, product in book.products {
+      move = if moved.get(at) is some(causes) { multiplied(causes) } else { basket }
       for position, stall in product.stalls {
+        edit hers = counted.get_or_insert((at, position), [])
+        if hers.size == week { hers.push(move) }
         if stall.sale_in(week) is some(sale) {
           prices[(at, position)] = Carried { week, sale }
         } else if edit prices.get((at, position)) is some(filled) {
-          filled.factor *= if moved.get(at) is some(causes) { multiplied(causes) } else { basket }
+          filled.factor *= move
         }
       }
     }
