@@ -50,11 +50,12 @@ pub fn lenders_change(product: Product, measure: Measure, since: Week, until: We
   }
 }
 
-// Returns the change that she could follow in this week, if she's compared in this measure then.
+// Returns the change that she could follow in this week, if she sold by this measure then. While
+// it's unweighed, she's always compared with her last price in it.
 fn offered(product: Product, stall: Stall, measure: Measure, week: Week) -> Change? {
   if not stall.is_on_round(week) or stall.sale_in(week)?.measure != measure { return none }
-  (since, before) = try stall.sale_before(week)
-  if before.measure == measure { lenders_change(product, measure, since, week) } else { none }
+  (since, _) = try stall.sale_by(measure, week)
+  lenders_change(product, measure, since, week)
 }
 
 // The latest week of finding, among the changes that are in her unweighed measure by this week.
@@ -124,7 +125,7 @@ pub proof fn never_twice(product: Product, stall: Stall, week: Week, later_week:
   }
 }
 
-// Nothing gets into her measure between one of her prices and the next.
+// Nothing gets into her measure between one of her prices in it and the next.
 proof fn same_while_away(
   product: Product,
   stall: Stall,
@@ -133,7 +134,7 @@ proof fn same_while_away(
   week: Week,
 ) {
   require stall.sale_in(since)?.measure == measure and since <= week
-  require every between in since + 1..=week { stall.sale_in(between) is none }
+  require every between in since + 1..=week { stall.sale_in(between)?.measure != measure }
   claim already_in(product, stall, measure, week) == already_in(product, stall, measure, since)
 
   if since < week { same_while_away(product, stall, measure, since, week - 1) }

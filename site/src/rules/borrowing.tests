@@ -21,6 +21,14 @@ test "a seller who followed one lender's shrink doesn't follow the next lender's
   expect figures(book) == [100, 116.04, 116.04, 116.04, 125]
 }
 
+test "nor does one who followed it on going back to the heap" {
+  var book = replaced_book(sellers: ["Ama", "Esi", "Yaa"], efuas_grams: 800)
+  sell(edit book, Place { product: 1, stall: 3 }, 1, 40, :bowl)
+
+  // Yaa follows Ama in week 2, and only Esi's heap shrinks in week 4: 100 × 1.25^(3/4 + 1/3).
+  expect figures(book) == [100, 111.80, 118.22, 118.22, 127.35]
+}
+
 test "she follows her lender's next change" {
   var book = replaced_book()
   carry_on(edit book, 5)

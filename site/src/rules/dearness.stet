@@ -2,7 +2,7 @@
 import ./book { Book }
 import ./borrowing { Change, already_in, lenders_change, loan }
 import ./index { Evidence, Link }
-import ./linking { compared_spending, filled_in, has_right_size, own_change, tag_change }
+import ./linking { compared_spending, has_right_size, own_change, tag_change, taken_off }
 import ./matching { Comparison, Weights, borrows_until, compare, comparisons }
 import ./product { Product }
 import ./ratios { Positive }
@@ -116,7 +116,7 @@ proof fn same_sums(a: [Comparison], b: [Comparison], at: Int, past: [Link]) {
   claim a.sum(found => tag_change(found)) == b.sum(found => tag_change(found))
   claim a.sum(found => own_change(found) - tag_change(found))
     == b.sum(found => own_change(found) - tag_change(found))
-  claim a.sum(found => -filled_in(found, at, past)) == b.sum(found => -filled_in(found, at, past))
+  claim a.sum(found => -taken_off(found, at, past)) == b.sum(found => -taken_off(found, at, past))
 }
 
 proof fn same_comparisons(a: Product, b: Product, sellers: [Dearness], week: Week, count: Size) {

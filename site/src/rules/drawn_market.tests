@@ -65,7 +65,10 @@ fn join(edit rng: Rng, edit book: Book, product: Int, week: Week) -> Place {
 fn visit(edit rng: Rng, edit book: Book, place: Place, week: Week, newcomers: Newcomers) {
   scale = if book.stall(place).seller.starts_with("Newcomer") { newcomers } else { Newcomers {} }
   usual = book.stall(place).measure_in(week)
-  measure = if rng.chance(0.15) { pick(edit rng, measures) } else { usual }
+
+  // Some sellers go back and forth between measures.
+  restlessness = if place.stall % 3 == 0 { 0.7 } else { 0.15 }
+  measure = if rng.chance(restlessness) { pick(edit rng, measures) } else { usual }
   match rng.below(12) {
     0 => {}
     1 => book.stall(place).log(week, :away)

@@ -2,8 +2,8 @@
 // the basket by the average of its products, weighted by what a household spends on each.
 import ./book { Book }
 import ./linking {
-  filled_in, follows_sellers, has_a_cause, has_right_size, may_push, own_change, splits_by_cause,
-  tag_change,
+  counted_for, follows_sellers, has_a_cause, has_right_size, keeps_count, may_push, own_change,
+  splits_by_cause, tag_change, taken_off,
 }
 import ./matching { Comparison }
 import ./moves { Move, Way, pulls }
@@ -13,9 +13,12 @@ import ./units { Week }
 // What was learned about one product in one week.
 pub data Evidence { spending: Spending, comparisons: List<Comparison> }
 
+// The change that went into a product's mean for the seller with this id.
+pub data Counted { seller: Int, change: Int }
+
 // One product's week. `own` is none if no seller could be compared, and the product then follows
 // the basket. `contribution` is its part of the basket's move.
-pub data Strand { level: Int, own: Move?, contribution: Move }
+pub data Strand { level: Int, own: Move?, contribution: Move, counted: List<Counted> = [] }
 
 // One week of the index, with a strand for each product. A level is the change since week 0.
 pub data Link { level: Int, strands: List<Strand> }
@@ -154,28 +157,49 @@ fn first_link(product_count: Size) -> Link {
 // `compared` is the spending on all the products that have a seller to compare.
 fn next_strand(product: Evidence, at: Size, past: [Link], compared: Int) -> Strand {
   claim every way: Way {
-    if product.comparisons.all(found => not may_push(way, found, filled_in(found, at, past))) {
+    if product.comparisons.all(found => not may_push(way, found, taken_off(found, at, past))) {
       not pulls(way, result.contribution)
     }
   }
 
   claim product.comparisons.is_empty() or follows_sellers(product, at, past, compared, result)
   claim product.comparisons.is_empty() or splits_by_cause(product, at, past, compared, result)
+  claim keeps_count(product, at, past, result)
 
   level = past[past.size - 1].strands[at].level
   if product.comparisons.is_empty() { return Strand { level, own: none, contribution: Move {} } }
 
-  // A missing seller's price is carried along with her product, so that's what was filled in.
-  sellers = product.comparisons.map(
-    found => moves.of_seller(found, level - past[found.since].strands[at].level)
-  )
+  sellers = product.comparisons.map(found => moves.of_seller(found, counted_since(found, at, past)))
   prove sellers.sum(move => move.tags) == product.comparisons.sum(found => tag_change(found))
   prove sellers.sum(move => move.measures)
     == product.comparisons.sum(found => own_change(found) - tag_change(found))
   prove sellers.sum(move => move.corrections)
-    == product.comparisons.sum(found => -filled_in(found, at, past))
+    == product.comparisons.sum(found => -taken_off(found, at, past))
   own = moves.sum(sellers).scaled(1, sellers.size)
-  Strand { level: level + own.total(), own, contribution: own.scaled(product.spending, compared) }
+  Strand {
+    level: level + own.total(),
+    own,
+    contribution: own.scaled(product.spending, compared),
+    counted: List.filled_by(sellers.size, position => Counted {
+      seller: product.comparisons[position].seller,
+      change: sellers[position].total(),
+    }),
+  }
+}
+
+// Returns what has counted for a seller since the price that she's compared with. In a week when
+// she isn't compared, she's carried along with her product.
+fn counted_since(found: Comparison, at: Size, past: [Link]) -> Int {
+  claim result == taken_off(found, at, past)
+
+  var total = 0
+  for week in found.since + 1..past.size {
+    strand = past[week].strands[at]
+    hers = strand.counted.first_where(it => it.seller == found.seller)
+    total += hers?.change else (strand.level - past[week - 1].strands[at].level)
+  }
+
+  total
 }
 
 pub type Points = Decimal(2)

@@ -15,13 +15,24 @@ spec fn level_in(links: [Link], week: Int, at: Int) -> Int {
   }
 }
 
-// How far her price was carried while she was missing. It's 0 if she had a price last week.
-pub spec fn filled_in(found: Comparison, at: Int, past: [Link]) -> Int {
-  level_in(past, past.size - 1, at) - level_in(past, found.since, at)
+// What counted for a seller in a week: her change if she was compared, or else her product's move.
+pub spec fn counted_for(seller: Int, at: Int, links: [Link], week: Int) -> Int {
+  if 0 <= week < links.size
+      and 0 <= at < links[week].strands.size
+      and links[week].strands[at].counted.first_where(it => it.seller == seller) is some(hers) {
+    hers.change
+  } else {
+    level_in(links, week, at) - level_in(links, week - 1, at)
+  }
 }
 
-// Whether her price tag or her measure has moved her price this way, or what was filled in for her
-// went the other way and has to be taken back.
+// What has counted for her since the price that she's compared with. It's 0 for last week's price.
+pub spec fn taken_off(found: Comparison, at: Int, past: [Link]) -> Int {
+  range_list(found.since + 1, past.size).sum(week => counted_for(found.seller, at, past, week))
+}
+
+// Whether her price tag or her measure has moved her price this way, or what has counted for her in
+// between went the other way and has to be taken back.
 pub spec fn may_push(way: Way, found: Comparison, carried: Int) -> Bool {
   goes(way, found.now.price.units - found.before.price.units)
     or (found.weights is some(weights) and goes(way, weights.before - weights.now))
@@ -31,19 +42,19 @@ pub spec fn may_push(way: Way, found: Comparison, carried: Int) -> Bool {
 
 spec fn nobody_pushes(way: Way, products: [Evidence], past: [Link]) -> Bool {
   every at, product in products {
-    every found in product.comparisons { not may_push(way, found, filled_in(found, at, past)) }
+    every found in product.comparisons { not may_push(way, found, taken_off(found, at, past)) }
   }
 }
 
-// The index can't rise unless some seller is dearer than she herself was, or than was filled in for
-// her, and likewise it can't fall. So nobody moves it by joining, by leaving or by being away.
+// The index can't rise unless some seller is dearer than she herself was, or than has been counted
+// for her, and likewise it can't fall. So nobody moves it by joining, by leaving or by being away.
 pub spec fn has_a_cause(products: [Evidence], past: [Link], link: Link) -> Bool {
   past.last() is some(last)
     and (if nobody_pushes(:up, products, past) { link.level <= last.level })
     and (if nobody_pushes(:down, products, past) { link.level >= last.level })
 }
 
-// How much dearer a kilo of hers is than at her last price.
+// How much dearer a kilo of hers is than at the price that she's compared with.
 pub spec fn own_change(found: Comparison) -> Int {
   moves.change(found.before.price.units, found.now.price.units)
     - growth(found.weights)
@@ -70,7 +81,7 @@ pub spec fn compared_spending(products: [Evidence]) -> Int {
   products.sum(product => if product.comparisons.is_empty() { 0 } else { product.spending })
 }
 
-// A product moves by the mean of its sellers' changes, less what was filled in for each, and adds
+// A product moves by the mean of its sellers' changes, less what's taken off for each, and adds
 // to the index by its share of the spending.
 pub spec fn follows_sellers(
   product: Evidence,
@@ -80,7 +91,7 @@ pub spec fn follows_sellers(
   strand: Strand,
 ) -> Bool {
   move = strand.level - level_in(past, past.size - 1, at)
-  changes = product.comparisons.sum(found => own_change(found) - filled_in(found, at, past))
+  changes = product.comparisons.sum(found => own_change(found) - taken_off(found, at, past))
   strand.own is not none
     and is_quotient(move, changes, product.comparisons.size)
     and is_quotient(moves.net(strand.contribution), move * product.spending, spending)
@@ -100,11 +111,19 @@ pub spec fn splits_by_cause(
     and strand.own is some(own)
     and own.tags == sellers.sum(found => tag_change(found)) / sellers.size
     and own.measures == sellers.sum(found => own_change(found) - tag_change(found)) / sellers.size
-    and own.corrections == sellers.sum(found => -filled_in(found, at, past)) / sellers.size
+    and own.corrections == sellers.sum(found => -taken_off(found, at, past)) / sellers.size
     and strand.level == level_in(past, past.size - 1, at) + moves.net(own)
     and strand.contribution.tags == own.tags * product.spending / spending
     and strand.contribution.measures == own.measures * product.spending / spending
     and strand.contribution.corrections == own.corrections * product.spending / spending
+}
+
+// The strand keeps the change that counted for each compared seller, and for nobody else.
+pub spec fn keeps_count(product: Evidence, at: Int, past: [Link], strand: Strand) -> Bool {
+  strand.counted.size == product.comparisons.size and every position, found in product.comparisons {
+    strand.counted[position].seller == found.seller
+      and strand.counted[position].change == own_change(found) - taken_off(found, at, past)
+  }
 }
 
 // With no seller to compare, it adds nothing, and moves as the basket does.
@@ -121,6 +140,7 @@ pub spec fn has_right_size(products: [Evidence], past: [Link], link: Link) -> Bo
   past.last() is some(last)
     and link.strands.size == products.size
     and link.level == last.level + index.contributed(link.strands)
+    and (every at, product in products { keeps_count(product, at, past, link.strands[at]) })
     and every at, product in products {
       if product.comparisons.is_empty() {
         follows_basket(at, past, link)
@@ -131,11 +151,11 @@ pub spec fn has_right_size(products: [Evidence], past: [Link], link: Link) -> Bo
     }
 }
 
-// Whether every seller's change, less what was filled in for her, is from `low` to `high`.
+// Whether every seller's change, less what's taken off for her, is from `low` to `high`.
 spec fn are_within(low: Int, high: Int, products: [Evidence], past: [Link]) -> Bool {
   every at, product in products {
     every found in product.comparisons {
-      low <= own_change(found) - filled_in(found, at, past) <= high
+      low <= own_change(found) - taken_off(found, at, past) <= high
     }
   }
 }
@@ -211,14 +231,14 @@ proof fn part_is_within(
 ) {
   require follows_sellers(product, at, past, whole, strand)
   require every found in product.comparisons {
-    low <= own_change(found) - filled_in(found, at, past) <= high
+    low <= own_change(found) - taken_off(found, at, past) <= high
   }
 
   claim (low - 3) * product.spending - 3 * whole
     <= moves.net(strand.contribution) * whole
     <= (high + 3) * product.spending + 3 * whole
 
-  changes = product.comparisons.sum(found => own_change(found) - filled_in(found, at, past))
+  changes = product.comparisons.sum(found => own_change(found) - taken_off(found, at, past))
   prove low * product.comparisons.size <= changes <= high * product.comparisons.size
   prove low - 3 <= strand.level - level_in(past, past.size - 1, at) <= high + 3
 }

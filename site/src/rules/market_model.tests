@@ -172,6 +172,22 @@ test "drawn markets have each hard case, while other products are being compared
         if stall.absences.any(it => it.back == week) { seen.get_or_insert("put back", 0) += 1 }
       }
 
+      for at, sellers in compared {
+        for found in sellers {
+          stall = book.products[at].stalls[found.seller - 1]
+          (latest, last) = stall.sale_before(week) else panic("she's compared")
+          if found.since == latest { continue }
+          seen.get_or_insert(
+            if found.loan is none { "gone back" } else { "lent after a spell" },
+            0,
+          ) += 1
+          if stall.has_weighed(last.measure, latest)
+              and stall.has_weighed(found.now.measure, week) {
+            seen.get_or_insert("gone back past a price that wasn't compared", 0) += 1
+          }
+        }
+      }
+
       for found in compared.flatten() {
         if found.before.measure != found.now.measure { seen.get_or_insert("switch", 0) += 1 }
         loan = found.loan else continue
@@ -182,5 +198,5 @@ test "drawn markets have each hard case, while other products are being compared
     }
   }
 
-  expect seen.size == 7 and seen.all((_, count) => count >= 5)
+  expect seen.size == 10 and seen.all((_, count) => count >= 5)
 }

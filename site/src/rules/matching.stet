@@ -1,6 +1,7 @@
-// Matches each seller's price with her own last one. These comparisons are all that the index ever
-// sees of the stalls, so the gap between one seller's price and another's can't get into it.
+// Matches each seller's price with an earlier one of her own. These comparisons are all that the
+// index ever sees of the stalls, so the gap between two sellers' prices can't get into it.
 import ./borrowing { Loan }
+import ./going_back
 import ./product { Product }
 import ./stall { Sale, Stall }
 import ./units { Grams, Measure, Week }
@@ -8,9 +9,17 @@ import ./units { Grams, Measure, Week }
 // What a measure weighed at one stall, before and after.
 pub data Weights { before: Grams, now: Grams }
 
-// `weights` are from her own stall, and `loan` is from her lender's. They're never mixed, since two
-// sellers' heaps may simply be different. With neither, her measure counts as unchanged.
-pub data Comparison { since: Week, before: Sale, now: Sale, weights: Weights?, loan: Loan? }
+// `seller` is her stall's id. `weights` are from that stall, and `loan` is from her lender's.
+// They're never mixed, since two sellers' heaps may simply be different. With neither, her measure
+// counts as unchanged.
+pub data Comparison {
+  seller: Int,
+  since: Week,
+  before: Sale,
+  now: Sale,
+  weights: Weights?,
+  loan: Loan?,
+}
 
 // Returns her lender's two weights, if she followed them.
 pub fn Comparison.followed(self) -> Weights? {
@@ -39,14 +48,20 @@ spec fn was_weighed_so(
     and stall.weighing(found.now.measure, to)?.grams == weights.now
 }
 
-// Returns none if she has no price this week, had none before, or has changed to a measure whose
-// weight can't be set against the old one's.
+// Returns none if she has no price this week, had none before, or has changed to a measure that's
+// new to her, and whose weight can't be set against the old one's.
 pub fn compare(product: Product, stall: Stall, week: Week) -> Comparison? {
-  // Both prices are this seller's own, and were really logged.
+  // Both prices are this seller's own, and were really logged. The earlier is her last in this
+  // measure, or else her last of all.
   claim if result is some(found) {
-    found.since < week
+    found.seller == stall.id
+      and found.since < week
       and stall.sale_in(week) == found.now
-      and stall.sale_before(week) == (found.since, found.before)
+      and if found.before.measure == found.now.measure {
+        stall.sale_by(found.now.measure, week) == (found.since, found.before)
+      } else {
+        stall.sale_before(week) == (found.since, found.before)
+      }
   }
 
   // A heap's price is never set against a bowl's unless she has had both weighed.
@@ -90,15 +105,15 @@ pub fn compare(product: Product, stall: Stall, week: Week) -> Comparison? {
     == (stall.is_on_round(week)
       and stall.sale_in(week) is some(now)
       and stall.sale_before(week) is some((since, before))
-      and (before.measure == now.measure
+      and (stall.has_sold_before(now.measure, week)
         or (stall.has_weighed(before.measure, since) and stall.has_weighed(now.measure, week))))
 
   if not stall.is_on_round(week) { return none }
   now = try stall.sale_in(week)
-  (since, before) = try stall.sale_before(week)
+  (since, before) = try going_back.earlier_sale(stall, now.measure, week)
   if before.measure != now.measure {
     weights = try weights_at(stall, before.measure, since, now.measure, week)
-    return Comparison { since, before, now, weights, loan: none }
+    return Comparison { seller: stall.id, since, before, now, weights, loan: none }
   }
 
   // She follows her lender up to her first weighing, and her own weighings count from there.
@@ -111,7 +126,7 @@ pub fn compare(product: Product, stall: Stall, week: Week) -> Comparison? {
     none
   }
 
-  Comparison { since, before, now, weights, loan }
+  Comparison { seller: stall.id, since, before, now, weights, loan }
 }
 
 // Returns the first of these weeks in which she has a weight of her own, or else the last of them.

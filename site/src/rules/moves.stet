@@ -6,8 +6,8 @@ import ./ratios { Positive }
 
 const billion = 1e9
 
-// A change in the price by weight, split by its cause. `corrections` takes back what was filled in
-// for a seller while she was missing, once her real price is known.
+// A change in the price by weight, split by its cause. `corrections` takes back what counted for a
+// seller while she was missing, or was selling by another measure.
 pub data Move { tags: Int = 0, measures: Int = 0, corrections: Int = 0 }
 
 pub fn Move.total(self) -> Int { @tags + @measures + @corrections }
@@ -75,19 +75,19 @@ pub proof fn same_change(from: Positive, to: Positive, other_from: Positive, oth
 // Returns what a change multiplies a price by.
 pub fn factor(change: Int) -> F64 { (F64(change) / billion).exp() }
 
-// Returns one seller's move. `filled_in` is how far her price was carried since her last sale.
-pub fn of_seller(found: Comparison, filled_in: Int) -> Move {
-  claim net(result) == own_change(found) - filled_in
-  claim result.tags == tag_change(found) and result.corrections == -filled_in
+// Returns one seller's move. `taken_off` is what has counted for her since the earlier price.
+pub fn of_seller(found: Comparison, taken_off: Int) -> Move {
+  claim net(result) == own_change(found) - taken_off
+  claim result.tags == tag_change(found) and result.corrections == -taken_off
 
   tag = change(found.before.price.units, found.now.price.units)
   size = of_size(found.weights) + of_size(found.followed())
 
   // A bowl's price tag says nothing about a heap's, so a switch is all put down to the measure.
   if found.before.measure == found.now.measure {
-    Move { tags: tag, measures: size, corrections: -filled_in }
+    Move { tags: tag, measures: size, corrections: -taken_off }
   } else {
-    Move { measures: tag + size, corrections: -filled_in }
+    Move { measures: tag + size, corrections: -taken_off }
   }
 }
 

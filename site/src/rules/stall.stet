@@ -57,6 +57,24 @@ pub fn Stall.sale_before(self, week: Week) -> (Week, Sale)? {
   none
 }
 
+// The same, among her sales by one measure.
+pub fn Stall.sale_by(self, measure: Measure, week: Week) -> (Week, Sale)? {
+  claim match result {
+    some((since, sale)) => since < week and @sale_in(since) == sale and sale.measure == measure
+    none => every earlier in 0..week { @sale_in(earlier)?.measure != measure }
+  }
+
+  claim if result is some((since, _)) {
+    every between in since + 1..week { @sale_in(between)?.measure != measure }
+  }
+
+  for since in reverse 0..week {
+    if @sale_in(since) is some(sale) and sale.measure == measure { return (since, sale) }
+  }
+
+  none
+}
+
 pub fn Stall.has_sold_before(self, measure: Measure, week: Week) -> Bool {
   claim result == any earlier in 0..week { @sale_in(earlier)?.measure == measure }
 

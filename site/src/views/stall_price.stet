@@ -12,7 +12,7 @@ import ./wording { cedis, grams }
 // A price that's multiplied or divided by more than this may be a slip of the finger.
 const suspicious_factor = 1.6
 
-// Returns what her price by weight has been multiplied by since her last sale.
+// Returns what her price by weight has been multiplied by since the sale that she's compared with.
 fn factor_of(product: Product, stall: Stall) -> F64? {
   found = try matching.compare(product, stall, notebook.week)
   moves.factor(moves.of_seller(found, 0).total())
