@@ -18,7 +18,7 @@ pub view Method() {
     <div>
       <h2>"Like with like"</h2>
       <p>
-        "Each seller is compared only with their own last price, by weight. Those changes are averaged for each product, and the products by their shares of the basket. So a dearer newcomer moves nothing."
+        "Each seller is compared only with their own last price, by weight, or with their last in a measure that they go back to. Those changes are averaged for each product, and the products by their shares of the basket. So a dearer newcomer moves nothing."
       </p>
     </div>
     <div>

@@ -39,15 +39,7 @@ fn why_not_compared(stall: Stall, week: Week) -> Text {
 }
 
 fn changes(product: Product, stall: Stall, found: Comparison, week: Week) -> List<Text> {
-  var sentences = List<Text>()
-  if not stall.is_on_round(week - 1) {
-    sentences.push(
-      "{stall.seller} is back on the round, and is compared with {wording.week(found.since)}."
-    )
-  } else if found.since < week - 1 {
-    sentences.push("{stall.seller} is back, and a real price takes over from the filled-in one.")
-  }
-
+  var sentences = returns(stall, found, week)
   if found.before.measure != found.now.measure and found.weights is some(weights) {
     return sentences + [switch(stall.seller, found, weights)]
   }
@@ -70,6 +62,26 @@ fn changes(product: Product, stall: Stall, found: Comparison, week: Week) -> Lis
 
   if found.weights is some(weights) and weights.now != weights.before {
     sentences.push(resizing(hers, found, weights))
+  }
+
+  sentences
+}
+
+// She may be back after missing weeks, or back at an earlier measure, or both.
+fn returns(stall: Stall, found: Comparison, week: Week) -> List<Text> {
+  has_gone_back = stall.sale_before(week)?.0 != found.since
+  compared = ", and is compared with {wording.week(found.since)}"
+  var sentences = List<Text>()
+  if not stall.is_on_round(week - 1) {
+    sentences.push(
+      "{stall.seller} is back on the round{if has_gone_back { "" } else { compared }}."
+    )
+  } else if stall.sale_in(week - 1) is none {
+    sentences.push("{stall.seller} is back, and a real price takes over from the filled-in one.")
+  }
+
+  if has_gone_back {
+    sentences.push("{stall.seller} has gone back to the {found.now.measure.label}{compared}.")
   }
 
   sentences

@@ -1,4 +1,4 @@
-import ../rules/fixtures { add_stall, empty_book, replaced_book, sell, shrunk_book }
+import ../rules/fixtures { add_stall, empty_book, replaced_book, sell, shrunk_book, spell_book }
 
 test "every way of missing a comparison has its own sentence" {
   var book = empty_book(1)
@@ -78,4 +78,32 @@ test "after a week with no price, her lender's change and then her own are both 
     "Until then, it is taken to have shrunk as its neighbour's did.",
     "Esi's heap grew from 500 g to 550 g, at the same price.",
   ]
+}
+
+test "going back to a measure is told with the changes since her last price in it" {
+  var book = spell_book([(22, :heap), (40, :bowl), (25, :heap)])
+  book.stall(fixtures.ama).weigh(:heap, 0, 1000)
+  book.stall(fixtures.ama).weigh(:heap, 3, 800)
+  book.stall(fixtures.esi).weigh(:heap, 0, 1000)
+  expect of(book.products[0], 3) == [
+    "Ama has gone back to the heap, and is compared with week 2.",
+    "Ama's heap went from GH₵22.00 to GH₵25.00.",
+    "Ama's heap shrank from 1,000 g to 800 g.",
+  ]
+
+  // With both measures weighed in time, it's a change of measure like any other.
+  book.stall(fixtures.ama).weigh(:bowl, 2, 2000)
+  expect of(book.products[0], 3)
+    == ["Ama changed from the bowl at GH₵20.00 a kilo to the heap at GH₵31.25."]
+}
+
+test "she can come back from missed weeks and go back to a measure at once" {
+  var book = spell_book([(40, :bowl), (40, :bowl), (20, :heap)])
+  gone_back = "Ama has gone back to the heap, and is compared with week 1."
+  book.stall(fixtures.ama).log(2, none)
+  expect of(book.products[0], 3)
+    == ["Ama is back, and a real price takes over from the filled-in one.", gone_back]
+  book.stall(fixtures.ama).leave(2)
+  book.stall(fixtures.ama).rejoin(3)
+  expect of(book.products[0], 3) == ["Ama is back on the round.", gone_back]
 }
