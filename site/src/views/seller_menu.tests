@@ -123,3 +123,38 @@ test "a seller who's put back is compared with her own last price" {
   tab.click("Round")
   expect tab.texts(css(".stall h3")) == ["Ama leaving", "Esi"]
 }
+
+fn replace_ama_with_efua(tab: BrowserTab) {
+  choose(tab, "Ama's tomatoes", "Replace")
+  tab.type("Seller's name", "Efua")
+  tab.type("Price this week, in cedis", "30")
+  tab.click("Replace seller")
+}
+
+// Returns the published index for each week up to this one.
+fn figures_shown(tab: BrowserTab, last_week: Int) -> List<Text> {
+  tab.click("Index")
+  var shown = List<Text>()
+  for week in 0..=last_week {
+    tab.type("Week", "{week}")
+    shown.extend(tab.texts(css(".index")))
+  }
+
+  shown
+}
+
+test "a replaced lender's weight isn't given up for an older one, from a seller who left before" {
+  var book = tomato_book(["Ama", "Esi", "Yaa"])
+  book.stall(ama).weigh(:heap, 0, 1000)
+  book.stall(esi).weigh(:heap, 0, 1000)
+  book.stall(esi).leave(1)
+  carry_on(edit book, 2)
+  book.stall(ama).weigh(:heap, 1, 800)
+  book.stall(ama).log(2, none)
+  tab = open_book(book)
+  tab.click("Round")
+  replace_ama_with_efua(tab)
+  expect tab.texts(css(".kilo")) == ["GH₵25.00 a kilo", "GH₵37.50 a kilo"]
+  expect tab.texts(css(".basis")) == ["800 g, borrowed from Ama", "800 g, borrowed from Ama"]
+  expect figures_shown(tab, 2) == ["100.00", "125.00", "125.00"]
+}
