@@ -43,7 +43,8 @@ fn weeks_of_changes(stall: Stall, measure: Measure, until: Int) -> List<Int> {
 pub fn lender_of(stalls: [Stall], measure: Measure, week: Int) -> Stall? {
   weighed = stalls.filter(stall => not readings(stall, measure, week).is_empty())
   serving = weighed.filter(stall => is_visited(stall, week)).sorted_by(stall => stall.joined)
-  serving.first() else try weighed.last()
+  by_freshness = weighed.sorted_by(stall => readings(stall, measure, week).last()?.week else 0)
+  serving.first() else try by_freshness.last()
 }
 
 // Returns what her lender's weighings multiply her price by, and notes the changes that she

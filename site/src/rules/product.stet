@@ -109,6 +109,15 @@ pub fn Product.weight(self, at: Size, measure: Measure, week: Week) -> Weight? {
     @lender(measure, week) == weight.weighed_at
   }
 
+  // Nobody borrows from a seller who has left if any stall has a fresher weighing.
+  claim if result is some(weight)
+      and weight.is_borrowed
+      and not @stalls[weight.weighed_at].is_on_round(week) {
+    every stall in @stalls {
+      every later in weight.week + 1..=week { stall.weighed_in(measure, later) is none }
+    }
+  }
+
   claim (result is none) == every stall in @stalls { not stall.has_weighed(measure, week) }
 
   is_borrowed = not @stalls[at].has_weighed(measure, week)
