@@ -67,9 +67,13 @@ pub fn Product.lender(self, measure: Measure, week: Week) -> Size? {
     }
   }
 
-  // If they've all left, it's the last of them to have been added.
-  claim if result is some(at) and not @stalls[at].is_on_round(week) {
-    every later in at + 1..@stalls.size { not @stalls[later].has_weighed(measure, week) }
+  // If they've all left, it's the one whose weighing is the latest, and of those the last added.
+  claim if result is some(at)
+      and not @stalls[at].is_on_round(week)
+      and @stalls[at].weighing(measure, week) is some(lent) {
+    every other_at, other in @stalls {
+      if other.weighing(measure, week) is some(hers) { (hers.week, other_at) <= (lent.week, at) }
+    }
   }
 
   // A seller can be added to a past week, so the stalls aren't always in order of joining.
@@ -79,7 +83,19 @@ pub fn Product.lender(self, measure: Measure, week: Week) -> Size? {
     if stall.is_on_round(week) and stall.has_weighed(measure, week) { serving = at }
   }
 
-  serving else try @stalls.find_last_where(it => it.has_weighed(measure, week))
+  serving else try @last_weighed(measure, week)
+}
+
+// Returns the position of the stall with the latest weighing. On a tie, it's the last one added.
+fn Product.last_weighed(self, measure: Measure, week: Week) -> Size? {
+  var found: Size? = none, latest = 0
+  for at, stall in @stalls {
+    if stall.weighing(measure, week) is some(hers) and hers.week >= latest {
+      (found, latest) = (at, hers.week)
+    }
+  }
+
+  found
 }
 
 // Returns the weight of a measure at the stall in this position: her own, or else a borrowed one.

@@ -23,11 +23,13 @@ test "a seller who's written into an earlier week has served longer than one who
   expect figures(book) == [100, 100, 116.04]
 }
 
-test "a lender is on the round if any is, and is otherwise the last to have been added" {
+test "a lender is on the round if any is, and is otherwise the last weighed, then the last added" {
   var book = tomato_book(["Ama", "Esi", "Yaa"])
   book.stall(ama).weigh(:heap, 0, 1000)
   book.stall(esi).weigh(:heap, 0, 900)
   book.stall(esi).leave(1)
   book.stall(ama).leave(2)
   expect [0, 1, 2].map(week => grams_at(book, 2, week)) == [1000, 1000, 900]
+  book.stall(ama).weigh(:heap, 1, 800)
+  expect [0, 1, 2].map(week => grams_at(book, 2, week)) == [1000, 800, 800]
 }
