@@ -80,6 +80,25 @@ test "the page says so when the saved book can't be read, or a change can't be s
   expect other.has_text(css(".trouble"), "couldn't save")
 }
 
+test "a book that can't be read is offered as it was saved, even after she has started her own" {
+  saved = `{"market":"Makola","first_day":"2026-03`
+  tab = open_tab("/")
+  tab.click("Book")
+  expect tab.is_visible("Open a backup") and not tab.is_visible("Download the unreadable book")
+  tab.store(:unsent, "round-book", saved)
+  tab.reload()
+  tab.click("Download it as it was saved")
+  expect tab.downloads().map(file => file.text()) == [saved]
+
+  choose(tab, "Start a new book")
+  tab.type("Market", "Kejetia")
+  tab.click("Start the book")
+  tab.reload()
+  expect tab.is_visible("Kejetia") and not tab.is_visible("Download it as it was saved")
+  choose(tab, "Download the unreadable book")
+  expect tab.downloads().map(file => file.text()) == [saved, saved]
+}
+
 test "a collector far down her round sees that a price wasn't saved" {
   tab = open_tab("/")
   tab.resize(390, 700)
