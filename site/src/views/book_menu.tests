@@ -1,4 +1,4 @@
-import test_tabs { BrowserTab, css, open_tab }
+import test_tabs { BrowserTab, css, open_tab, wait }
 import ../helpers { enter, open_book, small_book }
 
 with test_tabs
@@ -97,6 +97,55 @@ test "a book that can't be read is offered as it was saved, even after she has s
   expect tab.is_visible("Kejetia") and not tab.is_visible("Download it as it was saved")
   choose(tab, "Download the unreadable book")
   expect tab.downloads().map(file => file.text()) == [saved, saved]
+}
+
+type Event = damage(Text) | change | change_in_other_tab | reload | fill_storage(Bool)
+
+// Downloads each unreadable book that the Book menu offers.
+fn download_unreadable(tab: BrowserTab) -> List<List<u8>> {
+  earlier = tab.downloads().size
+  tab.click("Book")
+  items = tab.texts(css("[role=menuitem]")).filter(item => item.contains("unreadable"))
+  tab.press("escape")
+  for item in items { choose(tab, item) }
+  wait(5s)
+  tab.downloads()[earlier..].map(file => file.body)
+}
+
+fn rename_market(tab: BrowserTab, name: Str) {
+  choose(tab, "Change the name or first day")
+  tab.type("Market", name)
+  tab.click("Save")
+}
+
+test "whatever happens, the Book menu offers just the unreadable books that the browser still has" (
+  first: Text,
+  events: List<Event>,
+) {
+  set_time_limit(120s)
+  (tab, other) = (open_book(small_book()), open_tab("/"))
+  var damaged = Set<Text>()
+  for at, event in [Event.damage(first)] + events[..min(events.size, 6)] {
+    match event {
+      :damage(text) => {
+        tab.store(:unsent, "round-book", text)
+        other.reload()
+        damaged.add(text)
+      }
+      :change => rename_market(tab, "Market {at}")
+      :change_in_other_tab => rename_market(other, "Market {at}")
+      :reload => tab.reload()
+      :fill_storage(fills) => tab.set_storage_full(fills)
+    }
+
+    stored = Set.of(tab.stored_keys(:unsent).filter_map(key => tab.stored(:unsent, key)))
+    var kept = List<List<u8>>()
+    for text in damaged {
+      if stored.has(text) { kept.push(text.bytes) }
+    }
+
+    expect download_unreadable(tab).sorted() == kept.sorted()
+  }
 }
 
 test "a collector far down her round sees that a price wasn't saved" {
