@@ -19,9 +19,11 @@ data Step { book: Book, week: Week }
 
 var history = History<Step>.new(max_steps: 50)
 
+const saved_key = "round-book"
+
 // Undoing past another tab's change would erase it.
 live saved = storage.slot(
-  "round-book",
+  saved_key,
   sample.market(),
   from_text: book.read,
   area: :unsent,
@@ -49,6 +51,23 @@ task guard_unsaved_changes {
   run while @has_failed_to_save
 
   await router.ask_before_leaving("Your last changes couldn't be saved. Leave without them?")
+}
+
+// Returns the text of each unreadable book that the browser still has, from the oldest. At its next
+// save, the slot moves one to a key that ends in ".unread", or ".unread.2" and so on.
+pub fn unreadable_texts() -> List<Text> {
+  moved = Storage.keys(:unsent).filter(key => key.starts_with("{saved_key}.unread"))
+  var texts = moved.sorted_by(key => key.size).filter_map(key => Storage.get(:unsent, key))
+
+  // While the slot holds changes that it couldn't save, it doesn't say if the stored text is bad.
+  if (@is_unreadable or @has_failed_to_save)
+      and Storage.get(:unsent, saved_key) is some(latest)
+      and book.read(latest) is none {
+    texts.retain(text => text != latest)
+    texts.push(latest)
+  }
+
+  texts
 }
 
 pub fn turn_to(number: Int) {

@@ -18,6 +18,7 @@ pub view BookMenu() {
       <Icon name={icons.book_open}/><span class="wide-only">"Book"</span>
     }
     <MenuItem on.click={download_backup()}>"Download a backup"</MenuItem>
+    <UnreadableItems/>
     <MenuItem on.click={@form = :open_backup}>"Open a backup"</MenuItem>
     <MenuItem on.click={@form = :details}>"Change the name or first day"</MenuItem>
     <MenuItem on.click={@form = :new_book}>"Start a new book"</MenuItem>
@@ -31,6 +32,21 @@ pub view BookMenu() {
   }
 }
 
+// It appears each time that the menu opens, and so looks in the browser's storage afresh.
+view UnreadableItems() {
+  var texts = notebook.unreadable_texts()
+
+  for at, text in @texts key at {
+    <MenuItem on.click={download_unreadable(text)}>
+      if @texts.size == 1 {
+        "Download the unreadable book"
+      } else {
+        "Download unreadable book {at + 1} of {@texts.size}"
+      }
+    </MenuItem>
+  }
+}
+
 pub view Notices() {
   if notebook.has_failed_to_save {
     <p class="notice trouble" role="alert">
@@ -41,6 +57,9 @@ pub view Notices() {
   if notebook.is_unreadable {
     <p class="notice trouble" role="alert">
       "The book that was saved here can't be read, so this is the sample."
+      <button class="link" on.click={download_latest_unreadable()}>
+        "Download it as it was saved"
+      </button>
       <button class="link" on.click={@form = :open_backup}>"Open your backup"</button>
     </p>
   } else if notebook.current.is_sample {
@@ -55,6 +74,12 @@ fn download_backup() {
   latest_day = notebook.current.day_of(notebook.current.last_week)
   Files.download(File([json.encode(notebook.current)], "round-book-{latest_day}.json"))
 }
+
+fn download_latest_unreadable() {
+  if notebook.unreadable_texts().last() is some(text) { download_unreadable(text) }
+}
+
+fn download_unreadable(text: Str) { Files.download(File([text], "round-book-unreadable.json")) }
 
 action open_sample() {
   skip if running

@@ -1,3 +1,4 @@
+import random
 import test_tabs { BrowserTab, css, open_tab, wait }
 import ../helpers { enter, open_book, small_book }
 
@@ -99,10 +100,36 @@ test "a book that can't be read is offered as it was saved, even after she has s
   expect tab.downloads().map(file => file.text()) == [saved, saved]
 }
 
-type Event = damage(Text) | change | change_in_other_tab | reload | fill_storage(Bool)
+test "with two unreadable books, the notice offers the latest, and the menu both" {
+  tab = open_tab("/")
+  tab.store(:unsent, "round-book", "older")
+  tab.click("New week")
+  latest = "\u{feff} Kɔkɔ\r\n\u{0}"
+  tab.store(:unsent, "round-book", latest)
+  tab.click("Download it as it was saved")
+  choose(tab, "Download unreadable book 1 of 2")
+  choose(tab, "Download unreadable book 2 of 2")
+  expect tab.downloads().map(file => file.text()) == [latest, "older", latest]
+}
+
+test "a book that's damaged while changes can't be saved is offered too" {
+  tab = open_book(small_book())
+  tab.set_storage_full(true)
+  tab.click("New week")
+  tab.click("Book")
+  expect tab.is_visible("Open a backup") and not tab.is_visible("Download the unreadable book")
+  tab.press("escape")
+  tab.store(:unsent, "round-book", "damaged")
+  choose(tab, "Download the unreadable book")
+  expect tab.downloads().map(file => file.text()) == ["damaged"]
+}
+
+type Event = damage | change | change_in_other_tab | reload | fill_storage | free_storage
+
+const damaged_texts: List<Text> = ["", "null", `{"market":"Makola"}`, "\u{feff}[ɛ\r\n"]
 
 // Downloads each unreadable book that the Book menu offers.
-fn download_unreadable(tab: BrowserTab) -> List<List<u8>> {
+fn offered_books(tab: BrowserTab) -> List<List<u8>> {
   earlier = tab.downloads().size
   tab.click("Book")
   items = tab.texts(css("[role=menuitem]")).filter(item => item.contains("unreadable"))
@@ -118,16 +145,15 @@ fn rename_market(tab: BrowserTab, name: Str) {
   tab.click("Save")
 }
 
-test "whatever happens, the Book menu offers just the unreadable books that the browser still has" (
-  first: Text,
-  events: List<Event>,
-) {
+test "whatever happens, the Book menu offers just the unreadable books that the browser still has" {
   set_time_limit(120s)
+  var rng = random.new(each(0..12))
   (tab, other) = (open_book(small_book()), open_tab("/"))
   var damaged = Set<Text>()
-  for at, event in [Event.damage(first)] + events[..min(events.size, 6)] {
-    match event {
-      :damage(text) => {
+  for at in 0..8 {
+    match if at == 0 { Event.damage } else { Event.all[rng.below(Event.all.size)] } {
+      :damage => {
+        text = damaged_texts[rng.below(damaged_texts.size)]
         tab.store(:unsent, "round-book", text)
         other.reload()
         damaged.add(text)
@@ -135,7 +161,8 @@ test "whatever happens, the Book menu offers just the unreadable books that the 
       :change => rename_market(tab, "Market {at}")
       :change_in_other_tab => rename_market(other, "Market {at}")
       :reload => tab.reload()
-      :fill_storage(fills) => tab.set_storage_full(fills)
+      :fill_storage => tab.set_storage_full(true)
+      :free_storage => tab.set_storage_full(false)
     }
 
     stored = Set.of(tab.stored_keys(:unsent).filter_map(key => tab.stored(:unsent, key)))
@@ -144,7 +171,7 @@ test "whatever happens, the Book menu offers just the unreadable books that the 
       if stored.has(text) { kept.push(text.bytes) }
     }
 
-    expect download_unreadable(tab).sorted() == kept.sorted()
+    expect offered_books(tab).sorted() == kept.sorted()
   }
 }
 
