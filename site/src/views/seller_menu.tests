@@ -158,3 +158,23 @@ test "a replaced lender's weight isn't given up for an older one, from a seller 
   expect tab.texts(css(".basis")) == ["800 g, borrowed from Ama", "800 g, borrowed from Ama"]
   expect figures_shown(tab, 2) == ["100.00", "125.00", "125.00"]
 }
+
+test "Replace advises getting a last price from a seller who has none, and can still go ahead" {
+  var book = tomato_book(["Ama", "Esi"])
+  book.open_next_week()
+  sell(edit book, esi, 1, 25)
+  tab = open_book(book)
+  tab.click("Round")
+  has_last_price = each(false, true)
+  if has_last_price { enter(tab, "Price of Ama's tomatoes", "20") }
+  choose(tab, "Ama's tomatoes", "Replace")
+  advice = "Ama has no price this week. Log one first if they can be found, since anything that was filled in for them is never taken back once they've left."
+  expect tab.texts(css("dialog .caution")) == if has_last_price { [] } else { [advice] }
+  tab.click("Cancel")
+  replace_ama_with_efua(tab)
+  tab.click("New week")
+  enter(tab, "Price of Esi's tomatoes", "20")
+  tab.click("Same as last time: Efua's tomatoes")
+  expect figures_shown(tab, 2)
+    == if has_last_price { ["100.00", "111.80", "100.00"] } else { ["100.00", "125.00", "111.80"] }
+}
