@@ -1,6 +1,7 @@
 import test_tabs { BrowserTab, css }
 import ../helpers { enter, open_book, small_book }
 import ../rules/fixtures { ama, carry_on, esi, sell, tomato_book }
+import ../rules/stall { Entry, Sale }
 
 with test_tabs
 
@@ -177,4 +178,18 @@ test "Replace advises getting a last price from a seller who has none, and can s
   tab.click("Same as last time: Efua's tomatoes")
   expect figures_shown(tab, 2)
     == if has_last_price { ["100.00", "111.80", "100.00"] } else { ["100.00", "125.00", "111.80"] }
+}
+
+test "on either screen, Replace says that she has no price just when none is logged this week" {
+  var book = tomato_book(["Ama", "Esi"])
+  carry_on(edit book, 1)
+  sold = Entry.sold(Sale { price: 40, measure: :bowl })
+  entries: List<Entry?> = [none, Entry.away, Entry.none_for_sale, sold]
+  entry = entries[each(0..4)]
+  book.stall(ama).log(1, entry)
+  if each(false, true) { book.stall(ama).log(0, none) }
+  tab = open_book(book)
+  tab.click(each("Round", "Basket"))
+  choose(tab, "Ama's tomatoes", "Replace")
+  expect tab.has_text(css("dialog"), "Ama has no price this week.") == (entry != sold)
 }
