@@ -41,6 +41,7 @@ h1, h2, h3 { font-family: var(--font-heading); letter-spacing: 0 }
 .dearer { color: var(--dearer) }
 .cheaper { color: var(--cheaper) }
 .link.danger { color: var(--destructive) }
+.caution { color: var(--warning); font-size: 0.88rem }
 .problem { color: var(--destructive); font-size: 0.88rem; overflow-wrap: anywhere }
 
 /* A seller has the same color in her product's chart and in the list below it. */

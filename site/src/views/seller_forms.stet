@@ -60,7 +60,7 @@ view AddForm(product: Product, on.close) {
   </FormDialog>
 }
 
-pub view ReplaceForm(place: Place, seller: Str, usual: Measure, on.close) {
+pub view ReplaceForm(place: Place, seller: Str, usual: Measure, has_price: Bool, on.close) {
   var name = ""
   var measure = usual
   var price = ""
@@ -95,6 +95,11 @@ pub view ReplaceForm(place: Place, seller: Str, usual: Measure, on.close) {
     <p class="muted">
       "The new seller's first price is only a starting point. However dear it is, the index won't move, and {seller}'s past prices stay in the book."
     </p>
+    if not has_price {
+      <p class="caution">
+        "{seller} has no price this week. Log one first if they can be found, since anything that was filled in for them is never taken back once they've left."
+      </p>
+    }
     <NameField name={edit @name}/>
     <MeasureField measure={edit @measure}/>
     <label>"Price this week, in cedis" <input inputmode="decimal" value={edit @price}/></label>

@@ -41,6 +41,7 @@ pub view SellerMenu(product: Product, stall: Stall) {
       place={@place}
       seller={stall.seller}
       usual={stall.measure_in(notebook.week)}
+      has_price={stall.sale_in(notebook.week) is not none}
       on.close={@form = none}
     />
     some(:rename) => <RenameForm
