@@ -1,6 +1,7 @@
 // Proves that how dear a seller is makes no difference to the index, in any week.
 import ./book { Book }
 import ./borrowing { Change, already_in, lenders_change, loan }
+import ./going_back { same_earlier_sale }
 import ./index { Evidence, Link }
 import ./linking { compared_spending, has_right_size, own_change, tag_change, taken_off }
 import ./matching { Comparison, Weights, borrows_until, compare, comparisons }
@@ -24,16 +25,20 @@ spec fn scales(scale: Scale, a: Int?, b: Int?) -> Bool {
   }
 }
 
-// Whether two sellers come, go, sell and are weighed in the same weeks and measures, and one's
-// prices and weights are the other's at this scale.
+// Whether a seller comes, goes, sells and is weighed in the same weeks and measures in two books,
+// and her prices and weights in one are those in the other at this scale.
 spec fn is_rescaled(a: Stall, b: Stall, dearness: Dearness) -> Bool {
-  a.joined == b.joined and a.left == b.left and a.absences == b.absences and every week: Week {
-    a.sale_in(week)?.measure == b.sale_in(week)?.measure
-      and scales(dearness.prices, a.sale_in(week)?.price.units, b.sale_in(week)?.price.units)
-      and every measure: Measure {
-        scales(dearness.weights, a.weighed_in(measure, week), b.weighed_in(measure, week))
-      }
-  }
+  a.id == b.id
+    and a.joined == b.joined
+    and a.left == b.left
+    and a.absences == b.absences
+    and every week: Week {
+      a.sale_in(week)?.measure == b.sale_in(week)?.measure
+        and scales(dearness.prices, a.sale_in(week)?.price.units, b.sale_in(week)?.price.units)
+        and every measure: Measure {
+          scales(dearness.weights, a.weighed_in(measure, week), b.weighed_in(measure, week))
+        }
+    }
 }
 
 // Each stall has a scale of its own, which is 1 to 1 for a seller who's the same in both.
@@ -85,7 +90,10 @@ pub proof fn is_ignored(a: Book, b: Book, sellers: [List<Dearness>]) {
 // Each comparison then sets two amounts of one scale against each other, and the scale cancels.
 
 spec fn are_alike(a: Comparison, b: Comparison) -> Bool {
-  a.since == b.since and own_change(a) == own_change(b) and tag_change(a) == tag_change(b)
+  a.seller == b.seller
+    and a.since == b.since
+    and own_change(a) == own_change(b)
+    and tag_change(a) == tag_change(b)
 }
 
 spec fn are_all_alike(a: [Comparison], b: [Comparison]) -> Bool {
@@ -106,6 +114,7 @@ proof fn same_link(a: [Evidence], b: [Evidence], past: [Link], one: Link, other:
   prove every at in 0..a.size {
     one.strands[at].contribution == other.strands[at].contribution
       and one.strands[at].own == other.strands[at].own
+      and one.strands[at].counted == other.strands[at].counted
   } by {
     same_sums(a[at].comparisons, b[at].comparisons, at, past)
   }
@@ -142,6 +151,7 @@ proof fn same_comparison(a: Product, b: Product, sellers: [Dearness], at: Size, 
 
   (hers, dearer) = (a.stalls[at], b.stalls[at])
   same_history(hers, dearer, sellers[at])
+  if hers.sale_in(week) is some(now) { same_earlier_sale(hers, dearer, now.measure, week) }
   if compare(a, hers, week) is some(one) and compare(b, dearer, week) is some(other) {
     prove one.since == other.since
     scale_cancels(
@@ -216,6 +226,9 @@ proof fn same_lender(a: Product, b: Product, sellers: [Dearness], measure: Measu
     a.stalls[at].has_weighed(measure, week) == b.stalls[at].has_weighed(measure, week)
       and a.stalls[at].is_on_round(week) == b.stalls[at].is_on_round(week)
       and a.stalls[at].joined == b.stalls[at].joined
+      and a.stalls[at].weighing(measure, week)?.week == b.stalls[at].weighing(measure, week)?.week
+  } by {
+    same_history(a.stalls[at], b.stalls[at], sellers[at])
   }
 }
 
@@ -274,7 +287,8 @@ proof fn same_already_in(
 
     prove a.found_change(measure, week) == b.found_change(measure, week)
     prove a.stalls[at].has_sold_before(measure, week) == b.stalls[at].has_sold_before(measure, week)
-    if a.stalls[at].sale_before(week) is some((since, _)) {
+    prove a.stalls[at].sale_by(measure, week)?.0 == b.stalls[at].sale_by(measure, week)?.0
+    if a.stalls[at].sale_by(measure, week) is some((since, _)) {
       same_lenders_change(a, b, sellers, measure, since, week)
     }
   }

@@ -55,3 +55,30 @@ pub proof fn follows_the_rule(product: Product, stall: Stall, week: Week) {
     found.since == if is_by_weight and not is_broken { latest } else { since }
   }
 }
+
+// The choice hangs only on when she was visited, what she sold by, and which measures were weighed.
+// Whether this week's was weighed matters only if that of her last price was too.
+pub proof fn same_earlier_sale(a: Stall, b: Stall, measure: Measure, week: Week) {
+  require every earlier in 0..week {
+    a.is_on_round(earlier) == b.is_on_round(earlier)
+      and a.sale_in(earlier)?.measure == b.sale_in(earlier)?.measure
+      and every other: Measure {
+        a.has_weighed(other, earlier) == b.has_weighed(other, earlier)
+      }
+  }
+
+  require if a.sale_before(week) is some((since, last))
+      and last.measure != measure
+      and a.has_weighed(last.measure, since) {
+    a.has_weighed(measure, week) == b.has_weighed(measure, week)
+  }
+
+  claim earlier_sale(a, measure, week)?.0 == earlier_sale(b, measure, week)?.0
+
+  prove every when in 0..=week { a.sale_before(when)?.0 == b.sale_before(when)?.0 }
+  prove every when in 0..=week {
+    every other: Measure { a.sale_by(other, when)?.0 == b.sale_by(other, when)?.0 }
+  }
+
+  prove every earlier in 0..week { is_left_out(a, earlier) == is_left_out(b, earlier) }
+}

@@ -67,18 +67,27 @@ pub fn Product.lender(self, measure: Measure, week: Week) -> Size? {
     }
   }
 
-  // If they've all left, it's the one whose weighing is the latest, and of those the last added.
-  claim if result is some(at)
-      and not @stalls[at].is_on_round(week)
-      and @stalls[at].weighing(measure, week) is some(lent) {
-    every other_at, other in @stalls {
-      if other.weighing(measure, week) is some(hers) { (hers.week, other_at) <= (lent.week, at) }
-    }
+  // If they've all left, it's the one whose weighing is the latest.
+  claim if result is some(at) and not @stalls[at].is_on_round(week) {
+    @is_last_weighed(at, @stalls.size, measure, week)
   }
 
   // A seller can be added to a past week, so the stalls aren't always in order of joining.
   var serving: Size? = none
   for at, stall in @stalls {
+    invariant if serving is some(senior) {
+      senior < at
+        and @stalls[senior].is_on_round(week)
+        and @stalls[senior].has_weighed(measure, week)
+    }
+
+    invariant every other in 0..at {
+      if @stalls[other].is_on_round(week) and @stalls[other].has_weighed(measure, week) {
+        serving is some(senior)
+          and (@stalls[senior].joined, senior) <= (@stalls[other].joined, other)
+      }
+    }
+
     if serving is some(senior) and @stalls[senior].joined <= stall.joined { continue }
     if stall.is_on_round(week) and stall.has_weighed(measure, week) { serving = at }
   }
@@ -86,10 +95,32 @@ pub fn Product.lender(self, measure: Measure, week: Week) -> Size? {
   serving else try @last_weighed(measure, week)
 }
 
-// Returns the position of the stall with the latest weighing. On a tie, it's the last one added.
+// Whether this stall has the latest weighing of the first `count`, and on a tie was added last.
+spec fn Product.is_last_weighed(self, at: Size, count: Size, measure: Measure, week: Week) -> Bool {
+  at < count <= @stalls.size
+    and @stalls[at].weighing(measure, week) is some(latest)
+    and every other in 0..count {
+      if @stalls[other].weighing(measure, week) is some(hers) {
+        (hers.week, other) <= (latest.week, at)
+      }
+    }
+}
+
 fn Product.last_weighed(self, measure: Measure, week: Week) -> Size? {
+  claim match result {
+    some(at) => @is_last_weighed(at, @stalls.size, measure, week)
+    none => every stall in @stalls { not stall.has_weighed(measure, week) }
+  }
+
   var found: Size? = none, latest = 0
   for at, stall in @stalls {
+    invariant match found {
+      some(best) => best < at
+        and @stalls[best].weighing(measure, week)?.week == latest
+        and @is_last_weighed(best, at, measure, week)
+      none => latest == 0 and every other in 0..at { not @stalls[other].has_weighed(measure, week) }
+    }
+
     if stall.weighing(measure, week) is some(hers) and hers.week >= latest {
       (found, latest) = (at, hers.week)
     }

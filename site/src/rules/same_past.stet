@@ -1,6 +1,7 @@
 // Proves that a week's loans hang only on the weeks before it, and on lenders' weighings in it. The
 // proofs about Replace, Stop visiting, Put back and a first weighing all rest on this.
 import ./borrowing { already_in, lenders_change, loan }
+import ./going_back { earlier_sale, same_earlier_sale }
 import ./matching { borrows_until, compare }
 import ./product { Product }
 import ./stall { Stall }
@@ -47,10 +48,13 @@ pub proof fn same_comparison(before: Product, after: Product, at: Size, week: We
   require looks_the_same(before.stalls[at], after.stalls[at], week)
   claim compare(after, after.stalls[at], week) == compare(before, before.stalls[at], week)
 
-  if before.stalls[at].sale_before(week) is some((since, sale)) {
-    until = borrows_until(before.stalls[at], sale.measure, since, week)
-    if since < until {
-      same_loan(before, after, at, sale.measure, since, until, week)
+  if before.stalls[at].sale_in(week) is some(now) {
+    same_earlier_sale(before.stalls[at], after.stalls[at], now.measure, week)
+    if earlier_sale(before.stalls[at], now.measure, week) is some((since, sale)) {
+      until = borrows_until(before.stalls[at], sale.measure, since, week)
+      if since < until {
+        same_loan(before, after, at, sale.measure, since, until, week)
+      }
     }
   }
 }
@@ -127,7 +131,7 @@ proof fn same_already_in(
     }
 
     prove before.found_change(measure, when) == after.found_change(measure, when)
-    if before.stalls[at].sale_before(when) is some((since, _)) {
+    if before.stalls[at].sale_by(measure, when) is some((since, _)) {
       same_lenders_change(before, after, measure, since, when, week)
     }
   }
