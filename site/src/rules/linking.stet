@@ -7,7 +7,7 @@ import ./moves { Way, goes }
 import ./units { Week }
 
 // The level of the product at this position. `index.of` claims that every link has one.
-spec fn level_in(links: [Link], week: Int, at: Int) -> Int {
+pub spec fn level_in(links: [Link], week: Int, at: Int) -> Int {
   if 0 <= week < links.size and 0 <= at < links[week].strands.size {
     links[week].strands[at].level
   } else {
