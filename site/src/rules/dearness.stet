@@ -227,8 +227,6 @@ proof fn same_lender(a: Product, b: Product, sellers: [Dearness], measure: Measu
       and a.stalls[at].is_on_round(week) == b.stalls[at].is_on_round(week)
       and a.stalls[at].joined == b.stalls[at].joined
       and a.stalls[at].weighing(measure, week)?.week == b.stalls[at].weighing(measure, week)?.week
-  } by {
-    same_history(a.stalls[at], b.stalls[at], sellers[at])
   }
 }
 
