@@ -1,13 +1,13 @@
 // The longest book, and the wildest figures, that the page accepts.
 import test_tabs { css }
 import ./helpers { open_book }
-import ./rules/book { Book }
+import ./rules/book { Book, Place }
 import ./rules/fixtures { add_stall, carry_on, empty_book, sell, tomato_book }
 import ./rules/index
 import ./rules/ledger
 import ./rules/reweighing
 import ./rules/shrinkage
-import ./rules/units { Cedis }
+import ./rules/units { Cedis, Measure }
 import ./views/story
 
 test "ten years of gaps and swings leave no drift once every price is back where it began"
@@ -31,6 +31,23 @@ test "ten years of gaps and swings leave no drift once every price is back where
   expect tab.texts(css(".index")) == ["100.00"]
   tab.click("New week")
   expect tab.is_visible("This book is full. Download a backup, and start a new one.")
+}
+
+test "nor do ten years of going round every measure" with test_tabs {
+  set_time_limit(120s)
+  var book = tomato_book(["Ama", "Esi", "Yaa"])
+  carry_on(edit book, 519)
+  for seller in 1..=3 {
+    for week in 1..519 {
+      price = Cedis.units(1000 + (week * 379 + seller * 911) % 3000)
+      measure = Measure.all[1 + week / seller % (Measure.all.size - 1)]
+      sell(edit book, Place { product: 1, stall: seller }, week, price, measure)
+    }
+  }
+
+  tab = open_book(book)
+  expect tab.texts(css(".index")) == ["100.00"]
+  expect tab.has_text(css(".story"), "Yaa has gone back to the heap, and is compared with week 1.")
 }
 
 test "a shrink that was followed ten years ago isn't followed again" with test_tabs {
