@@ -7,26 +7,13 @@ by weight, and shows how much of a rise the price tags alone would have missed.
 It runs in the browser with no server, and keeps the book in that browser. It's written in Stet,
 whose pages are experimental, and has been tried only in Chromium.
 
-## Open questions for the owner
+## Open question for the owner
 
-Each is what the page does today. In the examples, everyone starts at GH₵20 for a heap of 1,000 g.
-
-1. **Should a leaver's filled-in price be taken back?** Ama has no price in the week that Esi asks
-   GH₵25, and is replaced. Esi then goes back to GH₵20, and the index stays at 111.80, where keeping
-   Ama gives 100.00. A cheaper newcomer does the same. Replace could ask for Ama's last price first.
-2. **Should a seller who goes back to a measure be compared with her last price in it?** Ama sells
-   by an unweighed bowl in the week that Esi's heap is found to be 800 g. She goes back to the heap,
-   which is later 800 g too. The index ends at 139.75, where 125.00 is right.
-3. **Should a late weighing count only for the share that its seller had before?** Ama's heap is
-   found to be 800 g and she leaves, and then Esi's is too. That also ends at 139.75.
-4. **Should a borrower follow her new lender in the week of a handover?** Ama lends to Yaa, and is
-   replaced in the week that Esi's heap is found to be 800 g. Yaa's kilo goes to GH₵25, but the index
-   never counts that, and stays at 111.80.
-5. **Once every weighed seller has left, should the freshest weighing lend?** Yaa borrows Ama's
-   800 g. When Ama is replaced, Yaa's kilo falls from GH₵25 to GH₵20, on the older 1,000 g of Esi,
-   who left before. The index doesn't move.
-6. **Should a saved book that can't be read be offered as a download?** The page says so and shows
-   the sample. The first change moves the text to the key "round-book.unread", which no screen shows.
+**Should a price that was compared only by going back also rule out a later comparison by weight?**
+Ama's GH₵20 heap weighs 1,000 g, and Esi's price never moves. Ama has a week at GH₵20 a bowl, and
+goes back to the heap. In a second spell her bowl is first weighed in its second week, at 2,000 g.
+Every price of that spell was compared, so her next heap is compared with the bowl by weight, and the
+index stays at 141.42. The same weighing in her first spell gives 100.00.
 
 ## Using it
 
@@ -34,13 +21,16 @@ It opens on a sample with made-up prices. **Start your own book** when you've se
 
 - **Round** is where you write. Log each seller's price and measure, and its weight if you weighed
   it, or press Same, Away or None. A field is saved when you leave it, or leave the page. A seller's
-  menu has Replace. **New week** opens the next round.
+  menu has Replace, which advises logging a price first if she has none this week. **New week** opens
+  the next round.
 - **Index** has the figure, why it moved, the measure that has shrunk most, and what to weigh next.
   A weight that's typed there waits for Save. Click or drag on a chart to turn to another week.
 - **Basket** charts each seller's price for a kilo, and **Ledger** lists every price and gives CSVs.
 - **Book** downloads and opens backups. Undo goes back 50 changes, until the page is reloaded or
   another tab changes the book. If the browser can't save, a warning stays in sight, and it asks
-  before the page is left.
+  before the page is left. If the saved book can't be read, the page shows the sample and offers the
+  text as a download, exactly as it was saved. The Book menu offers each such text for as long as the
+  browser has it.
 
 ```sh
 stet run --watch                  # serves it at http://127.0.0.1:8080, with Node 22.15 or later
@@ -66,10 +56,18 @@ when she's on the round or leaving, which the claims take from the code.
 - Proved for later weeks too: multiply all of a seller's prices by one number, and all her weights by
   another, and every week's index is exactly the same. Her own changes do count, and so does when
   she's weighed.
-- Proved: a seller's price is only ever compared with her own last one. The index can't rise in a
-  week unless a compared seller's price went up, her measure is taken to have got lighter, or she's
-  back after her price was filled in downward. Likewise it can't fall.
+- Proved: a seller's price is only ever compared with her own last one, or her last in that measure.
+  The index can't rise in a week unless a compared seller's price went up, her measure is taken to
+  have got lighter, or a fall that had counted for her is taken off. Likewise it can't fall.
 - Only tested: which spellings count as the same name, and the form.
+
+**In a book with no weighings, where nobody comes or goes, the index is 100.00 whenever every seller
+is back at her week 1 price and measure.**
+- Proved: a price in a measure that she has sold by before is always compared, with the price that
+  the rule below chooses. What's taken off is what counted for her in each week between, and after
+  missed weeks alone it's what was filled in. That takes a product's sellers to have different ids.
+- Only tested: the 100.00 itself, which rests on the logarithm, and that ids are never shared. So is
+  that spells in unweighed measures leave the index as missed weeks would, once everyone is back.
 
 **Stop visiting and Put back never rewrite the weeks that have gone by.**
 - Proved: she's on the round in just the same earlier weeks, and every week's index is exactly as it
@@ -104,14 +102,14 @@ when she's on the round or leaving, which the claims take from the code.
 - Only tested: that the proof's account of what's "already in" a measure is the one below, and what
   "Why it moved" says.
 
-**Entering a seller's first weighing never changes that week's index,** unless it lets her change of
-measure be compared.
+**Entering a seller's first weighing never changes that week's index,** unless she has just changed
+to that measure from a weighed one, since it may let the two be compared by weight.
 - Proved, for the function through which the page enters a weight at a stall. A newcomer's weight,
   which goes in with Replace, is covered above.
 
 **The index moves as far as its sellers did, and says why.**
 - Proved, to a few billionths for each product: a product moves by the mean of its compared sellers'
-  changes, less what was filled in for each, and adds to the index by its share of the spending on
+  changes, less what's taken off for each, and adds to the index by its share of the spending on
   the products that were compared. One with no seller to compare moves as the basket does. So the
   index never moves further than the seller who moved furthest.
 - Proved: price tags, sizes and fill-ins each get their own part of a product's move, and the points
@@ -134,15 +132,15 @@ against answers worked out by hand, and try the marks and the fields on drawn ma
   spending, or an old entry, works past weeks out again.
 - **A missing price** moves with the product's other sellers, or with the basket if there are none,
   and is put right when she's next compared. So a half-logged week can swing, and is called
-  provisional. It's never put right if she leaves for good, or is back with a measure that can't be
-  compared. It keeps the weight of her last real price, since the product's move has any shrinking in
-  it. A seller with no price yet has none filled in.
+  provisional. If she's back with a new measure that can't be compared, it's put right only when she
+  goes back to the old one. It keeps the weight of her last real price, since the product's move has
+  any shrinking in it. A seller with no price yet has none filled in.
 - **A weighing** belongs to the stall where it was made, and holds from its week until the next one.
   Unweighed sellers of the same product and measure borrow the weight of the longest-serving seller
   on the round who has one, and follow its changes. That's the one who joined in the earliest week,
-  or among those, who was added first. If every weighed seller has left, the last of them to have
-  been added still lends, even if another was weighed more lately. With no weight at all, her price
-  still counts, as if her measure hadn't changed.
+  or among those, who was added first. If nobody on the round has had it weighed, the seller whose
+  weighing is the latest lends, and on a tie the one who was added last. With no weight at all, her
+  price still counts, as if her measure hadn't changed.
 - **A first weighing** is only a starting point, since her heap may always have been smaller. In that
   week she's still compared as if she were unweighed. Her price for a kilo uses her own weight at
   once, and her own weighings count in the index from the next week on. If she has no price that
@@ -155,10 +153,13 @@ against answers worked out by hand, and try the marks and the fields on drawn ma
   the first of the two. Her measure then counts as unchanged, and "Why it moved" says so. Her price
   tag still counts, and her price for a kilo still uses her lender's latest weight. After missed
   weeks, the two weighings are those in force at her last price and at this one.
-- **These two rules have a limit.** A change of size counts in the week that it's found, among the
-  sellers who are on the round then. So late weighings can still leave the index too high or too low
-  when sellers come and go.
-- **A change of measure** counts only if the seller has had both weighed.
+- **A seller who goes back to a measure** is compared with her last price in it, if the change can't
+  be compared by weight, or if one of her prices in between wasn't compared at all. Her weights in
+  it, own or borrowed, count as they do after missed weeks. What has counted for her since is taken
+  off, under fill-ins: for each week between, her change if she was compared, and otherwise the
+  product's move. "Why it moved" names the week, and the prices between stay in the ledger as logged.
+  The index from price tags alone follows the same rule.
+- **Any other change of measure** counts only if the seller has had both weighed.
 - **Sellers leave** in the latest week, or after it if it has notes on them. One who's put back
   returns in the latest week, and has no prices for the weeks between. She keeps her place among the
   lenders, and her next price is compared with her own last one.
@@ -167,7 +168,21 @@ against answers worked out by hand, and try the marks and the fields on drawn ma
   from the week of this measure's weighing, or from the neighbour's first if that came later. Within
   each group, they go by the weeks waited, counting this one, times the seller's share of spending.
   What's out of season is left off, and so is a seller who's leaving.
-- **Limits:** 520 weeks to a book, prices up to GH₵100,000, weights up to 200 kg, and a fixed list of
+
+## Limits
+
+In the examples, everyone starts at GH₵20 for a heap of 1,000 g.
+
+- **Late weighings.** A change of size counts in the week that it's found, among the sellers who are
+  on the round then, so the index can be left too high or too low when sellers come and go. Ama's
+  heap is found to be 800 g and she leaves, and then Esi's is too. The index ends at 139.75.
+- **Handovers.** A borrower doesn't follow her new lender in the week of a handover, since Replace
+  would then move the index. Ama lends to Yaa, and is replaced in the week that Esi's heap is found
+  to be 800 g. Yaa's kilo goes to GH₵25, but the index never counts that, and stays at 111.80.
+- **A leaver's filled-in price** is never taken back, since her leaving mustn't move the index. Ama
+  has no price in the week that Esi asks GH₵25, and is replaced. Esi goes back to GH₵20, and the
+  index stays at 111.80. Logging Ama's last price first gives 100.00.
+- **Sizes.** A book has 520 weeks, prices up to GH₵100,000, weights up to 200 kg, and a fixed list of
   fifteen measures.
 
 ## Stet's parts
