@@ -7,14 +7,6 @@ by weight, and shows how much of a rise the price tags alone would have missed.
 It runs in the browser with no server, and keeps the book in that browser. It's written in Stet,
 whose pages are experimental, and has been tried only in Chromium.
 
-## Open question for the owner
-
-**Should a price that was compared only by going back also rule out a later comparison by weight?**
-Ama's GH₵20 heap weighs 1,000 g, and Esi's price never moves. Ama has a week at GH₵20 a bowl, and
-goes back to the heap. In a second spell her bowl is first weighed in its second week, at 2,000 g.
-Every price of that spell was compared, so her next heap is compared with the bowl by weight, and the
-index stays at 141.42. The same weighing in her first spell gives 100.00.
-
 ## Using it
 
 It opens on a sample with made-up prices. **Start your own book** when you've seen enough.
@@ -26,6 +18,8 @@ It opens on a sample with made-up prices. **Start your own book** when you've se
 - **Index** has the figure, why it moved, the measure that has shrunk most, and what to weigh next.
   A weight that's typed there waits for Save. Click or drag on a chart to turn to another week.
 - **Basket** charts each seller's price for a kilo, and **Ledger** lists every price and gives CSVs.
+- **Months** has each month's figure and its changes, and gives a CSV. Close a month there once it's
+  reported, and reopen it to correct it.
 - **Book** downloads and opens backups. Undo goes back 50 changes, until the page is reloaded or
   another tab changes the book. If the browser can't save, a warning stays in sight, and it asks
   before the page is left. If the saved book can't be read, the page shows the sample and offers the
@@ -49,6 +43,11 @@ logarithm, which is kept in whole billionths. Taking a logarithm, and turning on
 published figure or a multiple of a price, are only tested. So is reading a stall's dates to tell
 when she's on the round or leaving, which the claims take from the code.
 
+**While a month is closed, nothing that's done in the book changes its figure, or its weeks' index,
+prices, weights and filled-in marks.**
+
+**Closing or reopening a month never by itself changes a figure.**
+
 **Replacing a seller with a dearer one never by itself raises the index.**
 - Proved: Replace leaves the index of every week in the book exactly as it was, whatever the newcomer
   charges and whatever her measure weighs. It's accepted whenever the old seller is on the round and
@@ -61,8 +60,8 @@ when she's on the round or leaving, which the claims take from the code.
   have got lighter, or a fall that had counted for her is taken off. Likewise it can't fall.
 - Only tested: which spellings count as the same name, and the form.
 
-**In a book with no weighings, where nobody comes or goes, the index is 100.00 whenever every seller
-is back at her week 1 price and measure.**
+**In a book with no weighings, where nobody comes or goes and the spending is the same in every week,
+the index is 100.00 whenever every seller is back at her week 1 price and measure.**
 - Proved: a price in a measure that she has sold by before is always compared, with the price that
   the rule below chooses. What's taken off is what counted for her in each week between, and after
   missed weeks alone it's what was filled in. That takes a product's sellers to have different ids.
@@ -128,8 +127,21 @@ against answers worked out by hand, and try the marks and the fields on drawn ma
 ## What the brief left open
 
 - **The index** is 100 in week 1. A product moves by the geometric mean of its sellers' changes, and
-  the basket by the geometric mean of its products, weighted by household spending. Changing the
-  spending, or an old entry, works past weeks out again.
+  the basket by the geometric mean of its products, weighted by household spending. Changing an
+  entry in an open week works the weeks from there on out again.
+- **A month** has the weeks whose dates are in it. Its figure is the mean of their index as it's
+  shown, and its changes are from the figures as they're shown. Halves round away from zero. A change
+  is blank if the book doesn't have the earlier month, or its figure is 0.00.
+- **Closing** goes from the earliest open month, once the book has a week in a later one. Nothing can
+  be logged, weighed or cleared in a closed week, and no seller added to it. A seller who was on the
+  round in one can't be deleted, nor can her product. The first day can't change while a month is
+  closed, but names and pictures can. A fill-in that's put right later counts in that later week.
+- **Reopening** goes from the latest closed month. One that's closed again at a figure other than its
+  first is marked as revised, with that first figure, for as long as it's closed. Changing the first
+  day forgets the first figures.
+- **A change of spending** applies to every open week and those to come, and so does a new product's.
+  A week's move, its shares and Weigh next use that week's spending. Reopened weeks keep theirs until
+  it's changed. The form shows the latest week's, and offers to use it in open weeks that differ.
 - **A missing price** moves with the product's other sellers, or with the basket if there are none,
   and is put right when she's next compared. So a half-logged week can swing, and is called
   provisional. If she's back with a new measure that can't be compared, it's put right only when she
@@ -153,12 +165,12 @@ against answers worked out by hand, and try the marks and the fields on drawn ma
   the first of the two. Her measure then counts as unchanged, and "Why it moved" says so. Her price
   tag still counts, and her price for a kilo still uses her lender's latest weight. After missed
   weeks, the two weighings are those in force at her last price and at this one.
-- **A seller who goes back to a measure** is compared with her last price in it, if the change can't
-  be compared by weight, or if one of her prices in between wasn't compared at all. Her weights in
-  it, own or borrowed, count as they do after missed weeks. What has counted for her since is taken
-  off, under fill-ins: for each week between, her change if she was compared, and otherwise the
-  product's move. "Why it moved" names the week, and the prices between stay in the ledger as logged.
-  The index from price tags alone follows the same rule.
+- **A seller who goes back to a measure** is compared by weight only if this change of measure can
+  be, and every other change since her last price in it was. Otherwise she's compared with that
+  price. Her weights in it, own or borrowed, then count as they do after missed weeks. What has
+  counted for her since is taken off, under fill-ins: for each week between, her change if she was
+  compared, and otherwise the product's move. "Why it moved" names the week, and the prices between
+  stay in the ledger as logged. The index from price tags alone follows the same rule.
 - **Any other change of measure** counts only if the seller has had both weighed.
 - **Sellers leave** in the latest week, or after it if it has notes on them. One who's put back
   returns in the latest week, and has no prices for the weeks between. She keeps her place among the
@@ -182,6 +194,13 @@ In the examples, everyone starts at GH₵20 for a heap of 1,000 g.
 - **A leaver's filled-in price** is never taken back, since her leaving mustn't move the index. Ama
   has no price in the week that Esi asks GH₵25, and is replaced. Esi goes back to GH₵20, and the
   index stays at 111.80. Logging Ama's last price first gives 100.00.
+- **Measures that were once not compared by weight** may never be again, however often they're
+  weighed. Ama has a week at an unweighed bowl, and from then on goes back and forth between it and
+  the heap. Each bowl is compared with her last bowl and each heap with her last heap, so the index
+  never counts that a kilo is cheaper by the bowl.
+- **Once the spending differs between weeks,** the index needn't return to 100.00 when the prices do.
+  Tomatoes go to GH₵25 while they're half of the basket, and back to GH₵20 when they're three
+  quarters of it. The index ends at 94.57.
 - **Sizes.** A book has 520 weeks, prices up to GH₵100,000, weights up to 200 kg, and a fixed list of
   fifteen measures.
 
