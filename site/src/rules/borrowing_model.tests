@@ -64,12 +64,12 @@ fn follow(
   first.grams / second.grams
 }
 
-// Returns the one of her earlier prices that a price in this measure is set against. `compared` has
-// the weeks in which she has been compared.
+// Returns the one of her earlier prices that a price in this measure is set against. `by_weight`
+// has the weeks in which a change of measure was compared by weight.
 fn earlier_price(
   stall: Stall,
   prices: [(Int, Sale)],
-  compared: [Int],
+  by_weight: [Int],
   measure: Measure,
   week: Int,
 ) -> (Int, Sale)? {
@@ -77,14 +77,19 @@ fn earlier_price(
   same = prices.find_last_where(((_, sale)) => sale.measure == measure) else return (since, before)
   is_by_weight = not readings(stall, before.measure, since).is_empty()
     and not readings(stall, measure, week).is_empty()
-  is_broken = prices[same + 1..].any(((when, _)) => not compared.has(when))
+  var is_broken = false
+  for at in same + 1..prices.size {
+    (when, sale) = prices[at]
+    if sale.measure != prices[at - 1].1.measure and not by_weight.has(when) { is_broken = true }
+  }
+
   if not is_by_weight or is_broken { prices[same] } else { (since, before) }
 }
 
 // For each week in which she's compared, returns the week that it's with, and her change since.
 pub fn ratios(stalls: [Stall], stall: Stall, weeks: Int) -> Map<Int, (Int, F64)> {
   var found = Map<Int, (Int, F64)>(), already_in = Map<Measure, List<Int>>()
-  var prices = List<(Int, Sale)>()
+  var prices = List<(Int, Sale)>(), by_weight = List<Int>()
   for week in 0..weeks {
     now = stall.sale_in(week) else continue
     measure = now.measure
@@ -92,7 +97,7 @@ pub fn ratios(stalls: [Stall], stall: Stall, weeks: Int) -> Map<Int, (Int, F64)>
       already_in[measure] = stalls.flat_map(other => weeks_of_changes(other, measure, week))
     }
 
-    choice = earlier_price(stall, prices, found.keys(), measure, week)
+    choice = earlier_price(stall, prices, by_weight, measure, week)
     prices.push((week, now))
     (since, before) = choice else continue
     earlier = readings(stall, before.measure, since).last()
@@ -113,6 +118,7 @@ pub fn ratios(stalls: [Stall], stall: Stall, weeks: Int) -> Map<Int, (Int, F64)>
       continue
     }
 
+    if before.measure != measure { by_weight.push(week) }
     found[week] = (since, ratio)
   }
 

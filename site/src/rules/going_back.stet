@@ -6,12 +6,17 @@ import ./stall { Sale, Stall }
 import ./units { Measure, Week }
 
 // Returns the sale that this week's, which is by this measure, is compared with, and its week.
-pub fn earlier_sale(stall: Stall, measure: Measure, week: Week) -> (Week, Sale)? {
+// `broken_in` is the week of her last break.
+pub fn earlier_sale(stall: Stall, measure: Measure, week: Week, broken_in: Int) -> (Week, Sale)? {
   last = try stall.sale_before(week)
-  if last.1.measure == measure { return last }
-  same = stall.sale_by(measure, week)
-  if not switches_by_weight(stall, measure, week) { return same }
-  if same is some((since, _)) and has_break(stall, since, week) { same } else { last }
+  if last.1.measure == measure or goes_by_weight(stall, measure, week, broken_in) { return last }
+  stall.sale_by(measure, week)
+}
+
+// Whether her change to this measure is compared by weight.
+fn goes_by_weight(stall: Stall, measure: Measure, week: Week, broken_in: Int) -> Bool {
+  switches_by_weight(stall, measure, week)
+    and not (stall.sale_by(measure, week) is some((since, _)) and since < broken_in)
 }
 
 // Whether she has had both this measure and that of her last price weighed.
@@ -21,39 +26,62 @@ fn switches_by_weight(stall: Stall, measure: Measure, week: Week) -> Bool {
     and stall.has_weighed(measure, week)
 }
 
-// Whether one of her prices between these weeks wasn't compared at all.
-fn has_break(stall: Stall, since: Week, week: Week) -> Bool {
-  claim result == any between in since + 1..week { is_left_out(stall, between) }
-
-  for between in since + 1..week {
-    if is_left_out(stall, between) { return true }
-  }
-
-  false
-}
-
-// Whether she has a price this week that isn't compared with any other.
-fn is_left_out(stall: Stall, week: Week) -> Bool {
+// A break is a change of measure that isn't compared by weight. So is a price that she has while
+// she's off the round, since that isn't compared at all.
+fn is_break(stall: Stall, week: Week, broken_in: Int) -> Bool {
   sale = stall.sale_in(week) else return false
   not stall.is_on_round(week)
-    or (stall.sale_by(sale.measure, week) is none
-      and not switches_by_weight(stall, sale.measure, week))
+    or (stall.sale_before(week) is some((_, last))
+      and last.measure != sale.measure
+      and not goes_by_weight(stall, sale.measure, week, broken_in))
 }
 
-// She's compared with her last price in a measure that she goes back to, if the change can't be
-// compared by weight, or a price in between wasn't compared. Otherwise it's with her last price.
+// The week of her last break before this week. It's 0 if there's none, as no price is before that.
+pub spec fn last_break(stall: Stall, week: Week) -> Int {
+  claim 0 <= result <= max(week - 1, 0)
+
+  if week == 0 { return 0 }
+  earlier = last_break(stall, week - 1)
+  if is_break(stall, week - 1, earlier) { week - 1 } else { earlier }
+}
+
+// Returns `last_break` for each week up to this one. One break can lead to the next, so it takes
+// all of her past to tell.
+pub fn last_breaks(stall: Stall, until: Week) -> List<Int> {
+  claim result.size == until + 1
+  claim every week in 0..=until { result[week] == last_break(stall, week) }
+
+  var weeks: List<Int> = [0]
+  for week in 0..until {
+    weeks.push(if is_break(stall, week, weeks[week]) { week } else { weeks[week] })
+  }
+
+  weeks
+}
+
+// Whether she has a price this week that isn't compared with the one before it, if there's one.
+spec fn is_cut_off(product: Product, stall: Stall, week: Week) -> Bool {
+  stall.sale_in(week) is not none
+    and stall.sale_before(week) is some((latest, _))
+    and compare(product, stall, week)?.since != latest
+}
+
+// She's compared with her last price if she has kept to its measure, or if this change can be
+// compared by weight, and every other since her last price in this measure was. Otherwise it's with
+// that price.
 pub proof fn follows_the_rule(product: Product, stall: Stall, week: Week) {
   claim if compare(product, stall, week) is some(found)
       and stall.sale_before(week) is some((latest, last)) {
     measure = found.now.measure
     since = stall.sale_by(measure, week)?.0 else latest
     is_by_weight = stall.has_weighed(last.measure, latest) and stall.has_weighed(measure, week)
-    is_broken = any between in since + 1..week {
-      stall.sale_in(between) is not none and compare(product, stall, between) is none
-    }
-
+    is_broken = any between in since + 1..week { is_cut_off(product, stall, between) }
     found.since == if is_by_weight and not is_broken { latest } else { since }
   }
+}
+
+pub spec fn chosen_sale(stall: Stall, measure: Measure, week: Week) -> (Week, Sale)? {
+  earlier_sale(stall, measure, week, last_break(stall, week))
 }
 
 // The choice hangs only on when she was visited, what she sold by, and which measures were weighed.
@@ -73,12 +101,12 @@ pub proof fn same_earlier_sale(a: Stall, b: Stall, measure: Measure, week: Week)
     a.has_weighed(measure, week) == b.has_weighed(measure, week)
   }
 
-  claim earlier_sale(a, measure, week)?.0 == earlier_sale(b, measure, week)?.0
+  claim chosen_sale(a, measure, week)?.0 == chosen_sale(b, measure, week)?.0
 
   prove every when in 0..=week { a.sale_before(when)?.0 == b.sale_before(when)?.0 }
   prove every when in 0..=week {
     every other: Measure { a.sale_by(other, when)?.0 == b.sale_by(other, when)?.0 }
   }
 
-  prove every earlier in 0..week { is_left_out(a, earlier) == is_left_out(b, earlier) }
+  prove every when in 0..=week { last_break(a, when) == last_break(b, when) }
 }

@@ -4,9 +4,10 @@ import ./book { Book, Place }
 import ./fixtures {
   add_stall, ama, carry_on, empty_book, figures, glut_book, sell, spell_book, tomato_book,
 }
-import ./index
+import ./index { Points }
+import ./matching
 import ./moves
-import ./units { Cedis, Measure }
+import ./units { Cedis, Measure, Price }
 
 test "a shrink that's found during her spell counts once, as it does if she was away" {
   var book = glut_book()
@@ -27,6 +28,24 @@ test "she's compared by weight only if every price in between was compared" {
   book.stall(ama).weigh(:bowl, 2, none)
   book.stall(ama).weigh(:bowl, 1, 2000)
   expect figures(book) == [100, 70.71, 86.60, 100]
+}
+
+test "a change that was compared only by going back rules out a later one by weight" {
+  sales: List<Measure> = [:bowl, :heap, :bowl, :bowl, :heap, :bowl, :heap]
+  var book = spell_book(sales.map(measure => (Price(20), measure)))
+  book.stall(ama).weigh(:heap, 0, 1000)
+  book.stall(ama).weigh(:bowl, 4, 2000)
+  expect figures(book) == List<Points>.filled(8, 100)
+}
+
+test "changes since her last break are still compared by weight" {
+  var book = spell_book([(20, :bowl), (20, :olonka), (20, :bowl), (20, :heap)])
+  book.stall(ama).weigh(:bowl, 1, 2000)
+  book.stall(ama).weigh(:olonka, 2, 4000)
+  book.stall(ama).weigh(:bowl, 3, 1000)
+  book.stall(ama).weigh(:heap, 4, 500)
+  expect figures(book) == [100, 100, 70.71, 141.42, 100]
+  expect matching.compare(book.products[0], book.stall(ama), 3)?.since == 2
 }
 
 test "a borrower follows the change that her lender found during her spell" {

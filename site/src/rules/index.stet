@@ -54,17 +54,16 @@ pub fn without_weighing(take book: Book) -> List<Link> {
 pub fn evidence(book: Book) -> List<List<Evidence>> {
   // The index is fed each product's own spending and comparisons, in their own week.
   claim result.size == book.last_week + 1
-  claim every week in 0..=book.last_week {
-    result[week].size == book.products.size and every at, product in book.products {
-      result[week][at].spending == product.spending
-        and result[week][at].comparisons == matching.comparisons(product, week)
-    }
-  }
+  claim every week in 0..=book.last_week { result[week] == evidence_in(book, week) }
 
-  List.filled_by(book.last_week + 1, week => evidence_in(book, week))
+  compared = book.products.map(product => matching.weekly_comparisons(product, book.last_week))
+  List.filled_by(book.last_week + 1, week => List.filled_by(book.products.size, at => Evidence {
+    spending: book.products[at].spending,
+    comparisons: compared[at][week],
+  }))
 }
 
-pub fn evidence_in(book: Book, week: Week) -> List<Evidence> {
+pub spec fn evidence_in(book: Book, week: Week) -> List<Evidence> {
   book.products.map(product => Evidence {
     spending: product.spending,
     comparisons: matching.comparisons(product, week),

@@ -183,7 +183,7 @@ test "drawn markets have each hard case, while other products are being compared
           ) += 1
           if stall.has_weighed(last.measure, latest)
               and stall.has_weighed(found.now.measure, week) {
-            seen.get_or_insert("gone back past a price that wasn't compared", 0) += 1
+            seen.get_or_insert("gone back past a break", 0) += 1
           }
         }
       }

@@ -37,6 +37,25 @@ pub fn comparisons(product: Product, week: Week) -> List<Comparison> {
   product.stalls.filter_map(stall => compare(product, stall, week))
 }
 
+// Returns each week's comparisons. Working each week out afresh would go through every seller's
+// whole past again, which is slow in a long book.
+pub fn weekly_comparisons(product: Product, last_week: Week) -> List<List<Comparison>> {
+  claim result.size == last_week + 1
+  claim every week in 0..=last_week { result[week] == comparisons(product, week) }
+
+  breaks = product.stalls.map(stall => going_back.last_breaks(stall, last_week))
+  List.filled_by(last_week + 1, week => comparisons_given(product, week, breaks))
+}
+
+fn comparisons_given(product: Product, week: Week, breaks: [List<Int>]) -> List<Comparison> {
+  var all = List<Comparison>()
+  for at, stall in product.stalls {
+    if compare_given(product, stall, week, breaks[at][week]) is some(found) { all.push(found) }
+  }
+
+  all
+}
+
 spec fn was_weighed_so(
   stall: Stall,
   found: Comparison,
@@ -108,9 +127,14 @@ pub fn compare(product: Product, stall: Stall, week: Week) -> Comparison? {
       and (stall.has_sold_before(now.measure, week)
         or (stall.has_weighed(before.measure, since) and stall.has_weighed(now.measure, week))))
 
+  compare_given(product, stall, week, going_back.last_breaks(stall, week)[week])
+}
+
+// `broken_in` is the week of her last break.
+fn compare_given(product: Product, stall: Stall, week: Week, broken_in: Int) -> Comparison? {
   if not stall.is_on_round(week) { return none }
   now = try stall.sale_in(week)
-  (since, before) = try going_back.earlier_sale(stall, now.measure, week)
+  (since, before) = try going_back.earlier_sale(stall, now.measure, week, broken_in)
   if before.measure != now.measure {
     weights = try weights_at(stall, before.measure, since, now.measure, week)
     return Comparison { seller: stall.id, since, before, now, weights, loan: none }

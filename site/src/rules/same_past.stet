@@ -1,7 +1,7 @@
 // Proves that a week's loans hang only on the weeks before it, and on lenders' weighings in it. The
 // proofs about Replace, Stop visiting, Put back and a first weighing all rest on this.
 import ./borrowing { already_in, lenders_change, loan }
-import ./going_back { earlier_sale, same_earlier_sale }
+import ./going_back { chosen_sale, same_earlier_sale }
 import ./matching { borrows_until, compare }
 import ./product { Product }
 import ./stall { Stall }
@@ -50,7 +50,7 @@ pub proof fn same_comparison(before: Product, after: Product, at: Size, week: We
 
   if before.stalls[at].sale_in(week) is some(now) {
     same_earlier_sale(before.stalls[at], after.stalls[at], now.measure, week)
-    if earlier_sale(before.stalls[at], now.measure, week) is some((since, sale)) {
+    if chosen_sale(before.stalls[at], now.measure, week) is some((since, sale)) {
       until = borrows_until(before.stalls[at], sale.measure, since, week)
       if since < until {
         same_loan(before, after, at, sale.measure, since, until, week)

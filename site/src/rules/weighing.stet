@@ -1,6 +1,6 @@
 // Enters a weighing, and proves that a seller's first one is only a starting point.
 import ./book { Book, Place }
-import ./going_back { earlier_sale, same_earlier_sale }
+import ./going_back { chosen_sale, same_earlier_sale }
 import ./index
 import ./matching { borrows_until, compare, comparisons }
 import ./product { Product }
@@ -151,9 +151,9 @@ proof fn same_comparison(
 
   if before.stalls[seller].sale_in(when) is some(now) {
     same_earlier_sale(before.stalls[seller], after.stalls[seller], now.measure, when)
-    prove earlier_sale(before.stalls[seller], now.measure, when)
-      == earlier_sale(after.stalls[seller], now.measure, when)
-    if earlier_sale(before.stalls[seller], now.measure, when) is some((since, sale)) {
+    prove chosen_sale(before.stalls[seller], now.measure, when)
+      == chosen_sale(after.stalls[seller], now.measure, when)
+    if chosen_sale(before.stalls[seller], now.measure, when) is some((since, sale)) {
       until = borrows_until(before.stalls[seller], sale.measure, since, when)
       prove until == borrows_until(after.stalls[seller], sale.measure, since, when)
       if since < until {
