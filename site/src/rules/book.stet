@@ -46,6 +46,8 @@ pub fn Book.day_of(self, week: Week) -> time.Date {
   @first_day.plus_days(week * 7) else panic("a book starts long before the calendar ends")
 }
 
+pub fn Book.month_of(self, week: Week) -> time.YearMonth { @day_of(week).year_month() }
+
 pub fn Book.open_next_week(edit self) {
   @last_week = Week.of(@last_week + 1) else fail Refusal.book_is_full
 }

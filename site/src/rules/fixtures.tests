@@ -106,6 +106,21 @@ pub fn glut_book() -> Book {
   book
 }
 
+// Weeks 0 and 1 are in March 2026, weeks 2 to 5 in April, and week 6 in May.
+pub fn march_book(last_week: Week) -> Book {
+  Book { ..empty_book(last_week), first_day: time.Date.of(2026, 3, 23) else panic("that's a date") }
+}
+
+// Its months are 105.90, 131.24 and 150.00.
+pub fn book_a() -> Book {
+  var book = march_book(6)
+  tomatoes = book.add_product("Tomatoes", :tomato, 50)
+  onions = book.add_product("Onions", :onion, 50)
+  _ = add_stall(edit book, tomatoes, "Ama", [20, 25, 25, 30, 30, 30, 30])
+  _ = add_stall(edit book, onions, "Abu", [10, 10, 12, 12, 12, 0, 15])
+  book
+}
+
 pub const drawn_weeks = 10
 
 // Draws a book of tomatoes whose sellers come, go, miss weeks and are weighed seldom or never. Each
