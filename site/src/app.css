@@ -30,5 +30,6 @@ main { display: flex; flex-direction: column; gap: 1rem; padding: 0.5rem var(--e
 
 @media (width < 44rem) {
   .bar > :global(*), .weeks > :global(:first-child) { flex: 1 1 100%; min-width: 0 }
-  .bar :global([role=tab]) { flex: 1; justify-content: center }
+  .bar :global([role=tablist]) { gap: 0 }
+  .bar :global([role=tab]) { flex: 1; justify-content: center; padding-inline: 0.2rem; font-size: 1rem }
 }

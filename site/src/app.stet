@@ -14,6 +14,7 @@ import ./views/wording
 import ./views/basket_screen { BasketScreen }
 import ./views/index_screen { IndexScreen }
 import ./views/ledger_screen { LedgerScreen }
+import ./views/months_screen { MonthsScreen }
 import ./views/round_screen { RoundScreen }
 import ./views/week_picker { WeekPicker }
 
@@ -78,6 +79,7 @@ view Page() {
           :round => <RoundScreen/>
           :basket => <BasketScreen/>
           :ledger => <LedgerScreen/>
+          :months => <MonthsScreen/>
         }
       </tabs.Panel>
     </main>

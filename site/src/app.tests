@@ -71,6 +71,7 @@ test "an empty book says how to begin, on every screen" {
 test "every screen fits a small phone" {
   tab = open_tab("/")
   tab.resize(340, 700)
+  expect not tab.overflows_horizontally(css("[role=tablist]"))
   for screen in Screen.all {
     tab.click(screen.label)
     expect not tab.overflows_horizontally(css("html"))

@@ -75,7 +75,7 @@ test "the dearest and the cheapest kilo can follow each other" with test_tabs {
   }
 
   tab = open_book(book)
-  tab.click(each("Index", "Round", "Basket", "Ledger"))
+  tab.click(each("Index", "Round", "Basket", "Ledger", "Months"))
   expect tab.count(css(".sheet")) > 0
   tab.click("Index")
   tab.click("Earlier week")
@@ -85,6 +85,7 @@ test "the dearest and the cheapest kilo can follow each other" with test_tabs {
 test "any book that a backup could hold can be worked out" (book: Book) {
   expect ledger.lines(book, index.of(book)).all(line => line.price > 0)
   expect ledger.index_csv(book).lines().size == book.last_week + 2
+  expect ledger.months_csv(book).lines().size > 1
   _ = (reweighing.needs(book, book.last_week), shrinkage.greatest(book, book.last_week))
   for product in book.products { _ = story.of(product, book.last_week) }
 }

@@ -5,6 +5,7 @@ pub table Screen | label: Str {
   round          | "Round"
   basket         | "Basket"
   ledger         | "Ledger"
+  months         | "Months"
 }
 
 pub var shown = Screen.index

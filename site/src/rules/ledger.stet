@@ -4,6 +4,7 @@ import fields
 import time
 import ./book { Book }
 import ./index { Link, Points, points }
+import ./months { Month, Percent }
 import ./movement
 import ./product { Product }
 import ./quotes { Quote }
@@ -136,8 +137,35 @@ fn index_line(book: Book, links: [Link], week: Week) -> IndexLine {
   }
 }
 
-fn as_csv<T: csv.Csv>(rows: [T]) -> Text {
-  var out = csv.Writer.for_people(',')
+data MonthLine {
+  month: time.YearMonth,
+  figure: Points,
+  percent_on_month: Percent?,
+  percent_on_year: Percent?,
+  prices_logged: Int,
+  prices_filled_in: Int,
+}
+
+MonthLine is csv.Csv
+
+pub fn months_csv(book: Book) -> Text {
+  // As a word, a month such as 2026-03 would get a ' in front of it.
+  as_csv(months.of(book, index.of(book)).map(month_line), columns: [:general])
+}
+
+fn month_line(month: Month) -> MonthLine {
+  MonthLine {
+    month: month.month,
+    figure: month.figure,
+    percent_on_month: month.on_month,
+    percent_on_year: month.on_year,
+    prices_logged: month.logged,
+    prices_filled_in: month.filled_in,
+  }
+}
+
+fn as_csv<T: csv.Csv>(rows: [T], columns: List<csv.ColumnFormat> = []) -> Text {
+  var out = csv.Writer.for_people(',', columns: columns)
   _ = {
     out.write_header<T>()
     for row in rows { out.write_record(row) }

@@ -1,4 +1,5 @@
 // The figures that are reported each month. A week belongs to the calendar month of its date.
+import fields
 import time { YearMonth }
 import ./book { Book }
 import ./index { Link, Points, points }
@@ -16,6 +17,8 @@ pub data Month {
   filled_in: Int,
   provisional: Int,
 }
+
+pub Month is fields.Fields
 
 // Returns each month that the book has a week in, from the earliest.
 pub fn of(book: Book, links: [Link]) -> List<Month> {

@@ -77,6 +77,6 @@ view Weight(line: Line) {
   }
 }
 
-fn download(what: Str, text: Str) {
+pub fn download(what: Str, text: Str) {
   Files.download(File([text], "{what}-{notebook.current.day_of(notebook.current.last_week)}.csv"))
 }

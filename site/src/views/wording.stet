@@ -1,7 +1,9 @@
 // How amounts and weeks are written.
 import locale
+import time
 import ../rules/book { Book }
 import ../rules/index { Points }
+import ../rules/months { Percent }
 import ../rules/units { Cedis, Grams, Week }
 
 pub fn cedis(amount: Cedis) -> Text {
@@ -14,9 +16,10 @@ pub fn signed(points: Points) -> Text { "{sign(points.units)}{points.abs()}" }
 
 // Writes the change from one amount to another, to a tenth of a percent.
 pub fn percent(from: F64, to: F64) -> Text {
-  tenths = tenths_of_percent(from, to)
-  "{sign(tenths)}{tenths.abs() / 10}.{tenths.abs() % 10}%"
+  signed_percent(Percent.units(tenths_of_percent(from, to)))
 }
+
+pub fn signed_percent(change: Percent) -> Text { "{sign(change.units)}{change.abs()}%" }
 
 pub fn tenths_of_percent(from: F64, to: F64) -> Int {
   ((to - from) / from * 1000.0).round().to_int_clamped(-1000, 1_000_000_000_000)
@@ -32,6 +35,8 @@ pub fn tone(change: Int) -> Literal {
 }
 
 pub fn week(number: Int) -> Text { "week {number + 1}" }
+
+pub fn month(which: time.YearMonth) -> Text { locale.date(which.first_day(), :month_and_year) }
 
 pub fn dated_week(book: Book, number: Week) -> Text {
   "Week {number + 1} · {locale.date(book.day_of(number), :month_and_day)}"
