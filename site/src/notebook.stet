@@ -101,17 +101,12 @@ pub fn weigh(place: Place, measure: Measure, grams: Grams?) {
 
 pub fn log(place: Place, entry: Entry?) {
   when = @week
-  change(it => it.stall(place).log(when, entry))
+  change(it => it.log(place, when, entry))
 }
 
-// Marks each of a product's stalls that has no entry yet as having none for sale.
 pub fn log_out_of_season(product_id: Int) {
   when = @week
-  change(it => {
-    for edit stall in it.products[it.product_position(product_id)].stalls {
-      if stall.is_on_round(when) and not stall.entries.has(when) { stall.log(when, :none_for_sale) }
-    }
-  })
+  change(it => it.log_out_of_season(product_id, when))
 }
 
 pub fn open_next_week() {
@@ -146,9 +141,7 @@ pub fn put_back(place: Place) { change(it => roster.put_back(edit it, place)) }
 
 pub fn delete_seller(place: Place) { change(it => it.delete_seller(place)) }
 
-pub fn describe(market: Name, first_day: FirstDay) {
-  change(it => (it.market, it.first_day) = (market, first_day))
-}
+pub fn describe(market: Name, first_day: FirstDay) { change(it => it.describe(market, first_day)) }
 
 // Puts another book in this one's place.
 pub fn open(other: Book) {

@@ -2,8 +2,9 @@
 import json { Json }
 import time
 import unicode
+import ./index { Points }
 import ./product { Picture, Product, Spending }
-import ./stall { Stall }
+import ./stall { Entry, Stall }
 import ./units { Measure, Name, Week }
 
 pub type FirstDay = time.Date where 1957 <= it.year <= 2999, "Choose a day from 1957 to 2999."
@@ -14,6 +15,10 @@ pub data Book {
   last_week: Week = 0,
   products: List<Product> = [],
   is_sample: Bool = false,
+  // The weeks before this one are closed. They make up whole months.
+  open_from: Week = 0,
+  // The figure at which each month was first closed.
+  first_figures: Map<time.YearMonth, Points> = Map(),
 }
 
 pub Book is Json
@@ -21,18 +26,26 @@ pub Book is Json
 // Names a stall by its product's id and its own.
 pub data Place { product: Int, stall: Int }
 
-pub table Refusal | message: Str {
-  gone            | "That's no longer on the round. It may have been changed in another tab."
-  product_exists  | "The basket already has a product with that name."
-  seller_exists   | "A seller with that name is already listed. Add an initial to tell them apart."
-  book_is_full    | "This book is full. Download a backup, and start a new one."
+pub table Refusal     | message: Str {
+  gone                | "That's no longer on the round. It may have been changed in another tab."
+  product_exists      | "The basket already has a product with that name."
+  seller_exists       | "A seller with that name is already listed. Add an initial to tell them apart."
+  book_is_full        | "This book is full. Download a backup, and start a new one."
+  week_is_closed      | "That week is closed. To correct it, reopen its month on the Months screen."
+  seller_is_reported  | "This seller was on the round in a closed month, so can't be deleted. Use Stop visiting instead."
+  product_is_reported | "This product had a seller on the round in a closed month, so can't be deleted. Use Stop visiting on its sellers instead."
+  first_day_is_fixed  | "The first day can't change while a month is closed."
+  months_changed      | "Nothing was done, since the months have been changed in another tab."
 }
 
 // Reads a saved book. The page finds things by their ids, so it refuses one in which two share one.
+// It also refuses one in which the latest week is closed, or part of a month is.
 pub fn read(text: Str) -> Book? {
   book = try json.try_decode<Book>(text)
   is_sound = are_distinct(book.products.map(product => product.id))
     and book.products.all(product => are_distinct(product.stalls.map(stall => stall.id)))
+    and book.open_from <= book.last_week
+    and (book.open_from == 0 or book.month_of(book.open_from - 1) < book.month_of(book.open_from))
   if is_sound { book } else { none }
 }
 
@@ -47,6 +60,21 @@ pub fn Book.day_of(self, week: Week) -> time.Date {
 }
 
 pub fn Book.month_of(self, week: Week) -> time.YearMonth { @day_of(week).year_month() }
+
+pub fn Book.is_closed(self, week: Week) -> Bool { week < @open_from }
+
+pub fn Book.check_open(self, week: Week) {
+  if @is_closed(week) { fail Refusal.week_is_closed }
+}
+
+pub fn Book.describe(edit self, market: Name, first_day: FirstDay) {
+  if first_day != @first_day {
+    if @open_from > 0 { fail Refusal.first_day_is_fixed }
+    (@first_day, @first_figures) = (first_day, Map())
+  }
+
+  @market = market
+}
 
 pub fn Book.open_next_week(edit self) {
   @last_week = Week.of(@last_week + 1) else fail Refusal.book_is_full
@@ -78,6 +106,19 @@ pub fn Book.stall(self, place: Place) -> edit Stall fails Refusal {
   @products[product].stalls[stall]
 }
 
+pub fn Book.log(edit self, place: Place, week: Week, entry: Entry?) {
+  @check_open(week)
+  @stall(place).log(week, entry)
+}
+
+// Marks each of a product's stalls that has no entry yet as having none for sale.
+pub fn Book.log_out_of_season(edit self, product_id: Int, week: Week) {
+  @check_open(week)
+  for edit stall in @products[@product_position(product_id)].stalls {
+    if stall.is_on_round(week) and not stall.entries.has(week) { stall.log(week, :none_for_sale) }
+  }
+}
+
 // Returns the new product's id.
 pub fn Book.add_product(edit self, name: Name, picture: Picture, spending: Spending) -> Int {
   if @products.any(other => is_same_name(other.name, name)) { fail Refusal.product_exists }
@@ -93,7 +134,14 @@ pub fn Book.edit_product(edit self, id: Int, name: Name, picture: Picture, spend
   (product.name, product.picture, product.spending) = (name, picture, spending)
 }
 
-pub fn Book.delete_product(edit self, id: Int) { @products.retain(product => product.id != id) }
+// Whether a closed week rests on this stall.
+pub fn Book.has_reported(self, stall: Stall) -> Bool { stall.has_part_before(@open_from) }
+
+pub fn Book.delete_product(edit self, id: Int) {
+  at = @products.find_where(product => product.id == id) else return
+  if @products[at].stalls.any(stall => @has_reported(stall)) { fail Refusal.product_is_reported }
+  _ = @products.remove(at)
+}
 
 // Makes an empty stall for a seller who is new to this product.
 pub fn new_stall(product: Product, seller: Name, measure: Measure, week: Week) -> Stall {
@@ -109,6 +157,7 @@ pub fn Book.add_seller(
   measure: Measure,
   week: Week,
 ) -> Place {
+  @check_open(week)
   edit product = @products[@product_position(product_id)]
   stall = new_stall(product, seller, measure, week)
   place = Place { product: product_id, stall: stall.id }
@@ -124,5 +173,8 @@ pub fn Book.rename_seller(edit self, place: Place, seller: Name) {
 }
 
 pub fn Book.delete_seller(edit self, place: Place) {
-  @products[@product_position(place.product)].stalls.retain(stall => stall.id != place.stall)
+  product_at = @product_position(place.product)
+  at = @products[product_at].stalls.find_where(stall => stall.id == place.stall) else return
+  if @has_reported(@products[product_at].stalls[at]) { fail Refusal.seller_is_reported }
+  _ = @products[product_at].stalls.remove(at)
 }

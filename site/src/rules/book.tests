@@ -52,10 +52,12 @@ test "the weeks are seven days apart, and the last can't be passed" {
   expect book.open_next_week() fails :book_is_full
 }
 
-test "a book that was saved before absences were kept still opens" {
+test "a book that was saved before absences and closed months were kept still opens" {
   stall = `{"id":1,"seller":"Ama","first_measure":"heap","joined":0,"left":2}`
   product = `{"id":1,"name":"Yam","spending":5,"stalls":[` + stall + "]\}"
   text = `{"market":"Makola","first_day":"2026-03-02","last_week":3,"products":[` + product + "]\}"
-  ama = (read(text) else panic("it can't be read")).products[0].stalls[0]
+  book = read(text) else panic("it can't be read")
+  expect not book.is_closed(0) and book.first_figures.is_empty()
+  ama = book.products[0].stalls[0]
   expect ama.is_on_round(1) and not ama.is_on_round(2)
 }

@@ -2,7 +2,9 @@
 import random { Rng }
 import time
 import ./book { Book, Place }
+import ./closing
 import ./index { Points }
+import ./months { Month }
 import ./replacement { Newcomer, replace_seller }
 import ./stall { Sale }
 import ./units { Cedis, Grams, Measure, Price, Week }
@@ -37,6 +39,12 @@ pub fn sell(edit book: Book, place: Place, week: Week, price: Price, measure: Me
 }
 
 pub fn figures(book: Book) -> List<Points> { index.of(book).map(link => index.points(link.level)) }
+
+pub fn months_of(book: Book) -> List<Month> { months.of(book, index.of(book)) }
+
+pub fn close_next(edit book: Book) {
+  closing.close(edit book, closing.closable(book) else panic("no month can be closed"))
+}
 
 // The sellers in `tomato_book`, in the order that they join.
 pub const ama = Place { product: 1, stall: 1 }

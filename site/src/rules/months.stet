@@ -7,7 +7,8 @@ import ./quotes
 
 pub type Percent = Decimal(1)
 
-// `provisional` counts its weeks in which some stall wasn't visited.
+// `provisional` counts its weeks in which some stall wasn't visited. `revised_from` is its
+// first figure, if it's closed at another.
 pub data Month {
   month: YearMonth,
   figure: Points,
@@ -16,6 +17,8 @@ pub data Month {
   logged: Int,
   filled_in: Int,
   provisional: Int,
+  is_closed: Bool,
+  revised_from: Points?,
 }
 
 pub Month is fields.Fields
@@ -29,6 +32,8 @@ pub fn summary(book: Book, links: [Link], month: YearMonth) -> Month {
   (first, end) = weeks_in(book, month)
   counts = List.filled_by(end - first, step => quotes.coverage(book.products, first + step))
   now = figure(book, links, month) else panic("the book has a week in this month")
+  is_closed = end <= book.open_from
+  first_figure = book.first_figures.get(month) else now
   Month {
     month,
     figure: now,
@@ -37,6 +42,8 @@ pub fn summary(book: Book, links: [Link], month: YearMonth) -> Month {
     logged: counts.sum(week => week.priced),
     filled_in: counts.sum(week => week.filled),
     provisional: counts.count(week => week.visited < week.stalls),
+    is_closed,
+    revised_from: if is_closed and first_figure != now { first_figure } else { none },
   }
 }
 
@@ -45,7 +52,7 @@ fn shifted(month: YearMonth, count: Int) -> YearMonth {
 }
 
 // Returns the first of the book's weeks in a month, and the week after the last of them.
-fn weeks_in(book: Book, month: YearMonth) -> (Int, Int) {
+pub fn weeks_in(book: Book, month: YearMonth) -> (Int, Int) {
   first = time.days_between(book.first_day, month.first_day()).ceil_div(7)
   last = time.days_between(book.first_day, month.last_day()).floor_div(7)
   (max(first, 0), min(last, book.last_week) + 1)

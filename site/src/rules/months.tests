@@ -1,8 +1,6 @@
 import ./book { Book }
 import ./drawn_market { drawn_market }
-import ./fixtures { add_stall, ama, book_a, figures, march_book, sell }
-
-fn months_of(book: Book) -> List<Month> { of(book, index.of(book)) }
+import ./fixtures { add_stall, ama, book_a, figures, march_book, months_of, sell }
 
 fn amas_book(prices: [Int]) -> Book {
   var book = march_book(prices.size - 1)

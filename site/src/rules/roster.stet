@@ -22,6 +22,9 @@ pub fn stop_visiting(edit book: Book, place: Place) {
   (product_at, stall_at) = book.position(place)
   spec before = book
   week = book.last_week
+
+  // Another tab may have stopped her weeks ago, and she mustn't be put back in the weeks between.
+  if book.products[product_at].stalls[stall_at].left is some(left) and left < week { return }
   book.products[product_at].stalls[stall_at].leave(week)
   prove if before.products[product_at].stalls[stall_at].is_on_round(week) {
     index.of(book) == index.of(before)

@@ -34,6 +34,16 @@ pub fn Stall.is_leaving(self, week: Week) -> Bool {
   @is_on_round(week) and (@left == week + 1 or @absences.any(absence => absence.left == week + 1))
 }
 
+// Whether she was on the round before this week. A backup that was edited by hand can also have her
+// weighed while she's off it, and others may borrow that weight.
+pub fn Stall.has_part_before(self, week: Week) -> Bool {
+  for earlier in 0..week {
+    if @is_on_round(earlier) { return true }
+  }
+
+  week > 0 and Measure.all.any(measure => @has_weighed(measure, week - 1))
+}
+
 pub fn Stall.sale_in(self, week: Week) -> Sale? {
   :sold(sale) = try @entries.get(week) else return none
   sale

@@ -11,7 +11,8 @@ import ./units { Grams, Measure, Week }
 // Writes a week's weighing of a measure at one stall, or rubs it out.
 pub fn enter(edit book: Book, place: Place, measure: Measure, week: Week, grams: Grams?) {
   claim if (old book).position(place) returns (product_at, stall_at) {
-    succeeds and book.products[product_at].stalls[stall_at].weighed_in(measure, week) == grams
+    fails == (old book).is_closed(week)
+      and (fails or book.products[product_at].stalls[stall_at].weighed_in(measure, week) == grams)
   }
 
   // It changes no other weighing, no price and no other product.
@@ -34,6 +35,7 @@ pub fn enter(edit book: Book, place: Place, measure: Measure, week: Week, grams:
     }
   }
 
+  book.check_open(week)
   (product_at, stall_at) = book.position(place)
   spec before = book
   weigh(edit book.products[product_at], stall_at, measure, week, grams)

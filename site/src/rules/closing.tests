@@ -1,0 +1,125 @@
+import json
+import ./book { Place }
+import ./fixtures { ama, book_a, close_next, march_book, months_of, sell }
+import ./roster
+import ./units { Price }
+import ./weighing
+
+const march = YearMonth { year: 2026, month: 3 }
+const april = YearMonth { year: 2026, month: 4 }
+const may = YearMonth { year: 2026, month: 5 }
+
+test "months close from the earliest and reopen from the latest, and no figure changes" {
+  var book = book_a()
+  expect closable(book) == march and reopenable(book) is none
+  expect close(edit book, april) fails :months_changed
+  expect reopen(edit book, march) fails :months_changed
+  close(edit book, march)
+  expect closable(book) == april and reopenable(book) == march
+  expect close(edit book, march) fails :months_changed
+  close(edit book, april)
+  expect closable(book) is none and reopenable(book) == april
+  expect close(edit book, may) fails :months_changed
+  expect reopen(edit book, march) fails :months_changed
+  expect months_of(book).map(it => (it.figure, it.is_closed))
+    == [(105.90, true), (131.24, true), (150, false)]
+  reopen(edit book, april)
+  expect months_of(book).map(it => (it.figure, it.is_closed))
+    == [(105.90, true), (131.24, false), (150, false)]
+}
+
+test "a month can't be closed until the book has a week in a later one" {
+  var book = march_book(1)
+  expect closable(book) is none
+  expect close(edit book, march) fails :months_changed
+  book.open_next_week()
+  close(edit book, march)
+  expect book.is_closed(1) and not book.is_closed(2)
+}
+
+test "whatever the first day, just the month that's offered can be closed or reopened" (
+  first_day: book.FirstDay,
+) {
+  var market = Book { ..march_book(20), first_day }
+  all = months_of(market).map(it => it.month)
+  for at, month in all[..all.size - 1] {
+    expect closable(market) == month
+    expect close(edit market, all[at + 1]) fails :months_changed
+    close(edit market, month)
+    expect reopenable(market) == month and book.read(json.encode(market)) == market
+    for week in 0..=20 {
+      expect market.is_closed(week) == (market.month_of(week) <= month)
+    }
+  }
+
+  for month in reverse all[..all.size - 1] { reopen(edit market, month) }
+  expect market.open_from == 0
+}
+
+test "nothing is written in a closed week, and who was in one stays in the book" {
+  var book = book_a()
+  close_next(edit book)
+  closed = book
+  expect book.log(ama, 1, none) fails :week_is_closed
+  expect book.log_out_of_season(1, 1) fails :week_is_closed
+  expect weighing.enter(edit book, ama, :heap, 1, 900) fails :week_is_closed
+  expect book.add_seller(1, "Esi", :heap, 1) fails :week_is_closed
+  expect book.delete_seller(ama) fails :seller_is_reported
+  expect book.delete_product(1) fails :product_is_reported
+  expect book.describe("Makola", book.day_of(1)) fails :first_day_is_fixed
+  expect book == closed
+
+  book.describe("Makola", book.first_day)
+  book.rename_seller(ama, "Adwoa")
+  book.log(ama, 2, :away)
+  book.delete_seller(book.add_seller(1, "Esi", :heap, 2))
+  yam = book.add_product("Yam", :yam, 10)
+  _ = book.add_seller(yam, "Kofi", :tuber, 2)
+  book.delete_product(yam)
+  expect book.products.size == 2 and months_of(book)[0] == months_of(closed)[0]
+}
+
+test "so does a seller who only lent a weight to one, as an edited backup can have it" {
+  var book = book_a()
+  esi = book.add_seller(1, "Esi", :heap, 4)
+  book.stall(esi).weigh(:heap, 0, 1000)
+  close_next(edit book)
+  expect book.delete_seller(esi) fails :seller_is_reported
+}
+
+test "a tab that's behind can't stop a seller again, and so put her back in a closed week" {
+  var book = book_a()
+  book.stall(Place { product: 2, stall: 1 }).left = 1
+  close_next(edit book)
+  closed = book
+  roster.stop_visiting(edit book, Place { product: 2, stall: 1 })
+  expect book == closed
+}
+
+test "a month is revised if it's closed at a figure other than its first" {
+  var book = book_a()
+  close(edit book, march)
+  corrections: List<(Price, index.Points?)> = [(22, 105.90), (23, 105.90), (25, none)]
+  for (price, revised_from) in corrections {
+    reopen(edit book, march)
+    sell(edit book, ama, 1, price)
+    expect months_of(book)[0].revised_from is none
+    close(edit book, march)
+    expect months_of(book)[0].revised_from == revised_from
+  }
+}
+
+test "changing the first day forgets the first figures, and renaming the market doesn't" {
+  var book = book_a()
+  close(edit book, march)
+  reopen(edit book, march)
+  sell(edit book, ama, 1, 22)
+  is_moved = each(false, true)
+  book.describe("Makola", book.first_day.with_day(if is_moved { 24 } else { 23 }))
+  close(edit book, march)
+  expect (months_of(book)[0].revised_from is none) == is_moved
+}
+
+test "a backup is refused if its latest week is closed, or part of a month is" {
+  expect book.read(json.encode(Book { ..book_a(), open_from: each(1, 5, 7, 11) })) is none
+}
