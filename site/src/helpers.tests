@@ -2,7 +2,7 @@
 import json
 import test_tabs { BrowserTab, open_tab }
 import ./rules/book { Book }
-import ./rules/fixtures { add_stall, empty_book }
+import ./rules/fixtures { add_stall, book_a, close_next, empty_book }
 
 // In week 2, tomatoes are 25% dearer because Ama's heap shrinks, and onions are 20% dearer. In week
 // 3 Ama asks 10% more, and Esi is away. So the index is 100, then 100 × 1.25^0.6 × 1.2^0.4 =
@@ -29,6 +29,13 @@ pub fn open_book(book: Book) -> BrowserTab {
   tab.store(:unsent, "round-book", json.encode(book))
   tab.reload()
   tab
+}
+
+// Returns book A, with March closed.
+pub fn reported_book() -> Book {
+  var book = book_a()
+  close_next(edit book)
+  book
 }
 
 pub fn enter(tab: BrowserTab, field: Str, text: Str) {

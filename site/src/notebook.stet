@@ -118,7 +118,7 @@ pub fn add_product(name: Name, picture: Picture, spending: Spending) {
   _ = change(it => it.add_product(name, picture, spending))
 }
 
-pub fn edit_product(id: Int, name: Name, picture: Picture, spending: Spending) {
+pub fn edit_product(id: Int, name: Name, picture: Picture, spending: Spending?) {
   change(it => it.edit_product(id, name, picture, spending))
 }
 

@@ -123,15 +123,24 @@ pub fn Book.log_out_of_season(edit self, product_id: Int, week: Week) {
 pub fn Book.add_product(edit self, name: Name, picture: Picture, spending: Spending) -> Int {
   if @products.any(other => is_same_name(other.name, name)) { fail Refusal.product_exists }
   id = next_id(@products.map(product => product.id))
-  @products.push(Product { id, name, picture, spending })
+  @products.push(Product { id, name, picture, spending, added: @open_from })
   id
 }
 
-pub fn Book.edit_product(edit self, id: Int, name: Name, picture: Picture, spending: Spending) {
+// A new spending applies to every open week. With none, each week keeps its own.
+pub fn Book.edit_product(edit self, id: Int, name: Name, picture: Picture, spending: Spending?) {
   is_taken = @products.any(other => other.id != id and is_same_name(other.name, name))
   if is_taken { fail Refusal.product_exists }
   edit product = @products[@product_position(id)]
-  (product.name, product.picture, product.spending) = (name, picture, spending)
+  (product.name, product.picture) = (name, picture)
+  if spending is some(amount) { product.spend_from(@open_from, amount) }
+}
+
+// Returns a product's part of a week's spending, in percent.
+pub fn Book.share(self, product: Product, week: Week) -> F64? {
+  if not product.is_in_basket(week) { return none }
+  whole = @products.sum(it => if it.is_in_basket(week) { Int(it.spending_in(week)) } else { 0 })
+  100.0 * F64(product.spending_in(week)) / F64(whole)
 }
 
 // Whether a closed week rests on this stall.

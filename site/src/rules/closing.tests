@@ -1,6 +1,6 @@
 import json
 import ./book { Place }
-import ./fixtures { ama, book_a, close_next, march_book, months_of, sell }
+import ./fixtures { add_stall, ama, book_a, close_next, figures, march_book, months_of, sell }
 import ./roster
 import ./units { Price }
 import ./weighing
@@ -122,4 +122,40 @@ test "changing the first day forgets the first figures, and renaming the market 
 
 test "a backup is refused if its latest week is closed, or part of a month is" {
   expect book.read(json.encode(Book { ..book_a(), open_from: each(1, 5, 7, 11) })) is none
+}
+
+test "a change of spending applies to the open weeks, and to no closed one" {
+  var book = book_a()
+  close(edit book, march)
+  book.edit_product(1, "Tomatoes", :tomato, 150)
+  expect figures(book) == [100, 111.80, 117.02, 134.16, 134.16, 134.16, 141.86]
+  expect months_of(book).map(it => it.figure) == [105.90, 129.88, 141.86]
+
+  book = book_a()
+  book.edit_product(1, "Tomatoes", :tomato, 150)
+  expect months_of(book).map(it => it.figure) == [109.11, 137.33, 150]
+}
+
+test "each closed month keeps the spending that it was closed with" {
+  var book = book_a()
+  for amount in [60, 70] {
+    close_next(edit book)
+    book.edit_product(1, "Tomatoes", :tomato, amount)
+  }
+
+  spent = List.filled_by(8, week => book.products[0].spending_in(week))
+  expect spent == [50, 50, 60, 60, 60, 60, 70, 70]
+  reopen(edit book, april)
+  book.edit_product(1, "Tomatoes", :tomato, 80)
+  expect List.filled_by(4, week => book.products[0].spending_in(week)) == [50, 50, 80, 80]
+}
+
+test "prices that come back leave the index off 100.00 if the spending has changed meanwhile" {
+  var book = march_book(2)
+  tomatoes = book.add_product("Tomatoes", :tomato, 50)
+  _ = add_stall(edit book, tomatoes, "Ama", [20, 25, 20])
+  _ = add_stall(edit book, book.add_product("Onions", :onion, 50), "Abu", [10, 10, 10])
+  close(edit book, march)
+  book.edit_product(tomatoes, "Tomatoes", :tomato, 150)
+  expect figures(book) == [100, 111.80, 94.57]
 }

@@ -43,7 +43,7 @@ spec fn is_rescaled(a: Stall, b: Stall, dearness: Dearness) -> Bool {
 
 // Each stall has a scale of its own, which is 1 to 1 for a seller who's the same in both.
 spec fn are_rescaled(a: Product, b: Product, sellers: [Dearness]) -> Bool {
-  a.spending == b.spending
+  (every week: Week { a.spending_in(week) == b.spending_in(week) })
     and a.stalls.size == b.stalls.size == sellers.size
     and every at in 0..sellers.size { is_rescaled(a.stalls[at], b.stalls[at], sellers[at]) }
 }

@@ -1,5 +1,6 @@
 // Draws a whole market, a week at a time, by the calls that the page makes. Sellers join, leave,
 // are replaced or put back, miss weeks and change measure, and products go out of season.
+// In most markets, the spending changes along the way.
 import random { Rng }
 import ./book { Book, Place }
 import ./fixtures { empty_book }
@@ -52,6 +53,11 @@ pub fn drawn_market(seed: u32, newcomers: Newcomers = Newcomers {}) -> Book {
         for past in joined..=week { visit(edit rng, edit book, place, past, newcomers) }
       }
     }
+  }
+
+  for _ in 0..rng.below(4) {
+    edit product = book.products[rng.below(book.products.size)]
+    product.spend_from(rng.between(1, last_week), rng.between(1, 90))
   }
 
   book

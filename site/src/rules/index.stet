@@ -1,5 +1,6 @@
 // Links each week to the one before it. A product moves by the average of its compared sellers, and
-// the basket by the average of its products, weighted by what a household spends on each.
+// the basket by the average of its products, weighted by what a household spends on each in
+// the later of the two weeks.
 import ./book { Book }
 import ./linking {
   counted_for, follows_sellers, has_a_cause, has_right_size, keeps_count, may_push, own_change,
@@ -58,14 +59,14 @@ pub fn evidence(book: Book) -> List<List<Evidence>> {
 
   compared = book.products.map(product => matching.weekly_comparisons(product, book.last_week))
   List.filled_by(book.last_week + 1, week => List.filled_by(book.products.size, at => Evidence {
-    spending: book.products[at].spending,
+    spending: book.products[at].spending_in(week),
     comparisons: compared[at][week],
   }))
 }
 
 pub spec fn evidence_in(book: Book, week: Week) -> List<Evidence> {
   book.products.map(product => Evidence {
-    spending: product.spending,
+    spending: product.spending_in(week),
     comparisons: matching.comparisons(product, week),
   })
 }

@@ -8,6 +8,7 @@ import ./ledger
 import ./matching
 import ./movement { Cause }
 import ./moves
+import ./product { Product }
 import ./quotes
 import ./stall { Sale }
 
@@ -45,10 +46,10 @@ fn model(book: Book) -> List<Sheet> {
       if count > 0 { moved[at] = causes.map(cause => cause.pow(1.0 / F64(count))) }
     }
 
-    whole = F64(moved.keys().sum(at => book.products[at].spending))
+    whole = F64(moved.keys().sum(at => spent(book.products[at], week)))
     parts = List.filled_by(book.products.size, at => {
       causes = moved.get(at) else return List.filled(3, 1.0)
-      causes.map(cause => cause.pow(F64(book.products[at].spending) / whole))
+      causes.map(cause => cause.pow(F64(spent(book.products[at], week)) / whole))
     })
 
     basket = multiplied(parts.flatten())
@@ -70,6 +71,10 @@ fn model(book: Book) -> List<Sheet> {
   }
 
   sheets
+}
+
+pub fn spent(product: Product, week: Int) -> Int {
+  (product.earlier_spending + List.filled(week + 1, product.spending))[week]
 }
 
 fn multiplied(factors: [F64]) -> F64 {

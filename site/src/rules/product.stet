@@ -33,8 +33,32 @@ pub data Product {
   key id: Int,
   name: Name,
   picture: Picture = :basket,
+  // The latest spending. It holds in each week that `earlier_spending` doesn't reach.
   spending: Spending,
   stalls: List<Stall> = [],
+  // The spending in each week before the last change, from week 0 on.
+  earlier_spending: List<Spending> = [],
+  // The first week that any of its spending has applied to. Those before it were closed.
+  added: Week = 0,
+}
+
+pub fn Product.spending_in(self, week: Week) -> Spending {
+  @earlier_spending.get(week) else @spending
+}
+
+pub fn Product.spend_from(edit self, week: Week, amount: Spending) {
+  claim every when: Week {
+    @spending_in(when) == if when < week { (old self).spending_in(when) } else { amount }
+  }
+
+  @earlier_spending = List.filled_by(week, earlier => @spending_in(earlier))
+  (@spending, @added) = (amount, min(@added, week))
+}
+
+// A product that was added after a week was closed has no share in it, unless the week is reopened
+// and it's given a seller.
+pub fn Product.is_in_basket(self, week: Week) -> Bool {
+  @added <= week or @stalls.any(stall => stall.joined <= week)
 }
 
 // The weight that turns a price into a price by the kilogram. `weighed_at` is the position of the

@@ -71,7 +71,7 @@ spec fn is_handed_over(
 fn hand_over(edit product: Product, at: Size, newcomer: Newcomer, week: Week) {
   require at < product.stalls.size
   claim if fails { identical(product, old product) }
-  claim product.spending == old product.spending
+  claim identical(product, Product { ..old product, stalls: product.stalls })
   claim every when in 0..=week { comparisons(product, when) == comparisons(old product, when) }
   claim succeeds == is_proper(old product, at, newcomer, week)
   claim if succeeds { is_handed_over(old product, product, at, newcomer, week) }

@@ -123,7 +123,7 @@ fn need(product: Product, stall: Stall, week: Week) -> Need? {
   claim if result is some(found) {
     is_reason(found.reason, product, found.measure, own, week)
       and found.weeks == week - (own?.week else stall.joined)
-      and found.stake == product.spending * 100 / product.stalls_on_round(week).size
+      and found.stake == product.spending_in(week) * 100 / product.stalls_on_round(week).size
   }
 
   if not is_worth_a_visit(stall, week) { return none }
@@ -136,7 +136,7 @@ fn need(product: Product, stall: Stall, week: Week) -> Need? {
     measure,
     reason: try reason(product, measure, last, week),
     weeks: week - (last?.week else stall.joined),
-    stake: product.spending * 100 / product.stalls.count(other => other.is_on_round(week)),
+    stake: product.spending_in(week) * 100 / product.stalls.count(other => other.is_on_round(week)),
   }
 }
 

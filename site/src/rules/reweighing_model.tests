@@ -2,6 +2,7 @@
 import ./book { Book, Place }
 import ./borrowing_model { is_visited, readings }
 import ./drawn_market { drawn_market }
+import ./market_model { spent }
 import ./product { Product }
 import ./reweighing { Need, Reason, needs }
 import ./stall { Stall }
@@ -50,7 +51,7 @@ fn need_of(product: Product, stall: Stall, week: Int) -> Need? {
     measure,
     reason,
     weeks: week - (own?.week else stall.joined),
-    stake: product.spending * 100 / sellers,
+    stake: spent(product, week) * 100 / sellers,
   }
 }
 

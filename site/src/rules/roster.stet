@@ -66,7 +66,7 @@ spec fn has_same_visits(a: Stall, b: Stall, week: Week) -> Bool {
 // So each comparison is as it was.
 
 spec fn all_look_the_same(before: Product, after: Product, week: Week) -> Bool {
-  after.spending == before.spending
+  identical(after, Product { ..before, stalls: after.stalls })
     and after.stalls.size == before.stalls.size
     and every at in 0..before.stalls.size {
       looks_the_same(before.stalls[at], after.stalls[at], week)

@@ -49,7 +49,7 @@ pub fn enter(edit book: Book, place: Place, measure: Measure, week: Week, grams:
 
 fn weigh(edit product: Product, at: Size, measure: Measure, week: Week, grams: Grams?) {
   require at < product.stalls.size
-  claim product.spending == old product.spending
+  claim identical(product, Product { ..old product, stalls: product.stalls })
   claim product.stalls[at].weighed_in(measure, week) == grams
   claim keeps_all_else(old product, product, at, measure, week)
   claim if is_starting_point((old product).stalls[at], measure, week) {

@@ -24,14 +24,17 @@ pub view BasketScreen() {
 }
 
 view ProductCard(product: Product, levels: List<Int>) {
-  live share =
-    100.0 * F64(product.spending) / F64(notebook.current.products.sum(it => Int(it.spending)))
-
   <section class="sheet" aria-label={product.name}>
     <header>
       <h2><span aria-hidden="true">"{product.picture.emoji} "</span>{product.name}</h2>
       <div class="row">
-        <span class="share muted">"{@share.to_fixed(1)}% of the basket"</span>
+        <span class="share muted">
+          if notebook.current.share(product, notebook.week) is some(share) {
+            "{share.to_fixed(1)}% of the basket"
+          } else {
+            "Not in the basket yet"
+          }
+        </span>
         <EditProductButton product={product}/>
       </div>
     </header>

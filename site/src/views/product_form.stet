@@ -3,7 +3,9 @@ import icons { Icon }
 import widgets/dialog
 import ../notebook
 import ../rules/product { Picture, Product, Spending }
+import ../rules/units { Week }
 import ./form { FormDialog, name_from }
+import ./wording
 
 pub view AddProductButton() {
   var is_open = false
@@ -28,6 +30,8 @@ pub view EditProductButton(product: Product) {
 view ProductForm(product: read Product?, on.close) {
   var name: Text = product?.name else ""
   var spending = product.map(it => "{it.spending}") else ""
+  var spending_at_first = product?.spending
+  var covers_open_weeks = false
   var picture = product?.picture else Picture.basket
   var problem: Text? = none
 
@@ -39,7 +43,8 @@ view ProductForm(product: read Product?, on.close) {
       else return refuse("Write the spending in whole cedis, from 1 to 10000.")
     _ = {
       if product is some(existing) {
-        notebook.edit_product(existing.id, valid_name, @picture, amount)
+        is_new = amount != @spending_at_first or @covers_open_weeks
+        notebook.edit_product(existing.id, valid_name, @picture, if is_new { amount } else { none })
       } else {
         notebook.add_product(valid_name, @picture, amount)
       }
@@ -69,9 +74,12 @@ view ProductForm(product: read Product?, on.close) {
         value={edit @spending}
       />
       <small id="spending-hint" aria-hidden="true">
-        "This sets its share of the basket, for past weeks too. A rough figure will do."
+        "This sets its share of the basket. A new amount applies from {wording.week(notebook.current.open_from)}, and a rough one will do."
       </small>
     </label>
+    if product is some(existing) {
+      <ReopenedSpending product={existing} is_covered={edit @covers_open_weeks}/>
+    }
     <fieldset class="pictures">
       <legend>"Picture"</legend>
       for choice in Picture.all {
@@ -94,6 +102,22 @@ view ProductForm(product: read Product?, on.close) {
       </p>
     }
   </FormDialog>
+}
+
+// Reopened weeks keep their spending. Typing can't give them the one that's in the field already.
+view ReopenedSpending(product: Product, edit is_covered: Bool) {
+  first = notebook.current.open_from
+  week = List
+      .filled_by(notebook.current.last_week + 1, when => Week(when))
+      .first_where(when => when >= first and product.spending_in(when) != product.spending)
+    else return
+
+  <p class="muted">
+    "It's GH₵{product.spending_in(week)} in {wording.week(week)}, which was reopened. That stays until you change it."
+  </p>
+  <label>
+    <input type="checkbox" checked={edit @is_covered}/>"Use the amount above in every open week"
+  </label>
 }
 
 action delete(id: Int, name: Text) {

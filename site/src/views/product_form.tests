@@ -1,5 +1,5 @@
-import test_tabs { css }
-import ../helpers { open_book, small_book }
+import test_tabs { BrowserTab, css }
+import ../helpers { open_book, reported_book, small_book }
 
 with test_tabs
 
@@ -47,4 +47,50 @@ test "a product is deleted only after a question" {
   tab.click("Delete this product")
   tab.click("Delete")
   expect tab.texts(css("h2")) == ["🧅 Onions"] and tab.texts(css(".index")) == ["120.00"]
+}
+
+fn shares_in(tab: BrowserTab, week: Int) -> List<Text> {
+  tab.type("Week", "{week}")
+  tab.texts(css(".share"))
+}
+
+test "the form says from which week a change applies, and each week shows its own shares" {
+  tab = open_book(reported_book())
+  tab.click("Basket")
+  tab.click("Edit Tomatoes")
+  expect tab.has_text(css("#spending-hint"), "applies from week 3,")
+  expect tab.count(css("input[type=checkbox]")) == 0
+  tab.type(spending, "150")
+  tab.click("Save product")
+  expect shares_in(tab, 1) == ["50.0% of the basket", "50.0% of the basket"]
+  expect shares_in(tab, 2) == ["75.0% of the basket", "25.0% of the basket"]
+}
+
+test "a product that's added later takes no share of a closed week" {
+  tab = open_book(reported_book())
+  tab.click("Basket")
+  tab.click("Add a product")
+  tab.type("Name", "Yam")
+  tab.type(spending, "100")
+  tab.click("Save product")
+  expect shares_in(tab, 1)
+    == ["50.0% of the basket", "50.0% of the basket", "Not in the basket yet"]
+  expect shares_in(tab, 2) == ["25.0% of the basket", "25.0% of the basket", "50.0% of the basket"]
+}
+
+test "reopened weeks keep their spending through a renaming, until she asks for the latest" {
+  var book = reported_book()
+  book.edit_product(1, "Tomatoes", :tomato, 150)
+  book.open_from = 0
+  tab = open_book(book)
+  tab.click("Basket")
+  tab.click("Edit Tomatoes")
+  expect tab.value(spending) == "150" and tab.has_text(css("dialog"), "It's GH₵50 in week 1,")
+  tab.type("Name", "Ntoos")
+  tab.click("Save product")
+  expect shares_in(tab, 1)[0] == "50.0% of the basket"
+  tab.click("Edit Ntoos")
+  tab.click("Use the amount above in every open week")
+  tab.click("Save product")
+  expect shares_in(tab, 1)[0] == "75.0% of the basket"
 }
