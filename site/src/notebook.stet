@@ -1,8 +1,10 @@
 // The open book, which is saved in the browser, and the week that's being looked at.
 import router
 import storage
+import time { YearMonth }
 import extra/undo { History }
 import ./rules/book { Book, FirstDay, Place, Refusal }
+import ./rules/closing
 import ./rules/index
 import ./rules/product { Picture, Spending }
 import ./rules/quotes
@@ -142,6 +144,10 @@ pub fn put_back(place: Place) { change(it => roster.put_back(edit it, place)) }
 pub fn delete_seller(place: Place) { change(it => it.delete_seller(place)) }
 
 pub fn describe(market: Name, first_day: FirstDay) { change(it => it.describe(market, first_day)) }
+
+pub fn close_month(month: YearMonth) { change(it => closing.close(edit it, month)) }
+
+pub fn reopen_month(month: YearMonth) { change(it => closing.reopen(edit it, month)) }
 
 // Puts another book in this one's place.
 pub fn open(other: Book) {

@@ -137,6 +137,8 @@ fn index_line(book: Book, links: [Link], week: Week) -> IndexLine {
   }
 }
 
+type Status = open | closed
+
 data MonthLine {
   month: time.YearMonth,
   figure: Points,
@@ -144,6 +146,8 @@ data MonthLine {
   percent_on_year: Percent?,
   prices_logged: Int,
   prices_filled_in: Int,
+  status: Status,
+  revised_from: Points?,
 }
 
 MonthLine is csv.Csv
@@ -161,6 +165,8 @@ fn month_line(month: Month) -> MonthLine {
     percent_on_year: month.on_year,
     prices_logged: month.logged,
     prices_filled_in: month.filled_in,
+    status: if month.is_closed { :closed } else { :open },
+    revised_from: month.revised_from,
   }
 }
 
