@@ -39,6 +39,7 @@ var earlier_week: Week? = none
 pub live current: Book = @saved.value
 pub live week: Week = min(@earlier_week else @current.last_week, @current.last_week)
 pub live is_latest_week = @week == @current.last_week
+pub live is_closed = @current.is_closed(@week)
 pub live links = index.of(@current)
 pub live unweighed_links = index.without_weighing(@current)
 pub live coverage = quotes.coverage(@current.products, @week)

@@ -79,7 +79,11 @@ pub view DetailsForm(on.close) {
       return
     }
 
-    notebook.describe(market, first_day)
+    notebook.describe(market, first_day) catch refusal {
+      @problem = refusal.message
+      return
+    }
+
     on.close()
   }
 

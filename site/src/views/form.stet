@@ -1,6 +1,8 @@
 // What the page's dialogs have in common.
 import unicode
 import widgets/dialog
+import widgets/toasts
+import ../rules/book { Refusal }
 import ../rules/units { Name }
 
 // A click outside doesn't close it, since that would lose whatever had been typed.
@@ -26,3 +28,5 @@ pub view FormDialog(
 }
 
 pub fn name_from(text: Str) -> Name? { Name.of(unicode.trim(text)) }
+
+pub fn show_refusal(refusal: Refusal) { toasts.show(refusal.message, kind: :error, duration: 10s) }

@@ -45,10 +45,18 @@ view Coverage() {
 
   <p class="coverage muted">
     "{counts.priced.with_noun("price")} logged, {counts.filled} filled in. "
-    if counts.visited < counts.stalls {
+    if notebook.is_closed {
+      <span class="badge success">"Closed"</span>
+    } else if counts.visited < counts.stalls {
       <span class="badge warning">
         "Provisional: {(counts.stalls - counts.visited).with_noun("stall")} not visited"
       </span>
     }
+  </p>
+}
+
+pub view ClosedNote() {
+  <p class="closed muted">
+    "Week {notebook.week + 1} is closed. To change it, reopen {wording.month(notebook.current.month_of(notebook.week))} on the Months screen."
   </p>
 }

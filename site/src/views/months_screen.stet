@@ -3,11 +3,11 @@ import icons { Icon }
 import time { YearMonth }
 import extra/data_table { column }
 import widgets/dialog
-import widgets/toasts
 import ../notebook
 import ../rules/closing
 import ../rules/ledger
 import ../rules/months { Month, Percent }
+import ./form { show_refusal }
 import ./ledger_screen { download }
 import ./wording
 
@@ -58,12 +58,12 @@ view Change(percent: Percent?) {
 }
 
 view Status(month: Month) {
-  if not month.is_closed {
-    <span class="badge">"Open"</span>
-    return
-  }
   <span>
-    <span class="badge success">"Closed"</span>
+    if month.is_closed {
+      <span class="badge success">"Closed"</span>
+    } else {
+      <span class="badge">"Open"</span>
+    }
     if month.revised_from is some(first) {
       " " <span class="badge warning">"Revised from {first}"</span>
     }
@@ -105,7 +105,7 @@ action close(month: YearMonth) {
   detail =
     "Its figure is {found.figure}. {provisional} Nothing can be logged or weighed in a closed week."
   if await dialog.confirm("Close {wording.month(month)}?", detail: detail, accept: "Close it") {
-    notebook.close_month(month) catch refusal { toasts.show(refusal.message, kind: :error) }
+    notebook.close_month(month) catch refusal { show_refusal(refusal) }
   }
 }
 
@@ -114,6 +114,6 @@ action reopen(month: YearMonth) {
 
   detail = "Its weeks can then be changed. If it's closed again at a figure other than its first, it's marked as revised."
   if await dialog.confirm("Reopen {wording.month(month)}?", detail: detail, accept: "Reopen it") {
-    notebook.reopen_month(month) catch refusal { toasts.show(refusal.message, kind: :error) }
+    notebook.reopen_month(month) catch refusal { show_refusal(refusal) }
   }
 }

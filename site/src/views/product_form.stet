@@ -2,6 +2,7 @@
 import icons { Icon }
 import widgets/dialog
 import ../notebook
+import ../rules/book { Refusal }
 import ../rules/product { Picture, Product, Spending }
 import ../rules/units { Week }
 import ./form { FormDialog, name_from }
@@ -55,6 +56,24 @@ view ProductForm(product: read Product?, on.close) {
     on.close()
   }
 
+  action delete(existing: Product) {
+    skip if running
+
+    if existing.stalls.any(stall => notebook.current.has_reported(stall)) {
+      return refuse(Refusal.product_is_reported.message)
+    }
+
+    detail = "All its prices and weighings go too, and past weeks of the index are worked out again without them."
+    if await dialog.confirm(
+      "Delete {existing.name}?",
+      detail: detail,
+      accept: "Delete",
+      is_destructive: true,
+    ) {
+      notebook.delete_product(existing.id) catch refusal { refuse(refusal.message) }
+    }
+  }
+
   <FormDialog
     title={if product is none { "Add a product" } else { "Edit the product" }}
     accept="Save product"
@@ -96,7 +115,7 @@ view ProductForm(product: read Product?, on.close) {
     </fieldset>
     if product is some(existing) {
       <p>
-        <button type="button" class="link danger" on.click={delete(existing.id, existing.name)}>
+        <button type="button" class="link danger" on.click={delete(existing)}>
           "Delete this product"
         </button>
       </p>
@@ -118,18 +137,4 @@ view ReopenedSpending(product: Product, edit is_covered: Bool) {
   <label>
     <input type="checkbox" checked={edit @is_covered}/>"Use the amount above in every open week"
   </label>
-}
-
-action delete(id: Int, name: Text) {
-  skip if running
-
-  detail = "All its prices and weighings go too, and past weeks of the index are worked out again without them."
-  if await dialog.confirm(
-    "Delete {name}?",
-    detail: detail,
-    accept: "Delete",
-    is_destructive: true,
-  ) {
-    notebook.delete_product(id)
-  }
 }

@@ -3,7 +3,8 @@ import ../notebook
 import ../rules/index
 import ../rules/product { Product }
 import ../rules/quotes
-import ./headline { WeeklyChange }
+import ./form { show_refusal }
+import ./headline { ClosedNote, WeeklyChange }
 import ./product_form { AddProductButton, EditProductButton }
 import ./seller_forms { AddSellerButton }
 import ./stall_row { StallRow }
@@ -11,6 +12,7 @@ import ./wording
 
 pub view RoundScreen() {
   <div class="round">
+    if notebook.is_closed { <ClosedNote/> }
     if notebook.coverage.stalls > 0 {
       <Progress/>
     } else {
@@ -34,7 +36,11 @@ view Progress() {
       <progress max={max(counts.stalls, 1)} value={counts.visited}></progress>
     </label>
     <p>
-      if counts.visited < counts.stalls { "Index so far " } else { "Index " }
+      if counts.visited < counts.stalls and not notebook.is_closed {
+        "Index so far "
+      } else {
+        "Index "
+      }
       <b class="figure index">"{index.points(notebook.links[notebook.week].level)}"</b>
       " "
       <WeeklyChange/>
@@ -49,11 +55,13 @@ view ProductSheet(product: Product, levels: List<Int>) {
     <header>
       <h2><span aria-hidden="true">"{product.picture.emoji} "</span>{product.name}</h2>
       <div class="row">
-        if @stalls.any(stall => not stall.entries.has(notebook.week)) {
+        if not notebook.is_closed and @stalls.any(stall => not stall.entries.has(notebook.week)) {
           <button
             class="ghost small"
             aria-label="Mark out of season: {product.name}"
-            on.click={notebook.log_out_of_season(product.id)}
+            on.click={notebook.log_out_of_season(product.id) catch refusal {
+              show_refusal(refusal)
+            }}
           >
             "Mark out of season"
           </button>
@@ -63,9 +71,13 @@ view ProductSheet(product: Product, levels: List<Int>) {
       </div>
     </header>
     if @stalls.is_empty() {
-      <p class="muted">"No sellers in {wording.week(notebook.week)}. Add one to log a price."</p>
+      <p class="muted">
+        "No sellers in {wording.week(notebook.week)}."
+        if not notebook.is_closed { " Add one to log a price." }
+      </p>
     }
-    <ul key={notebook.week}>
+    // What's half typed when another tab closes the week mustn't stay in its field.
+    <ul key={(notebook.week, notebook.is_closed)}>
       for position, stall in product.stalls if stall.is_on_round(notebook.week) {
         <StallRow
           product={product}

@@ -20,6 +20,7 @@ pub view AddSellerButton(product: Product) {
   <button
     class="ghost small"
     aria-label="Add a seller of {product.name}"
+    disabled={notebook.is_closed}
     on.click={@is_open = true}
   >
     <Icon name={icons.plus}/>"Seller"

@@ -7,6 +7,7 @@ import ../notebook
 import ../rules/book { Place }
 import ../rules/product { Product }
 import ../rules/stall { Stall }
+import ./form { show_refusal }
 import ./seller_forms { RenameForm, ReplaceForm }
 
 type Form = replace | rename
@@ -31,9 +32,7 @@ pub view SellerMenu(product: Product, stall: Stall) {
       <MenuItem on.click={notebook.put_back(@place)}>"Put back on the round{@aside}"</MenuItem>
     }
     <MenuItem on.click={@form = :rename}>"Correct the name"</MenuItem>
-    <MenuItem class="danger" on.click={delete(@place, stall.seller)}>
-      "Delete from the book"
-    </MenuItem>
+    <MenuItem class="danger" on.click={delete(@place, stall)}>"Delete from the book"</MenuItem>
   </Menu>
   match @form {
     some(:replace) => <ReplaceForm
@@ -54,16 +53,17 @@ pub view SellerMenu(product: Product, stall: Stall) {
   }
 }
 
-action delete(place: Place, seller: Text) {
+action delete(place: Place, stall: Stall) {
   skip if running
 
+  if notebook.current.has_reported(stall) { return show_refusal(:seller_is_reported) }
   detail = "Their prices and weighings go too, which can change past weeks of the index. To keep those, stop visiting instead."
   if await dialog.confirm(
-    "Delete {seller}?",
+    "Delete {stall.seller}?",
     detail: detail,
     accept: "Delete",
     is_destructive: true,
   ) {
-    notebook.delete_seller(place)
+    notebook.delete_seller(place) catch refusal { show_refusal(refusal) }
   }
 }

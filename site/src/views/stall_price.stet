@@ -7,6 +7,7 @@ import ../rules/product { Product, Weight }
 import ../rules/quotes { Quote }
 import ../rules/stall { Stall }
 import ../rules/units { Measure }
+import ./form { show_refusal }
 import ./wording { cedis, grams }
 
 // A price that's multiplied or divided by more than this may be a slip of the finger.
@@ -69,7 +70,14 @@ pub view Cautions(product: Product, stall: Stall, measure: Measure) {
     weight = stall.weighed_in(other, notebook.week) else continue
     <p class="caution">
       "This week's {grams(weight)} was for the {other.label}, so it isn't used for the {measure.label}. "
-      <button class="link" on.click={notebook.weigh(place, other, none)}>"Rub it out"</button>
+      if not notebook.is_closed {
+        <button
+          class="link"
+          on.click={notebook.weigh(place, other, none) catch refusal { show_refusal(refusal) }}
+        >
+          "Rub it out"
+        </button>
+      }
     </p>
   }
 }

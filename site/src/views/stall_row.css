@@ -26,6 +26,11 @@ h3::before { content: ""; flex: none; box-sizing: border-box; width: 12px; heigh
 .remarks { grid-area: remarks }
 .input { min-width: 0 }
 .weight.due { background: var(--warning-soft) }
+
+/* A closed week is there to be read. */
+.input, :is(input, select):disabled, [aria-pressed=true]:disabled { opacity: 1 }
+.input:has(:disabled), select:disabled { border-color: var(--rule); background-color: var(--paper) }
+
 input { scroll-margin-block: 6rem; font-variant-numeric: tabular-nums }
 
 @media (width < 68rem) {

@@ -6,7 +6,8 @@ import ../rules/product { Product }
 import ../rules/quotes { Quote }
 import ../rules/stall { Entry, Sale, Stall }
 import ../rules/typed
-import ../rules/units { Measure }
+import ../rules/units { Grams, Measure }
+import ./form { show_refusal }
 import ./seller_menu { SellerMenu }
 import ./stall_price { Cautions, KiloPrice }
 
@@ -21,14 +22,14 @@ pub view StallRow(product: Product, stall: Stall, quote: Quote?) {
   live sale = stall.sale_in(notebook.week)
   live last_sale = stall.sale_before(notebook.week).map(it => it.1)
   live measure = @sale?.measure else @chosen else stall.measure_in(notebook.week)
-  live is_due = notebook.needs.any(need => need.place == @place)
+  live is_due = not notebook.is_closed and notebook.needs.any(need => need.place == @place)
 
   fn log(written: Entry?) {
     @problem = none
 
     // Rubbing out a price leaves its measure showing.
     if written is not some(:sold(_)) { @chosen = @measure }
-    notebook.log(@place, written)
+    notebook.log(@place, written) catch refusal { show_refusal(refusal) }
   }
 
   fn enter_price(text: Str) {
@@ -50,10 +51,13 @@ pub view StallRow(product: Product, stall: Stall, quote: Quote?) {
 
   fn enter_weight(text: Str) {
     @problem = none
-    if text.is_blank() { return notebook.weigh(@place, @measure, none) }
-    notebook.weigh(@place, @measure, typed.grams(text) catch mistake {
-      return refuse(text, mistake)
-    })
+    grams: Grams? = if text.is_blank() {
+      none
+    } else {
+      typed.grams(text) catch mistake { return refuse(text, mistake) }
+    }
+
+    notebook.weigh(@place, @measure, grams) catch refusal { show_refusal(refusal) }
   }
 
   fn refuse(text: Str, mistake: typed.Mistake) {
@@ -80,6 +84,7 @@ pub view StallRow(product: Product, stall: Stall, quote: Quote?) {
     <select
       class="measure"
       aria-label="Measure of {@who}"
+      disabled={notebook.is_closed}
       value={@measure}
       on.change={choose(value)}
     >
@@ -120,6 +125,7 @@ view NumberField(saved: Str, on.enter: Text, ...input) {
 
   <input
     inputmode="decimal"
+    disabled={notebook.is_closed}
     value={@typing else saved}
     on.input={@typing = value}
     on.change={
@@ -137,7 +143,7 @@ view Shortcuts(who: Str, entry: Entry?, last_sale: Sale?, on.log: Entry?) {
     <button
       aria-label="Same as last time: {who}"
       aria-pressed={last_sale is some(last) and entry == Entry.sold(last)}
-      disabled={last_sale is none}
+      disabled={last_sale is none or notebook.is_closed}
       on.click={if last_sale is some(last) { on.log(:sold(last)) }}
     >
       "Same"
@@ -145,6 +151,7 @@ view Shortcuts(who: Str, entry: Entry?, last_sale: Sale?, on.log: Entry?) {
     <button
       aria-label="Away: {who}"
       aria-pressed={entry == Entry.away}
+      disabled={notebook.is_closed}
       on.click={on.log(toggled(entry, :away))}
     >
       "Away"
@@ -152,6 +159,7 @@ view Shortcuts(who: Str, entry: Entry?, last_sale: Sale?, on.log: Entry?) {
     <button
       aria-label="None for sale: {who}"
       aria-pressed={entry == Entry.none_for_sale}
+      disabled={notebook.is_closed}
       on.click={on.log(toggled(entry, :none_for_sale))}
     >
       "None"

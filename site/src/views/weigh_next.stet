@@ -6,6 +6,8 @@ import ../notebook
 import ../rules/reweighing { Need }
 import ../rules/typed
 import ../rules/units { Week }
+import ./form { show_refusal }
+import ./headline { ClosedNote }
 import ./wording { grams }
 
 const shown_at_first = 5
@@ -21,6 +23,7 @@ pub view WeighNext() {
 
   <section class="sheet" aria-label="Weigh next" tabindex="-1">
     <header><h2>"Weigh next"</h2><Icon class="muted" name={icons.scale}/></header>
+    if notebook.is_closed { <ClosedNote/> }
     if @needs.is_empty() {
       <p class="muted">"Nothing needs the scale this week."</p>
     }
@@ -49,7 +52,7 @@ view NeedRow(need: Need) {
 
     message = "Saved {grams(weight)} for {@title}."
     saved = @slot
-    notebook.weigh(need.place, need.measure, weight)
+    notebook.weigh(need.place, need.measure, weight) catch refusal { return show_refusal(refusal) }
     _ = @unsaved.swap_remove(saved)
     toasts.show(message, kind: :success)
   }
@@ -59,20 +62,22 @@ view NeedRow(need: Need) {
     <p class="reason" class.urgent={need.reason is :no_weight | :neighbour_changed(_, _, _)}>
       {why(need)}
     </p>
-    <form on.submit={save()}>
-      <span class="input">
-        <input
-          inputmode="decimal"
-          aria-label="Weight of {@title}"
-          placeholder="Weight"
-          value={@text}
-          on.input={@unsaved[@slot] = value}
-        />
-        <span>"g"</span>
-      </span>
-      <button aria-label="Save the weight of {@title}">"Save"</button>
-    </form>
-    if @problem is some(message) { <p class="problem" role="alert">{message}</p> }
+    if not notebook.is_closed {
+      <form on.submit={save()}>
+        <span class="input">
+          <input
+            inputmode="decimal"
+            aria-label="Weight of {@title}"
+            placeholder="Weight"
+            value={@text}
+            on.input={@unsaved[@slot] = value}
+          />
+          <span>"g"</span>
+        </span>
+        <button aria-label="Save the weight of {@title}">"Save"</button>
+      </form>
+      if @problem is some(message) { <p class="problem" role="alert">{message}</p> }
+    }
   </li>
 }
 
