@@ -2,7 +2,7 @@
 import test_tabs { css }
 import ./helpers { open_book }
 import ./rules/book { Book, Place }
-import ./rules/fixtures { add_stall, carry_on, empty_book, sell, tomato_book }
+import ./rules/fixtures { add_stall, carry_on, close_next, empty_book, sell, tomato_book }
 import ./rules/index
 import ./rules/ledger
 import ./rules/reweighing
@@ -50,6 +50,31 @@ test "nor do ten years of going round every measure" with test_tabs {
   expect tab.has_text(css(".story"), "Yaa has gone back to the heap, and is compared with week 1.")
 }
 
+test "a break in her first weeks still counts ten years later" with test_tabs {
+  set_time_limit(120s)
+  var book = tomato_book(["Ama", "Esi"])
+  carry_on(edit book, 519)
+  for week in 1..=519 by 2 { sell(edit book, fixtures.ama, week, 20, :bowl) }
+  book.stall(fixtures.ama).weigh(:heap, 0, 1000)
+  book.stall(fixtures.ama).weigh(:bowl, 3, 2000)
+  expect open_book(book).texts(css(".index")) == ["100.00"]
+}
+
+test "all but the last of ten years' months can be closed" with test_tabs {
+  set_time_limit(120s)
+  var book = tomato_book(["Ama"])
+  carry_on(edit book, 519)
+  for _ in 0..118 { close_next(edit book) }
+  tab = open_book(book)
+  tab.click("Months")
+  tab.click("Close January 2036")
+  tab.click("Close it")
+  expect tab.texts(css("tbody tr:nth-child(-n+2) > :is(:first-child, :last-child)"))
+    == ["February 2036", "Open", "January 2036", "Closed"]
+  tab.click("Months as CSV")
+  expect tab.downloads()[0].text().lines().size == 121
+}
+
 test "a shrink that was followed ten years ago isn't followed again" with test_tabs {
   set_time_limit(120s)
   var book = tomato_book(["Ama", "Esi", "Yaa"])
@@ -80,6 +105,22 @@ test "the dearest and the cheapest kilo can follow each other" with test_tabs {
   tab.click("Index")
   tab.click("Earlier week")
   expect tab.texts(css(".index")) == ["100.00"]
+}
+
+test "so can the dearest and the cheapest month" with test_tabs {
+  var book = empty_book(13)
+  ama = add_stall(edit book, book.add_product("Saffron", :basket, 10_000), "Ama", [])
+  starts_dear = each(true, false)
+  for week in 0..=13 {
+    is_dear = (week == 0 or week > 8) == starts_dear
+    sell(edit book, ama, week, if is_dear { 100_000 } else { 0.01 })
+    book.stall(ama).weigh(:heap, week, if is_dear { 1 } else { 200_000 })
+  }
+
+  close_next(edit book)
+  tab = open_book(book)
+  tab.click("Months")
+  expect tab.count(css("tbody tr")) == 4
 }
 
 test "any book that a backup could hold can be worked out" (book: Book) {
