@@ -78,6 +78,22 @@ pub proof fn follows_the_rule(product: Product, stall: Stall, week: Week) {
     is_broken = any between in since + 1..week { is_cut_off(product, stall, between) }
     found.since == if is_by_weight and not is_broken { latest } else { since }
   }
+
+  if stall.sale_in(week) is some(now) and stall.sale_by(now.measure, week) is some((since, _)) {
+    finds_any_break(product, stall, since, week)
+  }
+}
+
+proof fn finds_any_break(product: Product, stall: Stall, since: Week, week: Week) {
+  require since < week and stall.sale_in(since) is not none
+  claim (since < last_break(stall, week))
+    == any between in since + 1..week { is_cut_off(product, stall, between) }
+
+  if since + 1 < week {
+    finds_any_break(product, stall, since, week - 1)
+    prove is_break(stall, week - 1, last_break(stall, week - 1))
+      == is_cut_off(product, stall, week - 1)
+  }
 }
 
 pub spec fn chosen_sale(stall: Stall, measure: Measure, week: Week) -> (Week, Sale)? {

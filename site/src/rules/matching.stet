@@ -48,8 +48,16 @@ pub fn weekly_comparisons(product: Product, last_week: Week) -> List<List<Compar
 }
 
 fn comparisons_given(product: Product, week: Week, breaks: [List<Int>]) -> List<Comparison> {
+  proved require breaks.size == product.stalls.size and every at, stall in product.stalls {
+    week < breaks[at].size and breaks[at][week] == going_back.last_break(stall, week)
+  }
+
+  claim result == comparisons(product, week)
+
   var all = List<Comparison>()
   for at, stall in product.stalls {
+    invariant all == product.stalls[..at].filter_map(it => compare(product, it, week))
+
     if compare_given(product, stall, week, breaks[at][week]) is some(found) { all.push(found) }
   }
 
