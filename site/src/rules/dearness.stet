@@ -89,14 +89,14 @@ pub proof fn is_ignored(a: Book, b: Book, sellers: [List<Dearness>]) {
 // The rest is the proof. The same weighings find changes, so the same ones are lent and followed.
 // Each comparison then sets two amounts of one scale against each other, and the scale cancels.
 
-spec fn are_alike(a: Comparison, b: Comparison) -> Bool {
+pub spec fn are_alike(a: Comparison, b: Comparison) -> Bool {
   a.seller == b.seller
     and a.since == b.since
     and own_change(a) == own_change(b)
     and tag_change(a) == tag_change(b)
 }
 
-spec fn are_all_alike(a: [Comparison], b: [Comparison]) -> Bool {
+pub spec fn are_all_alike(a: [Comparison], b: [Comparison]) -> Bool {
   a.size == b.size and every at in 0..a.size { are_alike(a[at], b[at]) }
 }
 

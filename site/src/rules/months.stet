@@ -62,8 +62,10 @@ pub fn weeks_in(book: Book, month: YearMonth) -> (Int, Int) {
 pub fn figure(book: Book, links: [Link], month: YearMonth) -> Points? {
   (first, end) = weeks_in(book, month)
   if end <= first { return none }
-  mean(links[first..end].map(link => points(link.level)))
+  mean(shown(links[first..end]))
 }
+
+pub fn shown(links: [Link]) -> List<Points> { links.map(link => points(link.level)) }
 
 fn mean(figures: [Points]) -> Points {
   require figures.size > 0
