@@ -2,6 +2,8 @@
 import json { Json }
 import time
 import unicode
+import ./closed_weeks { share_closed_weeks }
+import ./early_weeks { has_no_part }
 import ./index { Points }
 import ./product { Picture, Product, Spending }
 import ./stall { Entry, Stall }
@@ -41,6 +43,8 @@ pub table Refusal     | message: Str {
 // Reads a saved book. The page finds things by their ids, so it refuses one in which two share one.
 // It also refuses one in which the latest week is closed, or part of a month is.
 pub fn read(text: Str) -> Book? {
+  claim if result is some(found) { found.open_from <= found.last_week }
+
   book = try json.try_decode<Book>(text)
   is_sound = are_distinct(book.products.map(product => product.id))
     and book.products.all(product => are_distinct(product.stalls.map(stall => stall.id)))
@@ -68,6 +72,10 @@ pub fn Book.check_open(self, week: Week) {
 }
 
 pub fn Book.describe(edit self, market: Name, first_day: FirstDay) {
+  claim share_closed_weeks(old self, self, :nothing)
+  claim fails == (first_day != old @first_day and @open_from > 0)
+  claim if succeeds and first_day != old @first_day { @first_figures.is_empty() }
+
   if first_day != @first_day {
     if @open_from > 0 { fail Refusal.first_day_is_fixed }
     (@first_day, @first_figures) = (first_day, Map())
@@ -77,6 +85,8 @@ pub fn Book.describe(edit self, market: Name, first_day: FirstDay) {
 }
 
 pub fn Book.open_next_week(edit self) {
+  claim share_closed_weeks(old self, self, :nothing)
+
   @last_week = Week.of(@last_week + 1) else fail Refusal.book_is_full
 }
 
@@ -107,12 +117,20 @@ pub fn Book.stall(self, place: Place) -> edit Stall fails Refusal {
 }
 
 pub fn Book.log(edit self, place: Place, week: Week, entry: Entry?) {
+  claim share_closed_weeks(old self, self, :nothing)
+  claim if (old self).position(place) returns (product_at, stall_at) {
+    fails == @is_closed(week)
+      and (fails or @products[product_at].stalls[stall_at].entries.get(week) == entry)
+  }
+
   @check_open(week)
   @stall(place).log(week, entry)
 }
 
 // Marks each of a product's stalls that has no entry yet as having none for sale.
 pub fn Book.log_out_of_season(edit self, product_id: Int, week: Week) {
+  claim share_closed_weeks(old self, self, :nothing)
+
   @check_open(week)
   for edit stall in @products[@product_position(product_id)].stalls {
     if stall.is_on_round(week) and not stall.entries.has(week) { stall.log(week, :none_for_sale) }
@@ -121,6 +139,12 @@ pub fn Book.log_out_of_season(edit self, product_id: Int, week: Week) {
 
 // Returns the new product's id.
 pub fn Book.add_product(edit self, name: Name, picture: Picture, spending: Spending) -> Int {
+  claim if fails {
+    identical(self, old self)
+  } else {
+    share_closed_weeks(old self, self, :product(old @products.size))
+  }
+
   if @products.any(other => is_same_name(other.name, name)) { fail Refusal.product_exists }
   id = next_id(@products.map(product => product.id))
   @products.push(Product { id, name, picture, spending, added: @open_from })
@@ -129,6 +153,14 @@ pub fn Book.add_product(edit self, name: Name, picture: Picture, spending: Spend
 
 // A new spending applies to every open week. With none, each week keeps its own.
 pub fn Book.edit_product(edit self, id: Int, name: Name, picture: Picture, spending: Spending?) {
+  claim share_closed_weeks(old self, self, :nothing)
+  claim if succeeds and (old self).product_position(id) returns at {
+    every week: Week {
+      was = (old self).products[at].spending_in(week)
+      @products[at].spending_in(week) == if @is_closed(week) { was } else { spending else was }
+    }
+  }
+
   is_taken = @products.any(other => other.id != id and is_same_name(other.name, name))
   if is_taken { fail Refusal.product_exists }
   edit product = @products[@product_position(id)]
@@ -147,6 +179,15 @@ pub fn Book.share(self, product: Product, week: Week) -> F64? {
 pub fn Book.has_reported(self, stall: Stall) -> Bool { stall.has_part_before(@open_from) }
 
 pub fn Book.delete_product(edit self, id: Int) {
+  claim match (old @products).find_where(product => product.id == id) {
+    some(at) if succeeds => share_closed_weeks(self, old self, :product(at))
+    else => identical(self, old self)
+  }
+
+  claim if (old self).product_position(id) returns at {
+    succeeds == every stall in (old @products)[at].stalls { has_no_part(stall, @open_from) }
+  }
+
   at = @products.find_where(product => product.id == id) else return
   if @products[at].stalls.any(stall => @has_reported(stall)) { fail Refusal.product_is_reported }
   _ = @products.remove(at)
@@ -166,6 +207,13 @@ pub fn Book.add_seller(
   measure: Measure,
   week: Week,
 ) -> Place {
+  claim if fails { identical(self, old self) }
+  claim if succeeds and (old self).product_position(product_id) returns at {
+    share_closed_weeks(old self, self, :stall(at, (old @products)[at].stalls.size))
+  }
+
+  claim if (old self).is_closed(week) { fails }
+
   @check_open(week)
   edit product = @products[@product_position(product_id)]
   stall = new_stall(product, seller, measure, week)
@@ -175,6 +223,8 @@ pub fn Book.add_seller(
 }
 
 pub fn Book.rename_seller(edit self, place: Place, seller: Name) {
+  claim share_closed_weeks(old self, self, :nothing)
+
   stalls = @products[@product_position(place.product)].stalls
   is_taken = stalls.any(other => other.id != place.stall and is_same_name(other.seller, seller))
   if is_taken { fail Refusal.seller_exists }
@@ -182,6 +232,12 @@ pub fn Book.rename_seller(edit self, place: Place, seller: Name) {
 }
 
 pub fn Book.delete_seller(edit self, place: Place) {
+  claim if fails or (old self).position(place) fails { identical(self, old self) }
+  claim if (old self).position(place) returns (product_at, stall_at) {
+    succeeds == has_no_part((old @products)[product_at].stalls[stall_at], @open_from)
+      and (fails or share_closed_weeks(self, old self, :stall(product_at, stall_at)))
+  }
+
   product_at = @product_position(place.product)
   at = @products[product_at].stalls.find_where(stall => stall.id == place.stall) else return
   if @has_reported(@products[product_at].stalls[at]) { fail Refusal.seller_is_reported }

@@ -1,5 +1,6 @@
-// Proves that what has been reported stays as it was. Each change to a book claims
-// `keeps_closed_weeks`, and the proofs here say what follows from that.
+// Proves that what has been reported stays as it was. Each change to a book claims that the books
+// before and after it `share_closed_weeks`, and the proofs here say what follows from that. They
+// take the latest week to be open, which `book.read` checks and `closing.close` keeps.
 import time { YearMonth }
 import ./book { Book }
 import ./dearness { are_all_alike }
@@ -29,9 +30,9 @@ spec fn stall_gap(extra: Extra, at: Int) -> Size? {
 
 // Whether the same weeks are closed in both, and have the same written in them. What's extra in `b`
 // had no part in them.
-pub spec fn agree(a: Book, b: Book, extra: Extra) -> Bool {
+pub spec fn share_closed_weeks(a: Book, b: Book, extra: Extra) -> Bool {
   a.open_from == b.open_from
-    and (a.open_from <= a.last_week) == (b.open_from <= b.last_week)
+    and a.last_week <= b.last_week
     and (a.open_from == 0 or (a.first_day == b.first_day and a.first_figures == b.first_figures))
     and (match product_gap(extra) {
       some(at) => at < b.products.size == a.products.size + 1
@@ -48,15 +49,9 @@ pub spec fn agree(a: Book, b: Book, extra: Extra) -> Bool {
     }
 }
 
-// A book's latest week is open, as `book.read` checks, and each change keeps it so.
-pub spec fn keeps_closed_weeks(before: Book, after: Book) -> Bool {
-  before.open_from > before.last_week
-    or any extra: Extra { agree(before, after, extra) or agree(after, before, extra) }
-}
-
 // A closed week has the same index, and each product the same part in it.
 pub proof fn same_index(a: Book, b: Book, extra: Extra) {
-  require agree(a, b, extra) and a.open_from <= a.last_week
+  require share_closed_weeks(a, b, extra) and a.open_from <= a.last_week
   claim if index.of(a) returns one {
     if index.of(b) returns other {
       are_all_same(one[..a.open_from], other[..a.open_from], product_gap(extra), a.products.size)
@@ -89,7 +84,7 @@ pub proof fn same_index(a: Book, b: Book, extra: Extra) {
 
 // A closed month has the same figure.
 pub proof fn same_figure(a: Book, b: Book, extra: Extra, month: YearMonth) {
-  require agree(a, b, extra) and 0 < a.open_from <= a.last_week
+  require share_closed_weeks(a, b, extra) and 0 < a.open_from <= a.last_week
   claim if months.weeks_in(a, month).1 <= a.open_from {
     if index.of(a) returns one {
       if index.of(b) returns other {
@@ -112,7 +107,7 @@ pub proof fn same_figure(a: Book, b: Book, extra: Extra, month: YearMonth) {
 
 // Each stall has the same price in a closed week, with the same mark and the same weight.
 pub proof fn same_quote(a: Book, b: Book, extra: Extra, at: Size, position: Size, week: Week) {
-  require agree(a, b, extra) and week < a.open_from <= a.last_week
+  require share_closed_weeks(a, b, extra) and week < a.open_from <= a.last_week
   require at < a.products.size and position < a.products[at].stalls.size
 
   spec new_at = moved(at, product_gap(extra))
@@ -172,7 +167,7 @@ spec fn tells_the_same(a: [Evidence], b: [Evidence], gap: Size?) -> Bool {
 }
 
 proof fn same_evidence(a: Book, b: Book, extra: Extra, week: Week) {
-  require agree(a, b, extra) and week < a.open_from
+  require share_closed_weeks(a, b, extra) and week < a.open_from
   claim tells_the_same(index.evidence_in(a, week), index.evidence_in(b, week), product_gap(extra))
 
   gap = product_gap(extra)

@@ -1,5 +1,6 @@
 // Replaces one seller with another, and proves that the index takes no notice.
 import ./book { Book, Place, Refusal, is_same_name, new_stall }
+import ./closed_weeks { share_closed_weeks }
 import ./index
 import ./matching { compare, comparisons }
 import ./product { Product }
@@ -14,6 +15,12 @@ pub fn replace_seller(edit book: Book, place: Place, newcomer: Newcomer) {
   // Every week's index stays just as it was, whatever she charges and whatever her measure weighs.
   claim index.of(book) == index.of(old book)
   claim if fails { identical(book, old book) }
+
+  claim if succeeds
+      and not book.is_closed(book.last_week)
+      and (old book).position(place) returns (at, _) {
+    share_closed_weeks(old book, book, :stall(at, (old book).products[at].stalls.size))
+  }
 
   // It's accepted whenever it's proper, and the handover does happen.
   claim if (old book).position(place) returns (product_at, stall_at) {

@@ -1,5 +1,6 @@
 // Takes a seller off the round, or puts her back, without rewriting the weeks that have gone by.
 import ./book { Book, Place }
+import ./closed_weeks { share_closed_weeks }
 import ./index
 import ./matching { compare, comparisons }
 import ./product { Product }
@@ -9,6 +10,8 @@ import ./units { Week }
 
 // Stops the visits to a seller who's on the round in the book's latest week.
 pub fn stop_visiting(edit book: Book, place: Place) {
+  claim book.is_closed(book.last_week) or share_closed_weeks(old book, book, :nothing)
+
   claim if (old book).position(place) returns (product_at, stall_at) {
     was = (old book).products[product_at].stalls[stall_at]
     now = book.products[product_at].stalls[stall_at]
@@ -35,6 +38,8 @@ pub fn stop_visiting(edit book: Book, place: Place) {
 
 // Puts a seller back on the round, from the book's latest week on.
 pub fn put_back(edit book: Book, place: Place) {
+  claim book.is_closed(book.last_week) or share_closed_weeks(old book, book, :nothing)
+
   // Only a backup that was edited by hand can have a price for a seller who's off the round.
   claim if (old book).position(place) returns (product_at, stall_at) {
     was = (old book).products[product_at].stalls[stall_at]

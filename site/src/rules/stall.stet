@@ -1,4 +1,5 @@
 // A stall is one seller's trade in one product, with all that the collector has written about it.
+import ./early_weeks { has_no_part }
 import ./units { Grams, Measure, Name, Price, Week }
 
 pub data Sale { price: Price, measure: Measure }
@@ -37,6 +38,8 @@ pub fn Stall.is_leaving(self, week: Week) -> Bool {
 // Whether she was on the round before this week. A backup that was edited by hand can also have her
 // weighed while she's off it, and others may borrow that weight.
 pub fn Stall.has_part_before(self, week: Week) -> Bool {
+  claim result == not has_no_part(self, week)
+
   for earlier in 0..week {
     if @is_on_round(earlier) { return true }
   }

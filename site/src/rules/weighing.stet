@@ -1,5 +1,6 @@
 // Enters a weighing, and proves that a seller's first one is only a starting point.
 import ./book { Book, Place }
+import ./closed_weeks { share_closed_weeks }
 import ./going_back { chosen_sale, same_earlier_sale }
 import ./index
 import ./matching { borrows_until, compare, comparisons }
@@ -10,6 +11,8 @@ import ./units { Grams, Measure, Week }
 
 // Writes a week's weighing of a measure at one stall, or rubs it out.
 pub fn enter(edit book: Book, place: Place, measure: Measure, week: Week, grams: Grams?) {
+  claim share_closed_weeks(old book, book, :nothing)
+
   claim if (old book).position(place) returns (product_at, stall_at) {
     fails == (old book).is_closed(week)
       and (fails or book.products[product_at].stalls[stall_at].weighed_in(measure, week) == grams)
