@@ -99,7 +99,6 @@ pub proof fn same_figure(a: Book, b: Book, extra: Extra, month: YearMonth) {
   (first, end) = months.weeks_in(a, month)
   if first < end <= a.open_from and index.of(a) returns one {
     if index.of(b) returns other {
-      prove months.weeks_in(b, month) == (first, end)
       prove months.shown(one[first..end]) == months.shown(other[first..end])
     }
   }
@@ -198,7 +197,6 @@ proof fn same_link(
   claim are_same(one, other, gap, a.size)
 
   same_spending(a, b, gap, a.size)
-  prove compared_spending(a) == compared_spending(b)
   prove every at in 0..a.size {
     (hers, same) = (one.strands[at], other.strands[moved(at, gap)])
     hers.contribution == same.contribution and hers.own == same.own and hers.counted == same.counted
@@ -215,9 +213,6 @@ proof fn same_spending(a: [Evidence], b: [Evidence], gap: Size?, count: Size) {
   claim compared_spending(a[..count]) == compared_spending(b[..moved(count, gap)])
 
   if count > 0 { same_spending(a, b, gap, count - 1) }
-  if gap == count {
-    prove compared_spending(b[..count + 1]) == compared_spending(b[..count])
-  }
 }
 
 proof fn same_contributions(a: [Strand], b: [Strand], gap: Size?, count: Size) {
@@ -230,7 +225,6 @@ proof fn same_contributions(a: [Strand], b: [Strand], gap: Size?, count: Size) {
   claim contributed(a[..count]) == contributed(b[..moved(count, gap)])
 
   if count > 0 { same_contributions(a, b, gap, count - 1) }
-  if gap == count { prove contributed(b[..count + 1]) == contributed(b[..count]) }
 }
 
 proof fn same_sums(

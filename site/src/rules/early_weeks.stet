@@ -101,11 +101,8 @@ proof fn same_first_comparisons(
     same_comparison(a, b, gap, until, count - 1, week)
   }
 
-  if gap == count {
-    prove compare(b, b.stalls[count], week) is none
-    prove b.stalls[..count + 1].filter_map(stall => compare(b, stall, week))
-      == b.stalls[..count].filter_map(stall => compare(b, stall, week))
-  }
+  // The extra stall wasn't on the round, so it adds nothing to the list.
+  if gap == count { prove compare(b, b.stalls[count], week) is none }
 }
 
 proof fn same_comparison(a: Product, b: Product, gap: Size?, until: Week, at: Size, week: Week) {
@@ -146,12 +143,9 @@ proof fn same_lender(
 
   prove every at in 0..a.stalls.size {
     a.stalls[at].weighing(measure, week) == b.stalls[moved(at, gap)].weighing(measure, week)
-  } by {
-    same_history(a.stalls[at], b.stalls[moved(at, gap)], until)
   }
 
   if b.lender(measure, week) is some(at) {
-    prove gap != at
     was = if gap is some(added) and added < at { at - 1 } else { at }
     prove moved(was, gap) == at and a.stalls[was].has_weighed(measure, week)
   }
@@ -160,8 +154,6 @@ proof fn same_lender(
 proof fn same_finding(a: Stall, b: Stall, until: Week, measure: Measure, week: Week) {
   require stalls_agree(a, b, until) and week < until
   claim a.found_change(measure, week) == b.found_change(measure, week)
-
-  same_history(a, b, until)
 }
 
 proof fn same_lenders_change(
@@ -187,8 +179,6 @@ proof fn same_lenders_change(
     same_history(hers, same, until)
     prove every when in 0..until {
       hers.found_change(measure, when) == same.found_change(measure, when)
-    } by {
-      same_finding(hers, same, until, measure, when)
     }
 
     prove hers.last_change(measure, since, week) == same.last_change(measure, since, week)
@@ -240,7 +230,6 @@ proof fn same_already_in(
     same_already_in(a, b, gap, until, at, measure, week - 1)
     same_history(hers, same, until)
     same_findings(a, b, gap, until, measure, week)
-    prove hers.has_sold_before(measure, week) == same.has_sold_before(measure, week)
     if hers.sale_by(measure, week) is some((since, _)) {
       same_lenders_change(a, b, gap, until, measure, since, week)
     }
