@@ -11,7 +11,7 @@ import ./units { Measure, Week }
 pub spec fn stalls_agree(a: Stall, b: Stall, until: Week) -> Bool {
   a.id == b.id and a.joined == b.joined and every week in 0..until {
     a.is_on_round(week) == b.is_on_round(week)
-      and a.sale_in(week) == b.sale_in(week)
+      and a.entries.get(week) == b.entries.get(week)
       and every measure: Measure { a.weighed_in(measure, week) == b.weighed_in(measure, week) }
   }
 }
