@@ -45,8 +45,23 @@ when she's on the round or leaving, which the claims take from the code.
 
 **While a month is closed, nothing that's done in the book changes its figure, or its weeks' index,
 prices, weights and filled-in marks.**
+- Proved, for each change that the page makes to a book: it keeps what was written for the closed
+  weeks, their spending and the first day. Whoever is added or deleted had no part in them.
+- Proved to follow from that: each closed week has exactly the same index, each stall has the same
+  price, weight and mark in it, and each closed month has the same figure.
+- Proved: an entry or a weighing at one of the book's stalls is refused just when its week is closed,
+  and a deletion just when a closed week rests on it. A new spending goes to every open week and
+  those to come.
+- Only tested: that the page makes no other change, that a second tab is held to all this, Undo, and
+  that a closed month keeps its counts of prices and its index from price tags alone.
 
 **Closing or reopening a month never by itself changes a figure.**
+- Proved: every entry, every week's index and every month's figure is as it was, and the latest week
+  stays open. A month's first closing keeps its figure, and no later closing or reopening replaces it.
+- Proved: the mean of a list of figures, and the change from one to another, are rounded to the
+  nearest, with halves away from zero.
+- Only tested: which weeks are a month's, which months it's compared with, which can be closed or
+  reopened, the mark on a revised one, the shares, and the screen and its CSV.
 
 **Replacing a seller with a dearer one never by itself raises the index.**
 - Proved: Replace leaves the index of every week in the book exactly as it was, whatever the newcomer
@@ -108,8 +123,8 @@ to that measure from a weighed one, since it may let the two be compared by weig
 
 **The index moves as far as its sellers did, and says why.**
 - Proved, to a few billionths for each product: a product moves by the mean of its compared sellers'
-  changes, less what's taken off for each, and adds to the index by its share of the spending on
-  the products that were compared. One with no seller to compare moves as the basket does. So the
+  changes, less what's taken off for each, and adds to the index by its share of that week's spending
+  on the products that were compared. One with no seller to compare moves as the basket does. So the
   index never moves further than the seller who moved furthest.
 - Proved: price tags, sizes and fill-ins each get their own part of a product's move, and the points
   that are worked out for a week add up to the change in the index, to the hundredth.
@@ -121,8 +136,10 @@ the right kind of reason, in that rule's order. Which neighbour it names is only
 
 The index, its explanation, the ledger and Weigh next are also compared with plain models on drawn
 markets. Those have several products and twelve weeks, in which sellers borrow, join, leave, come
-back, miss weeks, change measure and are replaced. Page tests read back the figures, lists and charts
-against answers worked out by hand, and try the marks and the fields on drawn markets.
+back, miss weeks, change measure and are replaced, and the spending changes. The months have a plain
+model too, and every kind of change is tried at random on markets with closed months. Page tests read
+back the figures, lists and charts against answers worked out by hand, and try the marks and the
+fields on drawn markets.
 
 ## What the brief left open
 
@@ -201,6 +218,9 @@ In the examples, everyone starts at GH₵20 for a heap of 1,000 g.
 - **Once the spending differs between weeks,** the index needn't return to 100.00 when the prices do.
   Tomatoes go to GH₵25 while they're half of the basket, and back to GH₵20 when they're three
   quarters of it. The index ends at 94.57.
+- **What can still change in a closed week** is no part of a figure. Deleting a product that had no
+  seller then gives its share to the others. If a seller is stopped in the week after, she's marked as
+  leaving in it, and drops off its Weigh next.
 - **Sizes.** A book has 520 weeks, prices up to GH₵100,000, weights up to 200 kg, and a fixed list of
   fifteen measures.
 
