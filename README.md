@@ -7,6 +7,13 @@ by weight, and shows how much of a rise the price tags alone would have missed.
 It runs in the browser with no server, and keeps the book in that browser. It's written in Stet,
 whose pages are experimental, and has been tried only in Chromium.
 
+## Open question for the owner
+
+**Is it right that Use for the others passes over a seller of another measure?** It was asked to give
+the weight to the product's other sellers, but a weighing applies only to the measure that was
+weighed. So Ama's 1,600 g olonka doesn't go to Esi, who sells by the margarine tin, and the page says
+why. Esi doesn't get it as the weight of an olonka either.
+
 ## Using it
 
 It opens on a sample with made-up prices. **Start your own book** when you've seen enough.
@@ -15,6 +22,9 @@ It opens on a sample with made-up prices. **Start your own book** when you've se
   it, or press Same, Away or None. A field is saved when you leave it, or leave the page. A seller's
   menu has Replace, which advises logging a price first if she has none this week. **New week** opens
   the next round.
+- **Use for the others** is on a seller's row once she has a weight in the week that's showing. It
+  enters that weight for the product's other sellers, and says who got it, and who was passed over and
+  why. One Undo takes back the whole press.
 - **Index** has the figure, why it moved, the measure that has shrunk most, and what to weigh next.
   A weight that's typed there waits for Save. Click or drag on a chart to turn to another week.
 - **Basket** charts each seller's price for a kilo, and **Ledger** lists every price and gives CSVs.
@@ -170,6 +180,11 @@ fields on drawn markets.
   or among those, who was added first. If nobody on the round has had it weighed, the seller whose
   weighing is the latest lends, and on a tie the one who was added last. With no weight at all, her
   price still counts, as if her measure hadn't changed.
+- **Use for the others** gives the weight in a seller's field to those on that week's round, as if it
+  were typed at each stall. It's then each one's own weighing, and one who wasn't visited still isn't.
+  It passes over a seller who already has a weight that week, in any measure, who is marked Away or
+  None, or whose row shows another measure. With no price yet, that's the measure that has been chosen
+  there, or else her last. It isn't offered in a closed week, or when nobody would get the weight.
 - **A first weighing** is only a starting point, since her heap may always have been smaller. In that
   week she's still compared as if she were unweighed. Her price for a kilo uses her own weight at
   once, and her own weighings count in the index from the next week on. If she has no price that
