@@ -10,6 +10,7 @@ import ./ledger { Line }
 import ./months { Month }
 import ./replacement { Newcomer, replace_seller }
 import ./roster
+import ./sharing
 import ./stall { Sale }
 import ./units { Cedis, Measure }
 import ./weighing
@@ -32,7 +33,7 @@ fn report_of(book: Book) -> Report {
   }
 }
 
-const kinds_of_change = 14
+const kinds_of_change = 15
 
 // Any week and any seller may be chosen, whether or not the page would offer them.
 fn change_anything(edit rng: Rng, edit book: Book, kind: Int, name: Str) fails Refusal {
@@ -60,6 +61,13 @@ fn change_anything(edit rng: Rng, edit book: Book, kind: Int, name: Str) fails R
     10 => roster.stop_visiting(edit book, place)
     11 => roster.put_back(edit book, place)
     12 => book.delete_seller(place)
+    13 => {
+      // It takes a weight to share, so it goes to a week in which the product has one.
+      weighed = product.stalls.flat_map(it => (it.weights.get(measure) else Map()).keys())
+      when = rng.choice(weighed) else return
+      giver = product.stalls.first_where(it => it.weighed_in(measure, when) is not none) else return
+      _ = sharing.share(edit book, Place { ..place, stall: giver.id }, measure, when, Map())
+    }
     else => book.describe(name, book.day_of(rng.below(2)))
   }
 }

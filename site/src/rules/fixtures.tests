@@ -46,9 +46,10 @@ pub fn close_next(edit book: Book) {
   closing.close(edit book, closing.closable(book) else panic("no month can be closed"))
 }
 
-// The sellers in `tomato_book`, in the order that they join.
+// The sellers in `tomato_book` and `book_g`, in the order that they join.
 pub const ama = Place { product: 1, stall: 1 }
 pub const esi = Place { product: 1, stall: 2 }
+pub const yaa = Place { product: 1, stall: 3 }
 
 // Returns week 0 of a book in which each seller asks GH₵20 for a heap of tomatoes.
 pub fn tomato_book(sellers: [Str]) -> Book {
@@ -126,6 +127,18 @@ pub fn book_a() -> Book {
   onions = book.add_product("Onions", :onion, 50)
   _ = add_stall(edit book, tomatoes, "Ama", [20, 25, 25, 30, 30, 30, 30])
   _ = add_stall(edit book, onions, "Abu", [10, 10, 12, 12, 12, 0, 15])
+  book
+}
+
+// Each seller asks GH₵20 for an olonka of gari in every week, and it weighs 2,000 g in week 0.
+pub fn book_g(last_week: Week = 1, sellers: [Str] = ["Ama", "Esi", "Yaa"]) -> Book {
+  var book = empty_book(last_week)
+  gari = book.add_product("Gari", :gari, 50)
+  for seller in sellers {
+    place = add_stall(edit book, gari, seller, List.filled(last_week + 1, 20), measure: :olonka)
+    book.stall(place).weigh(:olonka, 0, 2000)
+  }
+
   book
 }
 

@@ -50,7 +50,7 @@ pub fn enter(edit book: Book, place: Place, measure: Measure, week: Week, grams:
   }
 }
 
-fn weigh(edit product: Product, at: Size, measure: Measure, week: Week, grams: Grams?) {
+pub fn weigh(edit product: Product, at: Size, measure: Measure, week: Week, grams: Grams?) {
   require at < product.stalls.size
   claim identical(product, Product { ..old product, stalls: product.stalls })
   claim product.stalls[at].weighed_in(measure, week) == grams
