@@ -3,6 +3,7 @@ import ../notebook
 import ../rules/index
 import ../rules/product { Product }
 import ../rules/quotes
+import ../rules/sharing { Chosen }
 import ./form { show_refusal }
 import ./headline { ClosedNote, WeeklyChange }
 import ./product_form { AddProductButton, EditProductButton }
@@ -77,14 +78,30 @@ view ProductSheet(product: Product, levels: List<Int>) {
       </p>
     }
     // What's half typed when another tab closes the week mustn't stay in its field.
-    <ul key={(notebook.week, notebook.is_closed)}>
-      for position, stall in product.stalls if stall.is_on_round(notebook.week) {
-        <StallRow
-          product={product}
-          stall={stall}
-          quote={quotes.quote(product, position, notebook.week, levels)}
-        />
-      }
-    </ul>
+    <StallList key={(notebook.week, notebook.is_closed)} product={product} levels={levels}/>
   </section>
+}
+
+view StallList(product: Product, levels: List<Int>) {
+  // A measure that's chosen before its price has nowhere to be saved yet.
+  var chosen: Chosen = Map()
+  live ids = product.stalls_on_round(notebook.week).map(stall => stall.id)
+
+  // A choice goes with its row, since a deleted seller's id can be given to the next one.
+  task forget_those_gone {
+    restart on @ids
+
+    @chosen.retain((id, _) => @ids.has(id))
+  }
+
+  <ul>
+    for position, stall in product.stalls if stall.is_on_round(notebook.week) {
+      <StallRow
+        product={product}
+        stall={stall}
+        quote={quotes.quote(product, position, notebook.week, levels)}
+        chosen={edit @chosen}
+      />
+    }
+  </ul>
 }

@@ -96,6 +96,22 @@ test "a measure can be chosen before its price, and isn't carried to another wee
   expect tab.value("Measure of Esi's tomatoes") == "heap"
 }
 
+test "nor is it carried to another product, or to a seller who's added after hers is deleted" {
+  tab = open_round()
+  tab.click("Away: Ama's tomatoes")
+  tab.type("Measure of Ama's tomatoes", "crate")
+  tab.type("Measure of Esi's tomatoes", "basket")
+  tab.click("Away: Abu's onions")
+  tab.click("More for Esi's tomatoes")
+  tab.click("Delete from the book")
+  tab.click("Delete")
+  tab.click("Add a seller of Tomatoes")
+  enter(tab, "Seller's name", "Yaa")
+  expect ["Ama's tomatoes", "Yaa's tomatoes", "Abu's onions"].map(
+    who => tab.value("Measure of {who}")
+  ) == ["crate", "heap", "bowl"]
+}
+
 test "a price that's typed and left goes into the week that it was typed in" {
   tab = open_round()
   tab.type("Price of Abu's onions", "15")

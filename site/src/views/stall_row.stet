@@ -4,6 +4,7 @@ import ../notebook
 import ../rules/book { Place }
 import ../rules/product { Product }
 import ../rules/quotes { Quote }
+import ../rules/sharing { Chosen }
 import ../rules/stall { Entry, Sale, Stall }
 import ../rules/typed
 import ../rules/units { Grams, Measure }
@@ -11,9 +12,7 @@ import ./form { show_refusal }
 import ./seller_menu { SellerMenu }
 import ./stall_price { Cautions, KiloPrice }
 
-pub view StallRow(product: Product, stall: Stall, quote: Quote?) {
-  // A measure that's chosen before its price has nowhere to be saved yet.
-  var chosen: Measure? = none
+pub view StallRow(product: Product, stall: Stall, quote: Quote?, edit chosen: Chosen) {
   var problem: Text? = none
 
   live place = Place { product: product.id, stall: stall.id }
@@ -21,14 +20,14 @@ pub view StallRow(product: Product, stall: Stall, quote: Quote?) {
   live entry = stall.entries.get(notebook.week)
   live sale = stall.sale_in(notebook.week)
   live last_sale = stall.sale_before(notebook.week).map(it => it.1)
-  live measure = @sale?.measure else @chosen else stall.measure_in(notebook.week)
+  live measure = sharing.row_measure(stall, notebook.week, @chosen)
   live is_due = not notebook.is_closed and notebook.needs.any(need => need.place == @place)
 
   fn log(written: Entry?) {
     @problem = none
 
     // Rubbing out a price leaves its measure showing.
-    if written is not some(:sold(_)) { @chosen = @measure }
+    if written is not some(:sold(_)) { @chosen[stall.id] = @measure }
     notebook.log(@place, written) catch refusal { show_refusal(refusal) }
   }
 
@@ -45,7 +44,7 @@ pub view StallRow(product: Product, stall: Stall, quote: Quote?) {
     if @sale is some(sold) {
       log(:sold(Sale { ..sold, measure: picked }))
     } else {
-      @chosen = picked
+      @chosen[stall.id] = picked
     }
   }
 
