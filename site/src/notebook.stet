@@ -12,6 +12,7 @@ import ./rules/replacement { Newcomer }
 import ./rules/reweighing
 import ./rules/roster
 import ./rules/sample
+import ./rules/sharing { Chosen, Report }
 import ./rules/stall { Entry }
 import ./rules/units { Grams, Measure, Name, Week }
 import ./rules/weighing
@@ -100,6 +101,11 @@ fn retrace(is_forward: Bool = false) {
 pub fn weigh(place: Place, measure: Measure, grams: Grams?) {
   when = @week
   change(it => weighing.enter(edit it, place, measure, when, grams))
+}
+
+pub fn share_weight(place: Place, measure: Measure, chosen: Chosen) -> Report {
+  when = @week
+  change(it => sharing.share(edit it, place, measure, when, chosen))
 }
 
 pub fn log(place: Place, entry: Entry?) {

@@ -10,6 +10,7 @@ import ../rules/typed
 import ../rules/units { Grams, Measure }
 import ./form { show_refusal }
 import ./seller_menu { SellerMenu }
+import ./share_button { ShareButton }
 import ./stall_price { Cautions, KiloPrice }
 
 pub view StallRow(product: Product, stall: Stall, quote: Quote?, edit chosen: Chosen) {
@@ -103,6 +104,7 @@ pub view StallRow(product: Product, stall: Stall, quote: Quote?, edit chosen: Ch
     <div class="result"><KiloPrice product={product} stall={stall} quote={quote}/></div>
     <div class="more"><SellerMenu product={product} stall={stall}/></div>
     <div class="remarks">
+      <ShareButton who={@who} place={@place} measure={@measure} chosen={@chosen}/>
       if @problem is some(message) { <p class="problem" role="alert">{message}</p> }
       <Cautions product={product} stall={stall} measure={@measure}/>
     </div>

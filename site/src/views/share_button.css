@@ -1,0 +1,1 @@
+button { min-height: 2.75rem }
