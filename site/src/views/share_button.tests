@@ -1,5 +1,5 @@
 import json
-import test_tabs { BrowserTab, css }
+import test_tabs { BrowserTab, css, wait }
 import ../helpers { enter, open_book }
 import ../rules/book { Book }
 import ../rules/fixtures { add_stall, ama, book_g, close_next, esi, figures, sell, yaa }
@@ -223,4 +223,48 @@ test "a tab that's behind replaces nothing that another has done, and says what 
   tab.store(:unsent, "round-book", json.encode(book), is_heard: false)
   tab.click(amas_button)
   expect tab.is_visible(message) and saved_book(tab) == book
+}
+
+// Leaving a field saves it, so the button comes or goes between a press and its release.
+test "the press that leaves a weight's field still lands, as the button comes and as it goes" {
+  set_time_limit(120s)
+  var book = book_g()
+  _ = add_stall(edit book, book.add_product("Yam", :yam, 50), "Abu", [10])
+  tab = open_round(book)
+  is_phone = each(true, false)
+  tab.resize(if is_phone { 390 } else { 1280 }, 1400)
+  for (seller, target) in [("Ama", "Away: Yaa's gari"), ("Esi", "Away: Abu's yam")] {
+    tab.type("Weight of {seller}'s gari", "1600")
+    if is_phone {
+      tab.tap(target)
+    } else {
+      tab.hover(target)
+      tab.pointer_down()
+      wait(100ms)
+      tab.pointer_up()
+    }
+
+    expect tab.attribute(target, "aria-pressed") == "true"
+    expect tab.is_visible(amas_button) == (seller == "Ama")
+  }
+}
+
+test "the button has a line of its own under the weight, and is big enough for a thumb" {
+  set_time_limit(120s)
+  tab = open_round(book_g())
+  tab.resize(each(340, 800, 1280), 900)
+  weigh(tab, "Ama", "1600")
+  (button, field) =
+    (tab.bounding_box(amas_button), tab.bounding_box(css(".stall:first-child .weight")))
+  expect button.height >= 44.0 and button.x == field.x and button.y > field.y + field.height
+  expect not tab.bounding_boxes(css(".stall :is(h3, .input, select, .shortcuts, .result)"))
+    .any(other => other.overlaps(button))
+  expect not tab.overflows_horizontally(css("html"))
+}
+
+test "the focus stays in her row when the button goes" {
+  tab = open_round(book_g())
+  weigh(tab, "Ama", "1600")
+  tab.press_in(amas_button, "enter")
+  expect rows_with_button(tab) == [] and tab.is_focused(css(".stall:first-child"))
 }

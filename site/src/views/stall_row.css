@@ -23,7 +23,9 @@ h3::before { content: ""; flex: none; box-sizing: border-box; width: 12px; heigh
 .shortcuts { grid-area: shortcuts; justify-self: start }
 .result { grid-area: result; min-width: 0; padding-left: 0.4rem }
 .more { grid-area: menu }
-.remarks { grid-area: remarks }
+.remarks { display: grid; grid-area: remarks; grid-template-columns: subgrid }
+.remarks > :global(*) { grid-column: 1 / -1 }
+.remarks > :global(.share) { grid-column-start: weight }
 .input { min-width: 0 }
 .weight.due { background: var(--warning-soft) }
 

@@ -64,7 +64,7 @@ pub view StallRow(product: Product, stall: Stall, quote: Quote?, edit chosen: Ch
     @problem = "“{text.trim()}” wasn't saved. {mistake.message}"
   }
 
-  <li class="stall" class.visited={@entry is not none}>
+  <li class="stall" class.visited={@entry is not none} tabindex="-1">
     <h3>
       {stall.seller}
       if stall.is_leaving(notebook.week) { <span class="badge">"leaving"</span> }
