@@ -18,6 +18,14 @@ pub fn enter(edit book: Book, place: Place, measure: Measure, week: Week, grams:
       and (fails or book.products[product_at].stalls[stall_at].weighed_in(measure, week) == grams)
   }
 
+  claim if succeeds and (old book).position(place) returns (product_at, stall_at) {
+    identical(book, Book { ..old book, products: book.products })
+      and identical(
+        book.products[product_at].stalls[stall_at],
+        with_weight((old book).products[product_at].stalls[stall_at], measure, week, grams),
+      )
+  }
+
   // It changes no other weighing, no price and no other product.
   claim if fails { identical(book, old book) }
   claim if (old book).position(place) returns (product_at, stall_at) {
@@ -54,6 +62,7 @@ pub fn weigh(edit product: Product, at: Size, measure: Measure, week: Week, gram
   require at < product.stalls.size
   claim identical(product, Product { ..old product, stalls: product.stalls })
   claim product.stalls[at].weighed_in(measure, week) == grams
+  claim identical(product.stalls[at], with_weight((old product).stalls[at], measure, week, grams))
   claim keeps_all_else(old product, product, at, measure, week)
   claim if is_starting_point((old product).stalls[at], measure, week) {
     every when in 0..=week { comparisons(product, when) == comparisons(old product, when) }
@@ -68,6 +77,13 @@ pub fn weigh(edit product: Product, at: Size, measure: Measure, week: Week, gram
       same_comparisons(before, product, at, measure, week, when)
     }
   }
+}
+
+// A stall as it's left by typing a weight there.
+pub spec fn with_weight(stall: Stall, measure: Measure, week: Week, grams: Grams?) -> Stall {
+  var weighed = stall
+  weighed.weigh(measure, week, grams)
+  weighed
 }
 
 // Whether all that differs is this one weighing, at the stall in this position.
@@ -95,13 +111,13 @@ spec fn keeps_all_else(
     }
 }
 
-spec fn has_same_link(a: Book, b: Book, week: Week) -> Bool {
+pub spec fn has_same_link(a: Book, b: Book, week: Week) -> Bool {
   if index.of(a) returns one {
     if index.of(b) returns other { one[week] == other[week] }
   }
 }
 
-spec fn is_starting_point(stall: Stall, measure: Measure, week: Week) -> Bool {
+pub spec fn is_starting_point(stall: Stall, measure: Measure, week: Week) -> Bool {
   (every earlier in 0..week { stall.weighed_in(measure, earlier) is none })
     and not completes_switch(stall, measure, week)
 }

@@ -13,7 +13,11 @@ import ./stall_row { StallRow }
 import ./wording
 
 pub view RoundScreen() {
-  <div class="round" on.mousedown={share_button.keep_rows_still()} on.mouseup={share_button.keep_rows_still.stop()}>
+  <div
+    class="round"
+    on.mousedown={share_button.keep_rows_still()}
+    on.mouseup={share_button.keep_rows_still.stop()}
+  >
     if notebook.is_closed { <ClosedNote/> }
     if notebook.coverage.stalls > 0 {
       <Progress/>
