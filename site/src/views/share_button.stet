@@ -3,7 +3,7 @@ import locale
 import widgets/toasts
 import ../notebook
 import ../rules/book { Place }
-import ../rules/sharing { Chosen, Neighbour, Report }
+import ../rules/sharing { Chosen, Outcome, Report }
 import ../rules/units { Measure }
 import ./form { show_refusal }
 import ./wording
@@ -45,21 +45,25 @@ pub view ShareButton(who: Str, place: Place, measure: Measure, chosen: Chosen) {
 }
 
 fn account_of(report: Report) -> Text {
-  takers = report.others.filter(it => it.outcome is :gets_it).map(it => "{it.seller}")
+  var sellers = Map<Outcome, List<Text>>()
+  for other in report.others { sellers.get_or_insert(other.outcome, []).push(other.seller) }
 
   // Another tab may have just weighed them all.
-  names = if takers.is_empty() { "Nobody" } else { locale.list(takers) }
-  given = "{names} got the weight of {wording.grams(report.grams)}."
-  passed = report.others.filter_map(why_passed_over)
-  if passed.is_empty() { given } else { "{given} Passed over: {passed.join(", ")}." }
-}
+  takers = locale.list(sellers.get(:gets_it) else ["Nobody"])
+  given = "{takers} got the weight of {wording.grams(report.grams)}."
+  var passed = List<Text>()
+  for outcome, names in sellers {
+    is_one = names.size == 1
+    why = match outcome {
+      :gets_it => continue
+      :has_weight => "already {if is_one { "has" } else { "have" }} a weight this week"
+      :away => "marked Away"
+      :none_for_sale => "marked None"
+      :sells_by(measure) => "{if is_one { "sells" } else { "sell" }} by the {measure.label}"
+    }
 
-fn why_passed_over(other: Neighbour) -> Text? {
-  match other.outcome {
-    :gets_it => none
-    :has_weight => "{other.seller} (already has a weight this week)"
-    :away => "{other.seller} (marked Away)"
-    :none_for_sale => "{other.seller} (marked None)"
-    :sells_by(measure) => "{other.seller} (sells by the {measure.label})"
+    passed.push("{locale.list(names)} ({why})")
   }
+
+  if passed.is_empty() { given } else { "{given} Passed over: {passed.join("; ")}." }
 }

@@ -1,7 +1,7 @@
 import json
 import test_tabs { BrowserTab, css, wait }
 import ../helpers { enter, open_book }
-import ../rules/book { Book }
+import ../rules/book { Book, Place }
 import ../rules/fixtures { add_stall, ama, book_g, close_next, esi, figures, sell, yaa }
 import ../rules/roster
 
@@ -165,7 +165,7 @@ test "it goes by the measure that each row shows, and saves just what typing wou
     } else {
       tab.click(amas_button)
       expect tab.is_visible(
-        "Yaa got the weight of 1,600 g. Passed over: Esi (sells by the milk tin), Afi (marked None), Efua (sells by the bowl)."
+        "Yaa got the weight of 1,600 g. Passed over: Esi (sells by the milk tin); Afi (marked None); Efua (sells by the bowl)."
       )
     }
 
@@ -175,6 +175,18 @@ test "it goes by the measure that each row shows, and saves just what typing wou
   }
 
   expect saved[0] == saved[1]
+}
+
+test "those who are passed over for the same reason are named together" {
+  var book = book_g(sellers: ["Ama", "Esi", "Yaa", "Afi", "Efua", "Abu"])
+  for at in [1, 3] { book.products[0].stalls[at].weigh(:olonka, 1, 1800) }
+  for stall in [3, 6] { sell(edit book, Place { product: 1, stall }, 1, 9, :bowl) }
+  tab = open_round(book)
+  weigh(tab, "Ama", "1600")
+  tab.click(amas_button)
+  expect tab.is_visible(
+    "Efua got the weight of 1,600 g. Passed over: Esi and Afi (already have a weight this week); Yaa and Abu (sell by the bowl)."
+  )
 }
 
 test "it isn't offered for a weight of another measure than her row's, or in a closed week" {
@@ -208,7 +220,7 @@ test "a tab that's behind replaces nothing that another has done, and says what 
     "weighed" => {
       book.stall(esi).weigh(:olonka, 1, 1800)
       book.log(yaa, 1, :away)
-      "Nobody got the weight of 1,600 g. Passed over: Esi (already has a weight this week), Yaa (marked Away)."
+      "Nobody got the weight of 1,600 g. Passed over: Esi (already has a weight this week); Yaa (marked Away)."
     }
     "cleared" => {
       book.stall(ama).weigh(:olonka, 1, none)
