@@ -1,8 +1,8 @@
 // The longest book, and the wildest figures, that the page accepts.
 import test_tabs { css }
-import ./helpers { open_book }
+import ./helpers { enter, open_book }
 import ./rules/book { Book, Place }
-import ./rules/fixtures { add_stall, carry_on, close_next, empty_book, sell, tomato_book }
+import ./rules/fixtures { add_stall, book_g, carry_on, close_next, empty_book, sell, tomato_book }
 import ./rules/index
 import ./rules/ledger
 import ./rules/reweighing
@@ -89,6 +89,21 @@ test "a shrink that was followed ten years ago isn't followed again" with test_t
   tab = open_book(book)
   expect tab.texts(css(".index")) == ["129.74"]
   expect tab.has_text(css(".story"), "Esi's change isn't counted for Yaa's heap")
+}
+
+test "one press weighs 44 others after ten years, though none has had a price since the first week"
+    with test_tabs {
+  set_time_limit(120s)
+  sellers = List.filled_by(45, number => "Seller {number}")
+  var book = book_g(0, sellers: sellers.map(it => it[..]))
+  book.last_week = 519
+  for edit stall in book.products[0].stalls { stall.weigh(:olonka, 518, 200_000) }
+  tab = open_book(book)
+  tab.click("Round")
+  enter(tab, "Weight of Seller 44's gari", "1")
+  tab.click("Use for the others: Seller 44's gari")
+  expect sellers.all(seller => tab.value("Weight of {seller}'s gari") == "1")
+  expect tab.is_visible("0 of 45 stalls visited")
 }
 
 test "the dearest and the cheapest kilo can follow each other" with test_tabs {
