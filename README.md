@@ -118,6 +118,15 @@ the index is 100.00 whenever every seller is back at her week 1 price and measur
   entry's measure takes no weighing with it.
 - Only tested: that the page's fields write to the right stall, measure and week.
 
+**Use for the others leaves the book just as typing the weight at each stall that got it would.**
+- Proved: it goes to just the sellers that the rule below names, each is left as typing it there
+  leaves her, and nothing else in the book changes. It's offered exactly when the week is open, the
+  seller has a weight, and somebody would get it.
+- Proved: it replaces no weight, changes no price, Away or None, and gives no seller who has a price
+  that week a weight for another measure.
+- Only tested: that the page gives it the measures that the rows show, what it says afterwards, Undo,
+  and a press in a tab that's behind.
+
 **No seller's measure is taken to have changed twice for the same stretch of weeks.**
 - Proved: when she follows two changes in one measure, the second starts from a weighing that's no
   earlier than the week in which the first was found. She follows none that's found after her own
@@ -128,8 +137,8 @@ the index is 100.00 whenever every seller is back at her week 1 price and measur
 
 **Entering a seller's first weighing never changes that week's index,** unless she has just changed
 to that measure from a weighed one, since it may let the two be compared by weight.
-- Proved, for the function through which the page enters a weight at a stall. A newcomer's weight,
-  which goes in with Replace, is covered above.
+- Proved, for a weight that's typed at a stall, and for Use for the others when it's such a weighing
+  for all who get it. A newcomer's weight, which goes in with Replace, is covered above.
 
 **The index moves as far as its sellers did, and says why.**
 - Proved, to a few billionths for each product: a product moves by the mean of its compared sellers'
