@@ -48,30 +48,35 @@ site/src/views.
 
 ## The rules that it keeps
 
-The proofs are about calls that return, and none covers what a view draws. They work in the index's
-logarithm, which is kept in whole billionths. Taking a logarithm, and turning one back into a
-published figure or a multiple of a price, are only tested. So is reading a stall's dates to tell
-when she's on the round or leaving, which the claims take from the code.
+The proofs cover the book's changes and its arithmetic, though not that they always finish. These are
+only tested, for every rule below, and REVIEWS.md lists bugs in the first two:
+- The screens: what they show, reading what's typed, and writing it to the right stall, measure and
+  week.
+- Saving, backups, Undo, and using two tabs.
+- Telling from a seller's dates when she's on the round or leaving.
+- Turning prices into logarithms, in which the index is worked out, and those back into figures and
+  prices.
 
 **While a month is closed, nothing that's done in the book changes its figure, or its weeks' index,
-prices, weights and filled-in marks.**
-- Proved, for each change that the page makes to a book: it keeps what was written for the closed
-  weeks, their spending and the first day. Whoever is added or deleted had no part in them.
+prices, weights and filled-in marks.** Opening a backup, a new book or the sample replaces the whole
+book, closed months and all, and Undo can take back a closing.
+- Proved, for each edit that the page offers: it keeps what was written for the closed weeks, their
+  spending and the first day. Whoever is added or deleted had no part in them.
 - Proved to follow from that: each closed week has exactly the same index, each stall has the same
   price, weight and mark in it, and each closed month has the same figure.
 - Proved: an entry or a weighing at one of the book's stalls is refused just when its week is closed,
   and a deletion just when a closed week rests on it. A new spending goes to every open week and
   those to come.
-- Only tested: that the page makes no other change, that a second tab is held to all this, Undo, and
-  that a closed month keeps its counts of prices and its index from price tags alone.
+- Only tested: that a closed month keeps its counts of prices, and its index from price tags alone.
 
 **Closing or reopening a month never by itself changes a figure.**
 - Proved: every entry, every week's index and every month's figure is as it was, and the latest week
-  stays open. A month's first closing keeps its figure, and no later closing or reopening replaces it.
+  stays open. The figure at a month's first closing is recorded, and no later closing or reopening
+  replaces that record.
 - Proved: the mean of a list of figures, and the change from one to another, are rounded to the
   nearest, with halves away from zero.
 - Only tested: which weeks are a month's, which months it's compared with, which can be closed or
-  reopened, the mark on a revised one, the shares, and the screen and its CSV.
+  reopened, the mark on a revised one, the products' shares, and the CSV.
 
 **Replacing a seller with a dearer one never by itself raises the index.**
 - Proved: Replace leaves the index of every week in the book exactly as it was, whatever the newcomer
@@ -79,19 +84,20 @@ prices, weights and filled-in marks.**
   the name is free.
 - Proved for later weeks too: multiply all of a seller's prices by one number, and all her weights by
   another, and every week's index is exactly the same. Her own changes do count, and so does when
-  she's weighed.
+  she's weighed. Losing the old seller can still leave later weeks too high or too low (see Limits).
 - Proved: a seller's price is only ever compared with her own last one, or her last in that measure.
   The index can't rise in a week unless a compared seller's price went up, her measure is taken to
   have got lighter, or a fall that had counted for her is taken off. Likewise it can't fall.
-- Only tested: which spellings count as the same name, and the form.
+- Only tested: which spellings count as the same name.
 
 **In a book with no weighings, where nobody comes or goes and the spending is the same in every week,
 the index is 100.00 whenever every seller is back at her week 1 price and measure.**
 - Proved: a price in a measure that she has sold by before is always compared, with the price that
-  the rule below chooses. What's taken off is what counted for her in each week between, and after
-  missed weeks alone it's what was filled in. That takes a product's sellers to have different ids.
-- Only tested: the 100.00 itself, which rests on the logarithm, and that ids are never shared. So is
-  that spells in unweighed measures leave the index as missed weeks would, once everyone is back.
+  the rule below chooses. Whatever the index counted for her in the weeks between is then taken off.
+  If she only missed those weeks, that's what was filled in.
+- Only tested: the 100.00 itself, and that no two of a product's sellers share an id, which the proof
+  assumes. It's also tested that, once everyone is back, weeks in an unweighed measure leave the index
+  as missed weeks would.
 
 **Stop visiting and Put back never rewrite the weeks that have gone by.**
 - Proved: she's on the round in just the same earlier weeks, and every week's index is exactly as it
@@ -100,23 +106,23 @@ the index is 100.00 whenever every seller is back at her week 1 price and measur
 
 **An unavailable item is never priced at zero, and every filled-in price is marked.**
 - A price's type has no zero, so none can be logged, filled in or read from a backup.
-- Proved: a price by the kilo is right to the pesewa, and never less than one. A seller on the round
-  who has had a price always has one. It's marked as filled in exactly when none was logged. The
-  ledger has every price and makes none up, and each row has the logged price or else the mark.
-- Proved: a filled-in price is her last real one, in the same measure, moved by the product's levels
-  that it's given, to the nearest pesewa within the limits on a price.
-- Only tested: that the ledger and the screens give it the right product's levels, a row's measure
-  and weight, that no row comes twice, the counts of filled-in prices, and that each screen and CSV
-  shows the mark.
+- Proved: a price by the kilo is right to the pesewa, and is at least one pesewa. After her first
+  price, a seller has a price in each week that she's on the round. It's marked as filled in exactly
+  when none was logged. The ledger has a row for every price and no others, and each row has the
+  logged price or else the mark.
+- Proved: a filled-in price is her last real one, in the same measure, moved as a product has moved
+  since, to the nearest pesewa within the limits on a price.
+- Only tested: that it's her own product's move, the counts of filled-in prices, and the mark in the
+  CSV. So are a ledger row's measure, weight and filled-in amount, and that no row comes twice.
 
 **A weighing applies only to the product and measure that were weighed.**
 - Proved: the weight behind each price is a real weighing of that product in that measure. It's her
-  own latest one, or else the latest of the lender that the rule below chooses. The index uses only
-  the weighings in force at her two prices, or at her first weighing, and a change of size is always
-  two weighings at one stall.
+  own latest one, or else the latest of the lender that the rule below chooses. A filled-in price
+  keeps the weight of her last real one.
+- Proved: the index uses only the weighings in force at her two prices, or at her first weighing, and
+  a change of size is always two weighings at one stall.
 - Proved: writing a weighing changes no other weighing, no price and no other product. Changing an
   entry's measure takes no weighing with it.
-- Only tested: that the page's fields write to the right stall, measure and week.
 
 **Use for the others leaves the book just as typing the weight at each stall that got it would.**
 - Proved: it goes to just the sellers that the rule below names, each is left as typing it there
@@ -124,16 +130,17 @@ the index is 100.00 whenever every seller is back at her week 1 price and measur
   seller has a weight, and somebody would get it.
 - Proved: it replaces no weight, changes no price, Away or None, and gives no seller who has a price
   that week a weight for another measure.
-- Only tested: that the page gives it the measures that the rows show, what it says afterwards, Undo,
-  and a press in a tab that's behind.
+- Only tested: that it goes by the measures that the rows show, and what it says afterwards.
 
 **No seller's measure is taken to have changed twice for the same stretch of weeks.**
 - Proved: when she follows two changes in one measure, the second starts from a weighing that's no
   earlier than the week in which the first was found. She follows none that's found after her own
-  first weighing. Until then she follows each of her lender's changes, unless one that's already in
-  her measure rules it out. A weighing finds a change exactly when it differs from the one before.
-- Only tested: that the proof's account of what's "already in" a measure is the one below, and what
-  "Why it moved" says.
+  first weighing. A weighing finds a change exactly when it differs from the one before.
+- Until she's weighed, she should follow each of her lender's changes, unless one that's already in
+  her measure rules it out. That's proved only for the lender that she had at her last price. If she
+  gets a new or a first lender while she's away, she misses that one's changes up to her return
+  (REVIEWS.md, bug 1).
+- Only tested: that "already in" means in the proof what it means below.
 
 **Entering a seller's first weighing never changes that week's index,** unless she has just changed
 to that measure from a weighed one, since it may let the two be compared by weight.
@@ -143,8 +150,9 @@ to that measure from a weighed one, since it may let the two be compared by weig
 **The index moves as far as its sellers did, and says why.**
 - Proved, to a few billionths for each product: a product moves by the mean of its compared sellers'
   changes, less what's taken off for each, and adds to the index by its share of that week's spending
-  on the products that were compared. One with no seller to compare moves as the basket does. So the
-  index never moves further than the seller who moved furthest.
+  on the products that were compared. One with no seller to compare moves as the basket does.
+- Proved: the index never moves further than the seller who moved furthest, if what's taken off for
+  her counts as part of her move. So putting a fill-in right can move it though no price has changed.
 - Proved: price tags, sizes and fill-ins each get their own part of a product's move, and the points
   that are worked out for a week add up to the change in the index, to the hundredth.
 - Only tested: the points for each product and cause, gathering them for "Why it moved" and the CSV,
