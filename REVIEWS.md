@@ -84,3 +84,63 @@ everyone starting at GH₵20 for 1,000 g.
 - **Both measures weighed in the week of a change.** Ama goes from a GH₵20 heap to a GH₵60 bowl, and
   both are first weighed that week, at 1,000 g and 2,000 g. The index stays at 100.00, and the page
   says that they "can't be compared without a weighing of each".
+
+## 2027-01-09, at d7bde45
+
+A second look at the same code, where the review above didn't go. Its bugs stand, and these are
+numbered after them.
+
+Tried in Chromium, through page tests that aren't committed: the points in "Why it moved", a failed
+save with a second tab open, Undo to its limit and Redo, the ledger's search, sorting the ledger and
+the months, the chart by touch, double presses in dialogs and menus, swapping the book under each
+screen, five languages and three time zones, and a backup with a byte-order mark. A book of 520 weeks
+and 60 stalls, 36 of them weighed every week in season, wasn't slow. Nothing panicked.
+
+### Bugs, worst first
+
+**8. "Why it moved" gives points by a product's place in the list, and can name the wrong main cause.**
+- Input: tomatoes and then onions are added, each with a spending of GH₵50 and one seller at GH₵20.
+  In week 2 tomatoes are GH₵31 and onions GH₵30.
+- Right: tomatoes come first, with more points. They rose further, and README.md says that a product
+  adds to the index by its share of the spending, which is the same for both.
+- Seen: onions come first with +27.98, and tomatoes have +24.50. If onions were added first, the same
+  prices give tomatoes +30.01 and onions +22.47. The index is 152.48 both ways, which is right.
+- It doesn't cancel when prices come back. If both go GH₵20, 30, 20, "Since week 1" gives tomatoes
+  −5.06 and onions +5.06, though their prices were the same in every week.
+- The causes are skewed too. Ama alone goes from GH₵20 for 1,000 g to GH₵25 for 800 g, and back, four
+  times. "Since week 1" has Price tags −25.00 and Size of measures +25.00, though neither has changed
+  and the headline says 0.0% for both. The Index CSV has the same points.
+
+**9. After a failed save, Undo erases another tab's work, even a closing.**
+- Input: open book G in two tabs. With the storage full (`set_storage_full`), log GH₵22 for Ama and
+  GH₵23 for Esi in the first. Free the storage, and log GH₵24 for Yaa in the second. Press Undo in
+  the first.
+- Right: Yaa's GH₵24 stays. README.md says that Undo stops when another tab changes the book.
+- Seen: Yaa is back at GH₵20 in both tabs and in the saved book, and the warning goes away. In a longer
+  book, March was closed in the second tab and was open again after the Undo. This is the harm of bug
+  6, but no message between the tabs was held back.
+- Until that Undo, the first tab doesn't show the second's change, and saves nothing more although
+  there's room. Its warning stays, but doesn't say that another tab has written.
+
+### For the owner to decide
+
+Each was tried, and none is under Limits in README.md. Everyone starts at GH₵20 a heap.
+
+- **Adding a seller can leave the index off for good.** Ama and Esi sell tomatoes. In week 2 Esi asks
+  GH₵30, and Yaa joins at GH₵20. In week 3 all three ask GH₵20, and the index is 106.99. Nobody left
+  or missed a week. README.md promises 100.00 only where nobody comes or goes.
+- **A lender who has given up a measure goes on lending it.** Ama's and Esi's heaps weigh 1,000 g,
+  and Yaa borrows. From week 2 Ama sells by the bowl, at the same price for a kilo. Esi's heap is
+  800 g in week 5, but Yaa keeps Ama's old 1,000 g. The index is 107.72, and would be 116.04 if she
+  followed Esi.
+- **A product can be dearer since week 1 and have points below zero.** With equal spending, tomatoes
+  go GH₵20, 40, 40, 22, and onions 20, 20, 30, 30. Tomatoes show "+10.0% since week 1" and −3.34.
+- **Moving the first day hides a revision.** March is closed at 105.90 and reopened. The first day is
+  moved by one day, a price is changed, and it closes at 120.71 with no mark. README.md says that
+  first figures are forgotten, but the form doesn't.
+- **An empty week counts in its month.** With the index at 100.00 and 150.00, March is 125.00. Pressing
+  New week makes it 133.33, and Months doesn't call that provisional. After a reload the week can't be
+  removed.
+- **Smaller things.** Redo turns to the week that was showing before Undo, so the price that it puts
+  back may be out of sight. A finger that's dragged across a chart turns no weeks, though a tap does.
+  The ledger's search finds nothing for "borrowed", "not weighed" or "GH₵33.00", which its rows show.
