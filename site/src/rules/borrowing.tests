@@ -1,13 +1,14 @@
 import random
 import ./book { Place }
 import ./fixtures {
-  ama, carry_on, drawn_book, drawn_weeks, esi, figures, replaced_book, sell, shrunk_book,
-  tomato_book,
+  ama, carry_on, drawn_book, drawn_weeks, esi, figures, handover_book, replaced_book, sell,
+  shrunk_book, tomato_book, yaa,
 }
 import ./matching { compare }
 import ./moves
 import ./product { Product }
-import ./stall { Stall }
+import ./replacement { Newcomer, replace_seller }
+import ./stall { Sale, Stall }
 import ./units { Grams }
 
 const efua = Place { product: 1, stall: 3 }
@@ -89,6 +90,41 @@ test "in the week of her first weighing, she still passes over a change that she
   var book = replaced_book()
   book.stall(efua).weigh(:heap, 4, 700)
   expect figures(book) == [100, 111.80, 111.80, 111.80, 125]
+}
+
+test "a borrower who was away follows a lender who came meanwhile" {
+  expect figures(handover_book([1, 2, 3])) == [100, 100, 100, 125, 125]
+  expect figures(handover_book([])) == [100, 100, 100, 125, 125]
+}
+
+test "or one who was first weighed meanwhile" {
+  var book = tomato_book(["Ama", "Esi"])
+  carry_on(edit book, 2)
+  book.stall(ama).weigh(:heap, 1, 1000)
+  book.stall(ama).weigh(:heap, 2, 800)
+  book.stall(esi).log(1, :away)
+  expect figures(book) == [100, 100, 125]
+}
+
+test "she follows one lender's change and then the next lender's" {
+  var book = tomato_book(["Ama", "Yaa"])
+  book.stall(ama).weigh(:heap, 0, 1000)
+  carry_on(edit book, 1)
+  book.stall(ama).weigh(:heap, 1, 800)
+  book.open_next_week()
+  sale = Sale { price: 20, measure: :heap }
+  replace_seller(edit book, ama, Newcomer { seller: "Efua", sale, grams: 800 })
+  carry_on(edit book, 4)
+  book.stall(efua).weigh(:heap, 3, 640)
+  for week in 1..=3 { book.products[0].stalls[1].log(week, :away) }
+  expect figures(book) == [100, 125, 125, 156.25, 156.25]
+}
+
+test "being away doesn't make her follow a change that she may have had" {
+  var book = replaced_book(sellers: ["Ama", "Esi", "Yaa"], efuas_grams: 800)
+  book.stall(esi).weigh(:heap, 3, 800)
+  for week in 2..=3 { book.stall(yaa).log(week, :away) }
+  expect figures(book) == [100, 116.04, 116.04, 129.74, 125]
 }
 
 // Every heap in this market is the same size, and they all halve together in some weeks. So the

@@ -87,6 +87,20 @@ pub fn replaced_book(sellers: [Str] = ["Ama", "Esi"], efuas_grams: Grams? = none
   book
 }
 
+// Ama's heap weighs 1,000 g in week 0, and Yaa's is never weighed. Efua replaces Ama in week 1 with
+// 1,000 g, and has 800 g in week 3. Yaa, who is the second seller, is away in the weeks given.
+pub fn handover_book(yaa_is_away: [Week], last_week: Week = 4) -> Book {
+  var book = tomato_book(["Ama", "Yaa"])
+  book.stall(ama).weigh(:heap, 0, 1000)
+  book.open_next_week()
+  sale = Sale { price: 20, measure: :heap }
+  replace_seller(edit book, ama, Newcomer { seller: "Efua", sale, grams: 1000 })
+  carry_on(edit book, last_week)
+  book.products[0].stalls[2].weigh(:heap, 3, 800)
+  for week in yaa_is_away { book.products[0].stalls[1].log(week, :away) }
+  book
+}
+
 // Only Ama's heap has been weighed, at 1,000 g in week 0 and 800 g in week 1.
 pub fn shrunk_book(last_week: Week) -> Book {
   var book = tomato_book(["Ama", "Esi"])

@@ -1,6 +1,8 @@
 import test_tabs { css }
 import ../helpers { open_book, small_book }
-import ../rules/fixtures { add_stall, empty_book, glut_book, replaced_book, spell_book }
+import ../rules/fixtures {
+  add_stall, empty_book, glut_book, handover_book, replaced_book, spell_book,
+}
 
 with test_tabs
 
@@ -73,4 +75,12 @@ test "a seller who goes back to a measure is pointed out, with the week that she
   expect tab.texts(css(".index")) == ["125.00"]
   tab.click("Earlier week")
   expect tab.texts(css(".story")) == ["Ama has gone back to the heap, and is compared with week 1."]
+}
+
+test "a borrower who is back is said to have followed the shrink that she missed" {
+  tab = open_book(handover_book([1, 2, 3]))
+  expect tab.texts(css(".index")) == ["125.00"]
+  expect tab.texts(css(".story")) == [
+    "Yaa is back, and a real price takes over from the filled-in one. Yaa's heap is unweighed, and is taken to have shrunk as its neighbour's did. Yaa's heap now borrows Efua's weight, which doesn't count as a change.",
+  ]
 }

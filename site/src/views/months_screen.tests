@@ -1,7 +1,7 @@
 import test_tabs { BrowserTab, css, open_tab }
 import ../helpers { enter, open_book, reported_book }
 import ../rules/book { Book }
-import ../rules/fixtures { add_stall, ama, book_a, march_book, sell }
+import ../rules/fixtures { add_stall, ama, book_a, handover_book, march_book, sell }
 
 with test_tabs
 
@@ -176,6 +176,14 @@ test "a corrected month is marked as revised, until it's put back as it first wa
   correct_week_2(tab, "25")
   expect row(tab, 3) == ["March 2026", "105.90", "", "", "4", "0", "Closed"]
   expect csv_lines(tab)[1] == "2026-03,105.90,,,4,0,closed,"
+}
+
+test "a month that was closed at a figure which is now worked out otherwise is marked as revised" {
+  var book = handover_book([1, 2, 3], last_week: 5)
+  book.open_from = 5
+  book.first_figures[book.month_of(0)] = 107.36
+  tab = open_months(book)
+  expect row(tab, 2) == ["March 2026", "110.00", "", "", "7", "3", "Closed Revised from 107.36"]
 }
 
 test "two tabs that are asked about one month close or reopen only that month" {
