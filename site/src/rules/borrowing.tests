@@ -1,5 +1,6 @@
 import random
 import ./book { Place }
+import ./drawn_market { drawn_market }
 import ./fixtures {
   ama, carry_on, drawn_book, drawn_weeks, esi, figures, handover_book, replaced_book, sell,
   shrunk_book, tomato_book, yaa,
@@ -9,7 +10,7 @@ import ./moves
 import ./product { Product }
 import ./replacement { Newcomer, replace_seller }
 import ./stall { Sale, Stall }
-import ./units { Grams }
+import ./units { Grams, Measure, Week }
 
 const efua = Place { product: 1, stall: 3 }
 
@@ -125,6 +126,44 @@ test "being away doesn't make her follow a change that she may have had" {
   book.stall(esi).weigh(:heap, 3, 800)
   for week in 2..=3 { book.stall(yaa).log(week, :away) }
   expect figures(book) == [100, 116.04, 116.04, 129.74, 125]
+}
+
+test "she follows just what she would have with a price in every week since her first" (seed: u32) {
+  book = drawn_market(seed)
+  for product in book.products {
+    for at in 0..product.stalls.size {
+      for measure in [Measure.heap, Measure.bowl] {
+        expect_missed_weeks_not_to_matter(product, at, measure, book.last_week)
+      }
+    }
+  }
+}
+
+// She may have been away, off the round, or selling by another measure.
+fn expect_missed_weeks_not_to_matter(product: Product, at: Size, measure: Measure, until: Week) {
+  stall = product.stalls[at]
+  var faithful = product
+  faithful.stalls[at].absences.clear()
+  for week in 0..=until {
+    if stall.has_sold_before(measure, week) {
+      faithful.stalls[at].log(week, :sold(Sale { price: 20, measure }))
+    }
+  }
+
+  var followed = 0, would_have = 0
+  for week in 0..=until {
+    would_have += resizing(faithful, at, measure, week)
+    followed += resizing(product, at, measure, week)
+    if stall.sale_in(week)?.measure != measure { continue }
+    expect moves.factor(followed - would_have).is_near(1.0, 1e-7)
+    if stall.has_weighed(measure, week) { return }
+  }
+}
+
+fn resizing(product: Product, at: Size, measure: Measure, week: Week) -> Int {
+  found = compare(product, product.stalls[at], week) else return 0
+  is_same = found.before.measure == measure and found.now.measure == measure
+  if is_same { moves.of_seller(found, 0).measures } else { 0 }
 }
 
 // Every heap in this market is the same size, and they all halve together in some weeks. So the

@@ -47,8 +47,8 @@ pub fn lender_of(stalls: [Stall], measure: Measure, week: Int) -> Stall? {
   serving.first() else try by_freshness.last()
 }
 
-// Returns what her lender's weighings multiply her price by, and notes the changes that she
-// follows.
+// Returns what her lenders' weighings multiply her price by, and notes the changes that she
+// follows. Each week is taken as if she'd had a price in it and in the one before.
 fn follow(
   stalls: [Stall],
   measure: Measure,
@@ -56,12 +56,17 @@ fn follow(
   until: Int,
   edit already_in: List<Int>,
 ) -> F64 {
-  lender = lender_of(stalls, measure, since) else return 1.0
-  first = readings(lender, measure, since).last() else panic("a lender has been weighed")
-  second = readings(lender, measure, until).last() else first
-  if already_in.any(found => found > first.week) { return 1.0 }
-  already_in.extend(weeks_of_changes(lender, measure, until).filter(found => found > first.week))
-  first.grams / second.grams
+  var ratio = 1.0
+  for week in since..until {
+    lender = lender_of(stalls, measure, week) else continue
+    first = readings(lender, measure, week).last() else panic("a lender has been weighed")
+    second = readings(lender, measure, week + 1).last() else first
+    if first.grams == second.grams or already_in.any(found => found > first.week) { continue }
+    already_in.push(second.week)
+    ratio *= first.grams / second.grams
+  }
+
+  ratio
 }
 
 // Returns the one of her earlier prices that a price in this measure is set against. `by_weight`
