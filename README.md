@@ -119,8 +119,9 @@ the index is 100.00 whenever every seller is back at her week 1 price and measur
 - Proved: the weight behind each price is a real weighing of that product in that measure. It's her
   own latest one, or else the latest of the lender that the rule below chooses. A filled-in price
   keeps the weight of her last real one.
-- Proved: the index uses only the weighings in force at her two prices, or at her first weighing, and
-  a change of size is always two weighings at one stall.
+- Proved: her own weighings count as they stood at her two prices, or at her first weighing, and her
+  lenders' only for changes found between those prices. A change of size is always two weighings at
+  one stall.
 - Proved: writing a weighing changes no other weighing, no price and no other product. Changing an
   entry's measure takes no weighing with it.
 
@@ -136,10 +137,6 @@ the index is 100.00 whenever every seller is back at her week 1 price and measur
 - Proved: when she follows two changes in one measure, the second starts from a weighing that's no
   earlier than the week in which the first was found. She follows none that's found after her own
   first weighing. A weighing finds a change exactly when it differs from the one before.
-- Until she's weighed, she should follow each of her lender's changes, unless one that's already in
-  her measure rules it out. That's proved only for the lender that she had at her last price. If she
-  gets a new or a first lender while she's away, she misses that one's changes up to her return
-  (REVIEWS.md, bug 1).
 - Only tested: that "already in" means in the proof what it means below.
 
 **Entering a seller's first weighing never changes that week's index,** unless she has just changed
@@ -181,8 +178,9 @@ fields on drawn markets.
   round in one can't be deleted, nor can her product. The first day can't change while a month is
   closed, but names and pictures can. A fill-in that's put right later counts in that later week.
 - **Reopening** goes from the latest closed month. One that's closed again at a figure other than its
-  first is marked as revised, with that first figure, for as long as it's closed. Changing the first
-  day forgets the first figures.
+  first is marked as revised, with that first figure, for as long as it's closed. So is a closed one
+  whose figure a newer version of the page works out differently. Changing the first day forgets the
+  first figures.
 - **A change of spending** applies to every open week and those to come, and so does a new product's.
   A week's move, its shares and Weigh next use that week's spending. Reopened weeks keep theirs until
   it's changed. The form shows the latest week's, and offers to use it in open weeks that differ.
@@ -212,8 +210,10 @@ fields on drawn markets.
   and measure, in or before the week of her first price in it. She doesn't follow her lender from one
   weighing to a later one if a change that's already in her measure was found in a later week than
   the first of the two. Her measure then counts as unchanged, and "Why it moved" says so. Her price
-  tag still counts, and her price for a kilo still uses her lender's latest weight. After missed
-  weeks, the two weighings are those in force at her last price and at this one.
+  tag still counts, and her price for a kilo still uses her lender's latest weight.
+- **A borrower who misses weeks** follows just the changes that she would have with a price in that
+  measure in every week since her first, whoever lent in those weeks. They count at her next price in
+  it. That's so whether she was away, off the round or selling by another measure.
 - **A seller who goes back to a measure** is compared by weight only if this change of measure can
   be, and every other change since her last price in it was. Otherwise she's compared with that
   price. Her weights in it, own or borrowed, then count as they do after missed weeks. What has

@@ -1,9 +1,11 @@
 // Proves that how dear a seller is makes no difference to the index, in any week.
 import ./book { Book }
-import ./borrowing { Change, already_in, lenders_change, loan }
+import ./borrowing { Change, already_in, lenders_change, loans }
 import ./going_back { same_earlier_sale }
 import ./index { Evidence, Link }
-import ./linking { compared_spending, has_right_size, own_change, tag_change, taken_off }
+import ./linking {
+  compared_spending, has_right_size, lent_growth, own_change, tag_change, taken_off,
+}
 import ./matching { Comparison, Weights, borrows_until, compare, comparisons }
 import ./product { Product }
 import ./ratios { Positive }
@@ -168,10 +170,28 @@ proof fn same_comparison(a: Product, b: Product, sellers: [Dearness], at: Size, 
       scale_cancels(sellers[at].weights, own.before, own.now, scaled.before, scaled.now)
     }
 
-    same_lenders_change(a, b, sellers, measure, one.since, until)
-    same_already_in(a, b, sellers, at, measure, one.since)
-    if one.loan is some(lent) and other.loan is some(scaled) {
-      (x, y) = (lent.change, scaled.change)
+    same_loans(a, b, sellers, at, measure, one.since, until)
+  }
+}
+
+proof fn same_loans(
+  a: Product,
+  b: Product,
+  sellers: [Dearness],
+  at: Size,
+  measure: Measure,
+  since: Week,
+  week: Week,
+) {
+  require are_rescaled(a, b, sellers) and at < sellers.size and since <= week
+  claim lent_growth(loans(a, a.stalls[at], measure, since, week))
+    == lent_growth(loans(b, b.stalls[at], measure, since, week))
+
+  if since < week {
+    same_loans(a, b, sellers, at, measure, since, week - 1)
+    same_lenders_change(a, b, sellers, measure, week)
+    same_already_in(a, b, sellers, at, measure, week - 1)
+    if lenders_change(a, measure, week) is some(x) and lenders_change(b, measure, week) is some(y) {
       scale_cancels(
         sellers[x.lender].weights,
         x.before.grams,
@@ -235,13 +255,11 @@ proof fn same_lenders_change(
   b: Product,
   sellers: [Dearness],
   measure: Measure,
-  since: Week,
-  until: Week,
+  week: Week,
 ) {
-  require are_rescaled(a, b, sellers)
-  claim match (lenders_change(a, measure, since, until), lenders_change(b, measure, since, until)) {
+  require are_rescaled(a, b, sellers) and week > 0
+  claim match (lenders_change(a, measure, week), lenders_change(b, measure, week)) {
     (some(one), some(other)) => one.lender == other.lender
-      and one.found == other.found
       and one.before.week == other.before.week
       and scales(sellers[one.lender].weights, one.before.grams, other.before.grams)
       and scales(sellers[one.lender].weights, one.now.grams, other.now.grams)
@@ -249,17 +267,10 @@ proof fn same_lenders_change(
     else => false
   }
 
-  same_lender(a, b, sellers, measure, since)
-  if a.lender(measure, since) is some(at) {
+  same_lender(a, b, sellers, measure, week - 1)
+  if a.lender(measure, week - 1) is some(at) {
     same_history(a.stalls[at], b.stalls[at], sellers[at])
-    prove every week: Week {
-      a.stalls[at].found_change(measure, week) == b.stalls[at].found_change(measure, week)
-    } by {
-      same_finding(a.stalls[at], b.stalls[at], sellers[at], measure, week)
-    }
-
-    prove a.stalls[at].last_change(measure, since, until)
-      == b.stalls[at].last_change(measure, since, until)
+    same_finding(a.stalls[at], b.stalls[at], sellers[at], measure, week)
   }
 }
 
@@ -285,9 +296,6 @@ proof fn same_already_in(
 
     prove a.found_change(measure, week) == b.found_change(measure, week)
     prove a.stalls[at].has_sold_before(measure, week) == b.stalls[at].has_sold_before(measure, week)
-    prove a.stalls[at].sale_by(measure, week)?.0 == b.stalls[at].sale_by(measure, week)?.0
-    if a.stalls[at].sale_by(measure, week) is some((since, _)) {
-      same_lenders_change(a, b, sellers, measure, since, week)
-    }
+    same_lenders_change(a, b, sellers, measure, week)
   }
 }

@@ -1,8 +1,9 @@
 // Proves that a product's comparisons and weights, in the weeks before `until`, hang only on what
 // was written for those weeks. A stall that had no part in them can be there or not.
-import ./borrowing { already_in, lenders_change }
+import ./borrowing { already_in, lenders_change, loans }
 import ./dearness { are_alike, are_all_alike }
 import ./going_back { chosen_sale, same_earlier_sale }
+import ./linking { lent_growth }
 import ./matching { borrows_until, compare, comparisons }
 import ./product { Product }
 import ./stall { Stall }
@@ -121,9 +122,29 @@ proof fn same_comparison(a: Product, b: Product, gap: Size?, until: Week, at: Si
     measure = one.now.measure
     own_from = borrows_until(hers, measure, one.since, week)
     prove own_from == borrows_until(same, measure, one.since, week)
-    same_lenders_change(a, b, gap, until, measure, one.since, own_from)
-    same_already_in(a, b, gap, until, at, measure, one.since)
-    prove one.weights == other.weights and one.followed() == other.followed()
+    same_loans(a, b, gap, until, at, measure, one.since, own_from)
+    prove one.weights == other.weights and lent_growth(one.loans) == lent_growth(other.loans)
+  }
+}
+
+proof fn same_loans(
+  a: Product,
+  b: Product,
+  gap: Size?,
+  until: Week,
+  at: Size,
+  measure: Measure,
+  since: Week,
+  week: Week,
+) {
+  require products_agree(a, b, gap, until) and since <= week < until and at < a.stalls.size
+  claim lent_growth(loans(a, a.stalls[at], measure, since, week))
+    == lent_growth(loans(b, b.stalls[moved(at, gap)], measure, since, week))
+
+  if since < week {
+    same_loans(a, b, gap, until, at, measure, since, week - 1)
+    same_lenders_change(a, b, gap, until, measure, week)
+    same_already_in(a, b, gap, until, at, measure, week - 1)
   }
 }
 
@@ -162,26 +183,18 @@ proof fn same_lenders_change(
   gap: Size?,
   until: Week,
   measure: Measure,
-  since: Week,
   week: Week,
 ) {
-  require products_agree(a, b, gap, until) and since <= week < until
-  claim match (lenders_change(a, measure, since, week), lenders_change(b, measure, since, week)) {
-    (some(one), some(other)) =>
-      one.before == other.before and one.now == other.now and one.found == other.found
+  require products_agree(a, b, gap, until) and 0 < week < until
+  claim match (lenders_change(a, measure, week), lenders_change(b, measure, week)) {
+    (some(one), some(other)) => one.before == other.before and one.now == other.now
     (none, none) => true
     else => false
   }
 
-  same_lender(a, b, gap, until, measure, since)
-  if a.lender(measure, since) is some(at) {
-    (hers, same) = (a.stalls[at], b.stalls[moved(at, gap)])
-    same_history(hers, same, until)
-    prove every when in 0..until {
-      hers.found_change(measure, when) == same.found_change(measure, when)
-    }
-
-    prove hers.last_change(measure, since, week) == same.last_change(measure, since, week)
+  same_lender(a, b, gap, until, measure, week - 1)
+  if a.lender(measure, week - 1) is some(at) {
+    same_history(a.stalls[at], b.stalls[moved(at, gap)], until)
   }
 }
 
@@ -230,8 +243,6 @@ proof fn same_already_in(
     same_already_in(a, b, gap, until, at, measure, week - 1)
     same_history(hers, same, until)
     same_findings(a, b, gap, until, measure, week)
-    if hers.sale_by(measure, week) is some((since, _)) {
-      same_lenders_change(a, b, gap, until, measure, since, week)
-    }
+    same_lenders_change(a, b, gap, until, measure, week)
   }
 }

@@ -1,6 +1,7 @@
 // What one week of the index has to be, given the weeks before it. index.stet is proved to keep to
 // this, and none of it runs.
 import ./book { Book }
+import ./borrowing { Loan }
 import ./index { Evidence, Link, Strand }
 import ./matching { Comparison, Weights }
 import ./moves { Way, goes }
@@ -36,7 +37,9 @@ pub spec fn taken_off(found: Comparison, at: Int, past: [Link]) -> Int {
 pub spec fn may_push(way: Way, found: Comparison, carried: Int) -> Bool {
   goes(way, found.now.price.units - found.before.price.units)
     or (found.weights is some(weights) and goes(way, weights.before - weights.now))
-    or (found.followed() is some(weights) and goes(way, weights.before - weights.now))
+    or (any loan in found.loans {
+      loan.followed() is some(weights) and goes(way, weights.before - weights.now)
+    })
     or goes(way, -carried)
 }
 
@@ -58,8 +61,10 @@ pub spec fn has_a_cause(products: [Evidence], past: [Link], link: Link) -> Bool 
 pub spec fn own_change(found: Comparison) -> Int {
   moves.change(found.before.price.units, found.now.price.units)
     - growth(found.weights)
-    - growth(found.followed())
+    - lent_growth(found.loans)
 }
+
+pub spec fn lent_growth(loans: [Loan]) -> Int { loans.sum(loan => growth(loan.followed())) }
 
 // The part of that which is put down to her price tag. A change of measure has none.
 pub spec fn tag_change(found: Comparison) -> Int {

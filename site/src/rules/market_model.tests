@@ -183,7 +183,7 @@ test "drawn markets have each hard case, while other products are being compared
           (latest, last) = stall.sale_before(week) else panic("she's compared")
           if found.since == latest { continue }
           seen.get_or_insert(
-            if found.loan is none { "gone back" } else { "lent after a spell" },
+            if found.loans.is_empty() { "gone back" } else { "lent after a spell" },
             0,
           ) += 1
           if stall.has_weighed(last.measure, latest)
@@ -195,13 +195,17 @@ test "drawn markets have each hard case, while other products are being compared
 
       for found in compared.flatten() {
         if found.before.measure != found.now.measure { seen.get_or_insert("switch", 0) += 1 }
-        loan = found.loan else continue
-        seen.get_or_insert(if loan.is_followed { "followed" } else { "passed over" }, 0) += 1
+        if found.loans.is_empty() { continue }
+        for loan in found.loans {
+          seen.get_or_insert(if loan.is_followed { "followed" } else { "passed over" }, 0) += 1
+        }
+
+        if found.loans.size > 1 { seen.get_or_insert("lent several changes", 0) += 1 }
         if found.since < week - 1 { seen.get_or_insert("lent after a gap", 0) += 1 }
         if found.weights is not none { seen.get_or_insert("lent, then her own", 0) += 1 }
       }
     }
   }
 
-  expect seen.size == 10 and seen.all((_, count) => count >= 5)
+  expect seen.size == 11 and seen.all((_, count) => count >= 5)
 }

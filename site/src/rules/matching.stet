@@ -9,7 +9,7 @@ import ./units { Grams, Measure, Week }
 // What a measure weighed at one stall, before and after.
 pub data Weights { before: Grams, now: Grams }
 
-// `seller` is her stall's id. `weights` are from that stall, and `loan` is from her lender's.
+// `seller` is her stall's id. `weights` are from that stall, and `loans` are from her lenders'.
 // They're never mixed, since two sellers' heaps may simply be different. With neither, her measure
 // counts as unchanged.
 pub data Comparison {
@@ -18,13 +18,7 @@ pub data Comparison {
   before: Sale,
   now: Sale,
   weights: Weights?,
-  loan: Loan?,
-}
-
-// Returns her lender's two weights, if she followed them.
-pub fn Comparison.followed(self) -> Weights? {
-  Loan { change, is_followed: true } = try @loan else return none
-  Weights { before: change.before.grams, now: change.now.grams }
+  loans: List<Loan>,
 }
 
 pub fn comparisons(product: Product, week: Week) -> List<Comparison> {
@@ -95,7 +89,7 @@ pub fn compare(product: Product, stall: Stall, week: Week) -> Comparison? {
   claim if result is some(found) and found.before.measure != found.now.measure {
     found.weights is some(weights)
       and was_weighed_so(stall, found, weights, found.since, week)
-      and found.loan is none
+      and found.loans.is_empty()
   }
 
   // A change of size is two weighings of the very measure that she sold by, at one stall. Her own
@@ -103,23 +97,29 @@ pub fn compare(product: Product, stall: Stall, week: Week) -> Comparison? {
   claim if result is some(found) and found.before.measure == found.now.measure {
     until = borrows_until(stall, found.now.measure, found.since, week)
     (if found.weights is some(weights) { was_weighed_so(stall, found, weights, until, week) })
-      and (if found.followed() is some(weights) {
-        any other in product.stalls { was_weighed_so(other, found, weights, found.since, until) }
-      })
+      and every loan in found.loans {
+        when = loan.change.now.week
+        found.since < when <= until
+          and if loan.followed() is some(weights) {
+            any other in product.stalls { was_weighed_so(other, found, weights, when - 1, when) }
+          }
+      }
   }
 
   // A lender's change never reaches into the weeks that her own weighings speak for.
-  claim if result is some(found) and found.loan is some(loan) {
-    not stall.has_weighed(found.now.measure, loan.change.found - 1)
+  claim if result is some(found) {
+    every loan in found.loans {
+      not stall.has_weighed(found.now.measure, loan.change.now.week - 1)
+    }
   }
 
   // No weighing is passed over. Her own count from the week after the first, and until then she's
-  // offered her lender's change.
+  // offered her lenders' changes.
   claim if result is some(found) and found.before.measure == found.now.measure {
     measure = found.now.measure
     until = borrows_until(stall, measure, found.since, week)
     (found.weights is not none) == stall.has_weighed(measure, week - 1)
-      and found.loan == borrowing.loan(product, stall, measure, found.since, until)
+      and found.loans == borrowing.loans(product, stall, measure, found.since, until)
   }
 
   // No spell in another measure cuts her off from her own past.
@@ -145,20 +145,15 @@ fn compare_given(product: Product, stall: Stall, week: Week, broken_in: Int) -> 
   (since, before) = try going_back.earlier_sale(stall, now.measure, week, broken_in)
   if before.measure != now.measure {
     weights = try weights_at(stall, before.measure, since, now.measure, week)
-    return Comparison { seller: stall.id, since, before, now, weights, loan: none }
+    return Comparison { seller: stall.id, since, before, now, weights, loans: [] }
   }
 
   // She follows her lender up to her first weighing, and her own weighings count from there.
   measure = now.measure
   own_from = borrows_until(stall, measure, since, week)
   weights = if own_from < week { weights_at(stall, measure, own_from, measure, week) } else { none }
-  loan = if since < own_from {
-    borrowing.loan(product, stall, measure, since, own_from)
-  } else {
-    none
-  }
-
-  Comparison { seller: stall.id, since, before, now, weights, loan }
+  loans = borrowing.loans(product, stall, measure, since, own_from)
+  Comparison { seller: stall.id, since, before, now, weights, loans }
 }
 
 // Returns the first of these weeks in which she has a weight of her own, or else the last of them.

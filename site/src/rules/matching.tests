@@ -5,8 +5,8 @@ fn weights_in(book: Book, week: Week) -> List<Weights?> {
   comparisons(book.products[0], week).map(found => found.weights)
 }
 
-fn followed_in(book: Book, week: Week) -> List<Weights?> {
-  comparisons(book.products[0], week).map(found => found.followed())
+fn followed_in(book: Book, week: Week) -> List<List<Weights>> {
+  comparisons(book.products[0], week).map(found => found.loans.filter_map(loan => loan.followed()))
 }
 
 test "a seller is compared with her own last price, and not in her first week" {
@@ -31,8 +31,8 @@ test "an unweighed heap follows its lender, and its own first weighing shows no 
 
   shrunk = Weights { before: 1000, now: 800 }
   steady = Weights { before: 800, now: 800 }
-  expect weights_in(book, 1) == [shrunk, none] and followed_in(book, 1) == [none, shrunk]
-  expect weights_in(book, 2) == [steady, none] and followed_in(book, 2) == [none, none]
+  expect weights_in(book, 1) == [shrunk, none] and followed_in(book, 1) == [[], [shrunk]]
+  expect weights_in(book, 2) == [steady, none] and followed_in(book, 2) == [[], []]
   expect weights_in(book, 3) == [steady, Weights { before: 500, now: 450 }]
 }
 

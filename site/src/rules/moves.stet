@@ -1,6 +1,7 @@
 // Price changes are kept as logarithms, in whole billionths. They then add up exactly, a rise and
 // the fall that undoes it cancel, and their average is the geometric mean that statisticians use.
-import ./linking { is_quotient, own_change, tag_change }
+import ./borrowing { Loan }
+import ./linking { is_quotient, may_push, own_change, tag_change }
 import ./matching { Comparison, Weights }
 import ./ratios { Positive }
 
@@ -79,9 +80,10 @@ pub fn factor(change: Int) -> F64 { (F64(change) / billion).exp() }
 pub fn of_seller(found: Comparison, taken_off: Int) -> Move {
   claim net(result) == own_change(found) - taken_off
   claim result.tags == tag_change(found) and result.corrections == -taken_off
+  claim every way: Way { may_push(way, found, taken_off) or not pulls(way, result) }
 
   tag = change(found.before.price.units, found.now.price.units)
-  size = of_size(found.weights) + of_size(found.followed())
+  size = of_size(found.weights) + of_loans(found.loans)
 
   // A bowl's price tag says nothing about a heap's, so a switch is all put down to the measure.
   if found.before.measure == found.now.measure {
@@ -89,6 +91,14 @@ pub fn of_seller(found: Comparison, taken_off: Int) -> Move {
   } else {
     Move { measures: tag + size, corrections: -taken_off }
   }
+}
+
+// Returns what the changes that she followed come to.
+pub fn of_loans(loans: [Loan]) -> Int {
+  claim if loans.all(loan => of_size(loan.followed()) <= 0) { result <= 0 }
+  claim if loans.all(loan => of_size(loan.followed()) >= 0) { result >= 0 }
+
+  loans.sum(loan => of_size(loan.followed()))
 }
 
 // Half the weight is twice the price, so the weights go the other way round.

@@ -1,6 +1,6 @@
 // Proves that a week's loans hang only on the weeks before it, and on lenders' weighings in it. The
 // proofs about Replace, Stop visiting, Put back and a first weighing all rest on this.
-import ./borrowing { already_in, lenders_change, loan }
+import ./borrowing { already_in, lenders_change, loan, loans }
 import ./going_back { chosen_sale, same_earlier_sale }
 import ./matching { borrows_until, compare }
 import ./product { Product }
@@ -53,13 +53,13 @@ pub proof fn same_comparison(before: Product, after: Product, at: Size, week: We
     if chosen_sale(before.stalls[at], now.measure, week) is some((since, sale)) {
       until = borrows_until(before.stalls[at], sale.measure, since, week)
       if since < until {
-        same_loan(before, after, at, sale.measure, since, until, week)
+        same_loans(before, after, at, sale.measure, since, until, week)
       }
     }
   }
 }
 
-pub proof fn same_loan(
+pub proof fn same_loans(
   before: Product,
   after: Product,
   at: Size,
@@ -69,11 +69,15 @@ pub proof fn same_loan(
   week: Week,
 ) {
   require keeps_the_past(before, after, week) and at < before.stalls.size and since < until <= week
-  claim loan(after, after.stalls[at], measure, since, until)
-    == loan(before, before.stalls[at], measure, since, until)
+  claim loans(after, after.stalls[at], measure, since, until)
+    == loans(before, before.stalls[at], measure, since, until)
 
-  same_lenders_change(before, after, measure, since, until, week)
-  same_already_in(before, after, at, measure, since, week)
+  prove every when in since + 1..=until {
+    loan(after, after.stalls[at], measure, when) == loan(before, before.stalls[at], measure, when)
+  } by {
+    same_lenders_change(before, after, measure, when, week)
+    same_already_in(before, after, at, measure, when - 1, week)
+  }
 }
 
 proof fn same_lender(before: Product, after: Product, measure: Measure, since: Week, week: Week) {
@@ -90,22 +94,19 @@ proof fn same_lenders_change(
   before: Product,
   after: Product,
   measure: Measure,
-  since: Week,
-  until: Week,
+  when: Week,
   week: Week,
 ) {
-  require keeps_the_past(before, after, week) and since < until <= week
-  claim lenders_change(after, measure, since, until)
-    == lenders_change(before, measure, since, until)
+  require keeps_the_past(before, after, week) and 0 < when <= week
+  claim lenders_change(after, measure, when) == lenders_change(before, measure, when)
 
-  same_lender(before, after, measure, since, week)
-  if before.lender(measure, since) is some(at) {
+  same_lender(before, after, measure, when - 1, week)
+  if before.lender(measure, when - 1) is some(at) {
     (a, b) = (before.stalls[at], after.stalls[at])
-    prove every when in 0..=week {
-      a.found_change(measure, when) == b.found_change(measure, when)
-    } by {
-      same_finding(a, b, measure, when, week)
-    }
+    same_finding(a, b, measure, when, week)
+    prove a.weighing(measure, when - 1) == b.weighing(measure, when - 1)
+    prove a.weighing(measure, when) == b.weighing(measure, when)
+    prove a.weighed_in(measure, when) == b.weighed_in(measure, when)
   }
 }
 
@@ -131,8 +132,6 @@ proof fn same_already_in(
     }
 
     prove before.found_change(measure, when) == after.found_change(measure, when)
-    if before.stalls[at].sale_by(measure, when) is some((since, _)) {
-      same_lenders_change(before, after, measure, since, when, week)
-    }
+    same_lenders_change(before, after, measure, when, week)
   }
 }

@@ -180,18 +180,6 @@ pub fn Stall.found_change(self, measure: Measure, week: Week) -> Bool {
   week > 0 and @weighing(measure, week - 1) is some(previous) and previous.grams != grams
 }
 
-// Returns the last week after `since`, up to and including `until`, in which a change was found.
-pub fn Stall.last_change(self, measure: Measure, since: Week, until: Week) -> Week? {
-  claim if result is some(found) { since < found <= until and @found_change(measure, found) }
-  claim every later in (result else since) + 1..=until { not @found_change(measure, later) }
-
-  for week in reverse since + 1..=until {
-    if @found_change(measure, week) { return week }
-  }
-
-  none
-}
-
 // Writes this week's weighing of a measure, or rubs it out.
 pub fn Stall.weigh(edit self, measure: Measure, week: Week, grams: Grams?) {
   claim @weighed_in(measure, week) == grams

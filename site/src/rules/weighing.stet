@@ -5,7 +5,7 @@ import ./going_back { chosen_sale, same_earlier_sale }
 import ./index
 import ./matching { borrows_until, compare, comparisons }
 import ./product { Product }
-import ./same_past { has_same_past, keeps_the_past, same_loan }
+import ./same_past { has_same_past, keeps_the_past, same_loans }
 import ./stall { Stall }
 import ./units { Grams, Measure, Week }
 
@@ -178,7 +178,7 @@ proof fn same_comparison(
       until = borrows_until(before.stalls[seller], sale.measure, since, when)
       prove until == borrows_until(after.stalls[seller], sale.measure, since, when)
       if since < until {
-        same_loan(before, after, seller, sale.measure, since, until, when)
+        same_loans(before, after, seller, sale.measure, since, until, when)
       }
     }
   }

@@ -1,6 +1,7 @@
 // Says in plain sentences what happened at a product's stalls in one week.
 import ../rules/borrowing { Loan }
 import ../rules/matching { Comparison, Weights, compare }
+import ../rules/moves
 import ../rules/product { Product }
 import ../rules/stall { Stall }
 import ../rules/units { Week, per_kilo }
@@ -56,10 +57,7 @@ fn changes(product: Product, stall: Stall, found: Comparison, week: Week) -> Lis
     sentences.push("{hers} had its first weighing, which is a starting point.")
   }
 
-  if found.loan is some(loan) and loan.change.now.grams != loan.change.before.grams {
-    sentences.push(lenders_resizing(product, hers, loan, is_newly_weighed))
-  }
-
+  sentences += lenders_resizings(product, hers, found.loans, is_newly_weighed)
   if found.weights is some(weights) and weights.now != weights.before {
     sentences.push(resizing(hers, found, weights))
   }
@@ -111,13 +109,27 @@ fn resizing(hers: Str, found: Comparison, weights: Weights) -> Text {
   "{hers} {if has_shrunk { "shrank" } else { "grew" }} from {grams(weights.before)} to {grams(weights.now)}{at_price}."
 }
 
-fn lenders_resizing(product: Product, hers: Str, loan: Loan, is_newly_weighed: Bool) -> Text {
-  if not loan.is_followed {
-    lender = product.stalls[loan.change.lender].seller
-    return "{lender}'s change isn't counted for {hers}, which may already include it."
+// She may have missed many weeks, so the changes that she followed are told as one.
+fn lenders_resizings(
+  product: Product,
+  hers: Str,
+  loans: [Loan],
+  is_newly_weighed: Bool,
+) -> List<Text> {
+  var sentences = List<Text>()
+  change = moves.of_loans(loans)
+
+  // Changes that cancel can leave a billionth each, from rounding.
+  if change.abs() > loans.size {
+    opening = if is_newly_weighed { "Until then, it" } else { "{hers} is unweighed, and" }
+    way = if change > 0 { "shrunk" } else { "grown" }
+    sentences.push("{opening} is taken to have {way} as its neighbour's did.")
   }
 
-  way = if loan.change.now.grams < loan.change.before.grams { "shrunk" } else { "grown" }
-  opening = if is_newly_weighed { "Until then, it" } else { "{hers} is unweighed, and" }
-  "{opening} is taken to have {way} as its neighbour's did."
+  for at in Set.of(loans.filter(loan => not loan.is_followed).map(loan => loan.change.lender)) {
+    lender = product.stalls[at].seller
+    sentences.push("{lender}'s change isn't counted for {hers}, which may already include it.")
+  }
+
+  sentences
 }

@@ -107,3 +107,25 @@ test "she can come back from missed weeks and go back to a measure at once" {
   book.stall(fixtures.ama).rejoin(3)
   expect of(book.products[0], 3) == ["Ama is back on the round.", gone_back]
 }
+
+test "the changes that she followed while away are told as one, and not at all if they cancel" {
+  var book = shrunk_book(4)
+  for week in 1..=3 { book.stall(fixtures.esi).log(week, :away) }
+  book.stall(fixtures.ama).weigh(:heap, 2, 900)
+  book.stall(fixtures.ama).weigh(:heap, 3, 950)
+  expect of(book.products[0], 4)[1..]
+    == ["Esi's heap is unweighed, and is taken to have shrunk as its neighbour's did."]
+  book.stall(fixtures.ama).weigh(:heap, 3, 1000)
+  expect of(book.products[0], 4)[1..].is_empty()
+}
+
+test "one that she followed is told beside one that she passed over" {
+  var book = replaced_book()
+  fixtures.carry_on(edit book, 5)
+  book.products[0].stalls[2].log(4, :away)
+  book.stall(fixtures.esi).weigh(:heap, 5, 880)
+  expect of(book.products[0], 5)[2..] == [
+    "Efua's heap is unweighed, and is taken to have grown as its neighbour's did.",
+    "Esi's change isn't counted for Efua's heap, which may already include it.",
+  ]
+}
