@@ -139,6 +139,11 @@ the index is 100.00 whenever every seller is back at her week 1 price and measur
   first weighing. A weighing finds a change exactly when it differs from the one before.
 - Only tested: that "already in" means in the proof what it means below.
 
+**After her first price, missing weeks never alters which changes a borrower follows.**
+- Proved: until she's weighed, each change that's found at the stall that lent in the week before is
+  hers to follow, unless one that's already in her measure rules it out. Which those are is the same
+  whatever weeks she misses, and each counts at her next price in that measure, and at no other.
+
 **Entering a seller's first weighing never changes that week's index,** unless she has just changed
 to that measure from a weighed one, since it may let the two be compared by weight.
 - Proved, for a weight that's typed at a stall, and for Use for the others when it's such a weighing
