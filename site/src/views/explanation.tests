@@ -1,5 +1,6 @@
-import test_tabs { css }
+import test_tabs { BrowserTab, css }
 import ../helpers { open_book, small_book }
+import ../rules/book { Book }
 import ../rules/fixtures {
   add_stall, empty_book, glut_book, handover_book, replaced_book, spell_book,
 }
@@ -83,4 +84,62 @@ test "a borrower who is back is said to have followed the shrink that she missed
   expect tab.texts(css(".story")) == [
     "Yaa is back, and a real price takes over from the filled-in one. Yaa's heap is unweighed, and is taken to have shrunk as its neighbour's did. Yaa's heap now borrows Efua's weight, which doesn't count as a change.",
   ]
+}
+
+// Each product has one seller, with these prices, and the same spending.
+fn even_basket(products: [(Str, List<Int>)]) -> Book {
+  var book = empty_book(products[0].1.size - 1)
+  for (name, prices) in products {
+    _ = add_stall(edit book, book.add_product(name, :basket, 50), "Ama", prices)
+  }
+
+  book
+}
+
+fn movers(tab: BrowserTab) -> List<Text> { tab.texts(css(".movers :is(h3, .points)")) }
+
+test "the product that rose furthest comes first, whichever was added first" {
+  var products: List<(Str, List<Int>)> = [("Tomatoes", [20, 31]), ("Onions", [20, 30])]
+  if each(true, false) { products.reverse() }
+  tab = open_book(even_basket(products))
+  expect tab.texts(css(".index")) == ["152.48"]
+  expect movers(tab) == ["🧺 Tomatoes", "+27.26", "🧺 Onions", "+25.22"]
+}
+
+test "a rise and a fall that cancel each get the index times their logarithm" {
+  tab = open_book(even_basket([("Tomatoes", [20, 25]), ("Onions", [20, 16])]))
+  expect tab.texts(css(".index")) == ["100.00"]
+  expect movers(tab) == ["🧺 Tomatoes", "+11.16", "🧺 Onions", "−11.16"]
+}
+
+test "products that are back where they began have no points since week 1" {
+  tab = open_book(even_basket([("Tomatoes", [20, 30, 20]), ("Onions", [20, 30, 20])]))
+  tab.click("Since week 1")
+  expect tab.texts(css(".movers .points")) == ["0.00", "0.00"]
+}
+
+test "a product that's dearer since week 1 has points above zero" {
+  tab = open_book(even_basket([("Tomatoes", [20, 40, 40, 22]), ("Onions", [20, 20, 30, 30])]))
+  tab.click("Since week 1")
+  expect tab.texts(css(".index")) == ["128.45"]
+  expect movers(tab) == ["🧺 Onions", "+23.04", "🧺 Tomatoes", "+5.41"]
+}
+
+test "price tags and sizes that did as much get as much, and nothing builds up" {
+  var book = even_basket([("Tomatoes", [20, 25, 20, 25, 20, 25, 20, 25, 20])])
+  for week in 0..9 {
+    book.stall(fixtures.ama).weigh(:heap, week, [1000, 800][week % 2])
+  }
+
+  tab = open_book(book)
+  tab.click("Since week 1")
+  expect tab.texts(css(".causes dd")) == ["0.00", "0.00", "0.00", "0.00"]
+  tab.click("This week")
+  tab.type("Week", "1")
+  causes = tab.texts(css(".causes dd"))
+  expect causes[..2].sorted() == ["+28.12", "+28.13"] and causes[2..] == ["0.00", "+56.25"]
+  tab.click("Ledger")
+  tab.click("Index as CSV")
+  expect tab.downloads()[0].text().lines()[2]
+    == "2,2026-03-09,156.25,{causes[0][1..]},{causes[1][1..]},0.00,1,0"
 }
