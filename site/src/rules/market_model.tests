@@ -3,7 +3,7 @@
 import ./book { Book }
 import ./borrowing_model { is_visited, lender_of, ratios, readings }
 import ./drawn_market { drawn_market }
-import ./index
+import ./index { Points }
 import ./ledger
 import ./matching
 import ./movement { Cause }
@@ -92,10 +92,8 @@ fn is_same_index(links: [index.Link], sheets: [Sheet]) -> Bool {
       .all(ratio => ratio.is_near(1.0, 1e-6))
 }
 
-// Whether an amount is this many hundredths, when it has been rounded so many times.
-fn is_rounded(units: Int, exact: F64, times: F64 = 1.0) -> Bool {
-  (F64(units) - exact).abs() <= 0.5 * times + 0.01
-}
+// Whether an amount is this many hundredths, once it has been rounded.
+fn is_rounded(units: Int, exact: F64) -> Bool { (F64(units) - exact).abs() <= 0.51 }
 
 test "the index, and the one from price tags alone, agree with the model" (seed: u32) {
   var book = drawn_market(seed)
@@ -108,17 +106,34 @@ test "the index, and the one from price tags alone, agree with the model" (seed:
   expect is_same_index(by_tags, model(book))
 }
 
-test "each product's points for each cause agree with the model" (seed: u32) {
+// Returns each product's points for each cause, in hundredths, from one week to a later one.
+fn shares(sheets: [Sheet], from: Int, to: Int) -> List<List<F64>> {
+  (before, after) = (sheets[from].figure, sheets[to].figure)
+  whole = (after / before).ln()
+  rate = if whole.abs() < 1e-9 { before } else { (after - before) / whole }
+  List.filled_by(sheets[to].parts.size, at => Cause.all.map(cause => {
+    factor = multiplied(sheets[from + 1..=to].map(sheet => sheet.parts[at][Int(cause)]))
+    100.0 * rate * factor.ln()
+  }))
+}
+
+// It may be rounded either way, but what did nothing gets nothing.
+fn is_share(points: Points, exact: F64) -> Bool {
+  if exact.abs() < 1e-6 { points == 0 } else { (F64(points.units) - exact).abs() < 1.001 }
+}
+
+test "every figure in Why it moved agrees with the model, for a week and since week 1" (seed: u32) {
   book = drawn_market(seed)
   (links, sheets) = (index.of(book), model(book))
   for week in 1..=book.last_week {
-    var figure = sheets[week - 1].figure
-    splits = movement.between(links, week - 1, week)
-    for at, factors in sheets[week].parts {
+    for from in [week - 1, 0] {
+      (splits, exact) = (movement.between(links, from, week), shares(sheets, from, week))
+      all = movement.sum(splits)
+      expect all.total() == index.points(links[week].level) - index.points(links[from].level)
+      for at, split in splits { expect is_share(split.total(), exact[at].sum()) }
       for cause in Cause.all {
-        points = figure * (factors[Int(cause)] - 1.0)
-        expect is_rounded(splits[at].part(cause).units, 100.0 * points, times: 2.0)
-        figure += points
+        expect is_share(all.part(cause), exact.sum(causes => causes[Int(cause)]))
+        for at, split in splits { expect is_share(split.part(cause), exact[at][Int(cause)]) }
       }
     }
   }

@@ -1,3 +1,5 @@
+import random
+import ./drawn_market { drawn_market }
 import ./fixtures { add_stall, empty_book }
 
 test "each product and each cause gets its own points" {
@@ -17,4 +19,21 @@ test "each product and each cause gets its own points" {
   expect between(links, 1, 2) == [Split {}, Split {}, Split { corrections: -71.68 }]
   expect sum(between(links, 0, 2)) == Split { tags: 20, measures: 100, corrections: -71.68 }
   expect between(links, 0, 0) == [Split {}, Split {}, Split {}]
+}
+
+test "a product's place in the list decides no more than a spare hundredth" (seed: u32) {
+  book = drawn_market(seed)
+  var rng = random.new(seed), shuffled = copy book
+  rng.shuffle(edit shuffled.products)
+  (links, other_links) = (index.of(book), index.of(shuffled))
+  for week in 1..=book.last_week {
+    for from in [week - 1, 0] {
+      splits = between(links, from, week)
+      for at, other in between(other_links, from, week) {
+        split = splits[book.product_position(shuffled.products[at].id)]
+        expect (split.total() - other.total()).abs() <= 0.01
+        expect Cause.all.all(cause => (split.part(cause) - other.part(cause)).abs() <= 0.01)
+      }
+    }
+  }
 }
