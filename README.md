@@ -155,10 +155,11 @@ to that measure from a weighed one, since it may let the two be compared by weig
   on the products that were compared. One with no seller to compare moves as the basket does.
 - Proved: the index never moves further than the seller who moved furthest, if what's taken off for
   her counts as part of her move. So putting a fill-in right can move it though no price has changed.
-- Proved: price tags, sizes and fill-ins each get their own part of a product's move, and the points
-  that are worked out for a week add up to the change in the index, to the hundredth.
-- Only tested: the points for each product and cause, gathering them for "Why it moved" and the CSV,
-  the index from price tags alone, and the measure that has shrunk most.
+- Proved: price tags, sizes and fill-ins each get their own part of a product's move. The points that
+  are worked out for a week, or since week 1, add up to the change in the index as it's shown.
+- Only tested: that each figure is within a hundredth of its share, wherever its product is in the
+  list, and that a cause that did nothing gets 0.00. So are gathering the points for "Why it moved"
+  and the CSV, the index from price tags alone, and the measure that has shrunk most.
 
 **Weigh next** is proved to list just the stalls that the rule below names, each with its measure and
 the right kind of reason, in that rule's order. Which neighbour it names is only tested.
@@ -175,6 +176,12 @@ fields on drawn markets.
 - **The index** is 100 in week 1. A product moves by the geometric mean of its sellers' changes, and
   the basket by the geometric mean of its products, weighted by household spending. Changing an
   entry in an open week works the weeks from there on out again.
+- **Points** in "Why it moved" and the Index CSV go by logarithms. Each cause, in each product,
+  multiplies the index by some factor, and the index's change is shared in proportion to those
+  factors' logarithms. If they cancel, each gets the index times its factor's natural logarithm.
+  "Since week 1" shares out the whole change in one go, so it needn't be the sum of the weeks' points.
+  Figures are rounded up or down so that they add up, and the order of the products can decide only
+  where a spare hundredth goes.
 - **A month** has the weeks whose dates are in it. Its figure is the mean of their index as it's
   shown, and its changes are from the figures as they're shown. Halves round away from zero. A change
   is blank if the book doesn't have the earlier month, or its figure is 0.00.

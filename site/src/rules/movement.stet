@@ -1,6 +1,8 @@
 // Explains a movement of the index in points, by product and by cause.
 import ./book { Book }
-import ./index { Link, Points, contributed, points }
+import ./index { Link, Points, points }
+import ./moves
+import ./rounding
 import ./units { Week }
 
 pub table Cause | label: Str {
@@ -34,48 +36,49 @@ spec fn hundredths(splits: [Split]) -> Int {
   splits.sum(it => it.tags.units + it.measures.units + it.corrections.units)
 }
 
-// Returns each product's part in one week's movement. The parts are applied one after another, and
-// each is credited with how far the published figure then moves. So they add up with nothing left
-// over from rounding, and a cause that did nothing gets nothing.
-pub fn in_week(before: Link, after: Link) -> List<Split> {
-  claim result.size == after.strands.size
-  claim if after.level == before.level + contributed(after.strands) {
-    hundredths(result) == points(after.level).units - points(before.level).units
-  }
+// Returns each product's part in the movement from one week to a later one. Each cause in each
+// product has multiplied the index by some factor, and its share goes by that factor's logarithm.
+pub fn between(links: [Link], from: Week, to: Week) -> List<Split> {
+  require from <= to < links.size
+  claim result.size == links[to].strands.size
+  claim result.is_empty()
+    or hundredths(result) == points(links[to].level).units - points(links[from].level).units
 
-  var level = before.level, splits = List<Split>()
-  for at, strand in after.strands {
-    invariant splits.size == at and level == before.level + contributed(after.strands[..at])
-    invariant hundredths(splits) == points(level).units - points(before.level).units
+  (before, after) = (links[from], links[to])
+  moved = List.filled_by(after.strands.size, at => {
+    moves.sum(links[from + 1..=to].map(link => link.strands[at].contribution))
+  })
 
-    after_tags = level + strand.contribution.tags
-    after_measures = after_tags + strand.contribution.measures
-    after_all = after_measures + strand.contribution.corrections
+  exact = moved
+    .flat_map(move => [move.tags, move.measures, move.corrections])
+    .map(part => index.share_of(part, before.level, after.level))
+  prove exact.size == 3 * after.strands.size
+  shown = rounding.table_to((points(after.level) - points(before.level)).units, exact, 3)
+  var splits = List<Split>()
+  for at in 0..after.strands.size {
+    invariant splits.size == at and hundredths(splits) == shown[..3 * at].sum()
+
     splits.push(Split {
-      tags: points(after_tags) - points(level),
-      measures: points(after_measures) - points(after_tags),
-      corrections: points(after_all) - points(after_measures),
+      tags: Points.units(shown[3 * at]),
+      measures: Points.units(shown[3 * at + 1]),
+      corrections: Points.units(shown[3 * at + 2]),
     })
-
-    level = after_all
   }
 
   splits
 }
 
-// In every week of every book, the explanation adds up to the change in the published index.
-pub proof fn adds_up(book: Book, week: Week) {
-  require 1 <= week <= book.last_week
+// Between any two weeks of any book, the explanation adds up to the change in the published index.
+pub proof fn adds_up(book: Book, from: Week, to: Week) {
+  require from <= to <= book.last_week
 
   claim if index.of(book) returns links {
-    if in_week(links[week - 1], links[week]) returns splits {
-      hundredths(splits) == points(links[week].level).units - points(links[week - 1].level).units
+    if between(links, from, to) returns splits {
+      hundredths(splits) == points(links[to].level).units - points(links[from].level).units
     }
   }
-}
 
-// Returns each product's part in the movement from one week to a later one.
-pub fn between(links: [Link], from: Week, to: Week) -> List<Split> {
-  weeks = List.filled_by(to - from, step => in_week(links[from + step], links[from + step + 1]))
-  List.filled_by(links[to].strands.size, at => sum(weeks.map(splits => splits[at])))
+  if book.products.is_empty() and index.of(book) returns links {
+    prove every week in 0..=book.last_week { links[week].level == 0 }
+  }
 }

@@ -74,7 +74,9 @@ pub proof fn same_change(from: Positive, to: Positive, other_from: Positive, oth
 }
 
 // Returns what a change multiplies a price by.
-pub fn factor(change: Int) -> F64 { (F64(change) / billion).exp() }
+pub fn factor(change: Int) -> F64 { logarithm(change).exp() }
+
+pub fn logarithm(change: Int) -> F64 { F64(change) / billion }
 
 // Returns one seller's move. `taken_off` is what has counted for her since the earlier price.
 pub fn of_seller(found: Comparison, taken_off: Int) -> Move {

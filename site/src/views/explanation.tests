@@ -11,26 +11,26 @@ test "a week's movement is explained by cause, by product and in words" {
   tab = open_book(small_book())
   tab.click("Earlier week")
 
-  // Tomatoes take the index to 100 × 1.25^0.6 = 114.33, and onions take it on to 122.98.
-  expect tab.texts(css(".causes dd")) == ["+8.65", "+14.33", "0.00", "+22.98"]
+  // The 22.98 points are shared as 0.6 ln 1.25 is to 0.4 ln 1.2.
+  expect tab.texts(css(".causes dd")) == ["+8.10", "+14.88", "0.00", "+22.98"]
   expect tab.texts(css(".movers h3")) == ["🍅 Tomatoes", "🧅 Onions"]
-  expect tab.texts(css(".movers .points")) == ["+14.33", "+8.65"]
+  expect tab.texts(css(".movers .points")) == ["+14.88", "+8.10"]
   expect tab.texts(css(".story")) == [
     "Ama's heap shrank from 1,000 g to 800 g, at the same price. Esi's heap is unweighed, and is taken to have shrunk as its neighbour's did.",
     "Abu's bowl went from GH₵10.00 to GH₵12.00.",
   ]
   expect tab.attribute(css("rect.cause-measures"), "width") == "100%"
-  expect tab.attribute(css("rect.cause-tags"), "width") == "60.4%"
+  expect tab.attribute(css("rect.cause-tags"), "width") == "54.4%"
 }
 
-test "the movement since week 1 is the sum of the weeks" {
+test "the movement since week 1 is shared out in one go" {
   tab = open_book(small_book())
   expect tab.texts(css(".story"))[1] == "No change at any stall."
   tab.click("Since week 1")
-  expect tab.texts(css(".causes dd")) == ["+15.88", "+14.33", "0.00", "+30.21"]
-  expect tab.texts(css(".movers .points")) == ["+21.56", "+8.65"]
+  expect tab.texts(css(".causes dd")) == ["+14.89", "+15.32", "0.00", "+30.21"]
+  expect tab.texts(css(".movers .points")) == ["+21.87", "+8.34"]
   expect tab.texts(css(".story")) == ["+37.5% since week 1.", "+20.0% since week 1."]
-  expect tab.attribute(css("rect.cause-measures"), "x") == "33.5%"
+  expect tab.attribute(css("rect.cause-measures"), "x") == "29.9%"
 }
 
 test "falls are stacked to the left of zero, and rises to the right" {
@@ -46,8 +46,8 @@ test "the biggest mover comes first even if it fell, and a filled-in product say
   _ = add_stall(edit book, book.add_product("Mangoes", :mango, 10), "Esi", [0, 10, 0])
   tab = open_book(book)
 
-  // From 200, onions take the index to 200 × √1.1 = 209.76, and tomatoes to 200 × √0.55 = 148.32.
-  expect tab.texts(css(".movers .points")) == ["−61.44", "+9.76", "0.00"]
+  // The index goes from 200 to 200 × √0.55 = 148.32, which is shared as ln 0.5 is to ln 1.1.
+  expect tab.texts(css(".movers .points")) == ["−59.92", "+8.24", "0.00"]
   expect tab.texts(css(".story"))[2]
     == "Esi was away, so the price is filled in. With no seller to compare, it follows the rest of the basket."
   tab.click("Since week 1")

@@ -31,7 +31,7 @@ test "the downloads carry the same figures and the same marks" {
   ]
   expect index.text().lines()[1..] == [
     "1,2026-03-02,100.00,0.00,0.00,0.00,3,0",
-    "2,2026-03-09,122.98,8.65,14.33,0.00,3,0",
+    "2,2026-03-09,122.98,8.10,14.88,0.00,3,0",
     "3,2026-03-16,130.21,7.23,0.00,0.00,2,1",
   ]
 }
