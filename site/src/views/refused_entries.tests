@@ -1,8 +1,10 @@
 // What the page says about a price or a weight that it wouldn't take.
-import test_tabs { BrowserTab, css }
+import random
+import test_tabs { BrowserTab, css, wait }
 import ../helpers { enter, open_book }
 import ../rules/book { Book }
 import ../rules/fixtures { book_g }
+import ../screens { Screen }
 
 with test_tabs
 
@@ -29,4 +31,52 @@ test "so is a weight that's refused as she turns to another week" {
   tab.type("Weight of Ama's gari", "1.6")
   tab.click(each("New week", "Earlier week"))
   expect tab.is_visible(about_weight)
+}
+
+data Field { week: Int, seller: Text, is_price: Bool }
+
+test "wherever she goes, the page tells of just the entries that haven't been put right" {
+  set_time_limit(120s)
+  var rng = random.new(each(0..10)), refused = Map<Field, Text>(), screen = Screen.round
+  tab = open_round(book_g(2))
+  for step in 0..16 {
+    week = tab.value("Week").to_int() else panic("a week is chosen")
+    if screen is :round and rng.chance(0.6) {
+      field = Field { week, seller: ["Ama", "Esi"][rng.below(2)], is_price: rng.chance(0.5) }
+      label = "{if field.is_price { "Price" } else { "Weight" }} of {field.seller}'s gari"
+      if rng.chance(0.7) {
+        refused[field] = "{step},5"
+        tab.type(label, "{step},5")
+      } else {
+        _ = refused.swap_remove(field)
+        tab.type(label, "{30 + step}")
+      }
+    }
+
+    match rng.below(5) {
+      0 => tab.click(if week > 0 { "Earlier week" } else { "Later week" })
+      1 => tab.type("Week", "{rng.below(3)}")
+      2 => {
+        screen = Screen.all[rng.below(Screen.all.size)]
+        tab.click(screen.label)
+      }
+      else => {
+        screen = :round
+        tab.click("Round")
+      }
+    }
+
+    wait(30s)
+    expect tab.count(css(".problem")) == refused.size
+    for field, text in refused {
+      why = if field.is_price { "Write the price" } else { "Write the weight" }
+      if screen is :round and tab.value("Week") == "{field.week}" {
+        row = ".stall:nth-child({if field.seller == "Ama" { 1 } else { 2 }})"
+        expect tab.has_text(css("{row} .problem"), "“{text}” wasn't saved. {why}")
+      } else {
+        place = "{field.seller}'s gari in week {field.week + 1}"
+        expect tab.has_text(css(".problem"), "“{text}” wasn't saved for {place}. {why}")
+      }
+    }
+  }
 }
