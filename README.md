@@ -22,6 +22,9 @@ It opens on a sample with made-up prices. **Start your own book** when you've se
   it, or press Same, Away or None. A field is saved when you leave it, or leave the page. A seller's
   menu has Replace, which advises logging a price first if she has none this week. **New week** opens
   the next round.
+- **A price or a weight that's refused** is told of in its row. On any other screen or week, a notice
+  says what wasn't saved, for which stall and week, and why. It stays until that price or weight is
+  written, or the notice is dismissed.
 - **Use for the others** is on a seller's row once she has a weight in the week that's showing. It
   enters that weight for the product's other sellers, and says who got it, and who was passed over and
   why. One Undo takes back the whole press.
@@ -265,6 +268,8 @@ In the examples, everyone starts at GH₵20 for a heap of 1,000 g.
 - **What can still change in a closed week** is no part of a figure. Deleting a product that had no
   seller then gives its share to the others. If a seller is stopped in the week after, she's marked as
   leaving in it, and drops off its Weigh next.
+- **A refused entry** is forgotten when the page is reloaded or closed, so one that's still in its
+  field then is never told of.
 - **Sizes.** A book has 520 weeks, prices up to GH₵100,000, weights up to 200 kg, and a fixed list of
   fifteen measures.
 

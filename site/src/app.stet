@@ -15,6 +15,7 @@ import ./views/basket_screen { BasketScreen }
 import ./views/index_screen { IndexScreen }
 import ./views/ledger_screen { LedgerScreen }
 import ./views/months_screen { MonthsScreen }
+import ./views/refused_entries { RefusedElsewhere }
 import ./views/round_screen { RoundScreen }
 import ./views/week_picker { WeekPicker }
 
@@ -73,6 +74,7 @@ view Page() {
     </div>
     <main>
       <Notices/>
+      <RefusedElsewhere/>
       <tabs.Panel id="screens">
         match screens.shown {
           :index => <IndexScreen/>

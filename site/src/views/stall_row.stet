@@ -1,7 +1,6 @@
 // One stall's line in the round, where its price, measure and weight are written.
-import unicode
 import ../notebook
-import ../rules/book { Place }
+import ../rules/book { Place, Refusal }
 import ../rules/product { Product }
 import ../rules/quotes { Quote }
 import ../rules/sharing { Chosen }
@@ -9,27 +8,27 @@ import ../rules/stall { Entry, Sale, Stall }
 import ../rules/typed
 import ../rules/units { Grams, Measure }
 import ./form { show_refusal }
+import ./refused_entries { Amount, Field, RefusedInRow }
 import ./seller_menu { SellerMenu }
 import ./share_button { ShareButton }
 import ./stall_price { Cautions, KiloPrice }
+import ./wording
 
 pub view StallRow(product: Product, stall: Stall, quote: Quote?, edit chosen: Chosen) {
-  var problem: Text? = none
-
   live place = Place { product: product.id, stall: stall.id }
-  live who = "{stall.seller}'s {unicode.lower(product.name)}"
+  live who = wording.stall(stall.seller, product.name)
   live entry = stall.entries.get(notebook.week)
   live sale = stall.sale_in(notebook.week)
   live last_sale = stall.sale_before(notebook.week).map(it => it.1)
   live measure = sharing.row_measure(stall, notebook.week, @chosen)
   live is_due = not notebook.is_closed and notebook.needs.any(need => need.place == @place)
 
-  fn log(written: Entry?) {
-    @problem = none
+  fn field(amount: Amount) -> Field { Field { week: notebook.week, who: @who, amount } }
 
+  fn log(written: Entry?) {
     // Rubbing out a price leaves its measure showing.
     if written is not some(:sold(_)) { @chosen[stall.id] = @measure }
-    notebook.log(@place, written) catch refusal { show_refusal(refusal) }
+    notebook.log(@place, written)
   }
 
   fn enter_price(text: Str) {
@@ -37,31 +36,39 @@ pub view StallRow(product: Product, stall: Stall, quote: Quote?, edit chosen: Ch
       return log(if @sale is none { @entry } else { none })
     }
 
-    price = typed.price(text) catch mistake { return refuse(text, mistake) }
-    log(:sold(Sale { price, measure: @measure }))
+    log(:sold(Sale { price: typed.price(text), measure: @measure }))
+  }
+
+  fn enter_weight(text: Str) {
+    grams: Grams? = if text.is_blank() { none } else { typed.grams(text) }
+    notebook.weigh(@place, @measure, grams)
+  }
+
+  fn enter(amount: Amount, text: Str) {
+    typed_in = field(amount)
+    refused_entries.forget(typed_in)
+    (if amount is :price { enter_price(text) } else { enter_weight(text) }) catch problem {
+      match problem {
+        typed.Mistake(mistake) => refused_entries.add(typed_in, text, mistake.message)
+        Refusal(refusal) => {
+          show_refusal(refusal)
+          if not text.is_blank() { refused_entries.add(typed_in, text, refusal.message) }
+        }
+      }
+    }
+  }
+
+  fn take_shortcut(written: Entry?) {
+    refused_entries.forget(field(:price))
+    log(written) catch refusal { show_refusal(refusal) }
   }
 
   fn choose(picked: Measure) {
     if @sale is some(sold) {
-      log(:sold(Sale { ..sold, measure: picked }))
+      log(:sold(Sale { ..sold, measure: picked })) catch refusal { show_refusal(refusal) }
     } else {
       @chosen[stall.id] = picked
     }
-  }
-
-  fn enter_weight(text: Str) {
-    @problem = none
-    grams: Grams? = if text.is_blank() {
-      none
-    } else {
-      typed.grams(text) catch mistake { return refuse(text, mistake) }
-    }
-
-    notebook.weigh(@place, @measure, grams) catch refusal { show_refusal(refusal) }
-  }
-
-  fn refuse(text: Str, mistake: typed.Mistake) {
-    @problem = "“{text.trim()}” wasn't saved. {mistake.message}"
   }
 
   <li class="stall" class.visited={@entry is not none} tabindex="-1">
@@ -77,7 +84,7 @@ pub view StallRow(product: Product, stall: Stall, quote: Quote?, edit chosen: Ch
         aria-label="Price of {@who}"
         placeholder={if @last_sale is some(last) { "was {last.price}" } else { "Price" }}
         saved={@sale.map(it => "{it.price}") else ""}
-        on.enter={enter_price(value)}
+        on.enter={enter(:price, value)}
         on.keydown.enter={focus_price_after(@place)}
       />
     </span>
@@ -96,16 +103,16 @@ pub view StallRow(product: Product, stall: Stall, quote: Quote?, edit chosen: Ch
         aria-label="Weight of {@who}"
         placeholder={if @is_due { "Weigh this" } else { "If weighed" }}
         saved={stall.weighed_in(@measure, notebook.week).map(it => "{it}") else ""}
-        on.enter={enter_weight(value)}
+        on.enter={enter(:weight, value)}
       />
       <span>"g"</span>
     </span>
-    <Shortcuts who={@who} entry={@entry} last_sale={@last_sale} on.log={log(value)}/>
+    <Shortcuts who={@who} entry={@entry} last_sale={@last_sale} on.log={take_shortcut(value)}/>
     <div class="result"><KiloPrice product={product} stall={stall} quote={quote}/></div>
     <div class="more"><SellerMenu product={product} stall={stall}/></div>
     <div class="remarks">
       <ShareButton who={@who} place={@place} measure={@measure} chosen={@chosen}/>
-      if @problem is some(message) { <p class="problem" role="alert">{message}</p> }
+      <RefusedInRow who={@who}/>
       <Cautions product={product} stall={stall} measure={@measure}/>
     </div>
   </li>

@@ -1,6 +1,7 @@
 // How amounts and weeks are written.
 import locale
 import time
+import unicode
 import ../rules/book { Book }
 import ../rules/index { Points }
 import ../rules/months { Percent }
@@ -33,6 +34,8 @@ fn sign(amount: Int) -> Str {
 pub fn tone(change: Int) -> Literal {
   if change > 0 { "dearer" } else if change < 0 { "cheaper" } else { "muted" }
 }
+
+pub fn stall(seller: Str, product: Str) -> Text { "{seller}'s {unicode.lower(product)}" }
 
 pub fn week(number: Int) -> Text { "week {number + 1}" }
 

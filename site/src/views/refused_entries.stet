@@ -1,0 +1,48 @@
+// The prices and weights that were typed on the round and weren't saved. The press that leaves a
+// field can take its row out of sight, so they're kept here, and told of above the screen when it
+// does.
+import ../notebook
+import ../rules/units { Week }
+import ../screens
+import ./wording
+
+pub type Amount = price | weight
+
+// `who` names the stall, since its id can pass to another seller, or to one in another book.
+pub data Field { week: Week, who: Text, amount: Amount }
+
+data Refused { text: Text, why: Text }
+
+var refused = Map<Field, Refused>()
+
+pub fn add(field: Field, text: Str, why: Str) {
+  @refused[field] = Refused { text: text.trim(), why }
+}
+
+pub fn forget(field: Field) { @refused.retain((other, _) => other != field) }
+
+pub view RefusedInRow(who: Str) {
+  for amount in Amount.all {
+    entry = @refused.get(Field { week: notebook.week, who, amount }) else continue
+    <p class="problem" role="alert">"“{entry.text}” wasn't saved. {entry.why}"</p>
+  }
+}
+
+pub view RefusedElsewhere() {
+  for field, entry in @refused if not has_row_showing(field) {
+    what = "“{entry.text}” wasn't saved for {field.who} in {wording.week(field.week)}"
+    <div class="refused">
+      <p class="problem" role="alert">"{what}. {entry.why}"</p>
+      <button class="link" aria-label="Dismiss: {what}" on.click={forget(field)}>"Dismiss"</button>
+    </div>
+  }
+}
+
+fn has_row_showing(field: Field) -> Bool {
+  screens.shown is :round
+    and field.week == notebook.week
+    and notebook.current.products.any(
+      product => product.stalls_on_round(field.week)
+        .any(stall => wording.stall(stall.seller, product.name) == field.who)
+    )
+}
