@@ -1,0 +1,65 @@
+// Undo and Redo, when another tab writes in the book too.
+import json
+import test_tabs { BrowserTab, css, open_tab }
+import ./helpers { enter, open_book }
+import ./rules/fixtures { book_g, esi, sell }
+
+with test_tabs
+
+fn two_tabs(book: Book) -> (BrowserTab, BrowserTab) {
+  (first, second) = (open_book(book), open_tab("/"))
+  for tab in [first, second] { tab.click("Round") }
+  (first, second)
+}
+
+fn stored_book(tab: BrowserTab) -> Book {
+  book.read(tab.stored(:unsent, "round-book") else "") else panic("a book should be saved")
+}
+
+fn downloaded_book(tab: BrowserTab) -> Book {
+  tab.click("Download a backup now")
+  book.read(tab.downloads().last()?.text() else "") else panic("a book should be downloaded")
+}
+
+// Returns each seller's price in the latest week, in cedis.
+fn prices(book: Book) -> List<Int> {
+  book.products[0].stalls.map(stall => (stall.sale_in(book.last_week)?.price.units else 0) / 100)
+}
+
+fn press_if_offered(tab: BrowserTab, button: Str) {
+  if not tab.is_disabled(button) { tab.click(button) }
+}
+
+test "a tab that can't save because another has written says so, and its Undo erases nothing" {
+  (first, second) = two_tabs(book_g())
+  first.set_storage_full(true)
+  enter(first, "Price of Ama's gari", "22")
+  enter(first, "Price of Esi's gari", "23")
+  expect not first.has_text(css(".trouble"), "another tab")
+  first.set_storage_full(false)
+  enter(second, "Price of Yaa's gari", "24")
+  expect first.has_text(css(".trouble"), "another tab has changed the book")
+  expect prices(downloaded_book(first)) == [22, 23, 20]
+  press_if_offered(first, "Undo")
+  expect prices(stored_book(first)) == [20, 20, 24]
+}
+
+test "nor does its Undo reopen a month that the other has closed" {
+  (first, second) = two_tabs(book_g(5))
+  first.set_storage_full(true)
+  enter(first, "Price of Ama's gari", "22")
+  first.set_storage_full(false)
+  for button in ["Months", "Close March 2026", "Close it"] { second.click(button) }
+  press_if_offered(first, "Undo")
+  expect stored_book(first).open_from == 5
+}
+
+test "Undo keeps a change that this tab hadn't heard of when it logged a price" {
+  var book = book_g()
+  tab = two_tabs(book).0
+  sell(edit book, esi, 1, 30, :olonka)
+  tab.store(:unsent, "round-book", json.encode(book), is_heard: false)
+  enter(tab, "Price of Ama's gari", "22")
+  press_if_offered(tab, "Undo")
+  expect prices(stored_book(tab)) == [20, 30, 20]
+}
