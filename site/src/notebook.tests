@@ -1,8 +1,10 @@
 // Undo and Redo, when another tab writes in the book too.
 import json
+import random
 import test_tabs { BrowserTab, css, open_tab }
 import ./helpers { enter, open_book }
-import ./rules/fixtures { book_g, esi, sell }
+import ./rules/fixtures { book_g, esi, sell, yaa }
+import ./rules/units { Cedis }
 
 with test_tabs
 
@@ -62,4 +64,52 @@ test "Undo keeps a change that this tab hadn't heard of when it logged a price" 
   enter(tab, "Price of Ama's gari", "22")
   press_if_offered(tab, "Undo")
   expect prices(stored_book(tab)) == [20, 30, 20]
+}
+
+type Event = log | undo | redo | unheard_change | fill_storage | free_storage
+
+const events: List<Event> = [
+  :log, :log, :log, :undo, :undo, :redo, :unheard_change, :fill_storage, :free_storage,
+]
+
+// One tab logs Ama's prices and the other Esi's. A third, which neither hears, logs Yaa's.
+test "whatever happens, a tab changes only its own seller's saved price, and says why it can't" {
+  set_time_limit(120s)
+  var rng = random.new(each(0..12))
+  (first, second) = two_tabs(book_g())
+
+  // For each tab that can't save, the book that was saved when it first couldn't.
+  var failed_at = Map<Int, Book>()
+  for step in 0..30 {
+    at = rng.below(2)
+    (tab, before) = ([first, second][at], stored_book(first))
+    event = events[rng.below(events.size)]
+    match event {
+      :log => enter(tab, "Price of {["Ama", "Esi"][at]}'s gari", "{21 + step}")
+      :undo => press_if_offered(tab, "Undo")
+      :redo => press_if_offered(tab, "Redo")
+      :fill_storage | :free_storage => tab.set_storage_full(event is :fill_storage)
+      :unheard_change => {
+        var changed = copy before
+        sell(edit changed, yaa, 1, Cedis.units(2100 + 100 * step), :olonka)
+        tab.store(:unsent, "round-book", json.encode(changed), is_heard: false)
+        continue
+      }
+    }
+
+    after = stored_book(first)
+    for other in 0..3 {
+      expect other == at or prices(after)[other] == prices(before)[other]
+    }
+
+    if tab.count(css(".trouble")) == 0 {
+      _ = failed_at.swap_remove(at)
+      expect event is not :log or prices(after)[at] == 21 + step
+    } else if event is :log {
+      is_overtaken = failed_at.get_or_insert(at, before) != after
+      expect tab.has_text(css(".trouble"), "another tab has changed the book") == is_overtaken
+    } else {
+      _ = failed_at.get_or_insert(at, before)
+    }
+  }
 }
