@@ -35,9 +35,10 @@ It opens on a sample with made-up prices. **Start your own book** when you've se
   reported, and reopen it to correct it.
 - **Book** downloads and opens backups. Undo goes back 50 changes, until the page is reloaded or
   another tab changes the book. If the browser can't save, a warning stays in sight, and it asks
-  before the page is left. If the saved book can't be read, the page shows the sample and offers the
-  text as a download, exactly as it was saved. The Book menu offers each such text for as long as the
-  browser has it.
+  before the page is left. If another tab changes the book meanwhile, this one saves nothing more. It
+  says so, and offers its own copy as a download. If the saved book can't be read, the page shows the
+  sample and offers the text as a download, exactly as it was saved. The Book menu offers each such
+  text for as long as the browser has it.
 
 ```sh
 stet run --watch                  # serves it at http://127.0.0.1:8080, with Node 22.15 or later
@@ -163,6 +164,11 @@ to that measure from a weighed one, since it may let the two be compared by weig
 - Only tested: that each figure is within a hundredth of its share, wherever its product is in the
   list, and that a cause that did nothing gets 0.00. So are gathering the points for "Why it moved"
   and the CSV, the index from price tags alone, and the measure that has shrunk most.
+
+**Undo and Redo take back only what was done in that tab.**
+- Checked on every press: they do nothing if the saved book isn't the one that this tab last knew. In
+  a tab that can't save because another has written, they change just its own copy.
+- Only tested, with two tabs at random, storage that fills, and changes that a tab doesn't hear of.
 
 **Weigh next** is proved to list just the stalls that the rule below names, each with its measure and
 the right kind of reason, in that rule's order. Which neighbour it names is only tested.

@@ -10,6 +10,7 @@ import ./notebook
 import ./rules/quotes
 import ./screens { Screen }
 import ./views/book_menu { BookMenu, Notices }
+import ./views/form { show_refusal }
 import ./views/wording
 import ./views/basket_screen { BasketScreen }
 import ./views/index_screen { IndexScreen }
@@ -39,7 +40,7 @@ view Page() {
           aria-label="Undo"
           data-tip="Undo"
           disabled={not notebook.can_undo}
-          on.click={notebook.undo()}
+          on.click={notebook.undo() catch refusal { show_refusal(refusal) }}
         >
           <Icon name={icons.undo_2}/>
         </button>
@@ -48,7 +49,7 @@ view Page() {
           aria-label="Redo"
           data-tip="Redo"
           disabled={not notebook.can_redo}
-          on.click={notebook.redo()}
+          on.click={notebook.redo() catch refusal { show_refusal(refusal) }}
         >
           <Icon name={icons.redo_2}/>
         </button>

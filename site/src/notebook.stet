@@ -34,6 +34,13 @@ live saved = storage.slot(
   on.outside_change: @history.clear(),
 )
 
+// The text that was in storage when this tab's saves began to fail. Once another tab has replaced
+// it, the slot saves nothing more, so as not to erase that.
+var stored_at_failure: Text? = none
+pub var is_overtaken = false
+
+live other_tabs = storage.watch(saved_key, on.outside_change: check_for_other_tab())
+
 // This is none for the latest week, whichever that is.
 var earlier_week: Week? = none
 
@@ -78,11 +85,26 @@ pub fn turn_to(number: Int) {
   @earlier_week = if number >= @current.last_week { none } else { Week(max(number, 0)) }
 }
 
-// Every change to the book goes through here.
-fn change<R: Owned>(make_change: pure fn(edit Book) -> R fails Refusal) -> R fails Refusal {
-  before = Step { book: @current, week: @week }
+fn check_for_other_tab() {
+  @is_overtaken = @has_failed_to_save and Storage.get(:unsent, saved_key) != @stored_at_failure
+}
+
+// Every save goes through here. It edits the newest saved book, which this tab may not have heard
+// of.
+fn save<R: Owned>(make_change: pure fn(edit Book) -> R fails Refusal) -> R fails Refusal {
+  had_failed = @has_failed_to_save
   answer = @saved.change(make_change)
-  if @current != before.book { @history.record(before) }
+  if @has_failed_to_save and not had_failed { @stored_at_failure = Storage.get(:unsent, saved_key) }
+  check_for_other_tab()
+  answer
+}
+
+// Makes a change that Undo can take back.
+fn change<R: Owned>(make_change: pure fn(edit Book) -> R fails Refusal) -> R fails Refusal {
+  (known, when) = (@current, @week)
+  (before, answer) = save(it => (copy it, make_change(edit it)))
+  if before != known { @history.clear() }
+  if @current != before { @history.record(Step { book: before, week: when }) }
   answer
 }
 
@@ -90,11 +112,21 @@ pub fn undo() { retrace(is_forward: false) }
 
 pub fn redo() { retrace(is_forward: true) }
 
+// A step is a whole book, so it may only replace the one that this tab last knew.
 fn retrace(is_forward: Bool = false) {
-  var step = Step { book: @current, week: @week }
+  known = @current
+  var step = Step { book: known, week: @week }
   has_moved = if is_forward { @history.redo(edit step) } else { @history.undo(edit step) }
   if not has_moved { return }
-  @saved.set(step.book)
+  save(it => if it == known {
+    it = copy step.book
+  } else {
+    fail Refusal.book_changed
+  }) catch refusal {
+    @history.clear()
+    fail refusal
+  }
+
   turn_to(step.week)
 }
 

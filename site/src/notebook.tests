@@ -3,7 +3,7 @@ import json
 import random
 import test_tabs { BrowserTab, css, open_tab }
 import ./helpers { enter, open_book }
-import ./rules/fixtures { book_g, esi, sell, yaa }
+import ./rules/fixtures { book_g, close_next, esi, sell, yaa }
 import ./rules/units { Cedis }
 
 with test_tabs
@@ -66,6 +66,43 @@ test "Undo keeps a change that this tab hadn't heard of when it logged a price" 
   expect prices(stored_book(tab)) == [20, 30, 20]
 }
 
+test "nor can it step back or forward over one that it hasn't heard of, and it says so" {
+  tab = two_tabs(book_g()).0
+  enter(tab, "Price of Ama's gari", "22")
+  button = each("Undo", "Redo")
+  if button == "Redo" { tab.click("Undo") }
+  var book = stored_book(tab)
+  sell(edit book, esi, 1, 30, :olonka)
+  tab.store(:unsent, "round-book", json.encode(book), is_heard: false)
+  tab.click(button)
+  expect tab.is_visible("Nothing was done, since another tab has changed the book.")
+  expect stored_book(tab) == book and tab.value("Price of Esi's gari") == "30.00"
+  expect tab.is_disabled("Undo") and tab.is_disabled("Redo")
+}
+
+test "nor over one that it learns of by being refused" {
+  tab = two_tabs(book_g(5)).0
+  tab.type("Week", "1")
+  enter(tab, "Price of Ama's gari", "22")
+  var book = stored_book(tab)
+  close_next(edit book)
+  tab.store(:unsent, "round-book", json.encode(book), is_heard: false)
+  tab.click("Away: Esi's gari")
+  press_if_offered(tab, "Undo")
+  expect stored_book(tab) == book
+}
+
+test "with no other tab, Undo works through a failed save, and saves once there's room" {
+  tab = two_tabs(book_g()).0
+  tab.set_storage_full(true)
+  for seller in ["Ama", "Esi", "Yaa"] { enter(tab, "Price of {seller}'s gari", "22") }
+  tab.click("Undo")
+  expect prices(downloaded_book(tab)) == [22, 22, 20]
+  tab.set_storage_full(false)
+  tab.click("Undo")
+  expect prices(stored_book(tab)) == [22, 20, 20] and tab.count(css(".trouble")) == 0
+}
+
 type Event = log | undo | redo | unheard_change | fill_storage | free_storage
 
 const events: List<Event> = [
@@ -106,8 +143,8 @@ test "whatever happens, a tab changes only its own seller's saved price, and say
       _ = failed_at.swap_remove(at)
       expect event is not :log or prices(after)[at] == 21 + step
     } else if event is :log {
-      is_overtaken = failed_at.get_or_insert(at, before) != after
-      expect tab.has_text(css(".trouble"), "another tab has changed the book") == is_overtaken
+      is_behind = failed_at.get_or_insert(at, before) != after
+      expect tab.has_text(css(".trouble"), "another tab has changed the book") == is_behind
     } else {
       _ = failed_at.get_or_insert(at, before)
     }

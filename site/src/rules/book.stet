@@ -38,6 +38,7 @@ pub table Refusal     | message: Str {
   product_is_reported | "This product had a seller on the round in a closed month, so can't be deleted. Use Stop visiting on its sellers instead."
   first_day_is_fixed  | "The first day can't change while a month is closed."
   months_changed      | "Nothing was done, since the months have been changed in another tab."
+  book_changed        | "Nothing was done, since another tab has changed the book."
   weight_is_gone      | "Nothing was done, since that weight has been cleared in another tab."
 }
 

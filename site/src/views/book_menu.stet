@@ -50,7 +50,11 @@ view UnreadableItems() {
 pub view Notices() {
   if notebook.has_failed_to_save {
     <p class="notice trouble" role="alert">
-      "This browser couldn't save your last change."
+      if notebook.is_overtaken {
+        "This tab couldn't save your last changes, because another tab has changed the book. Download this tab's copy, then reload to see the saved book."
+      } else {
+        "This browser couldn't save your last change."
+      }
       <button class="link" on.click={download_backup()}>"Download a backup now"</button>
     </p>
   }
