@@ -1,9 +1,9 @@
 // Leaving a field saves it, which can move the rows. The press that leaves it must land all the
 // same.
 import test_tabs { BrowserTab, css, wait }
-import ../helpers { open_book }
+import ../helpers { enter, open_book }
 import ../rules/book { Book }
-import ../rules/fixtures { book_g }
+import ../rules/fixtures { add_stall, book_g }
 
 with test_tabs
 
@@ -41,4 +41,57 @@ test "so does one that brings a refusal" {
   press(tab, "None for sale: Yaa's gari", is_phone)
   expect tab.attribute("None for sale: Yaa's gari", "aria-pressed") == "true"
   expect tab.has_text(css(".stall:first-child .problem"), "“12,50” wasn't saved.")
+}
+
+type Upheaval = caution | no_caution | refusal | no_refusal | weight | last_stall | failed_save
+
+// Types something in Ama's row that will change the page when it's saved.
+fn type_to_bring(tab: BrowserTab, upheaval: Upheaval) {
+  price = "Price of Ama's gari"
+  match upheaval {
+    :no_caution => enter(tab, price, "35")
+    :no_refusal => enter(tab, price, "0")
+    :last_stall => for seller in ["Esi", "Yaa"] { tab.click("Away: {seller}'s gari") }
+    :failed_save => tab.set_storage_full(true)
+    else => {}
+  }
+
+  match upheaval {
+    :caution => tab.type(price, "35")
+    :refusal => tab.type(price, "12,50")
+    :weight => tab.type("Weight of Ama's gari", "900")
+    else => tab.type(price, "21")
+  }
+}
+
+test "whatever leaving a field changes, a press ends just as it would after Tab, however slow" {
+  set_time_limit(120s)
+  var book = unvisited_book()
+  _ = add_stall(edit book, book.add_product("Yam", :yam, 50), "Abu", [10])
+  (is_phone, upheaval) = (each(true, false), each(Upheaval.all))
+  var screens = List<Text>()
+  for is_tabbed in [true, false] {
+    tab = open_round(book, is_phone)
+    type_to_bring(tab, upheaval)
+    if is_tabbed { tab.press("tab") }
+    press(tab, "Away: Abu's yam", is_phone, held_for: 3s)
+    expect tab.attribute("Away: Abu's yam", "aria-pressed") == "true"
+    screens.push(tab.screen())
+    tab.set_storage_full(false)
+    tab.click("Same as last time: Abu's yam")
+    tab.close()
+  }
+
+  expect screens[0] == screens[1]
+}
+
+test "a refusal still shows after the press that brought it, even on a button of its own row" {
+  is_phone = each(true, false)
+  tab = open_round(unvisited_book(), is_phone)
+  tab.type("Price of Ama's gari", "12,50")
+  press(tab, "Same as last time: Ama's gari", is_phone)
+  expect tab.value("Price of Ama's gari") == "20.00"
+  expect tab.has_text(css(".problem"), "“12,50” wasn't saved.")
+  press(tab, "Away: Ama's gari", is_phone)
+  expect tab.count(css(".problem")) == 0
 }
