@@ -19,9 +19,9 @@ why. Esi doesn't get it as the weight of an olonka either.
 It opens on a sample with made-up prices. **Start your own book** when you've seen enough.
 
 - **Round** is where you write. Log each seller's price and measure, and its weight if you weighed
-  it, or press Same, Away or None. A field is saved when you leave it, or leave the page. A seller's
-  menu has Replace, which advises logging a price first if she has none this week. **New week** opens
-  the next round.
+  it, or press Same, Away or None. A field is saved when you leave it, or leave the page, and the
+  press that leaves it still does its own job. A seller's menu has Replace, which advises logging a
+  price first if she has none this week. **New week** opens the next round.
 - **A price or a weight that's refused** is told of in its row. On any other screen or week, a notice
   says what wasn't saved, for which stall and week, and why. It stays until that price or weight is
   written, or the notice is dismissed.

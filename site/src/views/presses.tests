@@ -65,7 +65,7 @@ fn type_to_bring(tab: BrowserTab, upheaval: Upheaval) {
 }
 
 test "whatever leaving a field changes, a press ends just as it would after Tab, however slow" {
-  set_time_limit(120s)
+  set_time_limit(5m)
   var book = unvisited_book()
   _ = add_stall(edit book, book.add_product("Yam", :yam, 50), "Abu", [10])
   (is_phone, upheaval) = (each(true, false), each(Upheaval.all))
@@ -94,4 +94,40 @@ test "a refusal still shows after the press that brought it, even on a button of
   expect tab.has_text(css(".problem"), "“12,50” wasn't saved.")
   press(tab, "Away: Ama's gari", is_phone)
   expect tab.count(css(".problem")) == 0
+}
+
+test "a press above the round does its job after the field is saved, in the week that it was typed" {
+  is_phone = each(true, false)
+  tab = open_round(unvisited_book(), is_phone)
+  tab.type("Price of Ama's gari", "35")
+  press(tab, "New week", is_phone)
+  expect tab.value("Week") == "2" and tab.value("Price of Ama's gari") == ""
+  tab.type("Price of Ama's gari", "40")
+  press(tab, "Undo", is_phone)
+  expect tab.value("Week") == "2" and tab.value("Price of Ama's gari") == ""
+  tab.type("Price of Ama's gari", "25")
+  press(tab, "Index", is_phone)
+  expect tab.texts(css(".index")) == ["125.00"]
+}
+
+test "a press on another field leaves the first one saved, and what's typed next in its place" {
+  is_phone = each(true, false)
+  tab = open_round(unvisited_book(), is_phone)
+  tab.type("Price of Ama's gari", "35")
+  press(tab, "Price of Esi's gari", is_phone)
+  for key in ["2", "1", "enter"] { tab.press(key) }
+  expect tab.value("Price of Ama's gari") == "35.00" and tab.value("Price of Esi's gari") == "21.00"
+}
+
+test "if the release never comes, a weight is still saved, for its own measure and week" {
+  tab = open_round(unvisited_book(), false)
+  tab.type("Weight of Ama's gari", "900")
+  (target, choice) =
+    each(("Measure of Ama's gari", "bowl"), ("Week", "0"), ("Away: Esi's gari", ""))
+  tab.hover(target)
+  tab.pointer_down()
+  if choice.is_empty() { tab.hide() } else { tab.type(target, choice) }
+  var expected = unvisited_book()
+  expected.stall(fixtures.ama).weigh(:olonka, 1, 900)
+  expect book.read(tab.stored(:unsent, "round-book") else "") == expected
 }

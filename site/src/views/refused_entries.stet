@@ -4,6 +4,7 @@
 import ../notebook
 import ../rules/units { Week }
 import ../screens
+import ./presses
 import ./wording
 
 pub type Amount = price | weight
@@ -11,15 +12,20 @@ pub type Amount = price | weight
 // `who` names the stall, since its id can pass to another seller, or to one in another book.
 pub data Field { week: Week, who: Text, amount: Amount }
 
-data Refused { text: Text, why: Text }
+data Refused { text: Text, why: Text, press: Int }
 
 var refused = Map<Field, Refused>()
 
 pub fn add(field: Field, text: Str, why: Str) {
-  @refused[field] = Refused { text: text.trim(), why }
+  @refused[field] = Refused { text: text.trim(), why, press: presses.number }
 }
 
 pub fn forget(field: Field) { @refused.retain((other, _) => other != field) }
+
+// She hasn't yet seen one that this very press has brought.
+pub fn forget_if_seen(field: Field) {
+  if @refused.get(field)?.press != presses.number { forget(field) }
+}
 
 pub view RefusedInRow(who: Str) {
   for amount in Amount.all {

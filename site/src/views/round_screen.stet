@@ -8,16 +8,11 @@ import ./form { show_refusal }
 import ./headline { ClosedNote, WeeklyChange }
 import ./product_form { AddProductButton, EditProductButton }
 import ./seller_forms { AddSellerButton }
-import ./share_button
 import ./stall_row { StallRow }
 import ./wording
 
 pub view RoundScreen() {
-  <div
-    class="round"
-    on.mousedown={share_button.keep_rows_still()}
-    on.mouseup={share_button.keep_rows_still.stop()}
-  >
+  <div class="round">
     if notebook.is_closed { <ClosedNote/> }
     if notebook.coverage.stalls > 0 {
       <Progress/>

@@ -8,24 +8,8 @@ import ../rules/units { Measure }
 import ./form { show_refusal }
 import ./wording
 
-// A press elsewhere saves the weight that's being typed, which can bring or take a button. The rows
-// keep still until it's let go, or it would miss what it was aimed at. A release can go unheard.
-pub action keep_rows_still() {
-  restart if running
-
-  await sleep(1s)
-}
-
 pub view ShareButton(who: Str, place: Place, measure: Measure, chosen: Chosen) {
   live is_offered = sharing.is_offered(notebook.current, place, measure, notebook.week, chosen)
-  var is_shown = @is_offered
-
-  task follow_offer {
-    run while not keep_rows_still.running
-    restart on @is_offered
-
-    @is_shown = @is_offered
-  }
 
   fn press() {
     report = notebook.share_weight(place, measure, chosen) catch refusal {
@@ -35,9 +19,9 @@ pub view ShareButton(who: Str, place: Place, measure: Measure, chosen: Chosen) {
     toasts.show(account_of(report), duration: 15s)
   }
 
-  if @is_shown {
+  if @is_offered {
     <div class="share">
-      <button aria-label="Use for the others: {who}" disabled={not @is_offered} on.click={press()}>
+      <button aria-label="Use for the others: {who}" on.click={press()}>
         "Use for the others"
       </button>
     </div>

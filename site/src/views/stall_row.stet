@@ -8,6 +8,7 @@ import ../rules/stall { Entry, Sale, Stall }
 import ../rules/typed
 import ../rules/units { Grams, Measure }
 import ./form { show_refusal }
+import ./presses
 import ./refused_entries { Amount, Field, RefusedInRow }
 import ./seller_menu { SellerMenu }
 import ./share_button { ShareButton }
@@ -59,7 +60,7 @@ pub view StallRow(product: Product, stall: Stall, quote: Quote?, edit chosen: Ch
   }
 
   fn take_shortcut(written: Entry?) {
-    refused_entries.forget(field(:price))
+    refused_entries.forget_if_seen(field(:price))
     log(written) catch refusal { show_refusal(refusal) }
   }
 
@@ -93,6 +94,7 @@ pub view StallRow(product: Product, stall: Stall, quote: Quote?, edit chosen: Ch
       aria-label="Measure of {@who}"
       disabled={notebook.is_closed}
       value={@measure}
+      on.mousedown={presses.skip_hold(event)}
       on.change={choose(value)}
     >
       for option in Measure.all { <option value={option.name}>"per {option.label}"</option> }
@@ -137,10 +139,14 @@ view NumberField(saved: Str, on.enter: Text, ...input) {
     value={@typing else saved}
     on.input={@typing = value}
     on.change={
+      await until not presses.is_held
       @typing = none
-      on.enter(value)
+      await on.enter(value)
     }
-    on.blur={@typing = none}
+    on.blur={
+      await until not presses.is_held
+      @typing = none
+    }
     ...
   />
 }
