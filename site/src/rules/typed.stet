@@ -42,10 +42,12 @@ expect [price("20"), price(" 12.5 "), price("GH₵ 1,200.75"), price("₵.5")]
   == [20, 12.5, 1200.75, 0.5]
 
 expect price(each("", "abc", "-5", "12,50", "1.999")) fails :not_a_price
+expect price(each("0,500", ",500", "1e3")) fails :not_a_price
 expect price(each("0", "0.00")) fails :zero_price
 expect price("100000.01") fails :huge_price
 expect [grams("850"), grams("2,700 g"), grams("1.2 KG")] == [850, 2700, 1200]
 expect grams(each("", "1.2", "1,2 kg", "heavy")) fails :not_a_weight
+expect grams(each("0,500", ",500", "1e3", "1e0 kg")) fails :not_a_weight
 expect grams(each("0", "-4", "201kg")) fails :weight_range
 
 test "what the page writes in a field reads back" (amount: Price, weight: Grams) {

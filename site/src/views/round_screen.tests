@@ -218,3 +218,23 @@ test "whatever is done in a row and undone leaves no trace in what's written nex
   fixtures.sell(edit expected, fixtures.ama, 2, 31)
   expect book.read(tab.stored(:unsent, "round-book") else "") == expected
 }
+
+test "a stray comma or an exponent is refused in either field, and thousands and kilos aren't" {
+  tab = open_round()
+  for field in ["Price of Ama's tomatoes", "Weight of Ama's tomatoes"] {
+    for text in ["0,500", ",500", "1e3"] {
+      enter(tab, field, text)
+      expect tab.has_text(
+        css(".problem"),
+        "“{text}” wasn't saved. Write the {field[..1].lower_ascii()}",
+      )
+    }
+  }
+
+  expect tab.is_disabled("Undo")
+  enter(tab, "Price of Ama's tomatoes", "1,200.75")
+  enter(tab, "Weight of Ama's tomatoes", "2,700 g")
+  enter(tab, "Weight of Esi's tomatoes", "1.2 kg")
+  expect ["Price of Ama", "Weight of Ama", "Weight of Esi"].map(it => tab.value("{it}'s tomatoes"))
+    == ["1200.75", "2700", "1200"]
+}
