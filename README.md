@@ -22,6 +22,8 @@ It opens on a sample with made-up prices. **Start your own book** when you've se
   it, or press Same, Away or None. A field is saved when you leave it, or leave the page, and the
   press that leaves it still does its own job. A seller's menu has Replace, which advises logging a
   price first if she has none this week. **New week** opens the next round.
+- **A price or a weight** can't have an exponent. It can have a comma only after the thousands, as in
+  1,200, and then no leading zero.
 - **A price or a weight that's refused** is told of in its row. On any other screen or week, a notice
   says what wasn't saved, for which stall and week, and why. It stays until that price or weight is
   written, or the notice is dismissed.

@@ -15,7 +15,8 @@ pub table Mistake | message: Str {
 pub fn price(text: Str) -> Price {
   var number = unicode.lower(unicode.trim(text))
   for sign in ["ghs", "gh", "₵", "¢"] { number = number.strip_prefix(sign) else number }
-  amount = Cedis.read(without_grouping(number.trim())) else fail Mistake.not_a_price
+  digits = plain(number.trim()) else fail Mistake.not_a_price
+  amount = Cedis.read(digits) else fail Mistake.not_a_price
   if amount == 0 { fail Mistake.zero_price }
   if amount < 0 { fail Mistake.not_a_price }
   Price.of(amount) else fail Mistake.huge_price
@@ -24,18 +25,25 @@ pub fn price(text: Str) -> Price {
 pub fn grams(text: Str) -> Grams {
   number = unicode.lower(unicode.trim(text))
   weight = if number.strip_suffix("kg") is some(kilos) {
-    Kilos.read(kilos.trim())?.units
+    if kilos.has('e') { none } else { Kilos.read(kilos.trim())?.units }
   } else {
-    without_grouping((number.strip_suffix("g") else number).trim()).to_int()
+    plain((number.strip_suffix("g") else number).trim())?.to_int()
   }
 
   Grams.of(weight else fail Mistake.not_a_weight) else fail Mistake.weight_range
 }
 
-// Only a comma before three digits is dropped, so that 12,50 is refused and isn't taken for 1250.
-fn without_grouping(number: Str) -> Text {
-  (thousands, some(rest)) = number.cut(',') else return number
-  if rest.cut('.').0.size == 3 { "{thousands}{rest}" } else { number }
+// Returns a number without its comma, or none if it has an exponent. A comma may only follow the
+// thousands, so that 12,50 isn't taken for 1250, nor 0,500 for 500.
+fn plain(number: Str) -> Text? {
+  if number.has('e') { return none }
+  (before, some(rest)) = number.cut(',') else return number
+  thousands = before.strip_prefix("+") else before
+  is_grouped = thousands.size <= 3
+    and thousands.parse_digits(10) is not none
+    and not thousands.starts_with("0")
+    and rest.cut('.').0.size == 3
+  if is_grouped { "{thousands}{rest}" } else { none }
 }
 
 expect [price("20"), price(" 12.5 "), price("GH₵ 1,200.75"), price("₵.5")]
@@ -46,7 +54,7 @@ expect price(each("0,500", ",500", "1e3")) fails :not_a_price
 expect price(each("0", "0.00")) fails :zero_price
 expect price("100000.01") fails :huge_price
 expect [grams("850"), grams("2,700 g"), grams("1.2 KG")] == [850, 2700, 1200]
-expect grams(each("", "1.2", "1,2 kg", "heavy")) fails :not_a_weight
+expect grams(each("", "1.2", "1,2 kg", "1,200 kg", "heavy")) fails :not_a_weight
 expect grams(each("0,500", ",500", "1e3", "1e0 kg")) fails :not_a_weight
 expect grams(each("0", "-4", "201kg")) fails :weight_range
 
