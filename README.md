@@ -7,13 +7,6 @@ by weight, and shows how much of a rise the price tags alone would have missed.
 It runs in the browser with no server, and keeps the book in that browser. It's written in Stet,
 whose pages are experimental, and has been tried only in Chromium.
 
-## Open question for the owner
-
-**Is it right that Use for the others passes over a seller of another measure?** It was asked to give
-the weight to the product's other sellers, but a weighing applies only to the measure that was
-weighed. So Ama's 1,600 g olonka doesn't go to Esi, who sells by the margarine tin, and the page says
-why. Esi doesn't get it as the weight of an olonka either.
-
 ## Using it
 
 It opens on a sample with made-up prices. **Start your own book** when you've seen enough.
@@ -55,7 +48,7 @@ site/src/views.
 ## The rules that it keeps
 
 The proofs cover the book's changes and its arithmetic, though not that they always finish. These are
-only tested, for every rule below, and REVIEWS.md lists bugs in the first two:
+only tested, for every rule below, and REVIEWS.md lists open bugs in the first:
 - The screens: what they show, reading what's typed, and writing it to the right stall, measure and
   week.
 - Saving, backups, Undo, and using two tabs.

@@ -1,5 +1,8 @@
 # Reviews
 
+Of the bugs below, 3, 4 and 7 are still open. The others have been fixed, and a product's points since
+week 1 are no longer the sum of its weeks'.
+
 ## 2027-01-09, at 1da754d
 
 Tried in Chromium, through page tests that aren't committed: the examples under Limits in README.md,
