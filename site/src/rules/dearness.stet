@@ -241,13 +241,6 @@ proof fn same_finding(a: Stall, b: Stall, dearness: Dearness, measure: Measure, 
 proof fn same_lender(a: Product, b: Product, sellers: [Dearness], measure: Measure, week: Week) {
   require are_rescaled(a, b, sellers)
   claim a.lender(measure, week) == b.lender(measure, week)
-
-  prove every at in 0..sellers.size {
-    a.stalls[at].has_weighed(measure, week) == b.stalls[at].has_weighed(measure, week)
-      and a.stalls[at].is_on_round(week) == b.stalls[at].is_on_round(week)
-      and a.stalls[at].joined == b.stalls[at].joined
-      and a.stalls[at].weighing(measure, week)?.week == b.stalls[at].weighing(measure, week)?.week
-  }
 }
 
 proof fn same_lenders_change(
@@ -269,7 +262,6 @@ proof fn same_lenders_change(
 
   same_lender(a, b, sellers, measure, week - 1)
   if a.lender(measure, week - 1) is some(at) {
-    same_history(a.stalls[at], b.stalls[at], sellers[at])
     same_finding(a.stalls[at], b.stalls[at], sellers[at], measure, week)
   }
 }
@@ -294,7 +286,6 @@ proof fn same_already_in(
       same_finding(a.stalls[other], b.stalls[other], sellers[other], measure, week)
     }
 
-    prove a.found_change(measure, week) == b.found_change(measure, week)
     prove a.stalls[at].has_sold_before(measure, week) == b.stalls[at].has_sold_before(measure, week)
     same_lenders_change(a, b, sellers, measure, week)
   }

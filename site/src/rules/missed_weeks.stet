@@ -25,7 +25,6 @@ pub proof fn same_changes(a: Product, b: Product, at: Size, measure: Measure, we
   require week > 0 and not a.stalls[at].has_weighed(measure, week - 1)
   claim loan(a, a.stalls[at], measure, week) == loan(b, b.stalls[at], measure, week)
 
-  same_lenders_change(a, b, at, measure, week)
   same_already_in(a, b, at, measure, week - 1)
 }
 
@@ -47,6 +46,8 @@ pub proof fn counts_at_next_price(
 
   if stall.sale_by(measure, next) is some((since, _)) {
     leaves_by_a_break(stall, measure, since, next)
+
+    // So she's compared with her last price in this measure, whatever she has sold by since.
     prove compare(product, stall, next)?.since == since
   }
 }
@@ -67,8 +68,6 @@ proof fn same_lenders_change(a: Product, b: Product, at: Size, measure: Measure,
   require differ_in_missed_weeks(a, b, at, measure)
   require week > 0 and not a.stalls[at].has_weighed(measure, week - 1)
   claim lenders_change(a, measure, week) == lenders_change(b, measure, week)
-
-  prove a.lender(measure, week - 1) == b.lender(measure, week - 1)
 }
 
 proof fn same_already_in(a: Product, b: Product, at: Size, measure: Measure, week: Week) {
@@ -78,6 +77,5 @@ proof fn same_already_in(a: Product, b: Product, at: Size, measure: Measure, wee
   if week > 0 {
     same_already_in(a, b, at, measure, week - 1)
     same_lenders_change(a, b, at, measure, week)
-    prove a.found_change(measure, week) == b.found_change(measure, week)
   }
 }

@@ -1,7 +1,7 @@
 // Price changes are kept as logarithms, in whole billionths. They then add up exactly, a rise and
 // the fall that undoes it cancel, and their average is the geometric mean that statisticians use.
 import ./borrowing { Loan }
-import ./linking { is_quotient, may_push, own_change, tag_change }
+import ./linking { is_quotient, lent_growth, may_push, own_change, tag_change }
 import ./matching { Comparison, Weights }
 import ./ratios { Positive }
 
@@ -97,6 +97,7 @@ pub fn of_seller(found: Comparison, taken_off: Int) -> Move {
 
 // Returns what the changes that she followed come to.
 pub fn of_loans(loans: [Loan]) -> Int {
+  claim result == -lent_growth(loans)
   claim if loans.all(loan => of_size(loan.followed()) <= 0) { result <= 0 }
   claim if loans.all(loan => of_size(loan.followed()) >= 0) { result >= 0 }
 

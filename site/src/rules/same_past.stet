@@ -80,11 +80,6 @@ pub proof fn same_loans(
   }
 }
 
-proof fn same_lender(before: Product, after: Product, measure: Measure, since: Week, week: Week) {
-  require keeps_the_past(before, after, week) and since < week
-  claim after.lender(measure, since) == before.lender(measure, since)
-}
-
 proof fn same_finding(a: Stall, b: Stall, measure: Measure, when: Week, week: Week) {
   require has_same_past(a, b, week) and when <= week
   claim a.found_change(measure, when) == b.found_change(measure, when)
@@ -100,13 +95,9 @@ proof fn same_lenders_change(
   require keeps_the_past(before, after, week) and 0 < when <= week
   claim lenders_change(after, measure, when) == lenders_change(before, measure, when)
 
-  same_lender(before, after, measure, when - 1, week)
   if before.lender(measure, when - 1) is some(at) {
     (a, b) = (before.stalls[at], after.stalls[at])
-    same_finding(a, b, measure, when, week)
-    prove a.weighing(measure, when - 1) == b.weighing(measure, when - 1)
     prove a.weighing(measure, when) == b.weighing(measure, when)
-    prove a.weighed_in(measure, when) == b.weighed_in(measure, when)
   }
 }
 
