@@ -18,8 +18,8 @@ It opens on a sample with made-up prices. **Start your own book** when you've se
 - **A price or a weight** can't have an exponent. It can have a comma only after the thousands, as in
   1,200, and then no leading zero.
 - **A price or a weight that's refused** is told of in its row. On any other screen or week, a notice
-  says what wasn't saved, for which stall and week, and why. It stays until that price or weight is
-  written, or the notice is dismissed.
+  says what wasn't saved, for which stall and week, and why. It stays until the notice is dismissed or
+  that price or weight is typed again. A later press on her Same, Away or None settles a price too.
 - **Use for the others** is on a seller's row once she has a weight in the week that's showing. It
   enters that weight for the product's other sellers, and says who got it, and who was passed over and
   why. One Undo takes back the whole press.
@@ -142,6 +142,7 @@ the index is 100.00 whenever every seller is back at her week 1 price and measur
 - Proved: until she's weighed, each change that's found at the stall that lent in the week before is
   hers to follow, unless one that's already in her measure rules it out. Which those are is the same
   whatever weeks she misses, and each counts at her next price in that measure, and at no other.
+  That leaves out a backup that was edited to give her a price while she's off the round.
 
 **Entering a seller's first weighing never changes that week's index,** unless she has just changed
 to that measure from a weighed one, since it may let the two be compared by weight.
@@ -283,5 +284,7 @@ leaves three that might have fitted:
 - combobox, for measures. A fixed list suits the phone's own picker, and two spellings can't split
   one measure's weighings.
 - zoomable, for the charts, where a drag turns the weeks.
+
+A refused entry isn't a toast, since it belongs in its row, and has to go once it's put right.
 
 Stet has no part for charts, so those are drawn by hand in SVG.
