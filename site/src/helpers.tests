@@ -1,4 +1,4 @@
-// A book small enough to work out by hand, for the page tests.
+// What the page tests share: a small book, and the steps that many of them take.
 import json
 import test_tabs { BrowserTab, open_tab }
 import ./rules/book { Book }
@@ -26,9 +26,24 @@ pub fn small_book() -> Book {
 
 pub fn open_book(book: Book) -> BrowserTab {
   tab = open_tab("/")
-  tab.store(:unsent, "round-book", json.encode(book))
+  save_elsewhere(tab, book)
   tab.reload()
   tab
+}
+
+pub fn open_round(book: Book) -> BrowserTab {
+  tab = open_book(book)
+  tab.click("Round")
+  tab
+}
+
+// Saves a book as another tab would. This tab may not hear of it.
+pub fn save_elsewhere(tab: BrowserTab, book: Book, is_heard: Bool = true) {
+  tab.store(:unsent, "round-book", json.encode(book), is_heard: is_heard)
+}
+
+pub fn saved_book(tab: BrowserTab) -> Book {
+  book.read(tab.stored(:unsent, "round-book") else "") else panic("a book should be saved")
 }
 
 // Returns book A, with March closed.
@@ -41,4 +56,9 @@ pub fn reported_book() -> Book {
 pub fn enter(tab: BrowserTab, field: Str, text: Str) {
   tab.type(field, text)
   tab.press("enter")
+}
+
+pub fn choose(tab: BrowserTab, menu: Str, item: Str) {
+  tab.click(menu)
+  tab.click(item)
 }

@@ -1,6 +1,6 @@
 // The longest book, and the wildest figures, that the page accepts.
 import test_tabs { css }
-import ./helpers { enter, open_book }
+import ./helpers { enter, open_book, open_round }
 import ./rules/book { Book, Place }
 import ./rules/fixtures { add_stall, book_g, carry_on, close_next, empty_book, sell, tomato_book }
 import ./rules/index
@@ -98,8 +98,7 @@ test "one press weighs 44 others after ten years, though none has had a price si
   var book = book_g(0, sellers: sellers.map(it => it[..]))
   book.last_week = 519
   for edit stall in book.products[0].stalls { stall.weigh(:olonka, 518, 200_000) }
-  tab = open_book(book)
-  tab.click("Round")
+  tab = open_round(book)
   enter(tab, "Weight of Seller 44's gari", "1")
   tab.click("Use for the others: Seller 44's gari")
   expect sellers.all(seller => tab.value("Weight of {seller}'s gari") == "1")

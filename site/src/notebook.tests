@@ -1,8 +1,7 @@
 // Undo and Redo, when another tab writes in the book too.
-import json
 import random
 import test_tabs { BrowserTab, css, open_tab }
-import ./helpers { enter, open_book }
+import ./helpers { enter, open_book, save_elsewhere, saved_book }
 import ./rules/fixtures { book_g, close_next, esi, sell, yaa }
 import ./rules/units { Cedis }
 
@@ -12,10 +11,6 @@ fn two_tabs(book: Book) -> (BrowserTab, BrowserTab) {
   (first, second) = (open_book(book), open_tab("/"))
   for tab in [first, second] { tab.click("Round") }
   (first, second)
-}
-
-fn stored_book(tab: BrowserTab) -> Book {
-  book.read(tab.stored(:unsent, "round-book") else "") else panic("a book should be saved")
 }
 
 fn downloaded_book(tab: BrowserTab) -> Book {
@@ -43,7 +38,7 @@ test "a tab that can't save because another has written says so, and its Undo er
   expect first.has_text(css(".trouble"), "another tab has changed the book")
   expect prices(downloaded_book(first)) == [22, 23, 20]
   press_if_offered(first, "Undo")
-  expect prices(stored_book(first)) == [20, 20, 24]
+  expect prices(saved_book(first)) == [20, 20, 24]
 }
 
 test "nor does its Undo reopen a month that the other has closed" {
@@ -53,17 +48,17 @@ test "nor does its Undo reopen a month that the other has closed" {
   first.set_storage_full(false)
   for button in ["Months", "Close March 2026", "Close it"] { second.click(button) }
   press_if_offered(first, "Undo")
-  expect stored_book(first).open_from == 5
+  expect saved_book(first).open_from == 5
 }
 
 test "Undo keeps a change that this tab hadn't heard of when it logged a price" {
   var book = book_g()
   tab = two_tabs(book).0
   sell(edit book, esi, 1, 30, :olonka)
-  tab.store(:unsent, "round-book", json.encode(book), is_heard: false)
+  save_elsewhere(tab, book, is_heard: false)
   enter(tab, "Price of Ama's gari", "22")
   press_if_offered(tab, "Undo")
-  expect prices(stored_book(tab)) == [20, 30, 20]
+  expect prices(saved_book(tab)) == [20, 30, 20]
 }
 
 test "nor can it step back or forward over one that it hasn't heard of, and it says so" {
@@ -71,12 +66,12 @@ test "nor can it step back or forward over one that it hasn't heard of, and it s
   enter(tab, "Price of Ama's gari", "22")
   button = each("Undo", "Redo")
   if button == "Redo" { tab.click("Undo") }
-  var book = stored_book(tab)
+  var book = saved_book(tab)
   sell(edit book, esi, 1, 30, :olonka)
-  tab.store(:unsent, "round-book", json.encode(book), is_heard: false)
+  save_elsewhere(tab, book, is_heard: false)
   tab.click(button)
   expect tab.is_visible("Nothing was done, since another tab has changed the book.")
-  expect stored_book(tab) == book and tab.value("Price of Esi's gari") == "30.00"
+  expect saved_book(tab) == book and tab.value("Price of Esi's gari") == "30.00"
   expect tab.is_disabled("Undo") and tab.is_disabled("Redo")
 }
 
@@ -84,12 +79,12 @@ test "nor over one that it learns of by being refused" {
   tab = two_tabs(book_g(5)).0
   tab.type("Week", "1")
   enter(tab, "Price of Ama's gari", "22")
-  var book = stored_book(tab)
+  var book = saved_book(tab)
   close_next(edit book)
-  tab.store(:unsent, "round-book", json.encode(book), is_heard: false)
+  save_elsewhere(tab, book, is_heard: false)
   tab.click("Away: Esi's gari")
   press_if_offered(tab, "Undo")
-  expect stored_book(tab) == book
+  expect saved_book(tab) == book
 }
 
 test "with no other tab, Undo works through a failed save, and saves once there's room" {
@@ -100,7 +95,7 @@ test "with no other tab, Undo works through a failed save, and saves once there'
   expect prices(downloaded_book(tab)) == [22, 22, 20]
   tab.set_storage_full(false)
   tab.click("Undo")
-  expect prices(stored_book(tab)) == [22, 20, 20] and tab.count(css(".trouble")) == 0
+  expect prices(saved_book(tab)) == [22, 20, 20] and tab.count(css(".trouble")) == 0
 }
 
 type Event = log | undo | redo | unheard_change | fill_storage | free_storage
@@ -119,7 +114,7 @@ test "whatever happens, a tab changes only its own seller's saved price, and say
   var failed_at = Map<Int, Book>()
   for step in 0..30 {
     at = rng.below(2)
-    (tab, before) = ([first, second][at], stored_book(first))
+    (tab, before) = ([first, second][at], saved_book(first))
     event = events[rng.below(events.size)]
     match event {
       :log => enter(tab, "Price of {["Ama", "Esi"][at]}'s gari", "{21 + step}")
@@ -129,12 +124,12 @@ test "whatever happens, a tab changes only its own seller's saved price, and say
       :unheard_change => {
         var changed = copy before
         sell(edit changed, yaa, 1, Cedis.units(2100 + 100 * step), :olonka)
-        tab.store(:unsent, "round-book", json.encode(changed), is_heard: false)
+        save_elsewhere(tab, changed, is_heard: false)
         continue
       }
     }
 
-    after = stored_book(first)
+    after = saved_book(first)
     for other in 0..3 {
       expect other == at or prices(after)[other] == prices(before)[other]
     }

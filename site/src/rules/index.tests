@@ -1,13 +1,11 @@
-import ./fixtures { add_stall, empty_book, sell }
-
-fn published(book: Book) -> List<Points> { of(book).map(link => points(link.level)) }
+import ./fixtures { add_stall, empty_book, figures, sell }
 
 test "a heap that shrinks at the same price raises the index, which price tags alone would miss" {
   var book = empty_book(1)
   ama = add_stall(edit book, book.add_product("Tomatoes", :tomato, 50), "Ama", [20, 20])
   book.stall(ama).weigh(:heap, 0, 1000)
   book.stall(ama).weigh(:heap, 1, 800)
-  expect published(book) == [100, 125]
+  expect figures(book) == [100, 125]
   expect without_weighing(book).map(link => link.level) == [0, 0]
 }
 
@@ -19,14 +17,14 @@ test "products count by spending, and sellers equally whatever they charge" {
   _ = add_stall(edit book, book.add_product("Onions", :onion, 10), "Abu", [5, 5, 5])
 
   // Tomatoes double, and are three quarters of the basket: 2^0.75 is 1.6818.
-  expect published(book) == [100, 168.18, 100]
+  expect figures(book) == [100, 168.18, 100]
 }
 
 test "a product that's out of season follows the basket, and is put right when it's back" {
   var book = empty_book(2)
   _ = add_stall(edit book, book.add_product("Tomatoes", :tomato, 10), "Ama", [10, 40, 40])
   _ = add_stall(edit book, book.add_product("Mangoes", :mango, 10), "Esi", [10, 0, 10])
-  expect published(book) == [100, 400, 200]
+  expect figures(book) == [100, 400, 200]
 }
 
-test "a book with nothing in it stays at 100" { expect published(empty_book(2)) == [100, 100, 100] }
+test "a book with nothing in it stays at 100" { expect figures(empty_book(2)) == [100, 100, 100] }

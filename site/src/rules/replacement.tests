@@ -1,10 +1,8 @@
-import ./fixtures { add_stall, empty_book, sell }
+import ./fixtures { add_stall, empty_book, figures, sell }
 
 fn dearer() -> Newcomer {
   Newcomer { seller: "Efua", sale: Sale { price: 50, measure: :heap }, grams: 400 }
 }
-
-fn published(book: Book) -> List<index.Points> { index.of(book).map(it => index.points(it.level)) }
 
 test "a dearer seller with a smaller heap moves the index only when she changes her own price" {
   var book = empty_book(1)
@@ -15,7 +13,7 @@ test "a dearer seller with a smaller heap moves the index only when she changes 
   book.last_week = 3
   sell(edit book, efua, 2, 50)
   sell(edit book, efua, 3, 55)
-  expect published(book) == [100, 100, 100, 110]
+  expect figures(book) == [100, 100, 100, 110]
   expect book.products[0].stalls_on_round(1).map(stall => stall.seller) == ["Efua"]
 }
 
@@ -23,7 +21,7 @@ test "a parting price cut isn't thrown away with the seller" {
   var book = empty_book(1)
   ama = add_stall(edit book, book.add_product("Tomatoes", :tomato, 50), "Ama", [20, 15])
   replace_seller(edit book, ama, dearer())
-  expect published(book) == [100, 75]
+  expect figures(book) == [100, 75]
 }
 
 test "those who borrowed the old seller's weight aren't moved by the newcomer's" {
@@ -35,7 +33,7 @@ test "those who borrowed the old seller's weight aren't moved by the newcomer's"
   replace_seller(edit book, ama, dearer())
   book.open_next_week()
   sell(edit book, esi, 2, 20)
-  expect published(book) == [100, 100, 100]
+  expect figures(book) == [100, 100, 100]
 }
 
 test "a seller can't be replaced twice" {

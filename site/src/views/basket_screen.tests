@@ -1,5 +1,5 @@
 import test_tabs { css }
-import ../helpers { open_book, small_book }
+import ../helpers { choose, open_book, small_book }
 import ../rules/book { Place }
 
 with test_tabs
@@ -31,7 +31,6 @@ test "a seller who has left is still listed, and can be put back" {
   tab = open_book(book)
   tab.click("Basket")
   expect tab.texts(css(".who"))[2] == "Abu weeks 1 to 3"
-  tab.click("More for Abu's onions")
-  tab.click("Put back on the round")
+  choose(tab, "More for Abu's onions", "Put back on the round")
   expect tab.texts(css(".who"))[2] == "Abu since week 1"
 }

@@ -1,13 +1,8 @@
 import random
 import test_tabs { BrowserTab, css, open_tab, wait }
-import ../helpers { enter, open_book, small_book }
+import ../helpers { choose, enter, open_book, open_round, small_book }
 
 with test_tabs
-
-fn choose(tab: BrowserTab, item: Str) {
-  tab.click("Book")
-  tab.click(item)
-}
 
 test "a collector starts her own book, and catches a shrinking heap in its second week" {
   tab = open_tab("/")
@@ -34,13 +29,13 @@ test "a collector starts her own book, and catches a shrinking heap in its secon
 
 test "a backup opens in another browser, and a damaged one changes nothing" {
   tab = open_book(small_book())
-  choose(tab, "Download a backup")
+  choose(tab, "Book", "Download a backup")
   backup = tab.downloads()[0].text()
 
   phone = open_tab("/", browser: "phone")
   phone.add_file("cut.json", "application/json", backup[..backup.size - 9].bytes)
   phone.add_file("whole.json", "application/json", backup.bytes)
-  choose(phone, "Open a backup")
+  choose(phone, "Book", "Open a backup")
   phone.type(css("input[type=file]"), "cut.json")
   expect phone.has_text(css(".problem"), "damaged") and phone.is_visible("Odum Junction Market")
   phone.type(css("input[type=file]"), "whole.json")
@@ -49,7 +44,7 @@ test "a backup opens in another browser, and a damaged one changes nothing" {
 
 test "a book that's replaced by mistake comes back with Undo" {
   tab = open_book(small_book())
-  choose(tab, "Open the sample")
+  choose(tab, "Book", "Open the sample")
   expect tab.has_text(css("dialog"), "your book for Test Market")
   tab.click("Open it")
   expect tab.is_visible("Food index, week 18")
@@ -59,7 +54,7 @@ test "a book that's replaced by mistake comes back with Undo" {
 
 test "the market can be renamed, and its weeks moved" {
   tab = open_book(small_book())
-  choose(tab, "Change the name or first day")
+  choose(tab, "Book", "Change the name or first day")
   tab.type("Market", "Makola")
   tab.type("Day of the first round", "1926-03-04")
   tab.click("Save")
@@ -91,12 +86,12 @@ test "a book that can't be read is offered as it was saved, even after she has s
   tab.click("Download it as it was saved")
   expect tab.downloads().map(file => file.text()) == [saved]
 
-  choose(tab, "Start a new book")
+  choose(tab, "Book", "Start a new book")
   tab.type("Market", "Kejetia")
   tab.click("Start the book")
   tab.reload()
   expect tab.is_visible("Kejetia") and not tab.is_visible("Download it as it was saved")
-  choose(tab, "Download the unreadable book")
+  choose(tab, "Book", "Download the unreadable book")
   expect tab.downloads().map(file => file.text()) == [saved, saved]
 }
 
@@ -107,8 +102,8 @@ test "with two unreadable books, the notice offers the latest, and the menu both
   latest = "\u{feff} Kɔkɔ\r\n\u{0}"
   tab.store(:unsent, "round-book", latest)
   tab.click("Download it as it was saved")
-  choose(tab, "Download unreadable book 1 of 2")
-  choose(tab, "Download unreadable book 2 of 2")
+  choose(tab, "Book", "Download unreadable book 1 of 2")
+  choose(tab, "Book", "Download unreadable book 2 of 2")
   expect tab.downloads().map(file => file.text()) == [latest, "older", latest]
 }
 
@@ -120,7 +115,7 @@ test "a book that's damaged while changes can't be saved is offered too" {
   expect tab.is_visible("Open a backup") and not tab.is_visible("Download the unreadable book")
   tab.press("escape")
   tab.store(:unsent, "round-book", "damaged")
-  choose(tab, "Download the unreadable book")
+  choose(tab, "Book", "Download the unreadable book")
   expect tab.downloads().map(file => file.text()) == ["damaged"]
 }
 
@@ -134,13 +129,13 @@ fn offered_books(tab: BrowserTab) -> List<List<u8>> {
   tab.click("Book")
   items = tab.texts(css("[role=menuitem]")).filter(item => item.contains("unreadable"))
   tab.press("escape")
-  for item in items { choose(tab, item) }
+  for item in items { choose(tab, "Book", item) }
   wait(5s)
   tab.downloads()[earlier..].map(file => file.body)
 }
 
 fn rename_market(tab: BrowserTab, name: Str) {
-  choose(tab, "Change the name or first day")
+  choose(tab, "Book", "Change the name or first day")
   tab.type("Market", name)
   tab.click("Save")
 }
@@ -185,8 +180,7 @@ test "a collector far down her round sees that a price wasn't saved" {
 }
 
 test "the browser asks before prices that weren't saved are left" {
-  tab = open_book(small_book())
-  tab.click("Round")
+  tab = open_round(small_book())
   tab.set_storage_full(true)
   enter(tab, "Price of Esi's tomatoes", "33")
   tab.reload()
@@ -203,10 +197,7 @@ test "on every screen that writes in the book, a failed save is in sight and gua
   match screen {
     "Index" => enter(tab, "Weight of Efua's heap of smoked herring", "300")
     "Round" => tab.click("Away: Mansa's mangoes")
-    else => {
-      tab.click("More for Mansa's mangoes")
-      tab.click("Stop visiting")
-    }
+    else => { choose(tab, "More for Mansa's mangoes", "Stop visiting") }
   }
 
   notice = tab.bounding_box(css(".trouble"))
@@ -216,8 +207,7 @@ test "on every screen that writes in the book, a failed save is in sight and gua
 }
 
 test "once a save works again, nothing is lost and nothing is asked" {
-  tab = open_book(small_book())
-  tab.click("Round")
+  tab = open_round(small_book())
   tab.set_storage_full(true)
   enter(tab, "Price of Esi's tomatoes", "33")
   tab.set_storage_full(false)

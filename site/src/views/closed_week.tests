@@ -1,6 +1,6 @@
 // What the screens allow in a closed week.
 import test_tabs { BrowserTab, css, open_tab }
-import ../helpers { enter, open_book, reported_book }
+import ../helpers { choose, enter, open_book, reported_book, saved_book }
 import ../rules/book { Book, Place }
 import ../rules/fixtures { add_stall, ama, book_a, close_next, march_book, sell }
 
@@ -10,13 +10,6 @@ fn turn_to(tab: BrowserTab, screen: Str, week: Int) {
   tab.click(screen)
   tab.type("Week", "{week}")
 }
-
-fn choose(tab: BrowserTab, menu: Str, item: Str) {
-  tab.click(menu)
-  tab.click(item)
-}
-
-fn saved_book(tab: BrowserTab) -> Book? { book.read(try tab.stored(:unsent, "round-book")) }
 
 fn close_march(tab: BrowserTab) {
   tab.click("Months")

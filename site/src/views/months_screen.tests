@@ -1,5 +1,5 @@
 import test_tabs { BrowserTab, css, open_tab }
-import ../helpers { enter, open_book, reported_book }
+import ../helpers { choose, enter, open_book, reported_book }
 import ../rules/book { Book }
 import ../rules/fixtures { add_stall, ama, book_a, handover_book, march_book, sell }
 
@@ -134,12 +134,10 @@ test "closed months and their spending outlast a reload, and come back from a ba
   tab.click("Edit Tomatoes")
   enter(tab, "A household's weekly spending, in cedis", "150")
   tab.reload()
-  tab.click("Book")
-  tab.click("Download a backup")
+  choose(tab, "Book", "Download a backup")
   phone = open_tab("/", browser: "phone")
   phone.add_file("book.json", "application/json", tab.downloads()[0].body)
-  phone.click("Book")
-  phone.click("Open a backup")
+  choose(phone, "Book", "Open a backup")
   phone.type(css("input[type=file]"), "book.json")
   for opened in [tab, phone] {
     expect weekly_index(opened) == "100.00 111.80 117.02 134.16 134.16 134.16 141.86"

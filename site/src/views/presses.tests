@@ -1,7 +1,7 @@
 // Leaving a field saves it, which can move the rows. The press that leaves it must land all the
 // same.
 import test_tabs { BrowserTab, css, wait }
-import ../helpers { enter, open_book }
+import ../helpers { enter, open_round, saved_book }
 import ../rules/book { Book }
 import ../rules/fixtures { add_stall, book_g }
 
@@ -10,10 +10,10 @@ with test_tabs
 // Book G, with nobody visited in its second week.
 fn unvisited_book() -> Book { Book { ..book_g(0), last_week: 1 } }
 
-fn open_round(book: Book, is_phone: Bool) -> BrowserTab {
-  tab = open_book(book)
+// The window is tall enough that no press has to scroll it.
+fn open_tall(book: Book, is_phone: Bool) -> BrowserTab {
+  tab = open_round(book)
   tab.resize(if is_phone { 390 } else { 1280 }, 1400)
-  tab.click("Round")
   tab
 }
 
@@ -27,7 +27,7 @@ fn press(tab: BrowserTab, target: Str, is_phone: Bool, held_for: Duration = 100m
 
 test "the press that brings a caution still logs the next stall" {
   is_phone = each(true, false)
-  tab = open_round(unvisited_book(), is_phone)
+  tab = open_tall(unvisited_book(), is_phone)
   tab.type("Price of Ama's gari", "35")
   press(tab, "Same as last time: Esi's gari", is_phone)
   expect tab.value("Price of Ama's gari") == "35.00" and tab.value("Price of Esi's gari") == "20.00"
@@ -36,7 +36,7 @@ test "the press that brings a caution still logs the next stall" {
 
 test "so does one that brings a refusal" {
   is_phone = each(true, false)
-  tab = open_round(unvisited_book(), is_phone)
+  tab = open_tall(unvisited_book(), is_phone)
   tab.type("Price of Ama's gari", "12,50")
   press(tab, "None for sale: Yaa's gari", is_phone)
   expect tab.attribute("None for sale: Yaa's gari", "aria-pressed") == "true"
@@ -71,7 +71,7 @@ test "whatever leaving a field changes, a press ends just as it would after Tab,
   (is_phone, upheaval) = (each(true, false), each(Upheaval.all))
   var screens = List<Text>()
   for is_tabbed in [true, false] {
-    tab = open_round(book, is_phone)
+    tab = open_tall(book, is_phone)
     type_to_bring(tab, upheaval)
     if is_tabbed { tab.press("tab") }
     press(tab, "Away: Abu's yam", is_phone, held_for: 3s)
@@ -87,7 +87,7 @@ test "whatever leaving a field changes, a press ends just as it would after Tab,
 
 test "a refusal still shows after the press that brought it, even on a button of its own row" {
   is_phone = each(true, false)
-  tab = open_round(unvisited_book(), is_phone)
+  tab = open_tall(unvisited_book(), is_phone)
   tab.type("Price of Ama's gari", "12,50")
   press(tab, "Same as last time: Ama's gari", is_phone)
   expect tab.value("Price of Ama's gari") == "20.00"
@@ -98,7 +98,7 @@ test "a refusal still shows after the press that brought it, even on a button of
 
 test "a press above the round does its job after the field is saved, in the week that it was typed" {
   is_phone = each(true, false)
-  tab = open_round(unvisited_book(), is_phone)
+  tab = open_tall(unvisited_book(), is_phone)
   tab.type("Price of Ama's gari", "35")
   press(tab, "New week", is_phone)
   expect tab.value("Week") == "2" and tab.value("Price of Ama's gari") == ""
@@ -112,7 +112,7 @@ test "a press above the round does its job after the field is saved, in the week
 
 test "a press on another field leaves the first one saved, and what's typed next in its place" {
   is_phone = each(true, false)
-  tab = open_round(unvisited_book(), is_phone)
+  tab = open_tall(unvisited_book(), is_phone)
   tab.type("Price of Ama's gari", "35")
   press(tab, "Price of Esi's gari", is_phone)
   for key in ["2", "1", "enter"] { tab.press(key) }
@@ -120,7 +120,7 @@ test "a press on another field leaves the first one saved, and what's typed next
 }
 
 test "if the release never comes, a weight is still saved, for its own measure and week" {
-  tab = open_round(unvisited_book(), false)
+  tab = open_tall(unvisited_book(), false)
   tab.type("Weight of Ama's gari", "900")
   (target, choice) =
     each(("Measure of Ama's gari", "bowl"), ("Week", "0"), ("Away: Esi's gari", ""))
@@ -129,5 +129,5 @@ test "if the release never comes, a weight is still saved, for its own measure a
   if choice.is_empty() { tab.hide() } else { tab.type(target, choice) }
   var expected = unvisited_book()
   expected.stall(fixtures.ama).weigh(:olonka, 1, 900)
-  expect book.read(tab.stored(:unsent, "round-book") else "") == expected
+  expect saved_book(tab) == expected
 }

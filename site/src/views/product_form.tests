@@ -1,13 +1,12 @@
 import test_tabs { BrowserTab, css }
-import ../helpers { open_book, reported_book, small_book }
+import ../helpers { open_book, open_round, reported_book, small_book }
 
 with test_tabs
 
 const spending = "A household's weekly spending, in cedis"
 
 test "a product needs a new name and some spending, and adding it moves nothing" {
-  tab = open_book(small_book())
-  tab.click("Round")
+  tab = open_round(small_book())
   tab.click("Add a product")
   tab.click("Save product")
   expect tab.is_visible("Give the product a name.")
@@ -26,8 +25,7 @@ test "a product needs a new name and some spending, and adding it moves nothing"
 }
 
 test "changing the spending reweights the index, and canceling doesn't" {
-  tab = open_book(small_book())
-  tab.click("Round")
+  tab = open_round(small_book())
   tab.click("Edit Onions")
   tab.type(spending, "999")
   tab.press("escape")
@@ -41,8 +39,7 @@ test "changing the spending reweights the index, and canceling doesn't" {
 }
 
 test "a product is deleted only after a question" {
-  tab = open_book(small_book())
-  tab.click("Round")
+  tab = open_round(small_book())
   tab.click("Edit Tomatoes")
   tab.click("Delete this product")
   tab.click("Delete")

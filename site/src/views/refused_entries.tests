@@ -1,9 +1,7 @@
 // What the page says about a price or a weight that it wouldn't take.
-import json
 import random
 import test_tabs { BrowserTab, css, wait }
-import ../helpers { enter, open_book }
-import ../rules/book { Book }
+import ../helpers { enter, open_round, save_elsewhere }
 import ../rules/fixtures { book_g, close_next }
 import ../screens { Screen }
 
@@ -13,12 +11,6 @@ const about_price =
   "“22,50” wasn't saved for Ama's gari in week 2. Write the price in cedis, such as 20 or 12.50."
 
 const about_weight = "“1.6” wasn't saved for Ama's gari in week 2. Write the weight in whole grams, such as 850, or in kilos, such as 1.2 kg."
-
-fn open_round(book: Book) -> BrowserTab {
-  tab = open_book(book)
-  tab.click("Round")
-  tab
-}
 
 test "a price that's refused as she goes to Index is told of there" {
   tab = open_round(book_g())
@@ -53,7 +45,7 @@ test "a price for a week that another tab has closed is told of too" {
   tab = open_round(book)
   tab.type("Week", "1")
   close_next(edit book)
-  tab.store(:unsent, "round-book", json.encode(book), is_heard: false)
+  save_elsewhere(tab, book, is_heard: false)
   tab.type("Price of Ama's gari", "22")
   tab.click("Index")
   expect tab.has_text(
@@ -65,7 +57,7 @@ test "a price for a week that another tab has closed is told of too" {
 test "it doesn't pass to a seller of another book" {
   tab = open_round(book_g())
   enter(tab, "Price of Ama's gari", "22,50")
-  tab.store(:unsent, "round-book", json.encode(book_g(sellers: ["Abu"])))
+  save_elsewhere(tab, book_g(sellers: ["Abu"]))
   expect tab.texts(css(".problem")) == [about_price]
 }
 

@@ -1,18 +1,11 @@
 import test_tabs { BrowserTab, css, open_tab }
-import ../helpers { enter, open_book, small_book }
-import ../rules/book
+import ../helpers { choose, enter, open_book, open_round, saved_book, small_book }
 import ../rules/fixtures
 
 with test_tabs
 
-fn open_round() -> BrowserTab {
-  tab = open_book(small_book())
-  tab.click("Round")
-  tab
-}
-
 test "each stall shows its price by weight, and where the weight came from" {
-  tab = open_round()
+  tab = open_round(small_book())
   expect tab.texts(css(".kilo"))
     == ["GH₵27.50 a kilo +10.0%", "GH₵41.25 a kilo filled in", "GH₵12.00 per bowl"]
   expect tab.texts(css(".basis"))
@@ -26,7 +19,7 @@ test "each stall shows its price by weight, and where the weight came from" {
 }
 
 test "the stalls that need the scale say so" {
-  tab = open_round()
+  tab = open_round(small_book())
   expect tab.attribute("Weight of Ama's tomatoes", "placeholder") == "If weighed"
   expect tab.attribute("Weight of Abu's onions", "placeholder") == "Weigh this"
 }
@@ -51,7 +44,7 @@ test "a new week is filled in until it's logged, and is kept" {
 }
 
 test "a price of zero is refused, and the one before it stays" {
-  tab = open_round()
+  tab = open_round(small_book())
   enter(tab, "Price of Ama's tomatoes", "0")
   expect tab.has_text(css(".problem"), "“0” wasn't saved. Nothing is priced at zero.")
   expect tab.value("Price of Ama's tomatoes") == "22.00" and tab.texts(css(".index")) == ["130.21"]
@@ -73,7 +66,7 @@ test "what's out of season is filled in and marked, and the index holds" {
 }
 
 test "a weighing stays with its measure when the measure is changed" {
-  tab = open_round()
+  tab = open_round(small_book())
   enter(tab, "Weight of Ama's tomatoes", "500")
   expect tab.texts(css(".kilo"))[0] == "GH₵44.00 a kilo +76.0%"
   expect tab.has_text(css(".caution"), "big change")
@@ -88,7 +81,7 @@ test "a weighing stays with its measure when the measure is changed" {
 }
 
 test "a measure can be chosen before its price, and isn't carried to another week" {
-  tab = open_round()
+  tab = open_round(small_book())
   tab.type("Measure of Esi's tomatoes", "basket")
   enter(tab, "Price of Esi's tomatoes", "90")
   expect tab.texts(css(".kilo"))[1] == "GH₵90.00 per basket"
@@ -97,13 +90,12 @@ test "a measure can be chosen before its price, and isn't carried to another wee
 }
 
 test "nor is it carried to another product, or to a seller who's added after hers is deleted" {
-  tab = open_round()
+  tab = open_round(small_book())
   tab.click("Away: Ama's tomatoes")
   tab.type("Measure of Ama's tomatoes", "crate")
   tab.type("Measure of Esi's tomatoes", "basket")
   tab.click("Away: Abu's onions")
-  tab.click("More for Esi's tomatoes")
-  tab.click("Delete from the book")
+  choose(tab, "More for Esi's tomatoes", "Delete from the book")
   tab.click("Delete")
   tab.click("Add a seller of Tomatoes")
   enter(tab, "Seller's name", "Yaa")
@@ -113,7 +105,7 @@ test "nor is it carried to another product, or to a seller who's added after her
 }
 
 test "a price that's typed and left goes into the week that it was typed in" {
-  tab = open_round()
+  tab = open_round(small_book())
   tab.type("Price of Abu's onions", "15")
   tab.click("Earlier week")
   expect tab.value("Price of Abu's onions") == "12.00"
@@ -122,7 +114,7 @@ test "a price that's typed and left goes into the week that it was typed in" {
 }
 
 test "an empty week isn't passed over without asking" {
-  tab = open_round()
+  tab = open_round(small_book())
   tab.click("New week")
   tab.click("New week")
   tab.click("Cancel")
@@ -133,19 +125,19 @@ test "an empty week isn't passed over without asking" {
 }
 
 test "a price that may have lost a digit is queried" {
-  tab = open_round()
+  tab = open_round(small_book())
   enter(tab, "Price of Ama's tomatoes", "2")
   expect tab.has_text(css(".caution"), "big change")
 }
 
 test "a stray space in the price doesn't rub out Away" {
-  tab = open_round()
+  tab = open_round(small_book())
   enter(tab, "Price of Esi's tomatoes", " ")
   expect tab.attribute("Away: Esi's tomatoes", "aria-pressed") == "true"
 }
 
 test "a price that's still in its field is kept through a reload" {
-  tab = open_round()
+  tab = open_round(small_book())
   tab.type("Price of Esi's tomatoes", "33")
   tab.reload()
   tab.click("Round")
@@ -156,12 +148,12 @@ test "however the page is left, each field of the round saves just what Enter wo
   set_time_limit(120s)
   field = each("Price of Ama's tomatoes", "Price of Esi's tomatoes", "Weight of Abu's onions")
   text = each("33", "", "0")
-  model = open_round()
+  model = open_round(small_book())
   enter(model, field, text)
   expected = model.stored(:unsent, "round-book")
   model.close()
 
-  tab = open_round()
+  tab = open_round(small_book())
   tab.type(field, text)
   match each(0..3) {
     0 => tab.reload()
@@ -173,7 +165,7 @@ test "however the page is left, each field of the round saves just what Enter wo
 }
 
 test "a price that was typed and then undone isn't entered again on leaving" {
-  tab = open_round()
+  tab = open_round(small_book())
   tab.type("Price of Abu's onions", "15")
   tab.hide()
   tab.show()
@@ -184,7 +176,7 @@ test "a price that was typed and then undone isn't entered again on leaving" {
 }
 
 test "a change of measure that's undone doesn't come back to take the next weighing" {
-  tab = open_round()
+  tab = open_round(small_book())
   tab.type("Measure of Ama's tomatoes", "crate")
   tab.click("Undo")
   tab.click("Away: Ama's tomatoes")
@@ -208,7 +200,7 @@ fn touch(tab: BrowserTab, kind: Touch) {
 
 test "whatever is done in a row and undone leaves no trace in what's written next" {
   set_time_limit(120s)
-  tab = open_round()
+  tab = open_round(small_book())
   touch(tab, each(Touch.all))
   tab.click("Undo")
   for kind in [Touch.away, Touch.weight, Touch.price] { touch(tab, kind) }
@@ -216,11 +208,11 @@ test "whatever is done in a row and undone leaves no trace in what's written nex
   var expected = small_book()
   expected.stall(fixtures.ama).weigh(:heap, 2, 700)
   fixtures.sell(edit expected, fixtures.ama, 2, 31)
-  expect book.read(tab.stored(:unsent, "round-book") else "") == expected
+  expect saved_book(tab) == expected
 }
 
 test "a stray comma or an exponent is refused in either field, and thousands and kilos aren't" {
-  tab = open_round()
+  tab = open_round(small_book())
   for field in ["Price of Ama's tomatoes", "Weight of Ama's tomatoes"] {
     for text in ["0,500", ",500", "1e3"] {
       enter(tab, field, text)

@@ -1,19 +1,14 @@
 import test_tabs { BrowserTab, css }
-import ../helpers { enter, open_book, small_book }
+import ../helpers { choose, enter, open_book, open_round, small_book }
 import ../rules/fixtures { ama, carry_on, esi, sell, tomato_book }
 import ../rules/stall { Entry, Sale }
 
 with test_tabs
 
-fn choose(tab: BrowserTab, stall: Str, item: Str) {
-  tab.click("More for {stall}")
-  tab.click(item)
-}
-
 test "a dearer replacement with a smaller heap leaves the index where it was, that week and the next" {
   tab = open_book(small_book())
   tab.click("New week")
-  choose(tab, "Ama's tomatoes", "Replace")
+  choose(tab, "More for Ama's tomatoes", "Replace")
   tab.type("Seller's name", "Efua")
   tab.type("Price this week, in cedis", "60")
   tab.type("Weight in grams, if weighed", "400")
@@ -29,9 +24,8 @@ test "a dearer replacement with a smaller heap leaves the index where it was, th
 }
 
 test "a replacement that's refused changes nothing" {
-  tab = open_book(small_book())
-  tab.click("Round")
-  choose(tab, "Ama's tomatoes", "Replace")
+  tab = open_round(small_book())
+  choose(tab, "More for Ama's tomatoes", "Replace")
   tab.type("Seller's name", "esi")
   tab.type("Price this week, in cedis", "0")
   tab.click("Replace seller")
@@ -44,8 +38,7 @@ test "a replacement that's refused changes nothing" {
 }
 
 test "an added seller counts from her second price" {
-  tab = open_book(small_book())
-  tab.click("Round")
+  tab = open_round(small_book())
   tab.click("Add a seller of Onions")
   tab.type("Seller's name", "Yaa")
   expect tab.value("Sells by the") == "bowl"
@@ -60,24 +53,22 @@ test "an added seller counts from her second price" {
 }
 
 test "a seller can be stood down, put back, renamed and deleted" {
-  tab = open_book(small_book())
-  tab.click("Round")
-  choose(tab, "Abu's onions", "Stop visiting")
+  tab = open_round(small_book())
+  choose(tab, "More for Abu's onions", "Stop visiting")
   expect tab.texts(css(".stall h3"))[2] == "Abu leaving" and tab.texts(css(".index")) == ["130.21"]
-  choose(tab, "Abu's onions", "Put back on the round")
-  choose(tab, "Abu's onions", "Correct the name")
+  choose(tab, "More for Abu's onions", "Put back on the round")
+  choose(tab, "More for Abu's onions", "Correct the name")
   tab.type("Seller's name", "Abubakar")
   tab.click("Save name")
   expect tab.texts(css(".stall h3")) == ["Ama", "Esi", "Abubakar"]
-  choose(tab, "Abubakar's onions", "Delete from the book")
+  choose(tab, "More for Abubakar's onions", "Delete from the book")
   tab.click("Delete")
   expect tab.is_visible("No sellers in week 3. Add one to log a price.")
     and tab.texts(css(".index")) == ["137.50"]
 }
 
 test "nobody can be replaced in a past week" {
-  tab = open_book(small_book())
-  tab.click("Round")
+  tab = open_round(small_book())
   tab.click("Earlier week")
   tab.click("More for Ama's tomatoes")
   expect tab.is_disabled("Replace (in the latest week)")
@@ -93,7 +84,7 @@ test "a seller who's put back is back from the latest week, and the weeks withou
   book.stall(esi).weigh(:heap, 2, 800)
   tab = open_book(book)
   tab.click("Basket")
-  choose(tab, "Ama's tomatoes", "Put back on the round")
+  choose(tab, "More for Ama's tomatoes", "Put back on the round")
   tab.click("Index")
   expect tab.texts(css(".index")) == ["125.00"]
   expect tab.is_visible("Provisional: 1 stall not visited")
@@ -109,7 +100,7 @@ test "a seller who's put back is compared with her own last price" {
   carry_on(edit book, 3)
   tab = open_book(book)
   tab.click("Basket")
-  choose(tab, "Ama's tomatoes", "Put back on the round")
+  choose(tab, "More for Ama's tomatoes", "Put back on the round")
   expect tab.texts(css(".who"))[0] == "Ama week 1 only, then since week 4"
   tab.click("Round")
   enter(tab, "Price of Ama's tomatoes", "20")
@@ -126,7 +117,7 @@ test "a seller who's put back is compared with her own last price" {
 }
 
 fn replace_ama_with_efua(tab: BrowserTab) {
-  choose(tab, "Ama's tomatoes", "Replace")
+  choose(tab, "More for Ama's tomatoes", "Replace")
   tab.type("Seller's name", "Efua")
   tab.type("Price this week, in cedis", "30")
   tab.click("Replace seller")
@@ -152,8 +143,7 @@ test "a replaced lender's weight isn't given up for an older one, from a seller 
   carry_on(edit book, 2)
   book.stall(ama).weigh(:heap, 1, 800)
   book.stall(ama).log(2, none)
-  tab = open_book(book)
-  tab.click("Round")
+  tab = open_round(book)
   replace_ama_with_efua(tab)
   expect tab.texts(css(".kilo")) == ["GH₵25.00 a kilo", "GH₵37.50 a kilo"]
   expect tab.texts(css(".basis")) == ["800 g, borrowed from Ama", "800 g, borrowed from Ama"]
@@ -164,11 +154,10 @@ test "Replace advises getting a last price from a seller who has none, and can s
   var book = tomato_book(["Ama", "Esi"])
   book.open_next_week()
   sell(edit book, esi, 1, 25)
-  tab = open_book(book)
-  tab.click("Round")
+  tab = open_round(book)
   has_last_price = each(false, true)
   if has_last_price { enter(tab, "Price of Ama's tomatoes", "20") }
-  choose(tab, "Ama's tomatoes", "Replace")
+  choose(tab, "More for Ama's tomatoes", "Replace")
   advice = "Ama has no price this week. Log one first if they can be found, since anything that was filled in for them is never taken back once they've left."
   expect tab.texts(css("dialog .caution")) == if has_last_price { [] } else { [advice] }
   tab.click("Cancel")
@@ -190,6 +179,6 @@ test "on either screen, Replace says that she has no price just when none is log
   if each(false, true) { book.stall(ama).log(0, none) }
   tab = open_book(book)
   tab.click(each("Round", "Basket"))
-  choose(tab, "Ama's tomatoes", "Replace")
+  choose(tab, "More for Ama's tomatoes", "Replace")
   expect tab.has_text(css("dialog"), "Ama has no price this week.") == (entry != sold)
 }

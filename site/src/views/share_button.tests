@@ -1,6 +1,5 @@
-import json
 import test_tabs { BrowserTab, css, wait }
-import ../helpers { enter, open_book }
+import ../helpers { enter, open_round, save_elsewhere, saved_book }
 import ../rules/book { Book, Place }
 import ../rules/fixtures { add_stall, ama, book_g, close_next, esi, figures, sell, yaa }
 import ../rules/roster
@@ -8,12 +7,6 @@ import ../rules/roster
 with test_tabs
 
 const amas_button = "Use for the others: Ama's gari"
-
-fn open_round(book: Book) -> BrowserTab {
-  tab = open_book(book)
-  tab.click("Round")
-  tab
-}
 
 fn weigh(tab: BrowserTab, seller: Str, grams: Str) {
   enter(tab, "Weight of {seller}'s gari", grams)
@@ -46,10 +39,6 @@ fn weighed_at(tab: BrowserTab) -> List<Text> {
     .lines()
     .filter(line => line.starts_with("2,"))
     .map(line => "{line.split(',').list()[8]}")
-}
-
-fn saved_book(tab: BrowserTab) -> Book {
-  book.read(tab.stored(:unsent, "round-book") else "") else panic("a book should be saved")
 }
 
 test "one press weighs the others, in that week alone, and is kept" {
@@ -199,7 +188,7 @@ test "it isn't offered for a weight of another measure than her row's, or in a c
   tab.click("Undo")
   expect rows_with_button(tab) == ["Ama"]
   close_next(edit book)
-  tab.store(:unsent, "round-book", json.encode(book))
+  save_elsewhere(tab, book)
   expect weights(tab) == ["1600", "", ""] and rows_with_button(tab) == []
 }
 
@@ -232,7 +221,7 @@ test "a tab that's behind replaces nothing that another has done, and says what 
     }
   }
 
-  tab.store(:unsent, "round-book", json.encode(book), is_heard: false)
+  save_elsewhere(tab, book, is_heard: false)
   tab.click(amas_button)
   expect tab.is_visible(message) and saved_book(tab) == book
 }

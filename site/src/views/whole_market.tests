@@ -2,7 +2,7 @@
 import random
 import test_tabs { BrowserTab, css }
 import unicode
-import ../helpers { enter, open_book }
+import ../helpers { enter, open_book, saved_book }
 import ../rules/book { Book }
 import ../rules/drawn_market { drawn_market }
 import ../rules/reweighing { Need }
@@ -17,8 +17,6 @@ fn open_at(market: Book, week: Week, screen: Str) -> BrowserTab {
   tab.click(screen)
   tab
 }
-
-fn saved_book(tab: BrowserTab) -> Book? { book.read(try tab.stored(:unsent, "round-book")) }
 
 fn is_filled_in(stall: Stall, week: Week) -> Bool {
   stall.is_on_round(week)
