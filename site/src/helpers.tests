@@ -2,7 +2,7 @@
 import json
 import test_tabs { BrowserTab, open_tab }
 import ./rules/book { Book }
-import ./rules/fixtures { add_stall, book_a, close_next, empty_book }
+import ./rules/fixtures { add_stall, close_next, empty_book, three_month_book }
 
 // In week 2, tomatoes are 25% dearer because Ama's heap shrinks, and onions are 20% dearer. In week
 // 3 Ama asks 10% more, and Esi is away. So the index is 100, then 100 × 1.25^0.6 × 1.2^0.4 =
@@ -46,9 +46,9 @@ pub fn saved_book(tab: BrowserTab) -> Book {
   book.read(tab.stored(:unsent, "round-book") else "") else panic("a book should be saved")
 }
 
-// Returns book A, with March closed.
+// Returns the three-month book, with March closed.
 pub fn reported_book() -> Book {
-  var book = book_a()
+  var book = three_month_book()
   close_next(edit book)
   book
 }

@@ -2,7 +2,9 @@
 import test_tabs { css }
 import ./helpers { enter, open_book, open_round }
 import ./rules/book { Book, Place }
-import ./rules/fixtures { add_stall, book_g, carry_on, close_next, empty_book, sell, tomato_book }
+import ./rules/fixtures {
+  add_stall, carry_on, close_next, empty_book, gari_book, place_of, sell, stall_of, tomato_book,
+}
 import ./rules/index
 import ./rules/ledger
 import ./rules/reweighing
@@ -54,9 +56,9 @@ test "a break in her first weeks still counts ten years later" with test_tabs {
   set_time_limit(120s)
   var book = tomato_book(["Ama", "Esi"])
   carry_on(edit book, 519)
-  for week in 1..=519 by 2 { sell(edit book, fixtures.ama, week, 20, :bowl) }
-  book.stall(fixtures.ama).weigh(:heap, 0, 1000)
-  book.stall(fixtures.ama).weigh(:bowl, 3, 2000)
+  for week in 1..=519 by 2 { sell(edit book, place_of(book, "Ama"), week, 20, :bowl) }
+  stall_of(edit book, "Ama").weigh(:heap, 0, 1000)
+  stall_of(edit book, "Ama").weigh(:bowl, 3, 2000)
   expect open_book(book).texts(css(".index")) == ["100.00"]
 }
 
@@ -78,12 +80,12 @@ test "all but the last of ten years' months can be closed" with test_tabs {
 test "a shrink that was followed ten years ago isn't followed again" with test_tabs {
   set_time_limit(120s)
   var book = tomato_book(["Ama", "Esi", "Yaa"])
-  book.stall(fixtures.ama).weigh(:heap, 0, 1000)
-  book.stall(fixtures.esi).weigh(:heap, 0, 1000)
-  book.stall(fixtures.ama).weigh(:heap, 1, 800)
-  book.stall(fixtures.ama).leave(2)
+  stall_of(edit book, "Ama").weigh(:heap, 0, 1000)
+  stall_of(edit book, "Esi").weigh(:heap, 0, 1000)
+  stall_of(edit book, "Ama").weigh(:heap, 1, 800)
+  stall_of(edit book, "Ama").leave(2)
   carry_on(edit book, 519)
-  book.stall(fixtures.esi).weigh(:heap, 519, 800)
+  stall_of(edit book, "Esi").weigh(:heap, 519, 800)
 
   // Two of three sellers' heaps shrink, and then one of two: 100 × 1.25^(2/3 + 1/2).
   tab = open_book(book)
@@ -95,7 +97,7 @@ test "one press weighs 44 others after ten years, though none has had a price si
     with test_tabs {
   set_time_limit(120s)
   sellers = List.filled_by(45, number => "Seller {number}")
-  var book = book_g(0, sellers: sellers.map(it => it[..]))
+  var book = gari_book(0, sellers: sellers.map(it => it[..]))
   book.last_week = 519
   for edit stall in book.products[0].stalls { stall.weigh(:olonka, 518, 200_000) }
   tab = open_round(book)

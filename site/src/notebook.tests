@@ -2,7 +2,7 @@
 import random
 import test_tabs { BrowserTab, css, open_tab }
 import ./helpers { enter, open_book, save_elsewhere, saved_book }
-import ./rules/fixtures { book_g, close_next, esi, sell, yaa }
+import ./rules/fixtures { close_next, gari_book, place_of, sell }
 import ./rules/units { Cedis }
 
 with test_tabs
@@ -28,7 +28,7 @@ fn press_if_offered(tab: BrowserTab, button: Str) {
 }
 
 test "a tab that can't save because another has written says so, and its Undo erases nothing" {
-  (first, second) = two_tabs(book_g())
+  (first, second) = two_tabs(gari_book())
   first.set_storage_full(true)
   enter(first, "Price of Ama's gari", "22")
   enter(first, "Price of Esi's gari", "23")
@@ -42,7 +42,7 @@ test "a tab that can't save because another has written says so, and its Undo er
 }
 
 test "nor does its Undo reopen a month that the other has closed" {
-  (first, second) = two_tabs(book_g(5))
+  (first, second) = two_tabs(gari_book(5))
   first.set_storage_full(true)
   enter(first, "Price of Ama's gari", "22")
   first.set_storage_full(false)
@@ -52,9 +52,9 @@ test "nor does its Undo reopen a month that the other has closed" {
 }
 
 test "Undo keeps a change that this tab hadn't heard of when it logged a price" {
-  var book = book_g()
+  var book = gari_book()
   tab = two_tabs(book).0
-  sell(edit book, esi, 1, 30, :olonka)
+  sell(edit book, place_of(book, "Esi"), 1, 30, :olonka)
   save_elsewhere(tab, book, is_heard: false)
   enter(tab, "Price of Ama's gari", "22")
   press_if_offered(tab, "Undo")
@@ -62,12 +62,12 @@ test "Undo keeps a change that this tab hadn't heard of when it logged a price" 
 }
 
 test "nor can it step back or forward over one that it hasn't heard of, and it says so" {
-  tab = two_tabs(book_g()).0
+  tab = two_tabs(gari_book()).0
   enter(tab, "Price of Ama's gari", "22")
   button = each("Undo", "Redo")
   if button == "Redo" { tab.click("Undo") }
   var book = saved_book(tab)
-  sell(edit book, esi, 1, 30, :olonka)
+  sell(edit book, place_of(book, "Esi"), 1, 30, :olonka)
   save_elsewhere(tab, book, is_heard: false)
   tab.click(button)
   expect tab.is_visible("Nothing was done, since another tab has changed the book.")
@@ -76,7 +76,7 @@ test "nor can it step back or forward over one that it hasn't heard of, and it s
 }
 
 test "nor over one that it learns of by being refused" {
-  tab = two_tabs(book_g(5)).0
+  tab = two_tabs(gari_book(5)).0
   tab.type("Week", "1")
   enter(tab, "Price of Ama's gari", "22")
   var book = saved_book(tab)
@@ -88,7 +88,7 @@ test "nor over one that it learns of by being refused" {
 }
 
 test "with no other tab, Undo works through a failed save, and saves once there's room" {
-  tab = two_tabs(book_g()).0
+  tab = two_tabs(gari_book()).0
   tab.set_storage_full(true)
   for seller in ["Ama", "Esi", "Yaa"] { enter(tab, "Price of {seller}'s gari", "22") }
   tab.click("Undo")
@@ -108,7 +108,7 @@ const events: List<Event> = [
 test "whatever happens, a tab changes only its own seller's saved price, and says why it can't" {
   set_time_limit(120s)
   var rng = random.new(each(0..12))
-  (first, second) = two_tabs(book_g())
+  (first, second) = two_tabs(gari_book())
 
   // For each tab that can't save, the book that was saved when it first couldn't.
   var failed_at = Map<Int, Book>()
@@ -123,7 +123,7 @@ test "whatever happens, a tab changes only its own seller's saved price, and say
       :fill_storage | :free_storage => tab.set_storage_full(event is :fill_storage)
       :unheard_change => {
         var changed = copy before
-        sell(edit changed, yaa, 1, Cedis.units(2100 + 100 * step), :olonka)
+        sell(edit changed, place_of(changed, "Yaa"), 1, Cedis.units(2100 + 100 * step), :olonka)
         save_elsewhere(tab, changed, is_heard: false)
         continue
       }

@@ -1,9 +1,8 @@
 import random
-import ./book { Place }
 import ./drawn_market { drawn_market }
 import ./fixtures {
-  ama, carry_on, drawn_book, drawn_weeks, esi, figures, handover_book, replaced_book, sell,
-  shrunk_book, tomato_book, yaa,
+  carry_on, drawn_book, drawn_weeks, figures, handover_book, place_of, replaced_book, sell,
+  shrunk_book, stall_of, tomato_book,
 }
 import ./matching { compare }
 import ./moves
@@ -11,8 +10,6 @@ import ./product { Product }
 import ./replacement { Newcomer, replace_seller }
 import ./stall { Sale, Stall }
 import ./units { Grams, Measure, Week }
-
-const efua = Place { product: 1, stall: 3 }
 
 test "a newcomer doesn't follow a shrink that may be the one found before she came" {
   expect figures(replaced_book()) == [100, 111.80, 111.80, 111.80, 125]
@@ -25,7 +22,7 @@ test "a seller who followed one lender's shrink doesn't follow the next lender's
 
 test "nor does one who followed it on going back to the heap" {
   var book = replaced_book(sellers: ["Ama", "Esi", "Yaa"], efuas_grams: 800)
-  sell(edit book, Place { product: 1, stall: 3 }, 1, 40, :bowl)
+  sell(edit book, place_of(book, "Yaa"), 1, 40, :bowl)
 
   // Yaa follows Ama in week 2, and only Esi's heap shrinks in week 4: 100 × 1.25^(3/4 + 1/3).
   expect figures(book) == [100, 111.80, 118.22, 118.22, 127.35]
@@ -34,62 +31,62 @@ test "nor does one who followed it on going back to the heap" {
 test "she follows her lender's next change" {
   var book = replaced_book()
   carry_on(edit book, 5)
-  book.stall(esi).weigh(:heap, 5, 640)
+  stall_of(edit book, "Esi").weigh(:heap, 5, 640)
   expect figures(book) == [100, 111.80, 111.80, 111.80, 125, 156.25]
 }
 
 test "her price tag counts in a week when she doesn't follow" {
   var book = replaced_book()
-  sell(edit book, efua, 4, 33)
+  sell(edit book, place_of(book, "Efua"), 4, 33)
   expect figures(book) == [100, 111.80, 111.80, 111.80, 131.10]
 }
 
 test "a newcomer follows if no change was found before she came" {
   var book = replaced_book()
-  book.stall(ama).weigh(:heap, 1, 1000)
+  stall_of(edit book, "Ama").weigh(:heap, 1, 1000)
   expect figures(book) == [100, 100, 100, 100, 125]
 }
 
 test "a change at another stall, which she didn't follow, doesn't stop her following her lender" {
   var book = tomato_book(["Ama", "Esi", "Yaa"])
   carry_on(edit book, 4)
-  book.stall(ama).weigh(:heap, 0, 1000)
-  book.stall(esi).weigh(:heap, 0, 1000)
-  book.stall(esi).weigh(:heap, 1, 800)
-  book.stall(ama).weigh(:heap, 4, 800)
+  stall_of(edit book, "Ama").weigh(:heap, 0, 1000)
+  stall_of(edit book, "Esi").weigh(:heap, 0, 1000)
+  stall_of(edit book, "Esi").weigh(:heap, 1, 800)
+  stall_of(edit book, "Ama").weigh(:heap, 4, 800)
   expect figures(book) == [100, 107.72, 107.72, 107.72, 125]
 }
 
 test "a first weighing that confirms a shrink leaves the index where it was" {
   var book = shrunk_book(1)
   expect figures(book) == [100, 125]
-  book.stall(esi).weigh(:heap, 1, 800)
+  stall_of(edit book, "Esi").weigh(:heap, 1, 800)
   expect figures(book) == [100, 125]
 }
 
 test "her own weighings count from the week after the first" {
   var book = shrunk_book(2)
-  book.stall(esi).weigh(:heap, 1, 500)
-  book.stall(esi).weigh(:heap, 2, 400)
+  stall_of(edit book, "Esi").weigh(:heap, 1, 500)
+  stall_of(edit book, "Esi").weigh(:heap, 2, 400)
   expect figures(book) == [100, 125, 139.75]
 }
 
 test "a first weighing in a week with no price counts just the same once she has one" {
   var book = shrunk_book(2)
-  book.stall(esi).log(1, none)
-  book.stall(esi).weigh(:heap, 1, 500)
+  stall_of(edit book, "Esi").log(1, none)
+  stall_of(edit book, "Esi").weigh(:heap, 1, 500)
   expect figures(book) == [100, 125, 125]
-  book.stall(esi).weigh(:heap, 2, 400)
+  stall_of(edit book, "Esi").weigh(:heap, 2, 400)
   expect figures(book) == [100, 125, 139.75]
 
   // Esi has her own weight by now, so this is Ama's change alone.
-  book.stall(ama).weigh(:heap, 2, 640)
+  stall_of(edit book, "Ama").weigh(:heap, 2, 640)
   expect figures(book) == [100, 125, 156.25]
 }
 
 test "in the week of her first weighing, she still passes over a change that she may have had" {
   var book = replaced_book()
-  book.stall(efua).weigh(:heap, 4, 700)
+  stall_of(edit book, "Efua").weigh(:heap, 4, 700)
   expect figures(book) == [100, 111.80, 111.80, 111.80, 125]
 }
 
@@ -101,30 +98,30 @@ test "a borrower who was away follows a lender who came meanwhile" {
 test "or one who was first weighed meanwhile" {
   var book = tomato_book(["Ama", "Esi"])
   carry_on(edit book, 2)
-  book.stall(ama).weigh(:heap, 1, 1000)
-  book.stall(ama).weigh(:heap, 2, 800)
-  book.stall(esi).log(1, :away)
+  stall_of(edit book, "Ama").weigh(:heap, 1, 1000)
+  stall_of(edit book, "Ama").weigh(:heap, 2, 800)
+  stall_of(edit book, "Esi").log(1, :away)
   expect figures(book) == [100, 100, 125]
 }
 
 test "she follows one lender's change and then the next lender's" {
   var book = tomato_book(["Ama", "Yaa"])
-  book.stall(ama).weigh(:heap, 0, 1000)
+  stall_of(edit book, "Ama").weigh(:heap, 0, 1000)
   carry_on(edit book, 1)
-  book.stall(ama).weigh(:heap, 1, 800)
+  stall_of(edit book, "Ama").weigh(:heap, 1, 800)
   book.open_next_week()
   sale = Sale { price: 20, measure: :heap }
-  replace_seller(edit book, ama, Newcomer { seller: "Efua", sale, grams: 800 })
+  replace_seller(edit book, place_of(book, "Ama"), Newcomer { seller: "Efua", sale, grams: 800 })
   carry_on(edit book, 4)
-  book.stall(efua).weigh(:heap, 3, 640)
-  for week in 1..=3 { book.products[0].stalls[1].log(week, :away) }
+  stall_of(edit book, "Efua").weigh(:heap, 3, 640)
+  for week in 1..=3 { stall_of(edit book, "Yaa").log(week, :away) }
   expect figures(book) == [100, 125, 125, 156.25, 156.25]
 }
 
 test "being away doesn't make her follow a change that she may have had" {
   var book = replaced_book(sellers: ["Ama", "Esi", "Yaa"], efuas_grams: 800)
-  book.stall(esi).weigh(:heap, 3, 800)
-  for week in 2..=3 { book.stall(yaa).log(week, :away) }
+  stall_of(edit book, "Esi").weigh(:heap, 3, 800)
+  for week in 2..=3 { stall_of(edit book, "Yaa").log(week, :away) }
   expect figures(book) == [100, 116.04, 116.04, 129.74, 125]
 }
 

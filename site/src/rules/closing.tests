@@ -1,6 +1,8 @@
 import json
 import ./book { Place }
-import ./fixtures { add_stall, ama, book_a, close_next, figures, march_book, months_of, sell }
+import ./fixtures {
+  add_stall, close_next, figures, march_book, months_of, place_of, sell, stall_of, three_month_book,
+}
 import ./roster
 import ./units { Price }
 import ./weighing
@@ -10,7 +12,7 @@ const april = YearMonth { year: 2026, month: 4 }
 const may = YearMonth { year: 2026, month: 5 }
 
 test "months close from the earliest and reopen from the latest, and no figure changes" {
-  var book = book_a()
+  var book = three_month_book()
   expect closable(book) == march and reopenable(book) is none
   expect close(edit book, april) fails :months_changed
   expect reopen(edit book, march) fails :months_changed
@@ -57,21 +59,21 @@ test "whatever the first day, just the month that's offered can be closed or reo
 }
 
 test "nothing is written in a closed week, and who was in one stays in the book" {
-  var book = book_a()
+  var book = three_month_book()
   close_next(edit book)
   closed = book
-  expect book.log(ama, 1, none) fails :week_is_closed
+  expect book.log(place_of(book, "Ama"), 1, none) fails :week_is_closed
   expect book.log_out_of_season(1, 1) fails :week_is_closed
-  expect weighing.enter(edit book, ama, :heap, 1, 900) fails :week_is_closed
+  expect weighing.enter(edit book, place_of(book, "Ama"), :heap, 1, 900) fails :week_is_closed
   expect book.add_seller(1, "Esi", :heap, 1) fails :week_is_closed
-  expect book.delete_seller(ama) fails :seller_is_reported
+  expect book.delete_seller(place_of(book, "Ama")) fails :seller_is_reported
   expect book.delete_product(1) fails :product_is_reported
   expect book.describe("Makola", book.day_of(1)) fails :first_day_is_fixed
   expect book == closed
 
   book.describe("Makola", book.first_day)
-  book.rename_seller(ama, "Adwoa")
-  book.log(ama, 2, :away)
+  book.rename_seller(place_of(book, "Ama"), "Adwoa")
+  book.log(place_of(book, "Adwoa"), 2, :away)
   book.delete_seller(book.add_seller(1, "Esi", :heap, 2))
   yam = book.add_product("Yam", :yam, 10)
   _ = book.add_seller(yam, "Kofi", :tuber, 2)
@@ -80,7 +82,7 @@ test "nothing is written in a closed week, and who was in one stays in the book"
 }
 
 test "so does a seller who only lent a weight to one, as an edited backup can have it" {
-  var book = book_a()
+  var book = three_month_book()
   esi = book.add_seller(1, "Esi", :heap, 4)
   book.stall(esi).weigh(:heap, 0, 1000)
   close_next(edit book)
@@ -88,21 +90,21 @@ test "so does a seller who only lent a weight to one, as an edited backup can ha
 }
 
 test "a tab that's behind can't stop a seller again, and so put her back in a closed week" {
-  var book = book_a()
-  book.stall(Place { product: 2, stall: 1 }).left = 1
+  var book = three_month_book()
+  stall_of(edit book, "Abu").left = 1
   close_next(edit book)
   closed = book
-  roster.stop_visiting(edit book, Place { product: 2, stall: 1 })
+  roster.stop_visiting(edit book, place_of(book, "Abu"))
   expect book == closed
 }
 
 test "a month is revised if it's closed at a figure other than its first" {
-  var book = book_a()
+  var book = three_month_book()
   close(edit book, march)
   corrections: List<(Price, index.Points?)> = [(22, 105.90), (23, 105.90), (25, none)]
   for (price, revised_from) in corrections {
     reopen(edit book, march)
-    sell(edit book, ama, 1, price)
+    sell(edit book, place_of(book, "Ama"), 1, price)
     expect months_of(book)[0].revised_from is none
     close(edit book, march)
     expect months_of(book)[0].revised_from == revised_from
@@ -110,10 +112,10 @@ test "a month is revised if it's closed at a figure other than its first" {
 }
 
 test "changing the first day forgets the first figures, and renaming the market doesn't" {
-  var book = book_a()
+  var book = three_month_book()
   close(edit book, march)
   reopen(edit book, march)
-  sell(edit book, ama, 1, 22)
+  sell(edit book, place_of(book, "Ama"), 1, 22)
   is_moved = each(false, true)
   book.describe("Makola", book.first_day.with_day(if is_moved { 24 } else { 23 }))
   close(edit book, march)
@@ -121,23 +123,23 @@ test "changing the first day forgets the first figures, and renaming the market 
 }
 
 test "a backup is refused if its latest week is closed, or part of a month is" {
-  expect book.read(json.encode(Book { ..book_a(), open_from: each(1, 5, 7, 11) })) is none
+  expect book.read(json.encode(Book { ..three_month_book(), open_from: each(1, 5, 7, 11) })) is none
 }
 
 test "a change of spending applies to the open weeks, and to no closed one" {
-  var book = book_a()
+  var book = three_month_book()
   close(edit book, march)
   book.edit_product(1, "Tomatoes", :tomato, 150)
   expect figures(book) == [100, 111.80, 117.02, 134.16, 134.16, 134.16, 141.86]
   expect months_of(book).map(it => it.figure) == [105.90, 129.88, 141.86]
 
-  book = book_a()
+  book = three_month_book()
   book.edit_product(1, "Tomatoes", :tomato, 150)
   expect months_of(book).map(it => it.figure) == [109.11, 137.33, 150]
 }
 
 test "each closed month keeps the spending that it was closed with" {
-  var book = book_a()
+  var book = three_month_book()
   for amount in [60, 70] {
     close_next(edit book)
     book.edit_product(1, "Tomatoes", :tomato, amount)

@@ -1,12 +1,12 @@
 // Short ways to write a book in a test.
 import random { Rng }
 import time
-import ./book { Book, Place }
+import ./book { Book, Place, Refusal }
 import ./closing
 import ./index { Points }
 import ./months { Month }
 import ./replacement { Newcomer, replace_seller }
-import ./stall { Sale }
+import ./stall { Sale, Stall }
 import ./units { Cedis, Grams, Measure, Price, Week }
 
 pub fn empty_book(last_week: Week) -> Book {
@@ -46,10 +46,20 @@ pub fn close_next(edit book: Book) {
   closing.close(edit book, closing.closable(book) else panic("no month can be closed"))
 }
 
-// The sellers in `tomato_book` and `book_g`, in the order that they join.
-pub const ama = Place { product: 1, stall: 1 }
-pub const esi = Place { product: 1, stall: 2 }
-pub const yaa = Place { product: 1, stall: 3 }
+// Finds the one stall in the book whose seller has this name.
+pub fn place_of(book: Book, seller: Str) -> Place {
+  places = book.products.flat_map(
+    product => product.stalls
+      .filter(stall => stall.seller == seller)
+      .map(stall => Place { product: product.id, stall: stall.id })
+  )
+  [place] = places else panic("just one seller should have that name")
+  place
+}
+
+pub fn stall_of(book: Book, seller: Str) -> edit Stall fails Refusal {
+  book.stall(place_of(book, seller))
+}
 
 // Returns week 0 of a book in which each seller asks GH₵20 for a heap of tomatoes.
 pub fn tomato_book(sellers: [Str]) -> Book {
@@ -75,29 +85,34 @@ pub fn carry_on(edit book: Book, last_week: Week) {
 // week 2, at GH₵30. Esi's heap is 800 g in week 4.
 pub fn replaced_book(sellers: [Str] = ["Ama", "Esi"], efuas_grams: Grams? = none) -> Book {
   var book = tomato_book(sellers)
-  book.stall(ama).weigh(:heap, 0, 1000)
-  book.stall(esi).weigh(:heap, 0, 1000)
+  stall_of(edit book, "Ama").weigh(:heap, 0, 1000)
+  stall_of(edit book, "Esi").weigh(:heap, 0, 1000)
   carry_on(edit book, 1)
-  book.stall(ama).weigh(:heap, 1, 800)
+  stall_of(edit book, "Ama").weigh(:heap, 1, 800)
   book.open_next_week()
   sale = Sale { price: 30, measure: :heap }
-  replace_seller(edit book, ama, Newcomer { seller: "Efua", sale, grams: efuas_grams })
+  replace_seller(edit book, place_of(book, "Ama"), Newcomer {
+    seller: "Efua",
+    sale,
+    grams: efuas_grams,
+  })
+
   carry_on(edit book, 4)
-  book.stall(esi).weigh(:heap, 4, 800)
+  stall_of(edit book, "Esi").weigh(:heap, 4, 800)
   book
 }
 
 // Ama's heap weighs 1,000 g in week 0, and Yaa's is never weighed. Efua replaces Ama in week 1 with
-// 1,000 g, and has 800 g in week 3. Yaa, who is the second seller, is away in the weeks given.
+// 1,000 g, and has 800 g in week 3. Yaa is away in the weeks given.
 pub fn handover_book(yaa_is_away: [Week], last_week: Week = 4) -> Book {
   var book = tomato_book(["Ama", "Yaa"])
-  book.stall(ama).weigh(:heap, 0, 1000)
+  stall_of(edit book, "Ama").weigh(:heap, 0, 1000)
   book.open_next_week()
   sale = Sale { price: 20, measure: :heap }
-  replace_seller(edit book, ama, Newcomer { seller: "Efua", sale, grams: 1000 })
+  replace_seller(edit book, place_of(book, "Ama"), Newcomer { seller: "Efua", sale, grams: 1000 })
   carry_on(edit book, last_week)
-  book.products[0].stalls[2].weigh(:heap, 3, 800)
-  for week in yaa_is_away { book.products[0].stalls[1].log(week, :away) }
+  stall_of(edit book, "Efua").weigh(:heap, 3, 800)
+  for week in yaa_is_away { stall_of(edit book, "Yaa").log(week, :away) }
   book
 }
 
@@ -105,8 +120,8 @@ pub fn handover_book(yaa_is_away: [Week], last_week: Week = 4) -> Book {
 pub fn shrunk_book(last_week: Week) -> Book {
   var book = tomato_book(["Ama", "Esi"])
   carry_on(edit book, last_week)
-  book.stall(ama).weigh(:heap, 0, 1000)
-  book.stall(ama).weigh(:heap, 1, 800)
+  stall_of(edit book, "Ama").weigh(:heap, 0, 1000)
+  stall_of(edit book, "Ama").weigh(:heap, 1, 800)
   book
 }
 
@@ -114,7 +129,10 @@ pub fn shrunk_book(last_week: Week) -> Book {
 pub fn spell_book(amas_sales: [(Price, Measure)]) -> Book {
   var book = tomato_book(["Ama", "Esi"])
   carry_on(edit book, amas_sales.size)
-  for at, (price, measure) in amas_sales { sell(edit book, ama, at + 1, price, measure) }
+  for at, (price, measure) in amas_sales {
+    sell(edit book, place_of(book, "Ama"), at + 1, price, measure)
+  }
+
   book
 }
 
@@ -122,10 +140,10 @@ pub fn spell_book(amas_sales: [(Price, Measure)]) -> Book {
 // 800 g. Ama is back at the heap in week 2, and it's 800 g in week 3.
 pub fn glut_book() -> Book {
   var book = spell_book([(40, :bowl), (20, :heap), (20, :heap)])
-  book.stall(ama).weigh(:heap, 0, 1000)
-  book.stall(esi).weigh(:heap, 0, 1000)
-  book.stall(esi).weigh(:heap, 1, 800)
-  book.stall(ama).weigh(:heap, 3, 800)
+  stall_of(edit book, "Ama").weigh(:heap, 0, 1000)
+  stall_of(edit book, "Esi").weigh(:heap, 0, 1000)
+  stall_of(edit book, "Esi").weigh(:heap, 1, 800)
+  stall_of(edit book, "Ama").weigh(:heap, 3, 800)
   book
 }
 
@@ -134,8 +152,8 @@ pub fn march_book(last_week: Week) -> Book {
   Book { ..empty_book(last_week), first_day: time.Date.of(2026, 3, 23) else panic("that's a date") }
 }
 
-// Its months are 105.90, 131.24 and 150.00.
-pub fn book_a() -> Book {
+// Ama sells tomatoes and Abu onions. March is 105.90, April 131.24 and May 150.00.
+pub fn three_month_book() -> Book {
   var book = march_book(6)
   tomatoes = book.add_product("Tomatoes", :tomato, 50)
   onions = book.add_product("Onions", :onion, 50)
@@ -145,7 +163,7 @@ pub fn book_a() -> Book {
 }
 
 // Each seller asks GH₵20 for an olonka of gari in every week, and it weighs 2,000 g in week 0.
-pub fn book_g(last_week: Week = 1, sellers: [Str] = ["Ama", "Esi", "Yaa"]) -> Book {
+pub fn gari_book(last_week: Week = 1, sellers: [Str] = ["Ama", "Esi", "Yaa"]) -> Book {
   var book = empty_book(last_week)
   gari = book.add_product("Gari", :gari, 50)
   for seller in sellers {

@@ -2,7 +2,8 @@
 import random { Rng }
 import ./book { Book, Place }
 import ./fixtures {
-  add_stall, ama, carry_on, empty_book, figures, glut_book, sell, spell_book, tomato_book,
+  add_stall, carry_on, empty_book, figures, glut_book, place_of, sell, spell_book, stall_of,
+  tomato_book,
 }
 import ./index { Points }
 import ./matching
@@ -12,7 +13,7 @@ import ./units { Cedis, Measure, Price }
 test "a shrink that's found during her spell counts once, as it does if she was away" {
   var book = glut_book()
   expect figures(book) == [100, 125, 111.80, 125]
-  book.stall(ama).log(1, :away)
+  stall_of(edit book, "Ama").log(1, :away)
   expect figures(book) == [100, 125, 111.80, 125]
 }
 
@@ -22,39 +23,39 @@ test "what counted for her in the other measure is taken off" {
 
 test "she's compared by weight only if every price in between was compared" {
   var book = spell_book([(20, :bowl), (30, :bowl), (20, :heap)])
-  book.stall(ama).weigh(:heap, 0, 1000)
-  book.stall(ama).weigh(:bowl, 2, 2000)
+  stall_of(edit book, "Ama").weigh(:heap, 0, 1000)
+  stall_of(edit book, "Ama").weigh(:bowl, 2, 2000)
   expect figures(book) == [100, 100, 122.47, 100]
-  book.stall(ama).weigh(:bowl, 2, none)
-  book.stall(ama).weigh(:bowl, 1, 2000)
+  stall_of(edit book, "Ama").weigh(:bowl, 2, none)
+  stall_of(edit book, "Ama").weigh(:bowl, 1, 2000)
   expect figures(book) == [100, 70.71, 86.60, 100]
 }
 
 test "a change that was compared only by going back rules out a later one by weight" {
   sales: List<Measure> = [:bowl, :heap, :bowl, :bowl, :heap, :bowl, :heap]
   var book = spell_book(sales.map(measure => (Price(20), measure)))
-  book.stall(ama).weigh(:heap, 0, 1000)
-  book.stall(ama).weigh(:bowl, 4, 2000)
+  stall_of(edit book, "Ama").weigh(:heap, 0, 1000)
+  stall_of(edit book, "Ama").weigh(:bowl, 4, 2000)
   expect figures(book) == List<Points>.filled(8, 100)
 }
 
 test "changes since her last break are still compared by weight" {
   var book = spell_book([(20, :bowl), (20, :olonka), (20, :bowl), (20, :heap)])
-  book.stall(ama).weigh(:bowl, 1, 2000)
-  book.stall(ama).weigh(:olonka, 2, 4000)
-  book.stall(ama).weigh(:bowl, 3, 1000)
-  book.stall(ama).weigh(:heap, 4, 500)
+  stall_of(edit book, "Ama").weigh(:bowl, 1, 2000)
+  stall_of(edit book, "Ama").weigh(:olonka, 2, 4000)
+  stall_of(edit book, "Ama").weigh(:bowl, 3, 1000)
+  stall_of(edit book, "Ama").weigh(:heap, 4, 500)
   expect figures(book) == [100, 100, 70.71, 141.42, 100]
-  expect matching.compare(book.products[0], book.stall(ama), 3)?.since == 2
+  expect matching.compare(book.products[0], stall_of(book, "Ama"), 3)?.since == 2
 }
 
 test "a borrower follows the change that her lender found during her spell" {
   var book = tomato_book(["Esi", "Yaa", "Ama"])
   carry_on(edit book, 2)
-  book.products[0].stalls[0].weigh(:heap, 0, 1000)
-  book.products[0].stalls[1].weigh(:heap, 0, 1000)
-  book.products[0].stalls[0].weigh(:heap, 1, 800)
-  sell(edit book, Place { product: 1, stall: 3 }, 1, 40, :bowl)
+  stall_of(edit book, "Esi").weigh(:heap, 0, 1000)
+  stall_of(edit book, "Yaa").weigh(:heap, 0, 1000)
+  stall_of(edit book, "Esi").weigh(:heap, 1, 800)
+  sell(edit book, place_of(book, "Ama"), 1, 40, :bowl)
   expect figures(book) == [100, 111.80, 116.04]
 }
 

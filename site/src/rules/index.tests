@@ -1,4 +1,4 @@
-import ./fixtures { add_stall, empty_book, figures, sell }
+import ./fixtures { add_stall, empty_book, figures }
 
 test "a heap that shrinks at the same price raises the index, which price tags alone would miss" {
   var book = empty_book(1)

@@ -1,6 +1,6 @@
 import ./book { Book }
 import ./drawn_market { drawn_market }
-import ./fixtures { add_stall, ama, book_a, figures, march_book, months_of, sell }
+import ./fixtures { add_stall, figures, march_book, months_of, place_of, sell, three_month_book }
 
 fn amas_book(prices: [Int]) -> Book {
   var book = march_book(prices.size - 1)
@@ -9,8 +9,8 @@ fn amas_book(prices: [Int]) -> Book {
 }
 
 test "each month has the mean of its weeks, its change, and its counts of prices" {
-  expect figures(book_a()) == [100, 111.80, 122.47, 134.16, 134.16, 134.16, 150]
-  months = months_of(book_a())
+  expect figures(three_month_book()) == [100, 111.80, 122.47, 134.16, 134.16, 134.16, 150]
+  months = months_of(three_month_book())
   expect months.map(it => "{it.month}") == ["2026-03", "2026-04", "2026-05"]
   expect months.map(it => it.figure) == [105.90, 131.24, 150]
   expect months.map(it => it.on_month) == [none, 23.9, 14.3]
@@ -28,7 +28,7 @@ test "a month has a change on the year once the book has the same month a year b
 
 test "half a hundredth rounds up in a figure" {
   var book = amas_book([20, 20])
-  sell(edit book, ama, 1, 20.01)
+  sell(edit book, place_of(book, "Ama"), 1, 20.01)
   expect figures(book) == [100, 100.05] and months_of(book).map(it => it.figure) == [100.03]
 }
 

@@ -1,4 +1,4 @@
-import ./fixtures { add_stall, empty_book, figures, sell }
+import ./fixtures { add_stall, empty_book, figures, place_of, sell }
 
 fn dearer() -> Newcomer {
   Newcomer { seller: "Efua", sale: Sale { price: 50, measure: :heap }, grams: 400 }
@@ -9,7 +9,7 @@ test "a dearer seller with a smaller heap moves the index only when she changes 
   ama = add_stall(edit book, book.add_product("Tomatoes", :tomato, 50), "Ama", [20])
   book.stall(ama).weigh(:heap, 0, 1000)
   replace_seller(edit book, ama, dearer())
-  efua = Place { ..ama, stall: 2 }
+  efua = place_of(book, "Efua")
   book.last_week = 3
   sell(edit book, efua, 2, 50)
   sell(edit book, efua, 3, 55)

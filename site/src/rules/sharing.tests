@@ -1,61 +1,62 @@
 import json
 import random
 import ./drawn_market { drawn_market }
-import ./fixtures { ama, book_g, close_next, esi, figures, sell, yaa }
+import ./fixtures { close_next, figures, gari_book, place_of, sell, stall_of }
 import ./stall { Entry }
 
-// Returns book G, with 1,600 g entered for Ama in its second week.
+// Returns the gari book, with 1,600 g entered for Ama in its second week.
 fn weighed_book() -> Book {
-  var book = book_g()
-  weighing.enter(edit book, ama, :olonka, 1, 1600)
+  var book = gari_book()
+  weighing.enter(edit book, place_of(book, "Ama"), :olonka, 1, 1600)
   book
 }
 
 fn press(edit book: Book, chosen: Chosen = Map()) -> List<Outcome> {
-  share(edit book, ama, :olonka, 1, chosen).others.map(it => it.outcome)
+  share(edit book, place_of(book, "Ama"), :olonka, 1, chosen).others.map(it => it.outcome)
 }
 
 test "the others get the weight, and then there's nobody left to offer it to" {
   var book = weighed_book()
-  expect is_offered(book, ama, :olonka, 1, Map()) and not is_offered(book, esi, :olonka, 1, Map())
+  expect is_offered(book, place_of(book, "Ama"), :olonka, 1, Map())
+    and not is_offered(book, place_of(book, "Esi"), :olonka, 1, Map())
   expect press(edit book) == [:gets_it, :gets_it] and figures(book) == [100.00, 125.00]
-  expect not is_offered(book, ama, :olonka, 1, Map())
+  expect not is_offered(book, place_of(book, "Ama"), :olonka, 1, Map())
   before = copy book
   expect press(edit book) == [:has_weight, :has_weight] and book == before
 }
 
 test "an olonka's weight goes to no seller of another measure, whether or not she's been visited" {
   var book = weighed_book()
-  sell(edit book, esi, 1, 5, :margarine_tin)
-  sell(edit book, yaa, 0, 9, :bowl)
-  book.log(yaa, 1, none)
+  sell(edit book, place_of(book, "Esi"), 1, 5, :margarine_tin)
+  sell(edit book, place_of(book, "Yaa"), 0, 9, :bowl)
+  book.log(place_of(book, "Yaa"), 1, none)
   before = copy book
-  expect not is_offered(book, ama, :olonka, 1, Map())
+  expect not is_offered(book, place_of(book, "Ama"), :olonka, 1, Map())
   expect press(edit book) == [:sells_by(:margarine_tin), :sells_by(:bowl)] and book == before
 }
 
 test "a measure that's chosen counts only until there's a price" {
   var book = weighed_book()
-  book.log(esi, 1, none)
-  chosen: Chosen = Map.of([esi, yaa], place => (place.stall, Measure.bowl))
+  book.log(place_of(book, "Esi"), 1, none)
+  chosen: Chosen = Map.of(["Esi", "Yaa"], seller => (stall_of(book, seller).id, Measure.bowl))
   expect press(edit book, chosen) == [:sells_by(:bowl), :gets_it]
 }
 
 test "a seller with a weight that week is passed over, even if it's for another measure" {
   var book = weighed_book()
-  book.stall(esi).weigh(:bowl, 1, 900)
-  book.log(yaa, 1, :none_for_sale)
+  stall_of(edit book, "Esi").weigh(:bowl, 1, 900)
+  book.log(place_of(book, "Yaa"), 1, :none_for_sale)
   expect press(edit book) == [:has_weight, :none_for_sale]
 }
 
 test "it's refused in a closed week, or if the weight or the seller has gone" {
-  var book = book_g(5)
+  var book = gari_book(5)
   expect press(edit book) fails Refusal.weight_is_gone
-  weighing.enter(edit book, ama, :olonka, 1, 1600)
+  weighing.enter(edit book, place_of(book, "Ama"), :olonka, 1, 1600)
   expect share(edit book, Place { product: 1, stall: 9 }, :olonka, 1, Map()) fails Refusal.gone
-  expect is_offered(book, ama, :olonka, 1, Map())
+  expect is_offered(book, place_of(book, "Ama"), :olonka, 1, Map())
   close_next(edit book)
-  expect not is_offered(book, ama, :olonka, 1, Map())
+  expect not is_offered(book, place_of(book, "Ama"), :olonka, 1, Map())
   expect press(edit book) fails Refusal.week_is_closed
 }
 

@@ -1,6 +1,6 @@
 import test_tabs { css }
 import ../helpers { choose, open_book, small_book }
-import ../rules/book { Place }
+import ../rules/fixtures { stall_of }
 
 with test_tabs
 
@@ -26,7 +26,7 @@ test "a filled-in price is drawn hollow, at the end of a dashed line" {
 
 test "a seller who has left is still listed, and can be put back" {
   var book = small_book()
-  book.stall(Place { product: 2, stall: 1 }).leave(2)
+  stall_of(edit book, "Abu").leave(2)
   book.open_next_week()
   tab = open_book(book)
   tab.click("Basket")

@@ -2,7 +2,9 @@
 import test_tabs { BrowserTab, css, open_tab }
 import ../helpers { choose, enter, open_book, reported_book, saved_book }
 import ../rules/book { Book, Place }
-import ../rules/fixtures { add_stall, ama, book_a, close_next, march_book, sell }
+import ../rules/fixtures {
+  add_stall, close_next, march_book, place_of, sell, stall_of, three_month_book,
+}
 
 with test_tabs
 
@@ -28,9 +30,9 @@ const controls = [
 ]
 
 test "a closed week can be read but not written, even by a tab that was already showing it" {
-  var book = book_a()
-  book.log(Place { product: 2, stall: 1 }, 1, none)
-  book.stall(ama).weigh(:bowl, 1, 2000)
+  var book = three_month_book()
+  book.log(place_of(book, "Abu"), 1, none)
+  stall_of(edit book, "Ama").weigh(:bowl, 1, 2000)
   (first, second) = (open_book(book), open_tab("/"))
   turn_to(second, "Round", 1)
   expect controls.all(control => not second.is_disabled(control))
@@ -55,7 +57,7 @@ test "a closed week can be read but not written, even by a tab that was already 
 }
 
 test "a form that was open before the closing is refused after it" {
-  (first, second) = (open_book(book_a()), open_tab("/"))
+  (first, second) = (open_book(three_month_book()), open_tab("/"))
   turn_to(second, "Round", 1)
   match each("add", "delete seller", "delete product", "first day") {
     "add" => {

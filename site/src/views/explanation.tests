@@ -2,7 +2,7 @@ import test_tabs { BrowserTab, css }
 import ../helpers { open_book, small_book }
 import ../rules/book { Book }
 import ../rules/fixtures {
-  add_stall, empty_book, glut_book, handover_book, replaced_book, spell_book,
+  add_stall, empty_book, glut_book, handover_book, replaced_book, spell_book, stall_of,
 }
 
 with test_tabs
@@ -128,7 +128,7 @@ test "a product that's dearer since week 1 has points above zero" {
 test "price tags and sizes that did as much get as much, and nothing builds up" {
   var book = even_basket([("Tomatoes", [20, 25, 20, 25, 20, 25, 20, 25, 20])])
   for week in 0..9 {
-    book.stall(fixtures.ama).weigh(:heap, week, [1000, 800][week % 2])
+    stall_of(edit book, "Ama").weigh(:heap, week, [1000, 800][week % 2])
   }
 
   tab = open_book(book)

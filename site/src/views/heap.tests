@@ -1,6 +1,6 @@
 import test_tabs { css }
 import ../helpers { open_book, small_book }
-import ../rules/book { Place }
+import ../rules/fixtures { stall_of }
 
 with test_tabs
 
@@ -16,15 +16,15 @@ test "the pile loses as much as the scale says that the heap did" {
 
 test "the measure shown is the one that lost the greatest part, and not the most grams" {
   var book = small_book()
-  book.stall(Place { product: 2, stall: 1 }).weigh(:bowl, 0, 300)
-  book.stall(Place { product: 2, stall: 1 }).weigh(:bowl, 2, 200)
+  stall_of(edit book, "Abu").weigh(:bowl, 0, 300)
+  stall_of(edit book, "Abu").weigh(:bowl, 2, 200)
   tab = open_book(book)
   expect tab.is_visible("The shrinking bowl") and tab.is_visible("Abu's onions")
 }
 
 test "a seller who has left takes her heap with her" {
   var book = small_book()
-  book.stall(Place { product: 1, stall: 1 }).leave(2)
+  stall_of(edit book, "Ama").leave(2)
   book.open_next_week()
   expect open_book(book).is_visible("No shrinking found")
 }

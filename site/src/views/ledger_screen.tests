@@ -1,5 +1,6 @@
 import test_tabs { css }
 import ../helpers { open_book, small_book }
+import ../rules/fixtures { stall_of }
 
 with test_tabs
 
@@ -38,7 +39,7 @@ test "the downloads carry the same figures and the same marks" {
 
 test "the downloads tell a spreadsheet how to read a name like Akɔsua" {
   var book = small_book()
-  book.products[0].stalls[0].seller = "Akɔsua"
+  stall_of(edit book, "Ama").seller = "Akɔsua"
   tab = open_book(book)
   tab.click("Ledger")
   tab.click(each("Prices as CSV", "Index as CSV"))

@@ -1,7 +1,7 @@
 import test_tabs { BrowserTab, css, open_tab }
 import ../helpers { choose, enter, open_book, reported_book }
 import ../rules/book { Book }
-import ../rules/fixtures { add_stall, ama, book_a, handover_book, march_book, sell }
+import ../rules/fixtures { add_stall, handover_book, march_book, place_of, sell, three_month_book }
 
 with test_tabs
 
@@ -47,7 +47,7 @@ fn weekly_index(tab: BrowserTab) -> Text {
 }
 
 test "the screen starts with the latest month, and the CSV with the earliest" {
-  tab = open_months(book_a())
+  tab = open_months(three_month_book())
   expect tab.count(css("tbody tr")) == 3
   expect row(tab, 1) == ["May 2026", "150.00", "+14.3%", "", "2", "0", "Open"]
   expect row(tab, 2) == ["April 2026", "131.24", "+23.9%", "", "7", "1", "Open"]
@@ -76,7 +76,7 @@ test "a book with nothing in it has one month" {
 }
 
 test "months are closed and reopened in order, Undo takes that back, and no figure changes" {
-  tab = open_months(book_a())
+  tab = open_months(three_month_book())
   expect offers(tab) == ["Close March 2026"]
   tab.click("Close March 2026")
   expect tab.has_text(css("dialog"), "Its figure is 105.90. None of its weeks is provisional.")
@@ -101,7 +101,7 @@ test "months are closed and reopened in order, Undo takes that back, and no figu
 test "a month waits to be closed until a week is opened in the next" {
   var book = march_book(1)
   _ = add_stall(edit book, book.add_product("Tomatoes", :tomato, 50), "Ama", [20])
-  sell(edit book, ama, 1, 20.01)
+  sell(edit book, place_of(book, "Ama"), 1, 20.01)
   tab = open_months(book)
   expect column_of(tab, 2) == ["100.03"] and offers(tab).is_empty()
   expect tab.is_visible("March 2026 can be closed once the book has a week in a later month.")
@@ -128,7 +128,7 @@ test "the question counts the provisional weeks, and a fill-in is put right in t
 }
 
 test "closed months and their spending outlast a reload, and come back from a backup" {
-  tab = open_months(book_a())
+  tab = open_months(three_month_book())
   close_month(tab, "March")
   tab.click("Basket")
   tab.click("Edit Tomatoes")
@@ -185,7 +185,7 @@ test "a month that was closed at a figure which is now worked out otherwise is m
 }
 
 test "two tabs that are asked about one month close or reopen only that month" {
-  first = open_months(book_a())
+  first = open_months(three_month_book())
   second = open_tab("/")
   first.click("Close March 2026")
   close_month(second, "March")

@@ -3,12 +3,12 @@
 import test_tabs { BrowserTab, css, wait }
 import ../helpers { enter, open_round, saved_book }
 import ../rules/book { Book }
-import ../rules/fixtures { add_stall, book_g }
+import ../rules/fixtures { add_stall, gari_book, stall_of }
 
 with test_tabs
 
-// Book G, with nobody visited in its second week.
-fn unvisited_book() -> Book { Book { ..book_g(0), last_week: 1 } }
+// The gari book, with nobody visited in its second week.
+fn unvisited_book() -> Book { Book { ..gari_book(0), last_week: 1 } }
 
 // The window is tall enough that no press has to scroll it.
 fn open_tall(book: Book, is_phone: Bool) -> BrowserTab {
@@ -128,6 +128,6 @@ test "if the release never comes, a weight is still saved, for its own measure a
   tab.pointer_down()
   if choice.is_empty() { tab.hide() } else { tab.type(target, choice) }
   var expected = unvisited_book()
-  expected.stall(fixtures.ama).weigh(:olonka, 1, 900)
+  stall_of(edit expected, "Ama").weigh(:olonka, 1, 900)
   expect saved_book(tab) == expected
 }

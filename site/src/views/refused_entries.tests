@@ -2,7 +2,7 @@
 import random
 import test_tabs { BrowserTab, css, wait }
 import ../helpers { enter, open_round, save_elsewhere }
-import ../rules/fixtures { book_g, close_next }
+import ../rules/fixtures { close_next, gari_book }
 import ../screens { Screen }
 
 with test_tabs
@@ -13,21 +13,21 @@ const about_price =
 const about_weight = "“1.6” wasn't saved for Ama's gari in week 2. Write the weight in whole grams, such as 850, or in kilos, such as 1.2 kg."
 
 test "a price that's refused as she goes to Index is told of there" {
-  tab = open_round(book_g())
+  tab = open_round(gari_book())
   tab.type("Price of Ama's gari", "22,50")
   tab.click("Index")
   expect tab.is_visible(about_price) and tab.texts(css(".index")) == ["100.00"]
 }
 
 test "so is a weight that's refused as she turns to another week" {
-  tab = open_round(book_g())
+  tab = open_round(gari_book())
   tab.type("Weight of Ama's gari", "1.6")
   tab.click(each("New week", "Earlier week"))
   expect tab.is_visible(about_weight)
 }
 
 test "it's told of until it's dismissed, or that price or weight is written" {
-  tab = open_round(book_g(4))
+  tab = open_round(gari_book(4))
   enter(tab, "Price of Ama's gari", "22,50")
   enter(tab, "Weight of Ama's gari", "1.6")
   enter(tab, "Price of Esi's gari", "0")
@@ -41,7 +41,7 @@ test "it's told of until it's dismissed, or that price or weight is written" {
 }
 
 test "a price for a week that another tab has closed is told of too" {
-  var book = book_g(5)
+  var book = gari_book(5)
   tab = open_round(book)
   tab.type("Week", "1")
   close_next(edit book)
@@ -55,9 +55,9 @@ test "a price for a week that another tab has closed is told of too" {
 }
 
 test "it doesn't pass to a seller of another book" {
-  tab = open_round(book_g())
+  tab = open_round(gari_book())
   enter(tab, "Price of Ama's gari", "22,50")
-  save_elsewhere(tab, book_g(sellers: ["Abu"]))
+  save_elsewhere(tab, gari_book(sellers: ["Abu"]))
   expect tab.texts(css(".problem")) == [about_price]
 }
 
@@ -66,7 +66,7 @@ data Typed { week: Int, seller: Text, is_price: Bool }
 test "wherever she goes, the page tells of just the entries that haven't been put right" {
   set_time_limit(120s)
   var rng = random.new(each(0..10)), unsaved = Map<Typed, Text>(), screen = Screen.round
-  (tab, picker) = (open_round(book_g(2)), css(".week-picker select"))
+  (tab, picker) = (open_round(gari_book(2)), css(".week-picker select"))
   for step in 0..16 {
     week = tab.value(picker).to_int() else panic("a week is chosen")
     if screen is :round and rng.chance(0.6) {

@@ -1,6 +1,6 @@
 import test_tabs { BrowserTab, css, open_tab }
 import ../helpers { choose, enter, open_book, open_round, saved_book, small_book }
-import ../rules/fixtures
+import ../rules/fixtures { place_of, sell, stall_of }
 
 with test_tabs
 
@@ -206,8 +206,8 @@ test "whatever is done in a row and undone leaves no trace in what's written nex
   for kind in [Touch.away, Touch.weight, Touch.price] { touch(tab, kind) }
 
   var expected = small_book()
-  expected.stall(fixtures.ama).weigh(:heap, 2, 700)
-  fixtures.sell(edit expected, fixtures.ama, 2, 31)
+  stall_of(edit expected, "Ama").weigh(:heap, 2, 700)
+  sell(edit expected, place_of(expected, "Ama"), 2, 31)
   expect saved_book(tab) == expected
 }
 

@@ -1,6 +1,6 @@
 import test_tabs { BrowserTab, css }
 import ../helpers { choose, enter, open_book, open_round, small_book }
-import ../rules/fixtures { ama, carry_on, esi, sell, tomato_book }
+import ../rules/fixtures { carry_on, place_of, sell, stall_of, tomato_book }
 import ../rules/stall { Entry, Sale }
 
 with test_tabs
@@ -77,11 +77,11 @@ test "nobody can be replaced in a past week" {
 test "a seller who's put back is back from the latest week, and the weeks without her stay as they were" {
   // Once Ama has gone, Yaa borrows Esi's weight, and follows her shrink in week 3.
   var book = tomato_book(["Ama", "Esi", "Yaa"])
-  book.stall(ama).weigh(:heap, 0, 1000)
-  book.stall(esi).weigh(:heap, 0, 1000)
-  book.stall(ama).leave(1)
+  stall_of(edit book, "Ama").weigh(:heap, 0, 1000)
+  stall_of(edit book, "Esi").weigh(:heap, 0, 1000)
+  stall_of(edit book, "Ama").leave(1)
   carry_on(edit book, 4)
-  book.stall(esi).weigh(:heap, 2, 800)
+  stall_of(edit book, "Esi").weigh(:heap, 2, 800)
   tab = open_book(book)
   tab.click("Basket")
   choose(tab, "More for Ama's tomatoes", "Put back on the round")
@@ -95,8 +95,8 @@ test "a seller who's put back is back from the latest week, and the weeks withou
 
 test "a seller who's put back is compared with her own last price" {
   var book = tomato_book(["Ama", "Esi"])
-  book.stall(ama).leave(1)
-  sell(edit book, esi, 1, 25)
+  stall_of(edit book, "Ama").leave(1)
+  sell(edit book, place_of(book, "Esi"), 1, 25)
   carry_on(edit book, 3)
   tab = open_book(book)
   tab.click("Basket")
@@ -137,12 +137,12 @@ fn figures_shown(tab: BrowserTab, last_week: Int) -> List<Text> {
 
 test "a replaced lender's weight isn't given up for an older one, from a seller who left before" {
   var book = tomato_book(["Ama", "Esi", "Yaa"])
-  book.stall(ama).weigh(:heap, 0, 1000)
-  book.stall(esi).weigh(:heap, 0, 1000)
-  book.stall(esi).leave(1)
+  stall_of(edit book, "Ama").weigh(:heap, 0, 1000)
+  stall_of(edit book, "Esi").weigh(:heap, 0, 1000)
+  stall_of(edit book, "Esi").leave(1)
   carry_on(edit book, 2)
-  book.stall(ama).weigh(:heap, 1, 800)
-  book.stall(ama).log(2, none)
+  stall_of(edit book, "Ama").weigh(:heap, 1, 800)
+  stall_of(edit book, "Ama").log(2, none)
   tab = open_round(book)
   replace_ama_with_efua(tab)
   expect tab.texts(css(".kilo")) == ["GH₵25.00 a kilo", "GH₵37.50 a kilo"]
@@ -153,7 +153,7 @@ test "a replaced lender's weight isn't given up for an older one, from a seller 
 test "Replace advises getting a last price from a seller who has none, and can still go ahead" {
   var book = tomato_book(["Ama", "Esi"])
   book.open_next_week()
-  sell(edit book, esi, 1, 25)
+  sell(edit book, place_of(book, "Esi"), 1, 25)
   tab = open_round(book)
   has_last_price = each(false, true)
   if has_last_price { enter(tab, "Price of Ama's tomatoes", "20") }
@@ -175,8 +175,8 @@ test "on either screen, Replace says that she has no price just when none is log
   sold = Entry.sold(Sale { price: 40, measure: :bowl })
   entries: List<Entry?> = [none, Entry.away, Entry.none_for_sale, sold]
   entry = entries[each(0..4)]
-  book.stall(ama).log(1, entry)
-  if each(false, true) { book.stall(ama).log(0, none) }
+  stall_of(edit book, "Ama").log(1, entry)
+  if each(false, true) { stall_of(edit book, "Ama").log(0, none) }
   tab = open_book(book)
   tab.click(each("Round", "Basket"))
   choose(tab, "More for Ama's tomatoes", "Replace")

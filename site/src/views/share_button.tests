@@ -1,7 +1,6 @@
 import test_tabs { BrowserTab, css, wait }
 import ../helpers { enter, open_round, save_elsewhere, saved_book }
-import ../rules/book { Book, Place }
-import ../rules/fixtures { add_stall, ama, book_g, close_next, esi, figures, sell, yaa }
+import ../rules/fixtures { add_stall, close_next, figures, gari_book, place_of, sell, stall_of }
 import ../rules/roster
 
 with test_tabs
@@ -42,7 +41,7 @@ fn weighed_at(tab: BrowserTab) -> List<Text> {
 }
 
 test "one press weighs the others, in that week alone, and is kept" {
-  tab = open_round(book_g())
+  tab = open_round(gari_book())
   expect rows_with_button(tab) == []
   weigh(tab, "Ama", "1,600")
   expect rows_with_button(tab) == ["Ama"] and tab.texts(amas_button) == ["Use for the others"]
@@ -61,7 +60,7 @@ test "one press weighs the others, in that week alone, and is kept" {
 }
 
 test "one Undo takes back the press, and a correction changes one stall" {
-  tab = open_round(book_g())
+  tab = open_round(gari_book())
   weigh(tab, "Ama", "1600")
   tab.click(amas_button)
   tab.click("Undo")
@@ -75,7 +74,7 @@ test "one Undo takes back the press, and a correction changes one stall" {
 }
 
 test "a seller who already has a weight is passed over" {
-  tab = open_round(book_g())
+  tab = open_round(gari_book())
   weigh(tab, "Esi", "1800")
   weigh(tab, "Ama", "1600")
   expect index_shown(tab) == "111.57"
@@ -87,9 +86,9 @@ test "a seller who already has a weight is passed over" {
 }
 
 test "one who's away is passed over, and one who isn't visited gets it and still isn't" {
-  var book = book_g()
-  book.log(yaa, 1, :away)
-  book.log(esi, 1, none)
+  var book = gari_book()
+  book.log(place_of(book, "Yaa"), 1, :away)
+  book.log(place_of(book, "Esi"), 1, none)
   tab = open_round(book)
   weigh(tab, "Ama", "1600")
   expect tab.is_visible("2 of 3 stalls visited")
@@ -102,8 +101,8 @@ test "one who's away is passed over, and one who isn't visited gets it and still
 }
 
 test "those who borrowed are then weighed at their own stalls, and the index holds" {
-  var book = book_g()
-  for place in [ama, esi, yaa] { book.stall(place).weigh(:olonka, 0, none) }
+  var book = gari_book()
+  for edit stall in book.products[0].stalls { stall.weigh(:olonka, 0, none) }
   tab = open_round(book)
   weigh(tab, "Ama", "1600")
   expect index_shown(tab) == "100.00" and weighed_at(tab) == ["Ama", "Ama", "Ama"]
@@ -113,8 +112,8 @@ test "those who borrowed are then weighed at their own stalls, and the index hol
 }
 
 test "a press in an earlier week leaves a later weighing" {
-  var book = book_g(2)
-  book.stall(yaa).weigh(:olonka, 2, 2000)
+  var book = gari_book(2)
+  stall_of(edit book, "Yaa").weigh(:olonka, 2, 2000)
   tab = open_round(book)
   tab.click("Earlier week")
   weigh(tab, "Ama", "1600")
@@ -125,7 +124,7 @@ test "a press in an earlier week leaves a later weighing" {
 }
 
 test "a seller who has left gets no weight, and isn't named" {
-  var book = book_g()
+  var book = gari_book()
   kofi = add_stall(edit book, 1, "Kofi", [20], measure: :olonka)
   book.stall(kofi).weigh(:olonka, 0, 2000)
   roster.stop_visiting(edit book, kofi)
@@ -138,9 +137,9 @@ test "a seller who has left gets no weight, and isn't named" {
 }
 
 test "it goes by the measure that each row shows, and saves just what typing would" {
-  var book = book_g(sellers: ["Ama", "Esi", "Yaa", "Afi", "Efua"])
-  for place in [esi, yaa] { book.log(place, 1, none) }
-  sell(edit book, yaa, 0, 9, :bowl)
+  var book = gari_book(sellers: ["Ama", "Esi", "Yaa", "Afi", "Efua"])
+  for seller in ["Esi", "Yaa"] { book.log(place_of(book, seller), 1, none) }
+  sell(edit book, place_of(book, "Yaa"), 0, 9, :bowl)
   var saved = List<Text?>()
   for is_typed in [true, false] {
     tab = open_round(book)
@@ -167,9 +166,9 @@ test "it goes by the measure that each row shows, and saves just what typing wou
 }
 
 test "those who are passed over for the same reason are named together" {
-  var book = book_g(sellers: ["Ama", "Esi", "Yaa", "Afi", "Efua", "Abu"])
-  for at in [1, 3] { book.products[0].stalls[at].weigh(:olonka, 1, 1800) }
-  for stall in [3, 6] { sell(edit book, Place { product: 1, stall }, 1, 9, :bowl) }
+  var book = gari_book(sellers: ["Ama", "Esi", "Yaa", "Afi", "Efua", "Abu"])
+  for seller in ["Esi", "Afi"] { stall_of(edit book, seller).weigh(:olonka, 1, 1800) }
+  for seller in ["Yaa", "Abu"] { sell(edit book, place_of(book, seller), 1, 9, :bowl) }
   tab = open_round(book)
   weigh(tab, "Ama", "1600")
   tab.click(amas_button)
@@ -179,8 +178,8 @@ test "those who are passed over for the same reason are named together" {
 }
 
 test "it isn't offered for a weight of another measure than her row's, or in a closed week" {
-  var book = book_g(5)
-  book.stall(ama).weigh(:olonka, 1, 1600)
+  var book = gari_book(5)
+  stall_of(edit book, "Ama").weigh(:olonka, 1, 1600)
   tab = open_round(book)
   tab.type("Week", "1")
   tab.type("Measure of Ama's gari", "bowl")
@@ -193,7 +192,7 @@ test "it isn't offered for a weight of another measure than her row's, or in a c
 }
 
 test "a correction that's still in the field is what the others get" {
-  tab = open_round(book_g())
+  tab = open_round(gari_book())
   weigh(tab, "Ama", "1600")
   tab.type("Weight of Ama's gari", "1700")
   tab.click(amas_button)
@@ -201,18 +200,18 @@ test "a correction that's still in the field is what the others get" {
 }
 
 test "a tab that's behind replaces nothing that another has done, and says what happened" {
-  var book = book_g(5)
-  book.stall(ama).weigh(:olonka, 1, 1600)
+  var book = gari_book(5)
+  stall_of(edit book, "Ama").weigh(:olonka, 1, 1600)
   tab = open_round(book)
   tab.type("Week", "1")
   message = match each("weighed", "cleared", "closed") {
     "weighed" => {
-      book.stall(esi).weigh(:olonka, 1, 1800)
-      book.log(yaa, 1, :away)
+      stall_of(edit book, "Esi").weigh(:olonka, 1, 1800)
+      book.log(place_of(book, "Yaa"), 1, :away)
       "Nobody got the weight of 1,600 g. Passed over: Esi (already has a weight this week); Yaa (marked Away)."
     }
     "cleared" => {
-      book.stall(ama).weigh(:olonka, 1, none)
+      stall_of(edit book, "Ama").weigh(:olonka, 1, none)
       "Nothing was done, since that weight has been cleared in another tab."
     }
     else => {
@@ -229,7 +228,7 @@ test "a tab that's behind replaces nothing that another has done, and says what 
 // Leaving a field saves it, so the button comes or goes between a press and its release.
 test "the press that leaves a weight's field still lands, as the button comes and as it goes" {
   set_time_limit(120s)
-  var book = book_g()
+  var book = gari_book()
   _ = add_stall(edit book, book.add_product("Yam", :yam, 50), "Abu", [10])
   tab = open_round(book)
   is_phone = each(true, false)
@@ -252,7 +251,7 @@ test "the press that leaves a weight's field still lands, as the button comes an
 
 test "the button has a line of its own under the weight, and is big enough for a thumb" {
   set_time_limit(120s)
-  tab = open_round(book_g())
+  tab = open_round(gari_book())
   tab.resize(each(340, 800, 1280), 900)
   weigh(tab, "Ama", "1600")
   (button, field) =
@@ -264,7 +263,7 @@ test "the button has a line of its own under the weight, and is big enough for a
 }
 
 test "the focus stays in her row when the button goes" {
-  tab = open_round(book_g())
+  tab = open_round(gari_book())
   weigh(tab, "Ama", "1600")
   tab.press_in(amas_button, "enter")
   expect rows_with_button(tab) == [] and tab.is_focused(css(".stall:first-child"))

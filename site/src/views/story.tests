@@ -1,4 +1,6 @@
-import ../rules/fixtures { add_stall, empty_book, replaced_book, sell, shrunk_book, spell_book }
+import ../rules/fixtures {
+  add_stall, carry_on, empty_book, replaced_book, sell, shrunk_book, spell_book, stall_of,
+}
 
 test "every way of missing a comparison has its own sentence" {
   var book = empty_book(1)
@@ -54,13 +56,13 @@ test "a change of lender is pointed out" {
 
 test "a lender's weighing that finds no change needs no word" {
   var book = replaced_book()
-  book.stall(fixtures.esi).weigh(:heap, 4, 1000)
+  stall_of(edit book, "Esi").weigh(:heap, 4, 1000)
   expect of(book.products[0], 4).is_empty()
 }
 
 test "a first weighing is told beside a change that she didn't follow" {
   var book = replaced_book()
-  book.products[0].stalls[2].weigh(:heap, 4, 700)
+  stall_of(edit book, "Efua").weigh(:heap, 4, 700)
   expect of(book.products[0], 4)[1..] == [
     "Efua's heap had its first weighing, which is a starting point.",
     "Esi's change isn't counted for Efua's heap, which may already include it.",
@@ -69,9 +71,9 @@ test "a first weighing is told beside a change that she didn't follow" {
 
 test "after a week with no price, her lender's change and then her own are both told" {
   var book = shrunk_book(2)
-  book.stall(fixtures.esi).log(1, none)
-  book.stall(fixtures.esi).weigh(:heap, 1, 500)
-  book.stall(fixtures.esi).weigh(:heap, 2, 550)
+  stall_of(edit book, "Esi").log(1, none)
+  stall_of(edit book, "Esi").weigh(:heap, 1, 500)
+  stall_of(edit book, "Esi").weigh(:heap, 2, 550)
   expect of(book.products[0], 2) == [
     "Esi is back, and a real price takes over from the filled-in one.",
     "Esi's heap had its first weighing, which is a starting point.",
@@ -82,9 +84,9 @@ test "after a week with no price, her lender's change and then her own are both 
 
 test "going back to a measure is told with the changes since her last price in it" {
   var book = spell_book([(22, :heap), (40, :bowl), (25, :heap)])
-  book.stall(fixtures.ama).weigh(:heap, 0, 1000)
-  book.stall(fixtures.ama).weigh(:heap, 3, 800)
-  book.stall(fixtures.esi).weigh(:heap, 0, 1000)
+  stall_of(edit book, "Ama").weigh(:heap, 0, 1000)
+  stall_of(edit book, "Ama").weigh(:heap, 3, 800)
+  stall_of(edit book, "Esi").weigh(:heap, 0, 1000)
   expect of(book.products[0], 3) == [
     "Ama has gone back to the heap, and is compared with week 2.",
     "Ama's heap went from GH₵22.00 to GH₵25.00.",
@@ -92,7 +94,7 @@ test "going back to a measure is told with the changes since her last price in i
   ]
 
   // With both measures weighed in time, it's a change of measure like any other.
-  book.stall(fixtures.ama).weigh(:bowl, 2, 2000)
+  stall_of(edit book, "Ama").weigh(:bowl, 2, 2000)
   expect of(book.products[0], 3)
     == ["Ama changed from the bowl at GH₵20.00 a kilo to the heap at GH₵31.25."]
 }
@@ -100,30 +102,30 @@ test "going back to a measure is told with the changes since her last price in i
 test "she can come back from missed weeks and go back to a measure at once" {
   var book = spell_book([(40, :bowl), (40, :bowl), (20, :heap)])
   gone_back = "Ama has gone back to the heap, and is compared with week 1."
-  book.stall(fixtures.ama).log(2, none)
+  stall_of(edit book, "Ama").log(2, none)
   expect of(book.products[0], 3)
     == ["Ama is back, and a real price takes over from the filled-in one.", gone_back]
-  book.stall(fixtures.ama).leave(2)
-  book.stall(fixtures.ama).rejoin(3)
+  stall_of(edit book, "Ama").leave(2)
+  stall_of(edit book, "Ama").rejoin(3)
   expect of(book.products[0], 3) == ["Ama is back on the round.", gone_back]
 }
 
 test "the changes that she followed while away are told as one, and not at all if they cancel" {
   var book = shrunk_book(4)
-  for week in 1..=3 { book.stall(fixtures.esi).log(week, :away) }
-  book.stall(fixtures.ama).weigh(:heap, 2, 900)
-  book.stall(fixtures.ama).weigh(:heap, 3, 950)
+  for week in 1..=3 { stall_of(edit book, "Esi").log(week, :away) }
+  stall_of(edit book, "Ama").weigh(:heap, 2, 900)
+  stall_of(edit book, "Ama").weigh(:heap, 3, 950)
   expect of(book.products[0], 4)[1..]
     == ["Esi's heap is unweighed, and is taken to have shrunk as its neighbour's did."]
-  book.stall(fixtures.ama).weigh(:heap, 3, 1000)
+  stall_of(edit book, "Ama").weigh(:heap, 3, 1000)
   expect of(book.products[0], 4)[1..].is_empty()
 }
 
 test "one that she followed is told beside one that she passed over" {
   var book = replaced_book()
-  fixtures.carry_on(edit book, 5)
-  book.products[0].stalls[2].log(4, :away)
-  book.stall(fixtures.esi).weigh(:heap, 5, 880)
+  carry_on(edit book, 5)
+  stall_of(edit book, "Efua").log(4, :away)
+  stall_of(edit book, "Esi").weigh(:heap, 5, 880)
   expect of(book.products[0], 5)[2..] == [
     "Efua's heap is unweighed, and is taken to have grown as its neighbour's did.",
     "Esi's change isn't counted for Efua's heap, which may already include it.",
