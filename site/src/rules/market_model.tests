@@ -1,14 +1,13 @@
 // Checks a whole market against a plain model: several products, with borrowing, joiners and
 // leavers. The model carries each seller's real or filled-in price from week to week, in floats.
 import ./book { Book }
-import ./borrowing_model { is_visited, lender_of, ratios, readings }
 import ./drawn_market { drawn_market }
 import ./index { Points }
 import ./ledger
 import ./matching
 import ./movement { Cause }
 import ./moves
-import ./product { Product }
+import ./plain_sellers { is_visited, lender_of, ratios, readings, spent }
 import ./quotes
 import ./stall { Sale }
 
@@ -71,10 +70,6 @@ fn model(book: Book) -> List<Sheet> {
   }
 
   sheets
-}
-
-pub fn spent(product: Product, week: Int) -> Int {
-  (product.earlier_spending + List.filled(week + 1, product.spending))[week]
 }
 
 fn multiplied(factors: [F64]) -> F64 {

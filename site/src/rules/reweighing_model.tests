@@ -1,8 +1,7 @@
 // Checks "Weigh next" against a plain model, which reads each stall's notes from the first week on.
 import ./book { Book, Place }
-import ./borrowing_model { is_visited, readings }
 import ./drawn_market { drawn_market }
-import ./market_model { spent }
+import ./plain_sellers { is_visited, readings, spent }
 import ./product { Product }
 import ./reweighing { Need, Reason, needs }
 import ./stall { Stall }

@@ -1,5 +1,5 @@
-// Checks the index against a plain model, which keeps every seller's real or
-// filled-in price in floats, as a statistician's spreadsheet would.
+// Checks the index against a plain model of filling in missing prices, in books where nobody
+// borrows, comes or goes. It keeps each real or filled-in price in floats, as a spreadsheet would.
 import ./book { Book, Place }
 import ./fixtures { add_stall, empty_book, sell }
 import ./index
@@ -80,7 +80,7 @@ fn mean(ratios: [F64]) -> F64 {
   product.pow(1.0 / F64(ratios.size))
 }
 
-test "the index agrees with the plain model" (
+test "the index agrees with the plain model of filling in" (
   some_notes: List<Note>,
   more: List<Note>,
   yet_more: List<Note>,
