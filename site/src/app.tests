@@ -1,12 +1,49 @@
 import test_tabs { css, open_tab }
 import ./rules/fixtures { empty_book }
-import ./helpers { enter, open_book, small_book }
+import ./helpers { choose, enter, open_book, small_book }
 
 with test_tabs
 
 test "a first visit opens the sample at its latest week" {
   tab = open_tab("/")
   expect tab.is_visible("Odum Junction Market") and tab.is_visible("Food index, week 18")
+}
+
+test "the sample's figures, for its latest week and for each month" {
+  tab = open_tab("/")
+  expect tab.texts(css(".index, .since b")) == ["116.18", "+16.2%", "+7.9%"]
+  tab.click("Months")
+  expect tab.texts(css("tbody tr > :first-child")).last() == "September 2026"
+  expect tab.texts(css("tbody b")).reversed() == ["98.98", "99.76", "105.57", "113.21", "116.18"]
+}
+
+test "the README's first three weeks go as it says" {
+  tab = open_tab("/")
+  tab.click("Start your own book")
+  tab.type("Market", "Kejetia")
+  tab.click("Start the book")
+  for seller in ["Ama", "Esi"] {
+    tab.click("Add a seller of Tomatoes")
+    enter(tab, "Seller's name", seller)
+    enter(tab, "Price of {seller}'s tomatoes", "20")
+  }
+
+  enter(tab, "Weight of Ama's tomatoes", "1000")
+
+  tab.click("New week")
+  for seller in ["Ama", "Esi"] { tab.click("Same as last time: {seller}'s tomatoes") }
+  enter(tab, "Weight of Ama's tomatoes", "800")
+  tab.click("Index")
+  expect tab.texts(css(".index, .since b")) == ["125.00", "+25.0%", "0.0%"]
+
+  tab.click("New week")
+  tab.click("Away: Esi's tomatoes")
+  choose(tab, "More for Ama's tomatoes", "Replace")
+  tab.type("Seller's name", "Efua")
+  tab.type("Price this week, in cedis", "30")
+  tab.click("Replace seller")
+  expect tab.texts(css(".index")) == ["125.00"] and tab.texts(css(".stall h3")) == ["Esi", "Efua"]
+  expect tab.texts(css(".kilo")) == ["GH₵25.00 a kilo filled in", "GH₵37.50 a kilo"]
 }
 
 test "the headline follows the chosen week" {

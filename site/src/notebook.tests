@@ -1,7 +1,7 @@
 // Undo and Redo, when another tab writes in the book too.
 import random
 import test_tabs { BrowserTab, css, open_tab }
-import ./helpers { enter, open_book, save_elsewhere, saved_book }
+import ./helpers { enter, open_book, open_round, save_elsewhere, saved_book }
 import ./rules/fixtures { close_next, gari_book, place_of, sell }
 import ./rules/units { Cedis }
 
@@ -25,6 +25,14 @@ fn prices(book: Book) -> List<Int> {
 
 fn press_if_offered(tab: BrowserTab, button: Str) {
   if not tab.is_disabled(button) { tab.click(button) }
+}
+
+test "Undo goes back 50 changes, and no further" {
+  set_time_limit(120s)
+  tab = open_round(gari_book())
+  for price in 21..=71 { enter(tab, "Price of Ama's gari", "{price}") }
+  for _ in 0..50 { tab.click("Undo") }
+  expect tab.is_disabled("Undo") and tab.value("Price of Ama's gari") == "21.00"
 }
 
 test "a tab that can't save because another has written says so, and its Undo erases nothing" {

@@ -1,4 +1,5 @@
-import ./fixtures { add_stall, empty_book, figures }
+import ./fixtures { add_stall, empty_book, figures, sell }
+import ./roster
 
 test "a heap that shrinks at the same price raises the index, which price tags alone would miss" {
   var book = empty_book(1)
@@ -25,6 +26,17 @@ test "a product that's out of season follows the basket, and is put right when i
   _ = add_stall(edit book, book.add_product("Tomatoes", :tomato, 10), "Ama", [10, 40, 40])
   _ = add_stall(edit book, book.add_product("Mangoes", :mango, 10), "Esi", [10, 0, 10])
   expect figures(book) == [100, 400, 200]
+}
+
+test "a season's fall in price isn't taken back if the next season has a new seller" {
+  var book = empty_book(3)
+  _ = add_stall(edit book, book.add_product("Yam", :yam, 90), "Kofi", [20, 20, 20, 20])
+  mangoes = book.add_product("Mangoes", :mango, 10)
+  korkor = add_stall(edit book, mangoes, "Korkor", [30, 15])
+  book.log(korkor, 2, :none_for_sale)
+  roster.stop_visiting(edit book, korkor)
+  sell(edit book, book.add_seller(mangoes, "Mansa", :heap, 3), 3, 30)
+  expect figures(book) == [100, 93.30, 93.30, 93.30]
 }
 
 test "a book with nothing in it stays at 100" { expect figures(empty_book(2)) == [100, 100, 100] }

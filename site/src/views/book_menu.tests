@@ -1,6 +1,7 @@
 import random
 import test_tabs { BrowserTab, css, open_tab, wait }
 import ../helpers { choose, enter, open_book, open_round, small_book }
+import ../rules/fixtures { gari_book }
 
 with test_tabs
 
@@ -40,6 +41,20 @@ test "a backup opens in another browser, and a damaged one changes nothing" {
   expect phone.has_text(css(".problem"), "damaged") and phone.is_visible("Odum Junction Market")
   phone.type(css("input[type=file]"), "whole.json")
   expect phone.texts(css(".index")) == ["130.21"] and phone.count(css("dialog")) == 0
+}
+
+test "each download is named for the latest week's day, whichever week is showing" {
+  tab = open_book(gari_book())
+  tab.click("Earlier week")
+  choose(tab, "Book", "Download a backup")
+  for button in ["Ledger", "Prices as CSV", "Index as CSV", "Months", "Months as CSV"] {
+    tab.click(button)
+  }
+
+  expect tab.downloads().map(file => file.name) == [
+    "round-book-2026-03-09.json", "prices-2026-03-09.csv", "index-2026-03-09.csv",
+    "months-2026-03-09.csv",
+  ]
 }
 
 test "a book that's replaced by mistake comes back with Undo" {

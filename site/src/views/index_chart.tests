@@ -1,5 +1,6 @@
 import test_tabs { css }
 import ../helpers { open_book, small_book }
+import ../rules/fixtures { gari_book, place_of, sell }
 
 with test_tabs
 
@@ -27,4 +28,18 @@ test "dragging across the chart turns the weeks, and only while the button is do
   expect tab.is_visible("Food index, week 2")
   tab.press_in(chart, "right")
   expect tab.is_visible("Food index, week 3")
+}
+
+test "a tap turns to the week under it, and an arrow key goes on from there" {
+  var book = gari_book(2)
+  for seller in ["Ama", "Esi", "Yaa"] {
+    sell(edit book, place_of(book, seller), 1, 22, :olonka)
+    sell(edit book, place_of(book, seller), 2, 25, :olonka)
+  }
+
+  tab = open_book(book)
+  tab.tap(css(".chart > svg"))
+  expect tab.is_visible("Food index, week 2") and tab.texts(css(".index")) == ["110.00"]
+  tab.press("left")
+  expect tab.is_visible("Food index, week 1")
 }

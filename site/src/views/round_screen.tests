@@ -1,6 +1,6 @@
 import test_tabs { BrowserTab, css, open_tab }
 import ../helpers { choose, enter, open_book, open_round, saved_book, small_book }
-import ../rules/fixtures { place_of, sell, stall_of }
+import ../rules/fixtures { gari_book, place_of, sell, stall_of, tomato_book }
 
 with test_tabs
 
@@ -130,6 +130,14 @@ test "a price that may have lost a digit is queried" {
   expect tab.has_text(css(".caution"), "big change")
 }
 
+test "a price is queried once it's multiplied or divided by more than 1.6" {
+  tab = open_round(gari_book())
+  for (price, cautions) in [("32", 0), ("12.50", 0), ("32.01", 1), ("12.49", 1)] {
+    enter(tab, "Price of Ama's gari", price)
+    expect tab.count(css(".caution")) == cautions
+  }
+}
+
 test "a stray space in the price doesn't rub out Away" {
   tab = open_round(small_book())
   enter(tab, "Price of Esi's tomatoes", " ")
@@ -229,4 +237,14 @@ test "a stray comma or an exponent is refused in either field, and thousands and
   enter(tab, "Weight of Esi's tomatoes", "1.2 kg")
   expect ["Price of Ama", "Weight of Ama", "Weight of Esi"].map(it => tab.value("{it}'s tomatoes"))
     == ["1200.75", "2700", "1200"]
+}
+
+test "a first weight of 2, meant as kilos, draws no caution, and the next weighing counts from it" {
+  tab = open_round(tomato_book(["Ama"]))
+  enter(tab, "Weight of Ama's tomatoes", "2")
+  expect tab.count(css(".caution, .problem")) == 0
+  tab.click("New week")
+  tab.click("Same as last time: Ama's tomatoes")
+  enter(tab, "Weight of Ama's tomatoes", "2,000")
+  expect tab.texts(css(".index")) == ["0.10"] and tab.has_text(css(".caution"), "big change")
 }

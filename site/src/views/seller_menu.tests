@@ -1,6 +1,6 @@
 import test_tabs { BrowserTab, css }
 import ../helpers { choose, enter, open_book, open_round, small_book }
-import ../rules/fixtures { carry_on, place_of, sell, stall_of, tomato_book }
+import ../rules/fixtures { carry_on, gari_book, place_of, sell, stall_of, tomato_book }
 import ../rules/stall { Entry, Sale }
 
 with test_tabs
@@ -35,6 +35,34 @@ test "a replacement that's refused changes nothing" {
   expect tab.has_text(css(".problem"), "already listed")
   tab.click("Cancel")
   expect tab.texts(css(".stall h3")) == ["Ama", "Esi", "Abu"]
+}
+
+test "Replace asks for a name, then a price, then a weight that it can read" {
+  tab = open_round(gari_book())
+  choose(tab, "More for Ama's gari", "Replace")
+  enter(tab, "Weight in grams, if weighed", "1.6")
+  expect tab.texts(css(".problem")) == ["Give the seller a name."]
+  enter(tab, "Seller's name", "Efua")
+  expect tab.texts(css(".problem")) == ["Write the price in cedis, such as 20 or 12.50."]
+  enter(tab, "Price this week, in cedis", "30")
+  expect tab.texts(css(".problem"))
+    == ["Write the weight in whole grams, such as 850, or in kilos, such as 1.2 kg."]
+  enter(tab, "Weight in grams, if weighed", "1.6 kg")
+  expect tab.count(css("dialog")) == 0 and tab.texts(css(".stall h3"))[3] == "Efua"
+  expect tab.texts(css(".kilo"))[3] == "GH₵18.75 a kilo" and tab.texts(css(".index")) == ["100.00"]
+}
+
+test "a corrected name can't be blank or taken, and the form starts afresh after Cancel" {
+  tab = open_round(gari_book())
+  choose(tab, "More for Ama's gari", "Correct the name")
+  enter(tab, "Seller's name", "")
+  expect tab.texts(css(".problem")) == ["Give the seller a name."]
+  enter(tab, "Seller's name", "esi")
+  expect tab.texts(css(".problem"))
+    == ["A seller with that name is already listed. Add an initial to tell them apart."]
+  tab.click("Cancel")
+  choose(tab, "More for Ama's gari", "Correct the name")
+  expect tab.value("Seller's name") == "Ama" and tab.count(css(".problem")) == 0
 }
 
 test "an added seller counts from her second price" {

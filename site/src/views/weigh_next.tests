@@ -1,6 +1,6 @@
 import test_tabs { css, open_tab, role }
 import ../helpers { enter, open_book, small_book }
-import ../rules/fixtures { add_stall, empty_book, shrunk_book }
+import ../rules/fixtures { add_stall, empty_book, gari_book, shrunk_book }
 
 with test_tabs
 
@@ -29,6 +29,17 @@ test "a weight that can't be right is refused, and one that's half typed stays i
   expect tab.is_visible("A weight has to be from 1 g to 200 kg.") and tab.count(css(".reason")) == 2
   tab.click("Earlier week")
   expect tab.value("Weight of Abu's bowl of onions") == ""
+}
+
+test "a weight that's refused here is told of only in its row, and stays in its field" {
+  tab = open_book(gari_book(4))
+  enter(tab, "Weight of Ama's olonka of gari", "1.6")
+  expect tab.texts(css("li .problem"))
+    == ["Write the weight in whole grams, such as 850, or in kilos, such as 1.2 kg."]
+  tab.click("Round")
+  expect tab.count(css(".problem")) == 0
+  tab.click("Index")
+  expect tab.value("Weight of Ama's olonka of gari") == "1.6"
 }
 
 test "a long list opens out, and says why each measure is on it" {
