@@ -2,10 +2,10 @@
 import json { Json }
 import time
 import unicode
-import ./closed_weeks { share_closed_weeks }
-import ./early_weeks { has_no_part }
 import ./index { Points }
 import ./product { Picture, Product, Spending }
+import ./proofs/closed_weeks { share_closed_weeks }
+import ./proofs/early_weeks { has_no_part }
 import ./stall { Entry, Stall }
 import ./units { Measure, Name, Week }
 

@@ -2,13 +2,13 @@
 // the basket by the average of its products, weighted by what a household spends on each in
 // the later of the two weeks.
 import ./book { Book }
-import ./linking {
-  counted_for, follows_sellers, has_a_cause, has_right_size, keeps_count, may_push, own_change,
-  splits_by_cause, tag_change, taken_off,
-}
 import ./matching { Comparison }
 import ./moves { Move, Way, pulls }
 import ./product { Spending }
+import ./proofs/linking {
+  counted_for, follows_sellers, has_a_cause, has_right_size, keeps_count, may_push, own_change,
+  splits_by_cause, tag_change, taken_off,
+}
 import ./units { Week }
 
 // What was learned about one product in one week.

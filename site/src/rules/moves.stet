@@ -1,8 +1,8 @@
 // Price changes are kept as logarithms, in whole billionths. They then add up exactly, a rise and
 // the fall that undoes it cancel, and their average is the geometric mean that statisticians use.
 import ./borrowing { Loan }
-import ./linking { is_quotient, lent_growth, may_push, own_change, tag_change }
 import ./matching { Comparison, Weights }
+import ./proofs/linking { is_quotient, lent_growth, may_push, own_change, tag_change }
 import ./ratios { Positive }
 
 const billion = 1e9

@@ -1,10 +1,10 @@
 // Replaces one seller with another, and proves that the index takes no notice.
 import ./book { Book, Place, Refusal, is_same_name, new_stall }
-import ./closed_weeks { share_closed_weeks }
 import ./index
 import ./matching { compare, comparisons }
 import ./product { Product }
-import ./same_past { has_no_past, keeps_the_past, looks_the_same, same_comparison }
+import ./proofs/closed_weeks { share_closed_weeks }
+import ./proofs/same_past { has_no_past, keeps_the_past, looks_the_same, same_comparison }
 import ./stall { Sale, Stall }
 import ./units { Grams, Measure, Name, Week }
 

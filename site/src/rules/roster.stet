@@ -1,10 +1,10 @@
 // Takes a seller off the round, or puts her back, without rewriting the weeks that have gone by.
 import ./book { Book, Place }
-import ./closed_weeks { share_closed_weeks }
 import ./index
 import ./matching { compare, comparisons }
 import ./product { Product }
-import ./same_past { keeps_the_past, looks_the_same, same_comparison }
+import ./proofs/closed_weeks { share_closed_weeks }
+import ./proofs/same_past { keeps_the_past, looks_the_same, same_comparison }
 import ./stall { Stall }
 import ./units { Week }
 

@@ -1,9 +1,9 @@
 // Enters one stall's weighing at the product's other stalls, which is "Use for the others".
 import ./book { Book, Place, Refusal }
-import ./closed_weeks { share_closed_weeks }
 import ./index
 import ./matching { comparisons }
 import ./product { Product }
+import ./proofs/closed_weeks { share_closed_weeks }
 import ./stall { Stall }
 import ./units { Grams, Measure, Name, Week }
 import ./weighing { has_same_link, is_starting_point, with_weight }

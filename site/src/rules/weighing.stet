@@ -1,11 +1,11 @@
 // Enters a weighing, and proves that a seller's first one is only a starting point.
 import ./book { Book, Place }
-import ./closed_weeks { share_closed_weeks }
 import ./going_back { chosen_sale, same_earlier_sale }
 import ./index
 import ./matching { borrows_until, compare, comparisons }
 import ./product { Product }
-import ./same_past { has_same_past, keeps_the_past, same_loans }
+import ./proofs/closed_weeks { share_closed_weeks }
+import ./proofs/same_past { has_same_past, keeps_the_past, same_loans }
 import ./stall { Stall }
 import ./units { Grams, Measure, Week }
 

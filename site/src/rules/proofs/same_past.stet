@@ -1,11 +1,11 @@
 // Proves that a week's loans hang only on the weeks before it, and on lenders' weighings in it. The
 // proofs about Replace, Stop visiting, Put back and a first weighing all rest on this.
-import ./borrowing { already_in, lenders_change, loan, loans }
-import ./going_back { chosen_sale, same_earlier_sale }
-import ./matching { borrows_until, compare }
-import ./product { Product }
-import ./stall { Stall }
-import ./units { Measure, Week }
+import ../borrowing { already_in, lenders_change, loan, loans }
+import ../going_back { chosen_sale, same_earlier_sale }
+import ../matching { borrows_until, compare }
+import ../product { Product }
+import ../stall { Stall }
+import ../units { Measure, Week }
 
 // Whether two stalls agree before this week, and on any reweighing in it.
 pub spec fn has_same_past(a: Stall, b: Stall, week: Week) -> Bool {

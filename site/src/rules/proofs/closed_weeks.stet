@@ -2,20 +2,20 @@
 // before and after it `share_closed_weeks`, and the proofs here say what follows from that. They
 // take the latest week to be open, which `book.read` checks and `closing.close` keeps.
 import time { YearMonth }
-import ./book { Book }
+import ../book { Book }
+import ../index { Evidence, Link, Strand, contributed }
+import ../matching { Comparison, comparisons }
+import ../months
+import ../moves
+import ../quotes { levels_of, quote }
+import ../units { Week }
 import ./dearness { are_all_alike }
 import ./early_weeks {
   has_no_part, moved, products_agree, same_comparisons, same_history, same_weight,
 }
-import ./index { Evidence, Link, Strand, contributed }
 import ./linking {
   compared_spending, counted_for, has_right_size, own_change, tag_change, taken_off,
 }
-import ./matching { Comparison, comparisons }
-import ./months
-import ./quotes { levels_of, quote }
-import ./units { Week }
-import ./moves
 
 // The positions of the product or the stall, if any, that one book has and another hasn't.
 pub type Extra = nothing | product(Size) | stall(Size, Size)

@@ -1,13 +1,13 @@
 // Proves that a product's comparisons and weights, in the weeks before `until`, hang only on what
 // was written for those weeks. A stall that had no part in them can be there or not.
-import ./borrowing { already_in, lenders_change, loans }
+import ../borrowing { already_in, lenders_change, loans }
+import ../going_back { chosen_sale, same_earlier_sale }
+import ../matching { borrows_until, compare, comparisons }
+import ../product { Product }
+import ../stall { Stall }
+import ../units { Measure, Week }
 import ./dearness { are_alike, are_all_alike }
-import ./going_back { chosen_sale, same_earlier_sale }
 import ./linking { lent_growth }
-import ./matching { borrows_until, compare, comparisons }
-import ./product { Product }
-import ./stall { Stall }
-import ./units { Measure, Week }
 
 pub spec fn stalls_agree(a: Stall, b: Stall, until: Week) -> Bool {
   a.id == b.id and a.joined == b.joined and every week in 0..until {

@@ -1,11 +1,11 @@
 // What one week of the index has to be, given the weeks before it. index.stet is proved to keep to
 // this, and none of it runs.
-import ./book { Book }
-import ./borrowing { Loan }
-import ./index { Evidence, Link, Strand }
-import ./matching { Comparison, Weights }
-import ./moves { Way, goes }
-import ./units { Week }
+import ../book { Book }
+import ../borrowing { Loan }
+import ../index { Evidence, Link, Strand }
+import ../matching { Comparison, Weights }
+import ../moves { Way, goes }
+import ../units { Week }
 
 // The level of the product at this position. `index.of` claims that every link has one.
 pub spec fn level_in(links: [Link], week: Int, at: Int) -> Int {

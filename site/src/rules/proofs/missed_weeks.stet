@@ -1,10 +1,10 @@
 // Proves that, after her first price, missing weeks never alters which changes a borrower follows.
-import ./borrowing { already_in, lenders_change, loan }
-import ./going_back { last_break }
-import ./matching { compare }
-import ./product { Product }
-import ./stall { Stall }
-import ./units { Measure, Week }
+import ../borrowing { already_in, lenders_change, loan }
+import ../going_back { last_break }
+import ../matching { compare }
+import ../product { Product }
+import ../stall { Stall }
+import ../units { Measure, Week }
 
 // Whether all that differs is what one seller sold and when she was visited, and her first price in
 // this measure is in the same week.

@@ -1,11 +1,11 @@
 // Proves that what's taken off for a seller is just what had counted for her. The index finds that
 // by her stall's id, which `book.read` and `new_stall` keep from being shared.
-import ./book { Book }
-import ./index { Link }
+import ../book { Book }
+import ../index { Link }
+import ../matching { compare, comparisons }
+import ../product { Product }
+import ../units { Week }
 import ./linking { counted_for, keeps_count, level_in, own_change, taken_off }
-import ./matching { compare, comparisons }
-import ./product { Product }
-import ./units { Week }
 
 spec fn has_own_id(product: Product, position: Size) -> Bool {
   position < product.stalls.size and every other in 0..product.stalls.size {

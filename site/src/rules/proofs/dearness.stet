@@ -1,17 +1,17 @@
 // Proves that how dear a seller is makes no difference to the index, in any week.
-import ./book { Book }
-import ./borrowing { Change, already_in, lenders_change, loans }
-import ./going_back { same_earlier_sale }
-import ./index { Evidence, Link }
+import ../book { Book }
+import ../borrowing { Change, already_in, lenders_change, loans }
+import ../going_back { same_earlier_sale }
+import ../index { Evidence, Link }
+import ../matching { Comparison, Weights, borrows_until, compare, comparisons }
+import ../moves
+import ../product { Product }
+import ../ratios { Positive }
+import ../stall { Stall }
+import ../units { Measure, Week }
 import ./linking {
   compared_spending, has_right_size, lent_growth, own_change, tag_change, taken_off,
 }
-import ./matching { Comparison, Weights, borrows_until, compare, comparisons }
-import ./product { Product }
-import ./ratios { Positive }
-import ./stall { Stall }
-import ./units { Measure, Week }
-import ./moves
 
 // Multiplies amounts by `to` ÷ `from`.
 pub data Scale { from: Positive, to: Positive }

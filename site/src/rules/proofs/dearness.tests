@@ -1,4 +1,4 @@
-import ./drawn_market { Newcomers, drawn_market }
+import ../drawn_market { Newcomers, drawn_market }
 
 type Percent = Int where 1 <= it <= 100_000
 
