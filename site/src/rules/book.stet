@@ -5,7 +5,7 @@ import unicode
 import ./index { Points }
 import ./product { Picture, Product, Spending }
 import ./proofs/closed_weeks { share_closed_weeks }
-import ./proofs/early_weeks { has_no_part }
+import ./proofs/pairing { has_no_part }
 import ./stall { Entry, Stall }
 import ./units { Measure, Name, Week }
 

@@ -1,5 +1,5 @@
 // A stall is one seller's trade in one product, with all that the collector has written about it.
-import ./proofs/early_weeks { has_no_part }
+import ./proofs/pairing { has_no_part }
 import ./units { Grams, Measure, Name, Price, Week }
 
 pub data Sale { price: Price, measure: Measure }

@@ -9,13 +9,12 @@ import ../months
 import ../moves
 import ../quotes { levels_of, quote }
 import ../units { Week }
-import ./dearness { are_all_alike }
-import ./early_weeks {
-  has_no_part, moved, products_agree, same_comparisons, same_history, same_weight,
-}
+import ./alike_comparisons { are_all_alike }
+import ./early_weeks { early_comparisons_are_alike, products_agree, same_notes, same_weight }
 import ./linking {
   compared_spending, counted_for, has_right_size, own_change, tag_change, taken_off,
 }
+import ./pairing { has_no_part, moved }
 
 // The positions of the product or the stall, if any, that one book has and another hasn't.
 pub type Extra = nothing | product(Size) | stall(Size, Size)
@@ -132,7 +131,7 @@ pub proof fn same_quote(a: Book, b: Book, extra: Extra, at: Size, position: Size
   (product, same) = (a.products[at], b.products[new_at])
   stall = product.stalls[position]
   same_index(a, b, extra)
-  same_history(stall, same.stalls[moved(position, gap)], a.open_from)
+  same_notes(stall, same.stalls[moved(position, gap)], a.open_from)
   if stall.sale_in(week) is some(sale) {
     same_weight(product, same, gap, a.open_from, position, sale.measure, week)
   } else if stall.sale_before(week) is some((since, last)) {
@@ -173,7 +172,7 @@ proof fn same_evidence(a: Book, b: Book, extra: Extra, week: Week) {
   prove every at in 0..a.products.size {
     are_all_alike(comparisons(a.products[at], week), comparisons(b.products[moved(at, gap)], week))
   } by {
-    same_comparisons(
+    early_comparisons_are_alike(
       a.products[at],
       b.products[moved(at, gap)],
       stall_gap(extra, at),
