@@ -1,10 +1,11 @@
 // Proves that, after her first price, missing weeks never alters which changes a borrower follows.
-import ../borrowing { already_in, lenders_change, loan }
+import ../borrowing { loan }
 import ../going_back { last_break }
 import ../matching { compare }
 import ../product { Product }
 import ../stall { Stall }
 import ../units { Measure, Week }
+import ./same_borrowing { same_loan }
 
 // Whether all that differs is what one seller sold and when she was visited, and her first price in
 // this measure is in the same week.
@@ -25,7 +26,8 @@ pub proof fn same_changes(a: Product, b: Product, at: Size, measure: Measure, we
   require week > 0 and not a.stalls[at].has_weighed(measure, week - 1)
   claim loan(a, a.stalls[at], measure, week) == loan(b, b.stalls[at], measure, week)
 
-  same_already_in(a, b, at, measure, week - 1)
+  // She's nobody's lender while she's unweighed.
+  same_loan(a, b, none, a.stalls[at], b.stalls[at], measure, week)
 }
 
 // Each of those changes counts at her next price in that measure, which is in week `next`.
@@ -52,9 +54,7 @@ pub proof fn counts_at_next_price(
   }
 }
 
-// The rest is the proof. She's nobody's lender while she's unweighed, and no spell in another
-// measure can be compared with this one by weight.
-
+// While she's unweighed, no spell in another measure can be compared with this one by weight.
 proof fn leaves_by_a_break(stall: Stall, measure: Measure, since: Week, week: Week) {
   require since < week and stall.sale_in(since)?.measure == measure
   require not stall.has_weighed(measure, since)
@@ -62,20 +62,4 @@ proof fn leaves_by_a_break(stall: Stall, measure: Measure, since: Week, week: We
   claim stall.sale_before(week)?.0 == since or since < last_break(stall, week)
 
   if since + 1 < week { leaves_by_a_break(stall, measure, since, week - 1) }
-}
-
-proof fn same_lenders_change(a: Product, b: Product, at: Size, measure: Measure, week: Week) {
-  require differ_in_missed_weeks(a, b, at, measure)
-  require week > 0 and not a.stalls[at].has_weighed(measure, week - 1)
-  claim lenders_change(a, measure, week) == lenders_change(b, measure, week)
-}
-
-proof fn same_already_in(a: Product, b: Product, at: Size, measure: Measure, week: Week) {
-  require differ_in_missed_weeks(a, b, at, measure) and not a.stalls[at].has_weighed(measure, week)
-  claim already_in(a, a.stalls[at], measure, week) == already_in(b, b.stalls[at], measure, week)
-
-  if week > 0 {
-    same_already_in(a, b, at, measure, week - 1)
-    same_lenders_change(a, b, at, measure, week)
-  }
 }

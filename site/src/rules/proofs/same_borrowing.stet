@@ -49,6 +49,25 @@ pub spec fn start_alike(a: Stall, b: Stall, measure: Measure, week: Week) -> Boo
   }
 }
 
+// With no scale, and any extra stall at the end, she's offered the very same change in this week,
+// and follows it or not alike.
+pub proof fn same_loan(
+  a: Product,
+  b: Product,
+  gap: Size?,
+  hers: Stall,
+  same: Stall,
+  measure: Measure,
+  week: Week,
+) {
+  require week > 0 and all_lend_alike(a, b, gap, unscaled(a.stalls.size), measure, week)
+  require (gap is none or gap == a.stalls.size) and start_alike(hers, same, measure, week)
+  claim loan(a, hers, measure, week) == loan(b, same, measure, week)
+
+  same_lenders_change(a, b, gap, unscaled(a.stalls.size), measure, week)
+  same_already_in(a, b, gap, unscaled(a.stalls.size), hers, same, measure, week)
+}
+
 // The changes that she follows in these weeks come to the same, since each lender's scale cancels.
 pub proof fn same_growth(
   a: Product,

@@ -1,11 +1,13 @@
 // Proves that a week's loans hang only on the weeks before it, and on lenders' weighings in it. The
 // proofs about Replace, Stop visiting, Put back and a first weighing all rest on this.
-import ../borrowing { already_in, lenders_change, loan, loans }
+import ../borrowing { loan, loans }
 import ../going_back { chosen_sale, same_earlier_sale }
 import ../matching { borrows_until, compare }
 import ../product { Product }
 import ../stall { Stall }
 import ../units { Measure, Week }
+import ./pairing { Scale }
+import ./same_borrowing { lend_alike, same_loan }
 
 // Whether two stalls agree before this week, and on any reweighing in it.
 pub spec fn has_same_past(a: Stall, b: Stall, week: Week) -> Bool {
@@ -27,9 +29,9 @@ pub spec fn has_no_past(stall: Stall, week: Week) -> Bool {
   }
 }
 
-// Whether each stall kept its past, and any new one has none.
+// Whether each stall kept its past, and a newcomer at the end has none.
 pub spec fn keeps_the_past(before: Product, after: Product, week: Week) -> Bool {
-  before.stalls.size <= after.stalls.size
+  before.stalls.size <= after.stalls.size <= before.stalls.size + 1
     and (every at in 0..before.stalls.size {
       has_same_past(before.stalls[at], after.stalls[at], week)
     })
@@ -75,54 +77,11 @@ pub proof fn same_loans(
   prove every when in since + 1..=until {
     loan(after, after.stalls[at], measure, when) == loan(before, before.stalls[at], measure, when)
   } by {
-    same_lenders_change(before, after, measure, when, week)
-    same_already_in(before, after, at, measure, when - 1, week)
-  }
-}
-
-proof fn same_finding(a: Stall, b: Stall, measure: Measure, when: Week, week: Week) {
-  require has_same_past(a, b, week) and when <= week
-  claim a.found_change(measure, when) == b.found_change(measure, when)
-}
-
-proof fn same_lenders_change(
-  before: Product,
-  after: Product,
-  measure: Measure,
-  when: Week,
-  week: Week,
-) {
-  require keeps_the_past(before, after, week) and 0 < when <= week
-  claim lenders_change(after, measure, when) == lenders_change(before, measure, when)
-
-  if before.lender(measure, when - 1) is some(at) {
-    (a, b) = (before.stalls[at], after.stalls[at])
-    prove a.weighing(measure, when) == b.weighing(measure, when)
-  }
-}
-
-proof fn same_already_in(
-  before: Product,
-  after: Product,
-  at: Size,
-  measure: Measure,
-  when: Week,
-  week: Week,
-) {
-  require keeps_the_past(before, after, week) and at < before.stalls.size and when < week
-  claim already_in(after, after.stalls[at], measure, when)
-    == already_in(before, before.stalls[at], measure, when)
-
-  if when > 0 {
-    same_already_in(before, after, at, measure, when - 1, week)
+    gap: Size? = if after.stalls.size > before.stalls.size { before.stalls.size } else { none }
     prove every other in 0..before.stalls.size {
-      before.stalls[other].found_change(measure, when)
-        == after.stalls[other].found_change(measure, when)
-    } by {
-      same_finding(before.stalls[other], after.stalls[other], measure, when, week)
+      lend_alike(before.stalls[other], after.stalls[other], Scale { from: 1, to: 1 }, measure, when)
     }
 
-    prove before.found_change(measure, when) == after.found_change(measure, when)
-    same_lenders_change(before, after, measure, when, week)
+    same_loan(before, after, gap, before.stalls[at], after.stalls[at], measure, when)
   }
 }
