@@ -1,10 +1,10 @@
 // Replaces one seller with another, and proves that the index takes no notice.
 import ./book { Book, Place, Refusal, is_same_name, new_stall }
 import ./index
-import ./matching { compare, comparisons }
+import ./matching { comparisons }
 import ./product { Product }
 import ./proofs/closed_weeks { share_closed_weeks }
-import ./proofs/same_past { has_no_past, keeps_the_past, looks_the_same, same_comparison }
+import ./proofs/same_past { keeps_the_past, looks_the_same, same_comparisons }
 import ./stall { Sale, Stall }
 import ./units { Grams, Measure, Name, Week }
 
@@ -91,46 +91,11 @@ fn hand_over(edit product: Product, at: Size, newcomer: Newcomer, week: Week) {
   product.stalls[at].leave(week)
   prove looks_the_same(before.stalls[at], product.stalls[at], week)
   product.stalls.push(stall)
-  prove has_gained_a_newcomer(before, product, week)
+
+  // The newcomer has no past, so she has nothing to be compared with and was nobody's lender. The
+  // old seller keeps every price that was logged. So each comparison is as it was.
+  prove keeps_the_past(before, product, week)
   prove every when in 0..=week { comparisons(product, when) == comparisons(before, when) } by {
     same_comparisons(before, product, when)
   }
-}
-
-// The rest is the proof. The newcomer has no past, so she has nothing to be compared with and was
-// nobody's lender. The old seller keeps every price that was logged. So each comparison is as it
-// was.
-
-spec fn has_gained_a_newcomer(before: Product, after: Product, week: Week) -> Bool {
-  after.stalls.size == before.stalls.size + 1
-    and has_no_past(after.stalls[before.stalls.size], week)
-    and every at in 0..before.stalls.size {
-      looks_the_same(before.stalls[at], after.stalls[at], week)
-    }
-}
-
-proof fn same_comparisons(before: Product, after: Product, week: Week) {
-  require has_gained_a_newcomer(before, after, week)
-  claim comparisons(after, week) == comparisons(before, week)
-
-  // What a seller has followed hangs only on the past, which a handover leaves alone.
-  prove keeps_the_past(before, after, week)
-  prove every at in 0..before.stalls.size {
-    compare(after, after.stalls[at], week) == compare(before, before.stalls[at], week)
-  } by {
-    same_comparison(before, after, at, week)
-  }
-
-  // The newcomer has no earlier price to be compared with.
-  prove compare(after, after.stalls[before.stalls.size], week) is none
-
-  // The two lists agree stall by stall, so they agree on each of their beginnings.
-  prove every count in 0..=before.stalls.size {
-    after.stalls[..count].filter_map(stall => compare(after, stall, week))
-      == before.stalls[..count].filter_map(stall => compare(before, stall, week))
-  }
-
-  // The newcomer, at the end, adds nothing.
-  spec old_hands = after.stalls[..before.stalls.size]
-  prove comparisons(after, week) == old_hands.filter_map(stall => compare(after, stall, week))
 }

@@ -1,10 +1,10 @@
 // Takes a seller off the round, or puts her back, without rewriting the weeks that have gone by.
 import ./book { Book, Place }
 import ./index
-import ./matching { compare, comparisons }
+import ./matching { comparisons }
 import ./product { Product }
 import ./proofs/closed_weeks { share_closed_weeks }
-import ./proofs/same_past { keeps_the_past, looks_the_same, same_comparison }
+import ./proofs/same_past { looks_the_same, same_comparisons }
 import ./stall { Stall }
 import ./units { Week }
 
@@ -32,7 +32,7 @@ pub fn stop_visiting(edit book: Book, place: Place) {
   prove if before.products[product_at].stalls[stall_at].is_on_round(week) {
     index.of(book) == index.of(before)
   } by {
-    same_index(before, book)
+    coming_and_going_keep_the_index(before, book)
   }
 }
 
@@ -59,7 +59,7 @@ pub fn put_back(edit book: Book, place: Place) {
   prove if was.is_on_round(week) or was.sale_in(week) is none {
     index.of(book) == index.of(before)
   } by {
-    same_index(before, book)
+    coming_and_going_keep_the_index(before, book)
   }
 }
 
@@ -78,7 +78,7 @@ spec fn all_look_the_same(before: Product, after: Product, week: Week) -> Bool {
     }
 }
 
-proof fn same_index(before: Book, after: Book) {
+proof fn coming_and_going_keep_the_index(before: Book, after: Book) {
   require before.last_week == after.last_week and before.products.size == after.products.size
   require every at in 0..before.products.size {
     all_look_the_same(before.products[at], after.products[at], before.last_week)
@@ -95,24 +95,4 @@ proof fn same_index(before: Book, after: Book) {
       same_comparisons(before.products[at], after.products[at], week)
     }
   }
-}
-
-proof fn same_comparisons(before: Product, after: Product, week: Week) {
-  require all_look_the_same(before, after, week)
-  claim comparisons(after, week) == comparisons(before, week)
-
-  prove every at in 0..before.stalls.size {
-    compare(after, after.stalls[at], week) == compare(before, before.stalls[at], week)
-  } by {
-    same_comparison(before, after, at, week)
-  }
-
-  prove every count in 0..=before.stalls.size {
-    after.stalls[..count].filter_map(stall => compare(after, stall, week))
-      == before.stalls[..count].filter_map(stall => compare(before, stall, week))
-  }
-
-  // The longest of those beginnings is the whole list.
-  spec all = before.stalls.size
-  prove comparisons(after, week) == after.stalls[..all].filter_map(it => compare(after, it, week))
 }

@@ -1,11 +1,10 @@
 // Enters a weighing, and proves that a seller's first one is only a starting point.
 import ./book { Book, Place }
-import ./going_back { chosen_sale, same_earlier_sale }
 import ./index
-import ./matching { borrows_until, compare, comparisons }
+import ./matching { comparisons }
 import ./product { Product }
 import ./proofs/closed_weeks { share_closed_weeks }
-import ./proofs/same_past { has_same_past, keeps_the_past, same_loans }
+import ./proofs/same_past { completes_switch, keeps_the_past, looks_the_same, same_comparisons }
 import ./stall { Stall }
 import ./units { Grams, Measure, Week }
 
@@ -74,7 +73,8 @@ pub fn weigh(edit product: Product, at: Size, measure: Measure, week: Week, gram
     every when in 0..=week { comparisons(product, when) == comparisons(before, when) }
   } by {
     prove every when in 0..=week { comparisons(product, when) == comparisons(before, when) } by {
-      same_comparisons(before, product, at, measure, week, when)
+      first_weighing_keeps_the_past(before, product, at, measure, week, when)
+      same_comparisons(before, product, when)
     }
   }
 }
@@ -122,42 +122,18 @@ pub spec fn is_starting_point(stall: Stall, measure: Measure, week: Week) -> Boo
     and not completes_switch(stall, measure, week)
 }
 
-// Whether she has just changed to this measure, from one that she had had weighed.
-spec fn completes_switch(stall: Stall, measure: Measure, week: Week) -> Bool {
-  stall.sale_in(week)?.measure == measure
-    and stall.sale_before(week) is some((since, before))
-    and before.measure != measure
-    and stall.has_weighed(before.measure, since)
-}
-
-// The rest is the proof. She was nobody's lender before this week, and her own comparison doesn't
-// read her first weighing. So each comparison is as it was.
-
-// Whether all that differs is a first weighing, at the stall in this position.
-spec fn is_weighed_first(
+// She was nobody's lender before this week, and her own comparison doesn't read her first weighing.
+proof fn first_weighing_keeps_the_past(
   before: Product,
   after: Product,
   at: Size,
   measure: Measure,
   week: Week,
-) -> Bool {
-  keeps_all_else(before, after, at, measure, week)
-    and is_starting_point(before.stalls[at], measure, week)
-}
-
-proof fn same_comparison(
-  before: Product,
-  after: Product,
-  at: Size,
-  measure: Measure,
-  week: Week,
-  seller: Size,
   when: Week,
 ) {
-  require is_weighed_first(before, after, at, measure, week)
-    and seller < before.stalls.size
-    and when <= week
-  claim compare(after, after.stalls[seller], when) == compare(before, before.stalls[seller], when)
+  require keeps_all_else(before, after, at, measure, week) and when <= week
+  require is_starting_point(before.stalls[at], measure, week)
+  claim keeps_the_past(before, after, when)
 
   prove every other: Measure {
     every earlier: Week {
@@ -167,46 +143,5 @@ proof fn same_comparison(
     }
   }
 
-  prove has_same_past(before.stalls[at], after.stalls[at], when)
-  prove before.stalls[seller].sale_before(when) == after.stalls[seller].sale_before(when)
-
-  if before.stalls[seller].sale_in(when) is some(now) {
-    same_earlier_sale(before.stalls[seller], after.stalls[seller], now.measure, when)
-    prove chosen_sale(before.stalls[seller], now.measure, when)
-      == chosen_sale(after.stalls[seller], now.measure, when)
-    if chosen_sale(before.stalls[seller], now.measure, when) is some((since, sale)) {
-      until = borrows_until(before.stalls[seller], sale.measure, since, when)
-      prove until == borrows_until(after.stalls[seller], sale.measure, since, when)
-      if since < until {
-        same_loans(before, after, seller, sale.measure, since, until, when)
-      }
-    }
-  }
-}
-
-proof fn same_comparisons(
-  before: Product,
-  after: Product,
-  at: Size,
-  measure: Measure,
-  week: Week,
-  when: Week,
-) {
-  require is_weighed_first(before, after, at, measure, week) and when <= week
-  claim comparisons(after, when) == comparisons(before, when)
-
-  prove every seller in 0..before.stalls.size {
-    compare(after, after.stalls[seller], when) == compare(before, before.stalls[seller], when)
-  } by {
-    same_comparison(before, after, at, measure, week, seller, when)
-  }
-
-  prove every count in 0..=before.stalls.size {
-    after.stalls[..count].filter_map(stall => compare(after, stall, when))
-      == before.stalls[..count].filter_map(stall => compare(before, stall, when))
-  }
-
-  // The longest of those beginnings is the whole list.
-  spec all = before.stalls.size
-  prove comparisons(after, when) == after.stalls[..all].filter_map(it => compare(after, it, when))
+  prove looks_the_same(before.stalls[at], after.stalls[at], when)
 }
