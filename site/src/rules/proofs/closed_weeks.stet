@@ -3,18 +3,15 @@
 // take the latest week to be open, which `book.read` checks and `closing.close` keeps.
 import time { YearMonth }
 import ../book { Book }
-import ../index { Evidence, Link, Strand, contributed }
-import ../matching { Comparison, comparisons }
+import ../index
+import ../matching { comparisons }
 import ../months
-import ../moves
 import ../quotes { levels_of, quote }
 import ../units { Week }
 import ./alike_comparisons { are_all_alike }
 import ./early_weeks { early_comparisons_are_alike, products_agree, same_notes, same_weight }
-import ./linking {
-  compared_spending, counted_for, has_right_size, own_change, tag_change, taken_off,
-}
 import ./pairing { has_no_part, moved }
+import ./same_links { are_all_same, same_links, tells_the_same }
 
 // The positions of the product or the stall, if any, that one book has and another hasn't.
 pub type Extra = nothing | product(Size) | stall(Size, Size)
@@ -57,28 +54,14 @@ pub proof fn same_index(a: Book, b: Book, extra: Extra) {
     }
   }
 
-  if index.of(a) returns one {
-    if index.of(b) returns other {
-      gap = product_gap(extra)
-      prove every count in 0..=a.open_from {
-        are_all_same(one[..count], other[..count], gap, a.products.size)
-      } by {
-        if count > 1 {
-          week = count - 1
-          same_evidence(a, b, extra, week)
-          same_link(
-            index.evidence_in(a, week),
-            index.evidence_in(b, week),
-            gap,
-            one[..week],
-            other[..week],
-            one[week],
-            other[week],
-          )
-        }
-      }
-    }
+  gap = product_gap(extra)
+  prove every week in 0..a.open_from {
+    tells_the_same(index.evidence_in(a, week), index.evidence_in(b, week), gap)
+  } by {
+    same_evidence(a, b, extra, week)
   }
+
+  same_links(a, b, gap, a.open_from)
 }
 
 // A closed month has the same figure.
@@ -139,31 +122,6 @@ pub proof fn same_quote(a: Book, b: Book, extra: Extra, at: Size, position: Size
   }
 }
 
-spec fn are_same(one: Link, other: Link, gap: Size?, count: Int) -> Bool {
-  one.level == other.level and one.strands.size == count and every at in 0..count {
-    moved(at, gap) < other.strands.size and one.strands[at] == other.strands[moved(at, gap)]
-  }
-}
-
-spec fn are_all_same(one: [Link], other: [Link], gap: Size?, count: Int) -> Bool {
-  one.size == other.size
-    and every week in 0..one.size { are_same(one[week], other[week], gap, count) }
-}
-
-// The rest is the proof. An extra product has no seller to compare, so it adds nothing to the
-// spending that's shared out, or to the basket's move.
-
-spec fn tells_the_same(a: [Evidence], b: [Evidence], gap: Size?) -> Bool {
-  (match gap {
-    some(at) => at < b.size == a.size + 1 and b[at].comparisons.is_empty()
-    none => a.size == b.size
-  })
-    and every at in 0..a.size {
-      a[at].spending == b[moved(at, gap)].spending
-        and are_all_alike(a[at].comparisons, b[moved(at, gap)].comparisons)
-    }
-}
-
 proof fn same_evidence(a: Book, b: Book, extra: Extra, week: Week) {
   require share_closed_weeks(a, b, extra) and week < a.open_from
   claim tells_the_same(index.evidence_in(a, week), index.evidence_in(b, week), product_gap(extra))
@@ -179,79 +137,5 @@ proof fn same_evidence(a: Book, b: Book, extra: Extra, week: Week) {
       a.open_from,
       week,
     )
-  }
-}
-
-proof fn same_link(
-  a: [Evidence],
-  b: [Evidence],
-  gap: Size?,
-  past: [Link],
-  other_past: [Link],
-  one: Link,
-  other: Link,
-) {
-  require tells_the_same(a, b, gap) and are_all_same(past, other_past, gap, a.size)
-  require has_right_size(a, past, one) and has_right_size(b, other_past, other)
-  claim are_same(one, other, gap, a.size)
-
-  same_spending(a, b, gap, a.size)
-  prove every at in 0..a.size {
-    (hers, same) = (one.strands[at], other.strands[moved(at, gap)])
-    hers.contribution == same.contribution and hers.own == same.own and hers.counted == same.counted
-  } by {
-    same_sums(a[at].comparisons, b[moved(at, gap)].comparisons, at, gap, a.size, past, other_past)
-  }
-
-  same_contributions(one.strands, other.strands, gap, a.size)
-  prove one.level == other.level
-}
-
-proof fn same_spending(a: [Evidence], b: [Evidence], gap: Size?, count: Size) {
-  require tells_the_same(a, b, gap) and count <= a.size
-  claim compared_spending(a[..count]) == compared_spending(b[..moved(count, gap)])
-
-  if count > 0 { same_spending(a, b, gap, count - 1) }
-}
-
-proof fn same_contributions(a: [Strand], b: [Strand], gap: Size?, count: Size) {
-  require count <= a.size and match gap {
-    some(at) => at < b.size == a.size + 1 and b[at].contribution == moves.Move {}
-    none => a.size == b.size
-  }
-
-  require every at in 0..a.size { a[at].contribution == b[moved(at, gap)].contribution }
-  claim contributed(a[..count]) == contributed(b[..moved(count, gap)])
-
-  if count > 0 { same_contributions(a, b, gap, count - 1) }
-}
-
-proof fn same_sums(
-  a: [Comparison],
-  b: [Comparison],
-  at: Size,
-  gap: Size?,
-  count: Size,
-  past: [Link],
-  other_past: [Link],
-) {
-  require are_all_alike(a, b) and are_all_same(past, other_past, gap, count) and at < count
-  claim every position in 0..a.size {
-    taken_off(a[position], at, past) == taken_off(b[position], moved(at, gap), other_past)
-  }
-
-  claim a.sum(found => tag_change(found)) == b.sum(found => tag_change(found))
-  claim a.sum(found => own_change(found) - tag_change(found))
-    == b.sum(found => own_change(found) - tag_change(found))
-  claim a.sum(found => -taken_off(found, at, past))
-    == b.sum(found => -taken_off(found, moved(at, gap), other_past))
-
-  prove every position in 0..a.size {
-    taken_off(a[position], at, past) == taken_off(b[position], moved(at, gap), other_past)
-  } by {
-    seller = a[position].seller
-    prove every week in 0..past.size {
-      counted_for(seller, at, past, week) == counted_for(seller, moved(at, gap), other_past, week)
-    }
   }
 }
