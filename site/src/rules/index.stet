@@ -83,12 +83,6 @@ spec fn are_linked(weeks: [List<Evidence>], links: [Link]) -> Bool {
 fn chain(weeks: [List<Evidence>]) -> List<Link> {
   claim result.size == weeks.size
   claim are_linked(weeks, result)
-
-  // The products' contributions account for the whole of each move.
-  claim every week in 1..weeks.size {
-    result[week].level == result[week - 1].level + contributed(result[week].strands)
-  }
-
   claim every week in 1..weeks.size { has_a_cause(weeks[week], result[..week], result[week]) }
   claim every week in 1..weeks.size { has_right_size(weeks[week], result[..week], result[week]) }
 
@@ -136,7 +130,6 @@ fn next_link(products: [Evidence], past: [Link]) -> Link {
   claim result.strands.size == products.size
   claim if past.size > 0 { has_a_cause(products, past, result) }
   claim if past.size > 0 { has_right_size(products, past, result) }
-  claim if past.last() is some(last) { result.level == last.level + contributed(result.strands) }
 
   last = past.last() else return first_link(products.size)
   compared = products.sum(it => if it.comparisons.is_empty() { 0 } else { it.spending })

@@ -141,6 +141,8 @@ spec fn follows_basket(at: Int, past: [Link], link: Link) -> Bool {
     and strand.level - level_in(past, past.size - 1, at) == link.level - past[past.size - 1].level
 }
 
+// The products' contributions account for the whole of the move, and each is as its sellers make
+// it.
 pub spec fn has_right_size(products: [Evidence], past: [Link], link: Link) -> Bool {
   past.last() is some(last)
     and link.strands.size == products.size
