@@ -11,7 +11,6 @@ import ./rules/quotes
 import ./screens { Screen }
 import ./views/book_menu { BookMenu, Notices }
 import ./views/form { show_refusal }
-import ./views/presses
 import ./views/wording
 import ./views/basket_screen { BasketScreen }
 import ./views/index_screen { IndexScreen }
@@ -22,7 +21,7 @@ import ./views/round_screen { RoundScreen }
 import ./views/week_picker { WeekPicker }
 
 view Page() {
-  <div class="page" on.mousedown={presses.hold()} on.keydown={presses.count()}>
+  <div class="page">
     <div class="kente"></div>
     <header class="masthead">
       <img src="/heap.svg" alt="" width="46" height="46"/>

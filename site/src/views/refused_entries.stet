@@ -4,7 +4,6 @@
 import ../notebook
 import ../rules/units { Week }
 import ../screens
-import ./presses
 import ./wording
 
 pub type Amount = price | weight
@@ -12,19 +11,27 @@ pub type Amount = price | weight
 // `who` names the stall, since its id can pass to another seller, or to one in another book.
 pub data Field { week: Week, who: Text, amount: Amount }
 
-data Refused { text: Text, why: Text, press: Int }
+// It's seen once another press, of a key, the mouse or a finger, follows the one that brought it.
+data Refused { text: Text, why: Text, is_seen: Bool = false }
 
 var refused = Map<Field, Refused>()
 
 pub fn add(field: Field, text: Str, why: Str) {
-  @refused[field] = Refused { text: text.trim(), why, press: presses.number }
+  @refused[field] = Refused { text: text.trim(), why }
+  see_at_next_press()
+}
+
+action see_at_next_press() {
+  restart if running
+
+  await Window.wait_for(["mousedown", "keydown"])
+  for _, edit entry in @refused { entry.is_seen = true }
 }
 
 pub fn forget(field: Field) { @refused.retain((other, _) => other != field) }
 
-// She hasn't yet seen one that this very press has brought.
 pub fn forget_if_seen(field: Field) {
-  if @refused.get(field)?.press != presses.number { forget(field) }
+  if @refused.get(field)?.is_seen == true { forget(field) }
 }
 
 pub view RefusedInRow(who: Str) {

@@ -1,4 +1,4 @@
-import test_tabs { BrowserTab, css, wait }
+import test_tabs { BrowserTab, css }
 import ../helpers { enter, open_round, save_elsewhere, saved_book }
 import ../rules/fixtures { add_stall, close_next, figures, gari_book, place_of, sell, stall_of }
 import ../rules/roster
@@ -223,30 +223,6 @@ test "a tab that's behind replaces nothing that another has done, and says what 
   save_elsewhere(tab, book, is_heard: false)
   tab.click(amas_button)
   expect tab.is_visible(message) and saved_book(tab) == book
-}
-
-// Leaving a field saves it, so the button comes or goes between a press and its release.
-test "the press that leaves a weight's field still lands, as the button comes and as it goes" {
-  set_time_limit(120s)
-  var book = gari_book()
-  _ = add_stall(edit book, book.add_product("Yam", :yam, 50), "Abu", [10])
-  tab = open_round(book)
-  is_phone = each(true, false)
-  tab.resize(if is_phone { 390 } else { 1280 }, 1400)
-  for (seller, target) in [("Ama", "Away: Yaa's gari"), ("Esi", "Away: Abu's yam")] {
-    tab.type("Weight of {seller}'s gari", "1600")
-    if is_phone {
-      tab.tap(target)
-    } else {
-      tab.hover(target)
-      tab.pointer_down()
-      wait(100ms)
-      tab.pointer_up()
-    }
-
-    expect tab.attribute(target, "aria-pressed") == "true"
-    expect tab.is_visible(amas_button) == (seller == "Ama")
-  }
 }
 
 test "the button has a line of its own under the weight, and is big enough for a thumb" {

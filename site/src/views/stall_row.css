@@ -30,10 +30,8 @@ h3::before { content: ""; flex: none; box-sizing: border-box; width: 12px; heigh
 .weight.due { background: var(--warning-soft) }
 
 /* A closed week is there to be read. */
-.input, :is(input, select):disabled, [aria-pressed=true]:disabled { opacity: 1 }
-.input:has(:disabled), select:disabled { border-color: var(--rule); background-color: var(--paper) }
-
-input { scroll-margin-block: 6rem; font-variant-numeric: tabular-nums }
+.input, select:disabled, [aria-pressed=true]:disabled { opacity: 1 }
+.input:has(:global(:disabled)), select:disabled { border-color: var(--rule); background-color: var(--paper) }
 
 @media (width < 68rem) {
   .stall {

@@ -8,7 +8,7 @@ import ../rules/stall { Entry, Sale, Stall }
 import ../rules/typed
 import ../rules/units { Grams, Measure }
 import ./form { show_refusal }
-import ./presses
+import ./number_field { NumberField }
 import ./refused_entries { Amount, Field, RefusedInRow }
 import ./seller_menu { SellerMenu }
 import ./share_button { ShareButton }
@@ -94,7 +94,6 @@ pub view StallRow(product: Product, stall: Stall, quote: Quote?, edit chosen: Ch
       aria-label="Measure of {@who}"
       disabled={notebook.is_closed}
       value={@measure}
-      on.mousedown={presses.skip_hold(event)}
       on.change={choose(value)}
     >
       for option in Measure.all { <option value={option.name}>"per {option.label}"</option> }
@@ -118,37 +117,6 @@ pub view StallRow(product: Product, stall: Stall, quote: Quote?, edit chosen: Ch
       <Cautions product={product} stall={stall} measure={@measure}/>
     </div>
   </li>
-}
-
-// The browser reports a change only when the focus leaves, which it doesn't if the page is
-// reloaded, closed or put away. What has been typed is entered then too.
-view NumberField(saved: Str, on.enter: Text, ...input) {
-  var typing: Text? = none
-
-  task enter_on_leaving {
-    run while @typing is not none
-
-    await Window.wait_for(["pagehide", "visibilitychange"])
-    if @typing is some(text) { await on.enter(text) }
-    @typing = none
-  }
-
-  <input
-    inputmode="decimal"
-    disabled={notebook.is_closed}
-    value={@typing else saved}
-    on.input={@typing = value}
-    on.change={
-      await until not presses.is_held
-      @typing = none
-      await on.enter(value)
-    }
-    on.blur={
-      await until not presses.is_held
-      @typing = none
-    }
-    ...
-  />
 }
 
 // Most weeks, a stall takes one press. Pressing Away or None again rubs it out.

@@ -1,6 +1,5 @@
 import icons { Icon }
 import ../notebook
-import ./presses
 import ./wording
 
 pub view WeekPicker() {
@@ -13,12 +12,7 @@ pub view WeekPicker() {
     >
       <Icon name={icons.chevron_left}/>
     </button>
-    <select
-      aria-label="Week"
-      value={Int(notebook.week)}
-      on.mousedown={presses.skip_hold(event)}
-      on.change={notebook.turn_to(value)}
-    >
+    <select aria-label="Week" value={Int(notebook.week)} on.change={notebook.turn_to(value)}>
       for week in reverse 0..=notebook.current.last_week {
         <option value="{week}">{wording.dated_week(notebook.current, week)}</option>
       }

@@ -43,6 +43,20 @@ test "so does one that brings a refusal" {
   expect tab.has_text(css(".stall:first-child .problem"), "“12,50” wasn't saved.")
 }
 
+test "so does one that brings Use for the others, and one that takes it away" {
+  set_time_limit(120s)
+  var book = gari_book()
+  _ = add_stall(edit book, book.add_product("Yam", :yam, 50), "Abu", [10])
+  is_phone = each(true, false)
+  tab = open_tall(book, is_phone)
+  for (seller, target) in [("Ama", "Away: Yaa's gari"), ("Esi", "Away: Abu's yam")] {
+    tab.type("Weight of {seller}'s gari", "1600")
+    press(tab, target, is_phone)
+    expect tab.attribute(target, "aria-pressed") == "true"
+    expect tab.is_visible("Use for the others: Ama's gari") == (seller == "Ama")
+  }
+}
+
 type Upheaval = caution | no_caution | refusal | no_refusal | weight | last_stall | failed_save
 
 // Types something in Ama's row that will change the page when it's saved.
@@ -130,4 +144,11 @@ test "if the release never comes, a weight is still saved, for its own measure a
   var expected = unvisited_book()
   stall_of(edit expected, "Ama").weigh(:olonka, 1, 900)
   expect saved_book(tab) == expected
+}
+
+test "so is one that's left by tapping a select" {
+  tab = open_tall(unvisited_book(), true)
+  tab.type("Weight of Ama's gari", "900")
+  tab.tap(each("Measure of Ama's gari", "Week"))
+  expect stall_of(saved_book(tab), "Ama").weighed_in(:olonka, 1) == 900
 }
