@@ -11,8 +11,9 @@ import ./rules/quotes
 import ./rules/replacement { Newcomer }
 import ./rules/reweighing
 import ./rules/roster
+import ./rules/row_measures { Chosen }
 import ./rules/sample
-import ./rules/sharing { Chosen, Report }
+import ./rules/sharing { Report }
 import ./rules/stall { Entry }
 import ./rules/units { Grams, Measure, Name, Week }
 import ./rules/weighing

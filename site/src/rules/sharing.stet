@@ -4,12 +4,10 @@ import ./index
 import ./matching { comparisons }
 import ./product { Product }
 import ./proofs/closed_weeks { share_closed_weeks }
+import ./row_measures { Chosen, row_measure }
 import ./stall { Stall }
 import ./units { Grams, Measure, Name, Week }
 import ./weighing { has_same_link, is_starting_point, with_weight }
-
-// The measures that have been chosen in a product's rows and have no price yet, by the stall's id.
-pub type Chosen = Map<Int, Measure>
 
 pub type Outcome = gets_it | has_weight | away | none_for_sale | sells_by(Measure)
 
@@ -17,11 +15,6 @@ pub data Neighbour { seller: Name, outcome: Outcome }
 
 // `others` has the rest of the week's round, in order.
 pub data Report { grams: Grams, others: List<Neighbour> }
-
-// Returns the measure that her row shows, which a weight that's typed there is for.
-pub fn row_measure(stall: Stall, week: Week, chosen: Chosen) -> Measure {
-  stall.sale_in(week)?.measure else chosen.get(stall.id) else stall.measure_in(week)
-}
 
 spec fn is_unweighed(stall: Stall, week: Week) -> Bool {
   every measure: Measure { stall.weighed_in(measure, week) is none }

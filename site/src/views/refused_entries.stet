@@ -9,7 +9,12 @@ import ./wording
 pub type Amount = price | weight
 
 // `who` names the stall, since its id can pass to another seller, or to one in another book.
-pub data Field { week: Week, who: Text, amount: Amount }
+pub type Field { week: Week, who: Text, amount: Amount }
+
+// Names a stall's price or weight in the week that's showing.
+pub fn field_of(seller: Str, product: Str, amount: Amount) -> Field {
+  Field { week: notebook.week, who: wording.stall(seller, product), amount }
+}
 
 // It's seen once another press, of a key, the mouse or a finger, follows the one that brought it.
 data Refused { text: Text, why: Text, is_seen: Bool = false }
@@ -34,9 +39,9 @@ pub fn forget_if_seen(field: Field) {
   if @refused.get(field)?.is_seen == true { forget(field) }
 }
 
-pub view RefusedInRow(who: Str) {
+pub view RefusedInRow(seller: Str, product: Str) {
   for amount in Amount.all {
-    entry = @refused.get(Field { week: notebook.week, who, amount }) else continue
+    entry = @refused.get(field_of(seller, product, amount)) else continue
     <p class="problem" role="alert">"“{entry.text}” wasn't saved. {entry.why}"</p>
   }
 }

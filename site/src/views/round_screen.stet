@@ -3,7 +3,7 @@ import ../notebook
 import ../rules/index
 import ../rules/product { Product }
 import ../rules/quotes
-import ../rules/sharing { Chosen }
+import ./entering { entry_clerk }
 import ./form { show_refusal }
 import ./headline { ClosedNote, WeeklyChange }
 import ./product_form { AddProductButton, EditProductButton }
@@ -83,16 +83,7 @@ view ProductSheet(product: Product, levels: List<Int>) {
 }
 
 view StallList(product: Product, levels: List<Int>) {
-  // A measure that's chosen before its price has nowhere to be saved yet.
-  var chosen: Chosen = Map()
-  live ids = product.stalls_on_round(notebook.week).map(stall => stall.id)
-
-  // A choice goes with its row, since a deleted seller's id can be given to the next one.
-  task forget_those_gone {
-    restart on @ids
-
-    @chosen.retain((id, _) => @ids.has(id))
-  }
+  live clerk = entry_clerk(product)
 
   <ul>
     for position, stall in product.stalls if stall.is_on_round(notebook.week) {
@@ -100,7 +91,7 @@ view StallList(product: Product, levels: List<Int>) {
         product={product}
         stall={stall}
         quote={quotes.quote(product, position, notebook.week, levels)}
-        chosen={edit @chosen}
+        clerk={@clerk}
       />
     }
   </ul>

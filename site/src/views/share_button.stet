@@ -3,7 +3,8 @@ import locale
 import widgets/toasts
 import ../notebook
 import ../rules/book { Place }
-import ../rules/sharing { Chosen, Outcome, Report }
+import ../rules/row_measures { Chosen }
+import ../rules/sharing { Outcome, Report }
 import ../rules/units { Measure }
 import ./form { show_refusal }
 import ./wording

@@ -1,76 +1,26 @@
-// One stall's line in the round, where its price, measure and weight are written.
+// Draws one stall's line in the round. What's typed, chosen or pressed there goes to entering.stet.
 import ../notebook
-import ../rules/book { Place, Refusal }
+import ../rules/book { Place }
 import ../rules/product { Product }
 import ../rules/quotes { Quote }
-import ../rules/sharing { Chosen }
 import ../rules/stall { Entry, Sale, Stall }
-import ../rules/typed
-import ../rules/units { Grams, Measure }
-import ./form { show_refusal }
+import ../rules/units { Measure }
+import ./entering { entry_clerk }
 import ./number_field { NumberField }
-import ./refused_entries { Amount, Field, RefusedInRow }
+import ./refused_entries { RefusedInRow }
 import ./seller_menu { SellerMenu }
 import ./share_button { ShareButton }
 import ./stall_price { Cautions, KiloPrice }
 import ./wording
 
-pub view StallRow(product: Product, stall: Stall, quote: Quote?, edit chosen: Chosen) {
+pub view StallRow(product: Product, stall: Stall, quote: Quote?, clerk: entry_clerk) {
   live place = Place { product: product.id, stall: stall.id }
   live who = wording.stall(stall.seller, product.name)
   live entry = stall.entries.get(notebook.week)
   live sale = stall.sale_in(notebook.week)
   live last_sale = stall.sale_before(notebook.week).map(it => it.1)
-  live measure = sharing.row_measure(stall, notebook.week, @chosen)
+  live measure = clerk.measure_of(stall)
   live is_due = not notebook.is_closed and notebook.needs.any(need => need.place == @place)
-
-  fn field(amount: Amount) -> Field { Field { week: notebook.week, who: @who, amount } }
-
-  fn log(written: Entry?) {
-    // Rubbing out a price leaves its measure showing.
-    if written is not some(:sold(_)) { @chosen[stall.id] = @measure }
-    notebook.log(@place, written)
-  }
-
-  fn enter_price(text: Str) {
-    if text.is_blank() {
-      return log(if @sale is none { @entry } else { none })
-    }
-
-    log(:sold(Sale { price: typed.price(text), measure: @measure }))
-  }
-
-  fn enter_weight(text: Str) {
-    grams: Grams? = if text.is_blank() { none } else { typed.grams(text) }
-    notebook.weigh(@place, @measure, grams)
-  }
-
-  fn enter(amount: Amount, text: Str) {
-    typed_in = field(amount)
-    refused_entries.forget(typed_in)
-    (if amount is :price { enter_price(text) } else { enter_weight(text) }) catch problem {
-      match problem {
-        typed.Mistake(mistake) => refused_entries.add(typed_in, text, mistake.message)
-        Refusal(refusal) => {
-          show_refusal(refusal)
-          if not text.is_blank() { refused_entries.add(typed_in, text, refusal.message) }
-        }
-      }
-    }
-  }
-
-  fn take_shortcut(written: Entry?) {
-    refused_entries.forget_if_seen(field(:price))
-    log(written) catch refusal { show_refusal(refusal) }
-  }
-
-  fn choose(picked: Measure) {
-    if @sale is some(sold) {
-      log(:sold(Sale { ..sold, measure: picked })) catch refusal { show_refusal(refusal) }
-    } else {
-      @chosen[stall.id] = picked
-    }
-  }
 
   <li class="stall" class.visited={@entry is not none} tabindex="-1">
     <h3>
@@ -85,7 +35,7 @@ pub view StallRow(product: Product, stall: Stall, quote: Quote?, edit chosen: Ch
         aria-label="Price of {@who}"
         placeholder={if @last_sale is some(last) { "was {last.price}" } else { "Price" }}
         saved={@sale.map(it => "{it.price}") else ""}
-        on.enter={enter(:price, value)}
+        on.enter={clerk.enter(stall, :price, value)}
         on.keydown.enter={focus_price_after(@place)}
       />
     </span>
@@ -94,7 +44,7 @@ pub view StallRow(product: Product, stall: Stall, quote: Quote?, edit chosen: Ch
       aria-label="Measure of {@who}"
       disabled={notebook.is_closed}
       value={@measure}
-      on.change={choose(value)}
+      on.change={clerk.choose(stall, value)}
     >
       for option in Measure.all { <option value={option.name}>"per {option.label}"</option> }
     </select>
@@ -104,16 +54,21 @@ pub view StallRow(product: Product, stall: Stall, quote: Quote?, edit chosen: Ch
         aria-label="Weight of {@who}"
         placeholder={if @is_due { "Weigh this" } else { "If weighed" }}
         saved={stall.weighed_in(@measure, notebook.week).map(it => "{it}") else ""}
-        on.enter={enter(:weight, value)}
+        on.enter={clerk.enter(stall, :weight, value)}
       />
       <span>"g"</span>
     </span>
-    <Shortcuts who={@who} entry={@entry} last_sale={@last_sale} on.log={take_shortcut(value)}/>
+    <Shortcuts
+      who={@who}
+      entry={@entry}
+      last_sale={@last_sale}
+      on.log={clerk.take_shortcut(stall, value)}
+    />
     <div class="result"><KiloPrice product={product} stall={stall} quote={quote}/></div>
     <div class="more"><SellerMenu product={product} stall={stall}/></div>
     <div class="remarks">
-      <ShareButton who={@who} place={@place} measure={@measure} chosen={@chosen}/>
-      <RefusedInRow who={@who}/>
+      <ShareButton who={@who} place={@place} measure={@measure} chosen={clerk.chosen}/>
+      <RefusedInRow seller={stall.seller} product={product.name}/>
       <Cautions product={product} stall={stall} measure={@measure}/>
     </div>
   </li>

@@ -8,7 +8,7 @@ import ../rules/typed
 import ../rules/units { Week }
 import ./form { show_refusal }
 import ./headline { ClosedNote }
-import ./refused_entries { Field }
+import ./refused_entries { field_of }
 import ./wording { grams }
 
 const shown_at_first = 5
@@ -55,8 +55,7 @@ view NeedRow(need: Need) {
     saved = @slot
     notebook.weigh(need.place, need.measure, weight) catch refusal { return show_refusal(refusal) }
     _ = @unsaved.swap_remove(saved)
-    who = wording.stall(need.seller, need.product)
-    refused_entries.forget(Field { week: notebook.week, who, amount: :weight })
+    refused_entries.forget(field_of(need.seller, need.product, :weight))
     toasts.show(message, kind: :success)
   }
 
