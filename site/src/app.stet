@@ -6,19 +6,21 @@ import widgets/dialog
 import widgets/tabs
 import widgets/toasts
 import widgets/tooltips
+import ./edits
 import ./notebook
 import ./rules/quotes
+import ./saving
 import ./screens { Screen }
+import ./views/basket_screen { BasketScreen }
 import ./views/book_menu { BookMenu, Notices }
 import ./views/form { show_refusal }
-import ./views/wording
-import ./views/basket_screen { BasketScreen }
 import ./views/index_screen { IndexScreen }
 import ./views/ledger_screen { LedgerScreen }
 import ./views/months_screen { MonthsScreen }
 import ./views/refused_entries { RefusedElsewhere }
 import ./views/round_screen { RoundScreen }
 import ./views/week_picker { WeekPicker }
+import ./views/wording
 
 view Page() {
   <div class="page">
@@ -39,8 +41,8 @@ view Page() {
           class="ghost icon"
           aria-label="Undo"
           data-tip="Undo"
-          disabled={not notebook.can_undo}
-          on.click={notebook.undo() catch refusal { show_refusal(refusal) }}
+          disabled={not saving.can_undo}
+          on.click={edits.undo() catch refusal { show_refusal(refusal) }}
         >
           <Icon name={icons.undo_2}/>
         </button>
@@ -48,8 +50,8 @@ view Page() {
           class="ghost icon"
           aria-label="Redo"
           data-tip="Redo"
-          disabled={not notebook.can_redo}
-          on.click={notebook.redo() catch refusal { show_refusal(refusal) }}
+          disabled={not saving.can_redo}
+          on.click={edits.redo() catch refusal { show_refusal(refusal) }}
         >
           <Icon name={icons.redo_2}/>
         </button>
@@ -103,6 +105,6 @@ action start_next_week() {
     if not await dialog.confirm(question, detail: detail, accept: "Skip the week") { return }
   }
 
-  notebook.open_next_week() catch refusal { return toasts.show(refusal.message, kind: :error) }
+  edits.open_next_week() catch refusal { return toasts.show(refusal.message, kind: :error) }
   screens.show(:round)
 }

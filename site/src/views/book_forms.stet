@@ -4,6 +4,7 @@ import time
 import uploads
 import widgets/dialog
 import widgets/toasts
+import ../edits
 import ../notebook
 import ../rules/book { Book, FirstDay }
 import ../rules/product { Product }
@@ -49,7 +50,7 @@ pub view NewBookForm(on.close) {
     }
 
     usual = sample.market().products.map(product => Product { ..product, stalls: [] })
-    notebook.open(Book { market, first_day, products: if @has_usual_basket { usual } else { [] } })
+    edits.open(Book { market, first_day, products: if @has_usual_basket { usual } else { [] } })
     screens.show(:round)
     on.close()
   }
@@ -79,7 +80,7 @@ pub view DetailsForm(on.close) {
       return
     }
 
-    notebook.describe(market, first_day) catch refusal {
+    edits.describe(market, first_day) catch refusal {
       @problem = refusal.message
       return
     }
@@ -109,7 +110,7 @@ pub view OpenBackupDialog(on.close) {
       return
     }
 
-    notebook.open(opened)
+    edits.open(opened)
     toasts.show("Opened the book for {opened.market}.", kind: :success)
     await on.close()
   }

@@ -4,8 +4,11 @@ import icons { Icon }
 import json
 import widgets/dialog
 import widgets/menus { Menu, MenuItem }
+import ../edits
 import ../notebook
 import ../rules/sample
+import ../saving
+import ../unreadable_books
 import ./book_forms { DetailsForm, NewBookForm, OpenBackupDialog, replacing_warning }
 
 type Form = new_book | details | open_backup
@@ -34,7 +37,7 @@ pub view BookMenu() {
 
 // It appears each time that the menu opens, and so looks in the browser's storage afresh.
 view UnreadableItems() {
-  var texts = notebook.unreadable_texts()
+  var texts = unreadable_books.texts()
 
   for at, text in @texts key at {
     <MenuItem on.click={download_unreadable(text)}>
@@ -48,9 +51,9 @@ view UnreadableItems() {
 }
 
 pub view Notices() {
-  if notebook.has_failed_to_save {
+  if saving.has_failed {
     <p class="notice trouble" role="alert">
-      if notebook.is_overtaken {
+      if saving.is_overtaken {
         "This tab couldn't save your last changes, because another tab has changed the book. Download this tab's copy, then reload to see the saved book."
       } else {
         "This browser couldn't save your last change."
@@ -58,7 +61,7 @@ pub view Notices() {
       <button class="link" on.click={download_backup()}>"Download a backup now"</button>
     </p>
   }
-  if notebook.is_unreadable {
+  if saving.is_unreadable {
     <p class="notice trouble" role="alert">
       "The book that was saved here can't be read, so this is the sample."
       <button class="link" on.click={download_latest_unreadable()}>
@@ -80,7 +83,7 @@ fn download_backup() {
 }
 
 fn download_latest_unreadable() {
-  if notebook.unreadable_texts().last() is some(text) { download_unreadable(text) }
+  if unreadable_books.texts().last() is some(text) { download_unreadable(text) }
 }
 
 fn download_unreadable(text: Str) { Files.download(File([text], "round-book-unreadable.json")) }
@@ -89,6 +92,6 @@ action open_sample() {
   skip if running
 
   if await dialog.confirm("Open the sample?", detail: replacing_warning(), accept: "Open it") {
-    notebook.open(sample.market())
+    edits.open(sample.market())
   }
 }

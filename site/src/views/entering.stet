@@ -1,5 +1,6 @@
 // What becomes of everything that's entered in a product's rows: it's read and written in the book,
 // or else kept in refused_entries.stet. number_field.stet decides when typed text gets here.
+import ../edits
 import ../notebook
 import ../rules/book { Place, Refusal }
 import ../rules/product { Product }
@@ -69,13 +70,13 @@ pub helper entry_clerk(product: Product) {
 
   fn enter_weight(stall: Stall, text: Str) {
     grams: Grams? = if text.is_blank() { none } else { typed.grams(text) }
-    notebook.weigh(place_of(stall), measure_of(stall), grams)
+    edits.weigh(place_of(stall), measure_of(stall), grams)
   }
 
   fn log(stall: Stall, entry: Entry?) {
     // Rubbing out a price leaves its measure showing.
     if entry is not some(:sold(_)) { @chosen[stall.id] = measure_of(stall) }
-    notebook.log(place_of(stall), entry)
+    edits.log(place_of(stall), entry)
   }
 
   fn place_of(stall: Stall) -> Place { Place { product: product.id, stall: stall.id } }

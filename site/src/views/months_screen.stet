@@ -3,6 +3,7 @@ import icons { Icon }
 import time { YearMonth }
 import extra/data_table { column }
 import widgets/dialog
+import ../edits
 import ../notebook
 import ../rules/closing
 import ../rules/ledger
@@ -105,7 +106,7 @@ action close(month: YearMonth) {
   detail =
     "Its figure is {found.figure}. {provisional} Nothing can be logged or weighed in a closed week."
   if await dialog.confirm("Close {wording.month(month)}?", detail: detail, accept: "Close it") {
-    notebook.close_month(month) catch refusal { show_refusal(refusal) }
+    edits.close_month(month) catch refusal { show_refusal(refusal) }
   }
 }
 
@@ -114,6 +115,6 @@ action reopen(month: YearMonth) {
 
   detail = "Its weeks can then be changed. If it's closed again at a figure other than its first, it's marked as revised."
   if await dialog.confirm("Reopen {wording.month(month)}?", detail: detail, accept: "Reopen it") {
-    notebook.reopen_month(month) catch refusal { show_refusal(refusal) }
+    edits.reopen_month(month) catch refusal { show_refusal(refusal) }
   }
 }

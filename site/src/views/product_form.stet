@@ -1,6 +1,7 @@
 // Adding a product to the basket, changing one, and deleting one.
 import icons { Icon }
 import widgets/dialog
+import ../edits
 import ../notebook
 import ../rules/book { Refusal }
 import ../rules/product { Picture, Product, Spending }
@@ -45,9 +46,9 @@ view ProductForm(product: read Product?, on.close) {
     _ = {
       if product is some(existing) {
         is_new = amount != @spending_at_first or @covers_open_weeks
-        notebook.edit_product(existing.id, valid_name, @picture, if is_new { amount } else { none })
+        edits.edit_product(existing.id, valid_name, @picture, if is_new { amount } else { none })
       } else {
-        notebook.add_product(valid_name, @picture, amount)
+        edits.add_product(valid_name, @picture, amount)
       }
     } catch refusal {
       return refuse(refusal.message)
@@ -70,7 +71,7 @@ view ProductForm(product: read Product?, on.close) {
       accept: "Delete",
       is_destructive: true,
     ) {
-      notebook.delete_product(existing.id) catch refusal { refuse(refusal.message) }
+      edits.delete_product(existing.id) catch refusal { refuse(refusal.message) }
     }
   }
 

@@ -1,4 +1,5 @@
 // The week's round: every stall to be visited, grouped by product.
+import ../edits
 import ../notebook
 import ../rules/index
 import ../rules/product { Product }
@@ -60,9 +61,7 @@ view ProductSheet(product: Product, levels: List<Int>) {
           <button
             class="ghost small"
             aria-label="Mark out of season: {product.name}"
-            on.click={notebook.log_out_of_season(product.id) catch refusal {
-              show_refusal(refusal)
-            }}
+            on.click={edits.log_out_of_season(product.id) catch refusal { show_refusal(refusal) }}
           >
             "Mark out of season"
           </button>

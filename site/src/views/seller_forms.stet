@@ -1,6 +1,7 @@
 // The forms for adding a seller, replacing one, and correcting a name.
 import icons { Icon }
 import widgets/toasts
+import ../edits
 import ../notebook
 import ../rules/book { Place }
 import ../rules/index
@@ -39,9 +40,7 @@ view AddForm(product: Product, on.close) {
 
   fn save() {
     seller = name_from(@name) else return refuse(no_name)
-    notebook.add_seller(product.id, seller, @measure) catch refusal {
-      return refuse(refusal.message)
-    }
+    edits.add_seller(product.id, seller, @measure) catch refusal { return refuse(refusal.message) }
 
     on.close()
   }
@@ -80,7 +79,7 @@ pub view ReplaceForm(place: Place, seller: Str, usual: Measure, has_price: Bool,
       return refuse(mistake.message)
     }
 
-    notebook.replace_seller(place, newcomer) catch refusal { return refuse(refusal.message) }
+    edits.replace_seller(place, newcomer) catch refusal { return refuse(refusal.message) }
     figure = index.points(notebook.links[notebook.week].level)
     toasts.show("{newcomer.seller} replaces {seller}. The index stays at {figure}.", kind: :success)
     on.close()
@@ -116,7 +115,7 @@ pub view RenameForm(place: Place, seller: Str, on.close) {
 
   fn save() {
     corrected = name_from(@name) else return refuse(no_name)
-    notebook.rename_seller(place, corrected) catch refusal { return refuse(refusal.message) }
+    edits.rename_seller(place, corrected) catch refusal { return refuse(refusal.message) }
     on.close()
   }
 

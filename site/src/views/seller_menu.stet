@@ -3,6 +3,7 @@ import icons { Icon }
 import unicode
 import widgets/dialog
 import widgets/menus { Menu, MenuItem }
+import ../edits
 import ../notebook
 import ../rules/book { Place }
 import ../rules/product { Product }
@@ -25,11 +26,11 @@ pub view SellerMenu(product: Product, stall: Stall) {
       <MenuItem disabled={not notebook.is_latest_week} on.click={@form = :replace}>
         "Replace{@aside}"
       </MenuItem>
-      <MenuItem disabled={not notebook.is_latest_week} on.click={notebook.stop_visiting(@place)}>
+      <MenuItem disabled={not notebook.is_latest_week} on.click={edits.stop_visiting(@place)}>
         "Stop visiting{@aside}"
       </MenuItem>
     } else {
-      <MenuItem on.click={notebook.put_back(@place)}>"Put back on the round{@aside}"</MenuItem>
+      <MenuItem on.click={edits.put_back(@place)}>"Put back on the round{@aside}"</MenuItem>
     }
     <MenuItem on.click={@form = :rename}>"Correct the name"</MenuItem>
     <MenuItem class="danger" on.click={delete(@place, stall)}>"Delete from the book"</MenuItem>
@@ -64,6 +65,6 @@ action delete(place: Place, stall: Stall) {
     accept: "Delete",
     is_destructive: true,
   ) {
-    notebook.delete_seller(place) catch refusal { show_refusal(refusal) }
+    edits.delete_seller(place) catch refusal { show_refusal(refusal) }
   }
 }

@@ -1,6 +1,7 @@
 // "Use for the others", and what the page says after it's pressed.
 import locale
 import widgets/toasts
+import ../edits
 import ../notebook
 import ../rules/book { Place }
 import ../rules/row_measures { Chosen }
@@ -13,7 +14,7 @@ pub view ShareButton(who: Str, place: Place, measure: Measure, chosen: Chosen) {
   live is_offered = sharing.is_offered(notebook.current, place, measure, notebook.week, chosen)
 
   fn press() {
-    report = notebook.share_weight(place, measure, chosen) catch refusal {
+    report = edits.share_weight(place, measure, chosen) catch refusal {
       return show_refusal(refusal)
     }
 

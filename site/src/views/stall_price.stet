@@ -1,4 +1,5 @@
 // What the book makes of a stall's entry: its price by weight, and anything that looks amiss.
+import ../edits
 import ../notebook
 import ../rules/book { Place }
 import ../rules/matching
@@ -73,7 +74,7 @@ pub view Cautions(product: Product, stall: Stall, measure: Measure) {
       if not notebook.is_closed {
         <button
           class="link"
-          on.click={notebook.weigh(place, other, none) catch refusal { show_refusal(refusal) }}
+          on.click={edits.weigh(place, other, none) catch refusal { show_refusal(refusal) }}
         >
           "Rub it out"
         </button>

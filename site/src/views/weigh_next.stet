@@ -2,6 +2,7 @@
 import icons { Icon }
 import unicode
 import widgets/toasts
+import ../edits
 import ../notebook
 import ../rules/reweighing { Need }
 import ../rules/typed
@@ -53,7 +54,7 @@ view NeedRow(need: Need) {
 
     message = "Saved {grams(weight)} for {@title}."
     saved = @slot
-    notebook.weigh(need.place, need.measure, weight) catch refusal { return show_refusal(refusal) }
+    edits.weigh(need.place, need.measure, weight) catch refusal { return show_refusal(refusal) }
     _ = @unsaved.swap_remove(saved)
     refused_entries.forget(field_of(need.seller, need.product, :weight))
     toasts.show(message, kind: :success)

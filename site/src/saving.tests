@@ -69,7 +69,18 @@ test "Undo keeps a change that this tab hadn't heard of when it logged a price" 
   expect prices(saved_book(tab)) == [20, 30, 20]
 }
 
-test "nor can it step back or forward over one that it hasn't heard of, and it says so" {
+test "and the steps from before that change are forgotten" {
+  tab = two_tabs(gari_book()).0
+  enter(tab, "Price of Ama's gari", "22")
+  var book = saved_book(tab)
+  sell(edit book, place_of(book, "Esi"), 1, 30, :olonka)
+  save_elsewhere(tab, book, is_heard: false)
+  enter(tab, "Price of Yaa's gari", "24")
+  tab.click("Undo")
+  expect prices(saved_book(tab)) == [22, 30, 20] and tab.is_disabled("Undo")
+}
+
+test "Undo and Redo can't step over a change that this tab hasn't heard of, and say so" {
   tab = two_tabs(gari_book()).0
   enter(tab, "Price of Ama's gari", "22")
   button = each("Undo", "Redo")
