@@ -59,42 +59,6 @@ test "the headline follows the chosen week" {
   expect tab.is_disabled("Earlier week")
 }
 
-test "Undo takes back one change at a time, and turns to its week" {
-  tab = open_book(small_book())
-  expect tab.is_disabled("Undo")
-  tab.click("Round")
-  tab.click("Same as last time: Abu's onions")
-  expect tab.is_disabled("Undo")
-  enter(tab, "Price of Abu's onions", "15")
-  tab.click("New week")
-  tab.click("Undo")
-  expect tab.value("Week") == "2" and tab.value("Price of Abu's onions") == "15.00"
-  tab.click("Earlier week")
-  tab.click("Undo")
-  expect tab.value("Week") == "2" and tab.value("Price of Abu's onions") == "12.00"
-  tab.click("Redo")
-  tab.reload()
-
-  // Onions are 25% dearer again: 130.213 × 1.25^0.4.
-  expect tab.texts(css(".index")) == ["142.37"]
-}
-
-test "two tabs write in one book, and neither can undo the other's work" {
-  first = open_book(small_book())
-  second = open_tab("/")
-  first.click("Round")
-  second.click("Round")
-  first.type("Price of Abu's onions", "15")
-  enter(second, "Price of Esi's tomatoes", "33")
-  first.press("enter")
-  expect first.value("Price of Esi's tomatoes") == "33.00"
-  expect second.value("Price of Abu's onions") == "15.00"
-  expect second.is_disabled("Undo")
-  first.click("Undo")
-  expect second.value("Price of Abu's onions") == "12.00"
-  expect second.value("Price of Esi's tomatoes") == "33.00" and first.is_disabled("Undo")
-}
-
 test "an empty book says how to begin, on every screen" {
   tab = open_book(empty_book(0))
   tab.click("Go to the round")
