@@ -11,7 +11,7 @@ import ../rules/product { Product }
 import ../rules/sample
 import ../rules/units { Name }
 import ../screens
-import ./form { FormDialog, name_from }
+import ./form { FormDialog, Gap, form_state, name_from }
 
 pub fn replacing_warning() -> Text {
   if notebook.current.is_sample {
@@ -22,11 +22,6 @@ pub fn replacing_warning() -> Text {
 }
 
 data Details { market: Text, first_day: time.Date? }
-
-table Gap   | message: Str {
-  market    | "Give the market a name."
-  first_day | "Choose a first day from 1957 to 2999."
-}
 
 fn Details.checked(self) -> (Name, FirstDay) {
   market = name_from(@market) else fail Gap.market
@@ -41,26 +36,20 @@ view DetailFields(edit details: Details) {
 pub view NewBookForm(on.close) {
   var details = Details { market: "", first_day: locale.local_date(Clock.now()) }
   var has_usual_basket = true
-  var problem: Text? = none
+  live form = form_state(on.close: on.close())
 
   fn save() {
-    (market, first_day) = @details.checked() catch gap {
-      @problem = gap.message
-      return
-    }
-
+    (market, first_day) = @details.checked()
     usual = sample.market().products.map(product => Product { ..product, stalls: [] })
     edits.open(Book { market, first_day, products: if @has_usual_basket { usual } else { [] } })
     screens.show(:round)
-    on.close()
   }
 
   <FormDialog
     title="Start a new book"
     accept="Start the book"
-    problem={@problem}
-    on.accept={save()}
-    on.close={on.close()}
+    form={@form}
+    on.accept={@form.submit(() => save())}
   >
     <p class="muted">{replacing_warning()}</p>
     <DetailFields details={edit @details}/>
@@ -72,29 +61,14 @@ pub view NewBookForm(on.close) {
 
 pub view DetailsForm(on.close) {
   var details = Details { market: notebook.current.market, first_day: notebook.current.first_day }
-  var problem: Text? = none
+  live form = form_state(on.close: on.close())
 
   fn save() {
-    (market, first_day) = @details.checked() catch gap {
-      @problem = gap.message
-      return
-    }
-
-    edits.describe(market, first_day) catch refusal {
-      @problem = refusal.message
-      return
-    }
-
-    on.close()
+    (market, first_day) = @details.checked()
+    edits.describe(market, first_day)
   }
 
-  <FormDialog
-    title="This book"
-    accept="Save"
-    problem={@problem}
-    on.accept={save()}
-    on.close={on.close()}
-  >
+  <FormDialog title="This book" accept="Save" form={@form} on.accept={@form.submit(() => save())}>
     <DetailFields details={edit @details}/>
   </FormDialog>
 }

@@ -3,24 +3,49 @@ import unicode
 import widgets/dialog
 import widgets/toasts
 import ../rules/book { Refusal }
+import ../rules/typed { Mistake }
 import ../rules/units { Name }
 
+// Something that a form needs and wasn't given.
+pub table Gap | message: Str {
+  market      | "Give the market a name."
+  first_day   | "Choose a first day from 1957 to 2999."
+  product     | "Give the product a name."
+  spending    | "Write the spending in whole cedis, from 1 to 10000."
+  seller      | "Give the seller a name."
+}
+
+// Keeps what's wrong with one form, for its FormDialog to show.
+pub helper form_state(on.close) {
+  pub var problem: Text? = none
+
+  pub fn close() { on.close() }
+
+  pub fn refuse(message: Str) { @problem = message }
+
+  // Closes the form if it's saved, and otherwise says why not.
+  pub fn submit(save: fn() fails Gap | Mistake | Refusal) {
+    save() catch failure {
+      return refuse(match failure {
+        Gap(gap) => gap.message
+        Mistake(mistake) => mistake.message
+        Refusal(refusal) => refusal.message
+      })
+    }
+
+    close()
+  }
+}
+
 // A click outside doesn't close it, since that would lose whatever had been typed.
-pub view FormDialog(
-  title: Str,
-  accept: Str,
-  problem: Text?,
-  on.accept,
-  on.close,
-  children: view(),
-) {
-  <dialog.AlertDialog aria-label={title} on.close={on.close()}>
+pub view FormDialog(title: Str, accept: Str, form: form_state, on.accept, children: view()) {
+  <dialog.AlertDialog aria-label={title} on.close={form.close()}>
     <form on.submit={on.accept()}>
       <h2>{title}</h2>
       children()
-      if problem is some(message) { <p class="problem" role="alert">{message}</p> }
+      if form.problem is some(message) { <p class="problem" role="alert">{message}</p> }
       <footer>
-        <button type="button" on.click={on.close()}>"Cancel"</button>
+        <button type="button" on.click={form.close()}>"Cancel"</button>
         <button class="primary">{accept}</button>
       </footer>
     </form>

@@ -6,7 +6,7 @@ import ../notebook
 import ../rules/book { Refusal }
 import ../rules/product { Picture, Product, Spending }
 import ../rules/units { Week }
-import ./form { FormDialog, name_from }
+import ./form { FormDialog, Gap, form_state, name_from }
 import ./wording
 
 pub view AddProductButton() {
@@ -35,33 +35,24 @@ view ProductForm(product: read Product?, on.close) {
   var spending_at_first = product?.spending
   var covers_open_weeks = false
   var picture = product?.picture else Picture.basket
-  var problem: Text? = none
-
-  fn refuse(message: Str) { @problem = message }
+  live form = form_state(on.close: on.close())
 
   fn save() {
-    valid_name = name_from(@name) else return refuse("Give the product a name.")
-    amount = Spending.of(@spending.trim().to_int() else 0)
-      else return refuse("Write the spending in whole cedis, from 1 to 10000.")
-    _ = {
-      if product is some(existing) {
-        is_new = amount != @spending_at_first or @covers_open_weeks
-        edits.edit_product(existing.id, valid_name, @picture, if is_new { amount } else { none })
-      } else {
-        edits.add_product(valid_name, @picture, amount)
-      }
-    } catch refusal {
-      return refuse(refusal.message)
+    valid_name = name_from(@name) else fail Gap.product
+    amount = Spending.of(@spending.trim().to_int() else 0) else fail Gap.spending
+    if product is some(existing) {
+      is_new = amount != @spending_at_first or @covers_open_weeks
+      edits.edit_product(existing.id, valid_name, @picture, if is_new { amount } else { none })
+    } else {
+      edits.add_product(valid_name, @picture, amount)
     }
-
-    on.close()
   }
 
   action delete(existing: Product) {
     skip if running
 
     if existing.stalls.any(stall => notebook.current.has_reported(stall)) {
-      return refuse(Refusal.product_is_reported.message)
+      return @form.refuse(Refusal.product_is_reported.message)
     }
 
     detail = "All its prices and weighings go too, and past weeks of the index are worked out again without them."
@@ -71,16 +62,15 @@ view ProductForm(product: read Product?, on.close) {
       accept: "Delete",
       is_destructive: true,
     ) {
-      edits.delete_product(existing.id) catch refusal { refuse(refusal.message) }
+      edits.delete_product(existing.id) catch refusal { @form.refuse(refusal.message) }
     }
   }
 
   <FormDialog
     title={if product is none { "Add a product" } else { "Edit the product" }}
     accept="Save product"
-    problem={@problem}
-    on.accept={save()}
-    on.close={on.close()}
+    form={@form}
+    on.accept={@form.submit(() => save())}
   >
     <label>
       "Name" <input autofocus maxlength="40" placeholder="Tomatoes" value={edit @name}/>

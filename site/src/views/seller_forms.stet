@@ -10,10 +10,8 @@ import ../rules/replacement { Newcomer }
 import ../rules/stall { Sale }
 import ../rules/typed
 import ../rules/units { Measure }
-import ./form { FormDialog, name_from }
+import ./form { FormDialog, Gap, form_state, name_from }
 import ./wording
-
-const no_name = "Give the seller a name."
 
 pub view AddSellerButton(product: Product) {
   var is_open = false
@@ -34,23 +32,18 @@ pub view AddSellerButton(product: Product) {
 view AddForm(product: Product, on.close) {
   var name = ""
   var measure = product.stalls.last()?.first_measure else Measure.heap
-  var problem: Text? = none
-
-  fn refuse(message: Str) { @problem = message }
+  live form = form_state(on.close: on.close())
 
   fn save() {
-    seller = name_from(@name) else return refuse(no_name)
-    edits.add_seller(product.id, seller, @measure) catch refusal { return refuse(refusal.message) }
-
-    on.close()
+    seller = name_from(@name) else fail Gap.seller
+    edits.add_seller(product.id, seller, @measure)
   }
 
   <FormDialog
     title="Add a seller of {product.name}"
     accept="Add seller"
-    problem={@problem}
-    on.accept={save()}
-    on.close={on.close()}
+    form={@form}
+    on.accept={@form.submit(() => save())}
   >
     <p class="muted">
       "They join the round in {wording.week(notebook.week)}, and count in the index from their second price."
@@ -65,32 +58,26 @@ pub view ReplaceForm(place: Place, seller: Str, usual: Measure, has_price: Bool,
   var measure = usual
   var price = ""
   var weight = ""
-  var problem: Text? = none
-
-  fn refuse(message: Str) { @problem = message }
+  live form = form_state(on.close: on.close())
 
   fn save() {
-    new_seller = name_from(@name) else return refuse(no_name)
-    newcomer = (Newcomer {
+    new_seller = name_from(@name) else fail Gap.seller
+    newcomer = Newcomer {
       seller: new_seller,
       sale: Sale { price: typed.price(@price), measure: @measure },
       grams: if @weight.is_blank() { none } else { typed.grams(@weight) },
-    }) catch mistake {
-      return refuse(mistake.message)
     }
 
-    edits.replace_seller(place, newcomer) catch refusal { return refuse(refusal.message) }
+    edits.replace_seller(place, newcomer)
     figure = index.points(notebook.links[notebook.week].level)
     toasts.show("{newcomer.seller} replaces {seller}. The index stays at {figure}.", kind: :success)
-    on.close()
   }
 
   <FormDialog
     title="Replace {seller}"
     accept="Replace seller"
-    problem={@problem}
-    on.accept={save()}
-    on.close={on.close()}
+    form={@form}
+    on.accept={@form.submit(() => save())}
   >
     <p class="muted">
       "The new seller's first price is only a starting point. However dear it is, the index won't move, and {seller}'s past prices stay in the book."
@@ -109,22 +96,18 @@ pub view ReplaceForm(place: Place, seller: Str, usual: Measure, has_price: Bool,
 
 pub view RenameForm(place: Place, seller: Str, on.close) {
   var name: Text = seller
-  var problem: Text? = none
-
-  fn refuse(message: Str) { @problem = message }
+  live form = form_state(on.close: on.close())
 
   fn save() {
-    corrected = name_from(@name) else return refuse(no_name)
-    edits.rename_seller(place, corrected) catch refusal { return refuse(refusal.message) }
-    on.close()
+    corrected = name_from(@name) else fail Gap.seller
+    edits.rename_seller(place, corrected)
   }
 
   <FormDialog
     title="Correct the name"
     accept="Save name"
-    problem={@problem}
-    on.accept={save()}
-    on.close={on.close()}
+    form={@form}
+    on.accept={@form.submit(() => save())}
   >
     <p class="muted">
       "If it's a different person, use Replace instead, or their prices will be compared with {seller}'s."
