@@ -12,11 +12,12 @@ import ./rules/quotes
 import ./saving
 import ./screens { Screen }
 import ./views/basket_screen { BasketScreen }
-import ./views/book_menu { BookMenu, Notices }
+import ./views/book_menu { BookMenu }
 import ./views/form { show_refusal }
 import ./views/index_screen { IndexScreen }
 import ./views/ledger_screen { LedgerScreen }
 import ./views/months_screen { MonthsScreen }
+import ./views/notices { Notices }
 import ./views/refused_entries { RefusedElsewhere }
 import ./views/round_screen { RoundScreen }
 import ./views/week_picker { WeekPicker }

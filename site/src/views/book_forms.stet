@@ -13,6 +13,22 @@ import ../rules/units { Name }
 import ../screens
 import ./form { FormDialog, Gap, form_state, name_from }
 
+pub type BookForm = new_book | details | open_backup
+
+// The Book menu and the notices both open these.
+var shown: BookForm? = none
+
+pub fn show(form: BookForm) { @shown = form }
+
+pub view BookForms() {
+  match @shown {
+    some(:new_book) => <NewBookForm on.close={@shown = none}/>
+    some(:details) => <DetailsForm on.close={@shown = none}/>
+    some(:open_backup) => <OpenBackupDialog on.close={@shown = none}/>
+    none => {}
+  }
+}
+
 pub fn replacing_warning() -> Text {
   if notebook.current.is_sample {
     return "It takes the place of the sample, and of any changes to that."
@@ -33,7 +49,7 @@ view DetailFields(edit details: Details) {
   <label>"Day of the first round" <input type="date" value={edit @details.first_day}/></label>
 }
 
-pub view NewBookForm(on.close) {
+view NewBookForm(on.close) {
   var details = Details { market: "", first_day: locale.local_date(Clock.now()) }
   var has_usual_basket = true
   live form = form_state(on.close: on.close())
@@ -59,7 +75,7 @@ pub view NewBookForm(on.close) {
   </FormDialog>
 }
 
-pub view DetailsForm(on.close) {
+view DetailsForm(on.close) {
   var details = Details { market: notebook.current.market, first_day: notebook.current.first_day }
   live form = form_state(on.close: on.close())
 
@@ -73,7 +89,7 @@ pub view DetailsForm(on.close) {
   </FormDialog>
 }
 
-pub view OpenBackupDialog(on.close) {
+view OpenBackupDialog(on.close) {
   var is_refused = false
 
   action open(file: File) {

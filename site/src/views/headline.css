@@ -7,4 +7,3 @@
 .coverage { margin-top: 0.2rem; font-size: 0.85rem }
 .by-weight { color: var(--dearer) }
 .by-tags { color: var(--tags) }
-.closed { margin: 0 }

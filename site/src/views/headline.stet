@@ -54,9 +54,3 @@ view Coverage() {
     }
   </p>
 }
-
-pub view ClosedNote() {
-  <p class="closed muted">
-    "Week {notebook.week + 1} is closed. To change it, reopen {wording.month(notebook.current.month_of(notebook.week))} on the Months screen."
-  </p>
-}

@@ -1,5 +1,4 @@
 // Draws the measure that has shrunk the most as a pile, with outlines for what has gone from it.
-import unicode
 import ../notebook
 import ../rules/product { Picture }
 import ../rules/shrinkage { Reading, Shrinkage }
@@ -43,7 +42,7 @@ pub view ShrinkingHeap() {
 view Findings(found: Shrinkage) {
   <hgroup>
     <h2>"The shrinking {found.measure.label}"</h2>
-    <p>"{found.seller}'s {unicode.lower(found.product)}"</p>
+    <p>{wording.stall(found.seller, found.product)}</p>
   </hgroup>
   <Pile picture={found.picture} fraction={found.fraction()}/>
   <dl>

@@ -1,11 +1,11 @@
 // Every price in the book, to search, sort and download.
-import browser
 import icons { Icon }
 import locale
 import extra/data_table { DataTable, FilterOption, column }
 import ../notebook
 import ../rules/ledger { Line }
 import ../rules/units { Cedis }
+import ./downloads
 import ./stall_price { FilledMark }
 import ./wording { cedis }
 
@@ -36,10 +36,10 @@ pub view LedgerScreen() {
     <header>
       <h2>"Every price in the book"</h2>
       <div class="row">
-        <button on.click={download("prices", ledger.prices_csv(notebook.current))}>
+        <button on.click={downloads.spreadsheet("prices", ledger.prices_csv(notebook.current))}>
           <Icon name={icons.download}/>"Prices as CSV"
         </button>
-        <button on.click={download("index", ledger.index_csv(notebook.current))}>
+        <button on.click={downloads.spreadsheet("index", ledger.index_csv(notebook.current))}>
           <Icon name={icons.download}/>"Index as CSV"
         </button>
       </div>
@@ -75,8 +75,4 @@ view Weight(line: Line) {
   } else {
     <span class="muted">"not weighed"</span>
   }
-}
-
-pub fn download(what: Str, text: Str) {
-  Files.download(File([text], "{what}-{notebook.current.day_of(notebook.current.last_week)}.csv"))
 }

@@ -4,9 +4,10 @@ import ../notebook
 import ../rules/index
 import ../rules/product { Product }
 import ../rules/quotes
+import ./closed_note { ClosedNote }
 import ./entering { entry_clerk }
 import ./form { show_refusal }
-import ./headline { ClosedNote, WeeklyChange }
+import ./headline { WeeklyChange }
 import ./product_form { AddProductButton, EditProductButton }
 import ./seller_forms { AddSellerButton }
 import ./stall_row { StallRow }

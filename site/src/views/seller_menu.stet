@@ -1,6 +1,5 @@
 // All that can be done about a seller, apart from logging her prices.
 import icons { Icon }
-import unicode
 import widgets/dialog
 import widgets/menus { Menu, MenuItem }
 import ../edits
@@ -10,6 +9,7 @@ import ../rules/product { Product }
 import ../rules/stall { Stall }
 import ./form { show_refusal }
 import ./seller_forms { RenameForm, ReplaceForm }
+import ./wording
 
 type Form = replace | rename
 
@@ -20,7 +20,7 @@ pub view SellerMenu(product: Product, stall: Stall) {
   // Sellers leave and come back in the latest week, so that the weeks before it stay as they were.
   live aside = if notebook.is_latest_week { "" } else { " (in the latest week)" }
 
-  <Menu class="ghost icon" aria-label="More for {stall.seller}'s {unicode.lower(product.name)}">
+  <Menu class="ghost icon" aria-label="More for {wording.stall(stall.seller, product.name)}">
     view label() { <Icon name={icons.ellipsis}/> }
     if stall.left is none {
       <MenuItem disabled={not notebook.is_latest_week} on.click={@form = :replace}>

@@ -7,8 +7,8 @@ import ../notebook
 import ../rules/reweighing { Need }
 import ../rules/typed
 import ../rules/units { Week }
+import ./closed_note { ClosedNote }
 import ./form { show_refusal }
-import ./headline { ClosedNote }
 import ./refused_entries { field_of }
 import ./wording { grams }
 
