@@ -198,22 +198,11 @@ fn counted_since(found: Comparison, at: Size, past: [Link]) -> Int {
 pub type Points = Decimal(2)
 
 // No figure is published with more hundredths than this.
-const most_hundredths = 1e15
+pub const most_hundredths = 1e15
 
 // Returns a level as it's published, with week 0 at 100.
 pub fn points(level: Int) -> Points {
   Points.units(hundredths_at(level).round().to_int_clamped(0, 1_000_000_000_000_000))
 }
 
-fn hundredths_at(level: Int) -> F64 { min(moves.factor(level) * 10_000.0, most_hundredths) }
-
-// Returns the hundredths of a point that are owed to one part of the change between two levels.
-// It's the index's change × part ÷ whole, or if the whole is nothing, the index × the part's
-// logarithm.
-pub fn share_of(part: Int, from: Int, to: Int) -> F64 {
-  whole = moves.logarithm((to - from).abs())
-
-  // Subtracting the two figures would lose the answer when the parts all but cancel.
-  rate = hundredths_at(max(from, to)) * if from == to { 1.0 } else { -(-whole).expm1() / whole }
-  (rate * moves.logarithm(part)).clamp(-most_hundredths, most_hundredths)
-}
+pub fn hundredths_at(level: Int) -> F64 { min(moves.factor(level) * 10_000.0, most_hundredths) }

@@ -2,10 +2,10 @@
 import csv
 import fields
 import time
+import ./attribution
 import ./book { Book }
 import ./index { Link, Points, points }
 import ./months { Month, Percent }
-import ./movement
 import ./product { Product }
 import ./quotes { Quote }
 import ./stall { Stall }
@@ -123,7 +123,7 @@ pub fn index_csv(book: Book) -> Text {
 }
 
 fn index_line(book: Book, links: [Link], week: Week) -> IndexLine {
-  split = movement.sum(movement.between(links, max(week - 1, 0), week))
+  split = attribution.sum(attribution.between(links, max(week - 1, 0), week))
   counts = quotes.coverage(book.products, week)
   IndexLine {
     week: week + 1,

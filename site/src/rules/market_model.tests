@@ -1,11 +1,11 @@
 // Checks a whole market against a plain model: several products, with borrowing, joiners and
 // leavers. The model carries each seller's real or filled-in price from week to week, in floats.
+import ./attribution { Cause }
 import ./book { Book }
 import ./drawn_market { drawn_market }
 import ./index { Points }
 import ./ledger
 import ./matching
-import ./movement { Cause }
 import ./moves
 import ./plain_sellers { is_visited, lender_of, ratios, readings, spent }
 import ./quotes
@@ -122,8 +122,8 @@ test "every figure in Why it moved agrees with the model, for a week and since w
   (links, sheets) = (index.of(book), model(book))
   for week in 1..=book.last_week {
     for from in [week - 1, 0] {
-      (splits, exact) = (movement.between(links, from, week), shares(sheets, from, week))
-      all = movement.sum(splits)
+      (splits, exact) = (attribution.between(links, from, week), shares(sheets, from, week))
+      all = attribution.sum(splits)
       expect all.total() == index.points(links[week].level) - index.points(links[from].level)
       for at, split in splits { expect is_share(split.total(), exact[at].sum()) }
       for cause in Cause.all {

@@ -1,6 +1,6 @@
 // Why the index moved, this week or since the start, by cause and by product.
 import ../notebook
-import ../rules/movement { Cause, Split }
+import ../rules/attribution { Cause, Split }
 import ../rules/moves { factor }
 import ../rules/units { Week }
 import ./story
@@ -12,7 +12,7 @@ data Mover { key at: Size, split: Split }
 pub view Explanation() {
   var is_since_start = false
   live from: Week = if @is_since_start { 0 } else { max(notebook.week - 1, 0) }
-  live splits = movement.between(notebook.links, @from, notebook.week)
+  live splits = attribution.between(notebook.links, @from, notebook.week)
   live movers = List
     .filled_by(@splits.size, at => Mover { at, split: @splits[at] })
     .filter(
@@ -36,7 +36,7 @@ pub view Explanation() {
     if notebook.week == 0 {
       <p class="muted">"There's nothing to compare week 1 with. Movements begin in week 2."</p>
     } else {
-      <Causes total={movement.sum(@splits)}/>
+      <Causes total={attribution.sum(@splits)}/>
       <ol class="movers">
         for mover in @movers {
           <MoverRow mover={mover} reach={@reach} is_since_start={@is_since_start}/>

@@ -1,6 +1,6 @@
-// Explains a movement of the index in points, by product and by cause.
+// Puts a change in the index down to its products and causes, in points.
 import ./book { Book }
-import ./index { Link, Points, points }
+import ./index { Link, Points, hundredths_at, most_hundredths, points }
 import ./moves
 import ./rounding
 import ./units { Week }
@@ -36,8 +36,8 @@ spec fn hundredths(splits: [Split]) -> Int {
   splits.sum(it => it.tags.units + it.measures.units + it.corrections.units)
 }
 
-// Returns each product's part in the movement from one week to a later one. Each cause in each
-// product has multiplied the index by some factor, and its share goes by that factor's logarithm.
+// Returns each product's part in the change from one week to a later one. Each cause in each
+// product has multiplied the index by some factor, and its points go by that factor's logarithm.
 pub fn between(links: [Link], from: Week, to: Week) -> List<Split> {
   require from <= to < links.size
   claim result.size == links[to].strands.size
@@ -51,7 +51,7 @@ pub fn between(links: [Link], from: Week, to: Week) -> List<Split> {
 
   exact = moved
     .flat_map(move => [move.tags, move.measures, move.corrections])
-    .map(part => index.share_of(part, before.level, after.level))
+    .map(part => hundredths_owed(part, before.level, after.level))
   prove exact.size == 3 * after.strands.size
   shown = rounding.table_to((points(after.level) - points(before.level)).units, exact, 3)
   var splits = List<Split>()
@@ -66,6 +66,17 @@ pub fn between(links: [Link], from: Week, to: Week) -> List<Split> {
   }
 
   splits
+}
+
+// Returns the hundredths of a point that are owed to one part of the change between two levels.
+// It's the index's change × part ÷ whole, or if the whole is nothing, the index × the part's
+// logarithm.
+fn hundredths_owed(part: Int, from: Int, to: Int) -> F64 {
+  whole = moves.logarithm((to - from).abs())
+
+  // Subtracting the two figures would lose the answer when the parts all but cancel.
+  rate = hundredths_at(max(from, to)) * if from == to { 1.0 } else { -(-whole).expm1() / whole }
+  (rate * moves.logarithm(part)).clamp(-most_hundredths, most_hundredths)
 }
 
 // Between any two weeks of any book, the explanation adds up to the change in the published index.
