@@ -9,6 +9,7 @@ import ./rules/index
 import ./rules/ledger
 import ./rules/reweighing
 import ./rules/shrinkage
+import ./rules/spreadsheets
 import ./rules/units { Cedis, Measure }
 import ./views/story
 
@@ -141,8 +142,8 @@ test "so can the dearest and the cheapest month" with test_tabs {
 
 test "any book that a backup could hold can be worked out" (book: Book) {
   expect ledger.lines(book, index.of(book)).all(line => line.price > 0)
-  expect ledger.index_csv(book).lines().size == book.last_week + 2
-  expect ledger.months_csv(book).lines().size > 1
+  expect spreadsheets.index_csv(book).lines().size == book.last_week + 2
+  expect spreadsheets.months_csv(book).lines().size > 1
   _ = (reweighing.needs(book, book.last_week), shrinkage.greatest(book, book.last_week))
   for product in book.products { _ = story.of(product, book.last_week) }
 }

@@ -4,6 +4,7 @@ import locale
 import extra/data_table { DataTable, FilterOption, column }
 import ../notebook
 import ../rules/ledger { Line }
+import ../rules/spreadsheets
 import ../rules/units { Cedis }
 import ./downloads
 import ./stall_price { FilledMark }
@@ -36,10 +37,12 @@ pub view LedgerScreen() {
     <header>
       <h2>"Every price in the book"</h2>
       <div class="row">
-        <button on.click={downloads.spreadsheet("prices", ledger.prices_csv(notebook.current))}>
+        <button
+          on.click={downloads.spreadsheet("prices", spreadsheets.prices_csv(notebook.current))}
+        >
           <Icon name={icons.download}/>"Prices as CSV"
         </button>
-        <button on.click={downloads.spreadsheet("index", ledger.index_csv(notebook.current))}>
+        <button on.click={downloads.spreadsheet("index", spreadsheets.index_csv(notebook.current))}>
           <Icon name={icons.download}/>"Index as CSV"
         </button>
       </div>

@@ -6,8 +6,8 @@ import widgets/dialog
 import ../edits
 import ../notebook
 import ../rules/closing
-import ../rules/ledger
 import ../rules/months { Month, Percent }
+import ../rules/spreadsheets
 import ./downloads
 import ./form { show_refusal }
 import ./wording
@@ -28,7 +28,7 @@ pub view MonthsScreen() {
   <section class="sheet" aria-label="Months">
     <header>
       <h2>"Monthly figures"</h2>
-      <button on.click={downloads.spreadsheet("months", ledger.months_csv(notebook.current))}>
+      <button on.click={downloads.spreadsheet("months", spreadsheets.months_csv(notebook.current))}>
         <Icon name={icons.download}/>"Months as CSV"
       </button>
     </header>
