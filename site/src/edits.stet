@@ -8,9 +8,9 @@ import ./rules/product { Picture, Spending }
 import ./rules/replacement { Newcomer }
 import ./rules/roster
 import ./rules/row_measures { Chosen }
-import ./rules/sharing { Report }
 import ./rules/stall { Entry }
 import ./rules/units { Grams, Measure, Name }
+import ./rules/use_for_others { Report }
 import ./rules/weighing
 import ./saving
 
@@ -27,9 +27,9 @@ pub fn weigh(place: Place, measure: Measure, grams: Grams?) {
   change(it => weighing.enter(edit it, place, measure, when, grams))
 }
 
-pub fn share_weight(place: Place, measure: Measure, chosen: Chosen) -> Report {
+pub fn weigh_others(place: Place, measure: Measure, chosen: Chosen) -> Report {
   when = notebook.week
-  change(it => sharing.share(edit it, place, measure, when, chosen))
+  change(it => use_for_others.enter(edit it, place, measure, when, chosen))
 }
 
 pub fn log(place: Place, entry: Entry?) {

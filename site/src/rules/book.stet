@@ -4,7 +4,7 @@ import time
 import unicode
 import ./index { Points }
 import ./product { Picture, Product, Spending }
-import ./proofs/closed_weeks { share_closed_weeks }
+import ./proofs/closed_weeks { agree_on_closed_weeks }
 import ./proofs/pairing { has_no_part }
 import ./stall { Entry, Stall }
 import ./units { Measure, Name, Week }
@@ -74,7 +74,7 @@ pub fn Book.check_open(self, week: Week) {
 }
 
 pub fn Book.describe(edit self, market: Name, first_day: FirstDay) {
-  claim share_closed_weeks(old self, self, :nothing)
+  claim agree_on_closed_weeks(old self, self, :nothing)
   claim fails == (first_day != old @first_day and @open_from > 0)
   claim if succeeds and first_day != old @first_day { @first_figures.is_empty() }
 
@@ -87,7 +87,7 @@ pub fn Book.describe(edit self, market: Name, first_day: FirstDay) {
 }
 
 pub fn Book.open_next_week(edit self) {
-  claim share_closed_weeks(old self, self, :nothing)
+  claim agree_on_closed_weeks(old self, self, :nothing)
 
   @last_week = Week.of(@last_week + 1) else fail Refusal.book_is_full
 }
@@ -119,7 +119,7 @@ pub fn Book.stall(self, place: Place) -> edit Stall fails Refusal {
 }
 
 pub fn Book.log(edit self, place: Place, week: Week, entry: Entry?) {
-  claim share_closed_weeks(old self, self, :nothing)
+  claim agree_on_closed_weeks(old self, self, :nothing)
   claim if (old self).position(place) returns (product_at, stall_at) {
     fails == @is_closed(week)
       and (fails or @products[product_at].stalls[stall_at].entries.get(week) == entry)
@@ -131,7 +131,7 @@ pub fn Book.log(edit self, place: Place, week: Week, entry: Entry?) {
 
 // Marks each of a product's stalls that has no entry yet as having none for sale.
 pub fn Book.log_out_of_season(edit self, product_id: Int, week: Week) {
-  claim share_closed_weeks(old self, self, :nothing)
+  claim agree_on_closed_weeks(old self, self, :nothing)
 
   @check_open(week)
   for edit stall in @products[@product_position(product_id)].stalls {
@@ -144,7 +144,7 @@ pub fn Book.add_product(edit self, name: Name, picture: Picture, spending: Spend
   claim if fails {
     identical(self, old self)
   } else {
-    share_closed_weeks(old self, self, :product(old @products.size))
+    agree_on_closed_weeks(old self, self, :product(old @products.size))
   }
 
   if @products.any(other => is_same_name(other.name, name)) { fail Refusal.product_exists }
@@ -155,7 +155,7 @@ pub fn Book.add_product(edit self, name: Name, picture: Picture, spending: Spend
 
 // A new spending applies to every open week. With none, each week keeps its own.
 pub fn Book.edit_product(edit self, id: Int, name: Name, picture: Picture, spending: Spending?) {
-  claim share_closed_weeks(old self, self, :nothing)
+  claim agree_on_closed_weeks(old self, self, :nothing)
   claim if succeeds and (old self).product_position(id) returns at {
     every week: Week {
       was = (old self).products[at].spending_in(week)
@@ -170,8 +170,8 @@ pub fn Book.edit_product(edit self, id: Int, name: Name, picture: Picture, spend
   if spending is some(amount) { product.spend_from(@open_from, amount) }
 }
 
-// Returns a product's part of a week's spending, in percent.
-pub fn Book.share(self, product: Product, week: Week) -> F64? {
+// Returns a product's share of a week's spending, in percent.
+pub fn Book.basket_share(self, product: Product, week: Week) -> F64? {
   if not product.is_in_basket(week) { return none }
   whole = @products.sum(it => if it.is_in_basket(week) { Int(it.spending_in(week)) } else { 0 })
   100.0 * F64(product.spending_in(week)) / F64(whole)
@@ -182,7 +182,7 @@ pub fn Book.has_reported(self, stall: Stall) -> Bool { stall.has_part_before(@op
 
 pub fn Book.delete_product(edit self, id: Int) {
   claim match (old @products).find_where(product => product.id == id) {
-    some(at) if succeeds => share_closed_weeks(self, old self, :product(at))
+    some(at) if succeeds => agree_on_closed_weeks(self, old self, :product(at))
     else => identical(self, old self)
   }
 
@@ -211,7 +211,7 @@ pub fn Book.add_seller(
 ) -> Place {
   claim if fails { identical(self, old self) }
   claim if succeeds and (old self).product_position(product_id) returns at {
-    share_closed_weeks(old self, self, :stall(at, (old @products)[at].stalls.size))
+    agree_on_closed_weeks(old self, self, :stall(at, (old @products)[at].stalls.size))
   }
 
   claim if (old self).is_closed(week) { fails }
@@ -225,7 +225,7 @@ pub fn Book.add_seller(
 }
 
 pub fn Book.rename_seller(edit self, place: Place, seller: Name) {
-  claim share_closed_weeks(old self, self, :nothing)
+  claim agree_on_closed_weeks(old self, self, :nothing)
 
   stalls = @products[@product_position(place.product)].stalls
   is_taken = stalls.any(other => other.id != place.stall and is_same_name(other.seller, seller))
@@ -237,7 +237,7 @@ pub fn Book.delete_seller(edit self, place: Place) {
   claim if fails or (old self).position(place) fails { identical(self, old self) }
   claim if (old self).position(place) returns (product_at, stall_at) {
     succeeds == has_no_part((old @products)[product_at].stalls[stall_at], @open_from)
-      and (fails or share_closed_weeks(self, old self, :stall(product_at, stall_at)))
+      and (fails or agree_on_closed_weeks(self, old self, :stall(product_at, stall_at)))
   }
 
   product_at = @product_position(place.product)

@@ -10,9 +10,9 @@ import ./ledger { Line }
 import ./months { Month }
 import ./replacement { Newcomer, replace_seller }
 import ./roster
-import ./sharing
 import ./stall { Sale }
 import ./units { Cedis, Measure }
+import ./use_for_others
 import ./weighing
 
 data Report { months: List<Month>, index: List<Points>, by_tags: List<Int>, lines: List<Line> }
@@ -62,11 +62,11 @@ fn change_anything(edit rng: Rng, edit book: Book, kind: Int, name: Str) fails R
     11 => roster.put_back(edit book, place)
     12 => book.delete_seller(place)
     13 => {
-      // It takes a weight to share, so it goes to a week in which the product has one.
+      // It takes a weight to hand out, so it goes to a week in which the product has one.
       weighed = product.stalls.flat_map(it => (it.weights.get(measure) else Map()).keys())
       when = rng.choice(weighed) else return
       giver = product.stalls.first_where(it => it.weighed_in(measure, when) is not none) else return
-      _ = sharing.share(edit book, Place { ..place, stall: giver.id }, measure, when, Map())
+      _ = use_for_others.enter(edit book, Place { ..place, stall: giver.id }, measure, when, Map())
     }
     else => book.describe(name, book.day_of(rng.below(2)))
   }

@@ -102,7 +102,7 @@ test "the index, and the one from price tags alone, agree with the model" (seed:
 }
 
 // Returns each product's points for each cause, in hundredths, from one week to a later one.
-fn shares(sheets: [Sheet], from: Int, to: Int) -> List<List<F64>> {
+fn exact_points(sheets: [Sheet], from: Int, to: Int) -> List<List<F64>> {
   (before, after) = (sheets[from].figure, sheets[to].figure)
   whole = (after / before).ln()
   rate = if whole.abs() < 1e-9 { before } else { (after - before) / whole }
@@ -113,7 +113,7 @@ fn shares(sheets: [Sheet], from: Int, to: Int) -> List<List<F64>> {
 }
 
 // It may be rounded either way, but what did nothing gets nothing.
-fn is_share(points: Points, exact: F64) -> Bool {
+fn is_fair(points: Points, exact: F64) -> Bool {
   if exact.abs() < 1e-6 { points == 0 } else { (F64(points.units) - exact).abs() < 1.001 }
 }
 
@@ -122,13 +122,13 @@ test "every figure in Why it moved agrees with the model, for a week and since w
   (links, sheets) = (index.of(book), model(book))
   for week in 1..=book.last_week {
     for from in [week - 1, 0] {
-      (splits, exact) = (attribution.between(links, from, week), shares(sheets, from, week))
+      (splits, exact) = (attribution.between(links, from, week), exact_points(sheets, from, week))
       all = attribution.sum(splits)
       expect all.total() == index.points(links[week].level) - index.points(links[from].level)
-      for at, split in splits { expect is_share(split.total(), exact[at].sum()) }
+      for at, split in splits { expect is_fair(split.total(), exact[at].sum()) }
       for cause in Cause.all {
-        expect is_share(all.part(cause), exact.sum(causes => causes[Int(cause)]))
-        for at, split in splits { expect is_share(split.part(cause), exact[at][Int(cause)]) }
+        expect is_fair(all.part(cause), exact.sum(causes => causes[Int(cause)]))
+        for at, split in splits { expect is_fair(split.part(cause), exact[at][Int(cause)]) }
       }
     }
   }

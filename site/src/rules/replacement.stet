@@ -3,7 +3,7 @@ import ./book { Book, Place, Refusal, is_same_name, new_stall }
 import ./index
 import ./matching { comparisons }
 import ./product { Product }
-import ./proofs/closed_weeks { share_closed_weeks }
+import ./proofs/closed_weeks { agree_on_closed_weeks }
 import ./proofs/same_past { keeps_the_past, looks_the_same, same_comparisons }
 import ./stall { Sale, Stall }
 import ./units { Grams, Measure, Name, Week }
@@ -19,7 +19,7 @@ pub fn replace_seller(edit book: Book, place: Place, newcomer: Newcomer) {
   claim if succeeds
       and not book.is_closed(book.last_week)
       and (old book).position(place) returns (at, _) {
-    share_closed_weeks(old book, book, :stall(at, (old book).products[at].stalls.size))
+    agree_on_closed_weeks(old book, book, :stall(at, (old book).products[at].stalls.size))
   }
 
   // It's accepted whenever it's proper, and the handover does happen.

@@ -3,14 +3,14 @@ import ./book { Book, Place }
 import ./index
 import ./matching { comparisons }
 import ./product { Product }
-import ./proofs/closed_weeks { share_closed_weeks }
+import ./proofs/closed_weeks { agree_on_closed_weeks }
 import ./proofs/same_past { looks_the_same, same_comparisons }
 import ./stall { Stall }
 import ./units { Week }
 
 // Stops the visits to a seller who's on the round in the book's latest week.
 pub fn stop_visiting(edit book: Book, place: Place) {
-  claim book.is_closed(book.last_week) or share_closed_weeks(old book, book, :nothing)
+  claim book.is_closed(book.last_week) or agree_on_closed_weeks(old book, book, :nothing)
 
   claim if (old book).position(place) returns (product_at, stall_at) {
     was = (old book).products[product_at].stalls[stall_at]
@@ -38,7 +38,7 @@ pub fn stop_visiting(edit book: Book, place: Place) {
 
 // Puts a seller back on the round, from the book's latest week on.
 pub fn put_back(edit book: Book, place: Place) {
-  claim book.is_closed(book.last_week) or share_closed_weeks(old book, book, :nothing)
+  claim book.is_closed(book.last_week) or agree_on_closed_weeks(old book, book, :nothing)
 
   // Only a backup that was edited by hand can have a price for a seller who's off the round.
   claim if (old book).position(place) returns (product_at, stall_at) {

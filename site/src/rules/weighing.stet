@@ -3,14 +3,14 @@ import ./book { Book, Place }
 import ./index
 import ./matching { comparisons }
 import ./product { Product }
-import ./proofs/closed_weeks { share_closed_weeks }
+import ./proofs/closed_weeks { agree_on_closed_weeks }
 import ./proofs/same_past { completes_switch, keeps_the_past, looks_the_same, same_comparisons }
 import ./stall { Stall }
 import ./units { Grams, Measure, Week }
 
 // Writes a week's weighing of a measure at one stall, or rubs it out.
 pub fn enter(edit book: Book, place: Place, measure: Measure, week: Week, grams: Grams?) {
-  claim share_closed_weeks(old book, book, :nothing)
+  claim agree_on_closed_weeks(old book, book, :nothing)
 
   claim if (old book).position(place) returns (product_at, stall_at) {
     fails == (old book).is_closed(week)

@@ -29,7 +29,7 @@ view ProductCard(product: Product, levels: List<Int>) {
       <h2><span aria-hidden="true">"{product.picture.emoji} "</span>{product.name}</h2>
       <div class="row">
         <span class="share muted">
-          if notebook.current.share(product, notebook.week) is some(share) {
+          if notebook.current.basket_share(product, notebook.week) is some(share) {
             "{share.to_fixed(1)}% of the basket"
           } else {
             "Not in the basket yet"

@@ -3,7 +3,9 @@ import browser
 import json
 import ../notebook
 
-pub fn backup() { send_dated("round-book", "json", json.encode(notebook.current)) }
+pub fn backup() {
+  send_dated("round-book", "json", json.encode(notebook.current))
+}
 
 pub fn spreadsheet(what: Str, text: Str) { send_dated(what, "csv", text) }
 

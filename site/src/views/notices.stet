@@ -1,5 +1,5 @@
-// What's said above every screen about the book itself: that it isn't saved, can't be read, or is the
-// sample.
+// What's said above every screen about the book itself: that it isn't saved, can't be read, or is
+// the sample.
 import ../notebook
 import ../saving
 import ../unreadable_books

@@ -25,7 +25,7 @@ h3::before { content: ""; flex: none; box-sizing: border-box; width: 12px; heigh
 .more { grid-area: menu }
 .remarks { display: grid; grid-area: remarks; grid-template-columns: subgrid }
 .remarks > :global(*) { grid-column: 1 / -1 }
-.remarks > :global(.share) { grid-column-start: weight }
+.remarks > :global(.for-others) { grid-column-start: weight }
 .input { min-width: 0 }
 .weight.due { background: var(--warning-soft) }
 

@@ -9,8 +9,8 @@ import ./entering { entry_clerk }
 import ./number_field { NumberField }
 import ./refused_entries { RefusedInRow }
 import ./seller_menu { SellerMenu }
-import ./share_button { ShareButton }
 import ./stall_price { Cautions, KiloPrice }
+import ./use_for_others_button { UseForOthersButton }
 import ./wording
 
 pub view StallRow(product: Product, stall: Stall, quote: Quote?, clerk: entry_clerk) {
@@ -67,7 +67,7 @@ pub view StallRow(product: Product, stall: Stall, quote: Quote?, clerk: entry_cl
     <div class="result"><KiloPrice product={product} stall={stall} quote={quote}/></div>
     <div class="more"><SellerMenu product={product} stall={stall}/></div>
     <div class="remarks">
-      <ShareButton who={@who} place={@place} measure={@measure} chosen={clerk.chosen}/>
+      <UseForOthersButton who={@who} place={@place} measure={@measure} chosen={clerk.chosen}/>
       <RefusedInRow seller={stall.seller} product={product.name}/>
       <Cautions product={product} stall={stall} measure={@measure}/>
     </div>

@@ -1,5 +1,5 @@
 // Proves that what has been reported stays as it was. Each change to a book claims that the books
-// before and after it `share_closed_weeks`, and the proofs here say what follows from that. They
+// before and after it `agree_on_closed_weeks`, and the proofs here say what follows from that. They
 // take the latest week to be open, which `book.read` checks and `closing.close` keeps.
 import time { YearMonth }
 import ../book { Book }
@@ -26,7 +26,7 @@ spec fn stall_gap(extra: Extra, at: Int) -> Size? {
 
 // Whether the same weeks are closed in both, and have the same written in them. What's extra in `b`
 // had no part in them.
-pub spec fn share_closed_weeks(a: Book, b: Book, extra: Extra) -> Bool {
+pub spec fn agree_on_closed_weeks(a: Book, b: Book, extra: Extra) -> Bool {
   a.open_from == b.open_from
     and a.last_week <= b.last_week
     and (a.open_from == 0 or (a.first_day == b.first_day and a.first_figures == b.first_figures))
@@ -47,7 +47,7 @@ pub spec fn share_closed_weeks(a: Book, b: Book, extra: Extra) -> Bool {
 
 // A closed week has the same index, and each product the same part in it.
 pub proof fn same_index(a: Book, b: Book, extra: Extra) {
-  require share_closed_weeks(a, b, extra) and a.open_from <= a.last_week
+  require agree_on_closed_weeks(a, b, extra) and a.open_from <= a.last_week
   claim if index.of(a) returns one {
     if index.of(b) returns other {
       are_all_same(one[..a.open_from], other[..a.open_from], product_gap(extra), a.products.size)
@@ -66,7 +66,7 @@ pub proof fn same_index(a: Book, b: Book, extra: Extra) {
 
 // A closed month has the same figure.
 pub proof fn same_figure(a: Book, b: Book, extra: Extra, month: YearMonth) {
-  require share_closed_weeks(a, b, extra) and 0 < a.open_from <= a.last_week
+  require agree_on_closed_weeks(a, b, extra) and 0 < a.open_from <= a.last_week
   claim if months.weeks_in(a, month).1 <= a.open_from {
     if index.of(a) returns one {
       if index.of(b) returns other {
@@ -88,7 +88,7 @@ pub proof fn same_figure(a: Book, b: Book, extra: Extra, month: YearMonth) {
 
 // Each stall has the same price in a closed week, with the same mark and the same weight.
 pub proof fn same_quote(a: Book, b: Book, extra: Extra, at: Size, position: Size, week: Week) {
-  require share_closed_weeks(a, b, extra) and week < a.open_from <= a.last_week
+  require agree_on_closed_weeks(a, b, extra) and week < a.open_from <= a.last_week
   require at < a.products.size and position < a.products[at].stalls.size
 
   spec new_at = moved(at, product_gap(extra))
@@ -123,7 +123,7 @@ pub proof fn same_quote(a: Book, b: Book, extra: Extra, at: Size, position: Size
 }
 
 proof fn same_evidence(a: Book, b: Book, extra: Extra, week: Week) {
-  require share_closed_weeks(a, b, extra) and week < a.open_from
+  require agree_on_closed_weeks(a, b, extra) and week < a.open_from
   claim tells_the_same(index.evidence_in(a, week), index.evidence_in(b, week), product_gap(extra))
 
   gap = product_gap(extra)

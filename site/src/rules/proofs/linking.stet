@@ -76,9 +76,9 @@ spec fn growth(weights: Weights?) -> Int {
   if weights is some(known) { moves.change(known.before, known.now) } else { 0 }
 }
 
-// Whether `share` is `amount` ÷ `whole`, but for the rounding of a move's three parts.
-pub spec fn is_quotient(share: Int, amount: Int, whole: Int) -> Bool {
-  (share * whole - amount).abs() < 3 * whole
+// Whether `quotient` is `amount` ÷ `whole`, but for the rounding of a move's three parts.
+pub spec fn is_quotient(quotient: Int, amount: Int, whole: Int) -> Bool {
+  (quotient * whole - amount).abs() < 3 * whole
 }
 
 // The spending on the products that have a seller to compare.

@@ -12,7 +12,7 @@ fn weighed_book() -> Book {
 }
 
 fn press(edit book: Book, chosen: Chosen = Map()) -> List<Outcome> {
-  share(edit book, place_of(book, "Ama"), :olonka, 1, chosen).others.map(it => it.outcome)
+  enter(edit book, place_of(book, "Ama"), :olonka, 1, chosen).others.map(it => it.outcome)
 }
 
 test "the others get the weight, and then there's nobody left to offer it to" {
@@ -53,7 +53,7 @@ test "it's refused in a closed week, or if the weight or the seller has gone" {
   var book = gari_book(5)
   expect press(edit book) fails Refusal.weight_is_gone
   weighing.enter(edit book, place_of(book, "Ama"), :olonka, 1, 1600)
-  expect share(edit book, Place { product: 1, stall: 9 }, :olonka, 1, Map()) fails Refusal.gone
+  expect enter(edit book, Place { product: 1, stall: 9 }, :olonka, 1, Map()) fails Refusal.gone
   expect is_offered(book, place_of(book, "Ama"), :olonka, 1, Map())
   close_next(edit book)
   expect not is_offered(book, place_of(book, "Ama"), :olonka, 1, Map())
@@ -101,7 +101,7 @@ test "in any market, a press leaves the book as typing at each stall would" (see
     }
 
     expect is_offered(pressed, place, measure, week, chosen) == not takers.is_empty()
-    report = share(edit pressed, place, measure, week, chosen)
+    report = enter(edit pressed, place, measure, week, chosen)
     expect json.encode(pressed) == json.encode(typed)
     expect report.grams == 777
     expect report.others.map(it => (it.seller, it.outcome is :gets_it))

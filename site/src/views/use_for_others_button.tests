@@ -16,7 +16,7 @@ fn weights(tab: BrowserTab) -> List<Text> {
 }
 
 fn rows_with_button(tab: BrowserTab) -> List<Text> {
-  tab.texts(css(".stall:has(.share button) h3"))
+  tab.texts(css(".stall:has(.for-others button) h3"))
 }
 
 fn index_shown(tab: BrowserTab) -> Text { tab.texts(css(".index")).join(" ") }

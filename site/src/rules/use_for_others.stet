@@ -3,7 +3,7 @@ import ./book { Book, Place, Refusal }
 import ./index
 import ./matching { comparisons }
 import ./product { Product }
-import ./proofs/closed_weeks { share_closed_weeks }
+import ./proofs/closed_weeks { agree_on_closed_weeks }
 import ./row_measures { Chosen, row_measure }
 import ./stall { Stall }
 import ./units { Grams, Measure, Name, Week }
@@ -58,14 +58,14 @@ pub fn is_offered(book: Book, place: Place, measure: Measure, week: Week, chosen
     and stalls.any(stall => outcome_for(stall, measure, week, chosen) is some(:gets_it))
 }
 
-pub fn share(
+pub fn enter(
   edit book: Book,
   place: Place,
   measure: Measure,
   week: Week,
   chosen: Chosen,
 ) -> Report {
-  claim share_closed_weeks(old book, book, :nothing)
+  claim agree_on_closed_weeks(old book, book, :nothing)
   claim if fails { identical(book, old book) }
 
   // Each seller who is to get it has what typing it would have left, and nothing else changes.
@@ -77,7 +77,7 @@ pub fn share(
       and every at, product in (old book).products {
         if at == product_at and succeeds {
           weight == result.grams
-            and is_shared(
+            and is_handed_out(
               product,
               book.products[at],
               product.stalls.size,
@@ -131,7 +131,7 @@ fn hand_out(
   chosen: Chosen,
 ) -> List<Neighbour> {
   require giver < product.stalls.size and product.stalls[giver].weighed_in(measure, week) == grams
-  claim is_shared(old product, product, product.stalls.size, measure, week, grams, chosen)
+  claim is_handed_out(old product, product, product.stalls.size, measure, week, grams, chosen)
   claim if are_starting_points(old product, measure, week, chosen) {
     every when in 0..=week { comparisons(product, when) == comparisons(old product, when) }
   }
@@ -139,7 +139,7 @@ fn hand_out(
   spec before = product
   var others = List<Neighbour>()
   for at in 0..product.stalls.size {
-    invariant is_shared(before, product, at, measure, week, grams, chosen)
+    invariant is_handed_out(before, product, at, measure, week, grams, chosen)
     invariant if are_starting_points(before, measure, week, chosen) {
       every when in 0..=week { comparisons(product, when) == comparisons(before, when) }
     }
@@ -154,7 +154,7 @@ fn hand_out(
 }
 
 // Whether all that differs is this weight, at each of the first `count` stalls that is to get it.
-spec fn is_shared(
+spec fn is_handed_out(
   before: Product,
   after: Product,
   count: Size,

@@ -5,16 +5,17 @@ import ../edits
 import ../notebook
 import ../rules/book { Place }
 import ../rules/row_measures { Chosen }
-import ../rules/sharing { Outcome, Report }
 import ../rules/units { Measure }
+import ../rules/use_for_others { Outcome, Report }
 import ./form { show_refusal }
 import ./wording
 
-pub view ShareButton(who: Str, place: Place, measure: Measure, chosen: Chosen) {
-  live is_offered = sharing.is_offered(notebook.current, place, measure, notebook.week, chosen)
+pub view UseForOthersButton(who: Str, place: Place, measure: Measure, chosen: Chosen) {
+  live is_offered =
+    use_for_others.is_offered(notebook.current, place, measure, notebook.week, chosen)
 
   fn press() {
-    report = edits.share_weight(place, measure, chosen) catch refusal {
+    report = edits.weigh_others(place, measure, chosen) catch refusal {
       return show_refusal(refusal)
     }
 
@@ -22,7 +23,7 @@ pub view ShareButton(who: Str, place: Place, measure: Measure, chosen: Chosen) {
   }
 
   if @is_offered {
-    <div class="share">
+    <div class="for-others">
       <button aria-label="Use for the others: {who}" on.click={press()}>
         "Use for the others"
       </button>
