@@ -140,6 +140,8 @@ fn hand_out(
   var others = List<Neighbour>()
   for at in 0..product.stalls.size {
     invariant is_handed_out(before, product, at, measure, week, grams, chosen)
+
+    // Each first weighing leaves the comparisons as they were, so all of them together do.
     invariant if are_starting_points(before, measure, week, chosen) {
       every when in 0..=week { comparisons(product, when) == comparisons(before, when) }
     }

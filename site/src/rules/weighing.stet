@@ -4,7 +4,7 @@ import ./index
 import ./matching { comparisons }
 import ./product { Product }
 import ./proofs/closed_weeks { agree_on_closed_weeks }
-import ./proofs/same_past { completes_switch, keeps_the_past, looks_the_same, same_comparisons }
+import ./proofs/same_past { completes_switch, same_comparisons }
 import ./stall { Stall }
 import ./units { Grams, Measure, Week }
 
@@ -69,11 +69,12 @@ pub fn weigh(edit product: Product, at: Size, measure: Measure, week: Week, gram
 
   spec before = product
   product.stalls[at].weigh(measure, week, grams)
+
+  // She was nobody's lender before this week, and her own comparison doesn't read a first weighing.
   prove if is_starting_point(before.stalls[at], measure, week) {
     every when in 0..=week { comparisons(product, when) == comparisons(before, when) }
   } by {
     prove every when in 0..=week { comparisons(product, when) == comparisons(before, when) } by {
-      first_weighing_keeps_the_past(before, product, at, measure, week, when)
       same_comparisons(before, product, when)
     }
   }
@@ -120,28 +121,4 @@ pub spec fn has_same_link(a: Book, b: Book, week: Week) -> Bool {
 pub spec fn is_starting_point(stall: Stall, measure: Measure, week: Week) -> Bool {
   (every earlier in 0..week { stall.weighed_in(measure, earlier) is none })
     and not completes_switch(stall, measure, week)
-}
-
-// She was nobody's lender before this week, and her own comparison doesn't read her first weighing.
-proof fn first_weighing_keeps_the_past(
-  before: Product,
-  after: Product,
-  at: Size,
-  measure: Measure,
-  week: Week,
-  when: Week,
-) {
-  require keeps_all_else(before, after, at, measure, week) and when <= week
-  require is_starting_point(before.stalls[at], measure, week)
-  claim keeps_the_past(before, after, when)
-
-  prove every other: Measure {
-    every earlier: Week {
-      if earlier < week or other != measure {
-        after.stalls[at].weighing(other, earlier) == before.stalls[at].weighing(other, earlier)
-      }
-    }
-  }
-
-  prove looks_the_same(before.stalls[at], after.stalls[at], when)
 }

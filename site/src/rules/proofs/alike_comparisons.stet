@@ -8,7 +8,7 @@ import ../stall { Stall }
 import ../units { Measure, Week }
 import ./linking { own_change, tag_change }
 import ./pairing { Dearness, has_no_part, moved, scale_cancels, scales }
-import ./same_borrowing { all_lend_alike, same_growth }
+import ./same_borrowing { same_growth }
 
 // Whether a seller comes, goes, sells and is weighed in the same weeks and measures in two books,
 // up to week `last`, and her prices and weights in one are those in the other at this scale.
@@ -126,22 +126,8 @@ proof fn hers_are_alike(
       scale_cancels(sellers[at].weights, own.before, own.now, scaled.before, scaled.now)
     }
 
-    rescaled_lend_alike(a, b, gap, sellers, week, measure, own_from)
     same_growth(a, b, gap, sellers, hers, same, measure, one.since, own_from)
   }
-}
-
-proof fn rescaled_lend_alike(
-  a: Product,
-  b: Product,
-  gap: Size?,
-  sellers: [Dearness],
-  week: Week,
-  measure: Measure,
-  when: Week,
-) {
-  require are_rescaled(a, b, gap, sellers, week) and when <= week
-  claim all_lend_alike(a, b, gap, sellers, measure, when)
 }
 
 proof fn same_history(a: Stall, b: Stall, dearness: Dearness, week: Week) {

@@ -57,15 +57,7 @@ pub proof fn same_weight(
     else => false
   }
 
-  prove every other in 0..a.stalls.size {
-    a.stalls[other].weighing(measure, week) == b.stalls[moved(other, gap)].weighing(measure, week)
-  }
-
   same_lender(a, b, gap, measure, week)
-  same_notes(a.stalls[at], b.stalls[moved(at, gap)], until)
-  if a.lender(measure, week) is some(lender) {
-    same_notes(a.stalls[lender], b.stalls[moved(lender, gap)], until)
-  }
 }
 
 pub proof fn same_notes(a: Stall, b: Stall, until: Week) {

@@ -10,6 +10,7 @@ pub spec fn moved(at: Int, gap: Size?) -> Int {
   if gap is some(added) and added <= at { at + 1 } else { at }
 }
 
+// Whether she was never on the round or weighed before week `until`.
 pub spec fn has_no_part(stall: Stall, until: Int) -> Bool {
   every week in 0..until {
     not stall.is_on_round(week)
@@ -29,6 +30,7 @@ pub spec fn unscaled(count: Size) -> List<Dearness> {
   List.filled(count, Dearness { prices: same, weights: same })
 }
 
+// Whether `b` is `a` at this scale, or there's neither.
 pub spec fn scales(scale: Scale, a: Int?, b: Int?) -> Bool {
   match (a, b) {
     (some(one), some(other)) => one * scale.to == other * scale.from

@@ -144,28 +144,9 @@ proof fn lent_alike_before(
   claim all_lend_alike(a, b, gap, sellers, measure, earlier)
 }
 
-proof fn same_weighing(a: Stall, b: Stall, scale: Scale, measure: Measure, week: Week) {
-  require every when in 0..=week {
-    scales(scale, a.weighed_in(measure, when), b.weighed_in(measure, when))
-  }
-
-  claim a.weighing(measure, week)?.week == b.weighing(measure, week)?.week
-  claim scales(scale, a.weighing(measure, week)?.grams, b.weighing(measure, week)?.grams)
-}
-
 proof fn same_finding(a: Stall, b: Stall, scale: Scale, measure: Measure, week: Week) {
   require week > 0 and lend_alike(a, b, scale, measure, week)
   claim a.found_change(measure, week) == b.found_change(measure, week)
-
-  same_weighing(a, b, scale, measure, week - 1)
-  if a.weighing(measure, week - 1) is some(one) and b.weighing(measure, week - 1) is some(other) {
-    prove a.has_weighed(measure, week - 1)
-    if a.weighed_in(measure, week) is some(now) and b.weighed_in(measure, week) is some(scaled) {
-      prove (one.grams == now) == (other.grams == scaled)
-      prove a.found_change(measure, week) == (one.grams != now)
-      prove b.found_change(measure, week) == (other.grams != scaled)
-    }
-  }
 }
 
 proof fn same_findings(
@@ -213,18 +194,9 @@ proof fn same_lenders_change(
     else => false
   }
 
-  prove every at in 0..a.stalls.size {
-    a.stalls[at].weighing(measure, week - 1)?.week
-      == b.stalls[moved(at, gap)].weighing(measure, week - 1)?.week
-  } by {
-    same_weighing(a.stalls[at], b.stalls[moved(at, gap)], sellers[at].weights, measure, week - 1)
-  }
-
   same_lender(a, b, gap, measure, week - 1)
   if a.lender(measure, week - 1) is some(at) {
-    (lender, same) = (a.stalls[at], b.stalls[moved(at, gap)])
-    same_weighing(lender, same, sellers[at].weights, measure, week - 1)
-    same_finding(lender, same, sellers[at].weights, measure, week)
+    same_finding(a.stalls[at], b.stalls[moved(at, gap)], sellers[at].weights, measure, week)
   }
 }
 
@@ -243,7 +215,6 @@ proof fn same_already_in(
   claim already_in(a, hers, measure, week - 1) == already_in(b, same, measure, week - 1)
 
   if week > 1 {
-    lent_alike_before(a, b, gap, sellers, measure, week, week - 1)
     same_already_in(a, b, gap, sellers, hers, same, measure, week - 1)
     same_findings(a, b, gap, sellers, measure, week - 1)
     same_lenders_change(a, b, gap, sellers, measure, week - 1)

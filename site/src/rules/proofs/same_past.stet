@@ -17,11 +17,10 @@ pub spec fn looks_the_same(a: Stall, b: Stall, week: Week) -> Bool {
     and (every earlier in 0..week { a.is_on_round(earlier) == b.is_on_round(earlier) })
     and (a.is_on_round(week) == b.is_on_round(week) or a.sale_in(week) is none)
     and every measure: Measure {
+      is_read =
+        (week > 0 and a.has_weighed(measure, week - 1)) or completes_switch(a, measure, week)
       (every earlier in 0..week { a.weighing(measure, earlier) == b.weighing(measure, earlier) })
-        and if (week > 0 and a.has_weighed(measure, week - 1))
-            or completes_switch(a, measure, week) {
-              a.weighing(measure, week) == b.weighing(measure, week)
-            }
+        and if is_read { a.weighing(measure, week) == b.weighing(measure, week) }
     }
 }
 
