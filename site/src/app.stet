@@ -1,4 +1,4 @@
-// The page's frame. The rules are in rules/, the saved book in notebook.stet, and the parts of the
+// The page's frame. The rules are in rules/, the saved book in saving.stet, and the parts of the
 // page in views/.
 import icons { Icon }
 import locale

@@ -35,6 +35,7 @@ action see_at_next_press() {
 
 pub fn forget(field: Field) { @refused.retain((other, _) => other != field) }
 
+// The press that brings a refusal mustn't take it away again before she has read it.
 pub fn forget_if_seen(field: Field) {
   if @refused.get(field)?.is_seen == true { forget(field) }
 }
