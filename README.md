@@ -73,7 +73,7 @@ not that they always finish. For every rule, these parts are only tested:
 **An unavailable item is never priced at zero, and every filled-in price is marked.**
 - A price's type has no zero, so none can be logged, filled in or read from a backup.
 - Proved: a price by the kilo is right to the pesewa, and never zero. After her first price, a
-  seller has one in each week that she's on the round, marked as filled in exactly when none was
+  seller has a price in each week that she's on the round, marked as filled in exactly when none was
   logged. The ledger has a row for every price and no others, with the logged price or else the
   mark.
 - Proved: a filled-in price is her last real one, moved as a product has since, to the nearest
